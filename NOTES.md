@@ -1,0 +1,14 @@
+# Notes
+
+## Open questions about the spec
+- **Is space that was never scanned clear?** The spec only speaks of occupied cells, so it is. A scan records surfaces, so a box that's wholly inside the rock, or outside the grid, is called clear too. Telling air from unknown would need the scanner's positions, and more than one bit for a cell.
+- **Does a ray enter a cell that it only touches?** The spec doesn't say. Here each point of space is in exactly one cell, the one that it would be snapped to, and a ray enters the cells that its points are in. So a ray never misses a scanned point that lies on it, but it can pass between two cells that meet only along an edge, if it crosses that edge exactly.
+
+## Rules that must always hold
+1. Every point that I scanned is in an occupied cell, and no other cell is occupied. A point that can't be kept is refused, and never dropped.
+2. A box is called clear exactly when it overlaps no occupied cell.
+3. A ray reports the first occupied cell that it enters, and rounding never changes the answer.
+4. A coarser view may add bulk, but it never loses anything that was scanned.
+5. A cross-section shows all of the occupied cells that its plane cuts, and no others.
+6. The tree takes one byte for each occupied cube that's divided, with no links. Building it takes memory for the occupied cells, and not for the points.
+7. A saved scan loads as it was, and a damaged one is refused.
