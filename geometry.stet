@@ -1,0 +1,31 @@
+// Points and boxes. They're measured in whole numbers of the scan's own unit, such as millimeters.
+
+// At a hundredth of a millimeter, this still reaches any place on a national survey grid. It's the
+// most for which a ray's comparisons, which multiply three distances, fit in 128 bits.
+pub const max_coordinate = 1 << 40
+
+pub type Coordinate = Int where -max_coordinate <= it <= max_coordinate
+
+pub data Point { x: Coordinate, y: Coordinate, z: Coordinate }
+
+pub fn Point.new(x: Coordinate, y: Coordinate, z: Coordinate) -> Point { Point { x, y, z } }
+
+// A box whose sides are parallel to the axes. It holds its low faces but not its high ones, so two
+// boxes that only touch don't overlap. It can't be flat or inside out, since such a box would
+// overlap nothing, and so be called clear anywhere.
+pub data Cuboid { low: Point, high: Point }
+  where low.x < high.x and low.y < high.y and low.z < high.z
+
+// Returns the box between two opposite corners, in either order, or none if it would be flat.
+pub fn Cuboid.between(a: Point, b: Point) -> Cuboid? {
+  if a.x == b.x or a.y == b.y or a.z == b.z { return none }
+
+  Cuboid {
+    low: Point(min(a.x, b.x), min(a.y, b.y), min(a.z, b.z)),
+    high: Point(max(a.x, b.x), max(a.y, b.y), max(a.z, b.z)),
+  }
+}
+
+pub fn Cuboid.contains(self, point: Point) -> Bool {
+  @low.x <= point.x < @high.x and @low.y <= point.y < @high.y and @low.z <= point.z < @high.z
+}

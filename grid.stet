@@ -1,0 +1,125 @@
+// The grid that points are snapped to. It's a cube of 2^depth cells on a side.
+//
+// Level 0 has the grid's own cells. Each level above it has cells that are twice as wide, up to
+// level `depth`, whose one cell is the whole grid.
+
+import ./geometry { Cuboid, Point, max_coordinate }
+
+// The builder works in bricks of 4 cells on a side, so no grid is smaller than that.
+pub const min_depth = 2
+
+// A cell's path from the root takes three bits for each level, and has to fit in one word.
+pub const max_depth = 21
+
+pub type Depth = Int where min_depth <= it <= max_depth
+pub type Level = Int where 0 <= it <= max_depth
+pub type CellSize = Int where 1 <= it <= max_coordinate
+pub type CellIndex = Int where 0 <= it < 1 << max_depth
+
+// A cell of some level, counted from the grid's origin.
+pub data Cell { x: CellIndex, y: CellIndex, z: CellIndex }
+
+pub type Grid {
+  pub readonly origin: Point,
+  pub readonly cell_size: CellSize,
+  pub readonly depth: Depth,
+} where max(origin.x, max(origin.y, origin.z)) + (cell_size << depth) <= max_coordinate
+
+pub type GridError = bad_cell_size | inside_out | too_many_cells | out_of_range
+
+GridError is Shown {
+  fn text(self) -> Text {
+    match self {
+      :bad_cell_size => "a cell's size has to be from 1 to {max_coordinate}"
+      :inside_out => "the scan's lowest corner is above its highest"
+      :too_many_cells => "the scan is more than {1 << max_depth} cells across, so use larger cells"
+      :out_of_range => "the grid would reach past the largest coordinate, {max_coordinate}"
+    }
+  }
+}
+
+// Returns the smallest grid that starts at `lowest` and holds every point up to and including
+// `highest`. A scan's header usually gives those two.
+pub fn Grid.covering(lowest: Point, highest: Point, cell_size: Int) -> Grid fails GridError {
+  claim if succeeds { result.origin == lowest and result.cell_size == cell_size }
+  claim if succeeds {
+    result.bounds().contains(lowest) and result.bounds().contains(highest)
+  }
+
+  size = CellSize.of(cell_size) else fail :bad_cell_size
+  if highest.x < lowest.x or highest.y < lowest.y or highest.z < lowest.z { fail :inside_out }
+  widest = max(highest.x - lowest.x, max(highest.y - lowest.y, highest.z - lowest.z))
+  for depth in min_depth..=max_depth {
+    if widest < size << depth {
+      return Grid.of_parts(lowest, size, depth) else fail :out_of_range
+    }
+  }
+
+  fail :too_many_cells
+}
+
+// Returns none if the grid would reach past the largest coordinate.
+internal fn Grid.of_parts(origin: Point, cell_size: CellSize, depth: Depth) -> Grid? {
+  if max(origin.x, max(origin.y, origin.z)) + (cell_size << depth) > max_coordinate { return none }
+  Grid { origin, cell_size, depth }
+}
+
+// The space that the grid covers.
+pub fn Grid.bounds(self) -> Cuboid {
+  side = @cell_size << @depth
+  Cuboid { low: @origin, high: Point(@origin.x + side, @origin.y + side, @origin.z + side) }
+}
+
+// The space that a cell covers.
+internal fn Grid.cell_bounds(self, cell: Cell, level: Level) -> Cuboid {
+  side = @cell_size << level
+  low = Point(@origin.x + cell.x * side, @origin.y + cell.y * side, @origin.z + cell.z * side)
+  Cuboid { low, high: Point(low.x + side, low.y + side, low.z + side) }
+}
+
+// Returns the cell of level 0 that holds a point, or none if the point is outside the grid.
+internal fn Grid.snap(self, point: Point) -> Cell? {
+  claim (result is not none) == @bounds().contains(point)
+  claim if result is some(cell) { @cell_bounds(cell, 0).contains(point) }
+
+  if not @bounds().contains(point) { return none }
+
+  Cell {
+    x: (point.x - @origin.x) / @cell_size,
+    y: (point.y - @origin.y) / @cell_size,
+    z: (point.z - @origin.z) / @cell_size,
+  }
+}
+
+// Returns the cell of a coarser level that holds this cell of level 0.
+pub fn Cell.at_level(self, level: Level) -> Cell {
+  Cell { x: @x >> level, y: @y >> level, z: @z >> level }
+}
+
+// Going to a coarser level never leaves part of a cell behind.
+pub proof fn coarser_cells_hold_finer_ones(grid: Grid, cell: Cell, level: Level, point: Point) {
+  require level <= grid.depth, max(cell.x, max(cell.y, cell.z)) < 1 << grid.depth
+
+  claim if grid.cell_bounds(cell, 0).contains(point) {
+    grid.cell_bounds(cell.at_level(level), level).contains(point)
+  }
+
+  rounds_outward(grid, cell.x, level)
+  rounds_outward(grid, cell.y, level)
+  rounds_outward(grid, cell.z, level)
+}
+
+proof fn rounds_outward(grid: Grid, index: CellIndex, level: Level) {
+  require level <= grid.depth, index < 1 << grid.depth
+
+  spec side = grid.cell_size << level
+  spec low = (index >> level) * side
+
+  claim 0 <= low <= index * grid.cell_size
+  claim index * grid.cell_size + grid.cell_size <= low + side <= grid.cell_size << grid.depth
+
+  spec end = ((index >> level) + 1) << level
+  prove index < end <= 1 << grid.depth by bits
+  prove low + side == end * grid.cell_size by { cases level }
+  prove end * grid.cell_size <= (1 << grid.depth) * grid.cell_size
+}
