@@ -1,0 +1,43 @@
+// A cell's path from the root, which is also known as its Morton code.
+//
+// Each step is an octant: a number from 0 to 7, whose bits 0, 1 and 2 are set for the high half in
+// x, y and z. The last step is in the lowest three bits. Sorting a level's cells by their paths
+// puts them in the order in which the tree stores them.
+
+import ./grid { Cell, CellIndex, max_depth }
+
+pub type Octant = Int where 0 <= it < 8
+
+const every_third_bit: u64 = 0x1249_2492_4924_9249
+
+pub fn path_to(cell: Cell) -> u64 {
+  // No two cells share a path, and dropping a path's last step leads to the cell's parent.
+  claim cell_at(result) == cell by bits
+  claim cell_at(result >> 3) == cell.at_level(1) by bits
+
+  spread(cell.x) | (spread(cell.y) << 1) | (spread(cell.z) << 2)
+}
+
+pub fn cell_at(path: u64) -> Cell {
+  Cell { x: gather(path), y: gather(path >> 1), z: gather(path >> 2) }
+}
+
+// Moves each bit n to bit 3n.
+fn spread(index: CellIndex) -> u64 {
+  var bits = u64(index)
+  bits = (bits | (bits <<% 32)) & 0x001f_0000_0000_ffff
+  bits = (bits | (bits <<% 16)) & 0x001f_0000_ff00_00ff
+  bits = (bits | (bits <<% 8)) & 0x100f_00f0_0f00_f00f
+  bits = (bits | (bits <<% 4)) & 0x10c3_0c30_c30c_30c3
+  (bits | (bits <<% 2)) & every_third_bit
+}
+
+// Moves each bit 3n to bit n, and drops the others.
+fn gather(path: u64) -> CellIndex {
+  var bits = path & every_third_bit
+  bits = (bits | (bits >> 2)) & 0x10c3_0c30_c30c_30c3
+  bits = (bits | (bits >> 4)) & 0x100f_00f0_0f00_f00f
+  bits = (bits | (bits >> 8)) & 0x001f_0000_ff00_00ff
+  bits = (bits | (bits >> 16)) & 0x001f_0000_0000_ffff
+  Int((bits | (bits >> 32)) & ((1 << max_depth) - 1))
+}
