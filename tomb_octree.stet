@@ -1,14 +1,93 @@
 // A scanned interior, stored as one byte for each occupied cube.
+//
+// Give a Builder the scan's points, a batch at a time, and it makes an Octree. Ask that for a View
+// at the level of detail that you want, and put your questions to the view. Every position, going
+// in or coming out, is a whole number of the scan's own unit, such as millimeters.
 
 pub module
 
+import ./bricks { Bricks }
 import ./geometry
-import ./grid
+import ./grid as grids
+import ./nodes { Nodes }
+
+pub const max_coordinate = geometry.max_coordinate
 
 pub type Coordinate = geometry.Coordinate
 pub type Point = geometry.Point
 pub type Cuboid = geometry.Cuboid
-pub type CellSize = grid.CellSize
-pub type Depth = grid.Depth
-pub type Grid = grid.Grid
-pub type GridError = grid.GridError
+pub type CellSize = grids.CellSize
+pub type Depth = grids.Depth
+pub type Level = grids.Level
+pub type Grid = grids.Grid
+pub type GridError = grids.GridError
+
+// Collects a scan. It keeps the cells that the points fall in, and not the points.
+pub type Builder { pub readonly grid: Grid, bricks: Bricks }
+
+// `index` is the point's position in its batch.
+pub data OutsideGrid { index: Size, point: Point }
+
+OutsideGrid is Shown {
+  fn text(self) -> Text {
+    "point {@index}, at ({@point.x}, {@point.y}, {@point.z}), is outside the grid"
+  }
+}
+
+pub fn Builder.new(grid: Grid) -> Builder { Builder { grid, bricks: Bricks() } }
+
+// Adds a batch of points, in any order. If one is outside the grid, none of them is added.
+pub fn Builder.add(edit self, points: [Point]) fails OutsideGrid {
+  claim fails == points.any(point => not (old @grid).bounds().contains(point))
+  claim if fails { identical(self, old self) }
+
+  grid = @grid
+  bounds = grid.bounds()
+  if points.find_where(point => not bounds.contains(point)) is some(index) {
+    fail OutsideGrid { index, point: points[index] }
+  }
+
+  for point in points {
+    @bricks.add(grid.snap(point) else panic("every point was checked"))
+  }
+}
+
+pub fn Builder.finish(take self) -> Octree {
+  Octree { grid: @grid, nodes: (take @bricks).into_nodes(@grid.depth) }
+}
+
+// A finished scan, which never changes.
+pub type Octree { pub readonly grid: Grid, nodes: Nodes }
+
+// How many bytes of memory the tree's data takes.
+pub fn Octree.memory_size(self) -> Size { @nodes.memory_size() }
+
+pub data NoSuchLevel { level: Int, coarsest: Depth }
+
+NoSuchLevel is Shown {
+  fn text(self) -> Text {
+    "there's no level {@level}, as this scan has 0 to {@coarsest}"
+  }
+}
+
+// Returns the scan at one level of detail, without copying it. Level 0 is the finest. Each level
+// has cells that are twice as wide as the one before, up to `grid.depth`, which has only one.
+pub fn Octree.view(self, level: Int = 0) -> View fails NoSuchLevel {
+  if level < 0 or level > @grid.depth { fail NoSuchLevel { level, coarsest: @grid.depth } }
+  View { grid: @grid, nodes: @nodes, level }
+}
+
+// A cell of a view is occupied if any scanned point is inside it.
+pub type View { grid: Grid, nodes: read Nodes, pub readonly level: Level }
+
+// The length of a side of this view's cells.
+pub fn View.cell_size(self) -> Int { @grid.cell_size << @level }
+
+// How many of this view's cells are occupied.
+pub fn View.cell_count(self) -> Size { @nodes.cell_counts[@level] }
+
+// Whether a point is in an occupied cell.
+pub fn View.is_occupied(self, point: Point) -> Bool {
+  cell = @grid.snap(point) else return false
+  @nodes.has(cell.at_level(@level), @level)
+}
