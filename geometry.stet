@@ -29,3 +29,27 @@ pub fn Cuboid.between(a: Point, b: Point) -> Cuboid? {
 pub fn Cuboid.contains(self, point: Point) -> Bool {
   @low.x <= point.x < @high.x and @low.y <= point.y < @high.y and @low.z <= point.z < @high.z
 }
+
+// Whether some point is in both boxes.
+pub fn Cuboid.overlaps(self, other: Cuboid) -> Bool {
+  @low.x < other.high.x
+    and other.low.x < @high.x
+    and @low.y < other.high.y
+    and other.low.y < @high.y
+    and @low.z < other.high.z
+    and other.low.z < @high.z
+}
+
+// Returns the space that's in both boxes, if there is any.
+pub fn Cuboid.intersection(self, other: Cuboid) -> Cuboid? {
+  claim every point: Point {
+    (result is some(both) and both.contains(point)) == (@contains(point) and other.contains(point))
+  }
+
+  if not @overlaps(other) { return none }
+
+  Cuboid {
+    low: Point(max(@low.x, other.low.x), max(@low.y, other.low.y), max(@low.z, other.low.z)),
+    high: Point(min(@high.x, other.high.x), min(@high.y, other.high.y), min(@high.z, other.high.z)),
+  }
+}

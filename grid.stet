@@ -19,6 +19,20 @@ pub type CellIndex = Int where 0 <= it < 1 << max_depth
 // A cell of some level, counted from the grid's origin.
 pub data Cell { x: CellIndex, y: CellIndex, z: CellIndex }
 
+// The cells of level 0 from `low` to `high`, including both.
+pub data CellRange { low: Cell, high: Cell }
+
+// Whether a cell of some level holds any cell of the range.
+pub spec fn CellRange.overlaps(self, cell: Cell, level: Int) -> Bool {
+  spans_overlap(@low.x, @high.x, cell.x, level)
+    and spans_overlap(@low.y, @high.y, cell.y, level)
+    and spans_overlap(@low.z, @high.z, cell.z, level)
+}
+
+spec fn spans_overlap(low: Int, high: Int, index: Int, level: Int) -> Bool {
+  index << level <= high and low < (index + 1) << level
+}
+
 pub type Grid {
   pub readonly origin: Point,
   pub readonly cell_size: CellSize,
@@ -70,6 +84,9 @@ pub fn Grid.bounds(self) -> Cuboid {
   Cuboid { low: @origin, high: Point(@origin.x + side, @origin.y + side, @origin.z + side) }
 }
 
+// Whether a cell of level 0 is inside the grid.
+spec fn Grid.has(self, cell: Cell) -> Bool { max(cell.x, max(cell.y, cell.z)) < 1 << @depth }
+
 // The space that a cell covers.
 internal fn Grid.cell_bounds(self, cell: Cell, level: Level) -> Cuboid {
   side = @cell_size << level
@@ -91,6 +108,15 @@ internal fn Grid.snap(self, point: Point) -> Cell? {
   }
 }
 
+// Returns the cells that a box overlaps, or none if it misses the grid.
+internal fn Grid.cells_overlapping(self, box: Cuboid) -> CellRange? {
+  claim (result is not none) == box.overlaps(@bounds())
+
+  inside = try box.intersection(@bounds())
+  last = Point(inside.high.x - 1, inside.high.y - 1, inside.high.z - 1)
+  CellRange { low: try @snap(inside.low), high: try @snap(last) }
+}
+
 // Returns the cell of a coarser level that holds this cell of level 0.
 pub fn Cell.at_level(self, level: Level) -> Cell {
   Cell { x: @x >> level, y: @y >> level, z: @z >> level }
@@ -98,7 +124,7 @@ pub fn Cell.at_level(self, level: Level) -> Cell {
 
 // Going to a coarser level never leaves part of a cell behind.
 pub proof fn coarser_cells_hold_finer_ones(grid: Grid, cell: Cell, level: Level, point: Point) {
-  require level <= grid.depth, max(cell.x, max(cell.y, cell.z)) < 1 << grid.depth
+  require level <= grid.depth, grid.has(cell)
 
   claim if grid.cell_bounds(cell, 0).contains(point) {
     grid.cell_bounds(cell.at_level(level), level).contains(point)
@@ -122,4 +148,28 @@ proof fn rounds_outward(grid: Grid, index: CellIndex, level: Level) {
   prove index < end <= 1 << grid.depth by bits
   prove low + side == end * grid.cell_size by { cases level }
   prove end * grid.cell_size <= (1 << grid.depth) * grid.cell_size
+}
+
+// Turning a box into a range of cells neither misses a cell that it overlaps, nor adds one.
+pub proof fn ranges_are_exact(grid: Grid, box: Cuboid, cell: Cell) {
+  require grid.has(cell)
+
+  claim (grid.cells_overlapping(box) is some(range) and range.overlaps(cell, 0))
+    == box.overlaps(grid.cell_bounds(cell, 0))
+
+  rounds_outward(grid, cell.x, 0)
+  rounds_outward(grid, cell.y, 0)
+  rounds_outward(grid, cell.z, 0)
+  if grid.cells_overlapping(box) is some(range) {
+    keeps_order(range.low.x, cell.x, grid.cell_size)
+    keeps_order(range.low.y, cell.y, grid.cell_size)
+    keeps_order(range.low.z, cell.z, grid.cell_size)
+    keeps_order(cell.x, range.high.x, grid.cell_size)
+    keeps_order(cell.y, range.high.y, grid.cell_size)
+    keeps_order(cell.z, range.high.z, grid.cell_size)
+  }
+}
+
+proof fn keeps_order(a: CellIndex, b: CellIndex, size: CellSize) {
+  claim if a <= b { a * size <= b * size } else { a * size >= b * size + size }
 }

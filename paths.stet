@@ -8,6 +8,11 @@ import ./grid { Cell, CellIndex, max_depth }
 
 pub type Octant = Int where 0 <= it < 8
 
+// In a byte with a bit for each octant, these are the bits of each axis's high half.
+pub const high_x: u8 = 0b1010_1010
+pub const high_y: u8 = 0b1100_1100
+pub const high_z: u8 = 0b1111_0000
+
 const every_third_bit: u64 = 0x1249_2492_4924_9249
 
 pub fn path_to(cell: Cell) -> u64 {

@@ -10,6 +10,7 @@ import ./bricks { Bricks }
 import ./geometry
 import ./grid as grids
 import ./nodes { Nodes }
+import ./regions
 
 pub const max_coordinate = geometry.max_coordinate
 
@@ -90,4 +91,23 @@ pub fn View.cell_count(self) -> Size { @nodes.cell_counts[@level] }
 pub fn View.is_occupied(self, point: Point) -> Bool {
   cell = @grid.snap(point) else return false
   @nodes.has(cell.at_level(@level), @level)
+}
+
+// Whether a box overlaps no occupied cell. It may touch one. A box that's clear on one level is
+// clear on every finer one. Space that wasn't scanned, such as the rock behind a wall, is clear.
+pub fn View.is_clear(self, box: Cuboid) -> Bool { @obstacle(box) is none }
+
+// Returns one of the occupied cells that a box overlaps, if there are any.
+pub fn View.obstacle(self, box: Cuboid) -> Cuboid? {
+  range = try @grid.cells_overlapping(box)
+  @grid.cell_bounds(try regions.find_cell(@nodes, range, @level, _ => true), @level)
+}
+
+// Calls `visit` once with each occupied cell that a box overlaps. It stops if `visit` fails.
+pub fn View.each_cell<E>(self, box: Cuboid, visit: fn(Cuboid) fails E) fails E {
+  range = @grid.cells_overlapping(box) else return
+  _ = regions.find_cell(@nodes, range, @level, cell => {
+    visit(@grid.cell_bounds(cell, @level))
+    false
+  })
 }
