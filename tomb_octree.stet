@@ -11,6 +11,7 @@ import ./geometry
 import ./grid as grids
 import ./nodes { Nodes }
 import ./regions
+import ./sections
 
 pub const max_coordinate = geometry.max_coordinate
 
@@ -22,6 +23,9 @@ pub type Depth = grids.Depth
 pub type Level = grids.Level
 pub type Grid = grids.Grid
 pub type GridError = grids.GridError
+pub type Axis = sections.Axis
+pub type Square = sections.Square
+pub type Section = sections.Section
 
 // Collects a scan. It keeps the cells that the points fall in, and not the points.
 pub type Builder { pub readonly grid: Grid, bricks: Bricks }
@@ -110,4 +114,15 @@ pub fn View.each_cell<E>(self, box: Cuboid, visit: fn(Cuboid) fails E) fails E {
     visit(@grid.cell_bounds(cell, @level))
     false
   })
+}
+
+// Returns the occupied cells that hold part of the plane where `axis` equals `at`. A plane that
+// lies between two layers of cells cuts the higher one.
+pub fn View.cross_section(self, axis: Axis, at: Int) -> Section {
+  var squares = List<Square>()
+  if sections.layer_of(@grid.bounds(), axis, at) is some(layer) {
+    @each_cell(layer, cell => squares.push(sections.square_of(cell, axis)))
+  }
+
+  Section { side: @cell_size(), squares }
 }
