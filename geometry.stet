@@ -10,6 +10,14 @@ pub data Point { x: Coordinate, y: Coordinate, z: Coordinate }
 
 pub fn Point.new(x: Coordinate, y: Coordinate, z: Coordinate) -> Point { Point { x, y, z } }
 
+// Only the ratios matter, so scale a direction in floats by a million or so, and round it.
+pub data Direction { x: Coordinate, y: Coordinate, z: Coordinate } where x != 0 or y != 0 or z != 0
+
+// Returns none if all three are 0.
+pub fn Direction.along(x: Coordinate, y: Coordinate, z: Coordinate) -> Direction? {
+  if x == 0 and y == 0 and z == 0 { none } else { Direction { x, y, z } }
+}
+
 // A box whose sides are parallel to the axes. It holds its low faces but not its high ones, so two
 // boxes that only touch don't overlap. It can't be flat or inside out, since such a box would
 // overlap nothing, and so be called clear anywhere.

@@ -5,12 +5,15 @@
 // k-th set bit of all the bytes stands for node k, and a node's children follow each other.
 //
 // Node 0 isn't a cube of the grid. It has the whole grid as its octant 0, so its byte is 1, or 0 if
-// nothing was scanned. That way an empty tree and the coarsest level need no code of their own.
+// nothing was scanned. That way every cell, even the coarsest, is a bit in some byte.
 
 import ./grid { Cell, Depth, Level }
 import ./paths { Octant, path_to }
 
 pub const top = 0
+
+// The node for the whole grid, unless the tree is empty.
+pub const root = 1
 
 // This is the most for which a count within a block fits in a u16.
 const words_per_block = 1024

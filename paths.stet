@@ -13,6 +13,9 @@ pub const high_x: u8 = 0b1010_1010
 pub const high_y: u8 = 0b1100_1100
 pub const high_z: u8 = 0b1111_0000
 
+// Returns the octants, or none of them, without branching.
+pub inline fn only_if(condition: Bool, octants: u8) -> u8 { u8(Int(condition)) * octants }
+
 const every_third_bit: u64 = 0x1249_2492_4924_9249
 
 pub fn path_to(cell: Cell) -> u64 {

@@ -2,7 +2,7 @@
 
 import ./grid { Cell, CellRange, Level, max_depth }
 import ./nodes { Nodes, top }
-import ./paths { Octant, high_x, high_y, high_z }
+import ./paths { Octant, high_x, high_y, high_z, only_if }
 
 // Goes through the occupied cells of a level that overlap the range, in order of their paths, and
 // returns the first for which `is_wanted` is true.
@@ -76,5 +76,5 @@ inline fn overlapping_octants(range: CellRange, parent: Cell, child_level: Level
 }
 
 inline fn overlapping_halves(low: Int, high: Int, parent: Int, high_half: u8) -> u8 {
-  (u8(Int(low <= 2 * parent)) * ~high_half) | (u8(Int(high > 2 * parent)) * high_half)
+  only_if(low <= 2 * parent, ~high_half) | only_if(high > 2 * parent, high_half)
 }

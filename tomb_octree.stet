@@ -10,6 +10,7 @@ import ./bricks { Bricks }
 import ./geometry
 import ./grid as grids
 import ./nodes { Nodes }
+import ./rays { Ray }
 import ./regions
 import ./sections
 
@@ -17,12 +18,15 @@ pub const max_coordinate = geometry.max_coordinate
 
 pub type Coordinate = geometry.Coordinate
 pub type Point = geometry.Point
+pub type Direction = geometry.Direction
 pub type Cuboid = geometry.Cuboid
 pub type CellSize = grids.CellSize
 pub type Depth = grids.Depth
 pub type Level = grids.Level
 pub type Grid = grids.Grid
 pub type GridError = grids.GridError
+pub type Fraction = rays.Fraction
+pub type Hit = rays.Hit
 pub type Axis = sections.Axis
 pub type Square = sections.Square
 pub type Section = sections.Section
@@ -125,4 +129,18 @@ pub fn View.cross_section(self, axis: Axis, at: Int) -> Section {
   }
 
   Section { side: @cell_size(), squares }
+}
+
+// Returns the first occupied cell that a ray enters, which may be the one that it starts in. It can
+// start outside the grid.
+pub fn View.cast(self, start: Point, direction: Direction) -> Hit? {
+  ray = Ray { start, step: [direction.x, direction.y, direction.z], is_endless: true }
+  rays.first_hit(@nodes, @grid, @level, ray)
+}
+
+// Returns the first occupied cell on the line from `start` to `end`, including both ends, or none
+// if nothing is in the way. A line that ends on a scanned wall hits that wall.
+pub fn View.sight_line(self, start: Point, end: Point) -> Hit? {
+  ray = Ray { start, step: [end.x - start.x, end.y - start.y, end.z - start.z], is_endless: false }
+  rays.first_hit(@nodes, @grid, @level, ray)
 }

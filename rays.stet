@@ -1,0 +1,246 @@
+// Finds the first occupied cell along a ray, using only whole numbers.
+//
+// A ray crosses a plane of the grid at the time `gap / speed`, both taken along that plane's axis.
+// Multiplying by all three speeds makes every such time a whole number, so crossings are put in
+// order exactly. The axes along which the ray falls are mirrored, so that it always goes from a
+// cube's low octants to its high ones.
+//
+// A cell holds its low faces, so a rising ray is in the next cell as soon as it reaches the plane,
+// and a falling one just afterward. So times are doubled, and falling crossings get the odd ones.
+
+import arrays
+import ./geometry { Coordinate, Cuboid, Point, max_coordinate }
+import ./grid { Grid, Level, max_depth }
+import ./nodes { Nodes, root, top }
+import ./paths { Octant, cell_at, high_x, high_y, high_z, only_if }
+
+// The difference between two coordinates.
+pub type Offset = Int where -2 * max_coordinate <= it <= 2 * max_coordinate
+
+// At time t, a ray is at `start + t * step`. It runs from time 0 to time 1, including both, or goes
+// on for ever.
+pub data Ray { start: Point, step: [Offset; 3], is_endless: Bool }
+
+// It isn't reduced to its lowest terms.
+pub data Fraction { numerator: Int, denominator: Int } where numerator >= 0 and denominator > 0
+
+// `entry` is exactly when the ray reaches the cell, in multiples of its direction, or as a part of
+// a sight line's length. `distance` is how far it has gone by then, as nearly as a float can say.
+// Both are 0 if it starts in the cell.
+pub data Hit { cell: Cuboid, entry: Fraction, distance: F64 }
+
+// The ray is in a cube from `enter` until just before `exit`. At `near`, it crosses the planes of
+// the cube's three near faces, which it may do outside the cube.
+data Passage<Time> { near: [Time; 3], enter: Time, exit: Time }
+
+// What stays the same throughout a search.
+data Course<Time> {
+  level: Level,
+  // The bits of an octant whose axes are mirrored.
+  mirror: Octant,
+  // How long the ray takes to cross a cell of each level, along each axis.
+  spans: [[Time; 3]; max_depth],
+}
+
+pub fn first_hit(nodes: Nodes, grid: Grid, level: Level, ray: Ray) -> Hit? {
+  require level <= grid.depth
+
+  if nodes.occupied_octants(top) == 0 { return none }
+  (whole, spans) = schedule(grid, ray)
+  if whole.enter >= whole.exit { return none }
+
+  // Every time in the search is between one in `near` and the far side of the grid. In a room those
+  // nearly always fit in 64 bits, which is quicker.
+  is_narrow = [0, 1, 2].all(axis => {
+    whole.near[axis].abs() + spans[axis] * (1 << grid.depth) < 1 << 62
+  })
+
+  mirror = Int(ray.step[0] < 0) + 2 * Int(ray.step[1] < 0) + 4 * Int(ray.step[2] < 0)
+  path = try if is_narrow {
+    narrow = Passage {
+      near: arrays.map(whole.near, time => Int(time)),
+      enter: Int(whole.enter),
+      exit: Int(whole.exit),
+    }
+
+    search_grid(nodes, level, mirror, narrow, arrays.map(spans, span => Int(span)))
+  } else {
+    search_grid(nodes, level, mirror, whole, spans)
+  }
+
+  hit_on(grid.cell_bounds(cell_at(path), level), ray)
+}
+
+// Returns the ray's passage through the whole grid, and its times to cross a cell of level 0.
+fn schedule(grid: Grid, ray: Ray) -> (Passage<i128>, [i128; 3]) {
+  claim never panics
+
+  bounds = grid.bounds()
+  width = bounds.high.x - bounds.low.x
+  gaps = near_gaps(bounds, ray)
+  speeds = arrays.map(ray.step, step => max(step.abs(), 1))
+
+  // Along an axis where the ray stands still, it's treated as too slow to move by one unit before
+  // it has left the grid along another.
+  farthest = max(max(gaps[0], max(gaps[1], gaps[2])) + width, 1)
+  standstill = i128(farthest + 1) * max(speeds[0], max(speeds[1], speeds[2]))
+
+  var near = [i128(0); 3], spans = [i128(0); 3], enter: i128 = 0
+  var exit = if ray.is_endless {
+    i128.max_value()
+  } else {
+    2 * i128(speeds[0]) * speeds[1] * speeds[2] + 1
+  }
+
+  for axis in 0..3 {
+    others = i128(speeds[(axis + 1) % 3]) * speeds[(axis + 2) % 3]
+    per_unit = 2 * if ray.step[axis] == 0 { standstill } else { others }
+    near[axis] = per_unit * gaps[axis] + Int(ray.step[axis] < 0)
+    spans[axis] = per_unit * grid.cell_size
+    enter = max(enter, near[axis])
+    exit = min(exit, near[axis] + per_unit * width)
+  }
+
+  (Passage { near, enter, exit }, spans)
+}
+
+// How far the ray has to go along each axis to reach the plane of a box's near face.
+fn near_gaps(box: Cuboid, ray: Ray) -> [Offset; 3] {
+  [
+    near_gap(box.low.x, box.high.x, ray.start.x, ray.step[0]),
+    near_gap(box.low.y, box.high.y, ray.start.y, ray.step[1]),
+    near_gap(box.low.z, box.high.z, ray.start.z, ray.step[2]),
+  ]
+}
+
+fn near_gap(low: Coordinate, high: Coordinate, start: Coordinate, step: Offset) -> Offset {
+  if step < 0 { start - high } else { low - start }
+}
+
+// Returns the path of the first occupied cell, in a tree that isn't empty.
+fn search_grid<Time: Number>(
+  nodes: Nodes,
+  level: Level,
+  mirror: Octant,
+  whole: Passage<Time>,
+  cell_spans: [Time; 3],
+) -> u64? {
+  if level == nodes.depth { return 0 }
+
+  var course = Course { level, mirror, spans: [cell_spans; max_depth] }
+  for coarser in 1..nodes.depth {
+    course.spans[coarser] = arrays.map(course.spans[coarser - 1], span => span + span)
+  }
+
+  search(nodes, course, root, 0, nodes.depth - 1, whole)
+}
+
+// `node` has the given path, and its octants are cells of `child_level`.
+fn search<Time: Number>(
+  nodes: Nodes,
+  course: Course<Time>,
+  node: Size,
+  path: u64,
+  child_level: Level,
+  passage: Passage<Time>,
+) -> u64? {
+  require course.level <= child_level < max_depth
+  decreases child_level
+
+  near = passage.near
+  span = course.spans[child_level]
+  middle = [near[0] + span[0], near[1] + span[1], near[2] + span[2]]
+  occupied = mirrored[course.mirror * 256 + nodes.occupied_octants(node)]
+
+  // Each crossing sets a bit of the octant, so the ray meets them from the lowest number up.
+  var octants = occupied & entered_octants(middle, passage.enter, passage.exit)
+  while octants != 0 {
+    next: Octant = octants.trailing_zeros()
+    octants &= octants - 1
+    octant = next ^ course.mirror
+    child_path = (path << 3) | u64(octant)
+    if child_level == course.level { return child_path }
+
+    var inner = passage
+    for axis in 0..3 {
+      inner.near[axis] = if (next >> axis) & 1 == 1 { middle[axis] } else { near[axis] }
+      inner.enter = max(inner.enter, inner.near[axis])
+      inner.exit = min(inner.exit, inner.near[axis] + span[axis])
+    }
+
+    found = search(nodes, course, nodes.child(node, octant), child_path, child_level - 1, inner)
+    if found is not none { return found }
+  }
+
+  none
+}
+
+// Returns a bit for each octant that the ray is in at some time from `enter` until before `exit`,
+// given when it crosses the cube's three middle planes. It doesn't branch.
+inline fn entered_octants<Time: Number>(middle: [Time; 3], enter: Time, exit: Time) -> u8 {
+  // No octant that the ray is in is left out.
+  claim every time: Time {
+    if enter <= time < exit { (result >> octant_at(middle, time)) & 1 == 1 }
+  }
+
+  // No other is put in. The ray comes to each octant as it enters the cube or crosses a plane.
+  claim every octant in 0..8 {
+    if enter < exit and (result >> octant) & 1 == 1 {
+      octant == octant_at(middle, enter) or any axis in 0..3 {
+        enter < middle[axis] < exit and octant == octant_at(middle, middle[axis])
+      }
+    }
+  }
+
+  (x, y, z) = (middle[0], middle[1], middle[2])
+
+  // A half is missed if the ray has already left it, or doesn't get to it.
+  halves = only_if(x <= enter, ~high_x)
+    | only_if(x >= exit, high_x)
+    | only_if(y <= enter, ~high_y)
+    | only_if(y >= exit, high_y)
+    | only_if(z <= enter, ~high_z)
+    | only_if(z >= exit, high_z)
+
+  // A quarter is missed if it's past one plane, and short of another that's crossed no later.
+  quarters = only_if(x <= y, high_y & ~high_x)
+    | only_if(y <= x, high_x & ~high_y)
+    | only_if(x <= z, high_z & ~high_x)
+    | only_if(z <= x, high_x & ~high_z)
+    | only_if(y <= z, high_z & ~high_y)
+    | only_if(z <= y, high_y & ~high_z)
+
+  ~(halves | quarters)
+}
+
+spec fn octant_at<Time: Number>(middle: [Time; 3], time: Time) -> Int {
+  Int(middle[0] <= time) + 2 * Int(middle[1] <= time) + 4 * Int(middle[2] <= time)
+}
+
+// For each mirror and each node's byte, the byte with its octants mirrored.
+const mirrored: List<u8> = List.filled_by(8 * 256, index => {
+  var byte: u8 = 0
+  for octant in 0..8 {
+    byte |= u8((index >> octant) & 1) << (octant ^ (index / 256))
+  }
+
+  byte
+})
+
+// The ray has to enter the cell. It does so at the last of the near faces that it crosses.
+fn hit_on(cell: Cuboid, ray: Ray) -> Hit {
+  var entry = Fraction { numerator: 0, denominator: 1 }, squared_length = 0.0
+  for axis, gap in near_gaps(cell, ray) {
+    speed = ray.step[axis].abs()
+    squared_length += F64(speed) * F64(speed)
+    if speed > 0 and i128(gap) * entry.denominator > i128(entry.numerator) * speed {
+      entry = Fraction { numerator: gap, denominator: speed }
+    }
+  }
+
+  Hit {
+    cell,
+    entry,
+    distance: squared_length.sqrt() * F64(entry.numerator) / F64(entry.denominator),
+  }
+}
