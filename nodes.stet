@@ -31,6 +31,8 @@ pub type Nodes {
   bits_before_word: List<u16>,
 }
 
+Nodes is Equal
+
 // Returns none unless the bytes are exactly one tree of this depth.
 pub fn Nodes.of_bytes(take bytes: List<u8>, depth: Depth) -> Nodes? {
   if bytes.is_empty() or bytes[top] > 1 or bytes[1..].has(0) { return none }
@@ -50,6 +52,9 @@ pub fn Nodes.of_bytes(take bytes: List<u8>, depth: Depth) -> Nodes? {
   bits_before_word.reserve_exact(start.ceil_div(8))
   var total = 0, block_total = 0
   for word in 0..start.ceil_div(8) {
+    invariant 0 <= total - block_total <= 64 * ((word + words_per_block - 1) % words_per_block + 1)
+    invariant 0 <= block_total and total <= 64 * word
+
     if word % words_per_block == 0 {
       bits_before_block.push(total)
       block_total = total
@@ -63,6 +68,8 @@ pub fn Nodes.of_bytes(take bytes: List<u8>, depth: Depth) -> Nodes? {
 }
 
 fn count_bits(bytes: [u8]) -> Size {
+  claim result <= 8 * bytes.size
+
   whole = bytes.size.round_down(8)
   var count = bytes[whole..].sum(byte => byte.count_ones())
   for at in 0..whole by 8 { count += bytes.load_le64(at).count_ones() }

@@ -12,6 +12,7 @@ import ./grid as grids
 import ./nodes { Nodes }
 import ./rays { Ray }
 import ./regions
+import ./saving
 import ./sections
 
 pub const max_coordinate = geometry.max_coordinate
@@ -25,6 +26,7 @@ pub type Depth = grids.Depth
 pub type Level = grids.Level
 pub type Grid = grids.Grid
 pub type GridError = grids.GridError
+pub type LoadError = saving.LoadError
 pub type Fraction = rays.Fraction
 pub type Hit = rays.Hit
 pub type Axis = sections.Axis
@@ -68,8 +70,18 @@ pub fn Builder.finish(take self) -> Octree {
 // A finished scan, which never changes.
 pub type Octree { pub readonly grid: Grid, nodes: Nodes }
 
+Octree is Equal
+
 // How many bytes of memory the tree's data takes.
 pub fn Octree.memory_size(self) -> Size { @nodes.memory_size() }
+
+// Returns the scan as bytes to save. They depend only on the grid and on which cells are occupied.
+pub fn Octree.to_bytes(self) -> List<u8> { saving.encode(@grid, @nodes) }
+
+pub fn Octree.from_bytes(bytes: [u8]) -> Octree fails LoadError {
+  (grid, nodes) = saving.decode(bytes)
+  Octree { grid, nodes }
+}
 
 pub data NoSuchLevel { level: Int, coarsest: Depth }
 
