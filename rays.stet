@@ -128,8 +128,10 @@ fn search_grid<Time: Number>(
   if level == nodes.depth { return 0 }
 
   var course = Course { level, mirror, spans: [cell_spans; max_depth] }
+  var x = cell_spans[0], y = cell_spans[1], z = cell_spans[2]
   for coarser in 1..nodes.depth {
-    course.spans[coarser] = arrays.map(course.spans[coarser - 1], span => span + span)
+    (x, y, z) = (x + x, y + y, z + z)
+    course.spans[coarser] = [x, y, z]
   }
 
   search(nodes, course, root, 0, nodes.depth - 1, whole)
