@@ -12,3 +12,12 @@
 5. A cross-section shows all of the occupied cells that its plane cuts, and no others.
 6. The tree takes one byte for each occupied cube that's divided, with no links. Building it takes memory for the occupied cells, and not for the points.
 7. A saved scan loads as it was, and a damaged one is refused.
+
+## Other rules
+- A grid is a cube that starts at the scan's lowest corner, and is 4, 8, 16 or more cells on a side. It takes any point in that cube, even one past the `highest` that it was made for.
+- A box's sides are parallel to the axes, and it can't be flat.
+- A ray that starts in an occupied cell hits that cell, at a distance of 0. A sight line that ends in one is blocked by it, so use `hit.cell.contains(end)` to see if that's all that was in the way.
+- A hit's `entry` is an exact fraction, not in its lowest terms. Its `distance` is a float, which is worked out after the cell is chosen.
+- A plane that lies between two layers of cells cuts the higher one, and a plane outside the grid cuts nothing.
+- The cells of a section or a box come in the tree's order, and not by rows.
+- The same grid and occupied cells always save as the same bytes.

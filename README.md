@@ -1,3 +1,77 @@
 # tomb_octree
+Stores a laser scan of an interior as one byte per occupied cube, with no links, and answers sight lines, clearances and cross-sections straight from those bytes, at any level of detail. Points go in a batch at a time and aren't kept, so the scan can be far larger than memory.
 
-A scanned interior, stored as one byte per occupied cube. SPEC.md says what it is for.
+Add it to a program with `stet add DIR field/tomb_octree`, where DIR is this folder.
+
+```stet
+import field/tomb_octree { Builder, Cuboid, Direction, Grid, Point }
+
+fn main() {
+  // The scan's lowest and highest corners, and the size of a cell, all in millimeters.
+  var builder = Builder(Grid.covering(Point(0, 0, 0), Point(8000, 4000, 3000), cell_size: 10))
+  builder.add([Point(5003, 2000, 1500), Point(5004, 2010, 1500)])  // Call this for each batch.
+  tomb = builder.finish()
+  view = tomb.view()
+
+  if view.cast(Point(1000, 2000, 1500), Direction { x: 1, y: 0, z: 0 }) is some(hit) {
+    Console.print("the wall is {hit.distance} mm away")  // 4000
+  }
+
+  crate = Cuboid { low: Point(4000, 1500, 1000), high: Point(4990, 2500, 2000) }
+  Console.print("{view.is_clear(crate)}")  // true
+  Console.print("{tomb.view(level: 3).is_clear(crate)}")  // false, as 80 mm cells add bulk
+  Console.print("{view.cross_section(:z, 1500).squares.size} cells are cut")  // 2
+}
+```
+
+demo/main.stet scans a made-up tomb, asks it some questions, and draws a plan and a section. Build it with `stet build demo/main.stet -o tmp/demo`, and run `tmp/demo`.
+
+## The calls
+Every position is a whole number of your scan's own unit, up to 2^40 either side of zero. For numbers from outside, `Coordinate.of`, `Cuboid.between` and `Direction.along` return none where a literal would panic.
+
+| Call | What it does |
+|-|-|
+| `Grid.covering(lowest, highest, cell_size)` | Makes a grid, of up to 2^21 cells on a side. |
+| `builder.add(points)` | Adds a batch. If a point is outside the grid, it fails and adds none. |
+| `builder.finish()` | Returns the Octree. |
+| `tree.to_bytes()`, `Octree.from_bytes(bytes)` | Save and load it. saving.stet describes the format. |
+| `tree.view(level)` | Looks at it on one level, without a copy. Level 0 is the finest and the default, and each one up to `tree.grid.depth` doubles the cells' width. |
+| `view.cast(start, direction)` | Returns the first occupied cell that a ray enters, and how far away it is. |
+| `view.sight_line(start, end)` | Does the same between two points, including both. It's none if nothing is in the way. |
+| `view.is_clear(box)`, `view.obstacle(box)` | Say whether a box overlaps no occupied cell, or return one that it does. |
+| `view.cross_section(axis, at)` | Returns the squares that a plane at right angles to an axis cuts. |
+| `view.each_cell(box, visit)` | Visits the occupied cells that a box overlaps. |
+| `view.is_occupied(point)` | Says whether a point is in an occupied cell. |
+
+- **A cell or a box holds its low faces, but not its high ones.** So a box may touch an occupied cell and be clear.
+- **Only surfaces are scanned.** A box that's wholly inside the rock, or outside the grid, is clear. Ask about places that you know are in the room.
+- **Choose cells that are wider than the points' spacing and error,** or use a coarser view. Otherwise walls have pinholes that a ray can pass through.
+
+## Size and speed
+The finest cells are bits in their parents' bytes. A table of running bit counts, which is rebuilt on loading, finds a child in constant time. It adds about 6% for a scan of walls, and at most about a quarter.
+
+These are for the demo's tomb, as 248 million points in 142 million cells of 2 mm, on one core of a shared Xeon. To repeat them, build bench/main.stet as you would the demo, and run it with the arguments `1 2`.
+
+| | |
+|-|-|
+| The tree | 37 MB, and under 120 MB while it's built |
+| Adding a point | 12 to 18 ns |
+| A sight line across the chamber | 0.7 µs |
+| A ray to a wall | 1.7 µs, or 0.7 µs on level 3 |
+| A box of 600 mm | 1 µs |
+| A section of 35,000 cells | 0.8 ms |
+
+A box takes longer the more wall there is within a few cells of its faces. Points that are far apart cost the most: 50 million of them, scattered over the largest grid, take 240 ns and 15 bytes each.
+
+## What's proved
+- A point is snapped to a cell that holds it, and that cell's coarser cells hold all of it.
+- A batch is refused exactly when one of its points is outside the grid, and a refused batch changes nothing. A grid that's made for two corners holds them both.
+- No two cells have the same path from the root.
+- A box is turned into just the finest cells that it overlaps, and a cross-section into just its plane.
+- Within one cube, a box's search picks exactly the eighths that overlap those cells. A ray's picks exactly the eighths that it enters, given its times for crossing the cube's planes. Working out its times for the whole grid can't overflow.
+- No bytes can make loading panic.
+
+## What's only tested
+The proofs cover those steps, and not the whole answers. Collecting the cells into a tree, finding children by counting bits, and the searches from the root are only tested. So it's by tests, against a plain list of cells with exact fractions, that no scanned point is lost at any level, a clear box overlaps nothing, a ray reports the first cell that it enters, and a section is complete. Those use random scenes of every depth, with rays and boxes aimed at cells' faces, edges and corners.
+
+It's also tested that a saved scan loads as it was, that a flipped bit or a missing end is refused, and that repeated points take no more memory. test/large_scan.stet checks a scan of 15 million points. Other sums and indexes are checked at run time, and would panic rather than give a wrong answer.
