@@ -8,7 +8,6 @@
 // A cell holds its low faces, so a rising ray is in the next cell as soon as it reaches the plane,
 // and a falling one just afterward. So times are doubled, and falling crossings get the odd ones.
 
-import arrays
 import ./geometry { Coordinate, Cuboid, Point, max_coordinate }
 import ./grid { Grid, Level, max_depth }
 import ./nodes { Nodes, root, top }
@@ -57,19 +56,16 @@ pub fn first_hit(nodes: Nodes, grid: Grid, level: Level, ray: Ray) -> Hit? {
 
   mirror = Int(ray.step[0] < 0) + 2 * Int(ray.step[1] < 0) + 4 * Int(ray.step[2] < 0)
   path = try if is_narrow {
-    narrow = Passage {
-      near: arrays.map(whole.near, time => Int(time)),
-      enter: Int(whole.enter),
-      exit: Int(whole.exit),
-    }
-
-    search_grid(nodes, level, mirror, narrow, arrays.map(spans, span => Int(span)))
+    narrow = Passage { near: narrowed(whole.near), enter: Int(whole.enter), exit: Int(whole.exit) }
+    search_grid(nodes, level, mirror, narrow, narrowed(spans))
   } else {
     search_grid(nodes, level, mirror, whole, spans)
   }
 
   hit_on(grid.cell_bounds(cell_at(path), level), ray)
 }
+
+fn narrowed(times: [i128; 3]) -> [Int; 3] { [Int(times[0]), Int(times[1]), Int(times[2])] }
 
 // Returns the ray's passage through the whole grid, and its times to cross a cell of level 0.
 fn schedule(grid: Grid, ray: Ray) -> (Passage<i128>, [i128; 3]) {
@@ -78,7 +74,7 @@ fn schedule(grid: Grid, ray: Ray) -> (Passage<i128>, [i128; 3]) {
   bounds = grid.bounds()
   width = bounds.high.x - bounds.low.x
   gaps = near_gaps(bounds, ray)
-  speeds = arrays.map(ray.step, step => max(step.abs(), 1))
+  speeds = [max(ray.step[0].abs(), 1), max(ray.step[1].abs(), 1), max(ray.step[2].abs(), 1)]
 
   // Along an axis where the ray stands still, it's treated as too slow to move by one unit before
   // it has left the grid along another.
