@@ -1,0 +1,13 @@
+import tomb_octree { GridError, LoadError, NoSuchLevel, OutsideGrid, Point }
+
+test "a failure says what went wrong, with its numbers" {
+  expect "{GridError.too_many_cells}"
+    == "the scan is more than 2097152 cells across, so use larger cells"
+
+  outside = OutsideGrid { index: 4, point: Point(1, -2, 3) }
+  expect "{outside}" == "point 4, at (1, -2, 3), is outside the grid"
+
+  too_coarse = NoSuchLevel { level: 9, coarsest: 3 }
+  expect "{too_coarse}" == "there's no level 9, as this scan has 0 to 3"
+  expect "{LoadError.unknown_version(2)}" == "this scan is in version 2 of the format, and not 1"
+}
