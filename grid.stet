@@ -146,8 +146,6 @@ proof fn rounds_outward(grid: Grid, index: CellIndex, level: Level) {
 
   spec end = ((index >> level) + 1) << level
   prove index < end <= 1 << grid.depth by bits
-  prove low + side == end * grid.cell_size by { cases level }
-  prove end * grid.cell_size <= (1 << grid.depth) * grid.cell_size
 }
 
 // Turning a box into a range of cells neither misses a cell that it overlaps, nor adds one.
@@ -161,6 +159,7 @@ pub proof fn ranges_are_exact(grid: Grid, box: Cuboid, cell: Cell) {
   rounds_outward(grid, cell.y, 0)
   rounds_outward(grid, cell.z, 0)
   if grid.cells_overlapping(box) is some(range) {
+    // On each axis, cells are in the same order as their faces.
     keeps_order(range.low.x, cell.x, grid.cell_size)
     keeps_order(range.low.y, cell.y, grid.cell_size)
     keeps_order(range.low.z, cell.z, grid.cell_size)
