@@ -5,9 +5,11 @@
 // in a list, which is merged into the sorted bricks whenever it gets long. So memory grows with the
 // occupied bricks, however many points there are.
 
-import ./grid { Cell, Depth, max_depth }
+import ./geometry { Point }
+import ./grid { Cell, Depth, Grid, max_depth }
 import ./nodes { Nodes }
 import ./paths { path_to }
+import ./snapping { Position, cell_of, snap_all }
 
 // A brick is a cell of this level.
 const brick_level = 2
@@ -40,7 +42,15 @@ pub fn Bricks.new(cache_bits: CacheBits = default_cache_bits) -> Bricks {
   Bricks { cache_bits, cache: List.filled(1 << cache_bits, Slot {}) }
 }
 
-pub inline fn Bricks.add(edit self, cell: Cell) {
+// Returns false, and adds nothing, if a point is outside the grid.
+pub fn Bricks.add(edit self, grid: Grid, points: [Point]) -> Bool {
+  var positions = List<Position>.filled(points.size, 0)
+  if not snap_all(grid, points, edit positions) { return false }
+  for position in positions { @add_cell(cell_of(position)) }
+  true
+}
+
+inline fn Bricks.add_cell(edit self, cell: Cell) {
   position = brick_position(cell)
   at = Int((position *% 0x9e37_79b9_7f4a_7c15) >> (64 - @cache_bits))
   if @cache[at].position != position {

@@ -30,7 +30,7 @@ fn plain_bytes(cells: [Cell], depth: Int) -> List<u8> {
 
 fn built_bytes(cells: [Cell], depth: Depth, cache_bits: CacheBits) -> List<u8> {
   var bricks = Bricks(cache_bits)
-  for cell in cells { bricks.add(cell) }
+  for cell in cells { bricks.add_cell(cell) }
   copy bricks.into_nodes(depth).bytes()
 }
 
@@ -53,7 +53,7 @@ test "crowded cells give the plain version's bytes, whatever the cache" (seed: I
 test "scanning the same cells again takes no more memory" {
   var bricks = Bricks(2)
   for _ in 0..100 {
-    for n in 0..400 { bricks.add(Cell { x: n % 20 * 4, y: n / 20 * 4, z: 0 }) }
+    for n in 0..400 { bricks.add_cell(Cell { x: n % 20 * 4, y: n / 20 * 4, z: 0 }) }
     expect bricks.sorted.size <= 400 and bricks.waiting.size <= 50
   }
 }

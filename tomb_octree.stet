@@ -33,6 +33,9 @@ pub type Axis = sections.Axis
 pub type Square = sections.Square
 pub type Section = sections.Section
 
+// The most points that are snapped at once. It bounds the memory that a long batch takes.
+const longest_piece = 1 << 16
+
 // Collects a scan. It keeps the cells that the points fall in, and not the points.
 pub type Builder { pub readonly grid: Grid, bricks: Bricks }
 
@@ -49,17 +52,19 @@ pub fn Builder.new(grid: Grid) -> Builder { Builder { grid, bricks: Bricks() } }
 
 // Adds a batch of points, in any order. If one is outside the grid, none of them is added.
 pub fn Builder.add(edit self, points: [Point]) fails OutsideGrid {
-  claim fails == points.any(point => not (old @grid).bounds().contains(point))
-  claim if fails { identical(self, old self) }
+  tested claim fails == points.any(point => not (old @grid).bounds().contains(point))
+  tested claim if fails { identical(self, old self) }
 
-  grid = @grid
-  bounds = grid.bounds()
+  // A short batch is checked as it's snapped. A long one has to be checked before it's divided.
+  if points.size <= longest_piece and @bricks.add(@grid, points) { return }
+
+  bounds = @grid.bounds()
   if points.find_where(point => not bounds.contains(point)) is some(index) {
     fail OutsideGrid { index, point: points[index] }
   }
 
-  for point in points {
-    @bricks.add(grid.snap(point) else panic("every point was checked"))
+  for piece in points.chunks(longest_piece) {
+    if not @bricks.add(@grid, piece) { panic("every point was checked") }
   }
 }
 

@@ -56,3 +56,13 @@ test "a wall takes less than half a byte for each cell" {
   expect tree.view().cell_count() == points.size
   expect tree.memory_size() < points.size * 2 / 5
 }
+
+test "a long batch is kept whole, or refused whole for its last point" {
+  var points = List.filled_by(70_000, n => Point(n % 300, n / 300, 1))
+  var builder = Builder(Grid.covering(Point(0, 0, 0), Point(511, 511, 511), 1))
+  builder.add(points)
+  for edit point in points { point.z = 9 }
+  points.push(Point(0, 0, 512))
+  expect builder.add(points) fails OutsideGrid { index: 70_000, .. }
+  expect builder.finish().view().cell_count() == 70_000
+}
