@@ -67,7 +67,7 @@ pub fn Nodes.of_bytes(take bytes: List<u8>, depth: Depth) -> Nodes? {
   Nodes { padded: bytes, size: end, depth, cell_counts, bits_before_block, bits_before_word }
 }
 
-fn count_bits(bytes: [u8]) -> Size {
+pub fn count_bits(bytes: [u8]) -> Size {
   claim result <= 8 * bytes.size
 
   whole = bytes.size.round_down(8)

@@ -36,35 +36,46 @@ fn Divisor.new(divisor: Int) -> Divisor {
 
 inline fn Divisor.divide(self, number: u32) -> u64 { (u64(number) * u64(@factor)) >> @shift }
 
-// Works out each point's position. Returns false if one is outside the grid, and then the
-// positions mean nothing.
-pub fn snap_all(grid: Grid, points: [Point], edit positions: [Position]) -> Bool {
-  require positions.size == points.size
-
+// Adds each point's position to a list. If one is outside the grid, it returns false and adds none.
+pub fn snap_all(grid: Grid, points: [Point], edit positions: List<Position>) -> Bool {
   tested claim result == points.all(point => grid.bounds().contains(point))
+  tested claim positions.size == old positions.size + (if result { points.size } else { 0 })
+  tested claim positions[..old positions.size] == old positions
   tested claim if result {
-    every i in 0..points.size { grid.snap(points[i]) == cell_of(positions[i]) }
+    every i in 0..points.size {
+      grid.snap(points[i]) == cell_of(positions[old positions.size + i])
+    }
   }
 
-  var done: Size = 0
-  if grid.cell_size << grid.depth <= 1 << narrow_bits {
-    done = points.size.round_down(lanes)
-    if not snap_rows(grid, points[..done], edit positions[..done]) { return false }
-  }
+  start = positions.size
+  is_narrow = grid.cell_size << grid.depth <= 1 << narrow_bits
+  in_rows = if is_narrow { points.size.round_down(lanes) } else { 0 }
+  is_inside = (in_rows == 0
+      or snap_rows(grid, Divisor(grid.cell_size), points[..in_rows], edit positions))
+    and snap_singly(grid, points[in_rows..], edit positions)
 
-  for at in done..points.size {
-    positions[at] = position_of(grid.snap(points[at]) else return false)
+  if not is_inside { positions.truncate(start) }
+  is_inside
+}
+
+fn snap_singly(grid: Grid, points: [Point], edit positions: List<Position>) -> Bool {
+  for point in points {
+    positions.push(position_of(grid.snap(point) else return false))
   }
 
   true
 }
 
-simd fn snap_rows(grid: Grid, points: [Point], edit positions: [Position]) -> Bool {
-  require positions.size == points.size, grid.cell_size << grid.depth <= 1 << narrow_bits
+simd fn snap_rows(
+  grid: Grid,
+  divisor: Divisor,
+  points: [Point],
+  edit positions: List<Position>,
+) -> Bool {
+  require grid.cell_size << grid.depth <= 1 << narrow_bits
 
   origin = grid.origin
   last = (grid.cell_size << grid.depth) - 1
-  divisor = Divisor(grid.cell_size)
 
   // These go negative if a point is on the wrong side of any of the grid's faces.
   var margins = [0; lanes], at: Size = 0
@@ -78,12 +89,14 @@ simd fn snap_rows(grid: Grid, points: [Point], edit positions: [Position]) -> Bo
     }
 
     // The wraps only change a point that's outside, whose position isn't used.
+    var row = [u64(0); lanes]
     for k in 0..lanes {
-      positions[at + k] = divisor.divide(u32.wrap(x[k]))
+      row[k] = divisor.divide(u32.wrap(x[k]))
         | (divisor.divide(u32.wrap(y[k])) <<% max_depth)
         | (divisor.divide(u32.wrap(z[k])) <<% (2 * max_depth))
     }
 
+    positions.extend(row)
     at += lanes
   }
 

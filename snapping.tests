@@ -21,7 +21,7 @@ test "a batch is snapped as its points are one at a time" (seed: Int) {
     Point(origin.x + offsets[0], origin.y + offsets[1], origin.z + offsets[2])
   })
 
-  var positions = List<Position>.filled(points.size, 0)
+  var positions = List<Position>()
   expect snap_all(grid, points, edit positions)
   for at, point in points { expect grid.snap(point) == cell_of(positions[at]) }
 
@@ -35,4 +35,5 @@ test "a batch is snapped as its points are one at a time" (seed: Int) {
   }
 
   expect not snap_all(grid, points, edit positions)
+  expect positions.size == points.size
 }

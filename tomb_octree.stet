@@ -6,7 +6,7 @@
 
 pub module
 
-import ./bricks { Bricks }
+import ./collecting { Collector }
 import ./geometry
 import ./grid as grids
 import ./nodes { Nodes }
@@ -37,7 +37,7 @@ pub type Section = sections.Section
 const longest_piece = 1 << 16
 
 // Collects a scan. It keeps the cells that the points fall in, and not the points.
-pub type Builder { pub readonly grid: Grid, bricks: Bricks }
+pub type Builder { pub readonly grid: Grid, cells: Collector }
 
 // `index` is the point's position in its batch.
 pub data OutsideGrid { index: Size, point: Point }
@@ -48,7 +48,7 @@ OutsideGrid is Shown {
   }
 }
 
-pub fn Builder.new(grid: Grid) -> Builder { Builder { grid, bricks: Bricks() } }
+pub fn Builder.new(grid: Grid) -> Builder { Builder { grid, cells: Collector() } }
 
 // Adds a batch of points, in any order. If one is outside the grid, none of them is added.
 pub fn Builder.add(edit self, points: [Point]) fails OutsideGrid {
@@ -56,7 +56,7 @@ pub fn Builder.add(edit self, points: [Point]) fails OutsideGrid {
   tested claim if fails { identical(self, old self) }
 
   // A short batch is checked as it's snapped. A long one has to be checked before it's divided.
-  if points.size <= longest_piece and @bricks.add(@grid, points) { return }
+  if points.size <= longest_piece and @cells.add(@grid, points) { return }
 
   bounds = @grid.bounds()
   if points.find_where(point => not bounds.contains(point)) is some(index) {
@@ -64,12 +64,12 @@ pub fn Builder.add(edit self, points: [Point]) fails OutsideGrid {
   }
 
   for piece in points.chunks(longest_piece) {
-    if not @bricks.add(@grid, piece) { panic("every point was checked") }
+    if not @cells.add(@grid, piece) { panic("every point was checked") }
   }
 }
 
 pub fn Builder.finish(take self) -> Octree {
-  Octree { grid: @grid, nodes: (take @bricks).into_nodes(@grid.depth) }
+  Octree { grid: @grid, nodes: (take @cells).into_nodes(@grid.depth) }
 }
 
 // A finished scan, which never changes.

@@ -1,0 +1,131 @@
+// Blocks of 16 by 16 by 16 cells, in which the builder keeps a scan.
+//
+// A block that's being changed is a bitmap. At other times it's packed as the bytes that its nodes
+// will have in the tree, and so takes hardly more memory than it will there.
+
+import masks { bitmask_x16, bitmask_x64 }
+import ./nodes { count_bits }
+
+// A block is a cell of this level.
+pub const block_level = 4
+
+// Bit n is for the cell whose path within the block is n. So each word is a brick of 4 by 4 by 4
+// cells, and its eight bytes are the tree's bytes for the brick's octants.
+pub type Bitmap = [u8; 512]
+
+pub const empty_bitmap: Bitmap = [0; 512]
+
+// Bit n of `bricks` is set if the brick whose path within the block is n is occupied.
+pub data Block { path: u64, bricks: u64 }
+
+// Some blocks, with their two lowest levels of nodes: a byte for each occupied brick, and one for
+// each of its occupied octants.
+pub data Packed { blocks: List<Block> = [], bricks: List<u8> = [], leaves: List<u8> = [] }
+
+// Where a block starts in each list of a Packed.
+pub data Place { block: Size = 0, brick: Size = 0, leaf: Size = 0 }
+
+pub fn Packed.end(self) -> Place {
+  Place { block: @blocks.size, brick: @bricks.size, leaf: @leaves.size }
+}
+
+// Returns the place of a later block.
+pub simd fn Packed.advance(self, from: Place, block: Size) -> Place {
+  brick = from.brick + @blocks[from.block..block].sum(skipped => skipped.bricks.count_ones())
+  Place { block, brick, leaf: from.leaf + count_bits(@bricks[from.brick..brick]) }
+}
+
+// Adds another's blocks, from one place up to another.
+pub fn Packed.extend(edit self, other: Packed, from: Place, to: Place) {
+  @blocks.extend(other.blocks[from.block..to.block])
+  @bricks.extend(other.bricks[from.brick..to.brick])
+  @leaves.extend(other.leaves[from.leaf..to.leaf])
+}
+
+// Adds a block, and leaves its bitmap empty for the next one.
+pub simd fn Packed.push(edit self, path: u64, edit bitmap: Bitmap) {
+  occupied = bitmask_x64(brick => bitmap.load_le64(8 * brick) != 0)
+  var brick = @bricks.size, leaf = @leaves.size, rest = occupied
+  @blocks.push(Block { path, bricks: occupied })
+  @bricks.grow_by(occupied.count_ones(), 0)
+  @leaves.grow_by(8 * occupied.count_ones(), 0)
+  while rest != 0 {
+    at = 8 * masks.first_set_bit(rest)
+    rest = masks.clear_first_set_bit(rest)
+    cells = bitmap.load_le64(at)
+    bitmap.store_le64(at, 0)
+    octants = occupied_bytes(cells)
+    @bricks[brick] = octants
+    @leaves.store_le64(leaf, shuffled(cells, packing[octants]))
+    brick += 1
+    leaf += octants.count_ones()
+  }
+
+  @leaves.truncate(leaf)
+}
+
+// Adds a block's cells to a bitmap, and returns the place of the next block.
+pub simd fn Packed.unpack(self, place: Place, edit bitmap: Bitmap) -> Place {
+  var brick = place.brick, leaf = place.leaf, rest = @blocks[place.block].bricks
+  while rest != 0 {
+    at = 8 * masks.first_set_bit(rest)
+    rest = masks.clear_first_set_bit(rest)
+    octants = @bricks[brick]
+    bitmap.store_le64(at, bitmap.load_le64(at) | brick_at(@leaves, leaf, octants))
+    brick += 1
+    leaf += octants.count_ones()
+  }
+
+  Place { block: place.block + 1, brick, leaf }
+}
+
+// Returns a brick's cells, given its byte and where its leaves start.
+pub inline fn brick_at(leaves: [u8], first: Size, octants: u8) -> u64 {
+  word = if first + 8 <= leaves.size {
+    leaves.load_le64(first)
+  } else {
+    leaves[first..].load_le64_padded()
+  }
+
+  shuffled(word, unpacking[octants])
+}
+
+// Returns a bit for each byte that isn't 0.
+pub inline fn occupied_bytes(word: u64) -> u8 {
+  bytes = widened(word)
+  u8.wrap(bitmask_x16(k => bytes[k] != 0))
+}
+
+// Byte k of the result is byte `order[k]` of the word, or 0 if that's 8.
+inline fn shuffled(word: u64, order: [u8; 16]) -> u64 {
+  bytes = widened(word)
+  var moved = [u8(0); 16]
+  for k in 0..16 { moved[k] = bytes[order[k] & 15] }
+  moved.load_le64(0)
+}
+
+// The smallest vector has 16 bytes.
+inline fn widened(word: u64) -> [u8; 16] {
+  low = word.le_bytes()
+  var bytes = [u8(0); 16]
+  for k in 0..8 { bytes[k] = low[k] }
+  bytes
+}
+
+// For each node's byte, the orders that close up its empty octants, and that put them back.
+const packing = orders(true)
+const unpacking = orders(false)
+
+fn orders(is_packing: Bool) -> [[u8; 16]; 256] {
+  var all = [[u8(8); 16]; 256]
+  for byte, edit order in all {
+    var count = 0
+    for octant in 0..8 {
+      if (byte >> octant) & 1 == 0 { continue }
+      if is_packing { order[count] = u8(octant) } else { order[octant] = u8(count) }
+      count += 1
+    }
+  }
+
+  all
+}
