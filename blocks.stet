@@ -3,7 +3,8 @@
 // A block that's being changed is a bitmap. At other times it's packed as the bytes that its nodes
 // will have in the tree, and so takes hardly more memory than it will there.
 
-import masks { bitmask_x16, bitmask_x64 }
+import masks { bitmask_x64 }
+import ./bricks { occupied_bytes, packed, unpacked }
 import ./nodes { count_bits }
 
 // A block is a cell of this level.
@@ -56,7 +57,7 @@ pub simd fn Packed.push(edit self, path: u64, edit bitmap: Bitmap) {
     bitmap.store_le64(at, 0)
     octants = occupied_bytes(cells)
     @bricks[brick] = octants
-    @leaves.store_le64(leaf, shuffled(cells, packing[octants]))
+    @leaves.store_le64(leaf, packed(cells, octants))
     brick += 1
     leaf += octants.count_ones()
   }
@@ -80,52 +81,12 @@ pub simd fn Packed.unpack(self, place: Place, edit bitmap: Bitmap) -> Place {
 }
 
 // Returns a brick's cells, given its byte and where its leaves start.
-pub inline fn brick_at(leaves: [u8], first: Size, octants: u8) -> u64 {
+inline fn brick_at(leaves: [u8], first: Size, octants: u8) -> u64 {
   word = if first + 8 <= leaves.size {
     leaves.load_le64(first)
   } else {
     leaves[first..].load_le64_padded()
   }
 
-  shuffled(word, unpacking[octants])
-}
-
-// Returns a bit for each byte that isn't 0.
-pub inline fn occupied_bytes(word: u64) -> u8 {
-  bytes = widened(word)
-  u8.wrap(bitmask_x16(k => bytes[k] != 0))
-}
-
-// Byte k of the result is byte `order[k]` of the word, or 0 if that's 8.
-inline fn shuffled(word: u64, order: [u8; 16]) -> u64 {
-  bytes = widened(word)
-  var moved = [u8(0); 16]
-  for k in 0..16 { moved[k] = bytes[order[k] & 15] }
-  moved.load_le64(0)
-}
-
-// The smallest vector has 16 bytes.
-inline fn widened(word: u64) -> [u8; 16] {
-  low = word.le_bytes()
-  var bytes = [u8(0); 16]
-  for k in 0..8 { bytes[k] = low[k] }
-  bytes
-}
-
-// For each node's byte, the orders that close up its empty octants, and that put them back.
-const packing = orders(true)
-const unpacking = orders(false)
-
-fn orders(is_packing: Bool) -> [[u8; 16]; 256] {
-  var all = [[u8(8); 16]; 256]
-  for byte, edit order in all {
-    var count = 0
-    for octant in 0..8 {
-      if (byte >> octant) & 1 == 0 { continue }
-      if is_packing { order[count] = u8(octant) } else { order[octant] = u8(count) }
-      count += 1
-    }
-  }
-
-  all
+  unpacked(word, octants)
 }

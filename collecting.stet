@@ -7,7 +7,7 @@
 import ./blocks { block_level }
 import ./geometry { Point }
 import ./grid { Depth, Grid }
-import ./nodes { Nodes }
+import ./nodes { Nodes, padding }
 import ./pages { Page }
 import ./patches { BitmapCount, Patch, Workspace, max_bitmaps }
 import ./snapping { Position, snap_all }
@@ -90,7 +90,7 @@ fn tree_bytes(take all_pages: List<Page>, depth: Depth) -> List<u8> {
     + all_pages.sum(page => page.packed.bricks.size + page.packed.leaves.size)
 
   var bytes = List<u8>()
-  bytes.reserve_exact(size.round_up(8))
+  bytes.reserve_exact(size + padding)
   for level in reverse upper { bytes.extend(level) }
   for page in all_pages { bytes.extend(page.packed.bricks) }
   for page in take all_pages { bytes.extend(page.packed.leaves) }

@@ -7,6 +7,7 @@
 // Node 0 isn't a cube of the grid. It has the whole grid as its octant 0, so its byte is 1, or 0 if
 // nothing was scanned. That way every cell, even the coarsest, is a bit in some byte.
 
+import ./bricks { unpacked }
 import ./grid { Cell, Depth, Level }
 import ./paths { Octant, path_to }
 
@@ -16,10 +17,17 @@ pub const top = 0
 pub const root = 1
 
 // This is the most for which a count within a block fits in a u16.
-const words_per_block = 1024
+const block_bits = 10
+const words_per_block = 1 << block_bits
+
+// There's a milestone for every 128 nodes.
+const stretch_bits = 7
+
+// Nodes adds this many bytes to a tree's, so leave room for them.
+pub const padding = 8
 
 pub type Nodes {
-  // These are padded with zeros to a whole number of 8-byte words.
+  // These are padded with zeros, so that a word can be read from any of them.
   padded: List<u8>,
   size: Size,
   pub readonly depth: Depth,
@@ -29,6 +37,9 @@ pub type Nodes {
   // lowest nodes, which are most of a tree, have no children to find, and so have no entries.
   bits_before_block: List<Size>,
   bits_before_word: List<u16>,
+  // The same counts again, but few enough to stay in the cache. They only guide prefetching, so it
+  // does no harm if they wrap.
+  milestones: List<u32>,
 }
 
 Nodes is Equal
@@ -46,10 +57,12 @@ pub fn Nodes.of_bytes(take bytes: List<u8>, depth: Depth) -> Nodes? {
   }
 
   if end != bytes.size { return none }
-  bytes.grow_to(end.round_up(8), 0)
+  bytes.grow_by(padding, 0)
 
   var bits_before_block = List<Size>(), bits_before_word = List<u16>()
   bits_before_word.reserve_exact(start.ceil_div(8))
+  var milestones = List<u32>()
+  milestones.reserve_exact((start >> stretch_bits) + 2)
   var total = 0, block_total = 0
   for word in 0..start.ceil_div(8) {
     invariant 0 <= total - block_total <= 64 * ((word + words_per_block - 1) % words_per_block + 1)
@@ -60,11 +73,21 @@ pub fn Nodes.of_bytes(take bytes: List<u8>, depth: Depth) -> Nodes? {
       block_total = total
     }
 
+    if word % (1 << (stretch_bits - 3)) == 0 { milestones.push(u32.wrap(total)) }
     bits_before_word.push(u16(total - block_total))
     total += bytes.load_le64(word * 8).count_ones()
   }
 
-  Nodes { padded: bytes, size: end, depth, cell_counts, bits_before_block, bits_before_word }
+  milestones.push(u32.wrap(total))
+  Nodes {
+    padded: bytes,
+    size: end,
+    depth,
+    cell_counts,
+    bits_before_block,
+    bits_before_word,
+    milestones,
+  }
 }
 
 pub fn count_bits(bytes: [u8]) -> Size {
@@ -80,17 +103,50 @@ pub fn Nodes.bytes(self) -> [u8] { @padded[..@size] }
 
 // The memory that the bytes and their counts take.
 pub fn Nodes.memory_size(self) -> Size {
-  @padded.size + 8 * (@cell_counts.size + @bits_before_block.size) + 2 * @bits_before_word.size
+  @padded.size
+    + 8 * (@cell_counts.size + @bits_before_block.size)
+    + 2 * @bits_before_word.size
+    + 4 * @milestones.size
 }
 
 // Returns a node's byte.
-pub inline fn Nodes.occupied_octants(self, node: Size) -> u8 { @padded[node] }
+pub inline fn Nodes.occupied_octants(self, node: Int) -> u8 { @padded[node] }
 
 // Returns the node for an occupied octant. The octant can't be a cell of level 0, which has none.
 pub inline fn Nodes.child(self, node: Size, octant: Octant) -> Size {
   word = node / 8
   earlier = @padded.load_le64(word * 8) & ((u64(1) << (node % 8 * 8 + octant)) - 1)
   1 + @bits_before_block[word / words_per_block] + @bits_before_word[word] + earlier.count_ones()
+}
+
+// Returns the node for a node's first occupied octant. The others follow it.
+pub inline fn Nodes.first_child(self, node: Int) -> Int {
+  word = node >> 3
+  earlier = @padded.load_le64(word * 8) & ((u64(1) << ((node & 7) * 8)) - 1)
+  1 + @bits_before_word[word] + earlier.count_ones() + @bits_before_block[word >> block_bits]
+}
+
+// Returns which of the 4 by 4 by 4 cells two levels below a node are occupied. Bit n is for the one
+// whose path from the node is n.
+pub inline fn Nodes.grandchildren(self, node: Int, first_child: Int) -> u64 {
+  unpacked(@padded.load_le64(first_child), @padded[node])
+}
+
+// Starts to bring some nodes of one level into the cache, along with their children. Finding those
+// exactly would mean waiting for the nodes, so it guesses, and takes a node to have about four.
+pub inline fn Nodes.prefetch(self, first: Int, count: Int, children_are_parents: Bool) {
+  @padded.prefetch(first)
+  @padded.prefetch(first + count)
+  @bits_before_word.prefetch(first >> 3)
+
+  stretch = first >> stretch_bits
+  (before, after) = (@milestones[stretch], @milestones[stretch + 1])
+  along = first & ((1 << stretch_bits) - 1)
+  guess = Int(before) + ((Int(after -% before) * along) >> stretch_bits)
+  @padded.prefetch(guess - 8)
+  @padded.prefetch(guess + 2 * count + 8)
+  @padded.prefetch(guess + 4 * count + 24)
+  if children_are_parents { @bits_before_word.prefetch((guess + 2 * count) >> 3) }
 }
 
 // Whether a cell of the given level is occupied.

@@ -1,4 +1,5 @@
-// Finds the first occupied cell along a ray, using only whole numbers.
+// Finds the first occupied cell along a ray, using only whole numbers. This is the plain way, which
+// takes any ray. marching.stet gives the same answers more quickly, and falls back on it.
 //
 // A ray crosses a plane of the grid at the time `gap / speed`, both taken along that plane's axis.
 // Multiplying by all three speeds makes every such time a whole number, so crossings are put in

@@ -14,7 +14,7 @@
 import crc
 import ./geometry { Coordinate, Point }
 import ./grid { CellSize, Depth, Grid }
-import ./nodes { Nodes }
+import ./nodes { Nodes, padding }
 
 const signature = "TOMBOCT"
 const version: u8 = 1
@@ -59,9 +59,8 @@ pub fn decode(bytes: [u8]) -> (Grid, Nodes) fails LoadError {
   if end < header_size or bytes.load_le32(end) != crc.crc32(0, bytes[..end]) { fail :damaged }
   grid = decode_grid(bytes) else fail :damaged
 
-  // Nodes pads its bytes to a whole word, and shouldn't have to move them for that.
   var node_bytes = List<u8>()
-  node_bytes.reserve_exact((end - header_size).round_up(8))
+  node_bytes.reserve_exact(end - header_size + padding)
   node_bytes.extend(bytes[header_size..end])
   (grid, Nodes.of_bytes(node_bytes, grid.depth) else fail :damaged)
 }

@@ -6,9 +6,11 @@
 
 pub module
 
+import ./airspace { Airspace }
 import ./collecting { Collector }
 import ./geometry
 import ./grid as grids
+import ./marching
 import ./nodes { Nodes }
 import ./rays { Ray }
 import ./regions
@@ -69,23 +71,28 @@ pub fn Builder.add(edit self, points: [Point]) fails OutsideGrid {
 }
 
 pub fn Builder.finish(take self) -> Octree {
-  Octree { grid: @grid, nodes: (take @cells).into_nodes(@grid.depth) }
+  Octree.of(@grid, (take @cells).into_nodes(@grid.depth))
 }
 
 // A finished scan, which never changes.
-pub type Octree { pub readonly grid: Grid, nodes: Nodes }
+pub type Octree { pub readonly grid: Grid, nodes: Nodes, air: Airspace }
 
 Octree is Equal
 
+fn Octree.of(grid: Grid, take nodes: Nodes) -> Octree {
+  air = Airspace.of(grid, nodes)
+  Octree { grid, nodes, air }
+}
+
 // How many bytes of memory the tree's data takes.
-pub fn Octree.memory_size(self) -> Size { @nodes.memory_size() }
+pub fn Octree.memory_size(self) -> Size { @nodes.memory_size() + @air.memory_size() }
 
 // Returns the scan as bytes to save. They depend only on the grid and on which cells are occupied.
 pub fn Octree.to_bytes(self) -> List<u8> { saving.encode(@grid, @nodes) }
 
 pub fn Octree.from_bytes(bytes: [u8]) -> Octree fails LoadError {
   (grid, nodes) = saving.decode(bytes)
-  Octree { grid, nodes }
+  Octree.of(grid, nodes)
 }
 
 pub data NoSuchLevel { level: Int, coarsest: Depth }
@@ -100,11 +107,11 @@ NoSuchLevel is Shown {
 // has cells that are twice as wide as the one before, up to `grid.depth`, which has only one.
 pub fn Octree.view(self, level: Int = 0) -> View fails NoSuchLevel {
   if level < 0 or level > @grid.depth { fail NoSuchLevel { level, coarsest: @grid.depth } }
-  View { grid: @grid, nodes: @nodes, level }
+  View { grid: @grid, nodes: @nodes, air: @air, level }
 }
 
 // A cell of a view is occupied if any scanned point is inside it.
-pub type View { grid: Grid, nodes: read Nodes, pub readonly level: Level }
+pub type View { grid: Grid, nodes: read Nodes, air: read Airspace, pub readonly level: Level }
 
 // The length of a side of this view's cells.
 pub fn View.cell_size(self) -> Int { @grid.cell_size << @level }
@@ -152,12 +159,12 @@ pub fn View.cross_section(self, axis: Axis, at: Int) -> Section {
 // start outside the grid.
 pub fn View.cast(self, start: Point, direction: Direction) -> Hit? {
   ray = Ray { start, step: [direction.x, direction.y, direction.z], is_endless: true }
-  rays.first_hit(@nodes, @grid, @level, ray)
+  marching.first_hit(@nodes, @air, @grid, @level, ray)
 }
 
 // Returns the first occupied cell on the line from `start` to `end`, including both ends, or none
 // if nothing is in the way. A line that ends on a scanned wall hits that wall.
 pub fn View.sight_line(self, start: Point, end: Point) -> Hit? {
   ray = Ray { start, step: [end.x - start.x, end.y - start.y, end.z - start.z], is_endless: false }
-  rays.first_hit(@nodes, @grid, @level, ray)
+  marching.first_hit(@nodes, @air, @grid, @level, ray)
 }

@@ -1,0 +1,88 @@
+// A brick is 4 by 4 by 4 cells of any level, as one word.
+//
+// Bit n is for the cell whose path within the brick is n. So its eight bytes are the tree's bytes
+// for its octants, except that the tree leaves out the ones that are 0. These functions are for a
+// `simd fn` to call, where each takes a few instructions.
+
+import masks { bitmask_x16 }
+import ./paths { Octant }
+
+// Closes up a brick's empty octants, given which are occupied.
+pub inline fn packed(brick: u64, octants: u8) -> u64 { shuffled(brick, packing[octants]) }
+
+// Returns the brick whose occupied octants are a word's first bytes.
+pub inline fn unpacked(word: u64, octants: u8) -> u64 { shuffled(word, unpacking[octants]) }
+
+// Reflects a brick in the axes whose bits are set in `mirror`.
+pub inline fn mirrored(brick: u64, mirror: Octant) -> u64 {
+  reflection = reflections[mirror]
+  bytes = widened(brick)
+  var moved = [u8(0); 16], flipped = [u8(0); 16]
+  for k in 0..16 { moved[k] = bytes[reflection.order[k] & 15] }
+  for k in 0..16 {
+    flipped[k] = reflection.low[moved[k] & 15] | reflection.high[moved[k] >> 4]
+  }
+
+  flipped.load_le64(0)
+}
+
+// Where each byte comes from, and what each value of its low and its high four bits becomes.
+data Reflection { order: [u8; 16], low: [u8; 16], high: [u8; 16] }
+
+const reflections = all_reflections()
+
+fn all_reflections() -> [Reflection; 8] {
+  var all = [Reflection { order: [8; 16], low: [0; 16], high: [0; 16] }; 8]
+  for mirror, edit reflection in all {
+    for octant in 0..8 { reflection.order[octant] = u8(octant ^ mirror) }
+    for bits in 0..16 {
+      for octant in 0..4 {
+        bit = u8((bits >> octant) & 1)
+        reflection.low[bits] |= bit << (octant ^ mirror)
+        reflection.high[bits] |= bit << ((octant + 4) ^ mirror)
+      }
+    }
+  }
+
+  all
+}
+
+// Returns a bit for each byte that isn't 0.
+pub inline fn occupied_bytes(word: u64) -> u8 {
+  bytes = widened(word)
+  u8.wrap(bitmask_x16(k => bytes[k] != 0))
+}
+
+// Byte k of the result is byte `order[k]` of the word, or 0 if that's 8.
+inline fn shuffled(word: u64, order: [u8; 16]) -> u64 {
+  bytes = widened(word)
+  var moved = [u8(0); 16]
+  for k in 0..16 { moved[k] = bytes[order[k] & 15] }
+  moved.load_le64(0)
+}
+
+// The smallest vector has 16 bytes.
+inline fn widened(word: u64) -> [u8; 16] {
+  low = word.le_bytes()
+  var bytes = [u8(0); 16]
+  for k in 0..8 { bytes[k] = low[k] }
+  bytes
+}
+
+// For each node's byte, the orders that close up its empty octants, and that put them back.
+const packing = orders(true)
+const unpacking = orders(false)
+
+fn orders(is_packing: Bool) -> [[u8; 16]; 256] {
+  var all = [[u8(8); 16]; 256]
+  for byte, edit order in all {
+    var count = 0
+    for octant in 0..8 {
+      if (byte >> octant) & 1 == 0 { continue }
+      if is_packing { order[count] = u8(octant) } else { order[octant] = u8(count) }
+      count += 1
+    }
+  }
+
+  all
+}

@@ -1,0 +1,105 @@
+// A ray's times for crossing the planes of the coarse map, when they all fit in 64 bits.
+//
+// The times are exact, and mean what they do in rays.stet. So do the mirrored axes, along which
+// cells are counted from the side of the map that the ray leaves behind.
+
+import ./airspace { Airspace, Bit }
+import ./geometry { Cuboid, Point }
+import ./grid { CellSize }
+import ./paths { Octant }
+import ./rays { Fraction, Hit, Offset, Ray }
+
+pub type Time = Int where -(1 << 61) <= it <= 1 << 61
+
+// How long a ray takes to cross a cell along one axis. It's short enough for any plane of the map.
+pub type Span = Int where 2 <= it < 1 << 53
+
+pub data Course {
+  falls: [Bit; 3],
+  // How far the ray has to go to the planes of the map's near faces, and when it crosses them.
+  gaps: [Offset; 3],
+  near: [Time; 3],
+  // Its spans for a cell of the map.
+  spans: [Span; 3],
+  // When it ends, or leaves the map.
+  exit: Time,
+}
+
+// Returns none if a time might not fit.
+pub inline fn Course.of(ray: Ray, air: Airspace) -> Course? {
+  start = [ray.start.x, ray.start.y, ray.start.z]
+  var falls: [Bit; 3] = [0; 3], gaps: [Offset; 3] = [0; 3], speeds = [0; 3]
+
+  // These only have to be at least the largest distance and speed, and not much more.
+  var farthest = air.widest, fastest = 0
+  for axis in 0..3 {
+    falls[axis] = -(ray.step[axis] >> 63)
+    gaps[axis] = negated_if(falls[axis], air.faces[axis][falls[axis]] - start[axis])
+    speeds[axis] = max(ray.step[axis].abs(), 1)
+    farthest |= gaps[axis].abs()
+    fastest |= speeds[axis]
+  }
+
+  // A time is twice the product of a distance and two speeds, or of two distances and a speed.
+  (distance_bits, speed_bits) = (farthest.bit_width() + 1, fastest.bit_width())
+  if distance_bits + max(distance_bits, speed_bits) + speed_bits > 59 { return none }
+
+  // A line that's longer than any of those distances leaves the map before it ends.
+  is_endless = ray.is_endless or speed_bits > distance_bits
+  var exit: Time = if is_endless { 1 << 61 } else { 2 * speeds[0] * speeds[1] * speeds[2] + 1 }
+  var near: [Time; 3] = [0; 3], spans: [Span; 3] = [2; 3]
+  for axis in 0..3 {
+    // As in rays.stet, a ray that stands still along an axis is treated as very slow.
+    others = speeds[(axis + 1) % 3] * speeds[(axis + 2) % 3]
+    per_unit = 2 * if ray.step[axis] == 0 { fastest << distance_bits } else { others }
+    near[axis] = per_unit * gaps[axis] + falls[axis]
+    spans[axis] = try Span.of(per_unit * air.side)
+    exit = min(exit, near[axis] + air.counts[axis] * spans[axis])
+  }
+
+  Course { falls, gaps, near, spans, exit }
+}
+
+// A branch here would be guessed wrong half of the time.
+inline fn negated_if(condition: Bit, distance: Int) -> Int { distance * (1 - 2 * condition) }
+
+pub inline fn Course.mirror(self) -> Octant { @falls[0] + 2 * @falls[1] + 4 * @falls[2] }
+
+// When the ray crosses a plane of the map along each axis.
+pub inline fn Course.times_at(self, x: u8, y: u8, z: u8) -> [Int; 3] {
+  [@near[0] + x * @spans[0], @near[1] + y * @spans[1], @near[2] + z * @spans[2]]
+}
+
+// Returns the ray's hit on a cube that it enters. `near` has its times for the cube's near faces,
+// and `inset` has how far those are from the map's.
+pub inline fn Course.hit(
+  self,
+  ray: Ray,
+  near: [Int; 3],
+  inset: [Offset; 3],
+  side: CellSize,
+) -> Hit {
+  start = [ray.start.x, ray.start.y, ray.start.z]
+  var low = [0; 3], latest = 0, numerator = 0, denominator = 1, squared_length = 0.0
+  for axis in 0..3 {
+    gap = @gaps[axis] + inset[axis]
+    low[axis] = start[axis] + negated_if(@falls[axis], gap + @falls[axis] * side)
+    speed = ray.step[axis].abs()
+    squared_length += F64(speed) * F64(speed)
+
+    // It enters by the last face that it crosses, or by the first of those if there's a tie.
+    is_later = -Int(near[axis] >> 1 > latest)
+    numerator ^= (numerator ^ gap) & is_later
+    denominator ^= (denominator ^ speed) & is_later
+    latest = max(latest, near[axis] >> 1)
+  }
+
+  Hit {
+    cell: Cuboid {
+      low: Point(low[0], low[1], low[2]),
+      high: Point(low[0] + side, low[1] + side, low[2] + side),
+    },
+    entry: Fraction { numerator, denominator },
+    distance: squared_length.sqrt() * F64(numerator) / F64(denominator),
+  }
+}
