@@ -7,6 +7,18 @@
 import masks { bitmask_x16 }
 import ./paths { Octant }
 
+// For each axis, and each cell of a brick, the cell's index along that axis.
+pub const indexes: [[u8; 64]; 3] = [indexes_along(0), indexes_along(1), indexes_along(2)]
+
+fn indexes_along(axis: Int) -> [u8; 64] {
+  var all = [u8(0); 64]
+  for path, edit index in all {
+    index = u8(((path >> axis) & 1) + 2 * ((path >> (axis + 3)) & 1))
+  }
+
+  all
+}
+
 // Closes up a brick's empty octants, given which are occupied.
 pub inline fn packed(brick: u64, octants: u8) -> u64 { shuffled(brick, packing[octants]) }
 
@@ -62,7 +74,7 @@ inline fn shuffled(word: u64, order: [u8; 16]) -> u64 {
 }
 
 // The smallest vector has 16 bytes.
-inline fn widened(word: u64) -> [u8; 16] {
+pub inline fn widened(word: u64) -> [u8; 16] {
   low = word.le_bytes()
   var bytes = [u8(0); 16]
   for k in 0..8 { bytes[k] = low[k] }

@@ -7,14 +7,14 @@
 import hint
 import masks
 import ./airspace { Airspace }
-import ./bricks { mirrored }
+import ./bricks { indexes, mirrored }
 import ./clearings { Triple }
 import ./courses { Course, Time }
 import ./divisors { Divisor }
 import ./grid { Grid, Level, max_depth }
 import ./nodes { Nodes }
 import ./rays { Hit, Offset, Ray }
-import ./shadows { Shadows, indexes }
+import ./shadows { Shadows }
 
 pub simd fn first_hit(nodes: Nodes, air: Airspace, grid: Grid, level: Level, ray: Ray) -> Hit? {
   if level >= air.level { return plain_hit(nodes, grid, level, ray) }

@@ -1,57 +1,6 @@
 import random { Rng }
-import ./collecting { Collector }
 import ./geometry { Point, max_coordinate }
-
-data Scan { grid: Grid, nodes: Nodes, points: List<Point> }
-
-fn scan_of(grid: Grid, take points: List<Point>) -> Scan {
-  var collector = Collector()
-  if not collector.add(grid, points) { panic("a point is outside the grid") }
-  Scan { grid, nodes: collector.into_nodes(grid.depth), points }
-}
-
-// Clumps of points in part of a grid, so that the map seldom starts at the grid's origin.
-fn random_scan(edit rng: Rng) -> Scan {
-  depth = if rng.chance(0.8) { rng.between(2, 7) } else { rng.between(8, max_depth) }
-  cell_size = if rng.chance(0.9) { rng.between(1, 5) } else { rng.between(1, 1 << (36 - depth)) }
-  origin = around(Point(0, 0, 0), 1 << rng.below(38), edit rng)
-  grid = Grid.of_parts(origin, cell_size, depth) else panic("it's within range")
-  width = cell_size << depth
-  center =
-    Point(origin.x + rng.below(width), origin.y + rng.below(width), origin.z + rng.below(width))
-  reach = max(width >> rng.below(depth), 1)
-
-  var points = List<Point>()
-  for _ in 0..rng.below(30) {
-    clump = around(center, reach, edit rng)
-    for _ in 0..rng.between(1, 30) { points.push(around(clump, 4 * cell_size, edit rng)) }
-  }
-
-  scan_of(grid, points.filter(point => grid.bounds().contains(point)))
-}
-
-fn around(center: Point, reach: Int, edit rng: Rng) -> Point {
-  Point(
-    center.x + rng.between(-reach, reach),
-    center.y + rng.between(-reach, reach),
-    center.z + rng.between(-reach, reach),
-  )
-}
-
-// On or beside the corner of a cell of any level that's near a point, or else further off.
-fn random_spot(scan: Scan, edit rng: Rng) -> Point {
-  grid = scan.grid
-  cell = grid.snap(rng.choice(scan.points) else grid.origin) else panic("it was scanned")
-  level = rng.between(0, grid.depth)
-  bounds = grid.cell_bounds(cell.at_level(level), level)
-  corner = Point(
-    if rng.chance(0.5) { bounds.low.x } else { bounds.high.x },
-    if rng.chance(0.5) { bounds.low.y } else { bounds.high.y },
-    if rng.chance(0.5) { bounds.low.z } else { bounds.high.z },
-  )
-
-  around(corner, [0, 0, 1, grid.cell_size << level][rng.below(4)], edit rng)
-}
+import ./scans { Scan, around, random_scan, random_spot, scan_of }
 
 fn random_ray(scan: Scan, edit rng: Rng) -> Ray {
   start = random_spot(scan, edit rng)

@@ -132,6 +132,12 @@ pub inline fn Nodes.grandchildren(self, node: Int, first_child: Int) -> u64 {
   unpacked(@padded.load_le64(first_child), @padded[node])
 }
 
+// Starts to bring a node into the cache, and if it's asked to, what's needed to find its children.
+pub inline fn Nodes.prefetch_one(self, node: Int, with_counts: Bool) {
+  @padded.prefetch(node)
+  if with_counts { @bits_before_word.prefetch(node >> 3) }
+}
+
 // Starts to bring some nodes of one level into the cache, along with their children. Finding those
 // exactly would mean waiting for the nodes, so it guesses, and takes a node to have about four.
 pub inline fn Nodes.prefetch(self, first: Int, count: Int, children_are_parents: Bool) {

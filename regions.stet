@@ -1,4 +1,5 @@
 // Finds the occupied cells in a block of the grid. It only opens nodes that overlap the block.
+// This is the plain way. clearance.stet is quicker at telling whether there are any.
 
 import ./grid { Cell, CellRange, Level, max_depth }
 import ./nodes { Nodes, top }

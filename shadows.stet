@@ -6,19 +6,8 @@
 // that the line only comes close to may be picked, but none that the ray enters is left out.
 
 import masks { bitmask_x64 }
+import ./bricks { indexes }
 import ./courses { Span }
-
-// For each axis, and each cell of a brick, the cell's index along that axis.
-pub const indexes: [[u8; 64]; 3] = [indexes_along(0), indexes_along(1), indexes_along(2)]
-
-fn indexes_along(axis: Int) -> [u8; 64] {
-  var all = [u8(0); 64]
-  for path, edit index in all {
-    index = u8(((path >> axis) & 1) + 2 * ((path >> (axis + 3)) & 1))
-  }
-
-  all
-}
 
 // A ray as it's seen in the plane of two axes. Its unit of time is the power of two for which a
 // cell's range is from 32 to 64 wide, and `scale` is the shift that moves that to a word's top

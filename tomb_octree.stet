@@ -7,10 +7,12 @@
 pub module
 
 import ./airspace { Airspace }
+import ./clearance
 import ./collecting { Collector }
 import ./geometry
 import ./grid as grids
 import ./marching
+import ./margins { Margins }
 import ./nodes { Nodes }
 import ./rays { Ray }
 import ./regions
@@ -75,17 +77,20 @@ pub fn Builder.finish(take self) -> Octree {
 }
 
 // A finished scan, which never changes.
-pub type Octree { pub readonly grid: Grid, nodes: Nodes, air: Airspace }
+pub type Octree { pub readonly grid: Grid, nodes: Nodes, air: Airspace, margins: Margins }
 
 Octree is Equal
 
 fn Octree.of(grid: Grid, take nodes: Nodes) -> Octree {
   air = Airspace.of(grid, nodes)
-  Octree { grid, nodes, air }
+  margins = Margins.of(nodes)
+  Octree { grid, nodes, air, margins }
 }
 
 // How many bytes of memory the tree's data takes.
-pub fn Octree.memory_size(self) -> Size { @nodes.memory_size() + @air.memory_size() }
+pub fn Octree.memory_size(self) -> Size {
+  @nodes.memory_size() + @air.memory_size() + @margins.memory_size()
+}
 
 // Returns the scan as bytes to save. They depend only on the grid and on which cells are occupied.
 pub fn Octree.to_bytes(self) -> List<u8> { saving.encode(@grid, @nodes) }
@@ -107,11 +112,17 @@ NoSuchLevel is Shown {
 // has cells that are twice as wide as the one before, up to `grid.depth`, which has only one.
 pub fn Octree.view(self, level: Int = 0) -> View fails NoSuchLevel {
   if level < 0 or level > @grid.depth { fail NoSuchLevel { level, coarsest: @grid.depth } }
-  View { grid: @grid, nodes: @nodes, air: @air, level }
+  View { grid: @grid, nodes: @nodes, air: @air, margins: @margins, level }
 }
 
 // A cell of a view is occupied if any scanned point is inside it.
-pub type View { grid: Grid, nodes: read Nodes, air: read Airspace, pub readonly level: Level }
+pub type View {
+  grid: Grid,
+  nodes: read Nodes,
+  air: read Airspace,
+  margins: read Margins,
+  pub readonly level: Level,
+}
 
 // The length of a side of this view's cells.
 pub fn View.cell_size(self) -> Int { @grid.cell_size << @level }
@@ -127,11 +138,15 @@ pub fn View.is_occupied(self, point: Point) -> Bool {
 
 // Whether a box overlaps no occupied cell. It may touch one. A box that's clear on one level is
 // clear on every finer one. Space that wasn't scanned, such as the rock behind a wall, is clear.
-pub fn View.is_clear(self, box: Cuboid) -> Bool { @obstacle(box) is none }
+pub fn View.is_clear(self, box: Cuboid) -> Bool {
+  range = @grid.cells_overlapping(box) else return true
+  clearance.is_clear(@nodes, @margins, range, @level)
+}
 
 // Returns one of the occupied cells that a box overlaps, if there are any.
 pub fn View.obstacle(self, box: Cuboid) -> Cuboid? {
   range = try @grid.cells_overlapping(box)
+  if clearance.is_clear(@nodes, @margins, range, @level) { return none }
   @grid.cell_bounds(try regions.find_cell(@nodes, range, @level, _ => true), @level)
 }
 

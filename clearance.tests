@@ -1,0 +1,54 @@
+import random
+import ./geometry { Cuboid, Point }
+import ./regions
+import ./scans { Scan, around, floor_scan, random_scan, random_spot }
+
+// Compares the two ways, with margins and without, and returns their answer.
+fn checked(scan: Scan, margins: [Margins], box: Cuboid, level: Level) -> Bool {
+  range = scan.grid.cells_overlapping(box) else return true
+  expected = regions.find_cell(scan.nodes, range, level, _ => true) is none
+  for choice in margins {
+    expect is_clear(scan.nodes, choice, range, level) == expected
+  }
+
+  expected
+}
+
+fn both_margins(scan: Scan) -> [Margins; 2] { [Margins.empty(), Margins.measure(scan.nodes)] }
+
+test "a block is clear just when the plain way finds nothing in it" (seed: Int) {
+  var rng = random.new(seed)
+  scan = random_scan(edit rng)
+  margins = both_margins(scan)
+  for _ in 0..60 {
+    // A face that's beside a scanned point is where margins matter.
+    point = rng.choice(scan.points) else scan.grid.origin
+    corner = if rng.chance(0.5) {
+      around(point, 2 * scan.grid.cell_size, edit rng)
+    } else {
+      random_spot(scan, edit rng)
+    }
+
+    box = Cuboid.between(corner, random_spot(scan, edit rng)) else continue
+    _ = checked(
+      scan,
+      margins,
+      box,
+      if rng.chance(0.5) { 0 } else { rng.between(0, scan.grid.depth) },
+    )
+  }
+}
+
+test "so it is for wide blocks just above a bumpy floor, and just below it" {
+  var rng = random.new(1), clear = 0
+  scan = floor_scan(edit rng)
+  margins = both_margins(scan)
+  for n in 0..300 {
+    (base, lid) = if n % 3 == 0 { (9, rng.between(59, 63)) } else { (rng.between(63, 67), 200) }
+    low = Point(rng.below(60), rng.below(60), base)
+    high = Point(low.x + rng.between(1, 70), low.y + rng.between(1, 70), lid)
+    clear += Int(checked(scan, margins, Cuboid { low, high }, n % 5 / 3))
+  }
+
+  expect 60 < clear < 240
+}
