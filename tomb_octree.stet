@@ -18,6 +18,7 @@ import ./rays { Ray }
 import ./regions
 import ./saving
 import ./sections
+import ./slicing
 
 pub const max_coordinate = geometry.max_coordinate
 
@@ -162,12 +163,10 @@ pub fn View.each_cell<E>(self, box: Cuboid, visit: fn(Cuboid) fails E) fails E {
 // Returns the occupied cells that hold part of the plane where `axis` equals `at`. A plane that
 // lies between two layers of cells cuts the higher one.
 pub fn View.cross_section(self, axis: Axis, at: Int) -> Section {
-  var squares = List<Square>()
-  if sections.layer_of(@grid.bounds(), axis, at) is some(layer) {
-    @each_cell(layer, cell => squares.push(sections.square_of(cell, axis)))
-  }
-
-  Section { side: @cell_size(), squares }
+  side = @cell_size()
+  layer = sections.layer_of(@grid.bounds(), axis, at) else return Section { side, squares: [] }
+  first = @grid.snap(layer.low) else panic("the layer is inside the grid")
+  Section { side, squares: slicing.squares_at(@nodes, @grid, @level, axis, first) }
 }
 
 // Returns the first occupied cell that a ray enters, which may be the one that it starts in. It can
