@@ -36,6 +36,14 @@ pub simd fn Packed.advance(self, from: Place, block: Size) -> Place {
   Place { block, brick, leaf: from.leaf + count_bits(@bricks[from.brick..brick]) }
 }
 
+// Starts to bring a block of the usual size into the cache.
+pub inline fn Packed.prefetch(self, place: Place) {
+  @blocks.prefetch(place.block)
+  @bricks.prefetch(place.brick)
+  @leaves.prefetch(place.leaf)
+  @leaves.prefetch(place.leaf + 64)
+}
+
 // Adds another's blocks, from one place up to another.
 pub fn Packed.extend(edit self, other: Packed, from: Place, to: Place) {
   @blocks.extend(other.blocks[from.block..to.block])

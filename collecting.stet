@@ -18,7 +18,7 @@ pub data Sizes {
   share: Size = 1 << 17,
   bitmaps: BitmapCount = max_bitmaps,
   // The most blocks in a page.
-  page: Size = 256,
+  page: Size = 1024,
 } where share > 0 and page > 0
 
 // How many shares are worked on at once.
@@ -47,7 +47,7 @@ pub fn Collector.add(edit self, grid: Grid, points: [Point]) -> Bool {
   // Stopping short of a round number keeps the list from doubling once more.
   if @positions.size + points.size > share_count * @sizes.share {
     @make_patches()
-    new = @patches.sum(patch => patch.places.size)
+    new = @patches.sum(patch => patch.starts.size)
     if new * kept_per_new >= @pages.sum(page => page.packed.blocks.size) { @merge_patches() }
   }
 

@@ -93,6 +93,6 @@ test "scanning the same cells again takes no more memory" {
     }
 
     expect collector.pages.sum(page => page.packed.leaves.size) <= 400
-    expect collector.positions.size + collector.patches.sum(patch => patch.places.size) <= 50
+    expect collector.positions.size + collector.patches.sum(patch => patch.starts.size) <= 50
   }
 }

@@ -18,6 +18,7 @@ pub fn merge(edit pages: List<Page>, patches: [Patch], page_size: Size) {
   require page_size > 0
 
   var entries = List<Entry>()
+  entries.reserve_exact(patches.sum(patch => patch.starts.size))
   for number, patch in patches {
     for index, block in patch.packed.blocks {
       entries.push(Entry { path: block.path, patch: u32(number), block: u32(index) })
@@ -45,9 +46,13 @@ pub fn merge(edit pages: List<Page>, patches: [Patch], page_size: Size) {
 
 fn merged(page: Packed, entries: [Entry], patches: [Patch]) -> Packed {
   var out = Packed {}, bitmap = empty_bitmap, place = Place {}, at: Size = 0
-  out.blocks.reserve_exact(page.blocks.size + entries.size)
-  out.bricks.reserve_exact(page.bricks.size + 32 * entries.size)
-  out.leaves.reserve_exact(page.leaves.size + 128 * entries.size + 512)
+
+  // This is room for each path to be a new block of wall.
+  var paths = 1
+  for index in 1..entries.size { paths += Int(entries[index].path != entries[index - 1].path) }
+  out.blocks.reserve_exact(page.blocks.size + paths)
+  out.bricks.reserve_exact(page.bricks.size + 32 * paths)
+  out.leaves.reserve_exact(page.leaves.size + 128 * paths + 512)
   while at < entries.size {
     path = entries[at].path
     var next = place.block
@@ -60,8 +65,9 @@ fn merged(page: Packed, entries: [Entry], patches: [Patch]) -> Packed {
 
     if page.blocks.get(next)?.path == path { place = page.unpack(place, edit bitmap) }
     while at < entries.size and entries[at].path == path {
+      prefetch_ahead(entries, patches, at)
       patch = patches[entries[at].patch]
-      _ = patch.packed.unpack(patch.places[entries[at].block], edit bitmap)
+      _ = patch.packed.unpack(patch.place_of(entries[at].block), edit bitmap)
       at += 1
     }
 
@@ -73,6 +79,14 @@ fn merged(page: Packed, entries: [Entry], patches: [Patch]) -> Packed {
   out.bricks.shrink_to_fit()
   out.leaves.shrink_to_fit()
   out
+}
+
+// Other cores made the patches, so they're slow to arrive. An entry's start has to come first.
+inline fn prefetch_ahead(entries: [Entry], patches: [Patch], at: Size) {
+  if entries.get(at + 6) is some(later) { patches[later.patch].starts.prefetch(later.block) }
+  soon = entries.get(at + 3) else return
+  patch = patches[soon.patch]
+  patch.packed.prefetch(patch.place_of(soon.block))
 }
 
 fn push_divided(edit pages: List<Page>, take page: Page, page_size: Size) {

@@ -9,8 +9,13 @@ import ./grid { max_depth }
 import ./paths { path_to }
 import ./snapping { Position, cell_of }
 
-// Blocks in no order, and where each one starts. Several may have the same path.
-pub data Patch { packed: Packed = Packed {}, places: List<Place> = [] }
+// Blocks in no order, and where each one's bricks and leaves start. Several may have the same path.
+pub data Patch { packed: Packed = Packed {}, starts: List<(u32, u32)> = [] }
+
+pub inline fn Patch.place_of(self, block: Size) -> Place {
+  (brick, leaf) = @starts[block]
+  Place { block, brick, leaf }
+}
 
 // This many bitmaps take 1 MB, which fits in a core's own cache.
 pub const max_bitmaps = 2048
@@ -145,7 +150,7 @@ fn Workspace.add_bitmap(edit self, corner: Position, first_slot: Int, edit patch
 // Moves every block from its bitmap to the patch.
 fn Workspace.pack(edit self, edit patch: Patch) {
   for index, corner in @corners {
-    patch.places.push(patch.packed.end())
+    patch.starts.push((u32(patch.packed.bricks.size), u32(patch.packed.leaves.size)))
     patch.packed.push(path_to(cell_of(corner).at_level(block_level)), edit @bitmaps[index])
   }
 
