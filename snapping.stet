@@ -25,22 +25,22 @@ const lanes = 8
 const narrow_bits = 31
 
 // Dividing a number of `narrow_bits` is the same as multiplying it by `factor`, and shifting.
-data Divisor { factor: u32, shift: Int } where 0 <= shift < 64
+data NarrowDivisor { factor: u32, shift: Int } where 0 <= shift < 64
 
-fn Divisor.new(divisor: Int) -> Divisor {
+fn NarrowDivisor.new(divisor: Int) -> NarrowDivisor {
   require 1 <= divisor <= 1 << narrow_bits
 
   shift = narrow_bits + (divisor - 1).bit_width()
-  Divisor { factor: u32((1 << shift).ceil_div(divisor)), shift }
+  NarrowDivisor { factor: u32((1 << shift).ceil_div(divisor)), shift }
 }
 
-inline fn Divisor.divide(self, number: u32) -> u64 { (u64(number) * u64(@factor)) >> @shift }
+inline fn NarrowDivisor.divide(self, number: u32) -> u64 { (u64(number) * u64(@factor)) >> @shift }
 
 // Adds each point's position to a list. If one is outside the grid, it returns false and adds none.
 pub fn snap_all(grid: Grid, points: [Point], edit positions: List<Position>) -> Bool {
-  tested claim result == points.all(point => grid.bounds().contains(point))
-  tested claim positions.size == old positions.size + (if result { points.size } else { 0 })
-  tested claim positions[..old positions.size] == old positions
+  claim result == points.all(point => grid.bounds().contains(point))
+  claim positions.size == old positions.size + (if result { points.size } else { 0 })
+  claim positions[..old positions.size] == old positions
   tested claim if result {
     every i in 0..points.size {
       grid.snap(points[i]) == cell_of(positions[old positions.size + i])
@@ -51,7 +51,7 @@ pub fn snap_all(grid: Grid, points: [Point], edit positions: List<Position>) -> 
   is_narrow = grid.cell_size << grid.depth <= 1 << narrow_bits
   in_rows = if is_narrow { points.size.round_down(lanes) } else { 0 }
   is_inside = (in_rows == 0
-      or snap_rows(grid, Divisor(grid.cell_size), points[..in_rows], edit positions))
+      or snap_rows(grid, NarrowDivisor(grid.cell_size), points[..in_rows], edit positions))
     and snap_singly(grid, points[in_rows..], edit positions)
 
   if not is_inside { positions.truncate(start) }
@@ -68,24 +68,56 @@ fn snap_singly(grid: Grid, points: [Point], edit positions: List<Position>) -> B
 
 simd fn snap_rows(
   grid: Grid,
-  divisor: Divisor,
+  divisor: NarrowDivisor,
   points: [Point],
   edit positions: List<Position>,
 ) -> Bool {
-  require grid.cell_size << grid.depth <= 1 << narrow_bits
+  require grid.cell_size << grid.depth <= 1 << narrow_bits, points.size % lanes == 0
+
+  claim result == points.all(point => grid.bounds().contains(point))
+  claim positions.size >= old positions.size and positions[..old positions.size] == old positions
+  claim if result { positions.size == old positions.size + points.size }
 
   origin = grid.origin
   last = (grid.cell_size << grid.depth) - 1
 
   // These go negative if a point is on the wrong side of any of the grid's faces.
-  var margins = [0; lanes], at: Size = 0
+  var slack = [0; lanes], at: Size = 0
   while at + lanes <= points.size {
+    invariant at <= points.size and at % lanes == 0 and positions.size == old positions.size + at
+    invariant positions[..old positions.size] == old positions
+    invariant every i in 0..at { slack[i % lanes] < 0 or grid.bounds().contains(points[i]) }
+    invariant if every i in 0..at { grid.bounds().contains(points[i]) } {
+      every k in 0..lanes { slack[k] >= 0 }
+    }
+
     var x = [0; lanes], y = [0; lanes], z = [0; lanes]
-    for k in 0..lanes { x[k] = points[at + k].x - origin.x }
-    for k in 0..lanes { y[k] = points[at + k].y - origin.y }
-    for k in 0..lanes { z[k] = points[at + k].z - origin.z }
     for k in 0..lanes {
-      margins[k] |= x[k] | y[k] | z[k] | (last - x[k]) | (last - y[k]) | (last - z[k])
+      invariant every j in 0..k { x[j] == points[at + j].x - origin.x }
+
+      x[k] = points[at + k].x - origin.x
+    }
+
+    for k in 0..lanes {
+      invariant every j in 0..k { y[j] == points[at + j].y - origin.y }
+
+      y[k] = points[at + k].y - origin.y
+    }
+
+    for k in 0..lanes {
+      invariant every j in 0..k { z[j] == points[at + j].z - origin.z }
+
+      z[k] = points[at + k].z - origin.z
+    }
+
+    spec before = slack
+    for k in 0..lanes {
+      invariant every j in k..lanes { slack[j] == before[j] }
+      invariant every j in 0..k {
+        (slack[j] >= 0) == (before[j] >= 0 and grid.bounds().contains(points[at + j]))
+      }
+
+      slack[k] = with_offsets(slack[k], x[k], y[k], z[k], last)
     }
 
     // The wraps only change a point that's outside, whose position isn't used.
@@ -100,5 +132,13 @@ simd fn snap_rows(
     at += lanes
   }
 
-  margins.all(margin => margin >= 0)
+  slack.all(room => room >= 0)
+}
+
+// Makes a number negative if any of three offsets isn't from 0 to `last`.
+inline fn with_offsets(slack: Int, x: Int, y: Int, z: Int, last: Int) -> Int {
+  claim (result >= 0)
+    == (slack >= 0 and 0 <= x <= last and 0 <= y <= last and 0 <= z <= last) by bits
+
+  slack | x | y | z | (last - x) | (last - y) | (last - z)
 }

@@ -57,8 +57,8 @@ pub fn Builder.new(grid: Grid) -> Builder { Builder { grid, cells: Collector() }
 
 // Adds a batch of points, in any order. If one is outside the grid, none of them is added.
 pub fn Builder.add(edit self, points: [Point]) fails OutsideGrid {
-  tested claim fails == points.any(point => not (old @grid).bounds().contains(point))
-  tested claim if fails { identical(self, old self) }
+  claim fails == points.any(point => not (old @grid).bounds().contains(point))
+  claim if fails { identical(self, old self) }
 
   // A short batch is checked as it's snapped. A long one has to be checked before it's divided.
   if points.size <= longest_piece and @cells.add(@grid, points) { return }
