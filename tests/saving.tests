@@ -1,6 +1,6 @@
 import crc
 import random
-import tomb_octree { Grid, Octree, Point }
+import tomb_octree { Grid, Octree, Point, max_coordinate }
 import ./plain { random_scene, scan_of }
 
 fn sample() -> List<u8> {
@@ -71,4 +71,32 @@ test "an impossible grid is refused, even with a good checksum" {
   var bytes = sample()
   bytes[at] = u8(byte)
   expect Octree.from_bytes(resealed(bytes)) fails :damaged
+}
+
+// A file needn't come from a scanner, and loading works out more from the tree than it reads.
+test "any well-formed tree loads, on any grid, and saves as the same bytes" (seed: Int) {
+  var rng = random.new(seed)
+  depth = if rng.chance(0.5) { rng.between(2, 6) } else { rng.between(2, 21) }
+  largest = 1 << min(41 - depth, 40)
+  cell_size = if rng.chance(0.5) { largest } else { rng.between(1, largest) }
+  var bytes = copy sample()[..8]
+  for _ in 0..3 {
+    bytes.put_le_i64(
+      if rng.chance(0.5) { -max_coordinate } else { max_coordinate - (cell_size << depth) }
+    )
+  }
+
+  bytes.put_le_i64(cell_size)
+  bytes.extend([u8(depth), 1])
+  var count = 1
+  for _ in 0..depth {
+    spread = if count < 300 and rng.chance(0.6) { 256 } else { 1 }
+    level = List.filled_by(count, _ => u8(rng.below(spread) | (1 << rng.below(8))))
+    bytes.extend(level)
+    count = level.sum(byte => byte.count_ones())
+  }
+
+  saved = resealed(bytes + [0, 0, 0, 0])
+  tree = Octree.from_bytes(saved)
+  expect tree.view().cell_count() == count and tree.to_bytes() == saved
 }
