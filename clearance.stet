@@ -5,7 +5,6 @@
 // occupied node that no face cuts is inside the block, and ends the search. Nodes are opened a
 // batch at a time, so that the processor waits for all of their bytes at once.
 
-import hint
 import masks { bitmask_x16, bitmask_x64 }
 import ./bricks { indexes, widened }
 import ./grid { CellRange, Level, max_depth }
@@ -137,7 +136,6 @@ simd fn are_clear(
         }
 
         if rest == 0 { break }
-        hint.cold_path()
         if not are_clear(nodes, margins, reaches, view_level, level - 2, entries[to..to + size]) {
           return false
         }

@@ -4,7 +4,6 @@
 // down the tree two levels at a time, trying the cells of each brick in the order that it meets
 // them. A cell is only opened or hit if its exact times show that the ray enters it.
 
-import hint
 import masks
 import ./airspace { Airspace }
 import ./bricks { indexes, mirrored }
@@ -17,16 +16,11 @@ import ./rays { Hit, Offset, Ray }
 import ./shadows { Shadows }
 
 pub simd fn first_hit(nodes: Nodes, air: Airspace, grid: Grid, level: Level, ray: Ray) -> Hit? {
-  if level >= air.level { return plain_hit(nodes, grid, level, ray) }
-  course = Course.of(ray, air) else return plain_hit(nodes, grid, level, ray)
+  if level >= air.level { return rays.first_hit(nodes, grid, level, ray) }
+  course = Course.of(ray, air) else return rays.first_hit(nodes, grid, level, ray)
   march = March(course)
   at = try march.next_occupied(air, try march.first_cell(air))
   search_from(nodes, air, grid, level, ray, march, at)
-}
-
-fn plain_hit(nodes: Nodes, grid: Grid, level: Level, ray: Ray) -> Hit? {
-  hint.no_inline()
-  rays.first_hit(nodes, grid, level, ray)
 }
 
 // The divisors are for the course's spans.
@@ -41,10 +35,7 @@ inline fn March.new(course: Course) -> March {
 inline fn March.first_cell(self, air: Airspace) -> Triple? {
   course = @course
   enter = max(course.near[0], max(course.near[1], course.near[2]))
-  if enter > 0 or course.exit <= 0 {
-    hint.cold_path()
-    return @cell_at(max(enter, 0))
-  }
+  if enter > 0 or course.exit <= 0 { return @cell_at(max(enter, 0)) }
 
   // This way doesn't have to wait for the ray's own divisors.
   [
@@ -81,7 +72,6 @@ inline fn March.next_occupied(self, air: Airspace, from: Triple) -> Triple? {
     if kind == clearings.occupied { return [x, y, z] }
 
     if kind == clearings.lone {
-      hint.cold_path()
       (x, y, z) = (x + 1, y + 1, z + 1)
     } else {
       ends = air.clearings[kind].ends
@@ -103,8 +93,6 @@ simd fn search_from(
   march: March,
   first: Triple,
 ) -> Hit? {
-  hint.no_inline()
-
   course = march.course
   shadows = Shadows(course.spans)
   var at = copy first, stack: Stack = [Frame {}; max_frames]

@@ -3,7 +3,6 @@
 // A scanner's points come close together, so a thousand blocks take a great many of them. Those
 // blocks are held as bitmaps, where a point only has to set its bit.
 
-import hint
 import ./blocks { Bitmap, Packed, Place, block_level, empty_bitmap }
 import ./grid { max_depth }
 import ./paths { path_to }
@@ -115,8 +114,6 @@ fn set_bits(
 ) -> Size {
   require marks.size == positions.size, slots.size == slot_count, bitmaps.size == corners.size
 
-  hint.no_inline()
-
   for k, mark in marks {
     var slot = slot_in(mark)
     loop {
@@ -127,7 +124,6 @@ fn set_bits(
         break
       }
 
-      hint.cold_path()
       slot = (slot + 1) % slot_count
     }
   }
