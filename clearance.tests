@@ -1,7 +1,8 @@
 import random
 import ./geometry { Cuboid, Point }
+import ./grid { Grid }
 import ./regions
-import ./scans { Scan, around, floor_scan, random_scan, random_spot }
+import ./scans { Scan, around, floor_scan, random_scan, random_spot, scan_of }
 
 // Compares the two ways, with margins and without, and returns their answer.
 fn checked(scan: Scan, margins: [Margins], box: Cuboid, level: Level) -> Bool {
@@ -51,4 +52,26 @@ test "so it is for wide blocks just above a bumpy floor, and just below it" {
   }
 
   expect 60 < clear < 240
+}
+
+test "a margin that's been rounded isn't taken to show a cell in the block" {
+  grid = try Grid.of_parts(Point(0, 0, 0), 1, 12)
+  scan = scan_of(grid, [Point(1500, 1500, 1501)])
+  margins = both_margins(scan)
+  for z in 1497..1506 {
+    above = Cuboid { low: Point(0, 0, z), high: Point(4096, 4096, 4096) }
+    below = Cuboid { low: Point(0, 0, 0), high: Point(4096, 4096, z) }
+    expect checked(scan, margins, above, 0) == (z > 1501)
+    expect checked(scan, margins, below, 0) == (z <= 1501)
+  }
+}
+
+test "one bump in a floor is found, whichever batch it falls in" {
+  grid = try Grid.of_parts(Point(0, 0, 0), 1, 8)
+  floor = List.filled_by(11 * 11, n => Point(8 + n % 11 * 16, 8 + n / 11 * 16, 1))
+  for spot in floor {
+    scan = scan_of(grid, floor + [Point { ..spot, z: 2 }])
+    box = Cuboid { low: Point(0, 0, 2), high: Point(200, 200, 200) }
+    expect not checked(scan, both_margins(scan), box, 0)
+  }
 }
