@@ -26,7 +26,7 @@ const share_count = 4
 
 // A merge can take time for every block in the pages, so it waits until there's a new one for this
 // many of those.
-const kept_per_new = 32
+const kept_per_new = 12
 
 data Worker { workspace: Workspace, patch: Patch = Patch {} }
 
