@@ -10,7 +10,7 @@
 3. A ray reports the first occupied cell that it enters, and rounding never changes the answer.
 4. A coarser view may add bulk, but it never loses anything that was scanned.
 5. A cross-section shows all of the occupied cells that its plane cuts, and no others.
-6. The tree takes one byte for each occupied cube that's divided, with no links. Building it takes memory for the occupied cells, and not for the points.
+6. The tree takes one byte for each occupied cube that's divided, with no links. Whatever speeds up a search is worked out from those bytes, is never saved, and changes no answer. Building the tree takes memory for the occupied cells, and not for the points.
 7. A saved scan loads as it was, and a damaged one is refused.
 
 ## Other rules
@@ -19,5 +19,5 @@
 - A ray that starts in an occupied cell hits that cell, at a distance of 0. A sight line that ends in one is blocked by it, so use `hit.cell.contains(end)` to see if that's all that was in the way.
 - A hit's `entry` is an exact fraction, not in its lowest terms. Its `distance` is a float, which is worked out after the cell is chosen.
 - A plane that lies between two layers of cells cuts the higher one, and a plane outside the grid cuts nothing.
-- The cells of a section or a box come in the tree's order, and not by rows.
+- The cells of a section or a box come in the tree's order, and not by rows. A box's obstacle is the first of them.
 - The same grid and occupied cells always save as the same bytes.

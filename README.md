@@ -48,30 +48,40 @@ Every position is a whole number of your scan's own unit, up to 2^40 either side
 - **Choose cells that are wider than the points' spacing and error,** or use a coarser view. Otherwise walls have pinholes that a ray can pass through.
 
 ## Size and speed
-The finest cells are bits in their parents' bytes. A table of running bit counts, which is rebuilt on loading, finds a child in constant time. It adds about 6% for a scan of walls, and at most about a quarter.
+The finest cells are bits in their parents' bytes, and only those bytes are saved. Three indexes are worked out from them when a tree is finished or loaded. Together they add about 13% for a scan of walls.
+- Running counts of bits find a child in constant time.
+- A coarse map of the empty space lets a ray cross a room in about three steps.
+- The gaps between each large cube's faces and its cells clear a box that's close to a floor or a wall.
 
-These are for the demo's tomb, as 248 million points in 142 million cells of 2 mm, on one core of a shared Xeon. To repeat them, build bench/main.stet as you would the demo, and run it with the arguments `1 2`.
+These are for a tripod scan of a rough chamber, 12 by 7 by 4 m, with 171 million points, on four cores of a shared Xeon whose times vary by a third. To repeat them, build bench/chamber.stet as you would the demo, and run it. The whole run peaks at 150 MB. bench/main.stet times the demo's tomb.
 
-| | |
-|-|-|
-| The tree | 37 MB, and under 120 MB while it's built |
-| Adding a point | 12 to 18 ns |
-| A sight line across the chamber | 0.7 µs |
-| A ray to a wall | 1.7 µs, or 0.7 µs on level 3 |
-| A box of 600 mm | 1 µs |
-| A section of 35,000 cells | 0.8 ms |
+| | Cells of 5 mm | Cells of 2 mm |
+|-|-|-|
+| Occupied cells | 27 million | 118 million |
+| The tree, saved and in memory | 7.5 and 8.6 MB | 54 and 61 MB |
+| Adding a point | 2.2 ns | 4 ns |
+| Loading | 6 ms | 50 ms |
+| A ray, on level 0 and on level 3 | 350 and 170 ns | 720 and 220 ns |
+| A sight line | 85 ns | 80 ns |
+| A box of 0.3 to 2 m | 210 ns | 250 ns |
+| A section, on level 0 and on level 3 | 110 and 7 µs | 300 and 22 µs |
 
-A box takes longer the more wall there is within a few cells of its faces. Points that are far apart cost the most: 50 million of them, scattered over the largest grid, take 240 ns and 15 bytes each.
+- **Building and loading use several cores,** and each question uses one. Adding points takes about twice as long on one core.
+- **Add points in the order that they were scanned.** In a random order each takes 60 to 90 ns, and the builder needs about 100 MB more. Points that are far apart cost the most: 20 million of them, scattered over the largest grid, take 200 ns each and make a tree of 16 bytes each.
+- **Keep a direction's numbers to a few million.** Larger ones give the same answers, but take a plainer search that's about three times slower. So do the coarsest views.
+- A box takes longer the more wall there is within a few cells of its faces.
 
 ## What's proved
-- A point is snapped to a cell that holds it, and that cell's coarser cells hold all of it.
 - A batch is refused exactly when one of its points is outside the grid, and a refused batch changes nothing. A grid that's made for two corners holds them both.
+- A point that's snapped by itself lands in a cell that holds it, and that cell's coarser cells hold all of it. That the builder, which snaps eight at a time, gets the same cells is only tested.
 - No two cells have the same path from the root.
 - A box is turned into just the finest cells that it overlaps, and a cross-section into just its plane.
-- Within one cube, a box's search picks exactly the eighths that overlap those cells. A ray's picks exactly the eighths that it enters, given its times for crossing the cube's planes. Working out its times for the whole grid can't overflow.
-- No bytes can make loading panic.
+- Within one cube, the plain search for a box picks exactly the eighths that overlap those cells. The plain search for a ray picks exactly the eighths that it enters, given its times for crossing the cube's planes, and working out those times for the whole grid can't overflow.
+- No bytes can cause a panic while a saved scan is read and checked. Working out the map and the gaps afterward is only tested.
 
 ## What's only tested
 The proofs cover those steps, and not the whole answers. Collecting the cells into a tree, finding children by counting bits, and the searches from the root are only tested. So it's by tests, against a plain list of cells with exact fractions, that no scanned point is lost at any level, a clear box overlaps nothing, a ray reports the first cell that it enters, and a section is complete. Those use random scenes of every depth, with rays and boxes aimed at cells' faces, edges and corners.
 
-It's also tested that a saved scan loads as it was, that a flipped bit or a missing end is refused, and that repeated points take no more memory. test/large_scan.stet checks a scan of 15 million points. Other sums and indexes are checked at run time, and would panic rather than give a wrong answer.
+Most questions are answered by the quick searches in marching.stet, clearance.stet and slicing.stet, and nothing about those is proved. Tests compare them with the plain ones in rays.stet and regions.stet, on random scans, and test/quick_and_plain.stet does so on the chamber and the demo's tomb.
+
+It's also tested that a saved scan loads as it was, that any well-formed tree loads, that a flipped bit or a missing end is refused, and that repeated points take no more memory. test/large_scan.stet checks a scan of 15 million points. Other sums and indexes are checked at run time, and would panic rather than give a wrong answer.

@@ -5,7 +5,8 @@
 
 import ./geometry { Cuboid, Point, max_coordinate }
 
-// The builder works in bricks of 4 cells on a side, so no grid is smaller than that.
+// The builder and the searches work in bricks of 4 cells on a side, so no grid is smaller than
+// that.
 pub const min_depth = 2
 
 // A cell's path from the root takes three bits for each level, and has to fit in one word.

@@ -1,4 +1,4 @@
-// Puts a scan of 15 million points through the package. That's enough to fill the builder's cache
+// Puts a scan of 15 million points through the package. That's enough to fill the builder's buffer
 // and the tree's blocks of counts many times over, which the small tests don't.
 
 import random
