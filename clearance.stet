@@ -57,8 +57,6 @@ simd fn are_clear(
   var entries = [0; 2 * batch_size], from = 0, count = first_entries.size, level = first_level
   for index, entry in first_entries { entries[index] = entry }
   loop {
-    invariant level <= first_level
-
     if level >= lowest_level and margins.layers.get((level - lowest_level) >> 1) is some(layer) {
       var limits = [u32(0); 16]
       for k in 0..16 {

@@ -66,7 +66,6 @@ pub fn Nodes.of_bytes(take bytes: List<u8>, depth: Depth) -> Nodes? {
   var total = 0, block_total = 0
   for word in 0..start.ceil_div(8) {
     invariant 0 <= total - block_total <= 64 * ((word + words_per_block - 1) % words_per_block + 1)
-    invariant 0 <= block_total and total <= 64 * word
 
     if word % words_per_block == 0 {
       bits_before_block.push(total)

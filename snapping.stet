@@ -85,40 +85,16 @@ simd fn snap_rows(
   var slack = [0; lanes], at: Size = 0
   while at + lanes <= points.size {
     invariant at <= points.size and at % lanes == 0 and positions.size == old positions.size + at
-    invariant positions[..old positions.size] == old positions
     invariant every i in 0..at { slack[i % lanes] < 0 or grid.bounds().contains(points[i]) }
     invariant if every i in 0..at { grid.bounds().contains(points[i]) } {
       every k in 0..lanes { slack[k] >= 0 }
     }
 
     var x = [0; lanes], y = [0; lanes], z = [0; lanes]
-    for k in 0..lanes {
-      invariant every j in 0..k { x[j] == points[at + j].x - origin.x }
-
-      x[k] = points[at + k].x - origin.x
-    }
-
-    for k in 0..lanes {
-      invariant every j in 0..k { y[j] == points[at + j].y - origin.y }
-
-      y[k] = points[at + k].y - origin.y
-    }
-
-    for k in 0..lanes {
-      invariant every j in 0..k { z[j] == points[at + j].z - origin.z }
-
-      z[k] = points[at + k].z - origin.z
-    }
-
-    spec before = slack
-    for k in 0..lanes {
-      invariant every j in k..lanes { slack[j] == before[j] }
-      invariant every j in 0..k {
-        (slack[j] >= 0) == (before[j] >= 0 and grid.bounds().contains(points[at + j]))
-      }
-
-      slack[k] = with_offsets(slack[k], x[k], y[k], z[k], last)
-    }
+    for k in 0..lanes { x[k] = points[at + k].x - origin.x }
+    for k in 0..lanes { y[k] = points[at + k].y - origin.y }
+    for k in 0..lanes { z[k] = points[at + k].z - origin.z }
+    for k in 0..lanes { slack[k] = with_offsets(slack[k], x[k], y[k], z[k], last) }
 
     // The wraps only change a point that's outside, whose position isn't used.
     var row = [u64(0); lanes]
