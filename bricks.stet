@@ -5,6 +5,7 @@
 // `simd fn` to call, where each takes a few instructions.
 
 import masks { bitmask_x16 }
+import ./bits { ones_below }
 import ./paths { Octant }
 
 // For each axis, and each cell of a brick, the cell's index along that axis.
@@ -19,14 +20,45 @@ fn indexes_along(axis: Int) -> [u8; 64] {
   all
 }
 
+pub proof fn indexes_follow_paths(path: Int) {
+  require 0 <= path < 64
+
+  claim indexes[0][path] == 2 * (path / 8 % 2) + path % 2 by { cases path }
+  claim indexes[1][path] == 2 * (path / 16 % 2) + path / 2 % 2 by { cases path }
+  claim indexes[2][path] == 2 * (path / 32) + path / 4 % 2 by { cases path }
+}
+
 // Closes up a brick's empty octants, given which are occupied.
-pub inline fn packed(brick: u64, octants: u8) -> u64 { shuffled(brick, packing[octants]) }
+pub inline fn packed(brick: u64, octants: u8) -> u64 {
+  claim every octant in 0..8 {
+    if has_bit(octants, octant) {
+      byte_of(result, ones_below(octants, octant)) == byte_of(brick, octant)
+    }
+  } by {
+    orders_count_bits(octants, octant)
+  }
+
+  shuffled(brick, packing[octants])
+}
 
 // Returns the brick whose occupied octants are a word's first bytes.
-pub inline fn unpacked(word: u64, octants: u8) -> u64 { shuffled(word, unpacking[octants]) }
+pub inline fn unpacked(word: u64, octants: u8) -> u64 {
+  claim every octant in 0..8 {
+    byte_of(result, octant)
+      == if has_bit(octants, octant) { byte_of(word, ones_below(octants, octant)) } else { 0 }
+  } by {
+    orders_count_bits(octants, octant)
+  }
+
+  shuffled(word, unpacking[octants])
+}
 
 // Reflects a brick in the axes whose bits are set in `mirror`.
 pub inline fn mirrored(brick: u64, mirror: Octant) -> u64 {
+  claim every path in 0..64 { has_bit(result, path) == has_bit(brick, path ^ (9 * mirror)) } by {
+    cases mirror
+  }
+
   reflection = reflections[mirror]
   bytes = widened(brick)
   var moved = [u8(0); 16], flipped = [u8(0); 16]
@@ -61,12 +93,20 @@ fn all_reflections() -> [Reflection; 8] {
 
 // Returns a bit for each byte that isn't 0.
 pub inline fn occupied_bytes(word: u64) -> u8 {
+  claim every octant in 0..8 { has_bit(result, octant) == (byte_of(word, octant) != 0) }
+
   bytes = widened(word)
   u8.wrap(bitmask_x16(k => bytes[k] != 0))
 }
 
 // Byte k of the result is byte `order[k]` of the word, or 0 if that's 8.
 inline fn shuffled(word: u64, order: [u8; 16]) -> u64 {
+  claim every k in 0..8 {
+    if order[k] <= 8 {
+      byte_of(result, k) == if order[k] == 8 { 0 } else { byte_of(word, order[k]) }
+    }
+  }
+
   bytes = widened(word)
   var moved = [u8(0); 16]
   for k in 0..16 { moved[k] = bytes[order[k] & 15] }
@@ -84,6 +124,17 @@ pub inline fn widened(word: u64) -> [u8; 16] {
 // For each node's byte, the orders that close up its empty octants, and that put them back.
 const packing = orders(true)
 const unpacking = orders(false)
+
+proof fn orders_count_bits(octants: u8, octant: Octant) {
+  claim if has_bit(octants, octant) {
+    unpacking[octants][octant] == ones_below(octants, octant)
+      and packing[octants][ones_below(octants, octant)] == octant
+  } else {
+    unpacking[octants][octant] == 8
+  }
+
+  bits.mask_counts_ones(octants, octant)
+}
 
 fn orders(is_packing: Bool) -> [[u8; 16]; 256] {
   var all = [[u8(8); 16]; 256]
