@@ -7,9 +7,14 @@
 // Node 0 isn't a cube of the grid. It has the whole grid as its octant 0, so its byte is 1, or 0 if
 // nothing was scanned. That way every cell, even the coarsest, is a bit in some byte.
 
+import ./bits { byte_at, ones_before, ones_below }
 import ./bricks { unpacked }
+import ./cubes { Cube }
 import ./grid { Cell, Depth, Level }
 import ./paths { Octant, path_to }
+import ./trees { Tree }
+
+part proofs/nodes
 
 pub const top = 0
 
@@ -41,17 +46,41 @@ pub type Nodes {
   // does no harm if they wrap.
   milestones: List<u32>,
 }
+  claim is_padded(@padded, @size)
+  claim @tree().is_whole()
+  claim counts_cells(@cell_counts, @tree())
+  claim @bits_before_word.size == (@tree().start(1) + 7) / 8
+  claim counts_bits(@bits_before_block, @bits_before_word, @padded)
+
+// The bytes, without the padding or anything that was worked out from them.
+pub spec fn Nodes.tree(self) -> Tree {
+  Tree { bytes: @padded[..min(@size, @padded.size)], depth: @depth }
+}
 
 Nodes is Equal
 
 // Returns none unless the bytes are exactly one tree of this depth.
 pub fn Nodes.of_bytes(take bytes: List<u8>, depth: Depth) -> Nodes? {
+  spec tree = Tree { bytes: old bytes, depth }
+
+  claim never panics
+  claim terminates
+  claim (result is not none) == tree.is_whole()
+  claim if result is some(nodes) { nodes.tree() == tree }
+
   if bytes.is_empty() or bytes[top] > 1 or bytes[1..].has(0) { return none }
 
   // Each level has a byte for every bit that's set in the level above.
   var cell_counts = List<Size>.filled(depth + 1, 0)
   var start: Size = 0, end: Size = 1
-  for level in reverse 0..=depth {
+  for level in reverse 0..depth + 1 {
+    invariant start == tree.start(max(level, 1)) and end == tree.start(max(level, 1) - 1)
+    invariant cell_counts.size == depth + 1 and start <= bytes.size
+    invariant every done in level..depth + 1 {
+      cell_counts[done] == tree.start(done - 1) - tree.start(done)
+    }
+
+    proof counts_a_level(tree, level)
     cell_counts[level] = count_bits(try bytes.slice(start, end))
     if level > 0 { (start, end) = (end, end + cell_counts[level]) }
   }
@@ -66,6 +95,9 @@ pub fn Nodes.of_bytes(take bytes: List<u8>, depth: Depth) -> Nodes? {
   var total = 0, block_total = 0
   for word in 0..start.ceil_div(8) {
     invariant 0 <= total - block_total <= 64 * ((word + words_per_block - 1) % words_per_block + 1)
+    invariant total == ones_before(bytes, 8 * word) and bits_before_word.size == word
+    invariant counts_bits(bits_before_block, bits_before_word, bytes)
+    invariant word == 0 or bits_before_block.last() == block_total
 
     if word % words_per_block == 0 {
       bits_before_block.push(total)
@@ -74,6 +106,7 @@ pub fn Nodes.of_bytes(take bytes: List<u8>, depth: Depth) -> Nodes? {
 
     if word % (1 << (stretch_bits - 3)) == 0 { milestones.push(u32.wrap(total)) }
     bits_before_word.push(u16(total - block_total))
+    proof counts_a_word(bytes, word * 8)
     total += bytes.load_le64(word * 8).count_ones()
   }
 
@@ -90,15 +123,32 @@ pub fn Nodes.of_bytes(take bytes: List<u8>, depth: Depth) -> Nodes? {
 }
 
 pub fn count_bits(bytes: [u8]) -> Size {
-  claim result <= 8 * bytes.size
+  claim never panics
+  claim result == ones_before(bytes, bytes.size)
 
   whole = bytes.size.round_down(8)
-  var count = bytes[whole..].sum(byte => byte.count_ones())
-  for at in 0..whole by 8 { count += bytes.load_le64(at).count_ones() }
+  var count = 0
+  for word in 0..whole / 8 {
+    invariant count == ones_before(bytes, 8 * word)
+
+    proof counts_a_word(bytes, 8 * word)
+    count += bytes.load_le64(8 * word).count_ones()
+  }
+
+  for at in whole..bytes.size {
+    invariant count == ones_before(bytes, at)
+
+    count += bytes[at].count_ones()
+  }
+
   count
 }
 
-pub fn Nodes.bytes(self) -> [u8] { @padded[..@size] }
+pub fn Nodes.bytes(self) -> [u8] {
+  claim result == @tree().bytes
+
+  @padded[..@size]
+}
 
 // The memory that the bytes and their counts take.
 pub fn Nodes.memory_size(self) -> Size {
@@ -109,10 +159,17 @@ pub fn Nodes.memory_size(self) -> Size {
 }
 
 // Returns a node's byte.
-pub inline fn Nodes.occupied_octants(self, node: Int) -> u8 { @padded[node] }
+pub inline fn Nodes.occupied_octants(self, node: Int) -> u8 {
+  claim result == @tree().byte(node)
+
+  @padded[node]
+}
 
 // Returns the node for an occupied octant. The octant can't be a cell of level 0, which has none.
 pub inline fn Nodes.child(self, node: Size, octant: Octant) -> Size {
+  claim result == @tree().first_child(node) + ones_below(@tree().byte(node), octant)
+
+  proof counts_up_to(self, node, octant)
   word = node / 8
   earlier = @padded.load_le64(word * 8) & ((u64(1) << (node % 8 * 8 + octant)) - 1)
   1 + @bits_before_block[word / words_per_block] + @bits_before_word[word] + earlier.count_ones()
@@ -120,6 +177,9 @@ pub inline fn Nodes.child(self, node: Size, octant: Octant) -> Size {
 
 // Returns the node for a node's first occupied octant. The others follow it.
 pub inline fn Nodes.first_child(self, node: Int) -> Int {
+  claim result == @tree().first_child(node)
+
+  proof counts_up_to(self, node, 0)
   word = node >> 3
   earlier = @padded.load_le64(word * 8) & ((u64(1) << ((node & 7) * 8)) - 1)
   1 + @bits_before_word[word] + earlier.count_ones() + @bits_before_block[word >> block_bits]
@@ -128,7 +188,11 @@ pub inline fn Nodes.first_child(self, node: Int) -> Int {
 // Returns which of the 4 by 4 by 4 cells two levels below a node are occupied. Bit n is for the one
 // whose path from the node is n.
 pub inline fn Nodes.grandchildren(self, node: Int, first_child: Int) -> u64 {
-  unpacked(@padded.load_le64(first_child), @padded[node])
+  claim if first_child == @tree().first_child(node) { @tree().is_brick_of(result, node) }
+
+  brick = unpacked(@padded.load_le64(first_child), @padded[node])
+  proof if first_child == @tree().first_child(node) { unpacks_children(self, node, brick) }
+  brick
 }
 
 // Starts to bring a node into the cache, and if it's asked to, what's needed to find its children.
@@ -158,10 +222,23 @@ pub inline fn Nodes.prefetch(self, first: Int, count: Int, children_are_parents:
 pub fn Nodes.has(self, cell: Cell, level: Level) -> Bool {
   require level <= @depth
 
+  spec cube = Cube.of(cell, level)
+
+  claim if max(cell.x, max(cell.y, cell.z)) < 1 << (@depth - level) { result == @tree().has(cube) }
+
+  spec is_inside = max(cell.x, max(cell.y, cell.z)) < 1 << (@depth - level)
+  proof trees.finds_root(@tree())
+  proof cubes.ancestors_are_shifts(cube, @depth - level + 1)
   path = path_to(cell)
   var node: Size = top
-  for steps_left in reverse 0..=@depth - level {
+  for steps_left in reverse 0..@depth - level + 1 {
+    invariant if is_inside { @tree().has(cube.at_level(level + steps_left)) }
+    invariant if is_inside and steps_left > 0 {
+      node == @tree().node_of(cube.at_level(level + steps_left))
+    }
+
     octant = Int((path >> (3 * steps_left)) & 7)
+    proof takes_a_step(@tree(), cell, level, steps_left)
     if (@occupied_octants(node) >> octant) & 1 == 0 { return false }
     if steps_left > 0 { node = @child(node, octant) }
   }
