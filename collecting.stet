@@ -77,6 +77,8 @@ fn Collector.merge_patches(edit self) {
 
 // Every cell that was added has to be inside a grid of this depth.
 pub fn Collector.into_nodes(take self, depth: Depth) -> Nodes {
+  claim result.depth == depth
+
   @make_patches()
   (@positions, @workers) = ([], [])
   @merge_patches()

@@ -10,6 +10,10 @@ pub data Point { x: Coordinate, y: Coordinate, z: Coordinate }
 
 pub fn Point.new(x: Coordinate, y: Coordinate, z: Coordinate) -> Point { Point { x, y, z } }
 
+internal spec fn Point.along(self, axis: Int) -> Int {
+  if axis == 0 { @x } else if axis == 1 { @y } else { @z }
+}
+
 // Only the ratios matter, so scale a direction in floats by a million or so, and round it.
 pub data Direction { x: Coordinate, y: Coordinate, z: Coordinate } where x != 0 or y != 0 or z != 0
 

@@ -3,7 +3,10 @@
 // Level 0 has the grid's own cells. Each level above it has cells that are twice as wide, up to
 // level `depth`, whose one cell is the whole grid.
 
+import ./cubes { Cube }
 import ./geometry { Cuboid, Point, max_coordinate }
+
+part proofs/grid
 
 // The builder and the searches work in bricks of 4 cells on a side, so no grid is smaller than
 // that.
@@ -86,10 +89,39 @@ pub fn Grid.bounds(self) -> Cuboid {
 }
 
 // Whether a cell of level 0 is inside the grid.
-spec fn Grid.has(self, cell: Cell) -> Bool { max(cell.x, max(cell.y, cell.z)) < 1 << @depth }
+internal spec fn Grid.has(self, cell: Cell) -> Bool {
+  max(cell.x, max(cell.y, cell.z)) < 1 << @depth
+}
+
+// The cube of a level that a point is in, as if the grid went on for ever.
+internal spec fn Grid.cube_at(self, point: Point, level: Int) -> Cube {
+  Cube {
+    x: (point.x - @origin.x).floor_div(@cell_size),
+    y: (point.y - @origin.y).floor_div(@cell_size),
+    z: (point.z - @origin.z).floor_div(@cell_size),
+    level: 0,
+  }.at_level(level)
+}
+
+internal spec fn Grid.side(self, level: Int) -> Int { @cell_size << max(level, 0) }
+
+// Where a cube's low face is along an axis.
+internal spec fn Grid.face(self, cube: Cube, axis: Int) -> Int {
+  @origin.along(axis) + cube.along(axis) * @side(cube.level)
+}
+
+// Whether a box is just the space that a cube covers.
+internal spec fn Grid.is_box_of(self, box: Cuboid, cube: Cube) -> Bool {
+  every axis in 0..3 {
+    box.low.along(axis) == @face(cube, axis)
+      and box.high.along(axis) == @face(cube, axis) + @side(cube.level)
+  }
+}
 
 // The space that a cell covers.
 internal fn Grid.cell_bounds(self, cell: Cell, level: Level) -> Cuboid {
+  claim @is_box_of(result, Cube.of(cell, level))
+
   side = @cell_size << level
   low = Point(@origin.x + cell.x * side, @origin.y + cell.y * side, @origin.z + cell.z * side)
   Cuboid { low, high: Point(low.x + side, low.y + side, low.z + side) }
@@ -99,8 +131,10 @@ internal fn Grid.cell_bounds(self, cell: Cell, level: Level) -> Cuboid {
 internal fn Grid.snap(self, point: Point) -> Cell? {
   claim (result is not none) == @bounds().contains(point)
   claim if result is some(cell) { @cell_bounds(cell, 0).contains(point) }
+  claim if result is some(cell) { Cube.of(cell, 0) == @cube_at(point, 0) and @has(cell) }
 
   if not @bounds().contains(point) { return none }
+  proof is_inside_with_its_cube(self, point, 0)
 
   Cell {
     x: (point.x - @origin.x) / @cell_size,

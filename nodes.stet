@@ -221,24 +221,25 @@ pub inline fn Nodes.prefetch(self, first: Int, count: Int, children_are_parents:
 // Whether a cell of the given level is occupied.
 pub fn Nodes.has(self, cell: Cell, level: Level) -> Bool {
   require level <= @depth
+  proved require max(cell.x, max(cell.y, cell.z)) < 1 << (@depth - level)
 
   spec cube = Cube.of(cell, level)
 
-  claim if max(cell.x, max(cell.y, cell.z)) < 1 << (@depth - level) { result == @tree().has(cube) }
+  claim never panics
+  claim result == @tree().has(cube)
 
-  spec is_inside = max(cell.x, max(cell.y, cell.z)) < 1 << (@depth - level)
   proof trees.finds_root(@tree())
   proof cubes.ancestors_are_shifts(cube, @depth - level + 1)
   path = path_to(cell)
   var node: Size = top
   for steps_left in reverse 0..@depth - level + 1 {
-    invariant if is_inside { @tree().has(cube.at_level(level + steps_left)) }
-    invariant if is_inside and steps_left > 0 {
-      node == @tree().node_of(cube.at_level(level + steps_left))
-    }
+    invariant @tree().has(cube.at_level(level + steps_left))
+    invariant if steps_left > 0 { node == @tree().node_of(cube.at_level(level + steps_left)) }
 
     octant = Int((path >> (3 * steps_left)) & 7)
     proof takes_a_step(@tree(), cell, level, steps_left)
+    proof trees.cube_has_a_node(@tree(), cube.at_level(level + steps_left + 1))
+    proof trees.has_a_byte(@tree(), node, level + steps_left + 1)
     if (@occupied_octants(node) >> octant) & 1 == 0 { return false }
     if steps_left > 0 { node = @child(node, octant) }
   }

@@ -50,6 +50,7 @@ pub fn encode(grid: Grid, nodes: Nodes) -> List<u8> {
 
 pub fn decode(bytes: [u8]) -> (Grid, Nodes) fails LoadError {
   claim never panics
+  claim if succeeds { result.1.depth == result.0.depth }
 
   after_signature = bytes.strip_prefix(signature) else fail :not_a_scan
   found_version = after_signature.first() else fail :damaged

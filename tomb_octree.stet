@@ -9,6 +9,7 @@ pub module
 import ./airspace { Airspace }
 import ./clearance
 import ./collecting { Collector }
+import ./cubes { Cube }
 import ./geometry
 import ./grid as grids
 import ./marching
@@ -19,6 +20,9 @@ import ./regions
 import ./saving
 import ./sections
 import ./slicing
+import ./trees
+
+part proofs/views
 
 pub const max_coordinate = geometry.max_coordinate
 
@@ -79,10 +83,15 @@ pub fn Builder.finish(take self) -> Octree {
 
 // A finished scan, which never changes.
 pub type Octree { pub readonly grid: Grid, nodes: Nodes, air: Airspace, margins: Margins }
+  claim @nodes.depth == @grid.depth
 
 Octree is Equal
 
 fn Octree.of(grid: Grid, take nodes: Nodes) -> Octree {
+  proved require nodes.depth == grid.depth
+
+  claim result.grid == grid and result.nodes == old nodes
+
   air = Airspace.of(grid, nodes)
   margins = Margins.of(nodes)
   Octree { grid, nodes, air, margins }
@@ -124,6 +133,13 @@ pub type View {
   margins: read Margins,
   pub readonly level: Level,
 }
+  claim @level <= @nodes.depth and @nodes.depth == @grid.depth
+
+// Whether the tree has the cell of this level that a point is in. Each answer's claim says what it
+// is in terms of this.
+pub spec fn View.occupies(self, point: Point) -> Bool {
+  @nodes.tree().has(@grid.cube_at(point, @level))
+}
 
 // The length of a side of this view's cells.
 pub fn View.cell_size(self) -> Int { @grid.cell_size << @level }
@@ -133,8 +149,27 @@ pub fn View.cell_count(self) -> Size { @nodes.cell_counts[@level] }
 
 // Whether a point is in an occupied cell.
 pub fn View.is_occupied(self, point: Point) -> Bool {
+  claim never panics
+  claim result == @occupies(point)
+
+  proof occupied_points_are_inside(self, point)
   cell = @grid.snap(point) else return false
+  proof grids.is_inside_with_its_cube(@grid, point, @level)
+  proof cubes.ancestors_are_shifts(Cube.of(cell, 0), @level)
   @nodes.has(cell.at_level(@level), @level)
+}
+
+// A coarser view never loses anything that a finer one has.
+pub proof fn coarser_views_lose_nothing(tree: Octree, fine: Level, coarse: Level, point: Point) {
+  require fine <= coarse <= tree.grid.depth
+
+  claim if tree.view(fine).is_occupied(point) { tree.view(coarse).is_occupied(point) }
+
+  spec cube = tree.grid.cube_at(point, fine)
+  cubes.ancestors_nest(tree.grid.cube_at(point, 0), fine, coarse)
+  if tree.nodes.tree().has(cube) {
+    trees.ancestors_are_occupied(tree.nodes.tree(), cube, coarse)
+  }
 }
 
 // Whether a box overlaps no occupied cell. It may touch one. A box that's clear on one level is
