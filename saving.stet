@@ -15,6 +15,7 @@ import crc
 import ./geometry { Coordinate, Point }
 import ./grid { CellSize, Depth, Grid }
 import ./nodes { Nodes, padding }
+import ./trees { Tree }
 
 const signature = "TOMBOCT"
 const version: u8 = 1
@@ -33,7 +34,27 @@ LoadError is Shown {
   }
 }
 
+// Whether the bytes are in the format above, and hold this grid and this tree.
+pub spec fn holds(bytes: [u8], grid: Grid, tree: Tree) -> Bool {
+  opaque
+  end = bytes.size - checksum_size
+  header_size <= end
+    and bytes.size <= 1 << 48
+    and bytes[..7] == signature.bytes
+    and bytes[7] == version
+    and bytes.le_i64(8) == grid.origin.x
+    and bytes.le_i64(16) == grid.origin.y
+    and bytes.le_i64(24) == grid.origin.z
+    and bytes.le_i64(32) == grid.cell_size
+    and bytes[40] == grid.depth
+    and tree == Tree { bytes: bytes[header_size..end], depth: grid.depth }
+    and tree.is_whole()
+    and bytes.load_le32(end) == crc.crc32(0, bytes[..end])
+}
+
 pub fn encode(grid: Grid, nodes: Nodes) -> List<u8> {
+  claim if nodes.depth == grid.depth { holds(result, grid, nodes.tree()) }
+
   var bytes = List<u8>()
   bytes.reserve_exact(header_size + nodes.bytes().size + checksum_size)
   bytes.extend(signature)
@@ -50,7 +71,14 @@ pub fn encode(grid: Grid, nodes: Nodes) -> List<u8> {
 
 pub fn decode(bytes: [u8]) -> (Grid, Nodes) fails LoadError {
   claim never panics
+  claim terminates
   claim if succeeds { result.1.depth == result.0.depth }
+  claim if succeeds { holds(bytes, result.0, result.1.tree()) }
+  claim every grid: Grid {
+    every tree: Tree {
+      if holds(bytes, grid, tree) { succeeds and result.0 == grid and result.1.tree() == tree }
+    }
+  }
 
   after_signature = bytes.strip_prefix(signature) else fail :not_a_scan
   found_version = after_signature.first() else fail :damaged

@@ -103,9 +103,28 @@ pub fn Octree.memory_size(self) -> Size {
 }
 
 // Returns the scan as bytes to save. They depend only on the grid and on which cells are occupied.
-pub fn Octree.to_bytes(self) -> List<u8> { saving.encode(@grid, @nodes) }
+pub fn Octree.to_bytes(self) -> List<u8> {
+  claim @is_saved_as(result)
+
+  saving.encode(@grid, @nodes)
+}
+
+pub spec fn Octree.is_saved_as(self, bytes: [u8]) -> Bool {
+  saving.holds(bytes, @grid, @nodes.tree())
+}
+
+// Whether two scans have the same grid and the same tree, and so the same occupied cells.
+pub spec fn Octree.is_same_scan(self, other: Octree) -> Bool {
+  @grid == other.grid and @nodes.tree() == other.nodes.tree()
+}
 
 pub fn Octree.from_bytes(bytes: [u8]) -> Octree fails LoadError {
+  // It takes nothing but a saved scan with the right checksum, and every one loads as it was.
+  claim if succeeds { result.is_saved_as(bytes) }
+  claim every saved: Octree {
+    if saved.is_saved_as(bytes) { succeeds and result.is_same_scan(saved) }
+  }
+
   (grid, nodes) = saving.decode(bytes)
   Octree.of(grid, nodes)
 }
