@@ -1,5 +1,7 @@
 // Words and lemmas for claims about counting bits. Nothing here is compiled.
 
+import masks { clear_first_set_bit, first_set_bit }
+
 // How many of a word's bits are set below a position.
 pub spec fn ones_below(word: u64, position: Int) -> Int {
   decreases max(position, 0)
@@ -43,6 +45,11 @@ pub proof fn ones_grow(word: u64, low: Int, high: Int) {
   }
 
   if low < high { ones_grow(word, low, high - 1) }
+}
+
+pub proof fn and_keeps_common_bits(a: u64, b: u64, bit: Int) {
+  claim has_bit(a & b, bit) == (has_bit(a, bit) and has_bit(b, bit))
+  claim if has_bit(a & b, bit) { a & b != 0 }
 }
 
 pub proof fn bit_is_in_byte(word: u64, byte: Int, bit: Int) {
@@ -115,4 +122,30 @@ pub proof fn counts_a_loaded_word(bytes: [u8], at: Int, count: Int) {
     loaded_word_has_bytes(bytes, at)
     counts_ones_of_byte(bytes[at + count - 1])
   }
+}
+
+// Whether `rest` is what's left of a word, in a loop that takes its set bits from the lowest up.
+pub spec fn is_rest_of(rest: u64, word: u64) -> Bool {
+  opaque
+  every k in first_set_bit(rest)..64 { has_bit(rest, k) == has_bit(word, k) }
+}
+
+pub proof fn starts_on_bits(word: u64) {
+  claim is_rest_of(word, word) and ones_below(word, first_set_bit(word)) == 0
+  claim every k in 0..first_set_bit(word) { not has_bit(word, k) }
+
+  ones_grow(word, 0, first_set_bit(word))
+}
+
+pub proof fn takes_a_bit(rest: u64, word: u64) {
+  require is_rest_of(rest, word), rest != 0
+
+  spec taken = first_set_bit(rest)
+  spec next = first_set_bit(clear_first_set_bit(rest))
+
+  claim taken < next and has_bit(word, taken) and is_rest_of(clear_first_set_bit(rest), word)
+  claim every k in taken + 1..next { not has_bit(word, k) }
+  claim ones_below(word, next) == ones_below(word, taken) + 1
+
+  ones_grow(word, taken + 1, max(next, taken + 1))
 }

@@ -16,6 +16,12 @@ pub spec fn Cube.along(self, axis: Int) -> Int {
   if axis == 0 { @x } else if axis == 1 { @y } else { @z }
 }
 
+// Its index going away from one of the six faces, as margins.stet numbers them. From a high face,
+// cubes are counted downward.
+pub spec fn Cube.away_from(self, face: Int) -> Int {
+  if face < 3 { @along(face) } else { -1 - @along(face - 3) }
+}
+
 pub spec fn Cube.parent(self) -> Cube {
   Cube { x: @x >> 1, y: @y >> 1, z: @z >> 1, level: @level + 1 }
 }
@@ -41,10 +47,23 @@ pub spec fn Cube.child(self, octant: Int) -> Cube {
 }
 
 // The cell of its brick that has this path, of two steps.
-pub spec fn Cube.grandchild(self, path: Int) -> Cube { @child(path / 8).child(path % 8) }
+pub spec fn Cube.grandchild(self, path: Int) -> Cube {
+  opaque
 
-// Its path from its grandparent.
-pub spec fn Cube.path_in_brick(self) -> Int { 8 * @parent().octant() + @octant() }
+  claim result.level == @level - 2
+  claim if 0 <= path < 64 { result.parent().parent() == self }
+
+  @child(path / 8).child(path % 8)
+}
+
+// The first two steps toward it from its ancestor on a level.
+pub spec fn Cube.path_from(self, level: Int) -> Int {
+  opaque
+
+  claim 0 <= result < 64
+
+  8 * @at_level(level - 1).octant() + @at_level(level - 2).octant()
+}
 
 // The cube of a level that holds this one. It's the cube itself if that level isn't coarser.
 pub spec fn Cube.at_level(self, level: Int) -> Cube {
@@ -58,11 +77,14 @@ pub spec fn Cube.holds(self, inner: Cube) -> Bool { inner.at_level(@level) == se
 
 pub proof fn is_child_of_parent(cube: Cube) { claim cube.parent().child(cube.octant()) == cube }
 
-pub proof fn is_in_brick(cube: Cube) {
-  claim cube.parent().parent().grandchild(cube.path_in_brick()) == cube
+pub proof fn is_in_brick(cube: Cube, level: Int) {
+  require level >= cube.level + 2
 
-  is_child_of_parent(cube)
-  is_child_of_parent(cube.parent())
+  claim cube.at_level(level).grandchild(cube.path_from(level)) == cube.at_level(level - 2)
+  claim cube.at_level(level) == cube.at_level(level - 2).parent().parent()
+
+  is_child_of_parent(cube.at_level(level - 2))
+  is_child_of_parent(cube.at_level(level - 1))
 }
 
 pub proof fn ancestors_nest(cube: Cube, lower: Int, upper: Int) {

@@ -5,9 +5,14 @@
 // out from the tree, and aren't saved.
 
 import masks
+import ./bits { is_rest_of, ones_below }
 import ./bricks { indexes }
+import ./cubes { Cube }
 import ./grid { Level, max_depth }
 import ./nodes { Nodes }
+import ./trees { Tree }
+
+part proofs/margins
 
 // Faces 0 to 2 are a cube's low faces along x, y and z, and faces 3 to 5 are its high ones.
 const face_count = 6
@@ -34,7 +39,25 @@ pub type Margins { pub readonly layers: List<Layer> }
 
 Margins is Equal
 
+// Whether each layer has every one of its level's margins right.
+pub spec fn Margins.are_for(self, tree: Tree) -> Bool {
+  every number, layer in @layers { layer.is_for(tree, lowest_level + 2 * number) }
+}
+
+pub spec fn Layer.is_for(self, tree: Tree, level: Int) -> Bool {
+  opaque
+  size = face_count * (tree.start(level - 1) - tree.start(level))
+  level <= tree.depth
+    and @first_node == tree.start(level)
+    and @bytes.size == size + 2
+    and every at in 0..size { @bytes[at] == margin_at(tree, @first_node, at) }
+}
+
 pub fn Margins.of(nodes: Nodes) -> Margins {
+  claim never panics
+  claim terminates
+  claim result.are_for(nodes.tree())
+
   count = nodes.cell_counts.get(lowest_level) else 0
   if count * face_count * largest_part > nodes.bytes().size { return Margins.empty() }
   Margins.measure(nodes)
@@ -43,27 +66,54 @@ pub fn Margins.of(nodes: Nodes) -> Margins {
 pub fn Margins.empty() -> Margins { Margins { layers: [] } }
 
 pub fn Margins.measure(nodes: Nodes) -> Margins {
-  var layers = List<Layer>()
-  for level in lowest_level..=nodes.depth by 2 {
-    count = nodes.cell_counts[level]
-    first_node = 1 + nodes.cell_counts[level + 1..].sum()
-    var bytes = List<u8>.filled(face_count * count + 2, 0)
-    bytes[..face_count * count].parallel_chunks(
-      face_count * nodes_per_share,
-      (start, edit part) => {
-        first = first_node + start / face_count
-        if layers.last() is some(below) {
-          measure_from_below(nodes, below, level, first, edit part)
-        } else {
-          measure_lowest(nodes, first, edit part)
-        }
-      },
-    )
+  claim never panics
+  claim terminates
+  claim result.are_for(nodes.tree())
 
-    layers.push(Layer { first_node, bytes })
+  var layers = List<Layer>()
+  for number in 0..(nodes.depth - lowest_level + 2) / 2 {
+    invariant layers.size == number
+    invariant every n, layer in layers { layer.is_for(nodes.tree(), lowest_level + 2 * n) }
+
+    layers.push(Layer.measure(nodes, lowest_level + 2 * number, layers))
   }
 
   Margins { layers }
+}
+
+fn Layer.measure(nodes: Nodes, level: Level, lower: [Layer]) -> Layer {
+  spec tree = nodes.tree()
+
+  proved require level == lowest_level + 2 * lower.size, level <= nodes.depth
+  proved require lower.is_empty() or lower[lower.size - 1].is_for(tree, level - 2)
+
+  claim never panics
+  claim terminates
+  claim result.is_for(tree, level)
+
+  count = nodes.cell_counts[level]
+  first_node = nodes.first_on(level)
+  proof trees.levels_are_in_order(tree, 0, level - 1)
+  var bytes = List<u8>()
+  bytes.reserve_exact(face_count * count + 2)
+  bytes.grow_by(face_count * count, 0)
+  bytes.parallel_chunks(face_count * nodes_per_share, (start, edit part) => {
+    invariant every at in 0..min(start, bytes.size) { bytes[at] == margin_at(tree, first_node, at) }
+
+    first = first_node + start / face_count
+    if lower.last() is some(below) {
+      measure_from_below(nodes, below, level, first, edit part)
+    } else {
+      measure_lowest(nodes, first, edit part)
+    }
+
+    prove every at in start..start + part.size {
+      part[at - start] == margin_at(tree, first_node, at)
+    }
+  })
+
+  bytes.grow_by(2, 0)
+  Layer { first_node, bytes }
 }
 
 // Returns a node's margins, with face 0 in the lowest byte. The top two bytes mean nothing.
@@ -101,60 +151,213 @@ fn all_slabs() -> [[u64; 4]; face_count] {
 
 // How many layers of empty cells a brick has at one face. It can't be empty.
 inline fn margin_of(brick: u64, face: Int) -> Int {
+  claim 0 <= result <= 3
+
   Int(brick & slabs[face][0] == 0)
     + Int(brick & slabs[face][1] == 0)
     + Int(brick & slabs[face][2] == 0)
 }
 
 simd fn measure_lowest(nodes: Nodes, first: Int, edit bytes: [u8]) {
+  spec tree = nodes.tree()
+
+  proved require is_share(tree, lowest_level, first, bytes.size)
+
+  claim never panics
+  claim terminates
+  claim every at in 0..bytes.size { bytes[at] == margin_at(tree, first, at) }
+
+  proof trees.has_a_byte(tree, first, 4)
   var child = nodes.first_child(first)
+  proof trees.has_a_byte(tree, child, 3)
   var brick = nodes.first_child(child)
+  proof trees.has_a_byte(tree, brick, 2)
   var leaf = nodes.first_child(brick)
   for number in 0..bytes.size / face_count {
-    occupied = nodes.grandchildren(first + number, child)
-    child += nodes.occupied_octants(first + number).count_ones()
+    invariant child == tree.first_child(first + number)
+    invariant brick == tree.first_child(child) and leaf == tree.first_child(brick)
+    invariant every at in 0..face_count * number { bytes[at] == margin_at(tree, first, at) }
 
-    // The bricks in each layer of the node are laid over each other, along each axis.
-    var layers = [[u64(0); 4]; 3], rest = occupied
-    while rest != 0 {
-      path = masks.first_set_bit(rest)
-      rest = masks.clear_first_set_bit(rest)
-      cells = nodes.grandchildren(brick, leaf)
-      leaf += nodes.occupied_octants(brick).count_ones()
-      brick += 1
-      for axis in 0..3 { layers[axis][indexes[axis][path]] |= cells }
-    }
+    node = first + number
+    proof trees.has_a_byte(tree, node, 4)
+    occupied = nodes.grandchildren(node, child)
+    child += nodes.occupied_octants(node).count_ones()
+    layers = overlay(nodes, node, occupied, edit brick, edit leaf)
+    proof trees.brick_counts_children(tree, node, occupied, 8)
+    proof bits.counts_ones_of_byte(tree.byte(node))
+    for face in 0..face_count {
+      invariant every at in 0..face_count * number + face {
+        bytes[at] == margin_at(tree, first, at)
+      }
 
-    for axis in 0..3 {
-      (low, high) = (margin_of(occupied, axis), margin_of(occupied, axis + 3))
-      bytes[face_count * number + axis] = u8(4 * low + margin_of(layers[axis][low], axis))
-      bytes[face_count * number + axis + 3] =
-        u8(4 * high + margin_of(layers[axis][3 - high], axis + 3))
+      proof brick_shows_nearest_layer(tree, node, 4, occupied, face)
+      proof overlay_gives_margin(layers, tree, node, face)
+      inset = margin_of(occupied, face)
+      bytes[face_count * number + face] =
+        u8(4 * inset + margin_of(layer_at(layers, face, inset), face))
     }
   }
 }
 
-simd fn measure_from_below(nodes: Nodes, below: Layer, level: Level, first: Int, edit bytes: [u8]) {
-  for number in 0..bytes.size / face_count {
-    child = nodes.first_child(first + number)
-    var grandchild = nodes.first_child(child), rest = nodes.grandchildren(first + number, child)
-    var least = [1 << max_depth; face_count]
-    while rest != 0 {
-      path = masks.first_set_bit(rest)
-      rest = masks.clear_first_set_bit(rest)
-      inner = below.at(grandchild).le_bytes()
-      grandchild += 1
-      for face in 0..face_count {
-        margin =
-          (Int(insets[face][path]) << (level - 2)) + (Int(inner[face]) << unit_level(level - 2))
-        least[face] = min(least[face], margin)
-      }
+// For each axis, the bricks in each layer of a node, laid over each other.
+type Overlay = [[u64; 4]; 3]
+
+inline fn layer_at(layers: Overlay, face: Int, inset: Int) -> u64 {
+  if face < 3 { layers[face][inset] } else { layers[face - 3][3 - inset] }
+}
+
+// `brick` and `leaf` are the first nodes on those levels below this one, and are moved past its
+// last.
+inline fn overlay(
+  nodes: Nodes,
+  _node: Int,
+  occupied: u64,
+  edit brick: Int,
+  edit leaf: Int,
+) -> Overlay {
+  spec tree = nodes.tree()
+  spec cube = tree.cube_of(_node)
+
+  proved require tree.is_on(_node, 4), tree.depth >= 4, tree.is_brick_of(occupied, _node)
+  proved require brick == tree.first_child(tree.first_child(_node)), leaf == tree.first_child(brick)
+
+  claim never panics
+  claim terminates
+  claim brick == old brick + ones_below(occupied, 64) and leaf == tree.first_child(brick)
+  claim every face in 0..face_count { shows_gap(result, tree, cube, face, 64) }
+
+  var layers: Overlay = [[0; 4]; 3], rest = occupied
+  proof bits.starts_on_bits(occupied)
+  prove every face in 0..face_count {
+    shows_gap(layers, tree, cube, face, masks.first_set_bit(rest))
+  } by {
+    nearest_brick_is_occupied(tree, _node, 4, occupied, face)
+  }
+
+  while rest != 0 {
+    invariant is_rest_of(rest, occupied)
+    invariant brick == old brick + ones_below(occupied, masks.first_set_bit(rest))
+    invariant leaf == tree.first_child(brick)
+    invariant every face in 0..face_count {
+      shows_gap(layers, tree, cube, face, masks.first_set_bit(rest))
     }
 
+    proof bits.takes_a_bit(rest, occupied)
+    path = masks.first_set_bit(rest)
+    rest = masks.clear_first_set_bit(rest)
+    proof trees.finds_inner_node(tree, _node, 4, occupied, path)
+    proof trees.has_a_byte(tree, brick, 2)
+    cells = nodes.grandchildren(brick, leaf)
+    spec before = layers
+    for axis in 0..3 { layers[axis][indexes[axis][path]] |= cells }
+    prove every face in 0..face_count {
+      shows_gap(layers, tree, cube, face, masks.first_set_bit(rest))
+    } by {
+      nearest_brick_is_occupied(tree, _node, 4, occupied, face)
+      brick_shows_nearest_layer(tree, brick, 2, cells, face)
+      adds_a_brick(before, layers, tree, cube, face, path, masks.first_set_bit(rest), cells)
+    }
+
+    leaf += nodes.occupied_octants(brick).count_ones()
+    brick += 1
+  }
+
+  layers
+}
+
+simd fn measure_from_below(nodes: Nodes, below: Layer, level: Level, first: Int, edit bytes: [u8]) {
+  spec tree = nodes.tree()
+
+  proved require level >= 6, below.is_for(tree, level - 2), is_share(tree, level, first, bytes.size)
+
+  claim never panics
+  claim terminates
+  claim every at in 0..bytes.size { bytes[at] == margin_at(tree, first, at) }
+
+  for number in 0..bytes.size / face_count {
+    invariant every at in 0..face_count * number { bytes[at] == margin_at(tree, first, at) }
+
+    least = least_gaps(nodes, below, level, first + number)
     for face in 0..face_count {
+      invariant every at in 0..face_count * number + face {
+        bytes[at] == margin_at(tree, first, at)
+      }
+
+      proof rounds_to_margin(tree, first + number, level, face, least[face])
       bytes[face_count * number + face] = u8(least[face] >> unit_level(level))
     }
   }
+}
+
+// Returns a node's gaps in cells of level 0, as nearly as the margins below it can tell them.
+inline fn least_gaps(nodes: Nodes, below: Layer, level: Level, node: Int) -> [Int; face_count] {
+  spec tree = nodes.tree()
+  spec cube = tree.cube_of(node)
+
+  proved require 6 <= level <= nodes.depth, below.is_for(tree, level - 2), tree.is_on(node, level)
+
+  claim never panics
+  claim terminates
+  claim every face in 0..face_count {
+    rounded(gap(tree, cube, face), level) <= result[face] <= gap(tree, cube, face)
+  }
+
+  proof trees.node_has_a_cube(tree, node, level)
+  proof trees.has_a_byte(tree, node, level)
+  child = nodes.first_child(node)
+  proof trees.has_a_byte(tree, child, level - 1)
+  occupied = nodes.grandchildren(node, child)
+  var grandchild = nodes.first_child(child), rest = occupied, least = [1 << max_depth; face_count]
+  proof bits.starts_on_bits(occupied)
+  prove every face in 0..face_count {
+    has_bit(occupied, nearest_path(tree, cube, face)) and gap(tree, cube, face) < 1 << max_depth
+  } by {
+    nearest_brick_is_occupied(tree, node, level, occupied, face)
+  }
+
+  while rest != 0 {
+    invariant is_rest_of(rest, occupied)
+    invariant grandchild
+      == tree.first_child(child) + ones_below(occupied, masks.first_set_bit(rest))
+    invariant every face in 0..face_count { rounded(gap(tree, cube, face), level) <= least[face] }
+    invariant every face in 0..face_count {
+      least[face] <= gap(tree, cube, face)
+        or nearest_path(tree, cube, face) >= masks.first_set_bit(rest)
+    }
+
+    proof bits.takes_a_bit(rest, occupied)
+    path = masks.first_set_bit(rest)
+    rest = masks.clear_first_set_bit(rest)
+    proof trees.finds_inner_node(tree, node, level, occupied, path)
+    proof reads_margin(below, tree, level - 2, grandchild, 0)
+    word = below.at(grandchild)
+    inner = word.le_bytes()
+    prove every face in 0..face_count { inner[face] == byte_of(word, face) }
+    prove every face in 0..face_count {
+      inner[face] == gap(tree, cube.grandchild(path), face) >> unit_of(level - 2)
+    } by {
+      reads_margin(below, tree, level - 2, grandchild, face)
+    }
+
+    prove every face in 0..face_count {
+      through = gap_through(path, inner[face], level, face)
+      rounded(gap(tree, cube, face), level) <= through
+        and (path != nearest_path(tree, cube, face) or through <= gap(tree, cube, face))
+    } by {
+      margin_below_bounds_gap(tree, cube, level, face, path, inner[face])
+    }
+
+    grandchild += 1
+    for face in 0..face_count {
+      least[face] = min(least[face], gap_through(path, inner[face], level, face))
+    }
+  }
+
+  least
+}
+
+inline fn gap_through(path: Int, inner_margin: u8, level: Level, face: Int) -> Int {
+  (Int(insets[face][path]) << (level - 2)) + (Int(inner_margin) << unit_level(level - 2))
 }
 
 pub fn Margins.memory_size(self) -> Size { @layers.sum(layer => layer.bytes.size) }

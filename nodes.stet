@@ -158,6 +158,24 @@ pub fn Nodes.memory_size(self) -> Size {
     + 4 * @milestones.size
 }
 
+// Returns the first node of a level.
+pub fn Nodes.first_on(self, level: Level) -> Size {
+  require level <= @depth
+
+  claim never panics
+  claim result == @tree().start(level)
+
+  var first: Size = root
+  for above in reverse level + 1..@depth + 1 {
+    invariant first == @tree().start(above - 1)
+
+    proof trees.levels_are_in_order(@tree(), 0, above - 1)
+    first += @cell_counts[above]
+  }
+
+  first
+}
+
 // Returns a node's byte.
 pub inline fn Nodes.occupied_octants(self, node: Int) -> u8 {
   claim result == @tree().byte(node)

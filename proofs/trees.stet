@@ -285,3 +285,18 @@ pub proof fn brick_counts_children(tree: Tree, node: Int, brick: u64, octant: In
     bits.counts_ones_of_byte(byte_of(brick, octant - 1))
   }
 }
+
+// The same, for a search that keeps nodes and not cubes.
+pub proof fn finds_inner_node(tree: Tree, node: Int, level: Int, brick: u64, path: Int) {
+  require tree.is_on(node, level), level >= 2, tree.is_brick_of(brick, node), 0 <= path < 64
+
+  spec cube = tree.cube_of(node).grandchild(path)
+  spec inner = tree.first_child(tree.first_child(node)) + ones_below(brick, path)
+
+  claim tree.has(cube) == has_bit(brick, path)
+  claim if has_bit(brick, path) { tree.is_on(inner, level - 2) and tree.cube_of(inner) == cube }
+
+  node_has_a_cube(tree, node, level)
+  finds_grandchild(tree, tree.cube_of(node), brick, path)
+  if has_bit(brick, path) { cube_has_a_node(tree, cube) }
+}
