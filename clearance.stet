@@ -6,10 +6,18 @@
 // batch at a time, so that the processor waits for all of their bytes at once.
 
 import masks { bitmask_x16, bitmask_x64 }
+import ./bits { is_rest_of }
 import ./bricks { indexes, widened }
+import ./cubes { Cube }
 import ./grid { CellRange, Level, max_depth }
-import ./margins { Margins, highest_exact_level, lowest_level, unit_level }
+import ./margins {
+  Layer, Margins, gap, highest_exact_level, inset_of, insets_place_cells, lowest_level,
+  nearest_cell, no_cell_is_nearer, reads_margin, some_cell_is_at_the_gap, unit_level, unit_of,
+}
 import ./nodes { Nodes, root, top }
+import ./trees { Tree }
+
+part proofs/clearance
 
 // For each face of a cube, as margins.stet numbers them, the last cell of level 0 that the block
 // reaches going away from that face. From a high face, cells are counted downward. So all six are
@@ -27,21 +35,57 @@ const batch_size = 32
 // Bit n is set if n has just one bit set.
 const single_faces: u64 = (1 << 1) | (1 << 2) | (1 << 4) | (1 << 8) | (1 << 16) | (1 << 32)
 
+// Two batches: the one that's being opened, and the one that's being filled.
+type Batches = [Entry; 2 * batch_size]
+
 // Whether no occupied cell of a level overlaps the range.
 pub simd fn is_clear(nodes: Nodes, margins: Margins, range: CellRange, level: Level) -> Bool {
-  if nodes.occupied_octants(top) == 0 { return true }
-  if level == nodes.depth { return false }
+  spec tree = nodes.tree()
 
-  // The block is made up to whole cells of the level.
-  (low, high) = (range.low, range.high)
-  var reaches: Reaches = [0; 16]
-  for face, reach in [high.x, high.y, high.z, ~low.x, ~low.y, ~low.z] {
-    reaches[face] = u32.wrap(reach | ((1 << level) - 1))
+  proved require margins.are_for(tree), level <= nodes.depth, range.is_within(nodes.depth)
+
+  claim terminates
+  claim result == every cube: Cube {
+    not (cube.level == level and tree.has(cube) and range.meets(cube))
   }
 
+  if nodes.occupied_octants(top) == 0 {
+    prove every cube: Cube { not (cube.level == level and tree.has(cube)) } by {
+      trees.is_in_the_grid(tree, cube)
+    }
+
+    return true
+  }
+
+  proof root_is_in_the_block(tree, range, nodes.depth)
+  if level == nodes.depth { return false }
+
   // The search keeps to even levels, and the top node is a level above the grid.
+  reaches = reaches_of(range, level)
   first = if nodes.depth % 2 == 0 { root } else { top }
+  proof starts_at_the_top(tree, reaches, range, level, first, nodes.depth.round_up(2))
+  proof obstacles_are_in_the_range(tree, reaches, range, level)
   are_clear(nodes, margins, reaches, level, nodes.depth.round_up(2), [first * 256 + 63])
+}
+
+// The block is made up to whole cells of the level.
+inline fn reaches_of(range: CellRange, level: Level) -> Reaches {
+  claim are_reaches_of(result, range, level)
+
+  (low, high) = (range.low, range.high)
+  var reaches: Reaches = [0; 16]
+  for face, last in [high.x, high.y, high.z, ~low.x, ~low.y, ~low.z] {
+    reaches[face] = u32.wrap(last | ((1 << level) - 1))
+  }
+
+  prove every face in 0..6 {
+    reaches[face] == u32.wrap(range.last(face) | ((1 << level) - 1))
+  } by {
+    cases face
+  }
+
+  proof fills_whole_cells(reaches, range, level)
+  reaches
 }
 
 simd fn are_clear(
@@ -52,59 +96,49 @@ simd fn are_clear(
   first_level: NodeLevel,
   first_entries: [Entry],
 ) -> Bool {
+  spec search = Search { tree: nodes.tree(), reaches }
+
+  proved require margins.are_for(search.tree), has_whole_cells(reaches, view_level)
+  proved require view_level < first_level <= nodes.depth + 1, first_level % 2 == 0
+  proved require first_entries.size <= batch_size
+  proved require search.are_on(first_entries, 0, first_entries.size, first_level)
   decreases first_level
 
-  var entries = [0; 2 * batch_size], from = 0, count = first_entries.size, level = first_level
-  for index, entry in first_entries { entries[index] = entry }
+  claim terminates
+  claim if result {
+    search.are_clear(first_entries, 0, first_entries.size)
+  } else {
+    search.is_blocked()
+  }
+
+  spec is_clear = search.are_clear(first_entries, 0, first_entries.size)
+  var entries: Batches = [0; 2 * batch_size], from = 0, count = first_entries.size
+  var level = first_level
+  for index, entry in first_entries {
+    invariant every i in 0..index { entries[i] == first_entries[i] }
+
+    entries[index] = entry
+  }
+
   loop {
+    invariant (from == 0 or from == batch_size) and 0 <= count <= batch_size
+    invariant view_level < level <= first_level and level % 2 == 0
+    invariant search.are_on(entries, from, from + count, level)
+    invariant if search.are_clear(entries, from, from + count) { is_clear }
+    decreases level
+
     if level >= lowest_level and margins.layers.get((level - lowest_level) >> 1) is some(layer) {
-      var limits = [u32(0); 16]
-      for k in 0..16 {
-        limits[k] = (reaches[k] & ((u32(1) << level) - 1)) >> unit_level(level)
-      }
-
-      var seen: u64 = 0, kept = 0
-      for index in from..from + count {
-        entry = entries[index]
-        bytes = widened(layer.at(entry >> 8))
-        is_kept = entry & 63 & bitmask_x16(k => u32(bytes[k]) > limits[k]) == 0
-        entries[from + kept] = entry
-        kept += Int(is_kept)
-        seen |= u64(Int(is_kept)) << (entry & 63)
-      }
-
-      // If just one face cuts a node, the cell that's nearest to that face is in the block.
-      if seen & single_faces != 0 and level <= highest_exact_level { return false }
-      if kept == 0 { return true }
-      count = kept
+      count = keep_close(nodes, layer, reaches, level, edit entries, from, count) else return false
+      if count == 0 { return true }
     }
 
-    var missed = [u8(0); 64], cut = [u8(0); 64]
-    for axis in 0..3 {
-      faces =
-        tables[axis][(reaches[axis] >> (level - 2)) & 3][(reaches[axis + 3] >> (level - 2)) & 3]
-      for k in 0..64 { missed[k] |= faces.missed[k] }
-      for k in 0..64 { cut[k] |= faces.cut[k] }
-    }
-
-    // An odd level is the last, and its cells are a brick's octants.
+    faces = faces_at(reaches, level)
     if level == view_level + 1 {
-      var found: u64 = 0
-      for entry in entries[from..from + count] {
-        found |= solid[nodes.occupied_octants(entry >> 8)] & without(missed, entry)
-      }
-
-      return found == 0
+      return are_octants_clear(nodes, reaches, level, faces, entries, from, count)
     }
 
     if level == view_level + 2 {
-      var found: u64 = 0
-      for entry in entries[from..from + count] {
-        found |= nodes.grandchildren(entry >> 8, nodes.first_child(entry >> 8))
-          & without(missed, entry)
-      }
-
-      return found == 0
+      return are_bricks_clear(nodes, reaches, level, faces, entries, from, count)
     }
 
     // The lowest levels are too large for the cache.
@@ -114,22 +148,62 @@ simd fn are_clear(
       }
     }
 
+    spec opened = entries
     to = batch_size - from
     var size = 0
     for index in from..from + count {
+      invariant 0 <= size <= batch_size and search.are_on(entries, to, to + size, level - 2)
+      invariant every i in from..from + count { entries[i] == opened[i] }
+      invariant if search.are_clear(entries, to, to + size) {
+        search.are_clear(opened, from, index)
+      }
+
       entry = entries[index]
       child = nodes.first_child(entry >> 8)
       occupied = nodes.grandchildren(entry >> 8, child)
-      if occupied & without(cut, entry) != 0 { return false }
+      inside = occupied & without(faces.cut, entry)
+      if inside != 0 {
+        proof uncut_cell_blocks(search, entry, level, faces, occupied, masks.first_set_bit(inside))
+        return false
+      }
 
-      var rest = occupied & without(missed, entry)
+      overlapping = occupied & without(faces.missed, entry)
+      proof bits.starts_on_bits(overlapping)
+      var rest = overlapping
       first = nodes.first_child(child)
       loop {
+        invariant 0 <= size <= batch_size and search.are_on(entries, to, to + size, level - 2)
+        invariant every i in from..from + count { entries[i] == opened[i] }
+        invariant is_rest_of(rest, overlapping)
+        invariant if search.are_clear(entries, to, to + size) {
+          search.are_clear(opened, from, index) and search.are_taken_clear(entry, overlapping, rest)
+        }
+
+        decreases (rest, size)
+
+        spec (last_rest, last_size) = (rest, size)
         while rest != 0 and size < batch_size {
+          invariant 0 <= size <= batch_size and search.are_on(entries, to, to + size, level - 2)
+          invariant every i in from..from + count { entries[i] == opened[i] }
+          invariant is_rest_of(rest, overlapping)
+          invariant rest < last_rest or (rest == last_rest and size == last_size)
+          invariant if search.are_clear(entries, to, to + size) {
+            search.are_clear(opened, from, index)
+              and search.are_taken_clear(entry, overlapping, rest)
+          }
+
+          proof bits.takes_a_bit(rest, overlapping)
           path = masks.first_set_bit(rest)
           rest = masks.clear_first_set_bit(rest)
           node = first + (occupied & ((u64(1) << path) - 1)).count_ones()
-          entries[to + size] = node * 256 + (entry & cut[path])
+          proof makes_an_inner_entry(search, entry, level, faces, occupied, path, node)
+          spec before = entries
+          entries[to + size] = node * 256 + (entry & faces.cut[path])
+          prove if search.are_clear(entries, to, to + size + 1) {
+            search.are_clear(before, to, to + size)
+              and not search.blocks(search.cube_of(entry).grandchild(path))
+          }
+
           size += 1
         }
 
@@ -138,8 +212,11 @@ simd fn are_clear(
           return false
         }
 
+        prove search.are_clear(entries, to, to + size)
         size = 0
       }
+
+      proof only_overlapping_cells_block(search, entry, level, faces, occupied)
     }
 
     if size == 0 { return true }
@@ -147,8 +224,144 @@ simd fn are_clear(
   }
 }
 
+// Drops a batch's nodes whose margins keep them out of the block, and returns how many are left. It
+// returns none if a margin shows that a cell is in the block.
+inline fn keep_close(
+  _nodes: Nodes,
+  layer: Layer,
+  reaches: Reaches,
+  level: NodeLevel,
+  edit entries: Batches,
+  from: Int,
+  count: Int,
+) -> Int? {
+  spec search = Search { tree: _nodes.tree(), reaches }
+
+  proved require layer.is_for(search.tree, level), level % 2 == 0
+  proved require search.are_on(entries, from, from + count, level)
+
+  claim terminates
+  claim if result is none { search.is_blocked() }
+  claim if result is some(kept) {
+    kept <= count and search.are_on(entries, from, from + kept, level)
+  }
+
+  claim if result is some(kept) and search.are_clear(entries, from, from + kept) {
+    search.are_clear(old entries, from, from + count)
+  }
+
+  var limits = [u32(0); 16]
+  for k in 0..16 { limits[k] = limit_of(reaches[k], level) }
+  prove every k in 0..16 { limits[k] == limit_of(reaches[k], level) }
+
+  var seen: u64 = 0, kept = 0
+  for index in from..from + count {
+    invariant 0 <= kept <= index - from and search.are_on(entries, from, from + kept, level)
+    invariant every i in index..from + count { entries[i] == (old entries)[i] }
+    invariant if search.are_clear(entries, from, from + kept) {
+      search.are_clear(old entries, from, index)
+    }
+
+    invariant if seen & single_faces != 0 and level <= highest_exact_level { search.is_blocked() }
+
+    entry = entries[index]
+    bytes = widened(layer.at(entry >> 8))
+    beyond = bitmask_x16(k => u32(bytes[k]) > limits[k])
+    is_kept = entry & 63 & beyond == 0
+    prove every face in 0..6 {
+      has_bit(beyond, face)
+        == (byte_of(layer.at(entry >> 8), face) > limit_of(reaches[face], level))
+    }
+
+    proof margins_decide(search, layer, entry, level, beyond, seen)
+    spec before = entries
+    entries[from + kept] = entry
+    prove if search.are_clear(entries, from, from + kept + Int(is_kept)) {
+      search.are_clear(before, from, from + kept) and not search.blocks(search.cube_of(entry))
+    }
+
+    kept += Int(is_kept)
+    seen |= u64(Int(is_kept)) << (entry & 63)
+  }
+
+  // If just one face cuts a node, the cell that's nearest to that face is in the block.
+  if seen & single_faces != 0 and level <= highest_exact_level { none } else { kept }
+}
+
+// The largest margin that a cube can have, and still hold a cell within a reach that ends in it.
+inline fn limit_of(reach: u32, level: NodeLevel) -> u32 {
+  (reach & ((u32(1) << level) - 1)) >> unit_level(level)
+}
+
+// An odd level is the last, and its cells are a brick's octants.
+inline fn are_octants_clear(
+  nodes: Nodes,
+  _reaches: Reaches,
+  _level: NodeLevel,
+  faces: Faces,
+  entries: Batches,
+  from: Int,
+  count: Int,
+) -> Bool {
+  spec search = Search { tree: nodes.tree(), reaches: _reaches }
+
+  proved require has_whole_cells(_reaches, _level - 1), are_faces_at(faces, _reaches, _level)
+  proved require search.are_on(entries, from, from + count, _level)
+
+  claim if result { search.are_clear(entries, from, from + count) } else { search.is_blocked() }
+
+  var found: u64 = 0
+  for index, entry in entries[from..from + count] {
+    invariant if found == 0 {
+      search.are_clear(entries, from, from + index)
+    } else {
+      search.is_blocked()
+    }
+
+    proof octants_decide(search, entry, _level, faces)
+    found |= solid[nodes.occupied_octants(entry >> 8)] & without(faces.missed, entry)
+  }
+
+  found == 0
+}
+
+inline fn are_bricks_clear(
+  nodes: Nodes,
+  _reaches: Reaches,
+  _level: NodeLevel,
+  faces: Faces,
+  entries: Batches,
+  from: Int,
+  count: Int,
+) -> Bool {
+  spec search = Search { tree: nodes.tree(), reaches: _reaches }
+
+  proved require has_whole_cells(_reaches, _level - 2), are_faces_at(faces, _reaches, _level)
+  proved require search.are_on(entries, from, from + count, _level)
+
+  claim if result { search.are_clear(entries, from, from + count) } else { search.is_blocked() }
+
+  var found: u64 = 0
+  for index, entry in entries[from..from + count] {
+    invariant if found == 0 {
+      search.are_clear(entries, from, from + index)
+    } else {
+      search.is_blocked()
+    }
+
+    occupied = nodes.grandchildren(entry >> 8, nodes.first_child(entry >> 8))
+    proof brick_decides(search, entry, _level, faces, occupied)
+    found |= occupied & without(faces.missed, entry)
+  }
+
+  found == 0
+}
+
 // Returns the cells of a brick that have none of an entry's faces.
 inline fn without(faces: [u8; 64], entry: Entry) -> u64 {
+  claim never panics
+  claim every path in 0..64 { has_bit(result, path) == (faces[path] & u8.wrap(entry) == 0) }
+
   var both = [u8(0); 64]
   for k in 0..64 { both[k] = faces[k] & u8.wrap(entry) }
   bitmask_x64(k => both[k] == 0)
@@ -157,6 +370,25 @@ inline fn without(faces: [u8; 64], entry: Entry) -> u64 {
 // For each cell of a brick, a bit for each reach that ends before it, and for each that ends before
 // it or in it.
 data Faces { missed: [u8; 64] = [0; 64], cut: [u8; 64] = [0; 64] }
+
+inline fn faces_at(reaches: Reaches, level: NodeLevel) -> Faces {
+  claim are_faces_at(result, reaches, level)
+
+  x = tables[0][last_layer(reaches[0], level)][last_layer(reaches[3], level)]
+  y = tables[1][last_layer(reaches[1], level)][last_layer(reaches[4], level)]
+  z = tables[2][last_layer(reaches[2], level)][last_layer(reaches[5], level)]
+  var missed = [u8(0); 64], cut = [u8(0); 64]
+  for k in 0..64 { missed[k] = x.missed[k] | y.missed[k] | z.missed[k] }
+  for k in 0..64 { cut[k] = x.cut[k] | y.cut[k] | z.cut[k] }
+  prove every path in 0..64 { are_faces_of(missed[path], cut[path], reaches, level, path) } by {
+    tables_add_up(reaches, level, path, missed[path], cut[path])
+  }
+
+  Faces { missed, cut }
+}
+
+// Which layer of a cube's brick a reach ends in, if it ends in the cube.
+inline fn last_layer(reach: u32, level: NodeLevel) -> u32 { (reach >> (level - 2)) & 3 }
 
 // For each axis, by the layers that its two reaches end in.
 const tables: [[[Faces; 4]; 4]; 3] = all_tables()

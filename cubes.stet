@@ -120,3 +120,15 @@ pub proof fn shifts_once_more(number: Int, steps: Int) {
 
   claim number >> (steps + 1) == (number >> steps) >> 1
 }
+
+pub proof fn faces_are_shifts(cube: Cube, steps: Int, face: Int) {
+  require steps >= 0
+  decreases steps
+
+  claim cube.at_level(cube.level + steps).away_from(face) == cube.away_from(face) >> steps
+
+  if steps > 0 {
+    faces_are_shifts(cube, steps - 1, face)
+    shifts_once_more(cube.away_from(face), steps - 1)
+  }
+}

@@ -33,6 +33,23 @@ pub spec fn CellRange.overlaps(self, cell: Cell, level: Int) -> Bool {
     and spans_overlap(@low.z, @high.z, cell.z, level)
 }
 
+// The range's last cell going away from one of the six faces, counted as `Cube.away_from` does.
+pub spec fn CellRange.last(self, face: Int) -> Int {
+  if face < 3 { Cube.of(@high, 0).away_from(face) } else { Cube.of(@low, 0).away_from(face) }
+}
+
+// Whether a cube holds any cell of the range.
+pub spec fn CellRange.meets(self, cube: Cube) -> Bool {
+  opaque
+  cube.level >= 0 and every face in 0..6 { cube.away_from(face) <= @last(face) >> cube.level }
+}
+
+pub spec fn CellRange.is_within(self, depth: Depth) -> Bool {
+  @low.x <= @high.x < 1 << depth
+    and @low.y <= @high.y < 1 << depth
+    and @low.z <= @high.z < 1 << depth
+}
+
 spec fn spans_overlap(low: Int, high: Int, index: Int, level: Int) -> Bool {
   index << level <= high and low < (index + 1) << level
 }
@@ -146,6 +163,7 @@ internal fn Grid.snap(self, point: Point) -> Cell? {
 // Returns the cells that a box overlaps, or none if it misses the grid.
 internal fn Grid.cells_overlapping(self, box: Cuboid) -> CellRange? {
   claim (result is not none) == box.overlaps(@bounds())
+  claim if result is some(range) { range.is_within(@depth) }
 
   inside = try box.intersection(@bounds())
   last = Point(inside.high.x - 1, inside.high.y - 1, inside.high.z - 1)

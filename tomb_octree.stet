@@ -83,7 +83,7 @@ pub fn Builder.finish(take self) -> Octree {
 
 // A finished scan, which never changes.
 pub type Octree { pub readonly grid: Grid, nodes: Nodes, air: Airspace, margins: Margins }
-  claim @nodes.depth == @grid.depth
+  claim @nodes.depth == @grid.depth and @margins.are_for(@nodes.tree())
 
 Octree is Equal
 
@@ -152,7 +152,8 @@ pub type View {
   margins: read Margins,
   pub readonly level: Level,
 }
-  claim @level <= @nodes.depth and @nodes.depth == @grid.depth
+  claim @level <= @grid.depth
+  claim @nodes.depth == @grid.depth and @margins.are_for(@nodes.tree())
 
 // Whether the tree has the cell of this level that a point is in. Each answer's claim says what it
 // is in terms of this.
@@ -194,6 +195,10 @@ pub proof fn coarser_views_lose_nothing(tree: Octree, fine: Level, coarse: Level
 // Whether a box overlaps no occupied cell. It may touch one. A box that's clear on one level is
 // clear on every finer one. Space that wasn't scanned, such as the rock behind a wall, is clear.
 pub fn View.is_clear(self, box: Cuboid) -> Bool {
+  claim terminates
+  claim result == every point: Point { not (box.contains(point) and @occupies(point)) }
+
+  proof boxes_meet_cubes_at_points(self, box)
   range = @grid.cells_overlapping(box) else return true
   clearance.is_clear(@nodes, @margins, range, @level)
 }

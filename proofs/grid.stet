@@ -74,3 +74,72 @@ internal proof fn box_holds_its_points(grid: Grid, box: Cuboid, cube: Cube, poin
     cube_holds_its_points(grid, point, cube, axis)
   }
 }
+
+// The range for a box meets the cube of each of its points that's in the grid.
+internal proof fn range_meets_cube_of(grid: Grid, box: Cuboid, point: Point, level: Int) {
+  require box.contains(point), grid.bounds().contains(point), level >= 0
+
+  spec cube = grid.cube_at(point, level)
+
+  claim grid.cells_overlapping(box) is some(range) and range.meets(cube)
+
+  if grid.cells_overlapping(box) is some(range) {
+    prove every axis in 0..3 { spans_meet(range, cube, axis) } by {
+      range_has_the_faces_of(grid, box, range, cube, axis)
+      cube_holds_its_points(grid, point, cube, axis)
+    }
+
+    prove spans_meet(range, cube, 0) and spans_meet(range, cube, 1) and spans_meet(range, cube, 2)
+  }
+}
+
+spec fn spans_meet(range: CellRange, cube: Cube, axis: Int) -> Bool {
+  cube.level >= 0
+    and cube.away_from(axis) <= range.last(axis) >> cube.level
+    and cube.away_from(axis + 3) <= range.last(axis + 3) >> cube.level
+}
+
+proof fn range_has_the_faces_of(grid: Grid, box: Cuboid, range: CellRange, cube: Cube, axis: Int) {
+  require grid.cells_overlapping(box) == range, cube.level >= 0, 0 <= axis < 3
+
+  spec (face, bounds) = (grid.face(cube, axis), grid.bounds())
+
+  claim spans_meet(range, cube, axis)
+    == (face < min(box.high.along(axis), bounds.high.along(axis))
+      and max(box.low.along(axis), bounds.low.along(axis)) < face + grid.side(cube.level))
+
+  if box.intersection(bounds) is some(inside) {
+    spec last = Point(inside.high.x - 1, inside.high.y - 1, inside.high.z - 1)
+    prove Cube.of(range.low, 0) == grid.cube_at(inside.low, 0)
+    prove Cube.of(range.high, 0) == grid.cube_at(last, 0)
+    cubes.faces_are_shifts(Cube.of(range.low, 0), cube.level, axis + 3)
+    cubes.faces_are_shifts(Cube.of(range.high, 0), cube.level, axis)
+    cube_holds_its_points(grid, inside.low, cube, axis)
+    cube_holds_its_points(grid, last, cube, axis)
+  }
+}
+
+// If the range for a box meets a cube, the two have a point in common.
+internal proof fn shares_a_point(grid: Grid, box: Cuboid, range: CellRange, cube: Cube) {
+  require grid.cells_overlapping(box) == range, range.meets(cube)
+
+  claim any point: Point {
+    box.contains(point) and grid.cube_at(point, cube.level) == cube
+  }
+
+  prove spans_meet(range, cube, 0) and spans_meet(range, cube, 1) and spans_meet(range, cube, 2)
+
+  range_has_the_faces_of(grid, box, range, cube, 0)
+  range_has_the_faces_of(grid, box, range, cube, 1)
+  range_has_the_faces_of(grid, box, range, cube, 2)
+  spec point = Point(
+    max(box.low.x, grid.face(cube, 0)),
+    max(box.low.y, grid.face(cube, 1)),
+    max(box.low.z, grid.face(cube, 2)),
+  )
+
+  cube_holds_its_points(grid, point, cube, 0)
+  cube_holds_its_points(grid, point, cube, 1)
+  cube_holds_its_points(grid, point, cube, 2)
+  prove box.contains(point) and grid.cube_at(point, cube.level) == cube
+}
