@@ -47,6 +47,40 @@ pub proof fn ones_grow(word: u64, low: Int, high: Int) {
   if low < high { ones_grow(word, low, high - 1) }
 }
 
+// The set bit, up to `limit`, that has `count` others below it.
+pub spec fn position_of(word: u64, count: Int, limit: Int) -> Int {
+  decreases max(limit, 0)
+  claim 0 <= result <= max(limit, 0)
+  claim if 0 <= count < ones_below(word, limit + 1) {
+    has_bit(word, result) and ones_below(word, result) == count
+  }
+
+  if limit <= 0 { return 0 }
+  if ones_below(word, limit) <= count { limit } else { position_of(word, count, limit - 1) }
+}
+
+pub spec fn nth_one(word: u64, count: Int) -> Int {
+  opaque
+
+  claim 0 <= result < 64
+  claim if 0 <= count < ones_below(word, 64) {
+    has_bit(word, result) and ones_below(word, result) == count
+  }
+
+  position_of(word, count, 63)
+}
+
+pub proof fn is_the_nth_one(word: u64, position: Int) {
+  require has_bit(word, position)
+
+  spec count = ones_below(word, position)
+
+  claim nth_one(word, count) == position and count < ones_below(word, 64)
+
+  ones_grow(word, position, 64)
+  ones_grow(word, min(position, nth_one(word, count)), max(position, nth_one(word, count)))
+}
+
 pub proof fn and_keeps_common_bits(a: u64, b: u64, bit: Int) {
   claim has_bit(a & b, bit) == (has_bit(a, bit) and has_bit(b, bit))
   claim if has_bit(a & b, bit) { a & b != 0 }

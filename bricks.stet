@@ -6,6 +6,7 @@
 
 import masks { bitmask_x16 }
 import ./bits { ones_below }
+import ./cubes { Cube }
 import ./paths { Octant }
 
 // For each axis, and each cell of a brick, the cell's index along that axis.
@@ -26,6 +27,15 @@ pub proof fn indexes_follow_paths(path: Int) {
   claim indexes[0][path] == 2 * (path / 8 % 2) + path % 2 by { cases path }
   claim indexes[1][path] == 2 * (path / 16 % 2) + path / 2 % 2 by { cases path }
   claim indexes[2][path] == 2 * (path / 32) + path / 4 % 2 by { cases path }
+}
+
+pub proof fn indexes_place_cells(cube: Cube, axis: Int, path: Int) {
+  require 0 <= axis < 3, 0 <= path < 64
+
+  claim cube.grandchild(path).along(axis) == 4 * cube.along(axis) + indexes[axis][path]
+  claim indexes[axis][path] < 4
+
+  indexes_follow_paths(path)
 }
 
 // Closes up a brick's empty octants, given which are occupied.

@@ -132,3 +132,9 @@ pub proof fn faces_are_shifts(cube: Cube, steps: Int, face: Int) {
     shifts_once_more(cube.away_from(face), steps - 1)
   }
 }
+
+pub proof fn has_its_own_path(outer: Cube, path: Int) {
+  require 0 <= path < 64
+
+  claim outer.grandchild(path).path_from(outer.level) == path
+}

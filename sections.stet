@@ -1,6 +1,8 @@
 // Cross-sections: the squares that a plane cuts out of the occupied cells.
 
+import ./cubes { Cube }
 import ./geometry { Coordinate, Cuboid, Point }
+import ./grid { Grid }
 
 pub type Axis = x | y | z
 
@@ -8,6 +10,12 @@ pub type Axis = x | y | z
 // through x, x and z for one through y, and x and y for one through z. So if z is up, `up` is a
 // height in either upright section, and a cut through z is a plan.
 pub data Square { across: Coordinate, up: Coordinate }
+
+// Whether a square is the one for a cube, in a cut through an axis.
+pub spec fn is_square_of(square: Square, grid: Grid, cube: Cube, axis: Axis) -> Bool {
+  square.across == grid.face(cube, if axis is :x { 1 } else { 0 })
+    and square.up == grid.face(cube, if axis is :z { 1 } else { 2 })
+}
 
 // `side` is the length of each square's sides. No square comes twice.
 pub data Section { side: Int, squares: List<Square> }

@@ -19,7 +19,7 @@ import ./rays { Ray }
 import ./regions
 import ./saving
 import ./sections
-import ./slicing
+import ./slicing { Plane, Sheet }
 import ./trees
 
 part proofs/views
@@ -222,10 +222,28 @@ pub fn View.each_cell<E>(self, box: Cuboid, visit: fn(Cuboid) fails E) fails E {
 // Returns the occupied cells that hold part of the plane where `axis` equals `at`. A plane that
 // lies between two layers of cells cuts the higher one.
 pub fn View.cross_section(self, axis: Axis, at: Int) -> Section {
+  claim terminates
+  claim result.side == @grid.side(@level)
+  claim every square: Square { result.squares.has(square) == @cuts_out(square, axis, at) }
+  claim result.squares.all_distinct(square => square)
+
   side = @cell_size()
+  proof planes_outside_cut_nothing(self, axis, at)
   layer = sections.layer_of(@grid.bounds(), axis, at) else return Section { side, squares: [] }
   first = @grid.snap(layer.low) else panic("the layer is inside the grid")
-  Section { side, squares: slicing.squares_at(@nodes, @grid, @level, axis, first) }
+  squares = slicing.squares_at(@nodes, @grid, @level, axis, first)
+  proof squares_are_for_points(self, axis, layer.low, first, squares)
+  Section { side, squares }
+}
+
+// Whether a square is the one for an occupied cell that holds some point of a plane.
+pub spec fn View.cuts_out(self, square: Square, axis: Axis, at: Int) -> Bool {
+  opaque
+  any point: Point {
+    point.along(Int(axis)) == at
+      and @occupies(point)
+      and sections.is_square_of(square, @grid, @grid.cube_at(point, @level), axis)
+  }
 }
 
 // Returns the first occupied cell that a ray enters, which may be the one that it starts in. It can

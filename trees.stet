@@ -1,7 +1,7 @@
 // What a tree's bytes mean. The claims about building and searching are all stated in these words,
 // and proofs/trees.stet has the lemmas about them. Nothing here is compiled.
 
-import ./bits { byte_at, ones_before, ones_below }
+import ./bits { byte_at, ones_before, ones_below, position_of }
 import ./cubes { Cube }
 
 part proofs/trees

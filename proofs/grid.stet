@@ -143,3 +143,22 @@ internal proof fn shares_a_point(grid: Grid, box: Cuboid, range: CellRange, cube
   cube_holds_its_points(grid, point, cube, 2)
   prove box.contains(point) and grid.cube_at(point, cube.level) == cube
 }
+
+internal proof fn faces_are_inside(grid: Grid, cube: Cube, axis: Int) {
+  require 0 <= cube.level <= grid.depth, 0 <= cube.along(axis) < 1 << (grid.depth - cube.level)
+
+  spec (face, bounds) = (grid.face(cube, axis), grid.bounds())
+
+  claim bounds.low.along(axis) <= face < face + grid.side(cube.level) <= bounds.high.along(axis)
+
+  sides_double(grid, cube.level, grid.depth)
+  scaling_keeps_order(cube.along(axis), 1 << (grid.depth - cube.level), grid.side(cube.level))
+}
+
+internal proof fn faces_tell_cubes_apart(grid: Grid, a: Cube, b: Cube, axis: Int) {
+  require a.level == b.level
+
+  claim (grid.face(a, axis) == grid.face(b, axis)) == (a.along(axis) == b.along(axis))
+
+  scaling_keeps_order(a.along(axis), b.along(axis), grid.side(a.level))
+}

@@ -31,18 +31,6 @@ spec fn Tree.parent_of(self, node: Int, limit: Int) -> Int {
   }
 }
 
-// The set bit, up to `limit`, that has `count` others below it.
-spec fn position_of(word: u64, count: Int, limit: Int) -> Int {
-  decreases max(limit, 0)
-  claim 0 <= result <= max(limit, 0)
-  claim if 0 <= count < ones_below(word, limit + 1) {
-    has_bit(word, result) and ones_below(word, result) == count
-  }
-
-  if limit <= 0 { return 0 }
-  if ones_below(word, limit) <= count { limit } else { position_of(word, count, limit - 1) }
-}
-
 pub proof fn children_are_in_order(tree: Tree, a: Int, b: Int) {
   claim if a <= b { tree.first_child(a) <= tree.first_child(b) }
   claim if b <= a { tree.first_child(b) <= tree.first_child(a) }

@@ -40,3 +40,95 @@ proof fn boxes_meet_cubes_at_points(view: View, box: Cuboid) {
     }
   }
 }
+
+proof fn planes_outside_cut_nothing(view: View, axis: Axis, at: Int) {
+  claim if sections.layer_of(view.grid.bounds(), axis, at) is none {
+    every square: Square { not view.cuts_out(square, axis, at) }
+  }
+
+  prove every point: Point {
+    if view.occupies(point) { view.grid.bounds().contains(point) }
+  } by {
+    occupied_points_are_inside(view, point)
+  }
+}
+
+spec fn View.sheet(self, axis: Axis, cell: grids.Cell) -> Sheet {
+  Sheet { tree: @nodes.tree(), grid: @grid, plane: Plane(axis, cell), level: @level }
+}
+
+proof fn cut_cube_holds_a_point(
+  view: View,
+  axis: Axis,
+  spot: Point,
+  cell: grids.Cell,
+  cube: Cube,
+  square: Square,
+) {
+  spec (grid, sheet) = (view.grid, view.sheet(axis, cell))
+
+  require grid.snap(spot) == cell, sheet.cuts(cube), sheet.is_square(square, cube)
+
+  claim view.cuts_out(square, axis, spot.along(Int(axis)))
+
+  trees.is_in_the_grid(sheet.tree, cube)
+  grids.faces_are_inside(grid, cube, 0)
+  grids.faces_are_inside(grid, cube, 1)
+  grids.faces_are_inside(grid, cube, 2)
+  spec point = Point(
+    if axis is :x { spot.x } else { grid.face(cube, 0) },
+    if axis is :y { spot.y } else { grid.face(cube, 1) },
+    if axis is :z { spot.z } else { grid.face(cube, 2) },
+  )
+
+  grids.cube_holds_its_points(grid, point, cube, sheet.plane.across)
+  grids.cube_holds_its_points(grid, point, cube, sheet.plane.up)
+  cubes.ancestors_are_shifts(grid.cube_at(point, 0), view.level)
+  prove grid.cube_at(point, view.level) == cube by { cases axis }
+  prove view.occupies(point) and sections.is_square_of(square, grid, cube, axis)
+}
+
+proof fn squares_are_for_points(
+  view: View,
+  axis: Axis,
+  spot: Point,
+  cell: grids.Cell,
+  squares: [Square],
+) {
+  spec (grid, sheet) = (view.grid, view.sheet(axis, cell))
+  spec at = spot.along(Int(axis))
+
+  require grid.snap(spot) == cell, sheet.are_squares(squares, sheet.cubes())
+
+  claim every square: Square { squares.has(square) == view.cuts_out(square, axis, at) }
+  claim squares.all_distinct(square => square)
+
+  spec found = sheet.cubes()
+  slicing.lists_just_the_cut_cubes(sheet)
+  prove every i in 0..squares.size { view.cuts_out(squares[i], axis, at) } by {
+    cut_cube_holds_a_point(view, axis, spot, cell, found[i], squares[i])
+  }
+
+  prove every point: Point {
+    if point.along(Int(axis)) == at and view.occupies(point) {
+      any square in squares {
+        sections.is_square_of(square, grid, grid.cube_at(point, view.level), axis)
+      }
+    }
+  } by {
+    spec cube = grid.cube_at(point, view.level)
+    cubes.ancestors_are_shifts(grid.cube_at(point, 0), view.level)
+    prove sheet.cuts(cube)
+    prove found.has(cube)
+    if found.find(cube) is some(i) { prove sections.is_square_of(squares[i], grid, cube, axis) }
+  }
+
+  prove every j in 0..squares.size {
+    every i in 0..j { squares[i] != squares[j] }
+  } by {
+    prove sheet.cuts(found[i]) and sheet.cuts(found[j]) and found[i] != found[j]
+    prove sheet.is_square(squares[i], found[i]) and sheet.is_square(squares[j], found[j])
+    grids.faces_tell_cubes_apart(grid, found[i], found[j], sheet.plane.across)
+    grids.faces_tell_cubes_apart(grid, found[i], found[j], sheet.plane.up)
+  }
+}
