@@ -183,3 +183,14 @@ pub proof fn takes_a_bit(rest: u64, word: u64) {
 
   ones_grow(word, taken + 1, max(next, taken + 1))
 }
+
+pub proof fn takes_an_octant(octants: u8) {
+  require octants != 0
+
+  spec taken = octants.trailing_zeros()
+
+  claim taken < 8 and has_bit(octants, taken) and every k in 0..taken { not has_bit(octants, k) }
+  claim every k in 0..8 {
+    has_bit(octants & u8(octants - 1), k) == (has_bit(octants, k) and k != taken)
+  }
+}

@@ -161,6 +161,11 @@ pub spec fn View.occupies(self, point: Point) -> Bool {
   @nodes.tree().has(@grid.cube_at(point, @level))
 }
 
+// Whether a box is just one of this level's cells, and that cell is occupied.
+pub spec fn View.is_occupied_cell(self, box: Cuboid) -> Bool {
+  @occupies(box.low) and @grid.is_box_of(box, @grid.cube_at(box.low, @level))
+}
+
 // The length of a side of this view's cells.
 pub fn View.cell_size(self) -> Int { @grid.cell_size << @level }
 
@@ -205,9 +210,17 @@ pub fn View.is_clear(self, box: Cuboid) -> Bool {
 
 // Returns one of the occupied cells that a box overlaps, if there are any.
 pub fn View.obstacle(self, box: Cuboid) -> Cuboid? {
+  claim (result is none) == every point: Point { not (box.contains(point) and @occupies(point)) }
+  claim if result is some(cell) { @is_occupied_cell(cell) and cell.overlaps(box) }
+
+  proof boxes_meet_cubes_at_points(self, box)
   range = try @grid.cells_overlapping(box)
   if clearance.is_clear(@nodes, @margins, range, @level) { return none }
-  @grid.cell_bounds(try regions.find_cell(@nodes, range, @level, _ => true), @level)
+  proof regions.occupied_cubes_are_cells(@nodes.tree(), range, @level)
+  cell = try regions.find_cell(@nodes, range, @level, _ => true)
+  bounds = @grid.cell_bounds(cell, @level)
+  proof cube_is_an_obstacle(self, box, range, Cube.of(cell, @level), bounds)
+  bounds
 }
 
 // Calls `visit` once with each occupied cell that a box overlaps. It stops if `visit` fails.

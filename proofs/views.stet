@@ -132,3 +132,25 @@ proof fn squares_are_for_points(
     grids.faces_tell_cubes_apart(grid, found[i], found[j], sheet.plane.up)
   }
 }
+
+proof fn cube_is_an_obstacle(
+  view: View,
+  box: Cuboid,
+  range: grids.CellRange,
+  cube: Cube,
+  bounds: Cuboid,
+) {
+  require view.grid.cells_overlapping(box) == range,
+    range.meets(cube),
+    view.grid.is_box_of(bounds, cube)
+  require cube.level == view.level, view.nodes.tree().has(cube)
+
+  claim view.is_occupied_cell(bounds) and bounds.overlaps(box)
+
+  grids.shares_a_point(view.grid, box, range, cube)
+  prove every point: Point {
+    bounds.contains(point) == (view.grid.cube_at(point, view.level) == cube)
+  } by {
+    grids.box_holds_its_points(view.grid, bounds, cube, point)
+  }
+}

@@ -1,0 +1,72 @@
+// Why the plain search for a box can't pass over a cell.
+
+part of regions
+
+proof fn overlapping_is_meeting(range: CellRange, cell: Cell, level: Int) {
+  require 0 <= level <= max_depth + 1
+
+  claim range.overlaps(cell, level) == range.meets(Cube.of(cell, level))
+
+  spans_agree(range.low.x, range.high.x, cell.x, level)
+  spans_agree(range.low.y, range.high.y, cell.y, level)
+  spans_agree(range.low.z, range.high.z, cell.z, level)
+}
+
+proof fn spans_agree(low: grid.CellIndex, high: grid.CellIndex, index: grid.CellIndex, level: Int) {
+  require 0 <= level <= max_depth + 1
+
+  claim (index << level <= high) == (index <= high >> level) by bits
+  claim (low < (index + 1) << level) == (-1 - index <= (-1 - low) >> level) by bits
+}
+
+proof fn top_holds_everything(tree: Tree, range: CellRange, level: Level) {
+  require tree.is_whole(),
+    level <= tree.depth,
+    2 <= tree.depth <= max_depth,
+    range.is_within(tree.depth)
+
+  spec whole = Cube.first(tree.depth + 1)
+
+  claim tree.node_of(whole) == top and range.meets(whole)
+  claim every cell: Cell {
+    if tree.has(Cube.of(cell, level)) { whole.holds(Cube.of(cell, level)) }
+  } by {
+    trees.is_in_the_grid(tree, Cube.of(cell, level))
+  }
+
+  trees.finds_root(tree)
+  overlapping_is_meeting(range, Cell { x: 0, y: 0, z: 0 }, tree.depth + 1)
+}
+
+proof fn ancestors_are_candidates(tree: Tree, range: CellRange, cube: Cube, level: Level) {
+  require tree.has(cube), range.meets(cube), cube.level <= level <= tree.depth
+  decreases level
+
+  spec above = cube.at_level(level)
+
+  claim tree.has(above) and range.meets(above) and above.parent().child(above.octant()) == above
+
+  trees.ancestors_are_occupied(tree, cube, level)
+  cubes.is_child_of_parent(above)
+  if cube.level < level {
+    ancestors_are_candidates(tree, range, cube, level - 1)
+    prove every face in 0..6 { above.away_from(face) <= range.last(face) >> level } by {
+      prove cube.at_level(level - 1).away_from(face) <= range.last(face) >> (level - 1)
+      cubes.shifts_once_more(range.last(face), level - 1)
+    }
+  }
+}
+
+// A cube's indexes have no limit, but those of an occupied one fit in a Cell.
+pub proof fn occupied_cubes_are_cells(tree: Tree, range: CellRange, level: Level) {
+  require tree.is_whole(), level <= tree.depth <= max_depth
+
+  claim every cube: Cube {
+    if cube.level == level and tree.has(cube) and range.meets(cube) {
+      any cell: Cell { is_candidate(tree, range, level, cell) }
+    }
+  } by {
+    trees.is_in_the_grid(tree, cube)
+    prove is_candidate(tree, range, level, Cell { x: cube.x, y: cube.y, z: cube.z })
+  }
+}
