@@ -3,6 +3,8 @@
 // The map has a byte for each cell, by rows along x, and then by layers. It's `occupied`, or `lone`
 // for an empty cell that's in no clearing, or else the index of a clearing that the cell is in.
 
+part proofs/clearings
+
 // A cell of the map, or a count of its cells, along each axis.
 pub type Triple = [u8; 3]
 
@@ -22,20 +24,40 @@ data Span { low: [Int; 3], high: [Int; 3] }
 pub fn mark_out(edit cells: [u8], size: Triple) -> List<Clearing> {
   require cells.size == Int(size[0]) * size[1] * size[2]
 
+  proved require every kind in cells { kind <= lone }
+
+  spec map = Spot { x: size[0], y: size[1], z: size[2] }
+
+  claim never panics
+  claim terminates
+  claim map.is_marked_out(old cells, cells, result)
+
   counts = [Int(size[0]), Int(size[1]), Int(size[2])]
   totals = Totals.of(cells, counts)
   var found = [Clearing { ends: [[0; 2]; 3] }; 2].list()
 
   // Seeds that are far apart go first, so that the large spaces all get a clearing.
   for spacing in [16, 8, 4, 2, 1] {
+    invariant map.is_marked_out(old cells, cells, found)
+
     for z in spacing / 2..counts[2] by spacing {
+      invariant map.is_marked_out(old cells, cells, found)
+
       for y in spacing / 2..counts[1] by spacing {
+        invariant map.is_marked_out(old cells, cells, found)
+
         for x in spacing / 2..counts[0] by spacing {
+          invariant map.is_marked_out(old cells, cells, found)
+
+          proof unfold map.index_of(Spot { x, y, z })
           if cells[x + counts[0] * (y + counts[1] * z)] != lone { continue }
           index = u8.of(found.size) else return found
-          span = totals.grown(Span { low: [x, y, z], high: [x + 1, y + 1, z + 1] })
+          seed = Span { low: [x, y, z], high: [x + 1, y + 1, z + 1] }
+          span = totals.grown(seed, proof_only(old cells))
+          spec (earlier_cells, earlier) = (cells, found)
           claim_lone_cells(edit cells, counts, span, index)
           found.push(clearing_of(span, counts))
+          proof adds_a_clearing(map, old cells, earlier_cells, earlier, span, cells, found)
         }
       }
     }
@@ -45,6 +67,8 @@ pub fn mark_out(edit cells: [u8], size: Triple) -> List<Clearing> {
 }
 
 fn clearing_of(span: Span, counts: [Int; 3]) -> Clearing {
+  claim result.is_for(span, Spot.of(counts))
+
   var ends = [[u8(0); 2]; 3]
   for axis in 0..3 {
     ends[axis] = [u8(span.high[axis]), u8(counts[axis] - span.low[axis])]
@@ -54,13 +78,33 @@ fn clearing_of(span: Span, counts: [Int; 3]) -> Clearing {
 }
 
 simd fn claim_lone_cells(edit cells: [u8], counts: [Int; 3], span: Span, index: u8) {
+  spec map = Spot.of(counts)
+
+  proved require map.is_map_of(cells), span.is_in(map)
+
+  claim never panics
+  claim span.has_claimed(map, old cells, cells, index, Spot { x: 0, y: 0, z: span.high[2] })
+
   for z in span.low[2]..span.high[2] {
+    invariant span.has_claimed(map, old cells, cells, index, Spot { x: 0, y: 0, z })
+
     for y in span.low[1]..span.high[1] {
+      invariant span.has_claimed(map, old cells, cells, index, Spot { x: 0, y, z })
+
       row = counts[0] * (y + counts[1] * z)
-      for edit cell in cells[row + span.low[0]..row + span.high[0]] {
-        cell = if cell == lone { index } else { cell }
-      }
+      proof finds_row(map, y, z)
+      claim_lone_run(edit cells, row + span.low[0], row + span.high[0], index)
     }
+  }
+}
+
+inline fn claim_lone_run(edit cells: [u8], start: Int, end: Int, index: u8) {
+  claim every at in 0..cells.size {
+    cells[at] == if start <= at < end and (old cells)[at] == lone { index } else { (old cells)[at] }
+  }
+
+  for edit cell in cells[start..end] {
+    cell = if cell == lone { index } else { cell }
   }
 }
 
@@ -68,15 +112,34 @@ simd fn claim_lone_cells(edit cells: [u8], counts: [Int; 3], span: Span, index: 
 type Totals { counts: [Int; 3], below: List<i32> }
 
 fn Totals.of(cells: [u8], counts: [Int; 3]) -> Totals {
+  spec map = Spot.of(counts)
+
+  proved require map.is_map_of(cells)
+
+  claim never panics
+  claim result.counts == counts and result.are_for(cells)
+
   (row, layer) = (counts[0] + 1, (counts[0] + 1) * (counts[1] + 1))
   var below = List.filled(layer * (counts[2] + 1), i32(0))
   for z in 0..counts[2] {
+    invariant has_totals(below, cells, map, Spot { x: 0, y: 0, z: z + 1 })
+
     for y in 0..counts[1] {
-      var at = layer * (z + 1) + row * (y + 1), in_row: i32 = 0
-      for cell in cells.chunk(y + counts[1] * z, counts[0]) {
-        at += 1
+      invariant has_totals(below, cells, map, Spot { x: 0, y: y + 1, z: z + 1 })
+
+      start = layer * (z + 1) + row * (y + 1)
+      var in_row: i32 = 0
+      proof finds_row(map, y, z)
+      for x, cell in cells.chunk(y + counts[1] * z, counts[0]) {
+        invariant has_totals(below, cells, map, Spot { x: x + 1, y: y + 1, z: z + 1 })
+        invariant in_row == total_in_row(cells, map, x, y, z)
+
+        at = start + x + 1
+        proof totals_add_up(below, cells, map, Spot { x, y, z }, at, row, layer)
         in_row += i32(Int(cell == occupied))
+        spec before = below
         below[at] = in_row + below[at - row] + below[at - layer] - below[at - layer - row]
+        proof adds_a_total(before, below, cells, map, Spot { x: x + 1, y: y + 1, z: z + 1 })
       }
     }
   }
@@ -84,36 +147,84 @@ fn Totals.of(cells: [u8], counts: [Int; 3]) -> Totals {
   Totals { counts, below }
 }
 
-fn Totals.is_empty(self, span: Span) -> Bool {
-  var total = 0
-  for (z, z_sign) in [(span.high[2], 1), (span.low[2], -1)] {
-    for (y, y_sign) in [(span.high[1], 1), (span.low[1], -1)] {
-      row = (@counts[0] + 1) * (y + (@counts[1] + 1) * z)
-      total += z_sign * y_sign * (@below[row + span.high[0]] - @below[row + span.low[0]])
-    }
-  }
+fn Totals.is_empty(self, span: Span, cells: ProofOnly<List<u8>>) -> Bool {
+  proved require @are_for(cells), span.is_in(Spot.of(@counts))
 
-  total == 0
+  claim never panics
+  claim if result { span.is_empty(cells, Spot.of(@counts)) }
+
+  proof totals_show_any_cell(cells, Spot.of(@counts), span)
+  (low, high) = (span.low, span.high)
+  @in_slab(span, high[1], high[2], cells)
+      - @in_slab(span, low[1], high[2], cells)
+      - @in_slab(span, high[1], low[2], cells)
+      + @in_slab(span, low[1], low[2], cells)
+    == 0
+}
+
+// How many occupied cells are within a span along x, and below a corner along y and z.
+inline fn Totals.in_slab(self, span: Span, y: Int, z: Int, cells: ProofOnly<List<u8>>) -> Int {
+  spec map = Spot.of(@counts)
+
+  proved require @are_for(cells), span.is_in(map), 0 <= y <= map.y, 0 <= z <= map.z
+
+  claim never panics
+  claim result == total_in_slab(cells, map, span, y, z) and result.abs() <= 1 << 32
+
+  proof reads_total(self, cells, Spot { x: span.high[0], y, z })
+  proof reads_total(self, cells, Spot { x: span.low[0], y, z })
+  row = (@counts[0] + 1) * (y + (@counts[1] + 1) * z)
+  Int(@below[row + span.high[0]]) - @below[row + span.low[0]]
 }
 
 // Moves each face of an empty span outward in turn, until none can go further.
-fn Totals.grown(self, seed: Span) -> Span {
+fn Totals.grown(self, seed: Span, cells: ProofOnly<List<u8>>) -> Span {
+  spec map = Spot.of(@counts)
+
+  proved require @are_for(cells), seed.is_in(map), seed.is_empty(cells, map)
+
+  claim never panics
+  claim terminates
+  claim result.is_in(map) and result.is_empty(cells, map) and result.holds(Spot.of(seed.low))
+
   var span = copy seed, is_free = [true; 6]
   while is_free.has(true) {
-    for face, edit can_move in is_free {
-      if not can_move { continue }
-      axis = face / 2
-      var wider = copy span
-      if face % 2 == 0 {
-        wider.low[axis] = max(span.low[axis] - 1, 0)
-      } else {
-        wider.high[axis] = min(span.high[axis] + 1, @counts[axis])
-      }
+    invariant span.is_in(map) and span.is_empty(cells, map) and span.holds(Spot.of(seed.low))
+    decreases moves_left(span, is_free)
 
-      can_move = wider != span and @is_empty(wider)
-      if can_move { span = wider }
+    spec (moves, was_free) = (moves_left(span, is_free), is_free)
+    for face in 0..6 {
+      invariant span.is_in(map) and span.is_empty(cells, map) and span.holds(Spot.of(seed.low))
+      invariant moves_left(span, is_free) <= moves
+      invariant moves_left(span, is_free) < moves
+        or (is_free == was_free and every done in 0..face { not was_free[done] })
+
+      if not is_free[face] { continue }
+      wider = span.widened(face, @counts)
+      if wider != span and @is_empty(wider, cells) { span = wider } else { is_free[face] = false }
     }
   }
 
   span
+}
+
+// Moves one face outward by a cell, unless it's at the side of the map.
+inline fn Span.widened(self, face: Int, counts: [Int; 3]) -> Span {
+  proved require 0 <= face < 6, @is_in(Spot.of(counts))
+
+  claim never panics
+  claim result.is_in(Spot.of(counts)) and (result == self or result.girth() > @girth())
+  claim every spot: Spot {
+    if @holds(spot) { result.holds(spot) }
+  }
+
+  axis = face / 2
+  var wider = copy self
+  if face % 2 == 0 {
+    wider.low[axis] = max(@low[axis] - 1, 0)
+  } else {
+    wider.high[axis] = min(@high[axis] + 1, counts[axis])
+  }
+
+  wider
 }
