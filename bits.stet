@@ -194,3 +194,12 @@ pub proof fn takes_an_octant(octants: u8) {
     has_bit(octants & u8(octants - 1), k) == (has_bit(octants, k) and k != taken)
   }
 }
+
+pub proof fn same_bits_count_the_same(a: u64, b: u64, position: Int) {
+  require every k in 0..position { has_bit(a, k) == has_bit(b, k) }
+  decreases max(position, 0)
+
+  claim ones_below(a, position) == ones_below(b, position)
+
+  if position > 0 { same_bits_count_the_same(a, b, position - 1) }
+}

@@ -4,6 +4,7 @@
 // x, y and z. The last step is in the lowest three bits. Sorting a level's cells by their paths
 // puts them in the order in which the tree stores them.
 
+import ./cubes { Cube }
 import ./grid { Cell, CellIndex, max_depth }
 
 pub type Octant = Int where 0 <= it < 8
@@ -28,6 +29,26 @@ pub fn path_to(cell: Cell) -> u64 {
 
 pub fn cell_at(path: u64) -> Cell {
   Cell { x: gather(path), y: gather(path >> 1), z: gather(path >> 2) }
+}
+
+pub spec fn cube_at(path: u64, level: Int) -> Cube {
+  opaque
+
+  claim result.level == level
+
+  Cube.of(cell_at(path), level)
+}
+
+// A path's last step is its cube's octant, and the rest lead to its parent.
+pub proof fn last_step_is_the_octant(path: u64, level: Int) {
+  require path < 1 << 63
+
+  claim cube_at(path, level) == cube_at(path >> 3, level + 1).child(path & 7)
+
+  spec (cell, parent) = (cell_at(path), cell_at(path >> 3))
+  prove cell.x == 2 * parent.x + Int(path & 1) by bits
+  prove cell.y == 2 * parent.y + Int((path >> 1) & 1) by bits
+  prove cell.z == 2 * parent.z + Int((path >> 2) & 1) by bits
 }
 
 // Moves each bit n to bit 3n.

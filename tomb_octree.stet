@@ -83,13 +83,16 @@ pub fn Builder.finish(take self) -> Octree {
 
 // A finished scan, which never changes.
 pub type Octree { pub readonly grid: Grid, nodes: Nodes, air: Airspace, margins: Margins }
-  claim @nodes.depth == @grid.depth and @margins.are_for(@nodes.tree())
+  claim @nodes.depth == @grid.depth
+  claim @margins.are_for(@nodes.tree()) and @air.is_for(@grid, @nodes.tree())
 
 Octree is Equal
 
 fn Octree.of(grid: Grid, take nodes: Nodes) -> Octree {
   proved require nodes.depth == grid.depth
 
+  claim never panics
+  claim terminates
   claim result.grid == grid and result.nodes == old nodes
 
   air = Airspace.of(grid, nodes)
@@ -119,6 +122,9 @@ pub spec fn Octree.is_same_scan(self, other: Octree) -> Bool {
 }
 
 pub fn Octree.from_bytes(bytes: [u8]) -> Octree fails LoadError {
+  claim never panics
+  claim terminates
+
   // It takes nothing but a saved scan with the right checksum, and every one loads as it was.
   claim if succeeds { result.is_saved_as(bytes) }
   claim every saved: Octree {
@@ -153,7 +159,8 @@ pub type View {
   pub readonly level: Level,
 }
   claim @level <= @grid.depth
-  claim @nodes.depth == @grid.depth and @margins.are_for(@nodes.tree())
+  claim @nodes.depth == @grid.depth
+  claim @margins.are_for(@nodes.tree()) and @air.is_for(@grid, @nodes.tree())
 
 // Whether the tree has the cell of this level that a point is in. Each answer's claim says what it
 // is in terms of this.

@@ -288,3 +288,13 @@ pub proof fn finds_inner_node(tree: Tree, node: Int, level: Int, brick: u64, pat
   finds_grandchild(tree, tree.cube_of(node), brick, path)
   if has_bit(brick, path) { cube_has_a_node(tree, cube) }
 }
+
+pub spec fn Tree.brick(self, node: Int) -> u64 {
+  opaque
+
+  claim @is_brick_of(result, node)
+
+  octants = range_list(0, 8).map(octant => @byte(@child(node, octant)))
+  proof loaded_word_has_bytes(octants, 0)
+  octants.load_le64(0)
+}
