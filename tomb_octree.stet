@@ -20,6 +20,7 @@ import ./regions
 import ./saving
 import ./sections
 import ./slicing { Plane, Sheet }
+import ./timetables
 import ./trees
 
 part proofs/views

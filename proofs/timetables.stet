@@ -1,0 +1,343 @@
+// Whole-number times, as rays.stet describes them, and why they're exact.
+
+part of timetables
+
+pub spec data PerAxis { x: Int, y: Int, z: Int }
+
+pub spec fn PerAxis.along(self, axis: Int) -> Int {
+  if axis == 0 { @x } else if axis == 1 { @y } else { @z }
+}
+
+// One ray's search of one level. Along each axis, the ray takes twice its `pace` to go one unit,
+// and has passed every occupied cell once it has gone its `reach`.
+pub spec data Timetable {
+  tree: Tree,
+  grid: Grid,
+  level: Int,
+  ray: Ray,
+  pace: PerAxis,
+  reach: PerAxis,
+}
+
+pub spec fn step_of(ray: Ray, axis: Int) -> Int {
+  if axis == 0 { ray.step[0] } else if axis == 1 { ray.step[1] } else { ray.step[2] }
+}
+
+pub spec fn speed_of(ray: Ray, axis: Int) -> Int { max(step_of(ray, axis).abs(), 1) }
+
+// Half of the time that a ray takes to go one step.
+pub spec fn scale_of(ray: Ray) -> Int {
+  opaque
+
+  claim result >= 1
+
+  speed_of(ray, 0) * speed_of(ray, 1) * speed_of(ray, 2)
+}
+
+pub spec fn Timetable.falls(self, axis: Int) -> Int { Int(step_of(@ray, axis) < 0) }
+
+pub spec fn Timetable.mirror(self) -> Int { @falls(0) + 2 * @falls(1) + 4 * @falls(2) }
+
+// When the ray has gone some distance along an axis.
+pub spec fn Timetable.time_at(self, gap: Int, axis: Int) -> Int {
+  2 * @pace.along(axis) * gap + @falls(axis)
+}
+
+pub spec fn Timetable.gap(self, cube: Cube, axis: Int) -> Int {
+  ahead = @grid.face(cube, axis) - @ray.start.along(axis)
+  if @falls(axis) == 1 { -ahead - @grid.side(cube.level) } else { ahead }
+}
+
+// When the ray crosses the plane of a cube's near face.
+pub spec fn Timetable.near(self, cube: Cube, axis: Int) -> Int {
+  opaque
+  @time_at(@gap(cube, axis), axis)
+}
+
+// How long it takes to cross a cell of some level.
+pub spec fn Timetable.span(self, level: Int, axis: Int) -> Int {
+  opaque
+  2 * @pace.along(axis) * @grid.side(level)
+}
+
+pub spec fn Timetable.last(self, axis: Int) -> Int { @time_at(@reach.along(axis), axis) }
+
+pub spec fn Timetable.exit(self) -> Int {
+  opaque
+  leaving = min(@last(0), min(@last(1), @last(2)))
+  if @ray.is_endless { leaving } else { min(leaving, 2 * scale_of(@ray) + 1) }
+}
+
+// The ray is in a cube from `enter` until just before `leave`.
+pub spec fn Timetable.enter(self, cube: Cube) -> Int {
+  max(max(0, @near(cube, 0)), max(@near(cube, 1), @near(cube, 2)))
+}
+
+pub spec fn Timetable.leave(self, cube: Cube) -> Int {
+  min(min(@exit(), @far(cube, 0)), min(@far(cube, 1), @far(cube, 2)))
+}
+
+pub spec fn Timetable.far(self, cube: Cube, axis: Int) -> Int {
+  @near(cube, axis) + @span(cube.level, axis)
+}
+
+pub spec fn Timetable.enters(self, cube: Cube) -> Bool { @enter(cube) < @leave(cube) }
+
+pub spec fn Timetable.is_target(self, cube: Cube) -> Bool {
+  cube.level == @level and @tree.has(cube) and @enters(cube)
+}
+
+pub spec fn Timetable.is_clear_before(self, time: Int) -> Bool {
+  opaque
+  every cube: Cube {
+    if @is_target(cube) { time <= @enter(cube) }
+  }
+}
+
+pub spec fn Timetable.is_first(self, cube: Cube) -> Bool {
+  @is_target(cube) and @is_clear_before(@enter(cube))
+}
+
+// Along an axis where the ray stands still, it has to be too slow to go one unit before it's over.
+pub spec fn Timetable.has_pace(self, axis: Int) -> Bool {
+  opaque
+  pace = @pace.along(axis)
+  if pace < 1 { return false }
+  if step_of(@ray, axis) != 0 { return pace * speed_of(@ray, axis) == scale_of(@ray) }
+  (not @ray.is_endless and scale_of(@ray) < pace)
+    or any other in 0..3 { step_of(@ray, other) != 0 and @last(other) <= 2 * pace }
+}
+
+pub spec fn Timetable.reaches_past(self, cube: Cube) -> Bool {
+  every axis in 0..3 {
+    @gap(cube, axis) + @grid.side(cube.level) <= @reach.along(axis)
+  }
+}
+
+pub spec fn Timetable.is_valid(self) -> Bool {
+  @tree.is_whole() and 0 <= @level <= @tree.depth and @has_pace(0) and @has_pace(1) and @has_pace(2)
+}
+
+pub spec fn Timetable.covers_the_scan(self) -> Bool {
+  opaque
+  every cube: Cube {
+    if cube.level == @level and @tree.has(cube) { @reaches_past(cube) }
+  }
+}
+
+// The whole-number time for an instant. An odd one stands for all that are between two even ones.
+spec fn tick_of(time: Instant, scale: Int) -> Int {
+  opaque
+  if time.under <= 0 or time.over < 0 or scale < 1 { return 0 }
+  2 * (time.over * scale / time.under) + Int(time.over * scale % time.under != 0)
+}
+
+proof fn compares_a_tick(time: Instant, scale: Int, half: Int) {
+  require time.under > 0, time.over >= 0, scale >= 1
+
+  spec tick = tick_of(time, scale)
+
+  claim tick >= 0
+  claim (2 * half <= tick) == (half * time.under <= time.over * scale)
+  claim (2 * half < tick) == (half * time.under < time.over * scale)
+
+  scaling_keeps_order(half, time.over * scale / time.under, time.under)
+}
+
+proof fn crosses_a_plane(times: Timetable, time: Instant, gap: Int, axis: Int) {
+  require times.has_pace(axis), step_of(times.ray, axis) != 0, time.under > 0, time.over >= 0
+
+  spec gone = time.over * speed_of(times.ray, axis)
+
+  claim (times.time_at(gap, axis) <= tick_of(time, scale_of(times.ray)))
+    == (gap * time.under + times.falls(axis) <= gone)
+
+  spec pace = times.pace.along(axis)
+  compares_a_tick(time, scale_of(times.ray), pace * gap)
+  multiply_both_sides(pace * speed_of(times.ray, axis), scale_of(times.ray), time.over)
+  scaling_keeps_order(gap * time.under, gone, pace)
+}
+
+proof fn compares_an_axis(times: Timetable, time: Instant, cube: Cube, axis: Int) {
+  require times.has_pace(axis),
+    0 <= axis < 3,
+    time.under > 0,
+    time.over >= 0,
+    times.reaches_past(cube)
+
+  spec tick = tick_of(time, scale_of(times.ray))
+
+  claim times.far(cube, axis) <= times.last(axis)
+  claim if step_of(times.ray, axis) != 0 or tick < 2 * times.pace.along(axis) {
+    is_between_faces(times.ray, time, times.grid, cube, axis)
+      == (times.near(cube, axis) <= tick < times.far(cube, axis))
+  }
+
+  spec (gap, pace) = (times.gap(cube, axis), times.pace.along(axis))
+  spec beyond = gap + times.grid.side(cube.level)
+  prove times.far(cube, axis) == times.time_at(beyond, axis)
+  scaling_keeps_order(beyond, times.reach.along(axis), pace)
+  if step_of(times.ray, axis) != 0 {
+    crosses_a_plane(times, time, gap, axis)
+    crosses_a_plane(times, time, beyond, axis)
+  } else {
+    compares_a_tick(time, scale_of(times.ray), 0)
+    scaling_keeps_order(gap, 0, pace)
+    scaling_keeps_order(beyond, 0, pace)
+    scaling_keeps_order(gap, 0, time.under)
+    scaling_keeps_order(beyond, 0, time.under)
+  }
+}
+
+// The ray is in a cube at an instant exactly when the whole-number times say so.
+proof fn ticks_are_exact(times: Timetable, time: Instant, cube: Cube) {
+  require times.is_valid(), times.reaches_past(cube), time.under > 0, time.over >= 0
+
+  spec tick = tick_of(time, scale_of(times.ray))
+
+  claim is_in(times.ray, time, times.grid, cube) == (times.enter(cube) <= tick < times.leave(cube))
+
+  compares_a_tick(time, scale_of(times.ray), scale_of(times.ray))
+  scaling_keeps_order(time.over, time.under, scale_of(times.ray))
+  compares_an_axis(times, time, cube, 0)
+  compares_an_axis(times, time, cube, 1)
+  compares_an_axis(times, time, cube, 2)
+  if is_in(times.ray, time, times.grid, cube) or tick < times.exit() {
+    prove every axis in 0..3 {
+      step_of(times.ray, axis) != 0 or tick < 2 * times.pace.along(axis)
+    }
+  }
+}
+
+pub proof fn miss_is_right(times: Timetable) {
+  require times.is_valid(), times.covers_the_scan(), times.is_clear_before(times.exit())
+
+  claim is_first_hit(none, times.tree, times.grid, times.level, times.ray)
+
+  prove every cube: Cube {
+    every time: Instant {
+      not (cube.level == times.level
+        and times.tree.has(cube)
+        and is_in(times.ray, time, times.grid, cube))
+    }
+  } by {
+    ticks_are_exact(times, time, cube)
+    prove not times.is_target(cube)
+  }
+}
+
+pub proof fn hit_is_right(times: Timetable, cube: Cube, hit: Hit) {
+  require times.is_valid(), times.covers_the_scan(), times.is_first(cube)
+  require times.grid.is_box_of(hit.cell, cube), is_entry(hit.entry, times.ray, hit.cell)
+
+  claim is_first_hit(hit, times.tree, times.grid, times.level, times.ray)
+
+  spec (ray, scale, tick) = (times.ray, scale_of(times.ray), times.enter(cube))
+  spec time = Instant { over: tick, under: 2 * scale }
+  ticks_keep_order(time, tick, scale)
+  ticks_are_exact(times, time, cube)
+  prove every other: Cube {
+    every earlier: Instant {
+      if other.level == cube.level
+          and times.tree.has(other)
+          and is_in(ray, earlier, times.grid, other)
+          and earlier.is_by(time) {
+        other == cube
+      }
+    }
+  } by {
+    ticks_are_exact(times, earlier, other)
+    ticks_keep_order(earlier, tick, scale)
+    prove times.is_target(other)
+    is_in_one_cube_at_once(times, cube, other)
+  }
+
+  prove is_in(ray, time, times.grid, cube)
+    and is_alone_until(time, cube, times.tree, times.grid, ray)
+}
+
+proof fn ticks_keep_order(time: Instant, tick: Int, scale: Int) {
+  require time.under > 0, time.over >= 0, scale >= 1, tick >= 0
+
+  spec own = Instant { over: tick, under: 2 * scale }
+
+  claim if time.is_by(own) { tick_of(time, scale) <= tick }
+  claim if own.is_by(time) { tick <= tick_of(time, scale) }
+
+  compares_a_tick(time, scale, tick / 2)
+  compares_a_tick(time, scale, tick / 2 + 1)
+  scaling_keeps_order(2 * (tick / 2), tick, time.under)
+  scaling_keeps_order(tick, 2 * (tick / 2) + 2, time.under)
+}
+
+// How far one cube is ahead of another on the same level, in the ray's direction.
+pub spec fn Timetable.lead(self, cube: Cube, behind: Cube, axis: Int) -> Int {
+  ahead = cube.along(axis) - behind.along(axis)
+  if @falls(axis) == 1 { -ahead } else { ahead }
+}
+
+pub proof fn times_follow_indexes(times: Timetable, cube: Cube, behind: Cube, axis: Int) {
+  require times.has_pace(axis), cube.level == behind.level
+
+  spec (lead, span) = (times.lead(cube, behind, axis), times.span(cube.level, axis))
+
+  claim times.near(cube, axis) == times.near(behind, axis) + lead * span and span >= 2
+  claim if lead > 0 { times.far(behind, axis) <= times.near(cube, axis) }
+  claim if lead < 0 { times.far(cube, axis) <= times.near(behind, axis) }
+
+  product_grows(1, 1, times.pace.along(axis), times.grid.side(cube.level))
+  scaling_keeps_order(lead, 0, span)
+}
+
+proof fn is_in_one_cube_at_once(times: Timetable, a: Cube, b: Cube) {
+  require times.is_valid(), a.level == b.level
+
+  claim a == b or times.leave(a) <= times.enter(b) or times.leave(b) <= times.enter(a)
+
+  times_follow_indexes(times, a, b, 0)
+  times_follow_indexes(times, a, b, 1)
+  times_follow_indexes(times, a, b, 2)
+}
+
+pub proof fn halves_a_cube(times: Timetable, cube: Cube, axis: Int) {
+  require times.has_pace(axis), cube.level >= 0
+
+  spec span = times.span(cube.level, axis)
+  spec is_far = cube.along(axis) - 2 * cube.parent().along(axis) != times.falls(axis)
+
+  claim times.span(cube.level + 1, axis) == 2 * span and span >= 2
+  claim times.near(cube, axis) == times.near(cube.parent(), axis) + if is_far { span } else { 0 }
+
+  sides_double(times.grid, cube.level, cube.level + 1)
+  times_follow_indexes(times, cube, cube, axis)
+  prove times.gap(cube, axis)
+    == times.gap(cube.parent(), axis) + if is_far { times.grid.side(cube.level) } else { 0 }
+}
+
+pub proof fn is_in_ancestors_too(times: Timetable, cube: Cube, level: Int) {
+  require times.is_valid(), cube.level >= 0
+  decreases max(level - cube.level, 0)
+
+  spec outer = cube.at_level(level)
+
+  claim times.enter(outer) <= times.enter(cube) and times.leave(cube) <= times.leave(outer)
+
+  if level > cube.level {
+    is_in_ancestors_too(times, cube, level - 1)
+    halves_a_cube(times, cube.at_level(level - 1), 0)
+    halves_a_cube(times, cube.at_level(level - 1), 1)
+    halves_a_cube(times, cube.at_level(level - 1), 2)
+  }
+}
+
+// A cell that the ray enters while it's in a larger cube is part of that cube.
+pub proof fn is_entered_inside(times: Timetable, cell: Cube, outer: Cube) {
+  require times.is_valid(), 0 <= cell.level <= outer.level
+
+  claim if times.enters(cell) and times.enter(outer) <= times.enter(cell) < times.leave(outer) {
+    outer.holds(cell)
+  }
+
+  is_in_ancestors_too(times, cell, outer.level)
+  is_in_one_cube_at_once(times, outer, cell.at_level(outer.level))
+}
