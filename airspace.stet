@@ -11,7 +11,7 @@ import ./divisors { Divisor }
 import ./geometry { Coordinate }
 import ./grid { CellIndex, Grid, Level, faces_are_inside, max_depth, sides_double }
 import ./nodes { Nodes, root, top }
-import ./paths { cell_at }
+import ./paths { cell_at, extends_a_path, is_path }
 import ./rays { Offset }
 import ./trees { Tree }
 

@@ -16,6 +16,8 @@ import ./rays { Hit, Offset, Ray }
 import ./shadows { Shadows }
 
 pub simd fn first_hit(nodes: Nodes, air: Airspace, grid: Grid, level: Level, ray: Ray) -> Hit? {
+  proved require nodes.depth == grid.depth, ray.ends_or_moves()
+
   if level >= air.level { return rays.first_hit(nodes, grid, level, ray) }
   course = Course.of(ray, air) else return rays.first_hit(nodes, grid, level, ray)
   march = March(course)

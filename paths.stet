@@ -6,6 +6,7 @@
 
 import ./cubes { Cube }
 import ./grid { Cell, CellIndex, max_depth }
+import ./trees { Tree }
 
 pub type Octant = Int where 0 <= it < 8
 
@@ -49,6 +50,29 @@ pub proof fn last_step_is_the_octant(path: u64, level: Int) {
   prove cell.x == 2 * parent.x + Int(path & 1) by bits
   prove cell.y == 2 * parent.y + Int((path >> 1) & 1) by bits
   prove cell.z == 2 * parent.z + Int((path >> 2) & 1) by bits
+}
+
+// Whether a path leads from the root to a node on some level.
+pub spec fn is_path(path: u64, tree: Tree, node: Int, level: Int) -> Bool {
+  opaque
+  level <= tree.depth
+    and path < 1 << (3 * (tree.depth - level))
+    and tree.node_of(cube_at(path, level)) == node
+}
+
+pub proof fn extends_a_path(path: u64, tree: Tree, node: Int, level: Int, octant: Octant) {
+  require is_path(path, tree, node, level), level >= 1, tree.depth <= max_depth
+
+  claim path < 1 << 60
+  claim cube_at((path <<% 3) | u64(octant), level - 1) == cube_at(path, level).child(octant)
+  claim is_path((path <<% 3) | u64(octant), tree, tree.child(node, octant), level - 1)
+
+  spec longer = (path <<% 3) | u64(octant)
+  prove path < 1 << 60
+  prove longer == 8 * path + octant and longer >> 3 == path and longer & 7 == octant by bits
+  shift_of_sum(3, 3 * (tree.depth - level))
+  last_step_is_the_octant(longer, level - 1)
+  trees.finds_child(tree, cube_at(path, level), octant)
 }
 
 // Moves each bit n to bit 3n.

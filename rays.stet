@@ -9,10 +9,18 @@
 // A cell holds its low faces, so a rising ray is in the next cell as soon as it reaches the plane,
 // and a falling one just afterward. So times are doubled, and falling crossings get the odd ones.
 
+import ./bits
+import ./cubes { Cube }
 import ./geometry { Coordinate, Cuboid, Point, max_coordinate }
-import ./grid { Grid, Level, max_depth }
+import ./grid { Grid, Level, faces_are_inside, max_depth, sides_double }
 import ./nodes { Nodes, root, top }
-import ./paths { Octant, cell_at, high_x, high_y, high_z, only_if }
+import ./paths { Octant, cell_at, cube_at, high_x, high_y, high_z, is_path, only_if }
+import ./timetables {
+  PerAxis, Timetable, gap_to, is_entry, is_first_hit, scale_of, speed_of, step_of,
+}
+import ./trees { Tree }
+
+part proofs/rays
 
 // The difference between two coordinates.
 pub type Offset = Int where -2 * max_coordinate <= it <= 2 * max_coordinate
@@ -21,6 +29,11 @@ pub type Offset = Int where -2 * max_coordinate <= it <= 2 * max_coordinate
 // on for ever.
 pub data Ray { start: Point, step: [Offset; 3], is_endless: Bool }
 
+// A ray that goes on for ever has to move.
+pub spec fn Ray.ends_or_moves(self) -> Bool {
+  not @is_endless or @step[0] != 0 or @step[1] != 0 or @step[2] != 0
+}
+
 // It isn't reduced to its lowest terms.
 pub data Fraction { numerator: Int, denominator: Int } where numerator >= 0 and denominator > 0
 
@@ -28,6 +41,17 @@ pub data Fraction { numerator: Int, denominator: Int } where numerator >= 0 and 
 // a sight line's length. `distance` is how far it has gone by then, as nearly as a float can say.
 // Both are 0 if it starts in the cell.
 pub data Hit { cell: Cuboid, entry: Fraction, distance: F64 }
+
+// A time has 64 or 128 bits. This lets a claim read either as a number.
+trait Whole { value(self) -> i128 }
+
+Int is Whole {
+  fn value(self) -> i128 { self }
+}
+
+i128 is Whole {
+  fn value(self) -> i128 { self }
+}
 
 // The ray is in a cube from `enter` until just before `exit`. At `near`, it crosses the planes of
 // the cube's three near faces, which it may do outside the cube.
@@ -44,9 +68,39 @@ data Course<Time> {
 
 pub fn first_hit(nodes: Nodes, grid: Grid, level: Level, ray: Ray) -> Hit? {
   require level <= grid.depth
+  proved require nodes.depth == grid.depth, ray.ends_or_moves()
 
+  claim terminates
+  claim is_first_hit(result, nodes.tree(), grid, level, ray)
+
+  spec times = timetable(nodes.tree(), grid, level, ray)
+  proof timetable_is_valid(nodes.tree(), grid, level, ray)
+  path = first_path(nodes, grid, level, ray, proof_only(times)) else {
+    proof timetables.miss_is_right(times)
+    return none
+  }
+
+  hit = hit_on(grid.cell_bounds(cell_at(path), level), ray)
+  proof timetables.hit_is_right(times, cube_at(path, level), hit)
+  hit
+}
+
+fn first_path(
+  nodes: Nodes,
+  grid: Grid,
+  level: Level,
+  ray: Ray,
+  times: ProofOnly<Timetable>,
+) -> u64? {
+  proved require times == timetable(nodes.tree(), grid, level, ray), times.is_valid()
+  proved require nodes.depth == grid.depth
+
+  claim terminates
+  claim is_outcome(result, times, times.exit())
+
+  proof root_holds_every_target(times)
   if nodes.occupied_octants(top) == 0 { return none }
-  (whole, spans) = schedule(grid, ray)
+  (whole, spans) = schedule(grid, ray, times)
   if whole.enter >= whole.exit { return none }
 
   // Every time in the search is between one in `near` and the far side of the grid. In a room those
@@ -56,21 +110,22 @@ pub fn first_hit(nodes: Nodes, grid: Grid, level: Level, ray: Ray) -> Hit? {
   })
 
   mirror = Int(ray.step[0] < 0) + 2 * Int(ray.step[1] < 0) + 4 * Int(ray.step[2] < 0)
-  path = try if is_narrow {
+  if is_narrow {
     narrow = Passage { near: narrowed(whole.near), enter: Int(whole.enter), exit: Int(whole.exit) }
-    search_grid(nodes, level, mirror, narrow, narrowed(spans))
+    search_grid(nodes, level, mirror, narrow, narrowed(spans), times)
   } else {
-    search_grid(nodes, level, mirror, whole, spans)
+    search_grid(nodes, level, mirror, whole, spans, times)
   }
-
-  hit_on(grid.cell_bounds(cell_at(path), level), ray)
 }
 
 fn narrowed(times: [i128; 3]) -> [Int; 3] { [Int(times[0]), Int(times[1]), Int(times[2])] }
 
 // Returns the ray's passage through the whole grid, and its times to cross a cell of level 0.
-fn schedule(grid: Grid, ray: Ray) -> (Passage<i128>, [i128; 3]) {
+fn schedule(grid: Grid, ray: Ray, times: ProofOnly<Timetable>) -> (Passage<i128>, [i128; 3]) {
+  proved require times == timetable(times.tree, grid, times.level, ray)
+
   claim never panics
+  claim is_passage(result.0, times, Cube.first(grid.depth)) and are_spans(result.1, times, 0)
 
   bounds = grid.bounds()
   width = bounds.high.x - bounds.low.x
@@ -94,6 +149,8 @@ fn schedule(grid: Grid, ray: Ray) -> (Passage<i128>, [i128; 3]) {
     per_unit = 2 * if ray.step[axis] == 0 { standstill } else { others }
     near[axis] = per_unit * gaps[axis] + Int(ray.step[axis] < 0)
     spans[axis] = per_unit * grid.cell_size
+    prove per_unit == 2 * times.pace.along(axis)
+    proof schedules_an_axis(times, grid, ray, axis)
     enter = max(enter, near[axis])
     exit = min(exit, near[axis] + per_unit * width)
   }
@@ -115,63 +172,124 @@ fn near_gap(low: Coordinate, high: Coordinate, start: Coordinate, step: Offset) 
 }
 
 // Returns the path of the first occupied cell, in a tree that isn't empty.
-fn search_grid<Time: Number>(
+fn search_grid<Time: Number + Whole>(
   nodes: Nodes,
   level: Level,
   mirror: Octant,
   whole: Passage<Time>,
   cell_spans: [Time; 3],
+  times: ProofOnly<Timetable>,
 ) -> u64? {
+  spec cube = Cube.first(nodes.depth)
+
+  proved require times.is_valid(), times.tree == nodes.tree(), times.tree.byte(top) != 0
+  proved require times.level == level, times.mirror() == mirror, times.has_come_to(cube)
+  proved require is_passage(whole, times, cube), are_spans(cell_spans, times, 0)
+
+  claim terminates
+  claim is_outcome(result, times, times.leave(cube))
+
+  proof trees.finds_root(times.tree)
+  prove cube_at(0, nodes.depth) == cube
   if level == nodes.depth { return 0 }
 
   var course = Course { level, mirror, spans: [cell_spans; max_depth] }
   var x = cell_spans[0], y = cell_spans[1], z = cell_spans[2]
   for coarser in 1..nodes.depth {
+    invariant are_spans([x, y, z], times, coarser - 1)
+    invariant every finer in 0..coarser { are_spans(course.spans[finer], times, finer) }
+
+    proof timetables.halves_on_every_axis(times, Cube.first(coarser - 1))
     (x, y, z) = (x + x, y + y, z + z)
     course.spans[coarser] = [x, y, z]
   }
 
-  search(nodes, course, root, 0, nodes.depth - 1, whole)
+  search(nodes, course, root, 0, nodes.depth - 1, whole, times)
 }
 
 // `node` has the given path, and its octants are cells of `child_level`.
-fn search<Time: Number>(
+fn search<Time: Number + Whole>(
   nodes: Nodes,
   course: Course<Time>,
   node: Size,
   path: u64,
   child_level: Level,
   passage: Passage<Time>,
+  times: ProofOnly<Timetable>,
 ) -> u64? {
+  spec cube = cube_at(path, child_level + 1)
+
   require course.level <= child_level < max_depth
+  proved require times.is_valid(), times.tree == nodes.tree()
+  proved require times.level == course.level, times.mirror() == course.mirror
+  proved require every level in 0..child_level + 1 { are_spans(course.spans[level], times, level) }
+  proved require is_path(path, times.tree, node, child_level + 1)
+  proved require is_passage(passage, times, cube), times.has_come_to(cube)
   decreases child_level
+
+  claim terminates
+  claim is_outcome(result, times, times.leave(cube))
 
   near = passage.near
   span = course.spans[child_level]
   middle = [near[0] + span[0], near[1] + span[1], near[2] + span[2]]
   occupied = mirrored[course.mirror * 256 + nodes.occupied_octants(node)]
+  entered = entered_octants(middle, passage.enter, passage.exit)
 
   // Each crossing sets a bit of the octant, so the ray meets them from the lowest number up.
-  var octants = occupied & entered_octants(middle, passage.enter, passage.exit)
+  var octants = occupied & entered
+  prove every next in 0..8 { has_bit(octants, next) == is_worth_trying(times, cube, next) } by {
+    bits.and_keeps_common_bits(occupied, entered, next)
+    mirrors_a_byte(times.tree.byte(node), course.mirror, next)
+    trees.finds_child(times.tree, cube, next ^ course.mirror)
+    timetables.times_an_octant(times, cube, next)
+  }
+
   while octants != 0 {
+    invariant every left in 0..8 {
+      if has_bit(octants, left) {
+        is_worth_trying(times, cube, left)
+      } else {
+        not is_worth_trying(times, cube, left) or times.is_past(times.octant_of(cube, left))
+      }
+    }
+
+    proof bits.takes_an_octant(octants)
     next: Octant = octants.trailing_zeros()
+    proof comes_to_an_octant(times, cube, next)
     octants &= octants - 1
     octant = next ^ course.mirror
+    proof paths.extends_a_path(path, times.tree, node, child_level + 1, octant)
     child_path = (path << 3) | u64(octant)
     if child_level == course.level { return child_path }
 
-    var inner = passage
-    for axis in 0..3 {
-      inner.near[axis] = if (next >> axis) & 1 == 1 { middle[axis] } else { near[axis] }
-      inner.enter = max(inner.enter, inner.near[axis])
-      inner.exit = min(inner.exit, inner.near[axis] + span[axis])
-    }
-
-    found = search(nodes, course, nodes.child(node, octant), child_path, child_level - 1, inner)
+    proof trees.finds_child(times.tree, cube, octant)
+    proof timetables.times_an_octant(times, cube, next)
+    inner = through_octant(passage, middle, span, next)
+    prove is_passage(inner, times, times.octant_of(cube, next))
+    found =
+      search(nodes, course, nodes.child(node, octant), child_path, child_level - 1, inner, times)
     if found is not none { return found }
   }
 
+  proof comes_to_an_octant(times, cube, 8)
   none
+}
+
+inline fn through_octant<Time: Number>(
+  passage: Passage<Time>,
+  middle: [Time; 3],
+  span: [Time; 3],
+  octant: Octant,
+) -> Passage<Time> {
+  var inner = passage
+  for axis in 0..3 {
+    inner.near[axis] = if (octant >> axis) & 1 == 1 { middle[axis] } else { passage.near[axis] }
+    inner.enter = max(inner.enter, inner.near[axis])
+    inner.exit = min(inner.exit, inner.near[axis] + span[axis])
+  }
+
+  inner
 }
 
 // Returns a bit for each octant that the ray is in at some time from `enter` until before `exit`,
@@ -189,6 +307,15 @@ inline fn entered_octants<Time: Number>(middle: [Time; 3], enter: Time, exit: Ti
         enter < middle[axis] < exit and octant == octant_at(middle, middle[axis])
       }
     }
+  }
+
+  // So an octant is picked if the ray crosses each of its near planes before each of its far ones.
+  claim every octant in 0..8 {
+    if enter < exit {
+      has_bit(result, octant) == passes_through(middle, enter, exit, octant)
+    }
+  } by {
+    cases octant
   }
 
   (x, y, z) = (middle[0], middle[1], middle[2])
@@ -228,8 +355,13 @@ const mirrored: List<u8> = List.filled_by(8 * 256, index => {
 
 // The ray has to enter the cell. It does so at the last of the near faces that it crosses.
 fn hit_on(cell: Cuboid, ray: Ray) -> Hit {
+  claim result.cell == cell and is_entry(result.entry, ray, cell)
+
   var entry = Fraction { numerator: 0, denominator: 1 }, squared_length = 0.0
   for axis, gap in near_gaps(cell, ray) {
+    invariant timetables.is_latest(entry.numerator, entry.denominator, ray, cell, axis)
+
+    proof timetables.takes_the_later(entry.numerator, entry.denominator, ray, cell, axis)
     speed = ray.step[axis].abs()
     squared_length += F64(speed) * F64(speed)
     if speed > 0 and i128(gap) * entry.denominator > i128(entry.numerator) * speed {

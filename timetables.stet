@@ -71,12 +71,17 @@ spec fn is_alone_until(time: Instant, cube: Cube, tree: Tree, grid: Grid, ray: R
 
 // Whether a time is the latest of 0 and those at which the ray reaches a box's near faces.
 pub spec fn is_entry(entry: Fraction, ray: Ray, box: Cuboid) -> Bool {
+  is_latest(entry.numerator, entry.denominator, ray, box, 3)
+}
+
+// The same for the time `over / under`, and the first few axes.
+pub spec fn is_latest(over: Int, under: Int, ray: Ray, box: Cuboid, axes: Int) -> Bool {
   opaque
-  (over, under) = (entry.numerator, entry.denominator)
-  (every axis in 0..3 {
-    ray.step[axis] == 0 or gap_to(box, ray, axis) * under <= over * ray.step[axis].abs()
-  })
-    and (over == 0 or any axis in 0..3 {
+  0 <= axes <= 3
+    and (every axis in 0..axes {
+      ray.step[axis] == 0 or gap_to(box, ray, axis) * under <= over * ray.step[axis].abs()
+    })
+    and (over == 0 or any axis in 0..axes {
       over == gap_to(box, ray, axis) and under == ray.step[axis].abs()
     })
 }

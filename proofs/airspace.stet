@@ -138,13 +138,6 @@ pub proof fn map_holds_every_cube(air: Airspace, tree: Tree, cube: Cube) {
   }
 }
 
-spec fn is_path(path: u64, tree: Tree, node: Int, level: Int) -> Bool {
-  opaque
-  level <= tree.depth
-    and path < 1 << (3 * (tree.depth - level))
-    and tree.node_of(paths.cube_at(path, level)) == node
-}
-
 // Whether these are the paths of a level's nodes, up to `end`.
 spec fn are_paths(all: [u64], tree: Tree, level: Int, end: Int) -> Bool {
   all.size == end - tree.start(level) and every number in 0..all.size {
@@ -186,20 +179,6 @@ proof fn root_is_a_layer(tree: Tree) {
 
   trees.finds_root(tree)
   prove paths.cube_at(0, tree.depth) == Cube.first(tree.depth)
-}
-
-proof fn extends_a_path(path: u64, tree: Tree, node: Int, level: Int, octant: paths.Octant) {
-  require is_path(path, tree, node, level), level >= 1, tree.depth <= max_depth
-
-  claim path < 1 << 60
-  claim is_path((path <<% 3) | u64(octant), tree, tree.child(node, octant), level - 1)
-
-  spec longer = (path <<% 3) | u64(octant)
-  prove path < 1 << 60
-  prove longer == 8 * path + octant and longer >> 3 == path and longer & 7 == octant by bits
-  shift_of_sum(3, 3 * (tree.depth - level))
-  paths.last_step_is_the_octant(longer, level - 1)
-  trees.finds_child(tree, paths.cube_at(path, level), octant)
 }
 
 proof fn path_is_in_the_grid(all: [u64], tree: Tree, level: Int, number: Int) {

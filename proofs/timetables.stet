@@ -125,6 +125,37 @@ pub spec fn Timetable.covers_the_scan(self) -> Bool {
   }
 }
 
+pub spec fn other_speeds(ray: Ray, axis: Int) -> Int {
+  speed_of(ray, (axis + 1) % 3) * speed_of(ray, (axis + 2) % 3)
+}
+
+// Both searches choose their paces in this way, with their own bounds on the distances and speeds.
+pub proof fn sets_the_paces(times: Timetable, distance: Int, fastest: Int) {
+  spec ray = times.ray
+
+  require ray.ends_or_moves(), distance >= 2
+  require every axis in 0..3 {
+    times.reach.along(axis) < distance and speed_of(ray, axis) <= fastest
+  }
+
+  require every axis in 0..3 {
+    times.pace.along(axis)
+      == if step_of(ray, axis) == 0 { distance * fastest } else { other_speeds(ray, axis) }
+  }
+
+  claim times.has_pace(0) and times.has_pace(1) and times.has_pace(2)
+
+  product_grows(2, 1, distance, fastest)
+  prove every axis in 0..3 {
+    if step_of(ray, axis) != 0 and other_speeds(ray, axis) <= fastest {
+      times.last(axis) <= 2 * distance * fastest
+    }
+  } by {
+    scaling_keeps_order(times.reach.along(axis), distance, other_speeds(ray, axis))
+    scaling_keeps_order(other_speeds(ray, axis), fastest, distance)
+  }
+}
+
 // The whole-number time for an instant. An odd one stands for all that are between two even ones.
 spec fn tick_of(time: Instant, scale: Int) -> Int {
   opaque
@@ -340,4 +371,83 @@ pub proof fn is_entered_inside(times: Timetable, cell: Cube, outer: Cube) {
 
   is_in_ancestors_too(times, cell, outer.level)
   is_in_one_cube_at_once(times, outer, cell.at_level(outer.level))
+}
+
+// Whether the ray gets to a cube without hitting anything.
+pub spec fn Timetable.has_come_to(self, cube: Cube) -> Bool {
+  @enters(cube) and @is_clear_before(@enter(cube))
+}
+
+// Whether it gets through it too.
+pub spec fn Timetable.is_past(self, cube: Cube) -> Bool { @is_clear_before(@leave(cube)) }
+
+// A cube's octant, numbered as if the ray rose along every axis.
+pub spec fn Timetable.octant_of(self, cube: Cube, number: Int) -> Cube {
+  cube.child(number ^ @mirror())
+}
+
+pub proof fn halves_on_every_axis(times: Timetable, cube: Cube) {
+  require times.is_valid(), cube.level >= 0
+
+  claim every axis in 0..3 {
+    times.span(cube.level + 1, axis) == 2 * times.span(cube.level, axis)
+  } by {
+    halves_a_cube(times, cube, axis)
+  }
+}
+
+pub proof fn times_an_octant(times: Timetable, cube: Cube, number: Int) {
+  require times.is_valid(), cube.level >= 1, 0 <= number < 8
+
+  spec inner = times.octant_of(cube, number)
+
+  claim inner.parent() == cube
+  claim every axis in 0..3 {
+    span = times.span(inner.level, axis)
+    span >= 2
+      and times.span(cube.level, axis) == 2 * span
+      and times.near(inner, axis)
+        == times.near(cube, axis) + if (number >> axis) & 1 == 1 { span } else { 0 }
+  }
+
+  prove every axis in 0..3 {
+    (inner.along(axis) - 2 * cube.along(axis) != times.falls(axis)) == ((number >> axis) & 1 == 1)
+  } by {
+    cases number, times.falls(0), times.falls(1), times.falls(2)
+  }
+
+  prove inner.parent() == cube
+  halves_a_cube(times, inner, 0)
+  halves_a_cube(times, inner, 1)
+  halves_a_cube(times, inner, 2)
+}
+
+pub proof fn takes_the_later(over: Int, under: Int, ray: Ray, box: Cuboid, axis: Int) {
+  require over >= 0, under > 0, 0 <= axis < 3, is_latest(over, under, ray, box, axis)
+
+  spec (gap, speed) = (gap_to(box, ray, axis), ray.step[axis].abs())
+
+  claim if speed > 0 and gap * under > over * speed {
+    is_latest(gap, speed, ray, box, axis + 1)
+  } else {
+    is_latest(over, under, ray, box, axis + 1)
+  }
+
+  if speed > 0 and gap * under > over * speed {
+    prove every other in 0..axis {
+      ray.step[other] == 0 or gap_to(box, ray, other) * speed <= gap * ray.step[other].abs()
+    } by {
+      fractions_keep_order(gap_to(box, ray, other), ray.step[other].abs(), over, under, gap, speed)
+    }
+  }
+}
+
+proof fn fractions_keep_order(a: Int, b: Int, c: Int, d: Int, e: Int, f: Int) {
+  require b > 0, d > 0, f > 0, a * d <= c * b, c * f <= e * d
+
+  claim a * f <= e * b
+
+  scaling_keeps_order(a * d, c * b, f)
+  scaling_keeps_order(c * f, e * d, b)
+  scaling_keeps_order(a * f, e * b, d)
 }
