@@ -4,10 +4,18 @@
 // cells are counted from the side of the map that the ray leaves behind.
 
 import ./airspace { Airspace, Bit }
+import ./clearings { Spot }
+import ./cubes { Cube }
 import ./geometry { Cuboid, Point }
-import ./grid { CellSize }
+import ./grid { CellSize, Grid }
 import ./paths { Octant }
 import ./rays { Fraction, Hit, Offset, Ray }
+import ./timetables {
+  PerAxis, Timetable, is_entry, is_latest, other_speeds, scale_of, speed_of, step_of,
+}
+import ./trees { Tree }
+
+part proofs/courses
 
 pub type Time = Int where -(1 << 61) <= it <= 1 << 61
 
@@ -26,7 +34,12 @@ pub data Course {
 }
 
 // Returns none if a time might not fit.
-pub inline fn Course.of(ray: Ray, air: Airspace) -> Course? {
+pub inline fn Course.of(ray: Ray, air: Airspace, times: ProofOnly<Timetable>) -> Course? {
+  proved require times == timetable(times.tree, times.grid, times.level, ray, air)
+  proved require air.lies_in(times.grid), ray.ends_or_moves()
+
+  claim if result is some(course) { course.is_for(times, air) }
+
   start = [ray.start.x, ray.start.y, ray.start.z]
   var falls: [Bit; 3] = [0; 3], gaps: [Offset; 3] = [0; 3], speeds = [0; 3]
 
@@ -40,6 +53,14 @@ pub inline fn Course.of(ray: Ray, air: Airspace) -> Course? {
     fastest |= speeds[axis]
   }
 
+  prove every axis in 0..3 {
+    falls[axis] == times.falls(axis)
+      and gaps[axis] == gap_of(ray, air, axis)
+      and speeds[axis] == speed_of(ray, axis)
+  }
+
+  prove farthest == farthest_of(ray, air) and fastest == fastest_of(ray)
+
   // A time is twice the product of a distance and two speeds, or of two distances and a speed.
   (distance_bits, speed_bits) = (farthest.bit_width() + 1, fastest.bit_width())
   if distance_bits + max(distance_bits, speed_bits) + speed_bits > 59 { return none }
@@ -47,21 +68,39 @@ pub inline fn Course.of(ray: Ray, air: Airspace) -> Course? {
   // A line that's longer than any of those distances leaves the map before it ends.
   is_endless = ray.is_endless or speed_bits > distance_bits
   var exit: Time = if is_endless { 1 << 61 } else { 2 * speeds[0] * speeds[1] * speeds[2] + 1 }
+  spec end = exit
+  prove end == if is_endless { 1 << 61 } else { 2 * scale_of(ray) + 1 }
   var near: [Time; 3] = [0; 3], spans: [Span; 3] = [2; 3]
   for axis in 0..3 {
+    invariant exit == exit_by(times, end, axis)
+    invariant every done in 0..axis {
+      has_times(times, air, falls, done, gaps[done], near[done], spans[done])
+    }
+
     // As in rays.stet, a ray that stands still along an axis is treated as very slow.
     others = speeds[(axis + 1) % 3] * speeds[(axis + 2) % 3]
     per_unit = 2 * if ray.step[axis] == 0 { fastest << distance_bits } else { others }
+    prove per_unit == 2 * times.pace.along(axis)
+    proof times_an_axis(times, air, falls, axis)
     near[axis] = per_unit * gaps[axis] + falls[axis]
     spans[axis] = try Span.of(per_unit * air.side)
     exit = min(exit, near[axis] + air.counts[axis] * spans[axis])
   }
 
+  proof leaves_the_map_in_time(times, air)
+  prove exit == times.exit()
   Course { falls, gaps, near, spans, exit }
 }
 
 // A branch here would be guessed wrong half of the time.
 inline fn negated_if(condition: Bit, distance: Int) -> Int { distance * (1 - 2 * condition) }
+
+// So would one here.
+inline fn replaced_if(condition: Bool, number: Int, other: Int) -> Int {
+  claim result == if condition { other } else { number }
+
+  number ^ ((number ^ other) & -Int(condition))
+}
 
 pub inline fn Course.mirror(self) -> Octant { @falls[0] + 2 * @falls[1] + 4 * @falls[2] }
 
@@ -78,27 +117,56 @@ pub inline fn Course.hit(
   near: [Int; 3],
   inset: [Offset; 3],
   side: CellSize,
+  times: ProofOnly<Timetable>,
+  cube: ProofOnly<Cube>,
 ) -> Hit {
+  proved require times.is_valid(),
+    times.ray == ray,
+    times.enters(cube),
+    side == times.grid.side(cube.level)
+  proved require every axis in 0..3 {
+    @falls[axis] == times.falls(axis)
+      and near[axis] == times.near(cube, axis)
+      and @gaps[axis] + inset[axis] == times.gap(cube, axis)
+  }
+
+  claim times.grid.is_box_of(result.cell, cube) and is_entry(result.entry, ray, result.cell)
+
   start = [ray.start.x, ray.start.y, ray.start.z]
-  var low = [0; 3], latest = 0, numerator = 0, denominator = 1, squared_length = 0.0
+  var low = [0; 3]
   for axis in 0..3 {
+    low[axis] =
+      start[axis] + negated_if(@falls[axis], @gaps[axis] + inset[axis] + @falls[axis] * side)
+    prove low[axis] == times.grid.face(cube, axis) by { cases @falls[axis] }
+  }
+
+  cell = Cuboid {
+    low: Point(low[0], low[1], low[2]),
+    high: Point(low[0] + side, low[1] + side, low[2] + side),
+  }
+
+  var latest = 0, numerator = 0, denominator = 1, squared_length = 0.0
+  for axis in 0..3 {
+    invariant latest >= 0 and numerator >= 0 and denominator > 0
+    invariant latest * denominator == numerator * scale_of(ray)
+    invariant is_latest(numerator, denominator, ray, cell, axis)
+
     gap = @gaps[axis] + inset[axis]
-    low[axis] = start[axis] + negated_if(@falls[axis], gap + @falls[axis] * side)
+    prove gap == timetables.gap_to(cell, ray, axis)
+    proof timetables.compares_entries(times, cube, axis, latest, numerator, denominator)
+    proof timetables.takes_the_later(numerator, denominator, ray, cell, axis)
     speed = ray.step[axis].abs()
     squared_length += F64(speed) * F64(speed)
 
     // It enters by the last face that it crosses, or by the first of those if there's a tie.
-    is_later = -Int(near[axis] >> 1 > latest)
-    numerator ^= (numerator ^ gap) & is_later
-    denominator ^= (denominator ^ speed) & is_later
+    is_later = near[axis] >> 1 > latest
+    numerator = replaced_if(is_later, numerator, gap)
+    denominator = replaced_if(is_later, denominator, speed)
     latest = max(latest, near[axis] >> 1)
   }
 
   Hit {
-    cell: Cuboid {
-      low: Point(low[0], low[1], low[2]),
-      high: Point(low[0] + side, low[1] + side, low[2] + side),
-    },
+    cell,
     entry: Fraction { numerator, denominator },
     distance: squared_length.sqrt() * F64(numerator) / F64(denominator),
   }

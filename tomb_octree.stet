@@ -270,6 +270,13 @@ pub spec fn View.cuts_out(self, square: Square, axis: Axis, at: Int) -> Bool {
 // Returns the first occupied cell that a ray enters, which may be the one that it starts in. It can
 // start outside the grid.
 pub fn View.cast(self, start: Point, direction: Direction) -> Hit? {
+  claim terminates
+  claim @is_first_hit(result, Ray {
+    start,
+    step: [direction.x, direction.y, direction.z],
+    is_endless: true,
+  })
+
   ray = Ray { start, step: [direction.x, direction.y, direction.z], is_endless: true }
   marching.first_hit(@nodes, @air, @grid, @level, ray)
 }
@@ -277,6 +284,18 @@ pub fn View.cast(self, start: Point, direction: Direction) -> Hit? {
 // Returns the first occupied cell on the line from `start` to `end`, including both ends, or none
 // if nothing is in the way. A line that ends on a scanned wall hits that wall.
 pub fn View.sight_line(self, start: Point, end: Point) -> Hit? {
+  claim terminates
+  claim @is_first_hit(result, Ray {
+    start,
+    step: [end.x - start.x, end.y - start.y, end.z - start.z],
+    is_endless: false,
+  })
+
   ray = Ray { start, step: [end.x - start.x, end.y - start.y, end.z - start.z], is_endless: false }
   marching.first_hit(@nodes, @air, @grid, @level, ray)
+}
+
+// timetables.stet spells this out in exact fractions.
+spec fn View.is_first_hit(self, answer: Hit?, ray: Ray) -> Bool {
+  timetables.is_first_hit(answer, @nodes.tree(), @grid, @level, ray)
 }

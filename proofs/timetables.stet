@@ -352,6 +352,7 @@ pub proof fn is_in_ancestors_too(times: Timetable, cube: Cube, level: Int) {
   spec outer = cube.at_level(level)
 
   claim times.enter(outer) <= times.enter(cube) and times.leave(cube) <= times.leave(outer)
+  claim every axis in 0..3 { times.far(cube, axis) <= times.far(outer, axis) }
 
   if level > cube.level {
     is_in_ancestors_too(times, cube, level - 1)
@@ -420,6 +421,36 @@ pub proof fn times_an_octant(times: Timetable, cube: Cube, number: Int) {
   halves_a_cube(times, inner, 0)
   halves_a_cube(times, inner, 1)
   halves_a_cube(times, inner, 2)
+}
+
+// Half of a near face's time compares with others just as its fraction does.
+pub proof fn compares_entries(
+  times: Timetable,
+  cube: Cube,
+  axis: Int,
+  half: Int,
+  over: Int,
+  under: Int,
+) {
+  require times.is_valid(), times.enters(cube), 0 <= axis < 3
+  require half >= 0, under > 0, half * under == over * scale_of(times.ray)
+
+  spec (gap, speed) = (times.gap(cube, axis), step_of(times.ray, axis).abs())
+  spec own = times.near(cube, axis) >> 1
+
+  claim (own > half) == (speed > 0 and gap * under > over * speed)
+  claim if own > half { own * speed == gap * scale_of(times.ray) and gap > 0 }
+
+  spec pace = times.pace.along(axis)
+  prove times.has_pace(axis) and own == pace * gap
+  scaling_keeps_order(gap, 0, pace)
+  if speed > 0 {
+    multiply_both_sides(pace * speed, scale_of(times.ray), over)
+    multiply_both_sides(pace * speed, scale_of(times.ray), gap)
+    scaling_keeps_order(gap * under, over * speed, pace)
+  } else {
+    prove times.exit() <= 2 * pace
+  }
 }
 
 pub proof fn takes_the_later(over: Int, under: Int, ray: Ray, box: Cuboid, axis: Int) {
