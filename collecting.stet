@@ -10,6 +10,7 @@ import ./grid { Depth, Grid }
 import ./nodes { Nodes, padding }
 import ./pages { Page }
 import ./patches { BitmapCount, Patch, Workspace, max_bitmaps }
+import ./rows
 import ./snapping { Position, snap_all }
 
 // These only affect speed and memory. Tests make them small.

@@ -40,6 +40,16 @@ pub spec fn cube_at(path: u64, level: Int) -> Cube {
   Cube.of(cell_at(path), level)
 }
 
+pub proof fn no_two_paths_share_a_cube(a: u64, b: u64) {
+  require a < 1 << 63, b < 1 << 63, cube_at(a, 0) == cube_at(b, 0)
+
+  claim a == b
+
+  prove path_to(cell_at(a)) == a by bits
+  prove path_to(cell_at(b)) == b by bits
+  prove cell_at(a) == cell_at(b)
+}
+
 // A path's last step is its cube's octant, and the rest lead to its parent.
 pub proof fn last_step_is_the_octant(path: u64, level: Int) {
   require path < 1 << 63
@@ -63,7 +73,7 @@ pub spec fn is_path(path: u64, tree: Tree, node: Int, level: Int) -> Bool {
 pub proof fn extends_a_path(path: u64, tree: Tree, node: Int, level: Int, octant: Octant) {
   require is_path(path, tree, node, level), level >= 1, tree.depth <= max_depth
 
-  claim path < 1 << 60
+  claim path < 1 << 60 and (path <<% 3) | u64(octant) == 8 * path + octant
   claim cube_at((path <<% 3) | u64(octant), level - 1) == cube_at(path, level).child(octant)
   claim is_path((path <<% 3) | u64(octant), tree, tree.child(node, octant), level - 1)
 
