@@ -203,3 +203,7 @@ pub proof fn same_bits_count_the_same(a: u64, b: u64, position: Int) {
 
   if position > 0 { same_bits_count_the_same(a, b, position - 1) }
 }
+
+pub proof fn same_bits_make_same_byte(a: u8, b: u8) {
+  claim (a == b) == every k in 0..8 { has_bit(a, k) == has_bit(b, k) } by bits
+}

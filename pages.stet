@@ -7,7 +7,7 @@ import ./blocks { Packed, Place, empty_bitmap }
 import ./patches { Patch }
 
 // A page has the blocks from `first_path` up to the next page's.
-pub data Page { first_path: u64 = 0, packed: Packed = Packed {} }
+pub data Page { first_path: u64 = 0, packed: Packed = Packed() }
 
 // Where to find one of the patches' blocks.
 data Entry { path: u64, patch: u32, block: u32 }
@@ -45,14 +45,12 @@ pub fn merge(edit pages: List<Page>, patches: [Patch], page_size: Size) {
 }
 
 fn merged(page: Packed, entries: [Entry], patches: [Patch]) -> Packed {
-  var out = Packed {}, bitmap = empty_bitmap, place = Place {}, at: Size = 0
+  var out = Packed(), bitmap = empty_bitmap, place = Place {}, at: Size = 0
 
   // This is room for each path to be a new block of wall.
   var paths = 1
   for index in 1..entries.size { paths += Int(entries[index].path != entries[index - 1].path) }
-  out.blocks.reserve_exact(page.blocks.size + paths)
-  out.bricks.reserve_exact(page.bricks.size + 32 * paths)
-  out.leaves.reserve_exact(page.leaves.size + 128 * paths + 512)
+  out.reserve_for(page, paths)
   while at < entries.size {
     path = entries[at].path
     var next = place.block
@@ -75,9 +73,7 @@ fn merged(page: Packed, entries: [Entry], patches: [Patch]) -> Packed {
   }
 
   out.extend(page, place, page.end())
-  out.blocks.shrink_to_fit()
-  out.bricks.shrink_to_fit()
-  out.leaves.shrink_to_fit()
+  out.shrink_to_fit()
   out
 }
 

@@ -9,7 +9,7 @@ import ./paths { path_to }
 import ./snapping { Position, cell_of }
 
 // Blocks in no order, and where each one's bricks and leaves start. Several may have the same path.
-pub data Patch { packed: Packed = Packed {}, starts: List<(u32, u32)> = [] }
+pub data Patch { packed: Packed = Packed(), starts: List<(u32, u32)> = [] }
 
 pub inline fn Patch.place_of(self, block: Size) -> Place {
   (brick, leaf) = @starts[block]

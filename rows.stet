@@ -82,7 +82,7 @@ proof fn same_bits_give_same_paths(parent: Int, a: u8, b: u8, end: Int, extra: I
   if end > 0 { same_bits_give_same_paths(parent, a, b, end - 1, extra) }
 }
 
-proof fn has_each_path(parent: Int, byte: u8, end: Int) {
+pub proof fn has_each_path(parent: Int, byte: u8, end: Int) {
   decreases max(end, 0)
 
   claim every k in 0..end {
