@@ -207,3 +207,9 @@ pub proof fn same_bits_count_the_same(a: u64, b: u64, position: Int) {
 pub proof fn same_bits_make_same_byte(a: u8, b: u8) {
   claim (a == b) == every k in 0..8 { has_bit(a, k) == has_bit(b, k) } by bits
 }
+
+pub proof fn sets_a_bit_of_a_byte(byte: u8, set: Int, bit: Int) {
+  require 0 <= set < 8, 0 <= bit < 8
+
+  claim has_bit(byte | (u8(1) <<% set), bit) == (has_bit(byte, bit) or bit == set) by bits
+}

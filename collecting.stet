@@ -29,7 +29,8 @@ const share_count = 4
 // many of those.
 const kept_per_new = 12
 
-data Worker { workspace: Workspace, patch: Patch = Patch {} }
+type Worker { workspace: Workspace, patch: Patch = Patch() }
+  claim @workspace.is_idle()
 
 pub type Collector {
   sizes: Sizes,
@@ -67,7 +68,7 @@ fn Collector.make_patches(edit self) {
     worker.patch = worker.workspace.patch_of(share)
   })
 
-  for edit worker in @workers[..count] { @patches.push(replace(edit worker.patch, Patch {})) }
+  for edit worker in @workers[..count] { @patches.push(replace(edit worker.patch, Patch())) }
   @positions.clear()
 }
 
