@@ -39,6 +39,7 @@ pub type Collector {
   patches: List<Patch> = [],
   pages: List<Page> = [Page {}],
 }
+  claim @pages.size > 0 and pages.are_in_order(@pages)
 
 pub fn Collector.new(sizes: Sizes = Sizes {}) -> Collector { Collector { sizes } }
 
