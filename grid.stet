@@ -120,6 +120,10 @@ internal spec fn Grid.cube_at(self, point: Point, level: Int) -> Cube {
   }.at_level(level)
 }
 
+pub spec fn Grid.share_a_cell(self, a: Point, b: Point, level: Int) -> Bool {
+  @cube_at(a, level) == @cube_at(b, level)
+}
+
 internal spec fn Grid.side(self, level: Int) -> Int { @cell_size << max(level, 0) }
 
 // Where a cube's low face is along an axis.

@@ -40,6 +40,13 @@ pub spec fn cube_at(path: u64, level: Int) -> Cube {
   Cube.of(cell_at(path), level)
 }
 
+pub proof fn path_leads_to_its_cell(cell: Cell, depth: grid.Depth) {
+  require max(cell.x, max(cell.y, cell.z)) < 1 << depth
+
+  claim cube_at(path_to(cell), 0) == Cube.of(cell, 0)
+  claim path_to(cell) < 1 << (3 * depth) and path_to(cell) < 1 << 63 by bits
+}
+
 pub proof fn no_two_paths_share_a_cube(a: u64, b: u64) {
   require a < 1 << 63, b < 1 << 63, cube_at(a, 0) == cube_at(b, 0)
 

@@ -8,20 +8,21 @@ pub module
 
 import ./airspace { Airspace }
 import ./clearance
-import ./collecting { Collector }
+import ./collecting { Collector, is_scanned, snaps_to }
 import ./cubes { Cube }
 import ./geometry
 import ./grid as grids
 import ./marching
 import ./margins { Margins }
 import ./nodes { Nodes }
+import ./paths
 import ./rays { Ray }
 import ./regions
 import ./saving
 import ./sections
 import ./slicing { Plane, Sheet }
 import ./timetables
-import ./trees
+import ./trees { Tree }
 
 part proofs/views
 
@@ -47,7 +48,14 @@ pub type Section = sections.Section
 const longest_piece = 1 << 16
 
 // Collects a scan. It keeps the cells that the points fall in, and not the points.
-pub type Builder { pub readonly grid: Grid, cells: Collector }
+pub type Builder {
+  pub readonly grid: Grid,
+  cells: Collector,
+  // Every point that has been added. Only claims can read this, so it takes no memory.
+  pub readonly scanned: ProofOnly<List<Point>> = proof_only([]),
+}
+  claim every point in @scanned { @grid.bounds().contains(point) }
+  claim every cell: u64 { @cells.has(cell) == is_scanned(@grid, @scanned, cell) }
 
 // `index` is the point's position in its batch.
 pub data OutsideGrid { index: Size, point: Point }
@@ -58,28 +66,65 @@ OutsideGrid is Shown {
   }
 }
 
-pub fn Builder.new(grid: Grid) -> Builder { Builder { grid, cells: Collector() } }
+pub fn Builder.new(grid: Grid) -> Builder {
+  claim result.grid == grid and result.scanned.is_empty()
+
+  Builder { grid, cells: Collector() }
+}
 
 // Adds a batch of points, in any order. If one is outside the grid, none of them is added.
 pub fn Builder.add(edit self, points: [Point]) fails OutsideGrid {
   claim fails == points.any(point => not (old @grid).bounds().contains(point))
   claim if fails { identical(self, old self) }
+  claim if succeeds { @grid == old @grid and @scanned == old @scanned + points }
 
   // A short batch is checked as it's snapped. A long one has to be checked before it's divided.
-  if points.size <= longest_piece and @cells.add(@grid, points) { return }
+  if points.size <= longest_piece and @add_piece(points) { return }
 
   bounds = @grid.bounds()
   if points.find_where(point => not bounds.contains(point)) is some(index) {
     fail OutsideGrid { index, point: points[index] }
   }
 
-  for piece in points.chunks(longest_piece) {
-    if not @cells.add(@grid, piece) { panic("every point was checked") }
+  for number in 0..points.size.ceil_div(longest_piece) {
+    invariant @grid == old @grid
+    invariant @scanned == old @scanned + points[..min(number * longest_piece, points.size)]
+
+    piece = points[number * longest_piece..].first_items(longest_piece)
+    if not @add_piece(piece) { panic("every point was checked") }
   }
 }
 
+fn Builder.add_piece(edit self, points: [Point]) -> Bool {
+  claim result == points.all(point => (old @grid).bounds().contains(point))
+  claim if result {
+    @grid == old @grid and @scanned == old @scanned + points
+  } else {
+    identical(self, old self)
+  }
+
+  if not @cells.add(@grid, points) { return false }
+  proof collecting.scanning_joins(@grid, @scanned, points)
+  @scanned = proof_only(@scanned + points)
+  true
+}
+
 pub fn Builder.finish(take self) -> Octree {
-  Octree.of(@grid, (take @cells).into_nodes(@grid.depth))
+  spec grid = old @grid
+
+  // On every level, a cell is occupied exactly when a scanned point is in it.
+  claim result.grid == grid
+  claim every level in 0..grid.depth + 1 {
+    every point: Point {
+      result.occupies(point, level)
+        == any scanned in old @scanned { grid.share_a_cell(point, scanned, level) }
+    }
+  }
+
+  proof scanned_cells_are_inside(grid, @scanned)
+  nodes = (take @cells).into_nodes(@grid.depth)
+  proof tree_has_just_the_scan(nodes.tree(), grid, old @scanned)
+  Octree.of(@grid, nodes)
 }
 
 // A finished scan, which never changes.
@@ -88,6 +133,11 @@ pub type Octree { pub readonly grid: Grid, nodes: Nodes, air: Airspace, margins:
   claim @margins.are_for(@nodes.tree()) and @air.is_for(@grid, @nodes.tree())
 
 Octree is Equal
+
+// Whether the tree has the cell of some level that a point is in.
+pub spec fn Octree.occupies(self, point: Point, level: Int) -> Bool {
+  @nodes.tree().has(@grid.cube_at(point, level))
+}
 
 fn Octree.of(grid: Grid, take nodes: Nodes) -> Octree {
   proved require nodes.depth == grid.depth
@@ -147,6 +197,12 @@ NoSuchLevel is Shown {
 // Returns the scan at one level of detail, without copying it. Level 0 is the finest. Each level
 // has cells that are twice as wide as the one before, up to `grid.depth`, which has only one.
 pub fn Octree.view(self, level: Int = 0) -> View fails NoSuchLevel {
+  claim succeeds == (0 <= level <= @grid.depth)
+  claim if succeeds { result.level == level and result.grid == @grid }
+  claim if succeeds {
+    every point: Point { result.occupies(point) == @occupies(point, level) }
+  }
+
   if level < 0 or level > @grid.depth { fail NoSuchLevel { level, coarsest: @grid.depth } }
   View { grid: @grid, nodes: @nodes, air: @air, margins: @margins, level }
 }

@@ -298,3 +298,15 @@ pub spec fn Tree.brick(self, node: Int) -> u64 {
   proof loaded_word_has_bytes(octants, 0)
   octants.load_le64(0)
 }
+
+pub proof fn empty_tree_has_nothing(tree: Tree, level: Int) {
+  require tree.bytes == [0], 0 <= level <= tree.depth
+  decreases tree.depth - level
+
+  claim tree.start(level) == 1
+  claim every cube: Cube { not (cube.level == level and tree.has(cube)) } by {
+    unfold tree.node_of(cube)
+  }
+
+  if level < tree.depth { empty_tree_has_nothing(tree, level + 1) }
+}

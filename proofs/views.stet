@@ -154,3 +154,90 @@ proof fn cube_is_an_obstacle(
     grids.box_holds_its_points(view.grid, bounds, cube, point)
   }
 }
+
+proof fn point_has_a_path(grid: Grid, point: Point, path: u64) {
+  claim snaps_to(grid, point, path)
+    == (grid.bounds().contains(point)
+      and path < 1 << 63
+      and paths.cube_at(path, 0) == grid.cube_at(point, 0))
+  claim if snaps_to(grid, point, path) { path < 1 << (3 * grid.depth) }
+
+  if grid.snap(point) is some(cell) {
+    paths.path_leads_to_its_cell(cell, grid.depth)
+    if path < 1 << 63 and paths.cube_at(path, 0) == Cube.of(cell, 0) {
+      paths.no_two_paths_share_a_cube(path, paths.path_to(cell))
+    }
+  }
+}
+
+proof fn scanned_cells_are_inside(grid: Grid, scanned: [Point]) {
+  claim every path: u64 {
+    if is_scanned(grid, scanned, path) { path < 1 << (3 * grid.depth) }
+  } by {
+    prove every point in scanned { not snaps_to(grid, point, path) } by {
+      point_has_a_path(grid, point, path)
+    }
+  }
+}
+
+spec fn has_just(tree: Tree, grid: Grid, scanned: [Point]) -> Bool {
+  tree.is_whole()
+    and tree.depth == grid.depth
+    and (every point in scanned { grid.bounds().contains(point) })
+    and every path: u64 {
+      if path < 1 << 63 {
+        tree.has(paths.cube_at(path, 0)) == is_scanned(grid, scanned, path)
+      }
+    }
+}
+
+proof fn finest_cell_was_scanned(tree: Tree, grid: Grid, scanned: [Point], cube: Cube) {
+  require has_just(tree, grid, scanned), tree.has(cube), cube.level == 0
+
+  claim any point in scanned { grid.cube_at(point, 0) == cube }
+
+  trees.is_in_the_grid(tree, cube)
+  spec cell = grids.Cell { x: cube.x, y: cube.y, z: cube.z }
+  spec path = paths.path_to(cell)
+  paths.path_leads_to_its_cell(cell, grid.depth)
+  prove is_scanned(grid, scanned, path)
+  prove every point in scanned {
+    if snaps_to(grid, point, path) { grid.cube_at(point, 0) == cube }
+  } by {
+    point_has_a_path(grid, point, path)
+  }
+}
+
+proof fn scanned_point_is_kept(tree: Tree, grid: Grid, scanned: [Point], point: Point, level: Int) {
+  require has_just(tree, grid, scanned), scanned.has(point), 0 <= level <= grid.depth
+
+  claim tree.has(grid.cube_at(point, level))
+
+  if grid.snap(point) is some(cell) {
+    paths.path_leads_to_its_cell(cell, grid.depth)
+    prove snaps_to(grid, point, paths.path_to(cell))
+      and is_scanned(grid, scanned, paths.path_to(cell))
+    trees.ancestors_are_occupied(tree, grid.cube_at(point, 0), level)
+  }
+}
+
+proof fn tree_has_just_the_scan(tree: Tree, grid: Grid, scanned: [Point]) {
+  require has_just(tree, grid, scanned)
+
+  claim every level in 0..grid.depth + 1 {
+    every point: Point {
+      tree.has(grid.cube_at(point, level))
+        == any other in scanned { grid.share_a_cell(point, other, level) }
+    }
+  } by {
+    spec cube = grid.cube_at(point, level)
+    prove every kept in scanned { tree.has(grid.cube_at(kept, level)) } by {
+      scanned_point_is_kept(tree, grid, scanned, kept, level)
+    }
+
+    if tree.has(cube) {
+      trees.has_a_sample(tree, cube, 0)
+      finest_cell_was_scanned(tree, grid, scanned, tree.sample(cube, 0))
+    }
+  }
+}
