@@ -3,8 +3,8 @@
 // the same thing. Nothing here is compiled.
 
 import ./cubes { Cube }
-import ./geometry { Cuboid }
-import ./grid { Grid, faces_tell_cubes_apart, sides_double }
+import ./geometry { Cuboid, Point }
+import ./grid { Grid, cube_holds_its_points, faces_tell_cubes_apart, sides_double }
 import ./rays { Fraction, Hit, Ray }
 import ./trees { Tree }
 

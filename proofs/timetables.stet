@@ -240,6 +240,29 @@ proof fn ticks_are_exact(times: Timetable, time: Instant, cube: Cube) {
   }
 }
 
+pub proof fn is_in_the_cube_of_a_point(
+  ray: Ray,
+  time: Instant,
+  grid: Grid,
+  point: Point,
+  level: Int,
+) {
+  require 0 <= time.over <= time.under, time.under > 0, level >= 0
+  require every axis in 0..3 {
+    (point.along(axis) - ray.start.along(axis)) * time.under == ray.step[axis] * time.over
+  }
+
+  spec cube = grid.cube_at(point, level)
+
+  claim is_in(ray, time, grid, cube)
+
+  prove every axis in 0..3 { is_between_faces(ray, time, grid, cube, axis) } by {
+    cube_holds_its_points(grid, point, cube, axis)
+    scaling_keeps_order(grid.face(cube, axis), point.along(axis), time.under)
+    scaling_keeps_order(point.along(axis), grid.face(cube, axis) + grid.side(level), time.under)
+  }
+}
+
 pub proof fn miss_is_right(times: Timetable) {
   require times.is_valid(), times.covers_the_scan(), times.is_clear_before(times.exit())
 

@@ -1,0 +1,130 @@
+// The harms that must never happen, as a conservator would put them. Each function scans any
+// points, saves the scan, loads it again and asks one question, with only the calls that a user
+// has.
+
+import ./grid { cube_holds_its_points, faces_are_inside, is_inside_with_its_cube }
+import ./rays { Ray }
+import ./timetables { Instant }
+import ./tomb_octree { Builder, Cuboid, Grid, Octree, Point, Square }
+
+// Two batches stand for any number.
+fn scanned_and_reloaded(grid: Grid, first: [Point], second: [Point]) -> Octree {
+  claim succeeds == every point in first + second { grid.bounds().contains(point) }
+  claim if succeeds { result.grid == grid }
+  claim if succeeds {
+    every level in 0..grid.depth + 1 {
+      every point: Point {
+        result.occupies(point, level)
+          == any other in first + second { grid.share_a_cell(point, other, level) }
+      }
+    }
+  }
+
+  var builder = Builder(grid)
+  builder.add(first)
+  builder.add(second)
+  Octree.from_bytes(builder.finish().to_bytes())
+}
+
+pub fn no_level_loses_a_point(
+  grid: Grid,
+  first: [Point],
+  second: [Point],
+  level: Int,
+  point: Point,
+) -> Bool {
+  claim if succeeds and (first + second).has(point) { result }
+
+  tree = scanned_and_reloaded(grid, first, second)
+  tree.view(level).is_occupied(point)
+}
+
+pub fn clear_box_holds_no_point(
+  grid: Grid,
+  first: [Point],
+  second: [Point],
+  level: Int,
+  box: Cuboid,
+) -> Bool {
+  claim if succeeds and result {
+    every point in first + second { not box.contains(point) }
+  }
+
+  tree = scanned_and_reloaded(grid, first, second)
+  view = tree.view(level)
+  prove every point in first + second { view.occupies(point) }
+  view.is_clear(box)
+}
+
+pub fn nobody_sees_through_a_point(
+  grid: Grid,
+  first: [Point],
+  second: [Point],
+  level: Int,
+  start: Point,
+  end: Point,
+) -> Bool {
+  claim if succeeds and result {
+    every point in first + second { not lies_between(point, start, end) }
+  }
+
+  tree = scanned_and_reloaded(grid, first, second)
+  view = tree.view(level)
+  spec ray = Ray {
+    start,
+    step: [end.x - start.x, end.y - start.y, end.z - start.z],
+    is_endless: false,
+  }
+
+  prove every point in first + second {
+    every part: Instant {
+      if is_part_way(point, part, start, end) {
+        view.occupies(point) and timetables.is_in(ray, part, grid, grid.cube_at(point, level))
+      }
+    }
+  } by {
+    timetables.is_in_the_cube_of_a_point(ray, part, grid, point, level)
+  }
+
+  view.sight_line(start, end) is none
+}
+
+spec fn lies_between(point: Point, start: Point, end: Point) -> Bool {
+  any part: Instant { is_part_way(point, part, start, end) }
+}
+
+spec fn is_part_way(point: Point, part: Instant, start: Point, end: Point) -> Bool {
+  0 <= part.over <= part.under
+    and part.under > 0
+    and (point.x - start.x) * part.under == (end.x - start.x) * part.over
+    and (point.y - start.y) * part.under == (end.y - start.y) * part.over
+    and (point.z - start.z) * part.under == (end.z - start.z) * part.over
+}
+
+pub fn plan_shows_every_point_at_its_height(
+  grid: Grid,
+  first: [Point],
+  second: [Point],
+  level: Int,
+  point: Point,
+) -> Bool {
+  claim if succeeds and (first + second).has(point) { result }
+
+  tree = scanned_and_reloaded(grid, first, second)
+  view = tree.view(level)
+  plan = view.cross_section(:z, point.z)
+  proof if (first + second).has(point) {
+    spec cube = grid.cube_at(point, level)
+    is_inside_with_its_cube(grid, point, level)
+    faces_are_inside(grid, cube, 0)
+    faces_are_inside(grid, cube, 1)
+    cube_holds_its_points(grid, point, cube, 0)
+    cube_holds_its_points(grid, point, cube, 1)
+    prove view.occupies(point)
+    prove plan.squares.has(Square { across: grid.face(cube, 0), up: grid.face(cube, 1) })
+  }
+
+  plan.squares.any(
+    square => 0 <= point.x - square.across < plan.side and 0 <= point.y - square.up < plan.side
+  )
+}
