@@ -62,7 +62,7 @@ pub spec fn Airspace.is_for(self, grid: Grid, tree: Tree) -> Bool {
   @lies_in(grid) and @has_cells(tree) and @has_groups(tree)
 }
 
-pub fn Airspace.of(grid: Grid, nodes: Nodes) -> Airspace {
+internal fn Airspace.of(grid: Grid, nodes: Nodes) -> Airspace {
   proved require nodes.depth == grid.depth
 
   claim never panics
@@ -73,7 +73,7 @@ pub fn Airspace.of(grid: Grid, nodes: Nodes) -> Airspace {
 }
 
 // Returns the finest map that has no more than this many cells. It's never as fine as the grid.
-pub fn Airspace.within(grid: Grid, nodes: Nodes, most_cells: Int) -> Airspace {
+internal fn Airspace.within(grid: Grid, nodes: Nodes, most_cells: Int) -> Airspace {
   proved require nodes.depth == grid.depth
 
   claim never panics

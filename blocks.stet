@@ -86,7 +86,7 @@ pub inline fn Packed.prefetch(self, place: Place) {
 }
 
 // Adds another's blocks, from one place up to another.
-pub fn Packed.extend(edit self, other: Packed, from: Place, to: Place) {
+internal fn Packed.extend(edit self, other: Packed, from: Place, to: Place) {
   proved require from.is_in(other.content), to.is_in(other.content), from.block <= to.block
 
   claim @content == old @content + other.content[from.block..to.block]
@@ -101,7 +101,7 @@ pub fn Packed.extend(edit self, other: Packed, from: Place, to: Place) {
 }
 
 // Adds a block, and leaves its bitmap empty for the next one.
-pub simd fn Packed.push(edit self, path: u64, edit bitmap: Bitmap) {
+internal simd fn Packed.push(edit self, path: u64, edit bitmap: Bitmap) {
   proved require path < block_count, not is_blank(bitmap)
 
   claim terminates
@@ -205,7 +205,7 @@ inline fn put_leaves(edit leaves: [u8], first: Size, cells: u64, octants: u8) {
 }
 
 // Adds a block's cells to a bitmap, and returns the place of the next block.
-pub simd fn Packed.unpack(self, place: Place, edit bitmap: Bitmap) -> Place {
+internal simd fn Packed.unpack(self, place: Place, edit bitmap: Bitmap) -> Place {
   proved require place.is_in(@content), place.block < @content.size
 
   spec whole = @content[place.block].bitmap

@@ -39,7 +39,7 @@ const single_faces: u64 = (1 << 1) | (1 << 2) | (1 << 4) | (1 << 8) | (1 << 16) 
 type Batches = [Entry; 2 * batch_size]
 
 // Whether no occupied cell of a level overlaps the range.
-pub simd fn is_clear(nodes: Nodes, margins: Margins, range: CellRange, level: Level) -> Bool {
+internal simd fn is_clear(nodes: Nodes, margins: Margins, range: CellRange, level: Level) -> Bool {
   spec tree = nodes.tree()
 
   proved require margins.are_for(tree), level <= nodes.depth, range.is_within(nodes.depth)

@@ -21,7 +21,7 @@ data Span { low: [Int; 3], high: [Int; 3] }
 
 // Gives lone cells to clearings, until there are no more of either, and returns the clearings. The
 // first two only stand in for `occupied` and `lone`, and reach nowhere.
-pub fn mark_out(edit cells: [u8], size: Triple) -> List<Clearing> {
+internal fn mark_out(edit cells: [u8], size: Triple) -> List<Clearing> {
   require cells.size == Int(size[0]) * size[1] * size[2]
 
   proved require every kind in cells { kind <= lone }

@@ -149,7 +149,7 @@ fn Collector.merge_patches(edit self) {
 }
 
 // Every cell that was added has to be inside a grid of this depth.
-pub fn Collector.into_nodes(take self, depth: Depth) -> Nodes {
+internal fn Collector.into_nodes(take self, depth: Depth) -> Nodes {
   proved require every cell: u64 {
     if @has(cell) { cell < 1 << (3 * depth) }
   }

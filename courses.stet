@@ -34,7 +34,7 @@ pub data Course {
 }
 
 // Returns none if a time might not fit.
-pub inline fn Course.of(ray: Ray, air: Airspace, times: ProofOnly<Timetable>) -> Course? {
+internal inline fn Course.of(ray: Ray, air: Airspace, times: ProofOnly<Timetable>) -> Course? {
   proved require times == timetable(times.tree, times.grid, times.level, ray, air)
   proved require air.lies_in(times.grid), ray.ends_or_moves()
 
@@ -111,7 +111,7 @@ pub inline fn Course.times_at(self, x: u8, y: u8, z: u8) -> [Int; 3] {
 
 // Returns the ray's hit on a cube that it enters. `near` has its times for the cube's near faces,
 // and `inset` has how far those are from the map's.
-pub inline fn Course.hit(
+internal inline fn Course.hit(
   self,
   ray: Ray,
   near: [Int; 3],

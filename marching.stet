@@ -21,7 +21,13 @@ import ./trees
 
 part proofs/marching
 
-pub simd fn first_hit(nodes: Nodes, air: Airspace, grid: Grid, level: Level, ray: Ray) -> Hit? {
+internal simd fn first_hit(
+  nodes: Nodes,
+  air: Airspace,
+  grid: Grid,
+  level: Level,
+  ray: Ray,
+) -> Hit? {
   proved require nodes.depth == grid.depth, air.is_for(grid, nodes.tree()), ray.ends_or_moves()
 
   claim terminates

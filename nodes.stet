@@ -237,7 +237,7 @@ pub inline fn Nodes.prefetch(self, first: Int, count: Int, children_are_parents:
 }
 
 // Whether a cell of the given level is occupied.
-pub fn Nodes.has(self, cell: Cell, level: Level) -> Bool {
+internal fn Nodes.has(self, cell: Cell, level: Level) -> Bool {
   require level <= @depth
   proved require max(cell.x, max(cell.y, cell.z)) < 1 << (@depth - level)
 

@@ -16,7 +16,7 @@ data Entry { path: u64, patch: u32, block: u32 } where path < blocks.block_count
 
 // Adds the patches' blocks. The first page has to start at path 0. A page that gets more than
 // `page_size` blocks is divided.
-pub fn merge(edit pages: List<Page>, patches: [Patch], page_size: Size) {
+internal fn merge(edit pages: List<Page>, patches: [Patch], page_size: Size) {
   require page_size > 0
   proved require are_in_order(pages), pages.size > 0
 

@@ -92,7 +92,7 @@ pub fn Workspace.new(capacity: BitmapCount) -> Workspace {
   Workspace { capacity }
 }
 
-pub fn Workspace.patch_of(edit self, positions: [Position]) -> Patch {
+internal fn Workspace.patch_of(edit self, positions: [Position]) -> Patch {
   proved require @is_idle()
 
   claim terminates

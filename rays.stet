@@ -66,7 +66,7 @@ data Course<Time> {
   spans: [[Time; 3]; max_depth],
 }
 
-pub fn first_hit(nodes: Nodes, grid: Grid, level: Level, ray: Ray) -> Hit? {
+internal fn first_hit(nodes: Nodes, grid: Grid, level: Level, ray: Ray) -> Hit? {
   require level <= grid.depth
   proved require nodes.depth == grid.depth, ray.ends_or_moves()
 

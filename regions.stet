@@ -17,7 +17,7 @@ pub spec fn is_candidate(tree: Tree, range: CellRange, level: Int, cell: Cell) -
 
 // Goes through the occupied cells of a level that overlap the range, in order of their paths, and
 // returns the first for which `is_wanted` is true.
-pub fn find_cell<E>(
+internal fn find_cell<E>(
   nodes: Nodes,
   range: CellRange,
   level: Level,

@@ -32,7 +32,13 @@ pub fn Plane.new(axis: Axis, cell: Cell) -> Plane {
 }
 
 // Returns the squares of a level's occupied cells, in the plane through a cell of level 0.
-pub fn squares_at(nodes: Nodes, grid: Grid, level: Level, axis: Axis, cell: Cell) -> List<Square> {
+internal fn squares_at(
+  nodes: Nodes,
+  grid: Grid,
+  level: Level,
+  axis: Axis,
+  cell: Cell,
+) -> List<Square> {
   spec sheet = Sheet { tree: nodes.tree(), grid, plane: Plane(axis, cell), level }
 
   proved require nodes.depth == grid.depth, level <= grid.depth, grid.has(cell)

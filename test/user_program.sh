@@ -1,0 +1,24 @@
+#!/bin/sh
+# Adds the package to a new program, as a user would, and runs README.md's example there.
+set -eu
+
+package=$PWD
+program=$(mktemp -d)
+trap 'rm -rf "$program"' EXIT
+cd "$program"
+stet new . tool empty
+stet add "$package" field/tomb_octree
+rm -f src/main.tests
+sed -n '/^```stet$/,/^```$/p' "$package/README.md" | grep -v '^```' > src/main.stet
+
+stet build
+tmp/main > printed
+printf 'the wall is 4000 mm away\ntrue\nfalse\n2 cells are cut\n' | diff - printed
+
+# A `proved require` on a `pub` function would make every user prove the whole package again, which
+# takes minutes. Such a function has to be `internal`.
+stet prove --time-limit 120 > verdict
+if grep 'Proved' verdict; then
+  echo "a program with no claims of its own had to prove the package's" >&2
+  exit 1
+fi
