@@ -100,7 +100,7 @@ fn Collector.make_patches(edit self) {
 
   positions = @positions
   count = min(positions.size.ceil_div(@sizes.share), share_count)
-  while @workers.size < count {
+  for _ in @workers.size..count {
     @workers.push(Worker { workspace: Workspace(@sizes.bitmaps) })
   }
 

@@ -3,7 +3,7 @@
 
 import ./bits
 import ./cubes { Cube }
-import ./grid { Cell, CellRange, Level, max_depth }
+import ./grid { Cell, CellIndex, CellRange, Level, max_depth }
 import ./nodes { Nodes, top }
 import ./paths { Octant, high_x, high_y, high_z, only_if }
 import ./trees { Tree }
@@ -26,6 +26,7 @@ internal fn find_cell<E>(
   require level <= nodes.depth
   proved require range.is_within(nodes.depth)
 
+  claim terminates
   claim if succeeds and result is some(cell) { is_candidate(nodes.tree(), range, level, cell) }
   claim if succeeds and result is none {
     every cell: Cell {
@@ -56,6 +57,7 @@ fn search<E>(
   proved require child_level <= nodes.depth, node == tree.node_of(cube), range.meets(cube)
   decreases child_level
 
+  claim terminates
   claim if succeeds and result is some(cell) { is_candidate(tree, range, level, cell) }
   claim if succeeds and result is none {
     every cell: Cell {
@@ -140,7 +142,11 @@ inline fn overlapping_octants(range: CellRange, parent: Cell, child_level: Level
     every octant in 0..8 {
       ((result >> octant) & 1 == 1) == range.overlaps(child_of(parent, octant), child_level)
     }
-  } by bits
+  } by {
+    halves_overlap(range.low.x, range.high.x, parent.x, child_level)
+    halves_overlap(range.low.y, range.high.y, parent.y, child_level)
+    halves_overlap(range.low.z, range.high.z, parent.z, child_level)
+  }
 
   low = range.low.at_level(child_level)
   high = range.high.at_level(child_level)

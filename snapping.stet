@@ -64,6 +64,7 @@ proof fn divides_exactly(grid: Grid, divisor: NarrowDivisor, offset: Int) {
 // Adds each point's position to a list. If one is outside the grid, it returns false and adds none.
 pub fn snap_all(grid: Grid, points: [Point], edit positions: List<Position>) -> Bool {
   claim result == points.all(point => grid.bounds().contains(point))
+  claim terminates
   claim positions.size == old positions.size + (if result { points.size } else { 0 })
   claim positions[..old positions.size] == old positions
   claim if result {

@@ -274,6 +274,7 @@ pub fn View.is_clear(self, box: Cuboid) -> Bool {
 
 // Returns one of the occupied cells that a box overlaps, if there are any.
 pub fn View.obstacle(self, box: Cuboid) -> Cuboid? {
+  claim terminates
   claim (result is none) == every point: Point { not (box.contains(point) and @occupies(point)) }
   claim if result is some(cell) { @is_occupied_cell(cell) and cell.overlaps(box) }
 

@@ -2,6 +2,15 @@
 
 part of regions
 
+proof fn halves_overlap(low: CellIndex, high: CellIndex, parent: CellIndex, level: Level) {
+  spec middle = (2 * parent + 1) << level
+
+  claim (low >> level <= 2 * parent) == (low < middle) by bits
+  claim (high >> level > 2 * parent) == (middle <= high) by bits
+  claim (2 * parent) << level == parent << (level + 1) by bits
+  claim (2 * parent + 2) << level == (parent + 1) << (level + 1) by bits
+}
+
 proof fn overlapping_is_meeting(range: CellRange, cell: Cell, level: Int) {
   require 0 <= level <= max_depth + 1
 
@@ -12,7 +21,7 @@ proof fn overlapping_is_meeting(range: CellRange, cell: Cell, level: Int) {
   spans_agree(range.low.z, range.high.z, cell.z, level)
 }
 
-proof fn spans_agree(low: grid.CellIndex, high: grid.CellIndex, index: grid.CellIndex, level: Int) {
+proof fn spans_agree(low: CellIndex, high: CellIndex, index: CellIndex, level: Int) {
   require 0 <= level <= max_depth + 1
 
   claim (index << level <= high) == (index <= high >> level) by bits
