@@ -1,14 +1,7 @@
 import random { Rng }
 import tomb_octree { Cuboid, Point, max_coordinate }
 import ./plain {
-  Scene, coordinates, cube, holds, point_around, random_scene, random_spot, small_scan,
-}
-
-fn share_space(a: Cuboid, b: Cuboid) -> Bool {
-  [0, 1, 2].all(axis => {
-    start = max(coordinates(a.low)[axis], coordinates(b.low)[axis])
-    start < min(coordinates(a.high)[axis], coordinates(b.high)[axis])
-  })
+  Scene, cube, holds, point_around, random_scene, random_spot, share_space, small_scan,
 }
 
 fn random_box(scene: Scene, edit rng: Rng) -> Cuboid {
@@ -32,11 +25,11 @@ test "a box finds the cells that the plain version does" (seed: Int) {
     box = random_box(scene, edit rng)
     expected = scene.cells.filter(cell => share_space(cell, box))
     expect view.is_clear(box) == expected.is_empty()
-    if view.obstacle(box) is some(cell) { expect expected.has(cell) }
+    expect view.obstacle(box) == expected.first()
 
     var visited = List<Cuboid>()
     view.each_cell(box, cell => visited.push(cell))
-    expect visited.size == expected.size and Set.of(visited) == Set.of(expected)
+    expect visited == expected
   }
 }
 

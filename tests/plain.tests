@@ -1,6 +1,7 @@
 // A slow and obvious version of the package, and random scenes to compare the two on. It keeps a
 // list of the occupied cells as boxes, and calls none of the package's logic.
 
+import arrays
 import random { Rng }
 import tomb_octree { Builder, Cuboid, Grid, Octree, Point }
 
@@ -30,6 +31,24 @@ pub fn holds(box: Cuboid, point: Point) -> Bool {
   })
 }
 
+pub fn share_space(a: Cuboid, b: Cuboid) -> Bool {
+  [0, 1, 2].all(axis => {
+    start = max(coordinates(a.low)[axis], coordinates(b.low)[axis])
+    start < min(coordinates(a.high)[axis], coordinates(b.high)[axis])
+  })
+}
+
+// A cell's octants from the root down, which put cells in the tree's order.
+fn octants_to(cell: Cuboid, origin: Point, side: Int) -> List<Int> {
+  [x, y, z] =
+    arrays.map([0, 1, 2], axis => (coordinates(cell.low)[axis] - coordinates(origin)[axis]) / side)
+  List.filled_by(21, step => {
+    level = 20 - step
+    (x >> level) % 2 + (y >> level) % 2 * 2 + (z >> level) % 2 * 4
+  })
+}
+
+// They're in the tree's order.
 pub fn occupied_cells(points: [Point], origin: Point, side: Int) -> List<Cuboid> {
   Set.of(points.map(point => {
     cube(
@@ -38,7 +57,9 @@ pub fn occupied_cells(points: [Point], origin: Point, side: Int) -> List<Cuboid>
       point.z - (point.z - origin.z) % side,
       side,
     )
-  })).keys()
+  }))
+    .keys()
+    .sorted_by(cell => octants_to(cell, origin, side))
 }
 
 // Most scenes are small and crowded, so that faces, edges and corners often coincide. The others

@@ -39,6 +39,19 @@ test "rays and sight lines hit what the plain version does" (seed: Int) {
   }
 }
 
+test "a hit's distance is how far the ray has gone by its entry" (seed: Int) {
+  var rng = random.new(seed)
+  scene = random_scene(edit rng)
+  for point in scene.points.first_items(20) {
+    start = random_spot(scene, edit rng)
+    hit = try scene.tree.view(scene.level).sight_line(start, point)
+    part = F64(hit.entry.numerator) / F64(hit.entry.denominator)
+    gone = [point.x - start.x, point.y - start.y, point.z - start.z].map(step => part * F64(step))
+    expected = gone.sum(length => length * length).sqrt()
+    expect (hit.distance - expected).abs() <= 1e-14 * expected
+  }
+}
+
 test "a line to a scanned point is stopped, and no later on a coarser level" (seed: Int) {
   var rng = random.new(seed)
   scene = random_scene(edit rng)

@@ -1,7 +1,7 @@
 import crc
 import random
 import tomb_octree { Grid, Octree, Point, max_coordinate }
-import ./plain { random_scene, scan_of }
+import ./plain { occupied_cells, random_scene, scan_of }
 
 fn sample() -> List<u8> {
   grid = Grid.covering(Point(-2, 0, 256), Point(37, 39, 295), 10)
@@ -28,6 +28,17 @@ test "a saved scan loads as it was" (seed: Int) {
   var rng = random.new(seed)
   scene = random_scene(edit rng)
   expect Octree.from_bytes(scene.tree.to_bytes()) == scene.tree
+}
+
+test "a saved scan has one byte for each occupied cube that's divided, and 46 more" (seed: Int) {
+  var rng = random.new(seed), divided = 0
+  scene = random_scene(edit rng)
+  grid = scene.tree.grid
+  for level in 1..=grid.depth {
+    divided += occupied_cells(scene.points, grid.origin, grid.cell_size << level).size
+  }
+
+  expect scene.tree.to_bytes().size == divided + 46
 }
 
 test "the order of the points, and repeats, make no difference" (seed: Int) {

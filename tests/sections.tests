@@ -17,7 +17,7 @@ test "a cross-section has the cells that the plain version cuts" (seed: Int) {
 
       section = scene.tree.view(scene.level).cross_section(axis, at)
       expect section.side == scene.tree.grid.cell_size << scene.level
-      expect section.squares.size == expected.size and Set.of(section.squares) == Set.of(expected)
+      expect section.squares == expected
     }
   }
 }
