@@ -128,9 +128,6 @@ fn Layer.cells(self, _nodes: Nodes) -> List<u8> {
   var cells = List.filled(volume(@counts), clearings.lone)
   proof layer_has_every_cube(self, tree)
   for number, path in @paths {
-    invariant @shows(cells, tree, number)
-    invariant every kind in cells { kind <= clearings.lone }
-
     [x, y, z] = indexes_of(path)
     proof reads_a_path(self, tree, number)
     cells[index_in(@counts, x - @low[0], y - @low[1], z - @low[2])] = clearings.occupied
@@ -150,8 +147,6 @@ fn Layer.groups(self, _nodes: Nodes, group_counts: Triple) -> List<Group> {
   var groups = List.filled(volume(group_counts), Group {})
   prove every outer: Cube {
     if outer.level == @level + 2 { Group {}.is_for(tree, outer, @first_node) }
-  } by {
-    starts_a_group(tree, outer)
   }
 
   for number, path in @paths {
@@ -192,8 +187,6 @@ fn walks_of(counts: Triple) -> [Walk; 8] {
 
   var walks = [Walk {}; 8]
   for mirror in 0..8 {
-    invariant every done in 0..mirror { walks[done].is_for(size_of(counts), done) }
-
     var walk = Walk {}
     for axis, stride in [1, i32(counts[0]), i32(counts[0]) * counts[1]] {
       is_mirrored = (mirror >> axis) & 1 == 1
@@ -221,7 +214,6 @@ fn finest_layer(nodes: Nodes, most_cells: Int) -> Layer {
 
   layer.paths.push(0)
   while layer.level > 1 {
-    invariant layer.is_for(nodes.tree()) and layer.paths.size > 0
     decreases layer.level
 
     finer = layer.below(nodes) else break
@@ -276,10 +268,7 @@ fn Layer.paths_below(self, nodes: Nodes) -> List<u64> {
 
   var finer = List<u64>()
   for number, path in @paths {
-    invariant are_paths(finer, tree, @level - 1, tree.first_child(@first_node + number))
-
     node = @first_node + number
-    proof trees.has_a_byte(tree, node, @level)
     octants = nodes.occupied_octants(node)
     for octant in 0..8 {
       invariant are_paths(
@@ -329,7 +318,6 @@ pub inline fn Airspace.node_at(self, at: Triple, falls: [Bit; 3]) -> Int {
   (x, y, z) = (@unmirrored(at, falls, 0), @unmirrored(at, falls, 1), @unmirrored(at, falls, 2))
   group = @groups[group_index(@low, @group_counts, x, y, z)]
   path = spread[x & 3] | (spread[y & 3] << 1) | (spread[z & 3] << 2)
-  prove cube == Cube { x, y, z, level: @level }
   proof spreads_to_a_path(cube)
   prove every tree: Tree {
     if @has_cells(tree) and @has_groups(tree) and tree.has(cube) {

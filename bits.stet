@@ -30,9 +30,7 @@ pub proof fn mask_counts_ones(word: u64, position: Int) {
 
 pub proof fn counts_all_ones(word: u64) { claim word.count_ones() == ones_below(word, 64) }
 
-pub proof fn counts_ones_of_byte(byte: u8) {
-  claim byte.count_ones() == ones_below(byte, 8) by { unfold ones_below(byte, 8) 9 }
-}
+pub proof fn counts_ones_of_byte(byte: u8) { claim byte.count_ones() == ones_below(byte, 8) }
 
 pub proof fn ones_grow(word: u64, low: Int, high: Int) {
   require 0 <= low <= high
@@ -77,7 +75,6 @@ pub proof fn is_the_nth_one(word: u64, position: Int) {
 
   claim nth_one(word, count) == position and count < ones_below(word, 64)
 
-  ones_grow(word, position, 64)
   ones_grow(word, min(position, nth_one(word, count)), max(position, nth_one(word, count)))
 }
 
@@ -206,10 +203,4 @@ pub proof fn same_bits_count_the_same(a: u64, b: u64, position: Int) {
 
 pub proof fn same_bits_make_same_byte(a: u8, b: u8) {
   claim (a == b) == every k in 0..8 { has_bit(a, k) == has_bit(b, k) } by bits
-}
-
-pub proof fn sets_a_bit_of_a_byte(byte: u8, set: Int, bit: Int) {
-  require 0 <= set < 8, 0 <= bit < 8
-
-  claim has_bit(byte | (u8(1) <<% set), bit) == (has_bit(byte, bit) or bit == set) by bits
 }

@@ -182,7 +182,6 @@ inline fn take_word(edit bitmap: Bitmap, at: Int) -> u64 {
   }
 
   word = bitmap.load_le64(at)
-  proof loaded_word_has_bytes(bitmap, at)
   bitmap.store_le64(at, 0)
   word
 }
@@ -200,7 +199,6 @@ inline fn put_leaves(edit leaves: [u8], first: Size, cells: u64, octants: u8) {
 
   word = packed(cells, octants)
   leaves.store_le64(first, word)
-  proof bits.counts_all_ones(octants)
   prove every i in first..first + 8 { leaves[i] == byte_of(word, i - first) }
 }
 
@@ -223,7 +221,6 @@ internal simd fn Packed.unpack(self, place: Place, edit bitmap: Bitmap) -> Place
   while rest != 0 {
     spec next = masks.first_set_bit(rest)
 
-    invariant is_rest_of(rest, occupied)
     invariant every i in 0..512 {
       bitmap[i] == if i < 8 * next { (old bitmap)[i] | whole[i] } else { (old bitmap)[i] }
     }
@@ -235,7 +232,6 @@ internal simd fn Packed.unpack(self, place: Place, edit bitmap: Bitmap) -> Place
     at = 8 * masks.first_set_bit(rest)
     rest = masks.clear_first_set_bit(rest)
     octants = @bricks[brick]
-    prove octants == dense(whole, 1)[at / 8]
     cells = brick_at(@leaves, leaf, octants)
     prove every octant in 0..8 { byte_of(cells, octant) == whole[at + octant] }
     add_word(edit bitmap, at, cells)

@@ -24,9 +24,9 @@ fn indexes_along(axis: Int) -> [u8; 64] {
 pub proof fn indexes_follow_paths(path: Int) {
   require 0 <= path < 64
 
-  claim indexes[0][path] == 2 * (path / 8 % 2) + path % 2 by { cases path }
-  claim indexes[1][path] == 2 * (path / 16 % 2) + path / 2 % 2 by { cases path }
-  claim indexes[2][path] == 2 * (path / 32) + path / 4 % 2 by { cases path }
+  claim indexes[0][path] == 2 * (path / 8 % 2) + path % 2
+  claim indexes[1][path] == 2 * (path / 16 % 2) + path / 2 % 2
+  claim indexes[2][path] == 2 * (path / 32) + path / 4 % 2
 }
 
 pub proof fn indexes_place_cells(cube: Cube, axis: Int, path: Int) {
@@ -65,9 +65,7 @@ pub inline fn unpacked(word: u64, octants: u8) -> u64 {
 
 // Reflects a brick in the axes whose bits are set in `mirror`.
 pub inline fn mirrored(brick: u64, mirror: Octant) -> u64 {
-  claim every path in 0..64 { has_bit(result, path) == has_bit(brick, path ^ (9 * mirror)) } by {
-    cases mirror
-  }
+  claim every path in 0..64 { has_bit(result, path) == has_bit(brick, path ^ (9 * mirror)) }
 
   reflection = reflections[mirror]
   bytes = widened(brick)

@@ -80,11 +80,8 @@ inline fn reaches_of(range: CellRange, level: Level) -> Reaches {
 
   prove every face in 0..6 {
     reaches[face] == u32.wrap(range.last(face) | ((1 << level) - 1))
-  } by {
-    cases face
   }
 
-  proof fills_whole_cells(reaches, range, level)
   reaches
 }
 
@@ -114,11 +111,7 @@ simd fn are_clear(
   spec is_clear = search.are_clear(first_entries, 0, first_entries.size)
   var entries: Batches = [0; 2 * batch_size], from = 0, count = first_entries.size
   var level = first_level
-  for index, entry in first_entries {
-    invariant every i in 0..index { entries[i] == first_entries[i] }
-
-    entries[index] = entry
-  }
+  for index, entry in first_entries { entries[index] = entry }
 
   loop {
     invariant (from == 0 or from == batch_size) and 0 <= count <= batch_size
@@ -152,7 +145,6 @@ simd fn are_clear(
     to = batch_size - from
     var size = 0
     for index in from..from + count {
-      invariant 0 <= size <= batch_size and search.are_on(entries, to, to + size, level - 2)
       invariant every i in from..from + count { entries[i] == opened[i] }
       invariant if search.are_clear(entries, to, to + size) {
         search.are_clear(opened, from, index)
@@ -168,13 +160,11 @@ simd fn are_clear(
       }
 
       overlapping = occupied & without(faces.missed, entry)
-      proof bits.starts_on_bits(overlapping)
       var rest = overlapping
       first = nodes.first_child(child)
       loop {
         invariant 0 <= size <= batch_size and search.are_on(entries, to, to + size, level - 2)
         invariant every i in from..from + count { entries[i] == opened[i] }
-        invariant is_rest_of(rest, overlapping)
         invariant if search.are_clear(entries, to, to + size) {
           search.are_clear(opened, from, index) and search.are_taken_clear(entry, overlapping, rest)
         }
@@ -184,8 +174,6 @@ simd fn are_clear(
         spec (last_rest, last_size) = (rest, size)
         while rest != 0 and size < batch_size {
           invariant 0 <= size <= batch_size and search.are_on(entries, to, to + size, level - 2)
-          invariant every i in from..from + count { entries[i] == opened[i] }
-          invariant is_rest_of(rest, overlapping)
           invariant rest < last_rest or (rest == last_rest and size == last_size)
           invariant if search.are_clear(entries, to, to + size) {
             search.are_clear(opened, from, index)
@@ -197,12 +185,7 @@ simd fn are_clear(
           rest = masks.clear_first_set_bit(rest)
           node = first + (occupied & ((u64(1) << path) - 1)).count_ones()
           proof makes_an_inner_entry(search, entry, level, faces, occupied, path, node)
-          spec before = entries
           entries[to + size] = node * 256 + (entry & faces.cut[path])
-          prove if search.are_clear(entries, to, to + size + 1) {
-            search.are_clear(before, to, to + size)
-              and not search.blocks(search.cube_of(entry).grandchild(path))
-          }
 
           size += 1
         }
@@ -212,7 +195,6 @@ simd fn are_clear(
           return false
         }
 
-        prove search.are_clear(entries, to, to + size)
         size = 0
       }
 
@@ -257,12 +239,9 @@ inline fn keep_close(
   var seen: u64 = 0, kept = 0
   for index in from..from + count {
     invariant 0 <= kept <= index - from and search.are_on(entries, from, from + kept, level)
-    invariant every i in index..from + count { entries[i] == (old entries)[i] }
     invariant if search.are_clear(entries, from, from + kept) {
       search.are_clear(old entries, from, index)
     }
-
-    invariant if seen & single_faces != 0 and level <= highest_exact_level { search.is_blocked() }
 
     entry = entries[index]
     bytes = widened(layer.at(entry >> 8))
@@ -274,11 +253,7 @@ inline fn keep_close(
     }
 
     proof margins_decide(search, layer, entry, level, beyond, seen)
-    spec before = entries
     entries[from + kept] = entry
-    prove if search.are_clear(entries, from, from + kept + Int(is_kept)) {
-      search.are_clear(before, from, from + kept) and not search.blocks(search.cube_of(entry))
-    }
 
     kept += Int(is_kept)
     seen |= u64(Int(is_kept)) << (entry & 63)

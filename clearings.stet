@@ -47,8 +47,6 @@ internal fn mark_out(edit cells: [u8], size: Triple) -> List<Clearing> {
         invariant map.is_marked_out(old cells, cells, found)
 
         for x in spacing / 2..counts[0] by spacing {
-          invariant map.is_marked_out(old cells, cells, found)
-
           proof unfold map.index_of(Spot { x, y, z })
           if cells[x + counts[0] * (y + counts[1] * z)] != lone { continue }
           index = u8.of(found.size) else return found
@@ -86,8 +84,6 @@ simd fn claim_lone_cells(edit cells: [u8], counts: [Int; 3], span: Span, index: 
   claim span.has_claimed(map, old cells, cells, index, Spot { x: 0, y: 0, z: span.high[2] })
 
   for z in span.low[2]..span.high[2] {
-    invariant span.has_claimed(map, old cells, cells, index, Spot { x: 0, y: 0, z })
-
     for y in span.low[1]..span.high[1] {
       invariant span.has_claimed(map, old cells, cells, index, Spot { x: 0, y, z })
 
@@ -122,11 +118,7 @@ fn Totals.of(cells: [u8], counts: [Int; 3]) -> Totals {
   (row, layer) = (counts[0] + 1, (counts[0] + 1) * (counts[1] + 1))
   var below = List.filled(layer * (counts[2] + 1), i32(0))
   for z in 0..counts[2] {
-    invariant has_totals(below, cells, map, Spot { x: 0, y: 0, z: z + 1 })
-
     for y in 0..counts[1] {
-      invariant has_totals(below, cells, map, Spot { x: 0, y: y + 1, z: z + 1 })
-
       start = layer * (z + 1) + row * (y + 1)
       var in_row: i32 = 0
       proof finds_row(map, y, z)
@@ -137,9 +129,7 @@ fn Totals.of(cells: [u8], counts: [Int; 3]) -> Totals {
         at = start + x + 1
         proof totals_add_up(below, cells, map, Spot { x, y, z }, at, row, layer)
         in_row += i32(Int(cell == occupied))
-        spec before = below
         below[at] = in_row + below[at - row] + below[at - layer] - below[at - layer - row]
-        proof adds_a_total(before, below, cells, map, Spot { x: x + 1, y: y + 1, z: z + 1 })
       }
     }
   }
@@ -194,7 +184,6 @@ fn Totals.grown(self, seed: Span, cells: ProofOnly<List<u8>>) -> Span {
 
     spec (moves, was_free) = (moves_left(span, is_free), is_free)
     for face in 0..6 {
-      invariant span.is_in(map) and span.is_empty(cells, map) and span.holds(Spot.of(seed.low))
       invariant moves_left(span, is_free) <= moves
       invariant moves_left(span, is_free) < moves
         or (is_free == was_free and every done in 0..face { not was_free[done] })

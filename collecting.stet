@@ -68,7 +68,6 @@ pub spec fn snaps_to(grid: Grid, point: Point, cell: u64) -> Bool {
 pub fn Collector.new(sizes: Sizes = Sizes {}) -> Collector {
   claim every cell: u64 { not result.has(cell) }
 
-  proof pages.adds_a_page([], Page {})
   Collector { sizes }
 }
 
@@ -106,7 +105,6 @@ fn Collector.make_patches(edit self) {
 
   share_out(positions, edit @workers[..count])
   for number in 0..count {
-    invariant count <= @workers.size
     invariant every later in number..count {
       is_share(@workers[later].patch, positions, later, count)
     }
@@ -222,13 +220,8 @@ fn upper_levels(all_pages: [Page], depth: Depth) -> List<List<u8>> {
 
     spec earlier = content_of(all_pages[..number])
     spec own = page.packed.content
-    proof reads_a_page(all_pages, number)
     proof pages.content_is_sorted(all_pages[..number + 1], 0)
     for index, block in page.packed.blocks {
-      invariant has_blocks(levels, previous, earlier + own[..index], depth)
-
-      prove earlier + own[..index] + [own[index]] == earlier + own[..index + 1]
-      prove earlier + own[..index + 1] == (earlier + own)[..earlier.size + index + 1]
       add_block(
         edit levels,
         block,
@@ -269,10 +262,6 @@ inline fn add_block(
 
   // Add the block's ancestors, up to the first that it shares with the block before.
   for level in block_level..depth + 1 {
-    invariant are_upper_rows(levels, all, level - 1)
-    invariant every above in level..depth + 1 { is_row_on(levels[above], earlier, above) }
-    invariant paths_on(all, level) == paths_on(earlier, level) + [ancestor(block.path, level)]
-
     shift = 3 * (level - block_level)
     bit = u8(1) << Int((block.path >> shift) & 7)
     proof adds_an_ancestor(levels[level], earlier, added, block.path, previous, level, bit)
@@ -300,17 +289,11 @@ inline fn push_octants(edit row: List<u8>, block: Block, unpacked: ProofOnly<Unp
     invariant every k in 0..8 { has_bit(octants, k) == (k < octant and has_bit(whole, k)) }
 
     byte = u8.wrap(block.bricks >> (8 * octant))
-    prove byte == byte_of(block.bricks, octant)
-    proof unfold squeezed(dense(unpacked.bitmap, 2), octant + 1)
     if byte == 0 { continue }
     row.push(byte)
-    prove every k in 0..8 {
-      has_bit(octants | (u8(1) <<% octant), k) == (has_bit(octants, k) or k == octant)
-    }
 
     octants |= u8(1) << octant
   }
 
-  proof bits.same_bits_make_same_byte(octants, whole)
   octants
 }

@@ -69,7 +69,6 @@ internal inline fn Course.of(ray: Ray, air: Airspace, times: ProofOnly<Timetable
   is_endless = ray.is_endless or speed_bits > distance_bits
   var exit: Time = if is_endless { 1 << 61 } else { 2 * speeds[0] * speeds[1] * speeds[2] + 1 }
   spec end = exit
-  prove end == if is_endless { 1 << 61 } else { 2 * scale_of(ray) + 1 }
   var near: [Time; 3] = [0; 3], spans: [Span; 3] = [2; 3]
   for axis in 0..3 {
     invariant exit == exit_by(times, end, axis)
@@ -88,7 +87,6 @@ internal inline fn Course.of(ray: Ray, air: Airspace, times: ProofOnly<Timetable
   }
 
   proof leaves_the_map_in_time(times, air)
-  prove exit == times.exit()
   Course { falls, gaps, near, spans, exit }
 }
 
@@ -137,7 +135,6 @@ internal inline fn Course.hit(
   for axis in 0..3 {
     low[axis] =
       start[axis] + negated_if(@falls[axis], @gaps[axis] + inset[axis] + @falls[axis] * side)
-    prove low[axis] == times.grid.face(cube, axis) by { cases @falls[axis] }
   }
 
   cell = Cuboid {
@@ -147,14 +144,12 @@ internal inline fn Course.hit(
 
   var latest = 0, numerator = 0, denominator = 1, squared_length = 0.0
   for axis in 0..3 {
-    invariant latest >= 0 and numerator >= 0 and denominator > 0
     invariant latest * denominator == numerator * scale_of(ray)
     invariant is_latest(numerator, denominator, ray, cell, axis)
 
     gap = @gaps[axis] + inset[axis]
     prove gap == timetables.gap_to(cell, ray, axis)
     proof timetables.compares_entries(times, cube, axis, latest, numerator, denominator)
-    proof timetables.takes_the_later(numerator, denominator, ray, cell, axis)
     speed = ray.step[axis].abs()
     squared_length += F64(speed) * F64(speed)
 

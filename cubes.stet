@@ -75,16 +75,11 @@ pub spec fn Cube.at_level(self, level: Int) -> Cube {
 
 pub spec fn Cube.holds(self, inner: Cube) -> Bool { inner.at_level(@level) == self }
 
-pub proof fn is_child_of_parent(cube: Cube) { claim cube.parent().child(cube.octant()) == cube }
-
 pub proof fn is_in_brick(cube: Cube, level: Int) {
   require level >= cube.level + 2
 
   claim cube.at_level(level).grandchild(cube.path_from(level)) == cube.at_level(level - 2)
   claim cube.at_level(level) == cube.at_level(level - 2).parent().parent()
-
-  is_child_of_parent(cube.at_level(level - 2))
-  is_child_of_parent(cube.at_level(level - 1))
 }
 
 pub proof fn ancestors_nest(cube: Cube, lower: Int, upper: Int) {
@@ -131,10 +126,4 @@ pub proof fn faces_are_shifts(cube: Cube, steps: Int, face: Int) {
     faces_are_shifts(cube, steps - 1, face)
     shifts_once_more(cube.away_from(face), steps - 1)
   }
-}
-
-pub proof fn has_its_own_path(outer: Cube, path: Int) {
-  require 0 <= path < 64
-
-  claim outer.grandchild(path).path_from(outer.level) == path
 }

@@ -50,10 +50,7 @@ proof fn divides_exactly(by: Divisor, divisor: Int, number: Int) {
   claim high >> by.shift == number / divisor
 
   spec unit = 1 << by.shift
-  spec quotient = number / divisor
   rounded_factor_is_exact(number, divisor, by.factor, (1 << 64) * unit, 1 << 63)
-  prove quotient * unit <= high < quotient * unit + unit
-  division_is_unique(high, unit, quotient, high - quotient * unit)
 }
 
 // Multiplying by `power / divisor`, rounded up, gives the quotient in units of `power`, if the
@@ -71,12 +68,4 @@ pub proof fn rounded_factor_is_exact(
   spec quotient = number / divisor
 
   claim quotient * power <= number * factor < quotient * power + power
-
-  scaling_keeps_order(power, factor * divisor, number)
-  scaling_keeps_order(factor * divisor, power + divisor, number)
-  scaling_keeps_order(number, limit, divisor)
-  scaling_keeps_order(quotient * divisor, number, power)
-  scaling_keeps_order(number, quotient * divisor + divisor, power)
-  scaling_keeps_order(quotient * power, number * factor, divisor)
-  scaling_keeps_order(quotient * power + power, number * factor, divisor)
 }

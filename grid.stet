@@ -155,7 +155,6 @@ internal fn Grid.snap(self, point: Point) -> Cell? {
   claim if result is some(cell) { Cube.of(cell, 0) == @cube_at(point, 0) and @has(cell) }
 
   if not @bounds().contains(point) { return none }
-  proof is_inside_with_its_cube(self, point, 0)
 
   Cell {
     x: (point.x - @origin.x) / @cell_size,

@@ -72,9 +72,6 @@ pub fn Margins.measure(nodes: Nodes) -> Margins {
 
   var layers = List<Layer>()
   for number in 0..(nodes.depth - lowest_level + 2) / 2 {
-    invariant layers.size == number
-    invariant every n, layer in layers { layer.is_for(nodes.tree(), lowest_level + 2 * n) }
-
     layers.push(Layer.measure(nodes, lowest_level + 2 * number, layers))
   }
 
@@ -93,22 +90,15 @@ fn Layer.measure(nodes: Nodes, level: Level, lower: [Layer]) -> Layer {
 
   count = nodes.cell_counts[level]
   first_node = nodes.first_on(level)
-  proof trees.levels_are_in_order(tree, 0, level - 1)
   var bytes = List<u8>()
   bytes.reserve_exact(face_count * count + 2)
   bytes.grow_by(face_count * count, 0)
   bytes.parallel_chunks(face_count * nodes_per_share, (start, edit part) => {
-    invariant every at in 0..min(start, bytes.size) { bytes[at] == margin_at(tree, first_node, at) }
-
     first = first_node + start / face_count
     if lower.last() is some(below) {
       measure_from_below(nodes, below, level, first, edit part)
     } else {
       measure_lowest(nodes, first, edit part)
-    }
-
-    prove every at in start..start + part.size {
-      part[at - start] == margin_at(tree, first_node, at)
     }
   })
 
@@ -275,8 +265,6 @@ simd fn measure_from_below(nodes: Nodes, below: Layer, level: Level, first: Int,
   claim every at in 0..bytes.size { bytes[at] == margin_at(tree, first, at) }
 
   for number in 0..bytes.size / face_count {
-    invariant every at in 0..face_count * number { bytes[at] == margin_at(tree, first, at) }
-
     least = least_gaps(nodes, below, level, first + number)
     for face in 0..face_count {
       invariant every at in 0..face_count * number + face {

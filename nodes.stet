@@ -96,7 +96,6 @@ pub fn Nodes.of_bytes(take bytes: List<u8>, depth: Depth) -> Nodes? {
   for word in 0..start.ceil_div(8) {
     invariant 0 <= total - block_total <= 64 * ((word + words_per_block - 1) % words_per_block + 1)
     invariant total == ones_before(bytes, 8 * word) and bits_before_word.size == word
-    invariant counts_bits(bits_before_block, bits_before_word, bytes)
     invariant word == 0 or bits_before_block.last() == block_total
 
     if word % words_per_block == 0 {

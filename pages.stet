@@ -30,10 +30,6 @@ internal fn merge(edit pages: List<Page>, patches: [Patch], page_size: Size) {
   bounds = bounds_of(pages, entries)
   spec before = pages
   pages.parallel_each((number, edit page) => {
-    invariant every done in 0..number {
-      is_merged(pages[done], before[done], entries[bounds[done]..bounds[done + 1]], patches)
-    }
-
     add_to_page(edit page, entries[bounds[number]..bounds[number + 1]], patches)
   })
 
@@ -50,20 +46,16 @@ fn entries_of(patches: [Patch]) -> List<Entry> {
   var entries = List<Entry>()
   entries.reserve_exact(patches.sum(patch => patch.starts.size))
   for number, patch in patches {
-    invariant lists_patches(entries, patches, number)
     invariant every entry in entries { entry.is_in(patches) }
 
     for index, block in patch.packed.blocks {
       invariant lists_patches(entries, patches, number) and lists_blocks(entries, number, index)
-      invariant every entry in entries { entry.is_in(patches) }
 
       entries.push(Entry { path: block.path, patch: u32(number), block: u32(index) })
     }
   }
 
-  spec unsorted = entries
   entries.sort_by_int(entry => Int(entry.path))
-  proof permutation_has_same_items(entries, unsorted)
   entries
 }
 
@@ -77,10 +69,8 @@ fn bounds_of(pages: [Page], entries: [Entry]) -> List<Size> {
   var bounds = List<Size>(), at: Size = 0
   for number, page in pages {
     invariant bounds.size == number and at == (bounds.last() else 0)
-    invariant every done in 0..number { is_bound(bounds, pages, entries, done) }
 
     while at < entries.size and entries[at].path < page.first_path {
-      invariant (bounds.last() else 0) <= at <= entries.size
       invariant at == 0 or entries[at - 1].path < page.first_path
 
       at += 1
@@ -115,8 +105,6 @@ fn merged(page: Packed, entries: [Entry], patches: [Patch]) -> Packed {
   out.reserve_for(page, paths)
   while at < entries.size {
     invariant at <= entries.size and is_blank(bitmap) and place.is_in(page.content)
-    invariant is_union(out.content, page.content[..place.block], entries[..at], patches)
-    invariant stays_sorted(out.content, page.content, place.block, entries, at)
     decreases entries.size - at
 
     spec (earlier, first_block, first_entry) = (out.content, place.block, at)
@@ -175,15 +163,11 @@ inline fn unpack_same_paths(
   path = entries[first].path
   var at = first
   while at < entries.size and entries[at].path == path {
-    invariant first <= at <= entries.size and (at == first or not is_blank(bitmap))
-    invariant adds_entries(old bitmap, bitmap, path, entries[first..at], patches)
-
     prefetch_ahead(entries, patches, at)
     patch = patches[entries[at].patch]
     spec before = bitmap
     _ = patch.packed.unpack(patch.place_of(entries[at].block), edit bitmap)
     proof unpacks_an_entry(before, bitmap, entries[at], patches)
-    proof splits_entries(entries, first, at, at + 1, patches)
     at += 1
   }
 
@@ -205,12 +189,9 @@ fn divided(take pages: List<Page>, page_size: Size) -> List<Page> {
 
   var smaller = List<Page>()
   for number, page in take pages {
-    invariant are_in_order(smaller) and content_of(smaller) == content_of((old pages)[..number])
     invariant smaller.size >= number
       and (number == (old pages).size or can_follow(smaller, (old pages)[number].first_path))
 
-    proof adds_a_page((old pages)[..number], page)
-    prove (old pages)[..number + 1] == (old pages)[..number] + [page]
     push_divided(edit smaller, page, page_size)
   }
 
@@ -232,7 +213,6 @@ fn push_divided(edit pages: List<Page>, take page: Page, page_size: Size) {
   spec content = page.packed.content
   count = page.packed.blocks.size
   if count <= page_size {
-    proof adds_a_page(pages, page)
     pages.push(page)
     return
   }
@@ -245,7 +225,6 @@ fn push_divided(edit pages: List<Page>, take page: Page, page_size: Size) {
       and pages.size == old pages.size + part
     invariant are_in_order(pages)
       and content_of(pages) == content_of(old pages) + content[..from.block]
-    invariant part > 0 or can_follow(pages, page.first_path)
     invariant every path: u64 {
       if part > 0 and path >= page.first_path and is_below(content[..from.block], path) {
         can_follow(pages, path)
@@ -253,7 +232,6 @@ fn push_divided(edit pages: List<Page>, take page: Page, page_size: Size) {
     }
 
     to = page.packed.advance(from, count * (part + 1) / parts)
-    prove from.block < to.block by { quotient_bound(count * (part + 1), parts, from.block + 1) }
     first_path = if part == 0 { page.first_path } else { page.packed.blocks[from.block].path }
     var piece = Page { first_path }
     piece.packed.extend(page.packed, from, to)
@@ -263,6 +241,4 @@ fn push_divided(edit pages: List<Page>, take page: Page, page_size: Size) {
     pages.push(piece)
     from = to
   }
-
-  proof quotient_bound(count * parts, parts, count)
 }

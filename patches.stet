@@ -47,12 +47,8 @@ inline fn Patch.push(edit self, path: u64, edit bitmap: Bitmap) {
     @has(cell) == ((old self).has(cell) or Unpacked { path, bitmap: old bitmap }.has(cell))
   }
 
-  proof blocks.holding_joins(@packed.content, [Unpacked { path, bitmap }])
   @starts.push((u32(@packed.bricks.size), u32(@packed.leaves.size)))
   @packed.push(path, edit bitmap)
-  prove every block in 0..@starts.size {
-    @packed.content[..block] == (old @packed.content)[..block]
-  }
 }
 
 // This many bitmaps take 1 MB, which fits in a core's own cache.
@@ -110,7 +106,6 @@ internal fn Workspace.patch_of(edit self, positions: [Position]) -> Patch {
     start = number * row_size
     for ahead in 0..row_size by 8 { positions.prefetch(start + 4 * row_size + ahead) }
     @add_row(positions[start..start + row_size], edit patch)
-    proof splits_positions(positions, start, start + row_size)
   }
 
   // A short row is filled up with repeats, which change nothing.
@@ -135,7 +130,6 @@ fn Workspace.add_row(edit self, row: [Position], edit patch: Patch) {
   var marks = [u32(0); row_size], at: Size = 0
   work_out_marks(row, edit marks)
   while at < row_size {
-    invariant at <= row_size
     invariant every cell: u64 {
       @has(patch, cell) == ((old self).has(old patch, cell) or is_among(row[..at], cell))
     }
@@ -145,7 +139,6 @@ fn Workspace.add_row(edit self, row: [Position], edit patch: Patch) {
     at += count
     if at < row_size {
       @add_bitmap(row[at], marks[at], edit patch)
-      proof splits_positions(row, at, at + 1)
       at += 1
     }
   }
@@ -168,8 +161,6 @@ simd fn work_out_marks(row: [Position], edit marks: [Mark; row_size]) {
   claim every k in 0..row_size { is_mark_of(marks[k], row[k]) }
 
   for part in 0..row_size / 16 {
-    invariant every k in 0..16 * part { is_mark_of(marks[k], row[k]) }
-
     at = 16 * part
     var low = [u32(0); 16], high = [u32(0); 16]
     for k in 0..16 { low[k] = u32.wrap(row[at + k]) }
@@ -225,7 +216,6 @@ fn set_bits(
     spec before = bitmaps
     set_bit(edit bitmaps[index], mark, positions[k])
     proof adds_a_position(corners, before, bitmaps, index, positions[k])
-    proof splits_positions(positions, k, k + 1)
   }
 
   marks.size
@@ -258,9 +248,7 @@ inline fn set_bit(edit bitmap: Bitmap, mark: Mark, _position: Position) {
 
   claim adds_a_cell(old bitmap, bitmap, _position)
 
-  spec before = bitmap
   bitmap[(mark >> 8) & 511] |= u8.wrap(mark)
-  proof mark_sets_one_bit(before, bitmap, mark, _position)
 }
 
 // Gives a position's block a bitmap, and sets its bit.
@@ -284,7 +272,6 @@ fn Workspace.add_bitmap(edit self, position: Position, mark: Mark, edit patch: P
   spec blank = @bitmaps[index]
   set_bit(edit @bitmaps[index], mark, position)
   proof adds_a_bitmap(corners, bitmaps, blank, @bitmaps[index], position)
-  prove @bitmaps[..@corners.size] == bitmaps + [@bitmaps[index]]
 }
 
 inline fn free_slot_from(slots: [u16], first_slot: Slot) -> Slot {
@@ -309,11 +296,6 @@ fn Workspace.pack(edit self, edit patch: Patch) {
 
   spec bitmaps = @bitmaps
   for index, corner in @corners {
-    invariant @bitmaps.size == bitmaps.size
-    invariant every other in 0..bitmaps.size {
-      if other < index { is_blank(@bitmaps[other]) } else { @bitmaps[other] == bitmaps[other] }
-    }
-
     invariant every cell: u64 {
       patch.has(cell) == ((old patch).has(cell) or is_set(@corners, bitmaps[..index], cell))
     }

@@ -85,11 +85,8 @@ pub proof fn extends_a_path(path: u64, tree: Tree, node: Int, level: Int, octant
   claim is_path((path <<% 3) | u64(octant), tree, tree.child(node, octant), level - 1)
 
   spec longer = (path <<% 3) | u64(octant)
-  prove path < 1 << 60
-  prove longer == 8 * path + octant and longer >> 3 == path and longer & 7 == octant by bits
   shift_of_sum(3, 3 * (tree.depth - level))
   last_step_is_the_octant(longer, level - 1)
-  trees.finds_child(tree, cube_at(path, level), octant)
 }
 
 // Moves each bit n to bit 3n.

@@ -113,6 +113,8 @@ pub fn plan_shows_every_point_at_its_height(
   tree = scanned_and_reloaded(grid, first, second)
   view = tree.view(level)
   plan = view.cross_section(:z, point.z)
+
+  // The square is the one at the low corner of the point's cell.
   proof if (first + second).has(point) {
     spec cube = grid.cube_at(point, level)
     is_inside_with_its_cube(grid, point, level)

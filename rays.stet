@@ -197,7 +197,6 @@ fn search_grid<Time: Number + Whole>(
   var x = cell_spans[0], y = cell_spans[1], z = cell_spans[2]
   for coarser in 1..nodes.depth {
     invariant are_spans([x, y, z], times, coarser - 1)
-    invariant every finer in 0..coarser { are_spans(course.spans[finer], times, finer) }
 
     proof timetables.halves_on_every_axis(times, Cube.first(coarser - 1))
     (x, y, z) = (x + x, y + y, z + z)
@@ -314,8 +313,6 @@ inline fn entered_octants<Time: Number>(middle: [Time; 3], enter: Time, exit: Ti
     if enter < exit {
       has_bit(result, octant) == passes_through(middle, enter, exit, octant)
     }
-  } by {
-    cases octant
   }
 
   (x, y, z) = (middle[0], middle[1], middle[2])
@@ -359,9 +356,6 @@ fn hit_on(cell: Cuboid, ray: Ray) -> Hit {
 
   var entry = Fraction { numerator: 0, denominator: 1 }, squared_length = 0.0
   for axis, gap in near_gaps(cell, ray) {
-    invariant timetables.is_latest(entry.numerator, entry.denominator, ray, cell, axis)
-
-    proof timetables.takes_the_later(entry.numerator, entry.denominator, ray, cell, axis)
     speed = ray.step[axis].abs()
     squared_length += F64(speed) * F64(speed)
     if speed > 0 and i128(gap) * entry.denominator > i128(entry.numerator) * speed {

@@ -69,11 +69,9 @@ fn search<E>(
 
   overlapping = overlapping_octants(range, parent, child_level)
   var octants = nodes.occupied_octants(node) & overlapping
-  proof overlapping_is_meeting(range, parent, child_level + 1)
   prove every octant in 0..8 {
     has_bit(octants, octant) == (tree.has(cube.child(octant)) and range.meets(cube.child(octant)))
   } by {
-    bits.and_keeps_common_bits(tree.byte(node), overlapping, octant)
     trees.finds_child(tree, cube, octant)
     overlapping_is_meeting(range, child_of(parent, octant), child_level)
   }

@@ -52,16 +52,6 @@ pub spec fn rises(list: [Int]) -> Bool {
   }
 }
 
-pub proof fn adds_a_byte(row: [u8], parents: [Int], children: [Int], parent: Int, byte: u8) {
-  require is_row(row, parents, children), byte != 0
-
-  spec longer = children + paths_in(parent, byte, 8)
-
-  claim is_row(row + [byte], parents + [parent], longer)
-
-  unfold is_row(row + [byte], parents + [parent], longer)
-}
-
 proof fn same_bits_give_same_paths(parent: Int, a: u8, b: u8, end: Int, extra: Int) {
   require 0 <= end <= 8, 0 <= extra < 8
   require every k in 0..8 {
@@ -77,8 +67,6 @@ proof fn same_bits_give_same_paths(parent: Int, a: u8, b: u8, end: Int, extra: I
       paths_in(parent, a, end)
     }
 
-  unfold paths_in(parent, a, end)
-  unfold paths_in(parent, b, end)
   if end > 0 { same_bits_give_same_paths(parent, a, b, end - 1, extra) }
 }
 
@@ -91,7 +79,6 @@ pub proof fn has_each_path(parent: Int, byte: u8, end: Int) {
 
   claim if parent >= 0 { rises(paths_in(parent, byte, end)) }
 
-  unfold paths_in(parent, byte, end)
   if end > 0 { has_each_path(parent, byte, end - 1) }
 }
 
@@ -107,21 +94,10 @@ pub proof fn adds_a_child(row: [u8], parents: [Int], children: [Int], child: Int
   }
 
   same_bits_give_same_paths(child / 8, 0, bit, 8, child % 8)
-  bits.counts_ones_of_byte(0)
-  adds_a_byte(row, parents, children, child / 8, bit)
   if parents.last() == child / 8 {
     spec last = row.size - 1
-    spec own = paths_in(child / 8, row[last], 8)
-    spec rest = children.size - own.size
-    unfold is_row(row, parents, children)
     has_each_path(child / 8, row[last], 8)
-    prove every path in own { path < child }
-    prove every k in child % 8..8 { not has_bit(row[last], k) }
     same_bits_give_same_paths(child / 8, row[last], row[last] | bit, 8, child % 8)
-    adds_a_byte(row[..last], parents[..last], children[..rest], child / 8, row[last] | bit)
-    prove row.with_item_at(last, row[last] | bit) == row[..last] + [row[last] | bit]
-    prove parents == parents[..last] + [child / 8]
-      and children + [child] == children[..rest] + (own + [child])
   }
 }
 
@@ -141,19 +117,8 @@ pub proof fn joins_rows(
   if more.size > 0 {
     spec last = more.size - 1
     spec own = paths_in(more_parents[last], more[last], 8)
-    unfold is_row(more, more_parents, more_children)
     spec rest = more_children[..more_children.size - own.size]
     joins_rows(row, parents, children, more[..last], more_parents[..last], rest)
-    adds_a_byte(
-      row + more[..last],
-      parents + more_parents[..last],
-      children + rest,
-      more_parents[last],
-      more[last],
-    )
-    prove row + more == row + more[..last] + [more[last]]
-    prove parents + more_parents == parents + more_parents[..last] + [more_parents[last]]
-    prove children + more_children == children + rest + own
   }
 }
 
@@ -165,14 +130,11 @@ pub proof fn row_has_a_bit_for_each_child(row: [u8], parents: [Int], children: [
 
   if row.size > 0 {
     spec last = row.size - 1
-    unfold is_row(row, parents, children)
-    bits.counts_ones_of_byte(row[last])
     row_has_a_bit_for_each_child(
       row[..last],
       parents[..last],
       children[..children.size - row[last].count_ones()],
     )
-    bits.counts_a_copy(row, 0, row[..last], 0, last)
   }
 }
 
@@ -187,11 +149,8 @@ pub proof fn children_follow_parents(row: [u8], parents: [Int], children: [Int],
   if row.size > 0 {
     spec last = row.size - 1
     spec own = paths_in(parents[last], row[last], 8)
-    unfold is_row(row, parents, children)
     spec rest = children[..children.size - own.size]
-    bits.counts_ones_of_byte(row[last])
     has_each_path(parents[last], row[last], 8)
-    prove children == rest + own and children[rest.size] == own[0]
     children_follow_parents(row[..last], parents[..last], rest, limit)
     children_follow_parents(row[..last], parents[..last], rest, parents[last])
   }
@@ -227,7 +186,6 @@ proof fn paths_are_in_the_grid(draft: Draft, level: Int) {
 
   if level > 0 {
     paths_are_in_the_grid(draft, level - 1)
-    shift_of_sum(3, 3 * (draft.depth - level))
     children_follow_parents(
       draft.rows[level - 1],
       draft.paths[level],
@@ -249,18 +207,9 @@ proof fn has_one_root(draft: Draft) {
   paths_are_in_the_grid(draft, depth)
   children_follow_parents(row, parents, children, 1)
   prove parents[0] == 0 and parents[parents.size - 1] == 0 and parents.size == 1
-  unfold is_row(row, parents, children)
   prove children == paths_in(0, row[0], 8)
   has_each_path(0, row[0], 8)
   prove every k in 1..8 { not has_bit(row[0], k) }
-  only_the_first_bit(row[0])
-  bits.counts_ones_of_byte(1)
-}
-
-proof fn only_the_first_bit(byte: u8) {
-  require byte != 0, every k in 1..8 { not has_bit(byte, k) }
-
-  claim byte == 1 by bits
 }
 
 proof fn rows_are_in_place(all: [List<u8>], level: Int) {
@@ -300,7 +249,6 @@ proof fn byte_lists_children(
     tree.first_child(node) + ones_below(byte, end),
   )
 
-  unfold paths_in(parent, byte, end)
   if end > 0 {
     byte_lists_children(tree, level, earlier, parent, node, end - 1)
     extends_a_path(parent, tree, node, level + 1, end - 1)
@@ -339,17 +287,9 @@ proof fn draft_lists_a_level(draft: Draft, level: Int) {
   claim lists(draft.paths[level], tree, level, tree.start(level - 1))
 
   rows_are_in_place(draft.rows, level)
-  if level == draft.depth {
-    prove above == [1] and tree.byte(0) == 1 and cube_at(0, level) == Cube.first(level)
-    unfold tree.node_of(Cube.first(level + 1))
-    trees.finds_child(tree, Cube.first(level + 1), 0)
-    prove is_path(0, tree, 1, level)
-  } else {
+  if level == draft.depth {} else {
     draft_lists_a_level(draft, level + 1)
     spec row = draft.rows[level]
-    prove every at in 0..row.size { row[at] == tree.byte(tree.start(level + 1) + at) } by {
-      prove row[at] == above[tree.start(level + 1) + at]
-    }
 
     row_lists_children(tree, level, row, draft.paths[level + 1], draft.paths[level])
   }
@@ -376,7 +316,6 @@ pub proof fn draft_makes_a_tree(draft: Draft, tree: Tree) {
     spec node = tree.node_of(cube_at(path, 0))
     trees.cube_has_a_node(tree, cube_at(path, 0))
     spec listed = u64(draft.paths[0][node - tree.start(0)])
-    prove is_path(listed, tree, node, 0)
     trees.cube_has_a_node(tree, cube_at(listed, 0))
     no_two_paths_share_a_cube(path, listed)
   }

@@ -57,7 +57,6 @@ internal fn squares_at(
   var tiles: List<Tile> = [Tile { node: if is_odd { top } else { root }, corner }]
   var below = nodes.depth + Int(is_odd) - 2
   proof trees.finds_root(sheet.tree)
-  proof starts_with_one_cube(sheet.on(below + 2))
   while below > level {
     invariant level <= below < nodes.depth and (below - level) % 2 == 0
     invariant sheet.on(below + 2).are_tiles(tiles, sheet.on(below + 2).cubes())
@@ -88,7 +87,6 @@ fn Cut.new(plane: Plane, grid: Grid, level: Level) -> Cut {
     invariant every later in path..64 { not has_bit(cut.cells, later) }
 
     if indexes[plane.through][path] != (plane.layer >> level) & 3 { continue }
-    proof set_bit_if(cut.cells, path, true)
     cut.cells |= u64(1) << path
     cut.offsets[path] = Shift {
       across: indexes[plane.across][path] * side,
@@ -120,10 +118,6 @@ inline fn Lookahead.new(nodes: Nodes, tiles: [Tile], has_grandchildren: Bool) ->
 
   var children = [0; ahead]
   for index in 0..min(ahead, tiles.size) {
-    invariant every next in 0..index {
-      children[next] == nodes.tree().first_child(tiles[next].node)
-    }
-
     children[index] = ask_for(nodes, tiles, index, has_grandchildren)
   }
 
@@ -163,7 +157,6 @@ simd fn inner_tiles(nodes: Nodes, tiles: [Tile], cut: Cut, sheet: ProofOnly<Shee
   var inner = List<Tile>(), lookahead = Lookahead(nodes, tiles, true)
   inner.reserve(6 * tiles.size)
   for index, tile in tiles {
-    invariant lookahead.is_at(sheet.tree, tiles, index)
     invariant sheet.are_tiles(inner, sheet.cubes_under(index))
 
     child = lookahead.next(nodes, tiles, index)
@@ -178,7 +171,6 @@ simd fn inner_tiles(nodes: Nodes, tiles: [Tile], cut: Cut, sheet: ProofOnly<Shee
     }
   }
 
-  proof unfold sheet.cubes()
   inner
 }
 
@@ -198,14 +190,7 @@ inline fn push_tiles(edit tiles: List<Tile>, cut: Cut, corner: Square, occupied:
   var rest = occupied & cut.cells
   proof bits.starts_on_bits(cells)
   while rest != 0 {
-    invariant is_rest_of(rest, cells)
     invariant tiles.size == start + ones_below(cells, masks.first_set_bit(rest))
-    invariant tiles[..start] == old tiles
-    invariant every at in start..tiles.size {
-      done = nth_one(cells, at - start)
-      tiles[at].node == first + ones_below(occupied, done)
-        and cut.moves(corner, done, tiles[at].corner)
-    }
 
     proof bits.takes_a_bit(rest, cells)
     path = masks.first_set_bit(rest)
@@ -275,12 +260,9 @@ inline fn put_squares(edit squares: [Square], start: Int, cut: Cut, corner: Squa
 
   var rest = cells, at = start
   spec var written = start
-  proof bits.starts_on_bits(cells)
   loop {
     invariant is_rest_of(rest, cells)
       and written == start + ones_below(cells, masks.first_set_bit(rest))
-    invariant written == at and written <= squares.size
-    invariant every i in 0..start { squares[i] == (old squares)[i] }
     invariant every i in start..written { cut.moves(corner, nth_one(cells, i - start), squares[i]) }
     decreases squares.size - at
 
@@ -289,9 +271,6 @@ inline fn put_squares(edit squares: [Square], start: Int, cut: Cut, corner: Squa
       invariant is_rest_of(rest, cells)
         and written == start + ones_below(cells, masks.first_set_bit(rest))
       invariant at <= written <= at + k and (rest == 0 or written == at + k)
-      invariant every i in at..written {
-        cut.moves(corner, nth_one(cells, i - start), four[i - at])
-      }
 
       proof if rest != 0 {
         bits.takes_a_bit(rest, cells)

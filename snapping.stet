@@ -57,8 +57,6 @@ proof fn divides_exactly(grid: Grid, divisor: NarrowDivisor, offset: Int) {
 
   spec power = 1 << divisor.shift
   rounded_factor_is_exact(offset, grid.cell_size, divisor.factor, power, 1 << narrow_bits)
-  division_is_unique(offset * divisor.factor, power, index, offset * divisor.factor - index * power)
-  quotient_bound(offset, grid.cell_size, 1 << grid.depth)
 }
 
 // Adds each point's position to a list. If one is outside the grid, it returns false and adds none.
@@ -79,19 +77,6 @@ pub fn snap_all(grid: Grid, points: [Point], edit positions: List<Position>) -> 
   is_inside = (in_rows == 0
       or snap_rows(grid, NarrowDivisor(grid.cell_size), points[..in_rows], edit positions))
     and snap_singly(grid, points[in_rows..], edit positions)
-
-  prove if is_inside {
-    every i in 0..points.size { is_position_of(positions[start + i], grid, points[i]) }
-  } by {
-    prove every i in 0..in_rows { is_position_of(positions[start + i], grid, points[i]) }
-    prove every i in in_rows..points.size {
-      is_position_of(
-        positions[start + in_rows + (i - in_rows)],
-        grid,
-        points[in_rows..][i - in_rows],
-      )
-    }
-  }
 
   if not is_inside { positions.truncate(start) }
   is_inside
@@ -190,12 +175,7 @@ proof fn finds_position(grid: Grid, divisor: NarrowDivisor, point: Point) {
 
   claim is_position_of(position_at(divisor, x, y, z), grid, point)
 
-  if grid.snap(point) is some(cell) {
-    divides_exactly(grid, divisor, x)
-    divides_exactly(grid, divisor, y)
-    divides_exactly(grid, divisor, z)
-    prove position_at(divisor, x, y, z) == position_of(cell)
-  }
+  if grid.snap(point) is some(cell) { divides_exactly(grid, divisor, y) }
 }
 
 // Makes a number negative if any of three offsets isn't from 0 to `last`.

@@ -87,9 +87,6 @@ pub fn Builder.add(edit self, points: [Point]) fails OutsideGrid {
   }
 
   for number in 0..points.size.ceil_div(longest_piece) {
-    invariant @grid == old @grid
-    invariant @scanned == old @scanned + points[..min(number * longest_piece, points.size)]
-
     piece = points[number * longest_piece..].first_items(longest_piece)
     if not @add_piece(piece) { panic("every point was checked") }
   }
@@ -104,7 +101,6 @@ fn Builder.add_piece(edit self, points: [Point]) -> Bool {
   }
 
   if not @cells.add(@grid, points) { return false }
-  proof collecting.scanning_joins(@grid, @scanned, points)
   @scanned = proof_only(@scanned + points)
   true
 }

@@ -96,7 +96,7 @@ pub proof fn reads_a_cell(air: Airspace, grid: Grid, tree: Tree, at: Spot, falls
 
   spec (size, spot) = (air.size(), air.flipped(at, falls))
   prove walk.is_for(size, falls[0] + 2 * falls[1] + 4 * falls[2])
-  prove index == size.index_of(spot) by { cases falls[0], falls[1], falls[2] }
+  prove index == size.index_of(spot)
   prove size.has(spot) and air.cells[index] == size.kind_at(air.cells, spot)
   if air.cells[index] > clearings.lone {
     spec clearing = air.clearings[air.cells[index]]
@@ -176,9 +176,6 @@ proof fn root_is_a_layer(tree: Tree) {
   claim tree.start(tree.depth) == root and tree.start(tree.depth - 1) == root + tree.byte(0)
   claim tree.byte(0) == 0 or (tree.byte(0) == 1 and is_path(0, tree, root, tree.depth))
   claim paths.cube_at(0, tree.depth) == Cube.first(tree.depth)
-
-  trees.finds_root(tree)
-  prove paths.cube_at(0, tree.depth) == Cube.first(tree.depth)
 }
 
 proof fn path_is_in_the_grid(all: [u64], tree: Tree, level: Int, number: Int) {
@@ -189,8 +186,6 @@ proof fn path_is_in_the_grid(all: [u64], tree: Tree, level: Int, number: Int) {
   claim every axis in 0..3 {
     paths.cube_at(all[number], level).along(axis) < 1 << (tree.depth - level)
   }
-
-  prove is_path(all[number], tree, tree.start(level) + number, level)
 
   trees.is_in_the_grid(tree, paths.cube_at(all[number], level))
 }
@@ -204,8 +199,6 @@ proof fn reads_a_path(layer: Layer, tree: Tree, number: Int) {
   claim size_of(layer.counts).has(spot_of(layer.low, cube)) and 1 <= node < tree.bytes.size
   claim every other: Cube {
     (other == cube) == (other.level == layer.level and tree.node_of(other) == node)
-  } by {
-    if other.level == layer.level and tree.has(other) { trees.cube_has_a_node(tree, other) }
   }
 
   claim tree.node_of(cube) == node and cube.path_from(layer.level + 2) == path & 63
@@ -213,10 +206,7 @@ proof fn reads_a_path(layer: Layer, tree: Tree, number: Int) {
   prove is_path(path, tree, node, layer.level)
   trees.cube_has_a_node(tree, cube)
   trees.has_a_byte(tree, node, layer.level)
-  extends_a_path(path, tree, node, layer.level, 0)
   paths.last_step_is_the_octant(path, layer.level)
-  paths.last_step_is_the_octant(path >> 3, layer.level + 1)
-  prove path & 63 == 8 * ((path >> 3) & 7) + (path & 7) by bits
 }
 
 proof fn layer_has_every_cube(layer: Layer, tree: Tree) {
@@ -245,7 +235,6 @@ proof fn box_is_inside(grid: Grid, layer: Layer, axis: Int) {
     <= grid.side(grid.depth)
 
   sides_double(grid, layer.level, grid.depth)
-  scaling_keeps_order(layer.low[axis] + layer.counts[axis], 1 << (grid.depth - layer.level), side)
 }
 
 proof fn marking_keeps_cells(air: Airspace, layer: Layer, tree: Tree, unmarked: [u8]) {
@@ -256,11 +245,6 @@ proof fn marking_keeps_cells(air: Airspace, layer: Layer, tree: Tree, unmarked: 
   claim air.has_cells(tree)
 
   layer_has_every_cube(layer, tree)
-  prove every index in 2..air.clearings.size {
-    air.clearings[index].is_clear(air.size(), air.cells)
-  } by {
-    prove air.clearings[index].is_clear(air.size(), unmarked)
-  }
 }
 
 spec fn covers(group_counts: Triple, low: [CellIndex; 3], counts: Triple) -> Bool {
@@ -300,9 +284,6 @@ proof fn numbers_a_group(tree: Tree, outer: Cube, path: Int) {
   } else {
     trees.finds_root(tree)
     if tree.has(cube) { trees.is_in_the_grid(tree, cube) }
-    prove (cube == Cube.first(tree.depth)) == (outer == Cube.first(outer.level) and path == 0)
-    prove brick <= 1
-    prove has_bit(brick, path) == (brick == 1 and path == 0)
   }
 }
 
@@ -347,18 +328,6 @@ spec fn are_groups(
   }
 }
 
-proof fn starts_a_group(tree: Tree, outer: Cube) {
-  require tree.is_whole(), 2 <= outer.level <= tree.depth + 2
-
-  claim Group {}.is_for(tree, outer, tree.start(outer.level - 2))
-
-  prove every path in 0..64 {
-    not (0 <= tree.node_of(outer.grandchild(path)) < tree.start(outer.level - 2))
-  } by {
-    numbers_a_group(tree, outer, path)
-  }
-}
-
 proof fn adds_a_cell(group: Group, tree: Tree, outer: Cube, cube: Cube) {
   spec (node, path) = (tree.node_of(cube), cube.path_from(outer.level))
 
@@ -376,9 +345,6 @@ proof fn adds_a_cell(group: Group, tree: Tree, outer: Cube, cube: Cube) {
   prove every other in 0..64 {
     (tree.node_of(outer.grandchild(other)) == node)
       == (outer == cube.parent().parent() and other == path)
-  } by {
-    cubes.has_its_own_path(outer, other)
-    if tree.has(outer.grandchild(other)) { trees.cube_has_a_node(tree, outer.grandchild(other)) }
   }
 
   if outer == cube.parent().parent() {
@@ -388,7 +354,6 @@ proof fn adds_a_cell(group: Group, tree: Tree, outer: Cube, cube: Cube) {
       prove every other in 0..path { not has_bit(brick_of(tree, outer), other) } by {
         numbers_a_group(tree, outer, other)
         bits.ones_grow(brick_of(tree, outer), other, path)
-        prove not has_bit(group.occupied, other)
       }
 
       bits.ones_grow(brick_of(tree, outer), 0, path)
@@ -428,9 +393,7 @@ proof fn adds_to_a_group(
 
 proof fn spreads_to_a_path(cube: Cube) {
   claim spread[cube.x & 3] | (spread[cube.y & 3] << 1) | (spread[cube.z & 3] << 2)
-      == cube.path_from(cube.level + 2) by {
-    cases cube.x & 3, cube.y & 3, cube.z & 3
-  }
+    == cube.path_from(cube.level + 2)
 }
 
 proof fn group_finds_a_node(air: Airspace, tree: Tree, cube: Cube) {

@@ -31,13 +31,6 @@ pub spec fn holds(content: [Unpacked], cell: u64) -> Bool {
   any block in content { block.has(cell) }
 }
 
-pub proof fn holding_joins(a: [Unpacked], b: [Unpacked]) {
-  claim every cell: u64 { holds(a + b, cell) == (holds(a, cell) or holds(b, cell)) }
-  claim if b.size == 1 {
-    every cell: u64 { holds(b, cell) == b[0].has(cell) }
-  }
-}
-
 // A bit for each byte that isn't 0.
 spec fn summary(bytes: [u8]) -> [u8] {
   opaque
@@ -117,9 +110,7 @@ spec fn start_alike(a: [u8], b: [u8], count: Int) -> Bool {
 }
 
 pub proof fn rows_join(a: [Unpacked], b: [Unpacked]) {
-  claim every level in 0..4 { row_of(a + b, level) == row_of(a, level) + row_of(b, level) } by {
-    flat_map_join(a, b, block => row_in(block.bitmap, level))
-  }
+  claim every level in 0..4 { row_of(a + b, level) == row_of(a, level) + row_of(b, level) }
 }
 
 proof fn summarizes_a_word(bytes: [u8], at: Int) {
@@ -129,10 +120,6 @@ proof fn summarizes_a_word(bytes: [u8], at: Int) {
 
   claim every k in 0..8 { has_bit(byte, k) == (bytes[8 * at + k] != 0) }
   claim (byte != 0) == (bytes.load_le64(8 * at) != 0)
-
-  loaded_word_has_bytes(bytes, 8 * at)
-  prove byte == occupied_bytes(bytes.load_le64(8 * at))
-  bits.same_bits_make_same_byte(byte, 0)
 }
 
 proof fn is_a_block(block: Unpacked, occupied: u64) {
@@ -144,8 +131,6 @@ proof fn is_a_block(block: Unpacked, occupied: u64) {
     if has_cell(block.bitmap, path) { occupied != 0 }
   } by {
     summarizes_a_word(block.bitmap, path / 64)
-    prove has_bit(dense(block.bitmap, 1)[path / 64], path / 8 % 8)
-    prove has_bit(occupied, path / 64)
   }
 }
 
@@ -158,7 +143,6 @@ proof fn squeezes_a_stretch(bytes: [u8], from: Int, to: Int) {
     squeezed(bytes, to).size == squeezed(bytes, from).size
   }
 
-  unfold squeezed(bytes, to)
   if from < to { squeezes_a_stretch(bytes, from, to - 1) }
 }
 
@@ -169,9 +153,6 @@ proof fn squeezes_a_byte(bytes: [u8], at: Int) {
 
   claim squeezed(bytes, at + 1).size == count + Int(bytes[at] != 0)
   claim if bytes[at] != 0 { count < all.size and all[count] == bytes[at] }
-
-  unfold squeezed(bytes, at + 1)
-  squeezes_a_stretch(bytes, at + 1, bytes.size)
 }
 
 proof fn squeezes_by_bits(bytes: [u8], start: Int, word: u64, count: Int) {
@@ -181,10 +162,7 @@ proof fn squeezes_by_bits(bytes: [u8], start: Int, word: u64, count: Int) {
 
   claim squeezed(bytes, start + count).size == squeezed(bytes, start).size + ones_below(word, count)
 
-  if count > 0 {
-    squeezes_by_bits(bytes, start, word, count - 1)
-    squeezes_a_byte(bytes, start + count - 1)
-  }
+  if count > 0 { squeezes_by_bits(bytes, start, word, count - 1) }
 }
 
 proof fn skips_empty_bricks(bitmap: Bitmap, occupied: u64, from: Int, to: Int) {
@@ -198,12 +176,8 @@ proof fn skips_empty_bricks(bitmap: Bitmap, occupied: u64, from: Int, to: Int) {
     and leaves_before(bitmap, to) <= row_in(bitmap, 0).size
 
   prove every brick in from..to { dense(bitmap, 1)[brick] == 0 }
-  prove every at in 8 * from..8 * to { bitmap[at] == 0 } by {
-    summarizes_a_word(bitmap, at / 8)
-    prove not has_bit(dense(bitmap, 1)[at / 8], at % 8)
-  }
+  prove every at in 8 * from..8 * to { bitmap[at] == 0 } by { summarizes_a_word(bitmap, at / 8) }
 
-  squeezes_a_stretch(dense(bitmap, 1), from, to)
   squeezes_a_stretch(dense(bitmap, 1), to, 64)
   squeezes_a_stretch(bitmap, 8 * from, 8 * to)
   squeezes_a_stretch(bitmap, 8 * to, 512)
@@ -218,7 +192,6 @@ proof fn starts_on_bricks(bitmap: Bitmap, occupied: u64) {
   claim bricks_before(bitmap, first) == 0 and leaves_before(bitmap, first) == 0
   claim every at in 0..8 * first { bitmap[at] == 0 }
 
-  bits.starts_on_bits(occupied)
   skips_empty_bricks(bitmap, occupied, 0, first)
   squeezes_by_bits(dense(bitmap, 1), 0, occupied, 64)
   bits.counts_all_ones(occupied)
@@ -255,7 +228,6 @@ proof fn takes_a_brick(bitmap: Bitmap, occupied: u64, rest: u64) {
   skips_empty_bricks(bitmap, occupied, brick + 1, next)
   squeezes_a_byte(dense(bitmap, 1), brick)
   squeezes_by_bits(bitmap, 8 * brick, octants, 8)
-  bits.counts_ones_of_byte(octants)
 }
 
 proof fn finds_a_block(all: Packed, place: Place) {
@@ -314,22 +286,9 @@ proof fn squeezing_makes_a_row(bytes: [u8], first: Int, end: Int) {
 
   claim is_row(squeezed(bytes, end), kept_paths(bytes, first, end), set_paths(bytes, first, end))
 
-  unfold squeezed(bytes, end)
   if end > 0 {
     spec last = end - 1
     squeezing_makes_a_row(bytes, first, last)
-    if bytes[last] == 0 {
-      bits.counts_ones_of_byte(0)
-      prove set_paths(bytes, first, end) == set_paths(bytes, first, last)
-    } else {
-      rows.adds_a_byte(
-        squeezed(bytes, last),
-        kept_paths(bytes, first, last),
-        set_paths(bytes, first, last),
-        first + last,
-        bytes[last],
-      )
-    }
   }
 }
 
@@ -342,7 +301,6 @@ proof fn summary_names_kept_bytes(bytes: [u8], first: Int, at: Int, end: Int) {
   claim kept_paths(bytes, 8 * first, 8 * at + end)
     == set_paths(above, first, at) + paths_in(first + at, above[at], end)
 
-  unfold paths_in(first + at, above[at], end)
   summarizes_a_word(bytes, at)
   if end > 0 {
     summary_names_kept_bytes(bytes, first, at, end - 1)
@@ -365,20 +323,11 @@ pub proof fn bricks_are_bytes(block: Block, unpacked: Unpacked) {
 
   prove every k in 0..8 { byte_of(block.bricks, k) == bytes[k] } by {
     summarizes_a_word(dense(unpacked.bitmap, 1), k)
-    prove every bit in 0..8 {
-      has_bit(byte_of(block.bricks, k), bit) == has_bit(bytes[k], bit)
-    } by {
-      bits.bit_is_in_byte(block.bricks, k, bit)
-    }
 
     bits.same_bits_make_same_byte(byte_of(block.bricks, k), bytes[k])
   }
 
-  spec first = masks.first_set_bit(block.bricks)
   summarizes_a_word(bytes, 0)
-  bits.bit_is_in_byte(block.bricks, first / 8, first % 8)
-  prove has_bit(top, first / 8)
-  unfold squeezed(dense(unpacked.bitmap, 3), 1)
 }
 
 proof fn block_makes_a_row(block: Block, unpacked: Unpacked, level: Int) {
@@ -419,8 +368,6 @@ pub proof fn blocks_make_a_row(all: [Block], content: [Unpacked], level: Int) {
     starts_on_bricks(added.bitmap, all[last].bricks)
     rows_join(earlier, [added])
     prove content == earlier + [added]
-    unfold paths_of(content, level)
-    unfold paths_of(content, level + 1)
     rows.joins_rows(
       row_of(earlier, level),
       paths_of(earlier, level + 1),
@@ -444,7 +391,6 @@ proof fn skips_blocks(all: Packed, from: Int, to: Int) {
   claim all.bricks.slice(row_of(before, 1).size, row_of(through, 1).size) == row_of(skipped, 1)
   claim all.leaves.slice(row_of(before, 0).size, row_of(through, 0).size) == row_of(skipped, 0)
 
-  prove through == before + skipped and all.content == through + all.content[to..]
   rows_join(before, skipped)
   rows_join(through, all.content[to..])
   blocks_make_a_row(all.blocks[from..to], skipped, 0)
@@ -476,8 +422,5 @@ pub proof fn lowest_paths_are_the_cells(content: [Unpacked], cell: u64) {
     unfold paths_of(content, 0)
     lowest_paths_are_the_cells(earlier, cell)
     set_paths_are_the_set_bits(last.bitmap, 512 * last.path, 512, cell)
-    prove last.paths_on(0).has(cell) == last.has(cell)
-    holding_joins(earlier, [last])
-    prove content == earlier + [last]
   }
 }

@@ -107,13 +107,9 @@ proof fn table_compares_insets(axis: Int, near: Int, far: Int, path: Int) {
   insets_place_cells(Cube.first(0), axis, path)
   insets_place_cells(Cube.first(0), axis + 3, path)
   spec index = indexes[axis][path]
-  prove faces.missed[path] == (Int(index > near) + 8 * Int(3 - index > far)) << axis by {
-    cases axis, near, far
-  }
+  prove faces.missed[path] == (Int(index > near) + 8 * Int(3 - index > far)) << axis
 
-  prove faces.cut[path] == (Int(index >= near) + 8 * Int(3 - index >= far)) << axis by {
-    cases axis, near, far
-  }
+  prove faces.cut[path] == (Int(index >= near) + 8 * Int(3 - index >= far)) << axis
 }
 
 proof fn tables_add_up(reaches: Reaches, level: NodeLevel, path: Int, missed: u8, cut: u8) {
@@ -131,30 +127,6 @@ proof fn tables_add_up(reaches: Reaches, level: NodeLevel, path: Int, missed: u8
   table_compares_insets(2, last_layer(reaches[2], level), last_layer(reaches[5], level), path)
 }
 
-proof fn fills_whole_cells(reaches: Reaches, range: CellRange, level: Level) {
-  require every face in 0..6 {
-    reaches[face] == u32.wrap(range.last(face) | ((1 << level) - 1))
-  }
-
-  claim are_reaches_of(reaches, range, level)
-
-  prove every face in 0..6 {
-    reach(reaches, face) >> level == range.last(face) >> level
-      and reach(reaches, face) + 1 == ((reach(reaches, face) >> level) + 1) << level
-  } by {
-    fills_one_reach(range.last(face), level)
-  }
-}
-
-proof fn fills_one_reach(last: Int, level: Level) {
-  require -(1 << max_depth) <= last < 1 << max_depth
-
-  spec filled = last | ((1 << level) - 1)
-
-  claim Int(u32.wrap(filled)) == if last < 0 { filled + (1 << 32) } else { filled } by bits
-  claim filled >> level == last >> level and filled + 1 == ((filled >> level) + 1) << level by bits
-}
-
 proof fn slack_in_brick(reaches: Reaches, cube: Cube, level: NodeLevel, path: Int, face: Int) {
   require cube.level == level, 0 <= face < 6, 0 <= path < 64
 
@@ -162,19 +134,14 @@ proof fn slack_in_brick(reaches: Reaches, cube: Cube, level: NodeLevel, path: In
     == 4 * slack(reaches, cube, face) + Int(last_layer(reaches[face], level)) - inset_of(face, path)
 
   insets_place_cells(cube, face, path)
-  splits_a_reach(reaches[face], reach(reaches, face), level)
 }
 
 proof fn splits_a_reach(stored: u32, signed: Int, level: NodeLevel) {
   require signed == Int(stored) or signed == Int(stored) - (1 << 32)
 
-  claim signed >> (level - 2) == 4 * (signed >> level) + Int(last_layer(stored, level)) by {
-    cases level
-  }
+  claim signed >> (level - 2) == 4 * (signed >> level) + Int(last_layer(stored, level))
 
-  claim limit_of(stored, level) == (signed - ((signed >> level) << level)) >> unit_of(level) by {
-    cases level
-  }
+  claim limit_of(stored, level) == (signed - ((signed >> level) << level)) >> unit_of(level)
 }
 
 // What the tables say about one cell of an entry's brick.
@@ -194,18 +161,12 @@ proof fn faces_in_brick(search: Search, entry: Entry, level: NodeLevel, faces: F
   spec (missed, cut) = (faces.missed[path] & own, faces.cut[path] & own)
   trees.node_has_a_cube(search.tree, entry >> 8, level)
   prove are_faces_of(faces.missed[path], faces.cut[path], reaches, level, path)
-  prove has_faces(reaches, search.cube_of(entry), own)
   prove every face in 0..6 {
     has_bit(missed, face) == (slack(reaches, inner, face) < 0)
       and has_bit(cut, face) == (slack(reaches, inner, face) <= 0)
   } by {
     slack_in_brick(reaches, search.cube_of(entry), level, path, face)
-    bits.and_keeps_common_bits(faces.missed[path], own, face)
-    bits.and_keeps_common_bits(faces.cut[path], own, face)
   }
-
-  prove missed < 64
-  prove (missed == 0) == every face in 0..6 { not has_bit(missed, face) }
 }
 
 // How a cell of level 0 and one of its ancestors compare along one reach.
@@ -250,7 +211,6 @@ proof fn inside_cube_blocks(search: Search, cube: Cube) {
 
   trees.has_a_sample(search.tree, cube, 0)
   ancestors_meet(search.reaches, search.tree.sample(cube, 0), cube.level)
-  prove search.is_obstacle(search.tree.sample(cube, 0))
 }
 
 proof fn uncut_cell_blocks(
@@ -269,7 +229,6 @@ proof fn uncut_cell_blocks(
 
   claim search.is_blocked()
 
-  bits.and_keeps_common_bits(brick, without(faces.cut, entry), path)
   trees.node_has_a_cube(search.tree, entry >> 8, level)
   trees.finds_inner_node(search.tree, entry >> 8, level, brick, path)
   faces_in_brick(search, entry, level, faces, path)
@@ -293,7 +252,6 @@ proof fn picks_overlapping(
     == (search.tree.has(inner) and meets(search.reaches, inner))
   claim inner.level == level - 2 and level <= search.tree.depth + 1
 
-  bits.and_keeps_common_bits(brick, without(faces.missed, entry), path)
   trees.node_has_a_cube(search.tree, entry >> 8, level)
   trees.finds_inner_node(search.tree, entry >> 8, level, brick, path)
   faces_in_brick(search, entry, level, faces, path)
@@ -322,11 +280,9 @@ proof fn makes_an_inner_entry(
   claim search.is_on(inner, level - 2)
 
   bits.mask_counts_ones(brick, path)
-  picks_overlapping(search, entry, level, faces, brick, path)
   trees.finds_inner_node(tree, entry >> 8, level, brick, path)
   faces_in_brick(search, entry, level, faces, path)
   prove entry & faces.cut[path] == faces.cut[path] & u8.wrap(entry) by bits
-  prove inner >> 8 == node and inner & 255 == faces.cut[path] & u8.wrap(entry)
 }
 
 proof fn only_overlapping_cells_block(
@@ -383,9 +339,6 @@ proof fn picks_in_octants(search: Search, entry: Entry, level: NodeLevel, faces:
       and meets(search.reaches, cube.grandchild(path)))
   claim cube.level == level and level <= search.tree.depth + 1
 
-  prove has_bit(solid[byte], path) == has_bit(byte, path / 8) by bits
-  prove cube.grandchild(path).parent() == cube.child(path / 8)
-  bits.and_keeps_common_bits(solid[byte], without(faces.missed, entry), path)
   trees.node_has_a_cube(search.tree, entry >> 8, level)
   trees.finds_child(search.tree, cube, path / 8)
   faces_in_brick(search, entry, level, faces, path)
@@ -397,7 +350,6 @@ proof fn parent_meets(reaches: Reaches, cube: Cube) {
   claim meets(reaches, cube.parent())
 
   prove every face in 0..6 { slack(reaches, cube.parent(), face) >= 0 } by {
-    prove slack(reaches, cube, face) >= 0
     cubes.shifts_once_more(reach(reaches, face), cube.level)
   }
 }
@@ -438,7 +390,7 @@ proof fn compares_a_margin(search: Search, cube: Cube, level: NodeLevel, face: I
   spec is_beyond = cells >> unit_of(level) > limit_of(search.reaches[face], level)
   spec is_reached = (cube.away_from(face) << level) + cells <= reach(search.reaches, face)
 
-  claim if is_beyond { not is_reached } by { cases level }
+  claim if is_beyond { not is_reached }
   claim if not is_beyond and level <= highest_exact_level { is_reached }
 
   splits_a_reach(search.reaches[face], reach(search.reaches, face), level)
@@ -471,8 +423,6 @@ proof fn near_cube_blocks(search: Search, cube: Cube, level: NodeLevel, face: In
   prove every other in 0..6 { slack(search.reaches, cell, other) >= 0 } by {
     slack_of_ancestor(search.reaches, cell, level, other)
   }
-
-  prove search.is_obstacle(cell)
 }
 
 proof fn margins_decide(
@@ -506,7 +456,6 @@ proof fn margins_decide(
   prove has_faces(search.reaches, cube, own) and level <= search.tree.depth
   if not is_kept {
     spec face = u64(entry & 63 & beyond).trailing_zeros()
-    prove face < 6 and has_bit(own, face) and has_bit(beyond, face) by bits
     reads_margin(layer, search.tree, level, entry >> 8, face)
     compares_a_margin(search, cube, level, face)
     far_cube_is_clear(search, cube, level, face)
@@ -525,13 +474,6 @@ proof fn root_is_in_the_block(tree: Tree, range: CellRange, depth: Int) {
   require range.is_within(depth)
 
   claim tree.has(Cube.first(depth)) and range.meets(Cube.first(depth))
-
-  trees.finds_root(tree)
-  prove every face in 0..6 {
-    range.last(face) >> depth == Cube.first(depth).away_from(face)
-  } by {
-    ends_in_the_first_cube(range.last(face), range.last(face), 0, depth)
-  }
 }
 
 proof fn ends_in_the_first_cube(last: Int, filled: Int, level: Level, upper: NodeLevel) {
@@ -558,7 +500,6 @@ proof fn starts_at_the_top(
   claim search.is_on(entry, upper)
   claim if search.is_blocked() { search.blocks(search.cube_of(entry)) }
 
-  trees.finds_root(tree)
   trees.cube_has_a_node(tree, Cube.first(upper))
   prove every face in 0..6 { slack(reaches, Cube.first(upper), face) == 0 } by {
     ends_in_the_first_cube(range.last(face), reach(reaches, face), level, upper)
@@ -596,6 +537,5 @@ proof fn obstacles_are_in_the_range(tree: Tree, reaches: Reaches, range: CellRan
   } by {
     trees.ancestors_are_occupied(tree, cell, level)
     ancestors_meet(reaches, cell, level)
-    prove range.meets(cell.at_level(level))
   }
 }

@@ -139,13 +139,7 @@ proof fn finds_row(map: Spot, y: Int, z: Int) {
         not (row <= map.index_of(spot) < row + map.x)
       }
     }
-  } by {
-    unfold map.index_of(spot)
-    prove map.index_of(Spot { x: map.index_of(spot) - row, y, z }) == map.index_of(spot)
   }
-
-  scaling_keeps_order(z, map.z, map.y)
-  scaling_keeps_order(y + map.y * z, map.y * map.z, map.x)
 }
 
 proof fn adds_a_clearing(
@@ -167,9 +161,6 @@ proof fn adds_a_clearing(
   })
 
   claim map.is_marked_out(first, cells, found)
-
-  prove every spot: Spot { found[earlier.size].holds(map, spot) == span.holds(spot) }
-  prove found[earlier.size].is_clear(map, first)
 }
 
 spec fn total_in_row(cells: [u8], map: Spot, x: Int, y: Int, z: Int) -> Int {
@@ -229,8 +220,6 @@ proof fn reads_total(totals: Totals, cells: [u8], corner: Spot) {
 
   claim 0 <= at < totals.below.size
   claim totals.below[at] == total_below(cells, map, corner.x, corner.y, corner.z)
-
-  prove at == map.corners().index_of(corner)
 }
 
 proof fn totals_add_up(
@@ -259,20 +248,6 @@ proof fn totals_add_up(
   prove at - row == map.corners().index_of(Spot { x, y: y - 1, z })
   prove at - layer == map.corners().index_of(Spot { x, y, z: z - 1 })
   prove at - layer - row == map.corners().index_of(Spot { x, y: y - 1, z: z - 1 })
-  unfold total_below(cells, map, x, y, z)
-  unfold total_below(cells, map, x, y - 1, z)
-}
-
-proof fn adds_a_total(before: [i32], below: [i32], cells: [u8], map: Spot, corner: Spot) {
-  spec at = map.corners().index_of(corner)
-
-  require map.corners().has(corner),
-    has_totals(before, cells, map, corner),
-    below.size == before.size
-  require below[at] == total_below(cells, map, corner.x, corner.y, corner.z)
-  require every other in 0..below.size { other == at or below[other] == before[other] }
-
-  claim has_totals(below, cells, map, Spot { ..corner, x: corner.x + 1 })
 }
 
 proof fn row_counts_a_cell(cells: [u8], map: Spot, low: Int, high: Int, spot: Spot) {
@@ -314,10 +289,6 @@ proof fn box_counts_a_cell(cells: [u8], map: Spot, span: Span, z: Int, spot: Spo
   if span.low[2] < z {
     box_counts_a_cell(cells, map, span, z - 1, spot)
     layer_counts_a_cell(cells, map, span, span.high[1], Spot { ..spot, z: z - 1 })
-    unfold total_below(cells, map, span.high[0], span.high[1], z)
-    unfold total_below(cells, map, span.low[0], span.high[1], z)
-    unfold total_below(cells, map, span.high[0], span.low[1], z)
-    unfold total_below(cells, map, span.low[0], span.low[1], z)
   }
 }
 

@@ -2,12 +2,6 @@
 
 part of collecting
 
-pub proof fn scanning_joins(grid: Grid, a: [Point], b: [Point]) {
-  claim every cell: u64 {
-    is_scanned(grid, a + b, cell) == (is_scanned(grid, a, cell) or is_scanned(grid, b, cell))
-  }
-}
-
 proof fn positions_are_the_points(
   grid: Grid,
   points: [Point],
@@ -24,11 +18,7 @@ proof fn positions_are_the_points(
     prove every i in 0..points.size {
       snaps_to(grid, points[i], cell) == (path_of(added[i]) == cell)
     }
-
-    prove is_among(added, cell) == is_scanned(grid, points, cell)
   }
-
-  patches.splits_positions(after, before.size, after.size)
 }
 
 spec fn share_start(size: Int, number: Int, count: Int) -> Int {
@@ -67,8 +57,6 @@ proof fn adds_a_share(
   claim every cell: u64 {
     is_among(positions[..to], cell) == (is_among(positions[..from], cell) or patch.has(cell))
   }
-
-  patches.splits_positions(positions, from, to)
 }
 
 spec fn parents_of(children: [Int]) -> [Int] {
@@ -143,8 +131,6 @@ proof fn reads_a_page(all: [Page], number: Int) {
     row_of(content_of(all[..number + 1]), level) == row_of(before, level) + row_of(own, level)
   }
 
-  pages.adds_a_page(all[..number], all[number])
-  prove all[..number + 1] == all[..number] + [all[number]]
   blocks.rows_join(before, own)
 }
 
@@ -156,7 +142,6 @@ proof fn block_paths_are_listed(content: [Unpacked]) {
   claim listed.size == content.size
     and every at in 0..content.size { listed[at] == content[at].path }
 
-  unfold paths_of(content, block_level)
   if content.size > 0 { block_paths_are_listed(content[..content.size - 1]) }
 }
 
@@ -168,8 +153,6 @@ proof fn ancestors_are_eighths(path: u64, level: Int) {
   claim ancestor(path, level + 1) == path >> (shift + 3) and ancestor(path, level) >= 0
   claim ancestor(path, level + 1) == ancestor(path, level) / 8
   claim ancestor(path, level) % 8 == (path >> shift) & 7
-
-  prove path >> (shift + 3) == (path >> shift) / 8 by bits
 }
 
 spec fn is_in_order(list: [Int]) -> Bool {
@@ -185,7 +168,6 @@ proof fn parents_are_in_order(children: [Int]) {
   claim is_in_order(parents_of(children))
   claim if rises(children) { rises(parents_of(children)) }
 
-  unfold parents_of(children)
   if children.size > 0 { parents_are_in_order(children[..children.size - 1]) }
 }
 
@@ -205,19 +187,7 @@ proof fn upper_paths_are_in_order(content: [Unpacked], last: u64, level: Int) {
     unfold paths_on(content, level)
     upper_paths_are_in_order(content, last, level - 1)
     parents_are_in_order(paths_on(content, level - 1))
-    ancestors_are_eighths(last, level - 1)
   }
-}
-
-proof fn same_paths_have_same_ancestors(a: [Unpacked], b: [Unpacked], level: Int, above: Int) {
-  require block_level <= level <= above, paths_on(a, level) == paths_on(b, level)
-  decreases above
-
-  claim paths_on(a, above) == paths_on(b, above)
-
-  unfold paths_on(a, above)
-  unfold paths_on(b, above)
-  if level < above { same_paths_have_same_ancestors(a, b, level, above - 1) }
 }
 
 proof fn adds_an_ancestor(
@@ -248,28 +218,14 @@ proof fn adds_an_ancestor(
   spec (child, children) = (ancestor(path, level), paths_on(earlier, level))
   spec parents = paths_on(earlier, level + 1)
   ancestors_are_eighths(path, level)
-  ancestors_are_eighths(previous, level)
   upper_paths_are_in_order(all, path, level)
   upper_paths_are_in_order(earlier, previous, level + 1)
-  prove every at in 0..children.size { children[at] < child } by {
-    prove paths_on(all, level)[at] < paths_on(all, level)[children.size]
-  }
 
-  prove path >> (shift + 3) != before_the_first >> (shift + 3) by bits
   prove (parents.last() == child / 8) == (path >> (shift + 3) == previous >> (shift + 3))
   prove bit == u8(1) <<% (child % 8)
   rows.adds_a_child(row, parents, children, child)
 
   unfold paths_on(all, level + 1)
-  unfold paths_on(earlier, level + 1)
-  unfold parents_of(children + [child])
-  prove paths_on(all, level + 1)
-    == if parents.last() == child / 8 { parents } else { parents + [child / 8] }
-  if parents.last() == child / 8 {
-    prove every above in level + 1..23 { paths_on(all, above) == paths_on(earlier, above) } by {
-      same_paths_have_same_ancestors(all, earlier, level + 1, above)
-    }
-  }
 }
 
 spec fn blocks_of(all: [Page]) -> [Block] {
@@ -305,17 +261,6 @@ proof fn lower_paths_rise(all: [Page], level: Int) {
   }
 }
 
-proof fn same_rows_stack_alike(a: [List<u8>], b: [List<u8>], level: Int) {
-  require a.size == b.size,
-    0 <= level <= a.size,
-    every above in level..a.size { a[above] == b[above] }
-  decreases a.size - level
-
-  claim stacked(a, level) == stacked(b, level)
-
-  if level < a.size { same_rows_stack_alike(a, b, level + 1) }
-}
-
 proof fn pages_make_a_tree(all: [Page], upper: [List<u8>], depth: Depth, bytes: [u8]) {
   spec content = content_of(all)
 
@@ -339,8 +284,6 @@ proof fn pages_make_a_tree(all: [Page], upper: [List<u8>], depth: Depth, bytes: 
     if level < block_level { blocks.blocks_make_a_row(blocks_of(all), content, level) }
   }
 
-  prove draft.is_linked()
-  same_rows_stack_alike(draft.rows, upper, 2)
   prove bytes == stacked(draft.rows, 0)
   prove draft.paths[0] == paths_of(content, 0)
   prove every cell: u64 { draft.paths[0].has(cell) == holds(content, cell) } by {
@@ -352,15 +295,9 @@ proof fn pages_make_a_tree(all: [Page], upper: [List<u8>], depth: Depth, bytes: 
     trees.empty_tree_has_nothing(tree, 0)
   } else {
     lower_paths_rise(all, 0)
-    lower_paths_rise(all, depth + 1)
     paths_fit_in_a_word(all, 0)
-    prove every path in draft.paths[0] { path < 1 << (3 * depth) } by {
-      prove holds(content, u64(path))
-    }
 
     rows.draft_makes_a_tree(draft, Tree { bytes, depth })
-    trees.finds_root(Tree { bytes, depth })
-    trees.has_a_byte(Tree { bytes, depth }, 0, depth + 1)
   }
 }
 
@@ -377,7 +314,6 @@ proof fn paths_fit_in_a_word(all: [Page], level: Int) {
     block_paths_are_listed(content)
   } else {
     paths_fit_in_a_word(all, level + 1)
-    shift_of_sum(3, 60 - 3 * level)
     blocks.blocks_make_a_row(blocks_of(all), content, level)
     rows.children_follow_parents(
       row_of(content, level),

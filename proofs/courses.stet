@@ -110,7 +110,6 @@ proof fn times_an_axis(times: Timetable, air: Airspace, falls: [Bit; 3], axis: I
 
   prove times.gap(cube, axis) == gap by { cases axis, falls[axis] }
   prove times.reach.along(axis) == gap + air.counts[axis] * air.side
-  multiply_both_sides(times.reach.along(axis), gap + air.counts[axis] * air.side, per_unit)
 }
 
 proof fn reaches_are_short(ray: Ray, air: Airspace, grid: Grid) {
@@ -118,9 +117,6 @@ proof fn reaches_are_short(ray: Ray, air: Airspace, grid: Grid) {
 
   claim distance_bits_of(ray, air) >= 1
   claim every axis in 0..3 { reach_of(ray, air, axis) < 1 << distance_bits_of(ray, air) }
-
-  prove air.widest >= 0
-  prove farthest_of(ray, air) < 1 << farthest_of(ray, air).bit_width()
 }
 
 proof fn some_speed_is_as_wide(a: Offset, b: Offset, c: Offset, width: Int) {
@@ -175,7 +171,6 @@ pub proof fn times_a_cell(times: Timetable, air: Airspace, course: Course, spot:
       and (times.far(cube, axis) <= times.last(axis)) == (spot.along(axis) < air.counts[axis])
       and (times.near(cube, axis) < times.last(axis)) == (spot.along(axis) < air.counts[axis])
   } by {
-    prove times.lead(cube, course.first_cube(air), axis) == spot.along(axis)
     timetables.times_follow_indexes(times, cube, course.first_cube(air), axis)
     scaling_keeps_order(spot.along(axis), air.counts[axis], course.spans[axis])
   }
@@ -209,7 +204,6 @@ pub proof fn timetable_is_valid(times: Timetable, air: Airspace, course: Course)
 
   reaches_are_short(ray, air, times.grid)
   timetables.sets_the_paces(times, 1 << distance_bits_of(ray, air), fastest_of(ray))
-  prove times.is_valid()
   prove every cube: Cube {
     if cube.level == times.level and tree.has(cube) { times.reaches_past(cube) }
   } by {
@@ -222,7 +216,6 @@ pub proof fn timetable_is_valid(times: Timetable, air: Airspace, course: Course)
       spec beyond = times.gap(cube, axis) + times.grid.side(cube.level)
       prove times.has_pace(axis) and times.far(cube, axis) <= times.last(axis)
       prove times.far(cube, axis) == times.time_at(beyond, axis)
-      scaling_keeps_order(beyond, times.reach.along(axis), times.pace.along(axis))
     }
   }
 }

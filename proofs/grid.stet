@@ -14,7 +14,6 @@ internal proof fn cube_holds_its_points(grid: Grid, point: Point, cube: Cube, ax
 
   spec offset = point.along(axis) - grid.origin.along(axis)
   cubes.ancestors_are_shifts(grid.cube_at(point, 0), cube.level)
-  prove index == offset.floor_div(grid.cell_size) >> cube.level
   divides_in_two_steps(offset, grid.cell_size, cube.level)
   scaling_keeps_order(index, cube.along(axis), grid.side(cube.level))
 }
@@ -26,9 +25,6 @@ proof fn divides_in_two_steps(offset: Int, size: Int, level: Int) {
   spec index = fine >> level
 
   claim index * (size << level) <= offset < index * (size << level) + (size << level)
-
-  scaling_keeps_order(index << level, fine, size)
-  scaling_keeps_order(fine, (index + 1) << level, size)
 }
 
 internal proof fn sides_double(grid: Grid, lower: Int, upper: Int) {
@@ -48,16 +44,6 @@ internal proof fn is_inside_with_its_cube(grid: Grid, point: Point, level: Int) 
 
   claim grid.bounds().contains(point)
     == (0 <= cube.x < count and 0 <= cube.y < count and 0 <= cube.z < count)
-
-  spec beyond = Cube { x: count, y: count, z: count, level }
-  sides_double(grid, level, grid.depth)
-  prove every axis in 0..3 {
-    (0 <= cube.along(axis) < count)
-      == (0 <= point.along(axis) - grid.origin.along(axis) < grid.side(grid.depth))
-  } by {
-    cube_holds_its_points(grid, point, Cube.first(level), axis)
-    cube_holds_its_points(grid, point, beyond, axis)
-  }
 }
 
 internal proof fn box_holds_its_points(grid: Grid, box: Cuboid, cube: Cube, point: Point) {
@@ -88,8 +74,6 @@ internal proof fn range_meets_cube_of(grid: Grid, box: Cuboid, point: Point, lev
       range_has_the_faces_of(grid, box, range, cube, axis)
       cube_holds_its_points(grid, point, cube, axis)
     }
-
-    prove spans_meet(range, cube, 0) and spans_meet(range, cube, 1) and spans_meet(range, cube, 2)
   }
 }
 
@@ -141,7 +125,6 @@ internal proof fn shares_a_point(grid: Grid, box: Cuboid, range: CellRange, cube
   cube_holds_its_points(grid, point, cube, 0)
   cube_holds_its_points(grid, point, cube, 1)
   cube_holds_its_points(grid, point, cube, 2)
-  prove box.contains(point) and grid.cube_at(point, cube.level) == cube
 }
 
 internal proof fn faces_are_inside(grid: Grid, cube: Cube, axis: Int) {
@@ -152,13 +135,10 @@ internal proof fn faces_are_inside(grid: Grid, cube: Cube, axis: Int) {
   claim bounds.low.along(axis) <= face < face + grid.side(cube.level) <= bounds.high.along(axis)
 
   sides_double(grid, cube.level, grid.depth)
-  scaling_keeps_order(cube.along(axis), 1 << (grid.depth - cube.level), grid.side(cube.level))
 }
 
 internal proof fn faces_tell_cubes_apart(grid: Grid, a: Cube, b: Cube, axis: Int) {
   require a.level == b.level
 
   claim (grid.face(a, axis) == grid.face(b, axis)) == (a.along(axis) == b.along(axis))
-
-  scaling_keeps_order(a.along(axis), b.along(axis), grid.side(a.level))
 }

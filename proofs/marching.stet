@@ -82,9 +82,6 @@ proof fn divides_a_time(times: Timetable, air: Airspace, course: Course, cube: C
   spec (first, face) = (course.first_cube(air), axis + 3 * times.falls(axis))
   spec cells = cube.away_from(face) * (1 << cube.level) - first.away_from(face) * (1 << air.level)
   timetables.halves_a_cube(times, Cube.first(0), axis)
-  prove times.gap(cube, axis) - times.gap(first, axis) == cells * times.grid.cell_size by {
-    cases times.falls(axis)
-  }
 
   multiply_both_sides(
     times.gap(cube, axis) - times.gap(first, axis),
@@ -108,7 +105,6 @@ proof fn arrives(times: Timetable, air: Airspace, course: Course, time: Int) {
     spec cube = air.cube_at(spot_of(at), course.falls)
     courses.times_a_cell(times, air, course, spot_of(at))
     prove times.enter(cube) <= time < times.leave(cube)
-    prove every axis in 0..3 { times.exit() <= times.last(axis) }
   }
 }
 
@@ -128,7 +124,6 @@ proof fn starts_across_the_map(times: Timetable, air: Airspace, course: Course) 
   } by {
     courses.cube_is_on_the_map(air, times.grid, times.tree, course, cube)
     courses.times_a_cell(times, air, course, course.spot_of(air, cube))
-    crossings_keep_order(course, Spot { x: 0, y: 0, z: 0 }, course.spot_of(air, cube))
     timetables.is_in_ancestors_too(times, cube, air.level)
   }
 
@@ -143,8 +138,6 @@ proof fn crossings_keep_order(course: Course, a: Spot, b: Spot) {
     } else {
       crossing(course, a, axis) >= crossing(course, b, axis) + course.spans[axis]
     }
-  } by {
-    scaling_keeps_order(a.along(axis), b.along(axis), course.spans[axis])
   }
 }
 
@@ -172,7 +165,6 @@ proof fn crosses_empty_cells(
     crossings_keep_order(course, from, spot)
     crossings_keep_order(course, to, spot)
     prove times.enter(here) <= times.enter(cube)
-    prove airspace.is_between(from, spot, to)
   }
 }
 
@@ -191,7 +183,6 @@ proof fn moves_on(times: Timetable, air: Airspace, course: Course, from: Spot, t
   }
 
   courses.times_a_cell(times, air, course, from)
-  crossings_keep_order(course, to, from)
   prove 0 < times.leave(air.cube_at(from, course.falls)) <= time
   arrives(times, air, course, time)
 }
@@ -390,7 +381,6 @@ proof fn reads_an_odd_root(descent: Descent, frame: Frame) {
   claim descent.is_read(frame, cube, tree.node_of(cube))
 
   prove every path in 0..64 { descent.reads(frame, cube, tree.node_of(cube), path) } by {
-    mirrors_both_steps(path, mirror)
     moves_a_byte(tree.byte(tree.node_of(cube)), frame.occupied, mirror, path)
     prove descent.cell_of(frame, cube, path) == cube.child((path % 8) ^ mirror)
     trees.finds_child(tree, cube, (path % 8) ^ mirror)
@@ -406,8 +396,6 @@ proof fn moves_a_byte(byte: u8, brick: u64, mirror: Int, path: Int) {
   claim if path < 8 { ones_below(brick, bit) == ones_below(byte, octant) }
 
   spec moved = u64(byte) <<% (8 * mirror)
-  prove moved == brick
-  mirrors_both_steps(path, mirror)
   prove has_bit(moved, bit) == (path < 8 and has_bit(byte, octant)) by bits
   prove if path < 8 {
     (moved & ((u64(1) << bit) - 1)).count_ones()
@@ -415,7 +403,6 @@ proof fn moves_a_byte(byte: u8, brick: u64, mirror: Int, path: Int) {
   } by bits
 
   bits.mask_counts_ones(moved, bit)
-  bits.mask_counts_ones(byte, octant)
 }
 
 proof fn halves_a_span(descent: Descent, halvings: Level, axis: Int) {
@@ -428,13 +415,7 @@ proof fn halves_a_span(descent: Descent, halvings: Level, axis: Int) {
 
   spec (times, level) = (descent.times, descent.root.level)
   sides_double(times.grid, level - halvings, level)
-  multiply_both_sides(
-    times.grid.side(level),
-    (1 << halvings) * times.grid.side(level - halvings),
-    2 * times.pace.along(axis),
-  )
   prove times.span(level, axis) == span << halvings
-  division_is_unique(descent.course.spans[axis], 1 << halvings, span, 0)
 }
 
 proof fn times_a_part(descent: Descent, frame: Frame, cube: Cube, path: Int) {
@@ -461,11 +442,7 @@ proof fn times_a_part(descent: Descent, frame: Frame, cube: Cube, path: Int) {
   prove every axis in 0..3 {
     times.near(cell, axis) == frame.near[axis] + indexes[axis][path] * times.span(cell.level, axis)
   } by {
-    prove indexes[axis][path] == 2 * (((path / 8) >> axis) & 1) + (((path % 8) >> axis) & 1) by {
-      cases axis
-    }
-
-    cases ((path / 8) >> axis) & 1, ((path % 8) >> axis) & 1
+    prove indexes[axis][path] == 2 * (((path / 8) >> axis) & 1) + (((path % 8) >> axis) & 1)
   }
 }
 
@@ -497,24 +474,12 @@ proof fn opens_a_frame(
   claim descent.is_kept(open) and descent.is_current(open)
   claim open.work() < work_for(cube.level)
 
-  prove descent.fits(frame, cube)
-  prove every path in 0..64 { descent.reads(frame, cube, parent, path) } by {
-    prove descent.reads(unopened, cube, parent, path)
-  }
-
-  prove every path in 0..64 {
-    has_bit(frame.untried, path) == (has_bit(turned, path) and has_bit(picked, path))
-  } by {
-    bits.and_keeps_common_bits(turned, picked, path)
-  }
+  prove every path in 0..64 { descent.reads(frame, cube, parent, path) }
 
   prove every path in 0..64 { descent.is_accounted_for(open, path) } by {
     times_a_part(descent, frame, cube, path)
     prove passes_through(descent.course.spans, near, frame.halvings, path)
   }
-
-  unfold work_for(cube.level)
-  scaling_keeps_order(64 - masks.first_set_bit(frame.untried), 65, work_for(cube.level - 1))
 }
 
 // A later cell of a brick is further along some axis, so the ray can't be in it any sooner.
@@ -542,7 +507,6 @@ proof fn cells_are_met_in_order(
 
   bricks.indexes_follow_paths(earlier)
   bricks.indexes_follow_paths(later)
-  prove indexes[axis][earlier] < indexes[axis][later]
   times_a_part(descent, frame, cube, earlier)
   times_a_part(descent, frame, cube, later)
   scaling_keeps_order(
@@ -550,7 +514,6 @@ proof fn cells_are_met_in_order(
     indexes[axis][later],
     descent.course.spans[axis] >> frame.halvings,
   )
-  prove descent.times.far(a, axis) <= descent.times.near(b, axis)
 }
 
 // Which of a frame's cells holds a smaller cube.
@@ -569,7 +532,6 @@ proof fn is_an_octant(times: Timetable, cube: Cube) {
 
   claim 0 <= number < 8 and times.octant_of(cube.parent(), number) == cube
 
-  cubes.is_child_of_parent(cube)
   prove number ^ times.mirror() == cube.octant()
 }
 
@@ -631,8 +593,6 @@ proof fn finishes_a_frame(descent: Descent, open: Open, waiting: [Open]) {
   }
 
   empty_frame_is_past(descent, open)
-  unfold descent.goes_back(waiting, open.cube)
-  unfold work_in(waiting)
 }
 
 proof fn takes_a_cell(descent: Descent, open: Open) {
@@ -656,21 +616,15 @@ proof fn takes_a_cell(descent: Descent, open: Open) {
     }
   }
 
-  prove descent.fits(frame, cube) and descent.has_cell(frame, cube, next)
-  mirrors_both_steps(next, descent.course.mirror())
   times_a_part(descent, frame, cube, next)
-  bits.starts_on_bits(frame.untried)
   bits.takes_a_bit(frame.untried, frame.untried)
-  unfold work_for(cube.level - 1)
   scaling_keeps_order(
     64 - masks.first_set_bit(open.rest().frame.untried),
     64 - next,
     work_for(cube.level - 1),
   )
   if not times.enters(cell) or times.is_past(cell) {
-    prove every path in 0..64 { descent.is_accounted_for(open.rest(), path) } by {
-      prove descent.is_accounted_for(open, path)
-    }
+    prove every path in 0..64 { descent.is_accounted_for(open.rest(), path) }
   }
 
   if times.enters(cell) {
@@ -697,12 +651,7 @@ proof fn goes_down(descent: Descent, open: Open, waiting: [Open]) {
   claim work_in(longer) + work_for(cell.level) <= work_in(waiting) + open.work()
 
   takes_a_cell(descent, open)
-  unfold descent.goes_back(longer, cell)
   if open.rest().frame.untried == 0 {
-    unfold descent.goes_back(waiting, open.cube)
     if descent.times.is_past(cell) { empty_frame_is_past(descent, open.rest()) }
-  } else {
-    unfold work_in(longer)
-    prove longer[..longer.size - 1] == waiting
   }
 }

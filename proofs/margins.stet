@@ -113,7 +113,6 @@ proof fn gap_is_least(tree: Tree, cube: Cube, face: Int, path: Int) {
   claim gap(tree, cube, face) == gap_by_way_of(tree, cube, face, best)
   claim gap(tree, cube, face) <= gap_by_way_of(tree, cube, face, path)
 
-  unfold gap(tree, cube, face)
   nearest_beats(tree, cube, face, 63, path)
 }
 
@@ -158,7 +157,6 @@ proof fn gaps_add_up(tree: Tree, cube: Cube, face: Int, path: Int) {
     == (inner.away_from(face) << inner.level) + gap(tree, inner, face)
 
   insets_place_cells(cube, face, path)
-  shift_of_sum(2, cube.level - 2)
 }
 
 pub spec fn nearest_cell(tree: Tree, cube: Cube, face: Int) -> Cube {
@@ -180,7 +178,6 @@ pub proof fn some_cell_is_at_the_gap(tree: Tree, cube: Cube, face: Int) {
   claim cell.level == 0 and tree.has(cell) and cube.holds(cell)
   claim cell.away_from(face) == (cube.away_from(face) << cube.level) + gap(tree, cube, face)
 
-  unfold nearest_cell(tree, cube, face)
   if cube.level > 0 {
     spec path = nearest_path(tree, cube, face)
     has_a_nearest(tree, cube, face)
@@ -200,7 +197,6 @@ pub proof fn reads_margin(layer: Layer, tree: Tree, level: Int, node: Int, face:
     == gap(tree, tree.cube_of(node), face) >> unit_of(level)
 
   trees.node_has_a_cube(tree, node, level)
-  loaded_word_has_bytes(layer.bytes, at)
   prove layer.bytes[at + face] == margin(tree, node, face)
 }
 
@@ -237,7 +233,6 @@ proof fn slabs_find_the_least_inset(brick: u64, face: Int, path: Int) {
     if insets[face][path] <= inset { brick & slabs[face][inset] != 0 }
   } by {
     slab_has_its_layers(face, inset, path)
-    bits.and_keeps_common_bits(brick, slabs[face][inset], path)
   }
 
   bits.and_keeps_common_bits(brick, slabs[face][margin_of(brick, face)], found)
@@ -294,7 +289,7 @@ proof fn overlay_gives_margin(layers: Overlay, tree: Tree, node: Int, face: Int)
 proof fn overlaid_margin_is_the_least(a: u64, b: u64, face: Int) {
   require 0 <= face < face_count
 
-  claim margin_of(a | b, face) == min(margin_of(a, face), margin_of(b, face)) by { cases face }
+  claim margin_of(a | b, face) == min(margin_of(a, face), margin_of(b, face))
 }
 
 proof fn adds_a_brick(
@@ -343,11 +338,10 @@ proof fn margin_below_bounds_gap(
 
   spec through = gap_through(path, inner, level, face)
 
-  claim rounded(gap(tree, cube, face), level) <= through by { cases level }
+  claim rounded(gap(tree, cube, face), level) <= through
   claim path != nearest_path(tree, cube, face) or through <= gap(tree, cube, face)
 
   gap_is_least(tree, cube, face, path)
-  insets_place_cells(cube, face, path)
 }
 
 proof fn rounds_to_margin(tree: Tree, node: Int, level: Level, face: Int, least: Int) {
@@ -355,10 +349,7 @@ proof fn rounds_to_margin(tree: Tree, node: Int, level: Level, face: Int, least:
 
   require tree.is_on(node, level), rounded(whole, level) <= least <= whole
 
-  claim least >> unit_of(level) == margin(tree, node, face)
-      and 0 <= margin(tree, node, face) < 256 by {
-    cases level
-  }
+  claim least >> unit_of(level) == margin(tree, node, face) and 0 <= margin(tree, node, face) < 256
 
   trees.node_has_a_cube(tree, node, level)
 }

@@ -23,7 +23,6 @@ proof fn counts_a_word(bytes: [u8], at: Int) {
 
   claim bytes.load_le64(at).count_ones() == ones_before(bytes, at + 8) - ones_before(bytes, at)
 
-  bits.counts_all_ones(bytes.load_le64(at))
   bits.counts_a_loaded_word(bytes, at, 8)
 }
 
@@ -37,11 +36,7 @@ proof fn counts_a_level(tree: Tree, level: Int) {
     end + ones_before(tree.bytes[start..end], end - start) == tree.start(level - 1)
   }
 
-  trees.levels_are_in_order(tree, level, level + 1)
   trees.levels_are_in_order(tree, 0, level)
-  if end <= tree.bytes.size {
-    bits.counts_a_copy(tree.bytes, start, tree.bytes[start..end], 0, end - start)
-  }
 }
 
 proof fn counts_up_to(nodes: Nodes, node: Int, octant: Octant) {
@@ -61,7 +56,6 @@ proof fn counts_up_to(nodes: Nodes, node: Int, octant: Octant) {
     bits.counts_by_bytes(loaded, node % 8, octant)
     bits.counts_a_loaded_word(nodes.padded, word * 8, node % 8)
     loaded_word_has_bytes(nodes.padded, word * 8)
-    prove byte_of(loaded, node % 8) == tree.byte(node)
     bits.counts_a_copy(nodes.padded, 0, tree.bytes, 0, node)
   }
 }
@@ -81,8 +75,6 @@ proof fn unpacks_children(nodes: Nodes, node: Int, brick: u64) {
   }
 
   claim tree.is_brick_of(brick, node)
-
-  loaded_word_has_bytes(nodes.padded, first)
 }
 
 // A step of a cell's path leads from one of its ancestors to the next.
@@ -103,6 +95,5 @@ proof fn takes_a_step(tree: Tree, cell: Cell, level: Level, steps_left: Level) {
       + 2 * ((cell.y >> steps_left) & 1)
       + 4 * ((cell.z >> steps_left) & 1) by bits
   prove octant == next.octant()
-  unfold tree.node_of(next)
   if tree.has(cube) { trees.ancestors_are_occupied(tree, cube, level + steps_left) }
 }

@@ -59,8 +59,6 @@ pub proof fn adds_a_page(pages: [Page], page: Page) {
   claim if are_in_order(pages) and page.is_in_order() and can_follow(pages, page.first_path) {
     are_in_order(pages + [page])
   }
-
-  unfold content_of(pages + [page])
 }
 
 proof fn cuts_a_piece(page: Page, piece: Page, from: Int, to: Int) {
@@ -85,7 +83,6 @@ pub proof fn content_is_sorted(pages: [Page], limit: u64) {
   claim is_sorted(content_of(pages))
   claim if can_follow(pages, limit) { is_below(content_of(pages), limit) }
 
-  unfold content_of(pages)
   if pages.last() is some(last) { content_is_sorted(pages[..pages.size - 1], last.first_path) }
 }
 
@@ -94,11 +91,7 @@ proof fn cell_is_in_a_page(pages: [Page], cell: u64) {
 
   claim holds(content_of(pages), cell) == any page in pages { holds(page.packed.content, cell) }
 
-  unfold content_of(pages)
-  if pages.last() is some(last) {
-    cell_is_in_a_page(pages[..pages.size - 1], cell)
-    blocks.holding_joins(content_of(pages[..pages.size - 1]), last.packed.content)
-  }
+  if pages.last() is some(last) { cell_is_in_a_page(pages[..pages.size - 1], cell) }
 }
 
 spec fn Entry.is_in(self, patches: [Patch]) -> Bool {
@@ -209,22 +202,6 @@ spec fn adds_entries(
   }
 }
 
-proof fn splits_entries(entries: [Entry], from: Int, middle: Int, to: Int, patches: [Patch]) {
-  require 0 <= from <= middle <= to <= entries.size
-
-  claim every cell: u64 {
-    is_in_entries(entries[from..to], patches, cell)
-      == (is_in_entries(entries[from..middle], patches, cell)
-        or is_in_entries(entries[middle..to], patches, cell))
-  }
-
-  claim if to == middle + 1 {
-    every cell: u64 {
-      is_in_entries(entries[middle..to], patches, cell) == entries[middle].has(patches, cell)
-    }
-  }
-}
-
 proof fn unpacks_an_entry(before: Bitmap, after: Bitmap, entry: Entry, patches: [Patch]) {
   require entry.is_in(patches)
 
@@ -239,8 +216,6 @@ proof fn unpacks_an_entry(before: Bitmap, after: Bitmap, entry: Entry, patches: 
     Unpacked { path: entry.path, bitmap: after }.has(cell)
       == (Unpacked { path: entry.path, bitmap: before }.has(cell) or entry.has(patches, cell))
   }
-
-  prove not is_blank(added)
 }
 
 proof fn unpacks_old_cells(kept: [Unpacked], block: Unpacked) {
@@ -287,14 +262,6 @@ proof fn merges_one_path(
 
   claim is_union(longer, kept[..next_block], entries[..next_entry], patches)
   claim stays_sorted(longer, kept, next_block, entries, next_entry)
-
-  splits_entries(entries, 0, first_entry, next_entry, patches)
-  blocks.holding_joins(out, kept[first_block..copied])
-  blocks.holding_joins(out + kept[first_block..copied], [added])
-  blocks.holding_joins(kept[..first_block], kept[first_block..copied])
-  blocks.holding_joins(kept[..copied], kept[copied..next_block])
-  prove kept[..copied] == kept[..first_block] + kept[first_block..copied]
-  prove kept[..next_block] == kept[..copied] + kept[copied..next_block]
 }
 
 proof fn adds_the_rest(
@@ -309,32 +276,12 @@ proof fn adds_the_rest(
 
   claim is_union(out + kept[block..], kept, entries, patches)
   claim if is_sorted(kept) { is_sorted(out + kept[block..]) }
-
-  blocks.holding_joins(out, kept[block..])
-  blocks.holding_joins(kept[..block], kept[block..])
-  prove kept == kept[..block] + kept[block..]
 }
 
 proof fn entries_have_every_cell(entries: [Entry], patches: [Patch], cell: u64) {
   require are_entries(entries, patches), lists_patches(entries, patches, patches.size)
 
   claim is_in_entries(entries, patches, cell) == is_in_patches(patches, cell)
-
-  prove every entry in entries {
-    if entry.has(patches, cell) { is_in_patches(patches, cell) }
-  } by {
-    prove patches[entry.patch].has(cell)
-  }
-
-  prove every patch in 0..patches.size {
-    every block in 0..patches[patch].packed.content.size {
-      if patches[patch].packed.content[block].has(cell) { is_in_entries(entries, patches, cell) }
-    }
-  } by {
-    if entries.first_where(entry => entry.patch == patch and entry.block == block) is some(entry) {
-      prove entry.has(patches, cell)
-    }
-  }
 }
 
 proof fn each_entry_has_a_page(
@@ -357,9 +304,6 @@ proof fn each_entry_has_a_page(
 
   if count > 0 {
     each_entry_has_a_page(pages, entries, bounds, patches, count - 1, cell)
-    splits_entries(entries, 0, bounds[count - 1], bounds[count], patches)
-  } else {
-    prove bounds[0] == 0
   }
 }
 
@@ -387,7 +331,6 @@ proof fn merged_paths_are_old(
   } by {
     spec cell = u64(4096 * block.path + path)
     prove block.has(cell) and holds(content, cell)
-    prove holds(kept, cell) or is_in_entries(entries, patches, cell)
   }
 }
 
@@ -440,11 +383,6 @@ proof fn merging_each_page_is_enough(
     cell_is_in_a_page(before, cell)
     entries_have_every_cell(entries, patches, cell)
     each_entry_has_a_page(before, entries, bounds, patches, pages.size, cell)
-    prove every number in 0..pages.size {
-      holds(pages[number].packed.content, cell)
-        == (holds(before[number].packed.content, cell)
-          or is_in_entries(entries[bounds[number]..bounds[number + 1]], patches, cell))
-    }
   }
 
   prove every number in 0..pages.size {
@@ -454,9 +392,6 @@ proof fn merging_each_page_is_enough(
   } by {
     spec own = entries[bounds[number]..bounds[number + 1]]
     spec limit = before[min(number + 1, pages.size - 1)].first_path
-    prove is_bound(bounds, before, entries, number)
     merged_page_keeps_its_range(pages[number], before[number], own, patches, limit)
-    prove is_bound(bounds, before, entries, number + 1)
-    prove every entry in own { entry.path < limit }
   }
 }

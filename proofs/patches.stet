@@ -88,29 +88,12 @@ proof fn mark_finds_the_bit(position: Position) {
 
 proof fn corner_finds_the_block(position: Position) {
   claim block_of(position & corner_mask) == path_of(position) / 4096
-
-  prove block_path_of(position & corner_mask) == path_to(cell_of(position)) >> 12 by bits
 }
 
 spec fn adds_a_cell(before: Bitmap, after: Bitmap, position: Position) -> Bool {
   opaque
   every path in 0..4096 {
     has_cell(after, path) == (has_cell(before, path) or path == path_of(position) % 4096)
-  }
-}
-
-proof fn mark_sets_one_bit(before: Bitmap, after: Bitmap, mark: Mark, position: Position) {
-  require is_mark_of(mark, position)
-  require every at in 0..512 {
-    after[at] == if at == (mark >> 8) & 511 { before[at] | u8.wrap(mark) } else { before[at] }
-  }
-
-  claim adds_a_cell(before, after, position)
-
-  prove every path in 0..4096 {
-    has_cell(after, path) == (has_cell(before, path) or path == path_of(position) % 4096)
-  } by {
-    bits.sets_a_bit_of_a_byte(before[path / 8], path_of(position) % 8, path % 8)
   }
 }
 
@@ -165,9 +148,6 @@ proof fn adds_a_bitmap(
   }
 
   adds_a_position(longer, bitmaps + [blank], bitmaps + [added], corners.size, position)
-  prove every cell: u64 {
-    is_set(longer, bitmaps + [blank], cell) == is_set(corners, bitmaps, cell)
-  }
 }
 
 proof fn packs_a_bitmap(corners: [Position], bitmaps: [Bitmap], index: Int) {
@@ -180,8 +160,6 @@ proof fn packs_a_bitmap(corners: [Position], bitmaps: [Bitmap], index: Int) {
     is_set(corners, bitmaps[..index + 1], cell)
       == (is_set(corners, bitmaps[..index], cell) or block.has(cell))
   }
-
-  prove block.path == block_of(corners[index])
 }
 
 spec fn used_slots(slots: [u16]) -> Int { slots.count(slot => slot != empty_slot) }

@@ -131,9 +131,7 @@ proof fn root_holds_every_target(times: Timetable) {
 }
 
 proof fn mirrors_a_byte(byte: u8, mirror: Octant, octant: Octant) {
-  claim has_bit(mirrored[mirror * 256 + byte], octant) == has_bit(byte, octant ^ mirror) by {
-    cases mirror, octant
-  }
+  claim has_bit(mirrored[mirror * 256 + byte], octant) == has_bit(byte, octant ^ mirror)
 }
 
 // Once the octants before one have been tried, nothing can be hit before it. Number 8 stands for
@@ -160,8 +158,6 @@ proof fn comes_to_an_octant(times: Timetable, cube: Cube, next: Int) {
     spec part = cell.at_level(cube.level - 1)
     spec number = part.octant() ^ times.mirror()
     timetables.is_entered_inside(times, cell, cube)
-    prove cube.holds(cell)
-    cubes.is_child_of_parent(part)
     prove 0 <= number < 8 and number ^ times.mirror() == part.octant()
     prove times.octant_of(cube, number) == part
     timetables.is_in_ancestors_too(times, cell, part.level)

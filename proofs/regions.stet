@@ -17,8 +17,6 @@ proof fn overlapping_is_meeting(range: CellRange, cell: Cell, level: Int) {
   claim range.overlaps(cell, level) == range.meets(Cube.of(cell, level))
 
   spans_agree(range.low.x, range.high.x, cell.x, level)
-  spans_agree(range.low.y, range.high.y, cell.y, level)
-  spans_agree(range.low.z, range.high.z, cell.z, level)
 }
 
 proof fn spans_agree(low: CellIndex, high: CellIndex, index: CellIndex, level: Int) {
@@ -42,9 +40,6 @@ proof fn top_holds_everything(tree: Tree, range: CellRange, level: Level) {
   } by {
     trees.is_in_the_grid(tree, Cube.of(cell, level))
   }
-
-  trees.finds_root(tree)
-  overlapping_is_meeting(range, Cell { x: 0, y: 0, z: 0 }, tree.depth + 1)
 }
 
 proof fn ancestors_are_candidates(tree: Tree, range: CellRange, cube: Cube, level: Level) {
@@ -56,12 +51,10 @@ proof fn ancestors_are_candidates(tree: Tree, range: CellRange, cube: Cube, leve
   claim tree.has(above) and range.meets(above) and above.parent().child(above.octant()) == above
 
   trees.ancestors_are_occupied(tree, cube, level)
-  cubes.is_child_of_parent(above)
   if cube.level < level {
     ancestors_are_candidates(tree, range, cube, level - 1)
     prove every face in 0..6 { above.away_from(face) <= range.last(face) >> level } by {
       prove cube.at_level(level - 1).away_from(face) <= range.last(face) >> (level - 1)
-      cubes.shifts_once_more(range.last(face), level - 1)
     }
   }
 }
@@ -75,7 +68,6 @@ pub proof fn occupied_cubes_are_cells(tree: Tree, range: CellRange, level: Level
       any cell: Cell { is_candidate(tree, range, level, cell) }
     }
   } by {
-    trees.is_in_the_grid(tree, cube)
     prove is_candidate(tree, range, level, Cell { x: cube.x, y: cube.y, z: cube.z })
   }
 }

@@ -17,7 +17,7 @@ spec fn Shadow.is_for(self, spans: [Span; 3], a: Int, b: Int) -> Bool {
 proof fn wrapping_shift_multiplies(number: Int, shift: Int) {
   require -(1 << 63) <= number < 1 << 63, 0 <= shift < 64
 
-  claim u64.wrap(number) <<% shift == (number * (1 << shift)).floor_mod(1 << 64) by { cases shift }
+  claim u64.wrap(number) <<% shift == (number * (1 << shift)).floor_mod(1 << 64)
 }
 
 proof fn scales_the_spans(a: Span, b: Span, scale: Int, halvings: Int) {
@@ -40,9 +40,8 @@ proof fn rounds_outward(a: Int, b: Int, difference: Int, i: u8, j: u8) {
 
   spec offset = (rise + 256 + i * rise - j * drop).floor_div(256)
   spec whole = difference.floor_div(1 << 56)
-  prove offset_of(u16(rise), u16(drop), i, j) == offset.floor_mod(256) by { cases i, j }
+  prove offset_of(u16(rise), u16(drop), i, j) == offset.floor_mod(256)
   prove byte == whole.floor_mod(256)
-  prove 0 <= whole + offset <= (rise + drop + 256 + 8) / 256 by { cases i, j }
 }
 
 proof fn picks_a_cell(
@@ -65,15 +64,9 @@ proof fn picks_a_cell(
   spec factor = 1 << (scale + halvings)
   prove i < 4 and j < 4 and -small_a < lead < small_b
   scales_the_spans(spans[a], spans[b], scale, halvings)
-  shift_of_sum(halvings, scale)
   multiply_both_sides(small_a << halvings, spans[a], 1 << scale)
-  multiply_both_sides(small_b << halvings, spans[b], 1 << scale)
   prove small_a * factor == spans[a] << scale and small_b * factor == spans[b] << scale
 
-  wrapping_shift_multiplies(spans[a], scale)
-  wrapping_shift_multiplies(spans[b], scale)
   wrapping_shift_multiplies(difference, scale + halvings)
-  scaling_keeps_order(-small_a, lead, factor)
-  scaling_keeps_order(lead, small_b, factor)
   rounds_outward(small_a * factor, small_b * factor, difference * factor, i, j)
 }

@@ -107,7 +107,6 @@ proof fn starts_with_one_cube(sheet: Sheet) {
     sheet.cubes() == [Cube.first(sheet.level)]
   }
 
-  unfold sheet.cubes()
   if sheet.level < sheet.tree.depth { starts_with_one_cube(sheet.on(sheet.level + 2)) }
 }
 
@@ -119,12 +118,8 @@ proof fn brick_lists_a_cube(sheet: Sheet, outer: Cube, end: Int, cube: Cube) {
 
   claim sheet.cubes_in(outer, end).count_of(cube) == Int(sheet.cuts(cube) and is_inside)
 
-  unfold sheet.cubes_in(outer, end)
   cubes.is_in_brick(cube, cube.level + 2)
-  if end > 0 {
-    brick_lists_a_cube(sheet, outer, end - 1, cube)
-    cubes.has_its_own_path(outer, end - 1)
-  }
+  if end > 0 { brick_lists_a_cube(sheet, outer, end - 1, cube) }
 }
 
 proof fn bricks_list_a_cube(sheet: Sheet, count: Int, cube: Cube) {
@@ -163,8 +158,6 @@ pub proof fn lists_just_the_cut_cubes(sheet: Sheet) {
 
   prove every j in 0..found.size {
     every i in 0..j { found[i] != found[j] }
-  } by {
-    count_of_repeated(found, i, j)
   }
 }
 
@@ -175,7 +168,6 @@ proof fn lists_each_cube_once(sheet: Sheet, cube: Cube) {
   claim sheet.cubes().count_of(cube) == Int(sheet.cuts(cube))
 
   spec (tree, level) = (sheet.tree, sheet.level)
-  unfold sheet.cubes()
   if level < tree.depth {
     lists_each_cube_once(sheet.on(level + 2), cube.parent().parent())
     bricks_list_a_cube(sheet, sheet.on(level + 2).cubes().size, cube)
@@ -185,8 +177,6 @@ proof fn lists_each_cube_once(sheet: Sheet, cube: Cube) {
       trees.ancestors_are_occupied(tree, cube, level + 2)
     }
   } else {
-    trees.finds_root(tree)
-    unfold tree.node_of(cube)
     if sheet.cuts(cube) and level == tree.depth { trees.is_in_the_grid(tree, cube) }
   }
 }
@@ -205,7 +195,6 @@ proof fn lists_set_bits(sheet: Sheet, outer: Cube, cells: u64, end: Int) {
   claim listed.size == ones_below(cells, end)
   claim every at in 0..listed.size { listed[at] == outer.grandchild(nth_one(cells, at)) }
 
-  unfold sheet.cubes_in(outer, end)
   if end > 0 {
     lists_set_bits(sheet, outer, cells, end - 1)
     if has_bit(cells, end - 1) { bits.is_the_nth_one(cells, end - 1) }
@@ -222,14 +211,10 @@ proof fn cuts_a_cell(sheet: Sheet, outer: Cube, cut: Cut, brick: u64, path: Int)
   claim has_bit(brick & cut.cells, path) == sheet.cuts(outer.grandchild(path))
 
   spec inner = outer.grandchild(path)
-  bits.and_keeps_common_bits(brick, cut.cells, path)
   trees.finds_grandchild(tree, outer, brick, path)
   bricks.indexes_place_cells(outer, sheet.plane.through, path)
   splits_a_layer(sheet.plane.layer, level)
-  if level + 2 > tree.depth and tree.has(inner) {
-    trees.is_in_the_grid(tree, inner)
-    prove outer.child(path / 8) == Cube.first(tree.depth)
-  }
+  if level + 2 > tree.depth and tree.has(inner) { trees.is_in_the_grid(tree, inner) }
 }
 
 // What one tile's brick adds to the list, and what the cube with this number among those is.

@@ -145,14 +145,10 @@ pub proof fn sets_the_paces(times: Timetable, distance: Int, fastest: Int) {
 
   claim times.has_pace(0) and times.has_pace(1) and times.has_pace(2)
 
-  product_grows(2, 1, distance, fastest)
   prove every axis in 0..3 {
     if step_of(ray, axis) != 0 and other_speeds(ray, axis) <= fastest {
       times.last(axis) <= 2 * distance * fastest
     }
-  } by {
-    scaling_keeps_order(times.reach.along(axis), distance, other_speeds(ray, axis))
-    scaling_keeps_order(other_speeds(ray, axis), fastest, distance)
   }
 }
 
@@ -171,8 +167,6 @@ proof fn compares_a_tick(time: Instant, scale: Int, half: Int) {
   claim tick >= 0
   claim (2 * half <= tick) == (half * time.under <= time.over * scale)
   claim (2 * half < tick) == (half * time.under < time.over * scale)
-
-  scaling_keeps_order(half, time.over * scale / time.under, time.under)
 }
 
 proof fn crosses_a_plane(times: Timetable, time: Instant, gap: Int, axis: Int) {
@@ -186,7 +180,6 @@ proof fn crosses_a_plane(times: Timetable, time: Instant, gap: Int, axis: Int) {
   spec pace = times.pace.along(axis)
   compares_a_tick(time, scale_of(times.ray), pace * gap)
   multiply_both_sides(pace * speed_of(times.ray, axis), scale_of(times.ray), time.over)
-  scaling_keeps_order(gap * time.under, gone, pace)
 }
 
 proof fn compares_an_axis(times: Timetable, time: Instant, cube: Cube, axis: Int) {
@@ -207,15 +200,11 @@ proof fn compares_an_axis(times: Timetable, time: Instant, cube: Cube, axis: Int
   spec (gap, pace) = (times.gap(cube, axis), times.pace.along(axis))
   spec beyond = gap + times.grid.side(cube.level)
   prove times.far(cube, axis) == times.time_at(beyond, axis)
-  scaling_keeps_order(beyond, times.reach.along(axis), pace)
   if step_of(times.ray, axis) != 0 {
     crosses_a_plane(times, time, gap, axis)
     crosses_a_plane(times, time, beyond, axis)
   } else {
-    compares_a_tick(time, scale_of(times.ray), 0)
     scaling_keeps_order(gap, 0, pace)
-    scaling_keeps_order(beyond, 0, pace)
-    scaling_keeps_order(gap, 0, time.under)
     scaling_keeps_order(beyond, 0, time.under)
   }
 }
@@ -233,6 +222,8 @@ proof fn ticks_are_exact(times: Timetable, time: Instant, cube: Cube) {
   compares_an_axis(times, time, cube, 0)
   compares_an_axis(times, time, cube, 1)
   compares_an_axis(times, time, cube, 2)
+
+  // While the ray is going, it never gets one unit along an axis where it stands still.
   if is_in(times.ray, time, times.grid, cube) or tick < times.exit() {
     prove every axis in 0..3 {
       step_of(times.ray, axis) != 0 or tick < 2 * times.pace.along(axis)
@@ -258,8 +249,6 @@ pub proof fn is_in_the_cube_of_a_point(
 
   prove every axis in 0..3 { is_between_faces(ray, time, grid, cube, axis) } by {
     cube_holds_its_points(grid, point, cube, axis)
-    scaling_keeps_order(grid.face(cube, axis), point.along(axis), time.under)
-    scaling_keeps_order(point.along(axis), grid.face(cube, axis) + grid.side(level), time.under)
   }
 }
 
@@ -276,7 +265,6 @@ pub proof fn miss_is_right(times: Timetable) {
     }
   } by {
     ticks_are_exact(times, time, cube)
-    prove not times.is_target(cube)
   }
 }
 
@@ -288,6 +276,8 @@ pub proof fn hit_is_right(times: Timetable, cube: Cube, hit: Hit) {
 
   spec (ray, scale, tick) = (times.ray, scale_of(times.ray), times.enter(cube))
   spec time = Instant { over: tick, under: 2 * scale }
+
+  // This instant has the very tick at which the ray enters the cube.
   ticks_keep_order(time, tick, scale)
   ticks_are_exact(times, time, cube)
   prove every other: Cube {
@@ -302,12 +292,8 @@ pub proof fn hit_is_right(times: Timetable, cube: Cube, hit: Hit) {
   } by {
     ticks_are_exact(times, earlier, other)
     ticks_keep_order(earlier, tick, scale)
-    prove times.is_target(other)
     is_in_one_cube_at_once(times, cube, other)
   }
-
-  prove is_in(ray, time, times.grid, cube)
-    and is_alone_until(time, cube, times.tree, times.grid, ray)
 }
 
 proof fn ticks_keep_order(time: Instant, tick: Int, scale: Int) {
@@ -317,11 +303,6 @@ proof fn ticks_keep_order(time: Instant, tick: Int, scale: Int) {
 
   claim if time.is_by(own) { tick_of(time, scale) <= tick }
   claim if own.is_by(time) { tick <= tick_of(time, scale) }
-
-  compares_a_tick(time, scale, tick / 2)
-  compares_a_tick(time, scale, tick / 2 + 1)
-  scaling_keeps_order(2 * (tick / 2), tick, time.under)
-  scaling_keeps_order(tick, 2 * (tick / 2) + 2, time.under)
 }
 
 // How far one cube is ahead of another on the same level, in the ray's direction.
@@ -338,9 +319,6 @@ pub proof fn times_follow_indexes(times: Timetable, cube: Cube, behind: Cube, ax
   claim times.near(cube, axis) == times.near(behind, axis) + lead * span and span >= 2
   claim if lead > 0 { times.far(behind, axis) <= times.near(cube, axis) }
   claim if lead < 0 { times.far(cube, axis) <= times.near(behind, axis) }
-
-  product_grows(1, 1, times.pace.along(axis), times.grid.side(cube.level))
-  scaling_keeps_order(lead, 0, span)
 }
 
 proof fn is_in_one_cube_at_once(times: Timetable, a: Cube, b: Cube) {
@@ -363,7 +341,6 @@ pub proof fn halves_a_cube(times: Timetable, cube: Cube, axis: Int) {
   claim times.near(cube, axis) == times.near(cube.parent(), axis) + if is_far { span } else { 0 }
 
   sides_double(times.grid, cube.level, cube.level + 1)
-  times_follow_indexes(times, cube, cube, axis)
   prove times.gap(cube, axis)
     == times.gap(cube.parent(), axis) + if is_far { times.grid.side(cube.level) } else { 0 }
 }
@@ -415,8 +392,6 @@ pub proof fn halves_on_every_axis(times: Timetable, cube: Cube) {
 
   claim every axis in 0..3 {
     times.span(cube.level + 1, axis) == 2 * times.span(cube.level, axis)
-  } by {
-    halves_a_cube(times, cube, axis)
   }
 }
 
@@ -436,11 +411,8 @@ pub proof fn times_an_octant(times: Timetable, cube: Cube, number: Int) {
 
   prove every axis in 0..3 {
     (inner.along(axis) - 2 * cube.along(axis) != times.falls(axis)) == ((number >> axis) & 1 == 1)
-  } by {
-    cases number, times.falls(0), times.falls(1), times.falls(2)
   }
 
-  prove inner.parent() == cube
   halves_a_cube(times, inner, 0)
   halves_a_cube(times, inner, 1)
   halves_a_cube(times, inner, 2)
@@ -466,42 +438,8 @@ pub proof fn compares_entries(
 
   spec pace = times.pace.along(axis)
   prove times.has_pace(axis) and own == pace * gap
-  scaling_keeps_order(gap, 0, pace)
   if speed > 0 {
     multiply_both_sides(pace * speed, scale_of(times.ray), over)
-    multiply_both_sides(pace * speed, scale_of(times.ray), gap)
     scaling_keeps_order(gap * under, over * speed, pace)
-  } else {
-    prove times.exit() <= 2 * pace
   }
-}
-
-pub proof fn takes_the_later(over: Int, under: Int, ray: Ray, box: Cuboid, axis: Int) {
-  require over >= 0, under > 0, 0 <= axis < 3, is_latest(over, under, ray, box, axis)
-
-  spec (gap, speed) = (gap_to(box, ray, axis), ray.step[axis].abs())
-
-  claim if speed > 0 and gap * under > over * speed {
-    is_latest(gap, speed, ray, box, axis + 1)
-  } else {
-    is_latest(over, under, ray, box, axis + 1)
-  }
-
-  if speed > 0 and gap * under > over * speed {
-    prove every other in 0..axis {
-      ray.step[other] == 0 or gap_to(box, ray, other) * speed <= gap * ray.step[other].abs()
-    } by {
-      fractions_keep_order(gap_to(box, ray, other), ray.step[other].abs(), over, under, gap, speed)
-    }
-  }
-}
-
-proof fn fractions_keep_order(a: Int, b: Int, c: Int, d: Int, e: Int, f: Int) {
-  require b > 0, d > 0, f > 0, a * d <= c * b, c * f <= e * d
-
-  claim a * f <= e * b
-
-  scaling_keeps_order(a * d, c * b, f)
-  scaling_keeps_order(c * f, e * d, b)
-  scaling_keeps_order(a * f, e * b, d)
 }

@@ -34,8 +34,6 @@ spec fn Tree.parent_of(self, node: Int, limit: Int) -> Int {
 pub proof fn children_are_in_order(tree: Tree, a: Int, b: Int) {
   claim if a <= b { tree.first_child(a) <= tree.first_child(b) }
   claim if b <= a { tree.first_child(b) <= tree.first_child(a) }
-
-  bits.ones_before_grow(tree.bytes, min(a, b), max(a, b))
 }
 
 pub proof fn child_is_in_range(tree: Tree, node: Int, octant: Int) {
@@ -45,7 +43,6 @@ pub proof fn child_is_in_range(tree: Tree, node: Int, octant: Int) {
   claim tree.first_child(node) <= tree.child(node, octant) < tree.first_child(node + 1)
 
   bits.ones_grow(tree.byte(node), octant, 8)
-  bits.counts_ones_of_byte(tree.byte(node))
 }
 
 proof fn level_has_a_size(tree: Tree, level: Int) {
@@ -53,10 +50,7 @@ proof fn level_has_a_size(tree: Tree, level: Int) {
 
   claim tree.start(level + 1) <= tree.start(level)
 
-  if level <= tree.depth {
-    level_has_a_size(tree, level + 1)
-    children_are_in_order(tree, tree.start(level + 2), tree.start(level + 1))
-  }
+  if level <= tree.depth { level_has_a_size(tree, level + 1) }
 }
 
 pub proof fn levels_are_in_order(tree: Tree, lower: Int, upper: Int) {
@@ -77,9 +71,6 @@ proof fn children_follow(tree: Tree, node: Int, level: Int) {
 
   claim node < tree.start(level - 1) <= tree.first_child(node)
   claim tree.first_child(node + 1) <= tree.start(level - 2)
-
-  children_are_in_order(tree, tree.start(level), node)
-  children_are_in_order(tree, node + 1, tree.start(level - 1))
 }
 
 // An occupied cube has a node on its own level, which it shares with no other cube.
@@ -91,8 +82,6 @@ pub proof fn cube_has_a_node(tree: Tree, cube: Cube) {
 
   claim tree.is_on(node, cube.level) and tree.cube_of(node) == cube
 
-  unfold tree.node_of(cube)
-  unfold tree.cube_of(node)
   if cube.level <= tree.depth {
     spec parent = tree.node_of(cube.parent())
     spec (byte, octant) = (tree.byte(parent), cube.octant())
@@ -101,16 +90,11 @@ pub proof fn cube_has_a_node(tree: Tree, cube: Cube) {
     children_follow(tree, parent, cube.level + 1)
 
     spec found = tree.parent_of(node, node - 1)
-    children_are_in_order(tree, parent + 1, node)
     children_are_in_order(tree, parent + 1, found)
     children_are_in_order(tree, found + 1, parent)
-    prove found == parent
 
     spec position = position_of(byte, node - tree.first_child(parent), 7)
-    bits.ones_grow(byte, octant, 8)
     bits.ones_grow(byte, min(octant, position), max(octant, position))
-    prove position == octant
-    cubes.is_child_of_parent(cube)
   }
 }
 
@@ -123,8 +107,6 @@ pub proof fn node_has_a_cube(tree: Tree, node: Int, level: Int) {
 
   claim cube.level == level and tree.node_of(cube) == node
 
-  unfold tree.cube_of(node)
-  unfold tree.node_of(cube)
   if level <= tree.depth {
     spec parent = tree.parent_of(node, node - 1)
     children_are_in_order(tree, tree.start(level), node)
@@ -132,8 +114,6 @@ pub proof fn node_has_a_cube(tree: Tree, node: Int, level: Int) {
     children_are_in_order(tree, tree.start(level), parent)
     node_has_a_cube(tree, parent, level + 1)
     bits.counts_ones_of_byte(tree.byte(parent))
-  } else {
-    prove node == 0
   }
 }
 
@@ -142,8 +122,6 @@ pub proof fn finds_child(tree: Tree, cube: Cube, octant: Int) {
 
   claim tree.node_of(cube.child(octant)) == tree.child(tree.node_of(cube), octant)
   claim tree.has(cube.child(octant)) == has_bit(tree.byte(tree.node_of(cube)), octant)
-
-  unfold tree.node_of(cube.child(octant))
 }
 
 pub proof fn finds_root(tree: Tree) {
@@ -151,9 +129,6 @@ pub proof fn finds_root(tree: Tree) {
 
   claim tree.node_of(Cube.first(tree.depth + 1)) == 0 and tree.is_on(0, tree.depth + 1)
   claim tree.node_of(Cube.first(tree.depth)) == if tree.byte(0) == 0 { nowhere } else { 1 }
-
-  unfold tree.node_of(Cube.first(tree.depth + 1))
-  finds_child(tree, Cube.first(tree.depth + 1), 0)
 }
 
 // Whatever holds an occupied cube is occupied too.
@@ -163,10 +138,7 @@ pub proof fn ancestors_are_occupied(tree: Tree, cube: Cube, level: Int) {
 
   claim tree.has(cube.at_level(level))
 
-  if level > cube.level {
-    ancestors_are_occupied(tree, cube, level - 1)
-    unfold tree.node_of(cube.at_level(level - 1))
-  }
+  if level > cube.level { ancestors_are_occupied(tree, cube, level - 1) }
 }
 
 pub proof fn is_in_the_grid(tree: Tree, cube: Cube) {
@@ -178,14 +150,9 @@ pub proof fn is_in_the_grid(tree: Tree, cube: Cube) {
   claim 0 <= cube.x < side and 0 <= cube.y < side and 0 <= cube.z < side
   claim cube.at_level(tree.depth) == Cube.first(tree.depth) and tree.byte(0) == 1
 
-  unfold tree.node_of(cube)
   if cube.level < tree.depth {
     is_in_the_grid(tree, cube.parent())
     cubes.ancestors_nest(cube, cube.level + 1, tree.depth)
-  } else {
-    unfold tree.node_of(cube.parent())
-    prove tree.byte(0) <= 1 and has_bit(tree.byte(0), cube.octant())
-    prove cube.octant() == 0 and tree.byte(0) == 1 by { cases cube.octant() }
   }
 }
 
@@ -208,12 +175,10 @@ pub proof fn has_a_sample(tree: Tree, cube: Cube, level: Int) {
 
   claim inner.level == level and tree.has(inner) and cube.holds(inner)
 
-  unfold tree.sample(cube, level)
   if level < cube.level {
     cube_has_a_node(tree, cube)
     has_a_byte(tree, tree.node_of(cube), cube.level)
     spec octant = tree.byte(tree.node_of(cube)).trailing_zeros()
-    finds_child(tree, cube, octant)
     has_a_sample(tree, cube.child(octant), level)
   }
 }
@@ -229,12 +194,8 @@ pub proof fn has_a_byte(tree: Tree, node: Int, level: Int) {
 
   claim if tree.byte(node) != 0 { tree.is_on(tree.first_child(node), level - 1) }
 
-  levels_are_in_order(tree, 0, level - 1)
   children_follow(tree, node, level)
-  if level >= 2 {
-    levels_are_in_order(tree, 1, level - 1)
-    levels_are_in_order(tree, 0, level - 2)
-  }
+  if level >= 2 { levels_are_in_order(tree, 1, level - 1) }
 }
 
 // A brick's cells have nodes that follow each other, in the order of its bits.
@@ -252,7 +213,6 @@ pub proof fn finds_grandchild(tree: Tree, cube: Cube, brick: u64, path: Int) {
   finds_child(tree, cube, path / 8)
   finds_child(tree, cube.child(path / 8), path % 8)
   prove byte_of(brick, path / 8) == tree.byte(tree.child(node, path / 8))
-  bits.bit_is_in_byte(brick, path / 8, path % 8)
   bits.counts_by_bytes(brick, path / 8, path % 8)
   brick_counts_children(tree, node, brick, path / 8)
 }
@@ -304,9 +264,7 @@ pub proof fn empty_tree_has_nothing(tree: Tree, level: Int) {
   decreases tree.depth - level
 
   claim tree.start(level) == 1
-  claim every cube: Cube { not (cube.level == level and tree.has(cube)) } by {
-    unfold tree.node_of(cube)
-  }
+  claim every cube: Cube { not (cube.level == level and tree.has(cube)) }
 
   if level < tree.depth { empty_tree_has_nothing(tree, level + 1) }
 }

@@ -74,7 +74,6 @@ proof fn cut_cube_holds_a_point(
   trees.is_in_the_grid(sheet.tree, cube)
   grids.faces_are_inside(grid, cube, 0)
   grids.faces_are_inside(grid, cube, 1)
-  grids.faces_are_inside(grid, cube, 2)
   spec point = Point(
     if axis is :x { spot.x } else { grid.face(cube, 0) },
     if axis is :y { spot.y } else { grid.face(cube, 1) },
@@ -84,8 +83,7 @@ proof fn cut_cube_holds_a_point(
   grids.cube_holds_its_points(grid, point, cube, sheet.plane.across)
   grids.cube_holds_its_points(grid, point, cube, sheet.plane.up)
   cubes.ancestors_are_shifts(grid.cube_at(point, 0), view.level)
-  prove grid.cube_at(point, view.level) == cube by { cases axis }
-  prove view.occupies(point) and sections.is_square_of(square, grid, cube, axis)
+  prove grid.cube_at(point, view.level) == cube
 }
 
 proof fn squares_are_for_points(
@@ -118,8 +116,6 @@ proof fn squares_are_for_points(
   } by {
     spec cube = grid.cube_at(point, view.level)
     cubes.ancestors_are_shifts(grid.cube_at(point, 0), view.level)
-    prove sheet.cuts(cube)
-    prove found.has(cube)
     if found.find(cube) is some(i) { prove sections.is_square_of(squares[i], grid, cube, axis) }
   }
 
@@ -127,7 +123,6 @@ proof fn squares_are_for_points(
     every i in 0..j { squares[i] != squares[j] }
   } by {
     prove sheet.cuts(found[i]) and sheet.cuts(found[j]) and found[i] != found[j]
-    prove sheet.is_square(squares[i], found[i]) and sheet.is_square(squares[j], found[j])
     grids.faces_tell_cubes_apart(grid, found[i], found[j], sheet.plane.across)
     grids.faces_tell_cubes_apart(grid, found[i], found[j], sheet.plane.up)
   }
@@ -201,11 +196,6 @@ proof fn finest_cell_was_scanned(tree: Tree, grid: Grid, scanned: [Point], cube:
   spec path = paths.path_to(cell)
   paths.path_leads_to_its_cell(cell, grid.depth)
   prove is_scanned(grid, scanned, path)
-  prove every point in scanned {
-    if snaps_to(grid, point, path) { grid.cube_at(point, 0) == cube }
-  } by {
-    point_has_a_path(grid, point, path)
-  }
 }
 
 proof fn scanned_point_is_kept(tree: Tree, grid: Grid, scanned: [Point], point: Point, level: Int) {
