@@ -72,16 +72,27 @@ These are for a tripod scan of a rough chamber, 12 by 7 by 4 m, with 171 million
 - A box takes longer the more wall there is within a few cells of its faces.
 
 ## What's proved
+These are proved of the answers that a caller gets, for any scan and on every level, whichever search gives them. The claims are on the calls in tomb_octree.stet.
+- **A cell is occupied exactly when a scanned point is in it,** however the points were divided into batches. `is_occupied` says just that, and a coarser view has all that a finer one has.
+- **A box is called clear exactly when no point of it is in an occupied cell.** Otherwise `obstacle` returns an occupied cell that it overlaps.
+- **A ray or a sight line reports the first occupied cell that it enters,** and none only if it enters none. The hit's `entry` is when it reaches that cell. timetables.stet states this in exact fractions.
+- **A cross-section has one square for each occupied cell that its plane cuts,** and no others.
+- A saved scan loads with the same grid and the same cells. Nothing loads but a whole tree with the right checksum, and no bytes can make loading panic or hang.
 - A batch is refused exactly when one of its points is outside the grid, and a refused batch changes nothing. A grid that's made for two corners holds them both.
-- A point that's snapped by itself lands in a cell that holds it, and that cell's coarser cells hold all of it. That the builder, which snaps eight at a time, gets the same cells is only tested.
-- No two cells have the same path from the root.
-- A box is turned into just the finest cells that it overlaps, and a cross-section into just its plane.
-- Within one cube, the plain search for a box picks exactly the eighths that overlap those cells. The plain search for a ray picks exactly the eighths that it enters, given its times for crossing the cube's planes, and working out those times for the whole grid can't overflow.
-- No bytes can cause a panic while a saved scan is read and checked. Working out the map and the gaps afterward is only tested.
+
+proved.stet joins these up, from the scanned points through a saved file to the answer: no level loses a point, a clear box holds none, no sight line passes through one, and a plan at a point's height shows it.
+
+Where the proofs stop:
+- **They're about calls that return.** Loading and `is_occupied` are proved not to panic. In building, saving and the other questions, sums and indexes are checked at run time, and would panic rather than give a wrong answer.
+- Every `while` and `loop` in the package is proved to end, and so is every question but `each_cell`, which runs your code. Nothing is proved about time or memory.
+- The checksum is std's CRC-32, which damage can match by chance.
+
+trees.stet says what a tree's bytes mean, and is the place to start reading the proofs. A module's lemmas are mostly in the file of the same name in proofs/.
 
 ## What's only tested
-The proofs cover those steps, and not the whole answers. Collecting the cells into a tree, finding children by counting bits, and the searches from the root are only tested. So it's by tests, against a plain list of cells with exact fractions, that no scanned point is lost at any level, a clear box overlaps nothing, a ray reports the first cell that it enters, and a section is complete. Those use random scenes of every depth, with rays and boxes aimed at cells' faces, edges and corners.
-
-Most questions are answered by the quick searches in marching.stet, clearance.stet and slicing.stet, and nothing about those is proved. Tests compare them with the plain ones in rays.stet and regions.stet, on random scans, and test/quick_and_plain.stet does so on the chamber and the demo's tomb.
-
-It's also tested that a saved scan loads as it was, that any well-formed tree loads, that a flipped bit or a missing end is refused, and that repeated points take no more memory. test/large_scan.stet checks a scan of 15 million points. Other sums and indexes are checked at run time, and would panic rather than give a wrong answer.
+- That `each_cell` visits each of a box's cells once, the order of those and of a section's squares, and that an obstacle is the first of them.
+- A hit's `distance`, `cell_count`, `memory_size`, which point a refused batch names, and that a grid is the smallest that will do.
+- That the same cells always save as the same bytes, one for each occupied cube that's divided, and that a flipped bit or a missing end is refused.
+- That building and asking don't panic. The tests compare every answer with a plain list of cells, on random scenes of every depth and at the ends of the coordinates. test/large_scan.stet and test/quick_and_plain.stet run large scans in a real build, with its vectors and threads.
+- That building takes memory for the cells and not for the points. test/builder_memory.stet measures a Builder with 100 million points, with one long batch, and with points in a random order.
+- That the example above runs in another project, by test/user_program.sh.
