@@ -1,7 +1,6 @@
 // A slow and obvious version of the package, and random scenes to compare the two on. It keeps a
 // list of the occupied cells as boxes, and calls none of the package's logic.
 
-import arrays
 import random { Rng }
 import tomb_octree { Builder, Cuboid, Grid, Octree, Point }
 
@@ -40,8 +39,8 @@ pub fn share_space(a: Cuboid, b: Cuboid) -> Bool {
 
 // A cell's octants from the root down, which put cells in the tree's order.
 fn octants_to(cell: Cuboid, origin: Point, side: Int) -> List<Int> {
-  [x, y, z] =
-    arrays.map([0, 1, 2], axis => (coordinates(cell.low)[axis] - coordinates(origin)[axis]) / side)
+  low = cell.low
+  (x, y, z) = ((low.x - origin.x) / side, (low.y - origin.y) / side, (low.z - origin.z) / side)
   List.filled_by(21, step => {
     level = 20 - step
     (x >> level) % 2 + (y >> level) % 2 * 2 + (z >> level) % 2 * 4
