@@ -13,7 +13,23 @@ stet new . tool empty
 stet add "$package" field/tomb_octree
 rm -f src/main.tests
 cat > src/main.stet <<'END'
-import field/tomb_octree { Builder, Cuboid, Grid, Point, View }
+import field/tomb_octree { Builder, Cuboid, Direction, Grid, Octree, Point, Section, View }
+
+fn scanned(grid: Grid, points: [Point]) -> Octree {
+  claim if succeeds {
+    every point in points { result.occupies(point, 0) }
+  }
+
+  var builder = Builder(grid)
+  builder.add(points)
+  Octree.from_bytes(builder.finish().to_bytes())
+}
+
+fn is_wall(view: View, point: Point) -> Bool {
+  claim result == view.occupies(point)
+
+  view.is_occupied(point)
+}
 
 fn fits(view: View, crate: Cuboid) -> Bool {
   claim if result { not view.occupies(crate.low) }
@@ -21,10 +37,36 @@ fn fits(view: View, crate: Cuboid) -> Bool {
   view.is_clear(crate)
 }
 
+fn in_the_way(view: View, crate: Cuboid) -> Cuboid? {
+  claim if result is some(cell) { view.occupies(cell.low) }
+
+  view.obstacle(crate)
+}
+
+fn plan(view: View, height: Int) -> Section {
+  claim every square in result.squares { view.cuts_out(square, :z, height) }
+
+  view.cross_section(:z, height)
+}
+
+fn roof(view: View, eye: Point) -> Cuboid? {
+  claim if result is some(cell) { view.occupies(cell.low) }
+
+  view.cast(eye, Direction { x: 0, y: 0, z: 1 })?.cell
+}
+
+fn seen(view: View, eye: Point, target: Point) -> Cuboid? {
+  claim if result is some(cell) { view.occupies(cell.low) }
+
+  view.sight_line(eye, target)?.cell
+}
+
 fn main() {
-  grid = Grid.covering(Point(0, 0, 0), Point(50, 20, 15), cell_size: 10)
-  tree = Builder(grid).finish()
-  Console.print("{fits(tree.view(), grid.bounds())}")
+  (eye, wall) = (Point(0, 0, 0), Point(50, 20, 15))
+  tree = scanned(Grid.covering(eye, wall, cell_size: 10), [wall])
+  (view, crate) = (tree.view(), tree.grid.bounds())
+  Console.print("{is_wall(view, wall)} {fits(view, crate)} {in_the_way(view, crate) is none}")
+  Console.print("{plan(view, 15).side} {roof(view, eye) is none} {seen(view, eye, wall) is none}")
 }
 END
 
