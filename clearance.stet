@@ -153,13 +153,15 @@ simd fn are_clear(
       entry = entries[index]
       child = nodes.first_child(entry >> 8)
       occupied = nodes.grandchildren(entry >> 8, child)
-      inside = occupied & without(faces.cut, entry)
+      uncut = without(faces.cut, entry)
+      inside = occupied & uncut
       if inside != 0 {
-        proof uncut_cell_blocks(search, entry, level, faces, occupied, masks.first_set_bit(inside))
+        proof uncut_cell_blocks(search, entry, level, faces, uncut, occupied)
         return false
       }
 
-      overlapping = occupied & without(faces.missed, entry)
+      reached = without(faces.missed, entry)
+      overlapping = occupied & reached
       var rest = overlapping
       first = nodes.first_child(child)
       loop {
@@ -184,7 +186,7 @@ simd fn are_clear(
           path = masks.first_set_bit(rest)
           rest = masks.clear_first_set_bit(rest)
           node = first + (occupied & ((u64(1) << path) - 1)).count_ones()
-          proof makes_an_inner_entry(search, entry, level, faces, occupied, path, node)
+          proof makes_an_inner_entry(search, entry, level, faces, reached, occupied, path, node)
           entries[to + size] = node * 256 + (entry & faces.cut[path])
 
           size += 1
@@ -198,7 +200,7 @@ simd fn are_clear(
         size = 0
       }
 
-      proof only_overlapping_cells_block(search, entry, level, faces, occupied)
+      proof only_overlapping_cells_block(search, entry, level, faces, reached, occupied)
     }
 
     if size == 0 { return true }
@@ -293,8 +295,9 @@ inline fn are_octants_clear(
       search.is_blocked()
     }
 
-    proof octants_decide(search, entry, _level, faces)
-    found |= solid[nodes.occupied_octants(entry >> 8)] & without(faces.missed, entry)
+    reached = without(faces.missed, entry)
+    proof octants_decide(search, entry, _level, faces, reached)
+    found |= solid[nodes.occupied_octants(entry >> 8)] & reached
   }
 
   found == 0
@@ -325,8 +328,9 @@ inline fn are_bricks_clear(
     }
 
     occupied = nodes.grandchildren(entry >> 8, nodes.first_child(entry >> 8))
-    proof brick_decides(search, entry, _level, faces, occupied)
-    found |= occupied & without(faces.missed, entry)
+    reached = without(faces.missed, entry)
+    proof brick_decides(search, entry, _level, faces, reached, occupied)
+    found |= occupied & reached
   }
 
   found == 0
@@ -335,7 +339,7 @@ inline fn are_bricks_clear(
 // Returns the cells of a brick that have none of an entry's faces.
 inline fn without(faces: [u8; 64], entry: Entry) -> u64 {
   claim never panics
-  claim every path in 0..64 { has_bit(result, path) == (faces[path] & u8.wrap(entry) == 0) }
+  claim are_without(result, faces, entry)
 
   var both = [u8(0); 64]
   for k in 0..64 { both[k] = faces[k] & u8.wrap(entry) }

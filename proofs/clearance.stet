@@ -59,6 +59,12 @@ spec fn Search.is_on(self, entry: Int, level: Int) -> Bool {
   @tree.is_on(entry >> 8, level) and has_faces(@reaches, @cube_of(entry), u8(entry & 255))
 }
 
+// What `without` returns. Lemmas take its result and require this, since one that calls it can't be
+// proved in a program that imports the package.
+spec fn are_without(cells: u64, faces: [u8; 64], entry: Int) -> Bool {
+  every path in 0..64 { has_bit(cells, path) == (faces[path] & u8.wrap(entry) == 0) }
+}
+
 spec fn has_faces(reaches: Reaches, cube: Cube, faces: u8) -> Bool {
   every face in 0..6 {
     slack(reaches, cube, face) >= 0 and has_bit(faces, face) == (slack(reaches, cube, face) == 0)
@@ -218,17 +224,18 @@ proof fn uncut_cell_blocks(
   entry: Entry,
   level: NodeLevel,
   faces: Faces,
+  uncut: u64,
   brick: u64,
-  path: Int,
 ) {
   require search.tree.is_whole(),
     search.is_on(entry, level),
     are_faces_at(faces, search.reaches, level)
-  require search.tree.is_brick_of(brick, entry >> 8),
-    has_bit(brick & without(faces.cut, entry), path)
+  require are_without(uncut, faces.cut, entry)
+  require search.tree.is_brick_of(brick, entry >> 8), brick & uncut != 0
 
   claim search.is_blocked()
 
+  spec path = masks.first_set_bit(brick & uncut)
   trees.node_has_a_cube(search.tree, entry >> 8, level)
   trees.finds_inner_node(search.tree, entry >> 8, level, brick, path)
   faces_in_brick(search, entry, level, faces, path)
@@ -240,16 +247,17 @@ proof fn picks_overlapping(
   entry: Entry,
   level: NodeLevel,
   faces: Faces,
+  reached: u64,
   brick: u64,
   path: Int,
 ) {
   require search.is_on(entry, level), are_faces_at(faces, search.reaches, level)
+  require are_without(reached, faces.missed, entry)
   require search.tree.is_brick_of(brick, entry >> 8), 0 <= path < 64
 
   spec inner = search.cube_of(entry).grandchild(path)
 
-  claim has_bit(brick & without(faces.missed, entry), path)
-    == (search.tree.has(inner) and meets(search.reaches, inner))
+  claim has_bit(brick & reached, path) == (search.tree.has(inner) and meets(search.reaches, inner))
   claim inner.level == level - 2 and level <= search.tree.depth + 1
 
   trees.node_has_a_cube(search.tree, entry >> 8, level)
@@ -262,6 +270,7 @@ proof fn makes_an_inner_entry(
   entry: Entry,
   level: NodeLevel,
   faces: Faces,
+  reached: u64,
   brick: u64,
   path: Int,
   node: Int,
@@ -269,7 +278,8 @@ proof fn makes_an_inner_entry(
   spec tree = search.tree
 
   require search.is_on(entry, level), are_faces_at(faces, search.reaches, level)
-  require tree.is_brick_of(brick, entry >> 8), has_bit(brick & without(faces.missed, entry), path)
+  require are_without(reached, faces.missed, entry)
+  require tree.is_brick_of(brick, entry >> 8), has_bit(brick & reached, path)
   require node
     == tree.first_child(tree.first_child(entry >> 8))
       + (brick & ((u64(1) << path) - 1)).count_ones()
@@ -290,20 +300,22 @@ proof fn only_overlapping_cells_block(
   entry: Entry,
   level: NodeLevel,
   faces: Faces,
+  reached: u64,
   brick: u64,
 ) {
   require search.is_on(entry, level), are_faces_at(faces, search.reaches, level)
+  require are_without(reached, faces.missed, entry)
   require search.tree.is_brick_of(brick, entry >> 8)
 
   spec cube = search.cube_of(entry)
-  spec are_clear = search.are_taken_clear(entry, brick & without(faces.missed, entry), 0)
+  spec are_clear = search.are_taken_clear(entry, brick & reached, 0)
 
   claim if are_clear { not search.blocks(cube) }
 
   prove every cell: Cube {
     if search.is_obstacle(cell) and cube.holds(cell) { not are_clear }
   } by {
-    picks_overlapping(search, entry, level, faces, brick, cell.path_from(level))
+    picks_overlapping(search, entry, level, faces, reached, brick, cell.path_from(level))
     cubes.is_in_brick(cell, level)
     trees.ancestors_are_occupied(search.tree, cell, level - 2)
     ancestors_meet(search.reaches, cell, level - 2)
@@ -311,30 +323,46 @@ proof fn only_overlapping_cells_block(
   }
 }
 
-proof fn brick_decides(search: Search, entry: Entry, level: NodeLevel, faces: Faces, brick: u64) {
+proof fn brick_decides(
+  search: Search,
+  entry: Entry,
+  level: NodeLevel,
+  faces: Faces,
+  reached: u64,
+  brick: u64,
+) {
   require search.tree.is_whole(),
     search.is_on(entry, level),
     are_faces_at(faces, search.reaches, level)
+  require are_without(reached, faces.missed, entry)
   require search.tree.is_brick_of(brick, entry >> 8), has_whole_cells(search.reaches, level - 2)
 
-  spec found = brick & without(faces.missed, entry)
+  spec found = brick & reached
 
   claim if found == 0 { not search.blocks(search.cube_of(entry)) } else { search.is_blocked() }
 
   if found == 0 {
-    only_overlapping_cells_block(search, entry, level, faces, brick)
+    only_overlapping_cells_block(search, entry, level, faces, reached, brick)
   } else {
-    picks_overlapping(search, entry, level, faces, brick, masks.first_set_bit(found))
+    picks_overlapping(search, entry, level, faces, reached, brick, masks.first_set_bit(found))
     inside_cube_blocks(search, search.cube_of(entry).grandchild(masks.first_set_bit(found)))
   }
 }
 
-proof fn picks_in_octants(search: Search, entry: Entry, level: NodeLevel, faces: Faces, path: Int) {
+proof fn picks_in_octants(
+  search: Search,
+  entry: Entry,
+  level: NodeLevel,
+  faces: Faces,
+  reached: u64,
+  path: Int,
+) {
   require search.is_on(entry, level), are_faces_at(faces, search.reaches, level), 0 <= path < 64
+  require are_without(reached, faces.missed, entry)
 
   spec (cube, byte) = (search.cube_of(entry), search.tree.byte(entry >> 8))
 
-  claim has_bit(solid[byte] & without(faces.missed, entry), path)
+  claim has_bit(solid[byte] & reached, path)
     == (search.tree.has(cube.grandchild(path).parent())
       and meets(search.reaches, cube.grandchild(path)))
   claim cube.level == level and level <= search.tree.depth + 1
@@ -354,21 +382,28 @@ proof fn parent_meets(reaches: Reaches, cube: Cube) {
   }
 }
 
-proof fn octants_decide(search: Search, entry: Entry, level: NodeLevel, faces: Faces) {
+proof fn octants_decide(
+  search: Search,
+  entry: Entry,
+  level: NodeLevel,
+  faces: Faces,
+  reached: u64,
+) {
   require search.tree.is_whole(),
     search.is_on(entry, level),
     are_faces_at(faces, search.reaches, level)
+  require are_without(reached, faces.missed, entry)
   require has_whole_cells(search.reaches, level - 1)
 
   spec cube = search.cube_of(entry)
-  spec found = solid[search.tree.byte(entry >> 8)] & without(faces.missed, entry)
+  spec found = solid[search.tree.byte(entry >> 8)] & reached
 
   claim if found == 0 { not search.blocks(cube) } else { search.is_blocked() }
 
   prove every cell: Cube {
     if search.is_obstacle(cell) and cube.holds(cell) { found != 0 }
   } by {
-    picks_in_octants(search, entry, level, faces, cell.path_from(level))
+    picks_in_octants(search, entry, level, faces, reached, cell.path_from(level))
     cubes.is_in_brick(cell, level)
     trees.ancestors_are_occupied(search.tree, cell, level - 1)
     ancestors_meet(search.reaches, cell, level - 2)
@@ -376,7 +411,7 @@ proof fn octants_decide(search: Search, entry: Entry, level: NodeLevel, faces: F
 
   if found != 0 {
     spec inner = cube.grandchild(masks.first_set_bit(found))
-    picks_in_octants(search, entry, level, faces, masks.first_set_bit(found))
+    picks_in_octants(search, entry, level, faces, reached, masks.first_set_bit(found))
     parent_meets(search.reaches, inner)
     inside_cube_blocks(search, inner.parent())
   }

@@ -235,6 +235,8 @@ proof fn slabs_find_the_least_inset(brick: u64, face: Int, path: Int) {
     slab_has_its_layers(face, inset, path)
   }
 
+  // Without this step, a program that imports the package can't show that there's a cell to find.
+  prove brick & slabs[face][margin_of(brick, face)] != 0 by { cases face }
   bits.and_keeps_common_bits(brick, slabs[face][margin_of(brick, face)], found)
   slab_has_its_layers(face, margin_of(brick, face), found)
 }
