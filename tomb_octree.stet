@@ -324,6 +324,7 @@ pub spec fn View.cuts_out(self, square: Square, axis: Axis, at: Int) -> Bool {
 // start outside the grid.
 pub fn View.cast(self, start: Point, direction: Direction) -> Hit? {
   claim terminates
+  claim if result is some(hit) { @is_occupied_cell(hit.cell) }
   claim @is_first_hit(result, Ray {
     start,
     step: [direction.x, direction.y, direction.z],
@@ -331,13 +332,16 @@ pub fn View.cast(self, start: Point, direction: Direction) -> Hit? {
   })
 
   ray = Ray { start, step: [direction.x, direction.y, direction.z], is_endless: true }
-  marching.first_hit(@nodes, @air, @grid, @level, ray)
+  answer = marching.first_hit(@nodes, @air, @grid, @level, ray)
+  proof hit_is_an_occupied_cell(self, answer, ray)
+  answer
 }
 
 // Returns the first occupied cell on the line from `start` to `end`, including both ends, or none
 // if nothing is in the way. A line that ends on a scanned wall hits that wall.
 pub fn View.sight_line(self, start: Point, end: Point) -> Hit? {
   claim terminates
+  claim if result is some(hit) { @is_occupied_cell(hit.cell) }
   claim @is_first_hit(result, Ray {
     start,
     step: [end.x - start.x, end.y - start.y, end.z - start.z],
@@ -345,7 +349,9 @@ pub fn View.sight_line(self, start: Point, end: Point) -> Hit? {
   })
 
   ray = Ray { start, step: [end.x - start.x, end.y - start.y, end.z - start.z], is_endless: false }
-  marching.first_hit(@nodes, @air, @grid, @level, ray)
+  answer = marching.first_hit(@nodes, @air, @grid, @level, ray)
+  proof hit_is_an_occupied_cell(self, answer, ray)
+  answer
 }
 
 // timetables.stet spells this out in exact fractions.

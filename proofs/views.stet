@@ -150,6 +150,22 @@ proof fn cube_is_an_obstacle(
   }
 }
 
+proof fn hit_is_an_occupied_cell(view: View, answer: Hit?, ray: Ray) {
+  require view.is_first_hit(answer, ray)
+
+  claim if answer is some(hit) { view.is_occupied_cell(hit.cell) }
+
+  if answer is some(hit) {
+    prove every cube: Cube {
+      if cube.level == view.level and view.grid.is_box_of(hit.cell, cube) {
+        view.grid.cube_at(hit.cell.low, view.level) == cube
+      }
+    } by {
+      grids.box_holds_its_points(view.grid, hit.cell, cube, hit.cell.low)
+    }
+  }
+}
+
 proof fn point_has_a_path(grid: Grid, point: Point, path: u64) {
   claim snaps_to(grid, point, path)
     == (grid.bounds().contains(point)
