@@ -66,6 +66,11 @@ test "a line to a scanned point is stopped, and no later on a coarser level" (se
   }
 }
 
+test "a direction's numbers can come from outside, and one that's too large gives none" {
+  number = try each("1099511627777", "-2000000000000").to_int()
+  expect Direction.along(number, 0, 1) is none
+}
+
 test "a hit says where the wall is, and how far" {
   tree = small_scan([Point(35, 45, 5), Point(55, 75, 5)])
   hit = try tree.view().cast(Point(0, 1, 5), Direction { x: 3, y: 4, z: 0 })
