@@ -1,11 +1,11 @@
-// The harms that must never happen, as a conservator would put them. Each function scans any
-// points, saves the scan, loads it again and asks one question, with only the calls that a user
-// has.
+// The harms that must never happen, as a conservator would put them, with only the calls that a
+// user has. Most of the functions scan any points, save the scan, load it again and ask one
+// question.
 
 import ./grid { cube_holds_its_points, faces_are_inside, is_inside_with_its_cube }
 import ./rays { Ray }
 import ./timetables { Instant }
-import ./tomb_octree { Builder, Cuboid, Grid, Octree, Point, Square }
+import ./tomb_octree { Builder, Coordinate, Cuboid, Direction, Grid, Octree, Point, Square }
 
 // Two batches stand for any number.
 fn scanned_and_reloaded(grid: Grid, first: [Point], second: [Point]) -> Octree {
@@ -129,4 +129,17 @@ pub fn plan_shows_every_point_at_its_height(
   plan.squares.any(
     square => 0 <= point.x - square.across < plan.side and 0 <= point.y - square.up < plan.side
   )
+}
+
+// These are the calls that take a number that nothing has checked.
+pub fn no_number_from_outside_causes_a_crash(tree: Octree, x: Int, y: Int, z: Int, size: Int) {
+  claim never panics
+
+  _ = Direction.along(x, y, z)
+  _ = tree.view(level: size) catch _ {}
+  corner =
+    Point(Coordinate.of(x) else return, Coordinate.of(y) else return, Coordinate.of(z) else return)
+
+  _ = Cuboid.between(tree.grid.origin, corner)
+  _ = Grid.covering(tree.grid.origin, corner, cell_size: size) catch _ {}
 }
