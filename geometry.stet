@@ -17,9 +17,13 @@ internal spec fn Point.along(self, axis: Int) -> Int {
 // Only the ratios matter, so scale a direction in floats by a million or so, and round it.
 pub data Direction { x: Coordinate, y: Coordinate, z: Coordinate } where x != 0 or y != 0 or z != 0
 
-// Returns none if all three are 0.
-pub fn Direction.along(x: Coordinate, y: Coordinate, z: Coordinate) -> Direction? {
-  if x == 0 and y == 0 and z == 0 { none } else { Direction { x, y, z } }
+// Returns none if all three are 0, or if one is too large to be a coordinate.
+pub fn Direction.along(x: Int, y: Int, z: Int) -> Direction? {
+  claim (result is not none) == (0 < max(x.abs(), max(y.abs(), z.abs())) <= max_coordinate)
+  claim if result is some(direction) { direction.x == x and direction.y == y and direction.z == z }
+
+  if x == 0 and y == 0 and z == 0 { return none }
+  Direction { x: try Coordinate.of(x), y: try Coordinate.of(y), z: try Coordinate.of(z) }
 }
 
 // A box whose sides are parallel to the axes. It holds its low faces but not its high ones, so two
