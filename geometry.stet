@@ -34,6 +34,13 @@ pub data Cuboid { low: Point, high: Point }
 
 // Returns the box between two opposite corners, in either order, or none if it would be flat.
 pub fn Cuboid.between(a: Point, b: Point) -> Cuboid? {
+  // A box that came out too small could be called clear where the real one doesn't fit.
+  claim every point: Point {
+    (result is some(box) and box.contains(point)) == every axis in 0..3 {
+      (a.along(axis) <= point.along(axis)) != (b.along(axis) <= point.along(axis))
+    }
+  }
+
   if a.x == b.x or a.y == b.y or a.z == b.z { return none }
 
   Cuboid {
@@ -48,6 +55,11 @@ pub fn Cuboid.contains(self, point: Point) -> Bool {
 
 // Whether some point is in both boxes.
 pub fn Cuboid.overlaps(self, other: Cuboid) -> Bool {
+  claim result == any point: Point { @contains(point) and other.contains(point) }
+
+  spec corner = Point(max(@low.x, other.low.x), max(@low.y, other.low.y), max(@low.z, other.low.z))
+  prove (any point: Point { @contains(point) and other.contains(point) })
+    == (@contains(corner) and other.contains(corner))
   @low.x < other.high.x
     and other.low.x < @high.x
     and @low.y < other.high.y
