@@ -76,6 +76,17 @@ GridError is Shown {
 // Returns the smallest grid that starts at `lowest` and holds every point up to and including
 // `highest`. A scan's header usually gives those two.
 pub fn Grid.covering(lowest: Point, highest: Point, cell_size: Int) -> Grid fails GridError {
+  spec is_sensible = 1 <= cell_size <= max_coordinate
+    and every axis in 0..3 { lowest.along(axis) <= highest.along(axis) }
+
+  // It only fails if no grid would do, and none that's smaller than its own would.
+  claim succeeds
+    == (is_sensible
+      and any depth in min_depth..max_depth + 1 { can_cover(lowest, highest, cell_size << depth) })
+  claim if succeeds {
+    every depth in min_depth..result.depth { not can_cover(lowest, highest, cell_size << depth) }
+  }
+
   claim if succeeds { result.origin == lowest and result.cell_size == cell_size }
   claim if succeeds {
     result.bounds().contains(lowest) and result.bounds().contains(highest)
@@ -91,6 +102,13 @@ pub fn Grid.covering(lowest: Point, highest: Point, cell_size: Int) -> Grid fail
   }
 
   fail :too_many_cells
+}
+
+// Whether a cube that starts at `lowest` gets beyond `highest`, and stays within the coordinates.
+spec fn can_cover(lowest: Point, highest: Point, side: Int) -> Bool {
+  every axis in 0..3 {
+    highest.along(axis) < lowest.along(axis) + side <= max_coordinate
+  }
 }
 
 // Returns none if the grid would reach past the largest coordinate.
