@@ -72,10 +72,16 @@ pub fn Builder.new(grid: Grid) -> Builder {
   Builder { grid, cells: Collector() }
 }
 
-// Adds a batch of points, in any order. If one is outside the grid, none of them is added.
+// Adds a batch of points, in any order. If one is outside the grid, none of them is added, and
+// the failure names the first such point.
 pub fn Builder.add(edit self, points: [Point]) fails OutsideGrid {
   claim fails == points.any(point => not (old @grid).bounds().contains(point))
   claim if fails { identical(self, old self) }
+  claim if fails OutsideGrid(outside) {
+    points.find_where(point => not @grid.bounds().contains(point)) == outside.index
+      and points[outside.index] == outside.point
+  }
+
   claim if succeeds { @grid == old @grid and @scanned == old @scanned + points }
 
   // A short batch is checked as it's snapped. A long one has to be checked before it's divided.
@@ -235,6 +241,7 @@ pub fn View.cell_count(self) -> Size { @nodes.cell_counts[@level] }
 // Whether a point is in an occupied cell.
 pub fn View.is_occupied(self, point: Point) -> Bool {
   claim never panics
+  claim terminates
   claim result == @occupies(point)
 
   proof occupied_points_are_inside(self, point)
