@@ -45,7 +45,8 @@ Every position is a whole number of your scan's own unit, up to 2^40 either side
 
 - **A cell or a box holds its low faces, but not its high ones.** So a box may touch an occupied cell and be clear.
 - **Only surfaces are scanned.** A box that's wholly inside the rock, or outside the grid, is clear. Ask about places that you know are in the room.
-- **Choose cells that are wider than the points' spacing and error,** or use a coarser view. Otherwise walls have pinholes that a ray can pass through.
+- **Choose cells that are wider than the gap between diagonal neighbors in the scan, plus their error,** or use a coarser view. Otherwise walls have pinholes that a ray can pass through.
+- **Even then, a ray gets through a slanting wall if it exactly crosses an edge or a corner that's all that joins two of its cells.** That can happen on coarser views too, and round numbers make it likely. So turn such a direction by a hair, as in (1_000_001, 1_000_010, 100) for (1, 1, 0). To be sure of an open sight line, cast a ray like that along it.
 
 ## Size and speed
 The finest cells are bits in their parents' bytes, and only those bytes are saved. Three indexes are worked out from them when a tree is finished or loaded. Together they add about 13% for a scan of walls.
@@ -94,5 +95,6 @@ trees.stet says what a tree's bytes mean, and is the place to start reading the 
 - A hit's `distance`, `cell_count`, `memory_size`, which point a refused batch names, and that a grid is the smallest that will do.
 - That the same cells always save as the same bytes, one for each occupied cube that's divided, and that a flipped bit or a missing end is refused.
 - That building and asking don't panic. The tests compare every answer with a plain list of cells, on random scenes of every depth and at the ends of the coordinates. test/large_scan.stet and test/quick_and_plain.stet run large scans in a real build, with its vectors and threads.
+- That a closely scanned wall stops every ray that crosses no edge exactly.
 - That building takes memory for the cells and not for the points. test/builder_memory.stet measures a Builder with 100 million points, with one long batch, and with points in a random order.
 - That the example above runs in another project, by test/user_program.sh.
