@@ -57,6 +57,13 @@ test "a wall takes less than half a byte for each cell" {
   expect tree.memory_size() < points.size * 2 / 5
 }
 
+test "a tree's memory counts all of its bytes" (seed: Int) {
+  var rng = random.new(seed)
+  tree = random_scene(edit rng).tree
+  header_and_checksum = 45
+  expect tree.memory_size() > tree.to_bytes().size - header_and_checksum
+}
+
 test "a long batch is kept whole, or refused whole for its last point" {
   var points = List.filled_by(70_000, n => Point(n % 300, n / 300, 1))
   var builder = Builder(Grid.covering(Point(0, 0, 0), Point(511, 511, 511), 1))
