@@ -79,12 +79,13 @@ These are proved of the answers that a caller gets, for any scan and on every le
 - **A ray or a sight line reports the first occupied cell that it enters,** and none only if it enters none. The hit's `entry` is when it reaches that cell. timetables.stet states this in exact fractions.
 - **A cross-section has one square for each occupied cell that its plane cuts,** and no others.
 - A saved scan loads with the same grid and the same cells. Nothing loads but a whole tree with the right checksum, and no bytes can make loading panic or hang.
-- A batch is refused exactly when one of its points is outside the grid, and a refused batch changes nothing. A grid that's made for two corners holds them both.
+- A batch is refused exactly when one of its points is outside the grid, and a refused batch changes nothing. Its failure names the first such point.
+- A grid that's made for two corners is the smallest that holds them both, and is refused only if there's no such grid. `Cuboid.between` and `Direction.along` return just the box or the direction that they were asked for, whenever there is one.
 
 proved.stet joins these up, from the scanned points through a saved file to the answer: no level loses a point, a clear box holds none, no sight line passes through one, and a plan at a point's height shows it.
 
 Where the proofs stop:
-- **They're about calls that return.** Loading and `is_occupied` are proved not to panic. In building, saving and the other questions, sums and indexes are checked at run time, and would panic rather than give a wrong answer.
+- **They're about calls that return.** Loading, `is_occupied`, `view`, `Grid.covering`, `Cuboid.between` and `Direction.along` are proved not to panic. In building, saving and the other questions, sums and indexes are checked at run time, and would panic rather than give a wrong answer.
 - Every `while` and `loop` in the package is proved to end, and so is every question but `each_cell`, which runs your code. Nothing is proved about time or memory.
 - The checksum is std's CRC-32, which damage can match by chance.
 
@@ -92,9 +93,10 @@ trees.stet says what a tree's bytes mean, and is the place to start reading the 
 
 ## What's only tested
 - That `each_cell` visits each of a box's cells once, the order of those and of a section's squares, and that an obstacle is the first of them.
-- A hit's `distance`, `cell_count`, `memory_size`, which point a refused batch names, and that a grid is the smallest that will do.
+- A hit's `distance`, `cell_count`, `cell_size`, `memory_size`, and which error a refused grid or file gets.
 - That the same cells always save as the same bytes, one for each occupied cube that's divided, and that a flipped bit or a missing end is refused.
 - That building and asking don't panic. The tests compare every answer with a plain list of cells, on random scenes of every depth and at the ends of the coordinates. test/large_scan.stet and test/quick_and_plain.stet run large scans in a real build, with its vectors and threads.
 - That a closely scanned wall stops every ray that crosses no edge exactly.
 - That building takes memory for the cells and not for the points. test/builder_memory.stet measures a Builder with 100 million points, with one long batch, and with points in a random order.
 - That the example above runs in another project, by test/user_program.sh.
+- That another project can prove its own claims from these, by slow/user_claims.sh. The gate doesn't run that, so run it after changing a proof. Of a ray, such a project can rely on a hit being an occupied cell, but Stet won't prove its `claim terminates`.
