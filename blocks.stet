@@ -199,7 +199,6 @@ inline fn put_leaves(edit leaves: [u8], first: Size, cells: u64, octants: u8) {
 
   word = packed(cells, octants)
   leaves.store_le64(first, word)
-  prove every i in first..first + 8 { leaves[i] == byte_of(word, i - first) }
 }
 
 // Adds a block's cells to a bitmap, and returns the place of the next block.

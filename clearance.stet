@@ -116,6 +116,8 @@ simd fn are_clear(
   loop {
     invariant (from == 0 or from == batch_size) and 0 <= count <= batch_size
     invariant view_level < level <= first_level and level % 2 == 0
+
+    // Each entry is a node of this level, with the right bits for the faces that cut it.
     invariant search.are_on(entries, from, from + count, level)
     invariant if search.are_clear(entries, from, from + count) { is_clear }
     decreases level
@@ -165,6 +167,7 @@ simd fn are_clear(
       var rest = overlapping
       first = nodes.first_child(child)
       loop {
+        // The batch that's being filled is two levels down.
         invariant 0 <= size <= batch_size and search.are_on(entries, to, to + size, level - 2)
         invariant every i in from..from + count { entries[i] == opened[i] }
         invariant if search.are_clear(entries, to, to + size) {

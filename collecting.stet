@@ -105,6 +105,7 @@ fn Collector.make_patches(edit self) {
 
   share_out(positions, edit @workers[..count])
   for number in 0..count {
+    // The workers that are still to come have their patches.
     invariant every later in number..count {
       is_share(@workers[later].patch, positions, later, count)
     }

@@ -112,7 +112,6 @@ fn merged(page: Packed, entries: [Entry], patches: [Patch]) -> Packed {
     place = copy_blocks_before(path, page, place, edit out)
     spec copied = place.block
     if page.blocks.get(place.block)?.path == path { place = page.unpack(place, edit bitmap) }
-    proof unpacks_old_cells(page.content[copied..place.block], Unpacked { path, bitmap })
     at = unpack_same_paths(entries, at, patches, edit bitmap)
     spec added = Unpacked { path, bitmap }
     proof merges_one_path(
@@ -235,9 +234,6 @@ fn push_divided(edit pages: List<Page>, take page: Page, page_size: Size) {
     first_path = if part == 0 { page.first_path } else { page.packed.blocks[from.block].path }
     var piece = Page { first_path }
     piece.packed.extend(page.packed, from, to)
-    prove is_below(content[..from.block], first_path) and can_follow(pages, first_path)
-    proof cuts_a_piece(page, piece, from.block, to.block)
-    proof adds_a_page(pages, piece)
     pages.push(piece)
     from = to
   }

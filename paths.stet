@@ -85,7 +85,6 @@ pub proof fn extends_a_path(path: u64, tree: Tree, node: Int, level: Int, octant
   claim is_path((path <<% 3) | u64(octant), tree, tree.child(node, octant), level - 1)
 
   spec longer = (path <<% 3) | u64(octant)
-  shift_of_sum(3, 3 * (tree.depth - level))
   last_step_is_the_octant(longer, level - 1)
 }
 

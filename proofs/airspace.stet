@@ -282,7 +282,6 @@ proof fn numbers_a_group(tree: Tree, outer: Cube, path: Int) {
   if outer.level <= tree.depth + 1 {
     trees.finds_grandchild(tree, outer, brick, path)
   } else {
-    trees.finds_root(tree)
     if tree.has(cube) { trees.is_in_the_grid(tree, cube) }
   }
 }
@@ -407,7 +406,6 @@ proof fn group_finds_a_node(air: Airspace, tree: Tree, cube: Cube) {
     == tree.node_of(cube)
 
   spec outer = cube.parent().parent()
-  prove air.size().has(spot_of(air.low, cube))
   prove size_of(air.group_counts).has(group_of(air.low, cube))
   prove group_at(air.low, air.level, group_of(air.low, cube)) == outer
   spec group = air.groups[index]

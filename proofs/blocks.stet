@@ -367,7 +367,6 @@ pub proof fn blocks_make_a_row(all: [Block], content: [Unpacked], level: Int) {
     block_makes_a_row(all[last], added, level)
     starts_on_bricks(added.bitmap, all[last].bricks)
     rows_join(earlier, [added])
-    prove content == earlier + [added]
     rows.joins_rows(
       row_of(earlier, level),
       paths_of(earlier, level + 1),

@@ -222,10 +222,7 @@ proof fn adds_an_ancestor(
   upper_paths_are_in_order(earlier, previous, level + 1)
 
   prove (parents.last() == child / 8) == (path >> (shift + 3) == previous >> (shift + 3))
-  prove bit == u8(1) <<% (child % 8)
   rows.adds_a_child(row, parents, children, child)
-
-  unfold paths_on(all, level + 1)
 }
 
 spec fn blocks_of(all: [Page]) -> [Block] {
@@ -285,7 +282,6 @@ proof fn pages_make_a_tree(all: [Page], upper: [List<u8>], depth: Depth, bytes: 
   }
 
   prove bytes == stacked(draft.rows, 0)
-  prove draft.paths[0] == paths_of(content, 0)
   prove every cell: u64 { draft.paths[0].has(cell) == holds(content, cell) } by {
     blocks.lowest_paths_are_the_cells(content, cell)
   }

@@ -396,7 +396,6 @@ proof fn moves_a_byte(byte: u8, brick: u64, mirror: Int, path: Int) {
   claim if path < 8 { ones_below(brick, bit) == ones_below(byte, octant) }
 
   spec moved = u64(byte) <<% (8 * mirror)
-  prove has_bit(moved, bit) == (path < 8 and has_bit(byte, octant)) by bits
   prove if path < 8 {
     (moved & ((u64(1) << bit) - 1)).count_ones()
       == (u64(byte) & ((u64(1) << octant) - 1)).count_ones()

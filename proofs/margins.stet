@@ -197,7 +197,6 @@ pub proof fn reads_margin(layer: Layer, tree: Tree, level: Int, node: Int, face:
     == gap(tree, tree.cube_of(node), face) >> unit_of(level)
 
   trees.node_has_a_cube(tree, node, level)
-  prove layer.bytes[at + face] == margin(tree, node, face)
 }
 
 proof fn nearest_brick_is_occupied(tree: Tree, node: Int, level: Int, brick: u64, face: Int) {
@@ -236,8 +235,7 @@ proof fn slabs_find_the_least_inset(brick: u64, face: Int, path: Int) {
   }
 
   // Without this step, a program that imports the package can't show that there's a cell to find.
-  prove brick & slabs[face][margin_of(brick, face)] != 0 by { cases face }
-  bits.and_keeps_common_bits(brick, slabs[face][margin_of(brick, face)], found)
+  prove brick & slabs[face][margin_of(brick, face)] != 0
   slab_has_its_layers(face, margin_of(brick, face), found)
 }
 

@@ -61,21 +61,6 @@ pub proof fn adds_a_page(pages: [Page], page: Page) {
   }
 }
 
-proof fn cuts_a_piece(page: Page, piece: Page, from: Int, to: Int) {
-  spec content = page.packed.content
-
-  require page.is_in_order(),
-    0 <= from <= to <= content.size,
-    piece.packed.content == content[from..to]
-  require piece.first_path == page.first_path
-    or (from < to and piece.first_path == content[from].path)
-
-  claim piece.is_in_order() and content[..to] == content[..from] + piece.packed.content
-  claim every path: u64 {
-    if path >= page.first_path and is_below(content[..to], path) { piece.ends_by(path) }
-  }
-}
-
 pub proof fn content_is_sorted(pages: [Page], limit: u64) {
   require are_in_order(pages)
   decreases pages.size
@@ -216,15 +201,6 @@ proof fn unpacks_an_entry(before: Bitmap, after: Bitmap, entry: Entry, patches: 
     Unpacked { path: entry.path, bitmap: after }.has(cell)
       == (Unpacked { path: entry.path, bitmap: before }.has(cell) or entry.has(patches, cell))
   }
-}
-
-proof fn unpacks_old_cells(kept: [Unpacked], block: Unpacked) {
-  require kept.size == 0 or (kept.size == 1 and kept[0].path == block.path)
-  require every path in 0..4096 {
-    has_cell(block.bitmap, path) == (kept.size == 1 and has_cell(kept[0].bitmap, path))
-  }
-
-  claim every cell: u64 { block.has(cell) == holds(kept, cell) }
 }
 
 // A page's blocks are copied from `first_block` to `copied`, and unpacked from there to

@@ -64,7 +64,6 @@ proof fn picks_a_cell(
   spec factor = 1 << (scale + halvings)
   prove i < 4 and j < 4 and -small_a < lead < small_b
   scales_the_spans(spans[a], spans[b], scale, halvings)
-  multiply_both_sides(small_a << halvings, spans[a], 1 << scale)
   prove small_a * factor == spans[a] << scale and small_b * factor == spans[b] << scale
 
   wrapping_shift_multiplies(difference, scale + halvings)

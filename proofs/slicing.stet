@@ -153,7 +153,6 @@ pub proof fn lists_just_the_cut_cubes(sheet: Sheet) {
   } by {
     if sheet.cuts(cube) { trees.is_in_the_grid(sheet.tree, cube) }
     if sheet.tree.byte(0) != 0 { lists_each_cube_once(sheet, cube) }
-    count_of_positive(found, cube)
   }
 
   prove every j in 0..found.size {
@@ -176,8 +175,6 @@ proof fn lists_each_cube_once(sheet: Sheet, cube: Cube) {
       cubes.is_in_brick(cube, level + 2)
       trees.ancestors_are_occupied(tree, cube, level + 2)
     }
-  } else {
-    if sheet.cuts(cube) and level == tree.depth { trees.is_in_the_grid(tree, cube) }
   }
 }
 

@@ -205,7 +205,6 @@ proof fn compares_an_axis(times: Timetable, time: Instant, cube: Cube, axis: Int
     crosses_a_plane(times, time, beyond, axis)
   } else {
     scaling_keeps_order(gap, 0, pace)
-    scaling_keeps_order(beyond, 0, time.under)
   }
 }
 
@@ -218,7 +217,6 @@ proof fn ticks_are_exact(times: Timetable, time: Instant, cube: Cube) {
   claim is_in(times.ray, time, times.grid, cube) == (times.enter(cube) <= tick < times.leave(cube))
 
   compares_a_tick(time, scale_of(times.ray), scale_of(times.ray))
-  scaling_keeps_order(time.over, time.under, scale_of(times.ray))
   compares_an_axis(times, time, cube, 0)
   compares_an_axis(times, time, cube, 1)
   compares_an_axis(times, time, cube, 2)

@@ -109,7 +109,6 @@ pub proof fn node_has_a_cube(tree: Tree, node: Int, level: Int) {
 
   if level <= tree.depth {
     spec parent = tree.parent_of(node, node - 1)
-    children_are_in_order(tree, tree.start(level), node)
     children_are_in_order(tree, parent + 1, tree.start(level + 1))
     children_are_in_order(tree, tree.start(level), parent)
     node_has_a_cube(tree, parent, level + 1)

@@ -73,7 +73,7 @@ proof fn cut_cube_holds_a_point(
 
   trees.is_in_the_grid(sheet.tree, cube)
   grids.faces_are_inside(grid, cube, 0)
-  grids.faces_are_inside(grid, cube, 1)
+  grids.faces_are_inside(grid, cube, 1)  // The cube's faces have to be valid coordinates.
   spec point = Point(
     if axis is :x { spot.x } else { grid.face(cube, 0) },
     if axis is :y { spot.y } else { grid.face(cube, 1) },
