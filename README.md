@@ -46,7 +46,7 @@ Every position is a whole number of your scan's own unit, up to 2^40 either side
 - **A cell or a box holds its low faces, but not its high ones.** So a box may touch an occupied cell and be clear.
 - **Only surfaces are scanned.** A box that's wholly inside the rock, or outside the grid, is clear. Ask about places that you know are in the room.
 - **Choose cells that are wider than the gap between diagonal neighbors in the scan, plus their error,** or use a coarser view. Otherwise walls have pinholes that a ray can pass through.
-- **Even then, a ray gets through a slanting wall if it exactly crosses an edge or a corner that's all that joins two of its cells.** That can happen on coarser views too, and round numbers make it likely. So turn such a direction by a hair, as in (1_000_001, 1_000_010, 100) for (1, 1, 0). To be sure of an open sight line, cast a ray like that along it.
+- **Even then, a ray gets through a slanting wall if it exactly crosses an edge or a corner that's all that joins two of its cells.** That can happen on coarser views too, and round numbers make it likely. So turn such a direction by a hair, as in (1_000_001, 1_000_010, 100) for (1, 1, 0). To check an open sight line, cast a ray like that along it.
 
 ## Size and speed
 The finest cells are bits in their parents' bytes, and only those bytes are saved. Three indexes are worked out from them when a tree is finished or loaded. Together they add about 13% for a scan of walls.
@@ -80,7 +80,7 @@ These are proved of the answers that a caller gets, for any scan and on every le
 - **A cross-section has one square for each occupied cell that its plane cuts,** and no others.
 - A saved scan loads with the same grid and the same cells. Nothing loads but a whole tree with the right checksum, and no bytes can make loading panic or hang.
 - A batch is refused exactly when one of its points is outside the grid, and a refused batch changes nothing. Its failure names the first such point.
-- A grid that's made for two corners is the smallest that holds them both, and is refused only if there's no such grid. `Cuboid.between` and `Direction.along` return just the box or the direction that they were asked for, whenever there is one.
+- A grid that's made for two corners is the smallest that starts at the lowest and holds them both, and is refused only if there's no such grid. `Cuboid.between` and `Direction.along` return just the box or the direction that they were asked for, whenever there is one.
 
 proved.stet joins these up, from the scanned points through a saved file to the answer: no level loses a point, a clear box holds none, no sight line passes through one, and a plan at a point's height shows it.
 
