@@ -53,13 +53,12 @@ test "a closely scanned wall stops every ray that crosses no edge exactly" (seed
   }
 }
 
-// NOTES.md asks the owner whether this should change.
-test "a ray that exactly crosses the edge between two cells of a slanting wall gets through" {
+test "a ray that exactly crosses the edge between two cells of a slanting wall is stopped" {
   tree = Slope { height: 0, along_x: -spacing, along_y: 0 }.scan()
   view = tree.view(each(0..=2))
   start = Point(80, 5, 40)
   expect view.is_occupied(Point(19, 5, -20)) and view.is_occupied(Point(20, 5, -21))
-  expect view.cast(start, Direction { x: -1, y: 0, z: -1 }) is none
-  expect view.sight_line(start, Point(-40, 5, -80)) is none
+  expect view.cast(start, Direction { x: -1, y: 0, z: -1 }) is not none
+  expect view.sight_line(start, Point(-40, 5, -80)) is not none
   expect view.cast(start, nudged(-1, 0, -1)) is not none
 }

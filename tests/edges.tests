@@ -1,0 +1,81 @@
+// Which cells a ray enters where it crosses an edge or a corner exactly.
+
+import tomb_octree { Cuboid, Direction, Hit, Octree, Point, max_coordinate }
+import ./plain { cube, small_scan }
+
+// A wall at 45°, with a point at every unit. Its cells meet only along their edges.
+fn slanting_wall() -> Octree {
+  small_scan(List.filled_by(80 * 80, n => Point(n % 80, 79 - n % 80, n / 80)))
+}
+
+// Whether a ray hits a cell, with an entry of `over / under` in any terms.
+fn hits(found: Hit?, cell: Cuboid, over: Int, under: Int) -> Bool {
+  hit = found else return false
+  hit.cell == cell and i128(hit.entry.numerator) * under == i128(over) * hit.entry.denominator
+}
+
+test "a slanting wall blocks a sight line through an edge, from both sides and on each level" {
+  tree = slanting_wall()
+  level = each(0..=2)
+  cell = [cube(40, 30, 30, 10), cube(40, 20, 20, 20), cube(40, 0, 0, 40)][level]
+  expect hits(tree.view(level).sight_line(Point(10, 10, 35), Point(70, 70, 35)), cell, 1, 2)
+  expect hits(tree.view(level).sight_line(Point(70, 70, 35), Point(10, 10, 35)), cell, 1, 2)
+}
+
+test "a ray that's stopped at an edge has that edge's entry and distance" {
+  tree = slanting_wall()
+  hit = try tree.view().cast(Point(10, 10, 35), Direction { x: 1, y: 1, z: 0 })
+  expect hits(hit, cube(40, 30, 30, 10), 30, 1)
+  expect hit.distance.to_fixed(2) == "42.43"
+}
+
+test "a line enters just one of the two cells that it touches at an edge, whichever way it goes" {
+  (low, high) = (Point(10, 10, 35), Point(70, 70, 35))
+  (start, end) = each((low, high), (high, low))
+  (entered, touched) = (small_scan([Point(45, 35, 35)]), small_scan([Point(35, 45, 35)]))
+  expect hits(entered.view().sight_line(start, end), cube(40, 30, 30, 10), 1, 2)
+  expect touched.view().sight_line(start, end) is none
+}
+
+test "a line that rises through a corner crosses x, then y, then z" {
+  point = Point(each(35, 45), each(35, 45), each(35, 45))
+  tree = small_scan([point])
+  entered = [Point(35, 35, 35), Point(45, 35, 35), Point(45, 45, 35), Point(45, 45, 45)]
+  is_blocked = tree.view().sight_line(Point(10, 10, 10), Point(70, 70, 70)) is not none
+  expect is_blocked == entered.has(point)
+}
+
+test "at a corner, a line rises before it falls, and falls along z before y" {
+  (start, end) = (Point(10, 70, 70), Point(70, 10, 10))
+  point = Point(each(35, 45), each(35, 45), each(35, 45))
+  tree = small_scan([point])
+  entered = [Point(35, 45, 45), Point(45, 45, 45), Point(45, 45, 35), Point(45, 35, 35)]
+  expect (tree.view().sight_line(start, end) is not none) == entered.has(point)
+}
+
+test "of two occupied cells that a line enters at one corner, it reports the first" {
+  tree = small_scan([Point(45, 45, 35), Point(45, 35, 35)])
+  found = tree.view().sight_line(Point(10, 70, 70), Point(70, 10, 10))
+  expect hits(found, cube(40, 40, 30, 10), 1, 2)
+}
+
+test "a crossing at the very start or end counts if it's between the start's cell and the end's" {
+  tree = small_scan([Point(45, 35, 35)])
+  (view, edge, cell) = (tree.view(), Point(40, 40, 35), cube(40, 30, 30, 10))
+  expect hits(view.sight_line(Point(10, 10, 35), edge), cell, 1, 1)
+  falling = try view.cast(edge, Direction { x: -1, y: -1, z: 0 })
+  expect falling.cell == cell and falling.distance == 0.0
+  expect view.cast(edge, Direction { x: 1, y: 1, z: 0 }) is none
+}
+
+test "a line that skims the top of a floor is open" {
+  tree = small_scan(List.filled_by(80 * 80, n => Point(n % 80, n / 80, 5)))
+  expect tree.view().sight_line(Point(0, 0, 10), Point(70, 70, 10)) is none
+}
+
+test "a slanting wall stops a ray with the largest numbers" {
+  far = max_coordinate
+  tree = slanting_wall()
+  found = tree.view().cast(Point(-far, -far, 35), Direction { x: far, y: far, z: 0 })
+  expect hits(found, cube(40, 30, 30, 10), far + 40, far)
+}
