@@ -75,6 +75,18 @@ pub spec fn Cube.at_level(self, level: Int) -> Cube {
 
 pub spec fn Cube.holds(self, inner: Cube) -> Bool { inner.at_level(@level) == self }
 
+pub spec fn Cube.shares_a_face(self, other: Cube) -> Bool {
+  @level == other.level and (@x - other.x).abs() + (@y - other.y).abs() + (@z - other.z).abs() == 1
+}
+
+// Whether these cubes lead from one to another, through one face at a time.
+pub spec fn is_way(way: [Cube], from: Cube, to: Cube) -> Bool {
+  way.size > 0
+    and way[0] == from
+    and way[way.size - 1] == to
+    and every at in 1..way.size { way[at - 1].shares_a_face(way[at]) }
+}
+
 pub proof fn is_in_brick(cube: Cube, level: Int) {
   require level >= cube.level + 2
 

@@ -2,6 +2,7 @@
 // user has. Most of the functions scan any points, save the scan, load it again and ask one
 // question.
 
+import ./cubes { Cube, is_way }
 import ./grid { cube_holds_its_points, faces_are_inside, is_inside_with_its_cube }
 import ./rays { Ray }
 import ./timetables { Instant }
@@ -99,6 +100,27 @@ spec fn is_part_way(point: Point, part: Instant, start: Point, end: Point) -> Bo
     and (point.x - start.x) * part.under == (end.x - start.x) * part.over
     and (point.y - start.y) * part.under == (end.y - start.y) * part.over
     and (point.z - start.z) * part.under == (end.z - start.z) * part.over
+}
+
+// A sight line is only open if there's a way between its ends, from cell to cell through faces,
+// that meets no scanned point's cell.
+pub fn nobody_sees_through_a_wall(
+  grid: Grid,
+  first: [Point],
+  second: [Point],
+  level: Int,
+  start: Point,
+  end: Point,
+) -> Bool {
+  claim if succeeds and result {
+    any way: [Cube] {
+      is_way(way, grid.cube_at(start, level), grid.cube_at(end, level))
+        and every point in first + second { not way.has(grid.cube_at(point, level)) }
+    }
+  }
+
+  tree = scanned_and_reloaded(grid, first, second)
+  tree.view(level).sight_line(start, end) is none
 }
 
 pub fn plan_shows_every_point_at_its_height(
