@@ -1,19 +1,22 @@
 # Notes
 
 ## Open questions about the spec
-- **Is space that was never scanned clear?** The spec only speaks of occupied cells, so it is. A scan records surfaces, so a box that's wholly inside the rock, or outside the grid, is called clear too. Telling air from unknown would need the scanner's positions, and more than one bit for a cell.
-- **Does a ray enter a cell that it only touches?** The spec doesn't say. Here each point of space is in exactly one cell, the one that it would be snapped to, and a ray enters the cells that its points are in. So a ray never misses a scanned point that lies on it, but it can pass between two cells that meet only along an edge, if it crosses that edge exactly. **That lets a ray through a fully scanned wall.** Take one at 45°, with points 2 to 9 mm apart and cells of 10 mm. Up to 1 in 2,000 random sight lines get through it, and so do 17 to 50% of the rays that are cast straight at it from round positions. The alternative is to count a touch as a hit. That would close those gaps, but a ray would report a cell that it never enters, and a line that only skims a floor would be blocked.
+None.
 
 ## Rules that must always hold
 1. Every point that I scanned is in an occupied cell, and no other cell is occupied. A point that can't be kept is refused, and never dropped.
 2. A box is called clear exactly when it overlaps no occupied cell.
-3. A ray reports the first occupied cell that it enters, and rounding never changes the answer.
+3. A ray reports the first occupied cell that it enters, and rounding never changes the answer. It goes from cell to cell through one face at a time, in the order that README.md gives.
 4. A coarser view may add bulk, but it never loses anything that was scanned.
 5. A cross-section shows all of the occupied cells that its plane cuts, and no others.
 6. The tree takes one byte for each occupied cube that's divided, with no links. Whatever speeds up a search is worked out from those bytes, is never saved, and changes no answer. Building the tree takes memory for the occupied cells, and not for the points.
 7. A saved scan loads as it was, and a damaged one is refused.
+8. If every way from one point to another, going from cell to cell through faces, meets an occupied cell, then the sight line between them is blocked, whatever their numbers are.
+9. A sight line is open from A to B exactly when it's open from B to A.
+10. A ray never misses a scanned point that lies on it, and a coarser view never stops it later than a finer one does.
 
 ## Other rules
+- Space that was never scanned is clear, both inside the rock and outside the grid.
 - A grid is a cube that starts at the scan's lowest corner, and is 4, 8, 16 or more cells on a side. It takes any point in that cube, even one past the `highest` that it was made for. It's refused if the whole cube doesn't fit within the coordinates, even if the scan does.
 - A box's sides are parallel to the axes, and it can't be flat.
 - A ray that starts in an occupied cell hits that cell, at a distance of 0. A sight line that ends in one is blocked by it, so use `hit.cell.contains(end)` to see if that's all that was in the way.

@@ -46,7 +46,15 @@ Every position is a whole number of your scan's own unit, up to 2^40 either side
 - **A cell or a box holds its low faces, but not its high ones.** So a box may touch an occupied cell and be clear.
 - **Only surfaces are scanned.** A box that's wholly inside the rock, or outside the grid, is clear. Ask about places that you know are in the room.
 - **Choose cells that are wider than the gap between diagonal neighbors in the scan, plus their error,** or use a coarser view. Otherwise walls have pinholes that a ray can pass through.
-- **Even then, a ray gets through a slanting wall if it exactly crosses an edge or a corner that's all that joins two of its cells.** That can happen on coarser views too, and round numbers make it likely. So turn such a direction by a hair, as in (1_000_001, 1_000_010, 100) for (1, 1, 0). To check an open sight line, cast a ray like that along it.
+
+### Which cells a ray enters
+A ray goes from cell to cell through one face at a time, so it can't slip between two cells of a wall that meet only at an edge or a corner. Where it crosses an edge or a corner exactly, it crosses those two or three faces one after another, at the same distance:
+1. those on axes along which it rises: x, then y, then z;
+2. then those on axes along which it falls: z, then y, then x.
+
+It enters each cell that this takes it through, and reports the first that's occupied, with the `entry` and `distance` of the edge or corner. It doesn't enter the other cells that it touches there. This is the same on every level, and at the grid's own faces.
+- A ray begins in the cell that holds its start, and a sight line finishes in the cell that holds its end. The crossings that take it from one to the other count, even at the very start or end.
+- A ray that runs along a face or an edge, without crossing it, is in the higher cell. So a line that skims the top of a floor is open.
 
 ## Size and speed
 The finest cells are bits in their parents' bytes, and only those bytes are saved. Three indexes are worked out from them when a tree is finished or loaded. Together they add about 13% for a scan of walls.
@@ -96,7 +104,7 @@ trees.stet says what a tree's bytes mean, and is the place to start reading the 
 - A hit's `distance`, `cell_count`, `cell_size`, `memory_size`, and which error a refused grid or file gets.
 - That the same cells always save as the same bytes, one for each occupied cube that's divided, and that a flipped bit or a missing end is refused.
 - That building and asking don't panic. The tests compare every answer with a plain list of cells, on random scenes of every depth and at the ends of the coordinates. test/large_scan.stet and test/quick_and_plain.stet run large scans in a real build, with its vectors and threads.
-- That a closely scanned wall stops every ray that crosses no edge exactly.
+- That a closely scanned wall has no pinholes, and so stops every ray.
 - That building takes memory for the cells and not for the points. test/builder_memory.stet measures a Builder with 100 million points, with one long batch, and with points in a random order.
 - That the example above runs in another project, by test/user_program.sh.
 - That another project can prove its own claims from these, by slow/user_claims.sh. The gate doesn't run that, so run it after changing a proof. Of a ray, such a project can rely on a hit being an occupied cell, but Stet won't prove its `claim terminates`.

@@ -9,7 +9,7 @@ import ./cubes { Cube }
 import ./geometry { Cuboid, Point }
 import ./grid { CellSize, Grid }
 import ./paths { Octant }
-import ./rays { Fraction, Hit, Offset, Ray }
+import ./rays { Fraction, Hit, Offset, Ray, crossing_ticks, ticks_per_moment }
 import ./timetables {
   PerAxis, Timetable, is_entry, is_latest, other_speeds, scale_of, speed_of, step_of,
 }
@@ -17,10 +17,10 @@ import ./trees { Tree }
 
 part proofs/courses
 
-pub type Time = Int where -(1 << 61) <= it <= 1 << 61
+pub type Time = Int where -(3 << 60) <= it <= 3 << 60
 
 // How long a ray takes to cross a cell along one axis. It's short enough for any plane of the map.
-pub type Span = Int where 2 <= it < 1 << 53
+pub type Span = Int where 2 <= it < 3 << 53
 
 pub data Course {
   falls: [Bit; 3],
@@ -61,13 +61,18 @@ internal inline fn Course.of(ray: Ray, air: Airspace, times: ProofOnly<Timetable
 
   prove farthest == farthest_of(ray, air) and fastest == fastest_of(ray)
 
-  // A time is twice the product of a distance and two speeds, or of two distances and a speed.
+  // A time is six times the product of a distance and two speeds, or of two distances and a speed.
   (distance_bits, speed_bits) = (farthest.bit_width() + 1, fastest.bit_width())
   if distance_bits + max(distance_bits, speed_bits) + speed_bits > 59 { return none }
 
   // A line that's longer than any of those distances leaves the map before it ends.
   is_endless = ray.is_endless or speed_bits > distance_bits
-  var exit: Time = if is_endless { 1 << 61 } else { 2 * speeds[0] * speeds[1] * speeds[2] + 1 }
+  var exit: Time = if is_endless {
+    3 << 60
+  } else {
+    ticks_per_moment * speeds[0] * speeds[1] * speeds[2] + 1
+  }
+
   spec end = exit
   var near: [Time; 3] = [0; 3], spans: [Span; 3] = [2; 3]
   for axis in 0..3 {
@@ -78,10 +83,11 @@ internal inline fn Course.of(ray: Ray, air: Airspace, times: ProofOnly<Timetable
 
     // As in rays.stet, a ray that stands still along an axis is treated as very slow.
     others = speeds[(axis + 1) % 3] * speeds[(axis + 2) % 3]
-    per_unit = 2 * if ray.step[axis] == 0 { fastest << distance_bits } else { others }
-    prove per_unit == 2 * times.pace.along(axis)
+    pace = if ray.step[axis] == 0 { fastest << distance_bits } else { others }
+    per_unit = ticks_per_moment * pace
+    prove per_unit == 6 * times.pace.along(axis)
     proof times_an_axis(times, air, falls, axis)
-    near[axis] = per_unit * gaps[axis] + falls[axis]
+    near[axis] = per_unit * gaps[axis] + crossing_ticks[axis][falls[axis]]
     spans[axis] = try Span.of(per_unit * air.side)
     exit = min(exit, near[axis] + air.counts[axis] * spans[axis])
   }
@@ -144,7 +150,7 @@ internal inline fn Course.hit(
 
   var latest = 0, numerator = 0, denominator = 1, squared_length = 0.0
   for axis in 0..3 {
-    invariant latest * denominator == numerator * scale_of(ray)
+    invariant latest * denominator == numerator * 6 * scale_of(ray)
     invariant is_latest(numerator, denominator, ray, cell, axis)
 
     gap = @gaps[axis] + inset[axis]
@@ -153,11 +159,13 @@ internal inline fn Course.hit(
     speed = ray.step[axis].abs()
     squared_length += F64(speed) * F64(speed)
 
-    // It enters by the last face that it crosses, or by the first of those if there's a tie.
-    is_later = near[axis] >> 1 > latest
+    // The entry is the moment of its last crossing, in the terms of the first axis that has one
+    // then.
+    moment = near[axis] - crossing_ticks[axis][@falls[axis]]
+    is_later = moment > latest
     numerator = replaced_if(is_later, numerator, gap)
     denominator = replaced_if(is_later, denominator, speed)
-    latest = max(latest, near[axis] >> 1)
+    latest = max(latest, moment)
   }
 
   Hit {

@@ -5,7 +5,7 @@
 import ./cubes { Cube, is_way }
 import ./grid { cube_holds_its_points, faces_are_inside, is_inside_with_its_cube }
 import ./rays { Ray }
-import ./timetables { Instant }
+import ./timetables { Instant, at_the_point }
 import ./tomb_octree { Builder, Coordinate, Cuboid, Direction, Grid, Octree, Point, Square }
 
 // Two batches stand for any number.
@@ -97,6 +97,7 @@ spec fn lies_between(point: Point, start: Point, end: Point) -> Bool {
 spec fn is_part_way(point: Point, part: Instant, start: Point, end: Point) -> Bool {
   0 <= part.over <= part.under
     and part.under > 0
+    and part.turns == at_the_point
     and (point.x - start.x) * part.under == (end.x - start.x) * part.over
     and (point.y - start.y) * part.under == (end.y - start.y) * part.over
     and (point.z - start.z) * part.under == (end.z - start.z) * part.over

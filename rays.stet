@@ -6,8 +6,9 @@
 // order exactly. The axes along which the ray falls are mirrored, so that it always goes from a
 // cube's low octants to its high ones.
 //
-// A cell holds its low faces, so a rising ray is in the next cell as soon as it reaches the plane,
-// and a falling one just afterward. So times are doubled, and falling crossings get the odd ones.
+// At an edge or a corner, a ray crosses two or three planes at the same moment, and takes them one
+// after another. So times are also multiplied by six, and each way of crossing a plane gets one of
+// a moment's six ticks. No two crossings then have the same time.
 
 import ./bits
 import ./cubes { Cube }
@@ -33,6 +34,13 @@ pub data Ray { start: Point, step: [Offset; 3], is_endless: Bool }
 pub spec fn Ray.ends_or_moves(self) -> Bool {
   not @is_endless or @step[0] != 0 or @step[1] != 0 or @step[2] != 0
 }
+
+pub const ticks_per_moment = 6
+
+// For each axis, the tick of a rising crossing and of a falling one. So a ray rises through x, y
+// and z, and then falls through z, y and x. A cell holds its low faces, so at tick 0 the ray is in
+// the cell that holds its point. That's the tick that it starts on, and that a sight line ends on.
+pub const crossing_ticks: [[i8; 2]; 3] = [[-2, 3], [-1, 2], [0, 1]]
 
 // It isn't reduced to its lowest terms.
 pub data Fraction { numerator: Int, denominator: Int } where numerator >= 0 and denominator > 0
@@ -141,15 +149,15 @@ fn schedule(grid: Grid, ray: Ray, times: ProofOnly<Timetable>) -> (Passage<i128>
   var exit = if ray.is_endless {
     i128.max_value()
   } else {
-    2 * i128(speeds[0]) * speeds[1] * speeds[2] + 1
+    ticks_per_moment * i128(speeds[0]) * speeds[1] * speeds[2] + 1
   }
 
   for axis in 0..3 {
     others = i128(speeds[(axis + 1) % 3]) * speeds[(axis + 2) % 3]
-    per_unit = 2 * if ray.step[axis] == 0 { standstill } else { others }
-    near[axis] = per_unit * gaps[axis] + Int(ray.step[axis] < 0)
+    per_unit = ticks_per_moment * if ray.step[axis] == 0 { standstill } else { others }
+    near[axis] = per_unit * gaps[axis] + crossing_ticks[axis][Int(ray.step[axis] < 0)]
     spans[axis] = per_unit * grid.cell_size
-    prove per_unit == 2 * times.pace.along(axis)
+    prove per_unit == 6 * times.pace.along(axis)
     proof schedules_an_axis(times, grid, ray, axis)
     enter = max(enter, near[axis])
     exit = min(exit, near[axis] + per_unit * width)

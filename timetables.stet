@@ -10,20 +10,40 @@ import ./trees { Tree }
 
 part proofs/timetables
 
-// The time `over / under`. Those can be of any size.
-pub spec data Instant { over: Int, under: Int }
+// The time `over / under`, whose numbers can be of any size, and how many turns have been taken
+// then.
+//
+// A ray goes from cell to cell through one face at a time. So each time has six turns, and a ray
+// that's on a plane crosses it at one of them: rising along x, y or z, and then falling along z, y
+// or x.
+pub spec data Instant { over: Int, under: Int, turns: Int }
 
-pub spec fn Instant.is_by(self, other: Instant) -> Bool {
-  @over * other.under <= other.over * @under
+spec fn turn_of(axis: Int, is_falling: Bool) -> Int {
+  if is_falling { 6 - axis } else { 1 + axis }
 }
 
-// Whether a ray is going at some time, and `start + time * step` is in a cube.
+// After this many turns a ray has risen and not yet fallen, so it's in the cell that holds its
+// point.
+pub const at_the_point = 3
+
+pub spec fn Instant.is_by(self, other: Instant) -> Bool {
+  (own, others) = (@over * other.under, other.over * @under)
+  own < others or (own == others and @turns <= other.turns)
+}
+
+// A ray begins in the cell that holds its start, and a sight line ends in the one that holds its
+// end.
+spec fn is_going(ray: Ray, time: Instant) -> Bool {
+  time.under > 0
+    and 0 <= time.turns <= 6
+    and Instant { over: 0, under: 1, turns: at_the_point }.is_by(time)
+    and (ray.is_endless or time.is_by(Instant { over: 1, under: 1, turns: at_the_point }))
+}
+
+// Whether a ray is going at some instant, and is in a cube.
 pub spec fn is_in(ray: Ray, time: Instant, grid: Grid, cube: Cube) -> Bool {
   opaque
-  time.under > 0
-    and time.over >= 0
-    and (ray.is_endless or time.over <= time.under)
-    and every axis in 0..3 { is_between_faces(ray, time, grid, cube, axis) }
+  is_going(ray, time) and every axis in 0..3 { is_between_faces(ray, time, grid, cube, axis) }
 }
 
 spec fn is_between_faces(ray: Ray, time: Instant, grid: Grid, cube: Cube, axis: Int) -> Bool {
@@ -32,8 +52,18 @@ spec fn is_between_faces(ray: Ray, time: Instant, grid: Grid, cube: Cube, axis: 
   require 0 <= axis < 3
 
   low = grid.face(cube, axis)
-  position = ray.start.along(axis) * time.under + time.over * ray.step[axis]
-  low * time.under <= position < (low + grid.side(cube.level)) * time.under
+  is_above(ray, time, low, axis) and not is_above(ray, time, low + grid.side(cube.level), axis)
+}
+
+// Whether `start + time * step` is on the high side of a plane. A ray that runs along one is.
+spec fn is_above(ray: Ray, time: Instant, plane: Int, axis: Int) -> Bool {
+  require 0 <= axis < 3
+
+  step = ray.step[axis]
+  height = (ray.start.along(axis) - plane) * time.under + time.over * step
+  if height != 0 or step == 0 { return height >= 0 }
+  has_crossed = time.turns >= turn_of(axis, step < 0)
+  has_crossed == (step > 0)
 }
 
 // Whether this is the right answer for a ray. It's none if the ray is never in an occupied cell.

@@ -102,10 +102,11 @@ proof fn times_an_axis(times: Timetable, air: Airspace, falls: [Bit; 3], axis: I
   require 0 <= axis < 3, falls[axis] == times.falls(axis)
 
   spec cube = air.cube_at(Spot { x: 0, y: 0, z: 0 }, falls)
-  spec (gap, per_unit) = (gap_of(times.ray, air, axis), 2 * times.pace.along(axis))
+  spec (gap, per_unit) = (gap_of(times.ray, air, axis), 6 * times.pace.along(axis))
 
-  claim times.gap(cube, axis) == gap and times.near(cube, axis) == per_unit * gap + falls[axis]
+  claim times.gap(cube, axis) == gap and times.near(cube, axis) == per_unit * gap + times.tick(axis)
   claim times.span(air.level, axis) == per_unit * air.side
+  claim times.tick(axis) == crossing_ticks[axis][falls[axis]]
   claim times.last(axis) == times.near(cube, axis) + air.counts[axis] * times.span(air.level, axis)
 
   prove times.gap(cube, axis) == gap by { cases axis, falls[axis] }
@@ -134,8 +135,8 @@ proof fn leaves_the_map_in_time(times: Timetable, air: Airspace) {
 
   spec leaving = min(times.last(0), min(times.last(1), times.last(2)))
 
-  claim if ray.is_endless or speed_bits > distance_bits { leaving <= 1 << 61 }
-  claim if speed_bits > distance_bits { leaving <= 2 * scale_of(ray) + 1 }
+  claim if ray.is_endless or speed_bits > distance_bits { leaving <= 3 << 60 }
+  claim if speed_bits > distance_bits { leaving <= 6 * scale_of(ray) + 1 }
 
   spec (distance, speed) = (1 << distance_bits, 1 << speed_bits)
   reaches_are_short(ray, air, times.grid)
@@ -144,8 +145,8 @@ proof fn leaves_the_map_in_time(times: Timetable, air: Airspace) {
   prove fastest_of(ray) < speed and speed * speed * distance <= 1 << 59
   prove every axis in 0..3 {
     if step_of(ray, axis) != 0 {
-      times.last(axis) <= 1 << 61
-        and (speed_of(ray, axis) < distance or times.last(axis) <= 2 * scale_of(ray))
+      times.last(axis) <= 3 << 60
+        and (speed_of(ray, axis) < distance or times.last(axis) <= 6 * scale_of(ray))
     }
   } by {
     spec pace = other_speeds(ray, axis)

@@ -62,8 +62,8 @@ proof fn divides_a_gap(times: Timetable, air: Airspace, course: Course, axis: In
   spec (pace, index) = (times.pace.along(axis), behind / air.side)
   spec gap = course.gaps[axis] + index * air.side
   prove course.near[axis] == times.time_at(course.gaps[axis], axis)
-    and course.spans[axis] == 2 * pace * air.side
-  multiply_both_sides(course.spans[axis], 2 * pace * air.side, index)
+    and course.spans[axis] == 6 * pace * air.side
+  multiply_both_sides(course.spans[axis], 6 * pace * air.side, index)
   scaling_keeps_order(gap, 0, pace)
   scaling_keeps_order(gap + air.side, 0, pace)
 }
@@ -74,7 +74,7 @@ proof fn divides_a_time(times: Timetable, air: Airspace, course: Course, cube: C
   spec span = times.span(0, axis)
   spec time = times.near(cube, axis) - course.near[axis]
 
-  claim 2 <= span < 1 << 53 and span << air.level == course.spans[axis]
+  claim 2 <= span < 3 << 53 and span << air.level == course.spans[axis]
   claim if time >= 0 {
     course.gaps[axis] + time / span * times.grid.cell_size == times.gap(cube, axis)
   }
@@ -86,7 +86,7 @@ proof fn divides_a_time(times: Timetable, air: Airspace, course: Course, cube: C
   multiply_both_sides(
     times.gap(cube, axis) - times.gap(first, axis),
     cells * times.grid.cell_size,
-    2 * times.pace.along(axis),
+    6 * times.pace.along(axis),
   )
   prove time == cells * span
   if time >= 0 { division_is_unique(time, span, cells, 0) }

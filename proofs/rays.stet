@@ -102,9 +102,9 @@ proof fn timetable_is_valid(tree: Tree, grid: Grid, level: Int, ray: Ray) {
 proof fn schedules_an_axis(times: Timetable, grid: Grid, ray: Ray, axis: Int) {
   require times == timetable(times.tree, grid, times.level, ray), 0 <= axis < 3
 
-  spec (cube, per_unit) = (Cube.first(grid.depth), 2 * times.pace.along(axis))
+  spec (cube, per_unit) = (Cube.first(grid.depth), 6 * times.pace.along(axis))
 
-  claim times.near(cube, axis) == per_unit * gap_to(grid.bounds(), ray, axis) + times.falls(axis)
+  claim times.near(cube, axis) == per_unit * gap_to(grid.bounds(), ray, axis) + times.tick(axis)
   claim times.span(0, axis) == per_unit * grid.cell_size
   claim times.span(grid.depth, axis) == per_unit * grid.side(grid.depth)
   claim times.far(cube, axis) == times.last(axis)

@@ -8,8 +8,8 @@ pub spec fn PerAxis.along(self, axis: Int) -> Int {
   if axis == 0 { @x } else if axis == 1 { @y } else { @z }
 }
 
-// One ray's search of one level. Along each axis, the ray takes twice its `pace` to go one unit,
-// and has passed every occupied cell once it has gone its `reach`.
+// One ray's search of one level. Along each axis, the ray takes six times its `pace` to go one
+// unit, and has passed every occupied cell once it has gone its `reach`.
 pub spec data Timetable {
   tree: Tree,
   grid: Grid,
@@ -25,7 +25,7 @@ pub spec fn step_of(ray: Ray, axis: Int) -> Int {
 
 pub spec fn speed_of(ray: Ray, axis: Int) -> Int { max(step_of(ray, axis).abs(), 1) }
 
-// Half of the time that a ray takes to go one step.
+// A sixth of the time that a ray takes to go one step.
 pub spec fn scale_of(ray: Ray) -> Int {
   opaque
 
@@ -38,9 +38,13 @@ pub spec fn Timetable.falls(self, axis: Int) -> Int { Int(step_of(@ray, axis) < 
 
 pub spec fn Timetable.mirror(self) -> Int { @falls(0) + 2 * @falls(1) + 4 * @falls(2) }
 
+pub spec fn Timetable.tick(self, axis: Int) -> Int {
+  turn_of(axis, step_of(@ray, axis) < 0) - at_the_point
+}
+
 // When the ray has gone some distance along an axis.
 pub spec fn Timetable.time_at(self, gap: Int, axis: Int) -> Int {
-  2 * @pace.along(axis) * gap + @falls(axis)
+  6 * @pace.along(axis) * gap + @tick(axis)
 }
 
 pub spec fn Timetable.gap(self, cube: Cube, axis: Int) -> Int {
@@ -57,7 +61,7 @@ pub spec fn Timetable.near(self, cube: Cube, axis: Int) -> Int {
 // How long it takes to cross a cell of some level.
 pub spec fn Timetable.span(self, level: Int, axis: Int) -> Int {
   opaque
-  2 * @pace.along(axis) * @grid.side(level)
+  6 * @pace.along(axis) * @grid.side(level)
 }
 
 pub spec fn Timetable.last(self, axis: Int) -> Int { @time_at(@reach.along(axis), axis) }
@@ -65,7 +69,7 @@ pub spec fn Timetable.last(self, axis: Int) -> Int { @time_at(@reach.along(axis)
 pub spec fn Timetable.exit(self) -> Int {
   opaque
   leaving = min(@last(0), min(@last(1), @last(2)))
-  if @ray.is_endless { leaving } else { min(leaving, 2 * scale_of(@ray) + 1) }
+  if @ray.is_endless { leaving } else { min(leaving, 6 * scale_of(@ray) + 1) }
 }
 
 // The ray is in a cube from `enter` until just before `leave`.
@@ -105,7 +109,7 @@ pub spec fn Timetable.has_pace(self, axis: Int) -> Bool {
   if pace < 1 { return false }
   if step_of(@ray, axis) != 0 { return pace * speed_of(@ray, axis) == scale_of(@ray) }
   (not @ray.is_endless and scale_of(@ray) < pace)
-    or any other in 0..3 { step_of(@ray, other) != 0 and @last(other) <= 2 * pace }
+    or any other in 0..3 { step_of(@ray, other) != 0 and @last(other) <= 6 * pace - 2 }
 }
 
 pub spec fn Timetable.reaches_past(self, cube: Cube) -> Bool {
@@ -147,52 +151,57 @@ pub proof fn sets_the_paces(times: Timetable, distance: Int, fastest: Int) {
 
   prove every axis in 0..3 {
     if step_of(ray, axis) != 0 and other_speeds(ray, axis) <= fastest {
-      times.last(axis) <= 2 * distance * fastest
+      times.last(axis) <= 6 * distance * fastest - 2
     }
   }
 }
 
-// The whole-number time for an instant. An odd one stands for all that are between two even ones.
+// The whole-number time for an instant. Nothing is crossed between one moment and the next, so a
+// moment's last tick also stands for all that's between them.
 spec fn tick_of(time: Instant, scale: Int) -> Int {
   opaque
   if time.under <= 0 or time.over < 0 or scale < 1 { return 0 }
-  2 * (time.over * scale / time.under) + Int(time.over * scale % time.under != 0)
+  turns = if time.over * scale % time.under == 0 { time.turns } else { 6 }
+  6 * (time.over * scale / time.under) + turns - at_the_point
 }
 
-proof fn compares_a_tick(time: Instant, scale: Int, half: Int) {
-  require time.under > 0, time.over >= 0, scale >= 1
+spec fn Instant.is_valid(self) -> Bool { @under > 0 and @over >= 0 and 0 <= @turns <= 6 }
 
-  spec tick = tick_of(time, scale)
+proof fn compares_a_tick(time: Instant, scale: Int, moment: Int, turn: Int) {
+  require time.is_valid(), scale >= 1, 1 <= turn <= 6
 
-  claim tick >= 0
-  claim (2 * half <= tick) == (half * time.under <= time.over * scale)
-  claim (2 * half < tick) == (half * time.under < time.over * scale)
+  spec (own, other) = (time.over * scale, moment * time.under)
+
+  claim (6 * moment + turn - at_the_point <= tick_of(time, scale))
+    == (other < own or (other == own and turn <= time.turns))
+
+  spec whole = own / time.under
+  prove own == whole * time.under + own % time.under
+  scaling_keeps_order(moment, whole, time.under)
 }
 
 proof fn crosses_a_plane(times: Timetable, time: Instant, gap: Int, axis: Int) {
-  require times.has_pace(axis), step_of(times.ray, axis) != 0, time.under > 0, time.over >= 0
+  require times.has_pace(axis), 0 <= axis < 3, step_of(times.ray, axis) != 0, time.is_valid()
 
   spec gone = time.over * speed_of(times.ray, axis)
+  spec turn = turn_of(axis, step_of(times.ray, axis) < 0)
 
   claim (times.time_at(gap, axis) <= tick_of(time, scale_of(times.ray)))
-    == (gap * time.under + times.falls(axis) <= gone)
+    == (gap * time.under < gone or (gap * time.under == gone and turn <= time.turns))
 
   spec pace = times.pace.along(axis)
-  compares_a_tick(time, scale_of(times.ray), pace * gap)
+  compares_a_tick(time, scale_of(times.ray), pace * gap, turn)
   multiply_both_sides(pace * speed_of(times.ray, axis), scale_of(times.ray), time.over)
+  scaling_keeps_order(gap * time.under, gone, pace)
 }
 
 proof fn compares_an_axis(times: Timetable, time: Instant, cube: Cube, axis: Int) {
-  require times.has_pace(axis),
-    0 <= axis < 3,
-    time.under > 0,
-    time.over >= 0,
-    times.reaches_past(cube)
+  require times.has_pace(axis), 0 <= axis < 3, time.is_valid(), times.reaches_past(cube)
 
   spec tick = tick_of(time, scale_of(times.ray))
 
   claim times.far(cube, axis) <= times.last(axis)
-  claim if step_of(times.ray, axis) != 0 or tick < 2 * times.pace.along(axis) {
+  claim if step_of(times.ray, axis) != 0 or 0 <= tick < 6 * times.pace.along(axis) - 2 {
     is_between_faces(times.ray, time, times.grid, cube, axis)
       == (times.near(cube, axis) <= tick < times.far(cube, axis))
   }
@@ -205,18 +214,24 @@ proof fn compares_an_axis(times: Timetable, time: Instant, cube: Cube, axis: Int
     crosses_a_plane(times, time, beyond, axis)
   } else {
     scaling_keeps_order(gap, 0, pace)
+    scaling_keeps_order(beyond, 0, pace)
   }
 }
 
 // The ray is in a cube at an instant exactly when the whole-number times say so.
 proof fn ticks_are_exact(times: Timetable, time: Instant, cube: Cube) {
-  require times.is_valid(), times.reaches_past(cube), time.under > 0, time.over >= 0
+  require times.is_valid(), times.reaches_past(cube), time.is_valid()
 
   spec tick = tick_of(time, scale_of(times.ray))
 
   claim is_in(times.ray, time, times.grid, cube) == (times.enter(cube) <= tick < times.leave(cube))
 
-  compares_a_tick(time, scale_of(times.ray), scale_of(times.ray))
+  spec scale = scale_of(times.ray)
+  compares_a_tick(time, scale, 0, at_the_point)
+  compares_a_tick(time, scale, scale, at_the_point + 1)
+  scaling_keeps_order(time.over, 0, scale)
+  scaling_keeps_order(time.over, time.under, scale)
+  prove is_going(times.ray, time) == (0 <= tick and (times.ray.is_endless or tick <= 6 * scale))
   compares_an_axis(times, time, cube, 0)
   compares_an_axis(times, time, cube, 1)
   compares_an_axis(times, time, cube, 2)
@@ -224,7 +239,7 @@ proof fn ticks_are_exact(times: Timetable, time: Instant, cube: Cube) {
   // While the ray is going, it never gets one unit along an axis where it stands still.
   if is_in(times.ray, time, times.grid, cube) or tick < times.exit() {
     prove every axis in 0..3 {
-      step_of(times.ray, axis) != 0 or tick < 2 * times.pace.along(axis)
+      step_of(times.ray, axis) != 0 or tick < 6 * times.pace.along(axis) - 2
     }
   }
 }
@@ -236,7 +251,7 @@ pub proof fn is_in_the_cube_of_a_point(
   point: Point,
   level: Int,
 ) {
-  require 0 <= time.over <= time.under, time.under > 0, level >= 0
+  require 0 <= time.over <= time.under, time.under > 0, time.turns == at_the_point, level >= 0
   require every axis in 0..3 {
     (point.along(axis) - ray.start.along(axis)) * time.under == ray.step[axis] * time.over
   }
@@ -273,7 +288,7 @@ pub proof fn hit_is_right(times: Timetable, cube: Cube, hit: Hit) {
   claim is_first_hit(hit, times.tree, times.grid, times.level, times.ray)
 
   spec (ray, scale, tick) = (times.ray, scale_of(times.ray), times.enter(cube))
-  spec time = Instant { over: tick, under: 2 * scale }
+  spec time = instant_at(tick, scale)
 
   // This instant has the very tick at which the ray enters the cube.
   ticks_keep_order(time, tick, scale)
@@ -294,13 +309,21 @@ pub proof fn hit_is_right(times: Timetable, cube: Cube, hit: Hit) {
   }
 }
 
-proof fn ticks_keep_order(time: Instant, tick: Int, scale: Int) {
-  require time.under > 0, time.over >= 0, scale >= 1, tick >= 0
+spec fn instant_at(tick: Int, scale: Int) -> Instant {
+  Instant { over: (tick + 2) / 6, under: scale, turns: (tick + 2) % 6 + 1 }
+}
 
-  spec own = Instant { over: tick, under: 2 * scale }
+proof fn ticks_keep_order(time: Instant, tick: Int, scale: Int) {
+  require time.is_valid(), scale >= 1, tick >= 0
+
+  spec own = instant_at(tick, scale)
 
   claim if time.is_by(own) { tick_of(time, scale) <= tick }
   claim if own.is_by(time) { tick <= tick_of(time, scale) }
+
+  spec next = instant_at(tick + 1, scale)
+  compares_a_tick(time, scale, own.over, own.turns)
+  compares_a_tick(time, scale, next.over, next.turns)
 }
 
 // How far one cube is ahead of another on the same level, in the ray's direction.
@@ -416,26 +439,26 @@ pub proof fn times_an_octant(times: Timetable, cube: Cube, number: Int) {
   halves_a_cube(times, inner, 2)
 }
 
-// Half of a near face's time compares with others just as its fraction does.
+// The moment of a near face's time compares with others just as its fraction does.
 pub proof fn compares_entries(
   times: Timetable,
   cube: Cube,
   axis: Int,
-  half: Int,
+  moment: Int,
   over: Int,
   under: Int,
 ) {
   require times.is_valid(), times.enters(cube), 0 <= axis < 3
-  require half >= 0, under > 0, half * under == over * scale_of(times.ray)
+  require moment >= 0, under > 0, moment * under == over * 6 * scale_of(times.ray)
 
   spec (gap, speed) = (times.gap(cube, axis), step_of(times.ray, axis).abs())
-  spec own = times.near(cube, axis) >> 1
+  spec own = times.near(cube, axis) - times.tick(axis)
 
-  claim (own > half) == (speed > 0 and gap * under > over * speed)
-  claim if own > half { own * speed == gap * scale_of(times.ray) and gap > 0 }
+  claim (own > moment) == (speed > 0 and gap * under > over * speed)
+  claim if own > moment { own * speed == gap * 6 * scale_of(times.ray) and gap > 0 }
 
   spec pace = times.pace.along(axis)
-  prove times.has_pace(axis) and own == pace * gap
+  prove times.has_pace(axis) and own == 6 * pace * gap
   if speed > 0 {
     multiply_both_sides(pace * speed, scale_of(times.ray), over)
     scaling_keeps_order(gap * under, over * speed, pace)

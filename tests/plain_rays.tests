@@ -4,22 +4,39 @@
 import tomb_octree { Cuboid, Point }
 import ./plain { coordinates }
 
-// One end of a stretch of time, at `over / under`. If it's open, that time itself is left out.
-pub data End { over: Int, under: Int, is_open: Bool }
+// The time `over / under`.
+pub data Time { over: Int, under: Int }
 
-pub data PlainHit { cell: Cuboid, entry: End }
+// What can happen to a ray at one time, in order. It starts and ends in the cell that holds its
+// point, which is the one that it's in once it has risen, and before it falls.
+type Turn = rise_x | rise_y | rise_z | at_point | fall_z | fall_y | fall_x
+
+data Event { time: Time, turn: Turn }
+
+pub data PlainHit { cell: Cuboid, entry: Time }
 
 // Negative if a is earlier than b, and 0 if they're at the same time.
-pub fn compare(a: End, b: End) -> i128 { i128(a.over) * b.under - i128(b.over) * a.under }
+pub fn compare(a: Time, b: Time) -> i128 { i128(a.over) * b.under - i128(b.over) * a.under }
 
-fn starts_before(a: End, b: End) -> Bool {
-  compare(a, b) < 0 or (compare(a, b) == 0 and not a.is_open and b.is_open)
+fn is_before(a: Event, b: Event) -> Bool {
+  order = compare(a.time, b.time)
+  order < 0 or (order == 0 and Int(a.turn) < Int(b.turn))
 }
 
-// Returns the start of the times t >= 0 at which `start + t * step` is in the cell, if any.
-fn entry_to(cell: Cuboid, start: Point, step: [Int; 3], is_endless: Bool) -> End? {
-  var first = End { over: 0, under: 1, is_open: false }, lasts = List<End>()
-  if not is_endless { lasts.push(End { over: 1, under: 1, is_open: false }) }
+// When a ray crosses a plane that's this far above its start.
+fn crossing(height: Int, axis: Int, speed: Int) -> Event {
+  turns: [Turn; 3] = if speed > 0 {
+    [:rise_x, :rise_y, :rise_z]
+  } else {
+    [:fall_x, :fall_y, :fall_z]
+  }
+
+  Event { time: Time { over: height * speed.sign(), under: speed.abs() }, turn: turns[axis] }
+}
+
+// Returns the event that puts the ray in the cell, if it's ever there.
+fn entry_to(cell: Cuboid, start: Point, step: [Int; 3], is_endless: Bool) -> Event? {
+  var first = Event { time: Time { over: 0, under: 1 }, turn: :at_point }, exits = List<Event>()
   for axis, speed in step {
     low = coordinates(cell.low)[axis] - coordinates(start)[axis]
     high = coordinates(cell.high)[axis] - coordinates(start)[axis]
@@ -28,28 +45,23 @@ fn entry_to(cell: Cuboid, start: Point, step: [Int; 3], is_endless: Bool) -> End
       return none
     }
 
-    at_low = End { over: low * speed.sign(), under: speed.abs(), is_open: false }
-    at_high = End { over: high * speed.sign(), under: speed.abs(), is_open: true }
-    (begin, end) = if speed > 0 { (at_low, at_high) } else { (at_high, at_low) }
-    if starts_before(first, begin) { first = begin }
-    lasts.push(end)
+    (near, far) = if speed > 0 { (low, high) } else { (high, low) }
+    if is_before(first, crossing(near, axis, speed)) { first = crossing(near, axis, speed) }
+    exits.push(crossing(far, axis, speed))
   }
 
-  is_reached = lasts.all(last => {
-    compare(first, last) < 0
-      or (compare(first, last) == 0 and not first.is_open and not last.is_open)
-  })
-
-  if is_reached { first } else { none }
+  end = Event { time: Time { over: 1, under: 1 }, turn: :at_point }
+  if not is_endless and is_before(end, first) { return none }
+  if exits.all(exit => is_before(first, exit)) { first } else { none }
 }
 
 pub fn plain_hit(cells: [Cuboid], start: Point, step: [Int; 3], is_endless: Bool) -> PlainHit? {
-  var best: PlainHit? = none
-  for cell in cells {
-    entry = entry_to(cell, start, step, is_endless) else continue
-    if best is some(hit) and starts_before(hit.entry, entry) { continue }
-    best = PlainHit { cell, entry }
+  entered =
+    cells.filter_map(cell => entry_to(cell, start, step, is_endless).map(entry => (cell, entry)))
+  var best = try entered.first()
+  for other in entered {
+    if is_before(other.1, best.1) { best = other }
   }
 
-  best
+  PlainHit { cell: best.0, entry: best.1.time }
 }

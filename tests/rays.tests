@@ -1,10 +1,10 @@
 import random
 import tomb_octree { Direction, Fraction, Grid, Hit, Point, max_coordinate }
 import ./plain { cube, point_around, random_scene, random_spot, scan_of, small_scan }
-import ./plain_rays { End, PlainHit, compare, plain_hit }
+import ./plain_rays { PlainHit, Time, compare, plain_hit }
 
-fn entry_of(hit: Hit) -> End {
-  End { over: hit.entry.numerator, under: hit.entry.denominator, is_open: false }
+fn entry_of(hit: Hit) -> Time {
+  Time { over: hit.entry.numerator, under: hit.entry.denominator }
 }
 
 fn agrees(found: Hit?, expected: PlainHit?) -> Bool {
@@ -57,7 +57,7 @@ test "a line to a scanned point is stopped, and no later on a coarser level" (se
   scene = random_scene(edit rng)
   for point in scene.points.first_items(20) {
     start = random_spot(scene, edit rng)
-    var latest = End { over: 1, under: 1, is_open: false }
+    var latest = Time { over: 1, under: 1 }
     for level in 0..=scene.tree.grid.depth {
       entry = entry_of(try scene.tree.view(level).sight_line(start, point))
       expect compare(entry, latest) <= 0
