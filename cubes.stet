@@ -79,12 +79,15 @@ pub spec fn Cube.shares_a_face(self, other: Cube) -> Bool {
   @level == other.level and (@x - other.x).abs() + (@y - other.y).abs() + (@z - other.z).abs() == 1
 }
 
-// Whether these cubes lead from one to another, through one face at a time.
-pub spec fn is_way(way: [Cube], from: Cube, to: Cube) -> Bool {
-  way.size > 0
-    and way[0] == from
-    and way[way.size - 1] == to
-    and every at in 1..way.size { way[at - 1].shares_a_face(way[at]) }
+// Cubes in order, of which there can be any number.
+pub spec data Way { cubes: List<Cube> }
+
+// Whether it leads from one cube to another, through one face at a time.
+pub spec fn Way.leads(self, from: Cube, to: Cube) -> Bool {
+  @cubes.size > 0
+    and @cubes[0] == from
+    and @cubes[@cubes.size - 1] == to
+    and every at in 1..@cubes.size { @cubes[at - 1].shares_a_face(@cubes[at]) }
 }
 
 pub proof fn is_in_brick(cube: Cube, level: Int) {

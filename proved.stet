@@ -2,7 +2,7 @@
 // user has. Most of the functions scan any points, save the scan, load it again and ask one
 // question.
 
-import ./cubes { Cube, is_way }
+import ./cubes { Way }
 import ./grid { cube_holds_its_points, faces_are_inside, is_inside_with_its_cube }
 import ./rays { Ray }
 import ./timetables { Instant, at_the_point }
@@ -114,14 +114,24 @@ pub fn nobody_sees_through_a_wall(
   end: Point,
 ) -> Bool {
   claim if succeeds and result {
-    any way: [Cube] {
-      is_way(way, grid.cube_at(start, level), grid.cube_at(end, level))
-        and every point in first + second { not way.has(grid.cube_at(point, level)) }
+    any way: Way {
+      way.leads(grid.cube_at(start, level), grid.cube_at(end, level))
+        and every point in first + second { not way.cubes.has(grid.cube_at(point, level)) }
     }
   }
 
   tree = scanned_and_reloaded(grid, first, second)
-  tree.view(level).sight_line(start, end) is none
+  view = tree.view(level)
+  is_open = view.sight_line(start, end) is none
+  spec way = timetables.way_between(start, end, grid, level)
+  proof timetables.line_goes_through_faces(start, end, grid, level)
+  prove every point in first + second {
+    not (is_open and way.cubes.has(grid.cube_at(point, level)))
+  } by {
+    prove view.occupies(point)
+  }
+
+  is_open
 }
 
 pub fn plan_shows_every_point_at_its_height(

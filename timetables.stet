@@ -2,13 +2,13 @@
 // exact fractions, and proofs/timetables.stet shows that the searches' whole-number times come to
 // the same thing. Nothing here is compiled.
 
-import ./cubes { Cube }
+import ./cubes { Cube, Way }
 import ./geometry { Cuboid, Point }
 import ./grid { Grid, cube_holds_its_points, faces_tell_cubes_apart, sides_double }
 import ./rays { Fraction, Hit, Ray }
 import ./trees { Tree }
 
-part proofs/timetables
+part proofs/timetables, proofs/ways
 
 // The time `over / under`, whose numbers can be of any size, and how many turns have been taken
 // then.

@@ -118,8 +118,10 @@ pub spec fn Timetable.reaches_past(self, cube: Cube) -> Bool {
   }
 }
 
+spec fn Timetable.has_paces(self) -> Bool { @has_pace(0) and @has_pace(1) and @has_pace(2) }
+
 pub spec fn Timetable.is_valid(self) -> Bool {
-  @tree.is_whole() and 0 <= @level <= @tree.depth and @has_pace(0) and @has_pace(1) and @has_pace(2)
+  @tree.is_whole() and 0 <= @level <= @tree.depth and @has_paces()
 }
 
 pub spec fn Timetable.covers_the_scan(self) -> Bool {
@@ -147,7 +149,7 @@ pub proof fn sets_the_paces(times: Timetable, distance: Int, fastest: Int) {
       == if step_of(ray, axis) == 0 { distance * fastest } else { other_speeds(ray, axis) }
   }
 
-  claim times.has_pace(0) and times.has_pace(1) and times.has_pace(2)
+  claim times.has_paces()
 
   prove every axis in 0..3 {
     if step_of(ray, axis) != 0 and other_speeds(ray, axis) <= fastest {
@@ -220,7 +222,7 @@ proof fn compares_an_axis(times: Timetable, time: Instant, cube: Cube, axis: Int
 
 // The ray is in a cube at an instant exactly when the whole-number times say so.
 proof fn ticks_are_exact(times: Timetable, time: Instant, cube: Cube) {
-  require times.is_valid(), times.reaches_past(cube), time.is_valid()
+  require times.has_paces(), times.reaches_past(cube), time.is_valid()
 
   spec tick = tick_of(time, scale_of(times.ray))
 
@@ -343,7 +345,7 @@ pub proof fn times_follow_indexes(times: Timetable, cube: Cube, behind: Cube, ax
 }
 
 proof fn is_in_one_cube_at_once(times: Timetable, a: Cube, b: Cube) {
-  require times.is_valid(), a.level == b.level
+  require times.has_paces(), a.level == b.level
 
   claim a == b or times.leave(a) <= times.enter(b) or times.leave(b) <= times.enter(a)
 
