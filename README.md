@@ -84,13 +84,16 @@ These are for a tripod scan of a rough chamber, 12 by 7 by 4 m, with 171 million
 These are proved of the answers that a caller gets, for any scan and on every level, whichever search gives them. The claims are on the calls in tomb_octree.stet.
 - **A cell is occupied exactly when a scanned point is in it,** however the points were divided into batches. `is_occupied` says just that, and a coarser view has all that a finer one has.
 - **A box is called clear exactly when no point of it is in an occupied cell.** Otherwise `obstacle` returns an occupied cell that it overlaps.
-- **A ray or a sight line reports the first occupied cell that it enters,** and none only if it enters none. The hit's `entry` is when it reaches that cell. timetables.stet states this in exact fractions.
+- **A ray or a sight line reports the first occupied cell that it enters,** and none only if it enters none. The hit's `entry` is when it reaches that cell. timetables.stet states this in exact fractions, with the order of the faces at an edge or a corner.
 - **A cross-section has one square for each occupied cell that its plane cuts,** and no others.
 - A saved scan loads with the same grid and the same cells. Nothing loads but a whole tree with the right checksum, and no bytes can make loading panic or hang.
 - A batch is refused exactly when one of its points is outside the grid, and a refused batch changes nothing. Its failure names the first such point.
 - A grid that's made for two corners is the smallest that starts at the lowest and holds them both, and is refused only if there's no such grid. `Cuboid.between` and `Direction.along` return just the box or the direction that they were asked for, whenever there is one.
 
-proved.stet joins these up, from the scanned points through a saved file to the answer: no level loses a point, a clear box holds none, no sight line passes through one, and a plan at a point's height shows it.
+proved.stet joins these up, from the scanned points through a saved file to the answer: no level loses a point, a clear box holds none, no ray or sight line passes through one, and a plan at a point's height shows it. It also proves three things about rays that don't depend on how the rule is worded:
+- **A sight line is blocked if every way between its ends, from cell to cell through faces, meets an occupied cell.**
+- A sight line is open from A to B exactly when it's open from B to A.
+- A coarser view stops every ray and sight line that a finer one does, with an `entry` that's no later.
 
 Where the proofs stop:
 - **They're about calls that return.** Loading, `is_occupied`, `view`, `Grid.covering`, `Cuboid.between` and `Direction.along` are proved not to panic. In building, saving and the other questions, sums and indexes are checked at run time, and would panic rather than give a wrong answer.

@@ -5,8 +5,8 @@
 import ./cubes { Way }
 import ./grid { cube_holds_its_points, faces_are_inside, is_inside_with_its_cube }
 import ./rays { Ray }
-import ./timetables { Instant, at_the_point }
-import ./tomb_octree { Builder, Coordinate, Cuboid, Direction, Grid, Octree, Point, Square }
+import ./timetables { Instant, at_the_point, is_no_later }
+import ./tomb_octree { Builder, Coordinate, Cuboid, Direction, Grid, Hit, Octree, Point, Square }
 
 // Two batches stand for any number.
 fn scanned_and_reloaded(grid: Grid, first: [Point], second: [Point]) -> Octree {
@@ -103,6 +103,45 @@ spec fn is_part_way(point: Point, part: Instant, start: Point, end: Point) -> Bo
     and (point.z - start.z) * part.under == (end.z - start.z) * part.over
 }
 
+pub fn no_ray_misses_a_point(
+  grid: Grid,
+  first: [Point],
+  second: [Point],
+  level: Int,
+  start: Point,
+  direction: Direction,
+) -> Bool {
+  claim if succeeds and result {
+    every point in first + second {
+      not any time: Instant { is_ahead(point, time, start, direction) }
+    }
+  }
+
+  tree = scanned_and_reloaded(grid, first, second)
+  view = tree.view(level)
+  spec ray = Ray { start, step: [direction.x, direction.y, direction.z], is_endless: true }
+  prove every point in first + second {
+    every time: Instant {
+      if is_ahead(point, time, start, direction) {
+        view.occupies(point) and timetables.is_in(ray, time, grid, grid.cube_at(point, level))
+      }
+    }
+  } by {
+    timetables.is_in_the_cube_of_a_point(ray, time, grid, point, level)
+  }
+
+  view.cast(start, direction) is none
+}
+
+spec fn is_ahead(point: Point, time: Instant, start: Point, direction: Direction) -> Bool {
+  time.over >= 0
+    and time.under > 0
+    and time.turns == at_the_point
+    and (point.x - start.x) * time.under == direction.x * time.over
+    and (point.y - start.y) * time.under == direction.y * time.over
+    and (point.z - start.z) * time.under == direction.z * time.over
+}
+
 // A sight line is only open if there's a way between its ends, from cell to cell through faces,
 // that meets no scanned point's cell.
 pub fn nobody_sees_through_a_wall(
@@ -132,6 +171,47 @@ pub fn nobody_sees_through_a_wall(
   }
 
   is_open
+}
+
+pub fn sight_goes_both_ways(tree: Octree, level: Int, a: Point, b: Point) -> Bool {
+  claim if succeeds { result }
+
+  view = tree.view(level)
+  (there, back) = (view.sight_line(a, b), view.sight_line(b, a))
+  proof timetables.blocked_line_is_blocked_backward(there, a, b, tree.grid, level)
+  proof timetables.blocked_line_is_blocked_backward(back, b, a, tree.grid, level)
+  (there is none) == (back is none)
+}
+
+// Returns the finer view's answer, and then the coarser one's.
+pub fn coarser_view_stops_a_ray_no_later(
+  tree: Octree,
+  fine: Int,
+  coarse: Int,
+  start: Point,
+  direction: Direction,
+) -> (Hit?, Hit?) {
+  claim if succeeds and fine <= coarse { is_no_later(result.1, result.0) }
+
+  answers = (tree.view(fine).cast(start, direction), tree.view(coarse).cast(start, direction))
+  spec ray = Ray { start, step: [direction.x, direction.y, direction.z], is_endless: true }
+  proof timetables.coarser_hit_is_no_later(answers.0, answers.1, tree.grid, fine, coarse, ray)
+  answers
+}
+
+pub fn coarser_view_stops_a_line_no_later(
+  tree: Octree,
+  fine: Int,
+  coarse: Int,
+  start: Point,
+  end: Point,
+) -> (Hit?, Hit?) {
+  claim if succeeds and fine <= coarse { is_no_later(result.1, result.0) }
+
+  answers = (tree.view(fine).sight_line(start, end), tree.view(coarse).sight_line(start, end))
+  spec ray = timetables.line_between(start, end)
+  proof timetables.coarser_hit_is_no_later(answers.0, answers.1, tree.grid, fine, coarse, ray)
+  answers
 }
 
 pub fn plan_shows_every_point_at_its_height(

@@ -122,3 +122,14 @@ pub spec fn gap_to(box: Cuboid, ray: Ray, axis: Int) -> Int {
   start = ray.start.along(axis)
   if ray.step[axis] < 0 { start - box.high.along(axis) } else { box.low.along(axis) - start }
 }
+
+// Whether there's a hit, and its entry is no later than the time `over / under`.
+spec fn is_hit_by(answer: Hit?, over: Int, under: Int) -> Bool {
+  answer is some(hit) and hit.entry.numerator * under <= over * hit.entry.denominator
+}
+
+// Whether one answer stops a ray no later than another does, if that stops it at all.
+pub spec fn is_no_later(answer: Hit?, other: Hit?) -> Bool {
+  hit = other else return true
+  is_hit_by(answer, hit.entry.numerator, hit.entry.denominator)
+}

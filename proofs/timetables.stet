@@ -253,7 +253,8 @@ pub proof fn is_in_the_cube_of_a_point(
   point: Point,
   level: Int,
 ) {
-  require 0 <= time.over <= time.under, time.under > 0, time.turns == at_the_point, level >= 0
+  require time.over >= 0, time.under > 0, time.turns == at_the_point, level >= 0
+  require ray.is_endless or time.over <= time.under
   require every axis in 0..3 {
     (point.along(axis) - ray.start.along(axis)) * time.under == ray.step[axis] * time.over
   }

@@ -183,3 +183,263 @@ pub proof fn line_goes_through_faces(start: Point, end: Point, grid: Grid, level
   is_at_a_point(times, end, 1)
   leaves_a_way(times, grid.cube_at(start, level), grid.cube_at(end, level), 6 * scale_of(ray))
 }
+
+// The order of a time's turns is the same backward, so a line goes back through the same cubes.
+proof fn is_in_on_the_way_back(start: Point, end: Point, time: Instant, grid: Grid, cube: Cube) {
+  spec (there, back) = (line_between(start, end), line_between(end, start))
+
+  require is_in(there, time, grid, cube)
+
+  spec mirrored = Instant { over: time.under - time.over, under: time.under, turns: 6 - time.turns }
+
+  claim is_in(back, mirrored, grid, cube)
+
+  prove every axis in 0..3 { is_between_faces(back, mirrored, grid, cube, axis) } by {
+    prove is_between_faces(there, time, grid, cube, axis)
+  }
+}
+
+pub proof fn blocked_line_is_blocked_backward(
+  answer: Hit?,
+  start: Point,
+  end: Point,
+  grid: Grid,
+  level: Int,
+) {
+  spec (there, back) = (line_between(start, end), line_between(end, start))
+
+  claim every tree: Tree {
+    if answer is not none and is_first_hit(answer, tree, grid, level, there) {
+      not is_first_hit(none, tree, grid, level, back)
+    }
+  } by {
+    prove every cube: Cube {
+      every time: Instant {
+        if cube.level == level and tree.has(cube) and is_in(there, time, grid, cube) {
+          not is_first_hit(none, tree, grid, level, back)
+        }
+      }
+    } by {
+      is_in_on_the_way_back(start, end, time, grid, cube)
+    }
+  }
+}
+
+proof fn is_in_a_parent_too(ray: Ray, time: Instant, grid: Grid, cube: Cube) {
+  require is_in(ray, time, grid, cube), cube.level >= 0
+
+  claim is_in(ray, time, grid, cube.parent())
+
+  sides_double(grid, cube.level, cube.level + 1)
+  prove every axis in 0..3 { is_between_faces(ray, time, grid, cube.parent(), axis) } by {
+    spec (inner, outer) = (grid.face(cube, axis), grid.face(cube.parent(), axis))
+    spec side = grid.side(cube.level)
+    prove is_between_faces(ray, time, grid, cube, axis)
+    prove inner == outer or inner == outer + side
+    planes_keep_order(ray, time, outer, inner, axis)
+    planes_keep_order(ray, time, inner + side, outer + grid.side(cube.level + 1), axis)
+  }
+}
+
+proof fn planes_keep_order(ray: Ray, time: Instant, low: Int, high: Int, axis: Int) {
+  require time.under > 0, low <= high, 0 <= axis < 3
+
+  claim if is_above(ray, time, high, axis) { is_above(ray, time, low, axis) }
+
+  scaling_keeps_order(ray.start.along(axis) - high, ray.start.along(axis) - low, time.under)
+}
+
+proof fn is_in_coarser_cubes_too(ray: Ray, time: Instant, grid: Grid, cube: Cube, level: Int) {
+  require is_in(ray, time, grid, cube), cube.level >= 0
+  decreases max(level - cube.level, 0)
+
+  claim is_in(ray, time, grid, cube.at_level(level))
+
+  if level > cube.level {
+    is_in_coarser_cubes_too(ray, time, grid, cube, level - 1)
+    is_in_a_parent_too(ray, time, grid, cube.at_level(level - 1))
+  }
+}
+
+// Whether a ray has crossed a plane that's some distance along an axis where it moves.
+spec fn has_gone(ray: Ray, time: Instant, gap: Int, axis: Int) -> Bool {
+  step = step_of(ray, axis)
+  Instant { over: gap, under: step.abs(), turns: turn_of(axis, step < 0) }.is_by(time)
+}
+
+proof fn is_between_crossings(
+  ray: Ray,
+  time: Instant,
+  grid: Grid,
+  cube: Cube,
+  box: Cuboid,
+  axis: Int,
+) {
+  require grid.is_box_of(box, cube), time.under > 0, 0 <= axis < 3
+
+  spec gap = gap_to(box, ray, axis)
+
+  claim is_between_faces(ray, time, grid, cube, axis)
+    == if ray.step[axis] == 0 {
+      gap <= 0 < gap + grid.side(cube.level)
+    } else {
+      has_gone(ray, time, gap, axis) and not has_gone(ray, time, gap + grid.side(cube.level), axis)
+    }
+
+  scaling_keeps_order(gap, 0, time.under)
+  scaling_keeps_order(gap + grid.side(cube.level), 0, time.under)
+}
+
+proof fn entry_is_earliest(ray: Ray, time: Instant, grid: Grid, cube: Cube, hit: Hit) {
+  require is_in(ray, time, grid, cube),
+    grid.is_box_of(hit.cell, cube),
+    is_entry(hit.entry, ray, hit.cell)
+
+  claim is_hit_by(hit, time.over, time.under)
+
+  is_between_crossings(ray, time, grid, cube, hit.cell, 0)
+  is_between_crossings(ray, time, grid, cube, hit.cell, 1)
+  is_between_crossings(ray, time, grid, cube, hit.cell, 2)
+}
+
+// A ray that's ever in a hit's cell is in it at one of the turns of its entry.
+proof fn is_in_at_the_entry(ray: Ray, time: Instant, grid: Grid, cube: Cube, hit: Hit) {
+  require is_in(ray, time, grid, cube),
+    grid.is_box_of(hit.cell, cube),
+    is_entry(hit.entry, ray, hit.cell)
+
+  spec entry = entry_before(time, hit.entry)
+
+  claim is_in(ray, entry, grid, cube)
+
+  entry_is_earliest(ray, time, grid, cube, hit)
+  prove entry.is_by(time) and is_going(ray, time)
+  prove is_going(ray, entry) by {
+    if not ray.is_endless {
+      instants_keep_order(entry, time, Instant { over: 1, under: 1, turns: at_the_point })
+    }
+  }
+
+  prove every axis in 0..3 { is_between_faces(ray, entry, grid, cube, axis) } by {
+    spec (gap, speed) = (gap_to(hit.cell, ray, axis), ray.step[axis].abs())
+    spec turns = turn_of(axis, ray.step[axis] < 0)
+    is_between_crossings(ray, time, grid, cube, hit.cell, axis)
+    is_between_crossings(ray, entry, grid, cube, hit.cell, axis)
+    prove is_between_faces(ray, time, grid, cube, axis)
+    if speed > 0 {
+      instants_keep_order(
+        Instant { over: gap + grid.side(cube.level), under: speed, turns },
+        entry,
+        time,
+      )
+      instants_keep_order(Instant { over: gap, under: speed, turns }, time, entry)
+    }
+  }
+}
+
+// The last turn of an entry that's not after some instant.
+spec fn entry_before(time: Instant, entry: Fraction) -> Instant {
+  is_then = entry.numerator * time.under == time.over * entry.denominator
+  Instant {
+    over: entry.numerator,
+    under: entry.denominator,
+    turns: if is_then { time.turns } else { 6 },
+  }
+}
+
+proof fn instants_keep_order(a: Instant, b: Instant, c: Instant) {
+  require a.under > 0, b.under > 0, c.under > 0
+
+  claim if a.is_by(b) and b.is_by(c) { a.is_by(c) }
+
+  scaling_keeps_order(a.over * b.under, b.over * a.under, c.under)
+  scaling_keeps_order(b.over * c.under, c.over * b.under, a.under)
+  scaling_keeps_order(a.over * c.under, c.over * a.under, b.under)
+}
+
+// A ray is stopped by the time that it's in any occupied cube.
+proof fn is_stopped_by(answer: Hit?, tree: Tree, grid: Grid, ray: Ray, cube: Cube, time: Instant) {
+  require is_first_hit(answer, tree, grid, cube.level, ray),
+    tree.has(cube),
+    is_in(ray, time, grid, cube)
+
+  claim is_hit_by(answer, time.over, time.under)
+
+  if answer is some(hit) {
+    prove every first: Cube {
+      every then: Instant {
+        if first.level == cube.level
+            and grid.is_box_of(hit.cell, first)
+            and is_in(ray, then, grid, first)
+            and is_alone_until(then, first, tree, grid, ray) {
+          is_hit_by(hit, time.over, time.under)
+        }
+      }
+    } by {
+      if first == cube {
+        entry_is_earliest(ray, time, grid, cube, hit)
+      } else {
+        prove not time.is_by(then)
+        entry_is_earliest(ray, then, grid, first, hit)
+        instants_keep_order(
+          Instant { over: hit.entry.numerator, under: hit.entry.denominator, turns: 0 },
+          then,
+          time,
+        )
+      }
+    }
+  }
+}
+
+pub proof fn coarser_hit_is_no_later(
+  fine: Hit?,
+  coarse: Hit?,
+  grid: Grid,
+  lower: Int,
+  upper: Int,
+  ray: Ray,
+) {
+  claim every tree: Tree {
+    if 0 <= lower <= upper <= tree.depth
+        and is_first_hit(fine, tree, grid, lower, ray)
+        and is_first_hit(coarse, tree, grid, upper, ray) {
+      is_no_later(coarse, fine)
+    }
+  } by {
+    ancestor_stops_a_ray(fine, coarse, tree, grid, lower, upper, ray)
+  }
+}
+
+proof fn ancestor_stops_a_ray(
+  fine: Hit?,
+  coarse: Hit?,
+  tree: Tree,
+  grid: Grid,
+  lower: Int,
+  upper: Int,
+  ray: Ray,
+) {
+  require 0 <= lower <= upper <= tree.depth
+  require is_first_hit(fine, tree, grid, lower, ray), is_first_hit(coarse, tree, grid, upper, ray)
+
+  claim is_no_later(coarse, fine)
+
+  if fine is some(hit) {
+    prove every cube: Cube {
+      every time: Instant {
+        if cube.level == lower
+            and tree.has(cube)
+            and grid.is_box_of(hit.cell, cube)
+            and is_in(ray, time, grid, cube) {
+          is_hit_by(coarse, hit.entry.numerator, hit.entry.denominator)
+        }
+      }
+    } by {
+      spec entry = entry_before(time, hit.entry)
+      is_in_at_the_entry(ray, time, grid, cube, hit)
+      is_in_coarser_cubes_too(ray, entry, grid, cube, upper)
+      trees.ancestors_are_occupied(tree, cube, upper)
+      is_stopped_by(coarse, tree, grid, ray, cube.at_level(upper), entry)
+    }
+  }
+}
