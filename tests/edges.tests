@@ -1,7 +1,8 @@
 // Which cells a ray enters where it crosses an edge or a corner exactly.
 
+import random
 import tomb_octree { Cuboid, Direction, Hit, Octree, Point, max_coordinate }
-import ./plain { cube, small_scan }
+import ./plain { coordinates, cube, point_around, small_scan }
 
 // A wall at 45°, with a point at every unit. Its cells meet only along their edges.
 fn slanting_wall() -> Octree {
@@ -78,4 +79,47 @@ test "a slanting wall stops a ray with the largest numbers" {
   tree = slanting_wall()
   found = tree.view().cast(Point(-far, -far, 35), Direction { x: far, y: far, z: 0 })
   expect hits(found, cube(40, 30, 30, 10), far + 40, far)
+}
+
+// The cells of 10 that a sight line goes through, found a step at a time. It has to be short.
+fn cells_on(start: Point, end: Point) -> List<Cuboid> {
+  (from, to) = (coordinates(start), coordinates(end))
+  rising = [0, 1, 2].filter(axis => to[axis] > from[axis])
+  falling = [2, 1, 0].filter(axis => to[axis] < from[axis])
+  var low = from.map(at => at - at.floor_mod(10)), cells = List<Cuboid>()
+  loop {
+    cells.push(cube(low[0], low[1], low[2], 10))
+    unfinished = (rising + falling).filter(axis => not (0 <= to[axis] - low[axis] < 10))
+    var next = unfinished.first() else return cells
+    ahead = [0, 1, 2].map(axis => (low[axis] + 10 * Int(rising.has(axis)) - from[axis]).abs())
+    for axis in unfinished {
+      if ahead[axis] * (to[next] - from[next]).abs() < ahead[next] * (to[axis] - from[axis]).abs() {
+        next = axis
+      }
+    }
+
+    low[next] += if rising.has(next) { 10 } else { -10 }
+  }
+}
+
+test "a line enters the cells that stepping from face to face does, and in that order" (seed: Int) {
+  var rng = random.new(seed)
+
+  // Round positions make a line cross many edges. Either end may be outside the grid.
+  (a, b) = (point_around(Point(4, 4, 4), 5, edit rng), point_around(Point(4, 4, 4), 5, edit rng))
+  inset = if rng.chance(0.5) { 0 } else { 5 }
+  start = Point(a.x * 10 + inset, a.y * 10 + inset, a.z * 10 + inset)
+  end = Point(b.x * 10 + inset, b.y * 10 + inset, b.z * 10 + inset)
+  cells = cells_on(start, end)
+
+  // Everything is scanned but the cells that the line has been through so far.
+  var rock = List.filled_by(512, n => Point(n % 8 * 10, n / 8 % 8 * 10, n / 64 * 10))
+  for cell in cells.filter(cell => cube(0, 0, 0, 80).contains(cell.low)) {
+    tree = small_scan(rock)
+    expect tree.view().sight_line(start, end)?.cell == cell
+    rock.retain(point => point != cell.low)
+  }
+
+  tree = small_scan(rock)
+  expect tree.view().sight_line(start, end) is none
 }

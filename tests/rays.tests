@@ -1,6 +1,8 @@
 import random
 import tomb_octree { Direction, Fraction, Grid, Hit, Point, max_coordinate }
-import ./plain { cube, point_around, random_scene, random_spot, scan_of, small_scan }
+import ./plain {
+  cube, occupied_cells, point_around, random_scene, random_spot, scan_of, small_scan,
+}
 import ./plain_rays { PlainHit, Time, compare, plain_hit }
 
 fn entry_of(hit: Hit) -> Time {
@@ -114,4 +116,30 @@ test "the largest grid can be crossed from corner to corner" {
   tree = scan_of(Grid.covering(lowest, highest, 1 << 20), [highest])
   expect tree.view().sight_line(lowest, Point(far, far, far))?.cell.contains(highest) == true
   expect tree.view().sight_line(Point(-far, -far, far - 1), highest)?.cell.contains(highest) == true
+}
+
+test "rays between the ends of the coordinates hit what the plain version does" (seed: Int) {
+  var rng = random.new(seed)
+  far = max_coordinate
+  (lowest, highest) = (Point(-far, -far, -far), Point(far - 1, far - 1, far - 1))
+  size = 1 << rng.between(20, 39)
+
+  // The cells are at the grid's corners, edges and faces, and around its center.
+  places = [-far, -1, 0, far - 1]
+  points = List.filled_by(rng.below(20), _ => {
+    Point(places[rng.below(4)], places[rng.below(4)], places[rng.below(4)])
+  })
+
+  tree = scan_of(Grid.covering(lowest, highest, size), points)
+  level = rng.between(0, tree.grid.depth)
+  (view, cells) = (tree.view(level), occupied_cells(points, lowest, size << level))
+  ends = [-far, -far, 1 - far, 0, far - 1, far, far]
+  for _ in 0..50 {
+    start = Point(ends[rng.below(7)], ends[rng.below(7)], ends[rng.below(7)])
+    end = Point(ends[rng.below(7)], ends[rng.below(7)], ends[rng.below(7)])
+    step = [end.x - start.x, end.y - start.y, end.z - start.z]
+    expect agrees(view.sight_line(start, end), plain_hit(cells, start, step, false))
+    direction = Direction.along(end.x, end.y, end.z) else continue
+    expect agrees(view.cast(start, direction), plain_hit(cells, start, [end.x, end.y, end.z], true))
+  }
 }
