@@ -166,8 +166,6 @@ pub fn nobody_sees_through_a_wall(
   proof timetables.line_goes_through_faces(start, end, grid, level)
   prove every point in first + second {
     not (is_open and way.cubes.has(grid.cube_at(point, level)))
-  } by {
-    prove view.occupies(point)
   }
 
   is_open

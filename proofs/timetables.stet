@@ -176,10 +176,6 @@ proof fn compares_a_tick(time: Instant, scale: Int, moment: Int, turn: Int) {
 
   claim (6 * moment + turn - at_the_point <= tick_of(time, scale))
     == (other < own or (other == own and turn <= time.turns))
-
-  spec whole = own / time.under
-  prove own == whole * time.under + own % time.under
-  scaling_keeps_order(moment, whole, time.under)
 }
 
 proof fn crosses_a_plane(times: Timetable, time: Instant, gap: Int, axis: Int) {
@@ -193,8 +189,6 @@ proof fn crosses_a_plane(times: Timetable, time: Instant, gap: Int, axis: Int) {
 
   spec pace = times.pace.along(axis)
   compares_a_tick(time, scale_of(times.ray), pace * gap, turn)
-  multiply_both_sides(pace * speed_of(times.ray, axis), scale_of(times.ray), time.over)
-  scaling_keeps_order(gap * time.under, gone, pace)
 }
 
 proof fn compares_an_axis(times: Timetable, time: Instant, cube: Cube, axis: Int) {
@@ -229,11 +223,8 @@ proof fn ticks_are_exact(times: Timetable, time: Instant, cube: Cube) {
   claim is_in(times.ray, time, times.grid, cube) == (times.enter(cube) <= tick < times.leave(cube))
 
   spec scale = scale_of(times.ray)
-  compares_a_tick(time, scale, 0, at_the_point)
   compares_a_tick(time, scale, scale, at_the_point + 1)
-  scaling_keeps_order(time.over, 0, scale)
   scaling_keeps_order(time.over, time.under, scale)
-  prove is_going(times.ray, time) == (0 <= tick and (times.ray.is_endless or tick <= 6 * scale))
   compares_an_axis(times, time, cube, 0)
   compares_an_axis(times, time, cube, 1)
   compares_an_axis(times, time, cube, 2)
@@ -323,10 +314,6 @@ proof fn ticks_keep_order(time: Instant, tick: Int, scale: Int) {
 
   claim if time.is_by(own) { tick_of(time, scale) <= tick }
   claim if own.is_by(time) { tick <= tick_of(time, scale) }
-
-  spec next = instant_at(tick + 1, scale)
-  compares_a_tick(time, scale, own.over, own.turns)
-  compares_a_tick(time, scale, next.over, next.turns)
 }
 
 // How far one cube is ahead of another on the same level, in the ray's direction.

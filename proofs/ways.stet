@@ -34,13 +34,10 @@ proof fn times_a_line(ray: Ray, grid: Grid, level: Int) {
 
   claim times.is_for_a_line()
 
-  sides_double(grid, level, level)
   prove every axis in 0..3 {
     times.has_pace(axis) and 6 * scale_of(ray) < times.last(axis)
   } by {
-    prove times.has_pace(axis)
     scaling_keeps_order(speed_of(ray, axis), times.reach.along(axis), times.pace.along(axis))
-    scaling_keeps_order(1, times.reach.along(axis), times.pace.along(axis))
   }
 }
 
@@ -76,7 +73,6 @@ proof fn is_at_a_point(times: Timetable, point: Point, steps: Int) {
     cube_holds_its_points(times.grid, point, cube, axis)
   }
 
-  prove tick_of(time, scale_of(times.ray)) == 6 * steps * scale_of(times.ray)
   ticks_are_exact(times, time, cube)
 }
 
@@ -100,10 +96,6 @@ proof fn crossings_never_coincide(times: Timetable, cube: Cube) {
   claim times.near(cube, 0) != times.near(cube, 1)
   claim times.near(cube, 0) != times.near(cube, 2)
   claim times.near(cube, 1) != times.near(cube, 2)
-
-  prove every axis in 0..3 {
-    (times.near(cube, axis) - times.tick(axis)).floor_mod(6) == 0
-  }
 }
 
 proof fn goes_back_a_tick(times: Timetable, cube: Cube, tick: Int) {
@@ -149,7 +141,6 @@ proof fn leaves_a_way(times: Timetable, first: Cube, cube: Cube, tick: Int) {
   entered_cube_is_in_reach(times, cube, tick)
   ticks_keep_order(time, tick, scale_of(times.ray))
   ticks_are_exact(times, time, cube)
-  prove is_in(times.ray, time, times.grid, cube)
   if tick == 0 {
     is_in_one_cube_at_once(times, first, cube)
   } else {
@@ -234,19 +225,8 @@ proof fn is_in_a_parent_too(ray: Ray, time: Instant, grid: Grid, cube: Cube) {
   prove every axis in 0..3 { is_between_faces(ray, time, grid, cube.parent(), axis) } by {
     spec (inner, outer) = (grid.face(cube, axis), grid.face(cube.parent(), axis))
     spec side = grid.side(cube.level)
-    prove is_between_faces(ray, time, grid, cube, axis)
     prove inner == outer or inner == outer + side
-    planes_keep_order(ray, time, outer, inner, axis)
-    planes_keep_order(ray, time, inner + side, outer + grid.side(cube.level + 1), axis)
   }
-}
-
-proof fn planes_keep_order(ray: Ray, time: Instant, low: Int, high: Int, axis: Int) {
-  require time.under > 0, low <= high, 0 <= axis < 3
-
-  claim if is_above(ray, time, high, axis) { is_above(ray, time, low, axis) }
-
-  scaling_keeps_order(ray.start.along(axis) - high, ray.start.along(axis) - low, time.under)
 }
 
 proof fn is_in_coarser_cubes_too(ray: Ray, time: Instant, grid: Grid, cube: Cube, level: Int) {
@@ -285,9 +265,6 @@ proof fn is_between_crossings(
     } else {
       has_gone(ray, time, gap, axis) and not has_gone(ray, time, gap + grid.side(cube.level), axis)
     }
-
-  scaling_keeps_order(gap, 0, time.under)
-  scaling_keeps_order(gap + grid.side(cube.level), 0, time.under)
 }
 
 proof fn entry_is_earliest(ray: Ray, time: Instant, grid: Grid, cube: Cube, hit: Hit) {
@@ -314,11 +291,6 @@ proof fn is_in_at_the_entry(ray: Ray, time: Instant, grid: Grid, cube: Cube, hit
 
   entry_is_earliest(ray, time, grid, cube, hit)
   prove entry.is_by(time) and is_going(ray, time)
-  prove is_going(ray, entry) by {
-    if not ray.is_endless {
-      instants_keep_order(entry, time, Instant { over: 1, under: 1, turns: at_the_point })
-    }
-  }
 
   prove every axis in 0..3 { is_between_faces(ray, entry, grid, cube, axis) } by {
     spec (gap, speed) = (gap_to(hit.cell, ray, axis), ray.step[axis].abs())
@@ -351,10 +323,6 @@ proof fn instants_keep_order(a: Instant, b: Instant, c: Instant) {
   require a.under > 0, b.under > 0, c.under > 0
 
   claim if a.is_by(b) and b.is_by(c) { a.is_by(c) }
-
-  scaling_keeps_order(a.over * b.under, b.over * a.under, c.under)
-  scaling_keeps_order(b.over * c.under, c.over * b.under, a.under)
-  scaling_keeps_order(a.over * c.under, c.over * a.under, b.under)
 }
 
 // A ray is stopped by the time that it's in any occupied cube.
@@ -379,13 +347,9 @@ proof fn is_stopped_by(answer: Hit?, tree: Tree, grid: Grid, ray: Ray, cube: Cub
       if first == cube {
         entry_is_earliest(ray, time, grid, cube, hit)
       } else {
+        // It was in the hit's cell before it was in any other occupied one.
         prove not time.is_by(then)
         entry_is_earliest(ray, then, grid, first, hit)
-        instants_keep_order(
-          Instant { over: hit.entry.numerator, under: hit.entry.denominator, turns: 0 },
-          then,
-          time,
-        )
       }
     }
   }
