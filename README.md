@@ -90,7 +90,7 @@ These are proved of the answers that a caller gets, for any scan and on every le
 - A batch is refused exactly when one of its points is outside the grid, and a refused batch changes nothing. Its failure names the first such point.
 - A grid that's made for two corners is the smallest that starts at the lowest and holds them both, and is refused only if there's no such grid. `Cuboid.between` and `Direction.along` return just the box or the direction that they were asked for, whenever there is one.
 
-proved.stet joins these up, from the scanned points through a saved file to the answer: no level loses a point, a clear box holds none, no ray or sight line passes through one, and a plan at a point's height shows it. It also proves three things about rays that don't depend on how the rule is worded:
+proved.stet joins these up, from the scanned points through a saved file to the answer: no level loses a point, a clear box holds none, no ray or sight line passes through one, and a plan at a point's height shows it. It also proves these, on every level:
 - **A sight line is blocked if every way between its ends, from cell to cell through faces, meets an occupied cell.**
 - A sight line is open from A to B exactly when it's open from B to A.
 - A coarser view stops every ray and sight line that a finer one does, with an `entry` that's no later.

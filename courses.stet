@@ -159,8 +159,7 @@ internal inline fn Course.hit(
     speed = ray.step[axis].abs()
     squared_length += F64(speed) * F64(speed)
 
-    // The entry is the moment of its last crossing, in the terms of the first axis that has one
-    // then.
+    // The entry is the moment of its last crossing. At an edge, it's in the first axis's terms.
     moment = near[axis] - crossing_ticks[axis][@falls[axis]]
     is_later = moment > latest
     numerator = replaced_if(is_later, numerator, gap)

@@ -328,7 +328,8 @@ pub spec fn View.cuts_out(self, square: Square, axis: Axis, at: Int) -> Bool {
 }
 
 // Returns the first occupied cell that a ray enters, which may be the one that it starts in. It can
-// start outside the grid.
+// start outside the grid. It goes from cell to cell through one face at a time, even at an edge or
+// a corner, where it rises along x, y and z, and then falls along z, y and x.
 pub fn View.cast(self, start: Point, direction: Direction) -> Hit? {
   claim terminates
   claim if result is some(hit) { @is_occupied_cell(hit.cell) }
@@ -345,7 +346,8 @@ pub fn View.cast(self, start: Point, direction: Direction) -> Hit? {
 }
 
 // Returns the first occupied cell on the line from `start` to `end`, including both ends, or none
-// if nothing is in the way. A line that ends on a scanned wall hits that wall.
+// if nothing is in the way. It crosses edges and corners as `cast` does. A line that ends on a
+// scanned wall hits that wall.
 pub fn View.sight_line(self, start: Point, end: Point) -> Hit? {
   claim terminates
   claim if result is some(hit) { @is_occupied_cell(hit.cell) }
