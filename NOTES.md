@@ -14,6 +14,9 @@ None.
 8. If every way from one point to another, going from cell to cell through faces, meets an occupied cell, then the sight line between them is blocked, whatever their numbers are.
 9. A sight line is open from A to B exactly when it's open from B to A.
 10. A ray never misses a scanned point that lies on it, and a coarser view never stops it later than a finer one does.
+11. A crate, standing or carried, is called clear exactly when it never shares any volume with an occupied cell, and it's clear everywhere before its bump. Once it's made, rounding never changes an answer.
+12. A coarser view never stops a crate later than a finer one does.
+13. A crate made from measurements holds the whole true box.
 
 ## Other rules
 - Space that was never scanned is clear, both inside the rock and outside the grid.
@@ -21,6 +24,7 @@ None.
 - A box's sides are parallel to the axes, and it can't be flat.
 - A ray that starts in an occupied cell hits that cell, at a distance of 0. A sight line that ends in one is blocked by it, so use `hit.cell.contains(end)` to see if that's all that was in the way.
 - A hit's `entry` is an exact fraction, not in its lowest terms. Its `distance` is a float, which is worked out after the cell is chosen.
+- A bump's fraction isn't in its lowest terms either, and its `distance` is worked out after the cell is chosen. That's measured along the route, and not straight from its start.
 - A plane that lies between two layers of cells cuts the higher one, and a plane outside the grid cuts nothing.
 - The cells of a section or a box come in the tree's order, and not by rows. A box's obstacle is the first of them.
 - The same grid and occupied cells always save as the same bytes.
