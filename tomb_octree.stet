@@ -9,6 +9,7 @@ pub module
 import ./airspace { Airspace }
 import ./clearance
 import ./collecting { Collector, is_scanned, snaps_to }
+import ./crates
 import ./cubes { Cube }
 import ./geometry
 import ./grid as grids
@@ -23,6 +24,7 @@ import ./sections
 import ./slicing { Plane, Sheet }
 import ./timetables
 import ./trees { Tree }
+import ./vectors
 
 part proofs/views
 
@@ -43,6 +45,9 @@ pub type Hit = rays.Hit
 pub type Axis = sections.Axis
 pub type Square = sections.Square
 pub type Section = sections.Section
+pub type Vector = vectors.Vector
+pub type Crate = crates.Crate
+pub type CrateError = crates.CrateError
 
 // The most points that are snapped at once. It bounds the memory that a long batch takes.
 const longest_piece = 1 << 16

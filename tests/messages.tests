@@ -1,4 +1,4 @@
-import tomb_octree { GridError, LoadError, NoSuchLevel, OutsideGrid, Point }
+import tomb_octree { CrateError, GridError, LoadError, NoSuchLevel, OutsideGrid, Point }
 
 test "a failure says what went wrong, with its numbers" {
   expect "{GridError.too_many_cells}"
@@ -10,4 +10,6 @@ test "a failure says what went wrong, with its numbers" {
   too_coarse = NoSuchLevel { level: 9, coarsest: 3 }
   expect "{too_coarse}" == "there's no level 9, as this scan has 0 to 3"
   expect "{LoadError.unknown_version(2)}" == "this scan is in version 2 of the format, and not 1"
+  expect "{CrateError.out_of_range}"
+    == "a crate's corner and edges can't have a number beyond ±1048576"
 }

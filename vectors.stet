@@ -1,0 +1,18 @@
+// Steps from one place to another, in whole numbers of the scan's own unit.
+
+pub data Vector { x: Int, y: Int, z: Int }
+
+pub fn Vector.new(x: Int, y: Int, z: Int) -> Vector { Vector { x, y, z } }
+
+// Whether none of its numbers is further than `limit` from zero.
+internal fn Vector.is_within(self, limit: Size) -> Bool {
+  -limit <= @x <= limit and -limit <= @y <= limit and -limit <= @z <= limit
+}
+
+internal inline fn Vector.dot(self, other: Vector) -> i128 {
+  i128(@x) * other.x + i128(@y) * other.y + i128(@z) * other.z
+}
+
+internal fn Vector.cross(self, other: Vector) -> Vector {
+  Vector(@y * other.z - @z * other.y, @z * other.x - @x * other.z, @x * other.y - @y * other.x)
+}
