@@ -1,5 +1,7 @@
 // Steps from one place to another, in whole numbers of the scan's own unit.
 
+import ./geometry { Point }
+
 pub data Vector { x: Int, y: Int, z: Int }
 
 pub fn Vector.new(x: Int, y: Int, z: Int) -> Vector { Vector { x, y, z } }
@@ -16,3 +18,8 @@ internal inline fn Vector.dot(self, other: Vector) -> i128 {
 internal fn Vector.cross(self, other: Vector) -> Vector {
   Vector(@y * other.z - @z * other.y, @z * other.x - @x * other.z, @x * other.y - @y * other.x)
 }
+
+internal fn Vector.reversed(self) -> Vector { Vector(-@x, -@y, -@z) }
+
+// The step from (0, 0, 0) to a point.
+internal inline fn Vector.to(point: Point) -> Vector { Vector(point.x, point.y, point.z) }

@@ -1,0 +1,32 @@
+// Exact parts of a leg of a route.
+
+// A crate's face has a normal of up to 2^41 on each axis, and a leg is as long, so a speed along
+// that normal is under this.
+const max_denominator: i128 = 1 << 84
+
+const half_bits = 42
+
+// It's from 0 to 1, and isn't reduced to its lowest terms. Even those may not fit in 64 bits.
+pub data WideFraction { numerator: i128, denominator: i128 }
+  where 0 <= numerator <= denominator and 0 < denominator < max_denominator
+
+pub const zero = WideFraction { numerator: 0, denominator: 1 }
+pub const one = WideFraction { numerator: 1, denominator: 1 }
+
+// Compares two fractions exactly. Multiplying them out yourself could overflow.
+pub fn WideFraction.is_less_than(self, other: WideFraction) -> Bool {
+  claim never panics
+  claim result == (@numerator * other.denominator < other.numerator * @denominator)
+
+  // The products can take 168 bits, so they're made from half of each denominator at a time.
+  (own, others) = (halves(@denominator), halves(other.denominator))
+  high = @numerator * others.0 - other.numerator * own.0
+  low = @numerator * others.1 - other.numerator * own.1
+  high + (low >> half_bits) < 0
+}
+
+inline fn halves(number: i128) -> (i128, i128) {
+  (number >> half_bits, number & ((1 << half_bits) - 1))
+}
+
+pub fn WideFraction.to_float(self) -> F64 { F64(@numerator) / F64(@denominator) }
