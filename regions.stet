@@ -119,7 +119,7 @@ fn search<E>(
   none
 }
 
-inline fn child_of(parent: Cell, octant: Octant) -> Cell {
+pub inline fn child_of(parent: Cell, octant: Octant) -> Cell {
   claim result.at_level(1) == parent
   claim every level: Int {
     Cube.of(result, level) == Cube.of(parent, level + 1).child(octant)

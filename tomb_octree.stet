@@ -7,6 +7,7 @@
 pub module
 
 import ./airspace { Airspace }
+import ./carrying
 import ./clearance
 import ./collecting { Collector, is_scanned, snaps_to }
 import ./crates
@@ -303,6 +304,17 @@ pub fn View.each_cell<E>(self, box: Cuboid, visit: fn(Cuboid) fails E) fails E {
     visit(@grid.cell_bounds(cell, @level))
     false
   })
+}
+
+// Whether a crate overlaps no occupied cell when its anchor is at a point. It may touch one.
+pub fn View.crate_is_clear(self, crate: Crate, anchor: Point) -> Bool {
+  @crate_obstacle(crate, anchor) is none
+}
+
+// Returns the first occupied cell, in the tree's order, that a crate overlaps when its anchor is at
+// a point.
+pub fn View.crate_obstacle(self, crate: Crate, anchor: Point) -> Cuboid? {
+  carrying.obstacle(@nodes, @grid, @level, crate, anchor)
 }
 
 // Returns the occupied cells that hold part of the plane where `axis` equals `at`. A plane that

@@ -1,5 +1,5 @@
 import random { Rng }
-import tomb_octree { Cuboid, Point, max_coordinate }
+import tomb_octree { Crate, Cuboid, Point, Vector, max_coordinate }
 import ./plain {
   Scene, cube, holds, point_around, random_scene, random_spot, share_space, small_scan,
 }
@@ -41,6 +41,23 @@ test "a clear box holds no scanned point, and is clear on every finer level" (se
     if not scene.tree.view(scene.level).is_clear(box) { continue }
     expect not scene.points.any(point => holds(box, point))
     for level in 0..scene.level { expect scene.tree.view(level).is_clear(box) }
+  }
+}
+
+test "a crate that fills a box gets its answers, from any corner and in any order" (seed: Int) {
+  var rng = random.new(seed)
+  scene = random_scene(edit rng)
+  view = scene.tree.view(scene.level)
+  for _ in 0..40 {
+    anchor = random_spot(scene, edit rng)
+    reach = min(2 * view.cell_size(), 1 << 19)
+    (a, b) = (point_around(anchor, reach, edit rng), point_around(anchor, reach, edit rng))
+    box = Cuboid.between(a, b) else continue
+    var edges = [Vector(b.x - a.x, 0, 0), Vector(0, b.y - a.y, 0), Vector(0, 0, b.z - a.z)]
+    rng.shuffle(edit edges)
+    crate = Crate.from_edges(Vector(a.x - anchor.x, a.y - anchor.y, a.z - anchor.z), edges)
+    expect view.crate_is_clear(crate, anchor) == view.is_clear(box)
+    expect view.crate_obstacle(crate, anchor) == view.obstacle(box)
   }
 }
 
