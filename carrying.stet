@@ -10,6 +10,11 @@ import ./paths { Octant, path_to }
 import ./regions { child_of }
 import ./sweeps { Leg, Sweep }
 
+// Where a carried crate is stopped. Legs are numbered from 0, and `entry` is exactly how much of
+// its leg the crate covers before it overlaps the cell. `distance` is how far the anchor has gone
+// along the whole route by then, as nearly as a float can say.
+pub data Bump { leg: Size, entry: WideFraction, cell: Cuboid, distance: F64 }
+
 // A cell, and the time after which the crate overlaps it.
 data Contact { cell: Cell, time: WideFraction }
 
@@ -31,6 +36,36 @@ internal fn obstacle(
 ) -> Cuboid? {
   contact = try first_contact(nodes, grid, level, crate, Leg.standing(anchor))
   grid.cell_bounds(contact.cell, level)
+}
+
+internal fn first_bump(
+  nodes: Nodes,
+  grid: Grid,
+  level: Level,
+  crate: Crate,
+  route: [Point],
+) -> Bump? {
+  // A cell that the crate starts in comes before one that it only starts against.
+  if obstacle(nodes, grid, level, crate, try route.first()) is some(cell) {
+    return Bump { leg: 0, entry: fractions.zero, cell, distance: 0.0 }
+  }
+
+  var covered = 0.0
+  for number in 0..route.size - 1 {
+    leg = Leg { start: route[number], end: route[number + 1] }
+    if first_contact(nodes, grid, level, crate, leg) is some(contact) {
+      return Bump {
+        leg: number,
+        entry: contact.time,
+        cell: grid.cell_bounds(contact.cell, level),
+        distance: covered + contact.time.part_of(leg.length()),
+      }
+    }
+
+    covered += leg.length()
+  }
+
+  none
 }
 
 fn first_contact(nodes: Nodes, grid: Grid, level: Level, crate: Crate, leg: Leg) -> Contact? {

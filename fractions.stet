@@ -29,4 +29,7 @@ inline fn halves(number: i128) -> (i128, i128) {
   (number >> half_bits, number & ((1 << half_bits) - 1))
 }
 
-pub fn WideFraction.to_float(self) -> F64 { F64(@numerator) / F64(@denominator) }
+// Returns this much of a length, as nearly as a float can say.
+pub fn WideFraction.part_of(self, length: F64) -> F64 {
+  length * F64(@numerator) / F64(@denominator)
+}

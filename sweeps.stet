@@ -18,6 +18,8 @@ pub fn Leg.step(self) -> Vector {
   Vector(@end.x - @start.x, @end.y - @start.y, @end.z - @start.z)
 }
 
+pub fn Leg.length(self) -> F64 { F64(@step().dot(@step())).sqrt() }
+
 // The least and the most that a shape's points give, when they're multiplied by some normal.
 data Extent { low: i128, high: i128 }
 

@@ -2,7 +2,7 @@ const cell = Cuboid { low: Point(40, 30, 30), high: Point(50, 40, 40) }
 
 fn entry_along_x(start: Int, end: Int, y: Int) -> F64? {
   cube = Crate.from_edges(Vector(0, 0, 0), [Vector(10, 0, 0), Vector(0, 10, 0), Vector(0, 0, 10)])
-  Sweep(cube, Leg { start: Point(start, y, 30), end: Point(end, y, 30) }).entry(cell)?.to_float()
+  Sweep(cube, Leg { start: Point(start, y, 30), end: Point(end, y, 30) }).entry(cell)?.part_of(1.0)
 }
 
 test "a crate enters a box from either side, or is in it from the start" {

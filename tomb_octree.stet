@@ -12,6 +12,7 @@ import ./clearance
 import ./collecting { Collector, is_scanned, snaps_to }
 import ./crates
 import ./cubes { Cube }
+import ./fractions
 import ./geometry
 import ./grid as grids
 import ./marching
@@ -49,6 +50,8 @@ pub type Section = sections.Section
 pub type Vector = vectors.Vector
 pub type Crate = crates.Crate
 pub type CrateError = crates.CrateError
+pub type WideFraction = fractions.WideFraction
+pub type Bump = carrying.Bump
 
 // The most points that are snapped at once. It bounds the memory that a long batch takes.
 const longest_piece = 1 << 16
@@ -315,6 +318,14 @@ pub fn View.crate_is_clear(self, crate: Crate, anchor: Point) -> Bool {
 // a point.
 pub fn View.crate_obstacle(self, crate: Crate, anchor: Point) -> Cuboid? {
   carrying.obstacle(@nodes, @grid, @level, crate, anchor)
+}
+
+// Slides a crate's anchor straight from each point of a route to the next, without turning it, and
+// returns its first bump, or none if it's clear all the way. Touching a cell is no bump. Of cells
+// that it bumps at once, it gives the first in the tree's order, except that a crate that's blocked
+// at the start bumps its obstacle there.
+pub fn View.carry(self, crate: Crate, route: [Point]) -> Bump? {
+  carrying.first_bump(@nodes, @grid, @level, crate, route)
 }
 
 // Returns the occupied cells that hold part of the plane where `axis` equals `at`. A plane that

@@ -2,8 +2,9 @@
 // instead, where the numbers are largest: on grids and from places at the ends of the coordinates.
 
 import random { Rng }
-import tomb_octree { Axis, Cuboid, Direction, Grid, Point, max_coordinate }
+import tomb_octree { Axis, Crate, Cuboid, Direction, Grid, Point, Vector, max_coordinate }
 import ./plain { Scene, coordinates, holds, occupied_cells, scan_of, share_space }
+import ./plain_crates { expect_plain_bump, random_crate }
 import ./plain_rays { plain_hit }
 
 fn one_of(choices: [Int], edit rng: Rng) -> Int { choices[rng.below(choices.size)] }
@@ -78,4 +79,32 @@ test "boxes and planes at the limits find what the plain version does" (seed: In
     expect view.obstacle(box) == scene.cells.first_where(cell => share_space(cell, box))
     expect view.is_clear(box) == not scene.cells.any(cell => share_space(cell, box))
   }
+}
+
+test "crates at the limits bump what the plain version does" (seed: Int) {
+  var rng = random.new(seed)
+  scene = extreme_scene(edit rng)
+  view = scene.tree.view(scene.level)
+  for _ in 0..10 {
+    crate = random_crate(1 << one_of([20, rng.below(21)], edit rng), edit rng)
+    route = List.filled_by(3, _ => extreme_spot(scene, edit rng))
+    expect_plain_bump(view.carry(crate, route), scene.cells, crate, route)
+  }
+}
+
+test "the largest crate goes between opposite corners of the coordinates" {
+  (far, reach) = (max_coordinate, 1 << 20)
+  start = Point(each(-far, far), each(-far, far), each(-far, far))
+  route = [start, Point(-start.x, -start.y, -start.z)]
+  crate = Crate.from_edges(Vector(-reach, -reach, -reach), [
+    Vector(reach, reach, -reach),
+    Vector(reach, -reach, reach),
+    Vector(-reach, reach, reach),
+  ])
+
+  grid = Grid.covering(Point(-far, -far, -far), Point(far - 1, far - 1, far - 1), 1 << 20)
+  points = [point_by(axis => min(coordinates(route[1])[axis], far - 1))]
+  bump = scan_of(grid, points).view().carry(crate, route)
+  expect bump is not none
+  expect_plain_bump(bump, occupied_cells(points, grid.origin, 1 << 20), crate, route)
 }

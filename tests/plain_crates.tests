@@ -4,7 +4,7 @@
 
 import big { Integer }
 import random { Rng }
-import tomb_octree { Crate, Cuboid, Point, Vector }
+import tomb_octree { Bump, Crate, Cuboid, Point, Vector }
 import ./plain { coordinates }
 
 pub data Ratio { over: Integer, under: Integer }
@@ -84,6 +84,44 @@ fn plain_entry(crate: Crate, start: Point, end: Point, cell: Cuboid) -> Ratio? {
 // The cells have to be in the tree's order.
 pub fn plain_obstacle(cells: [Cuboid], crate: Crate, anchor: Point) -> Cuboid? {
   cells.first_where(cell => plain_entry(crate, anchor, anchor, cell) is not none)
+}
+
+data PlainBump { leg: Int, entry: Ratio, cell: Cuboid }
+
+fn plain_bump(cells: [Cuboid], crate: Crate, route: [Point]) -> PlainBump? {
+  if plain_obstacle(cells, crate, try route.first()) is some(cell) {
+    return PlainBump { leg: 0, entry: Ratio(0, 1), cell }
+  }
+
+  for leg in 0..route.size - 1 {
+    var bumps = cells.filter_map(cell => {
+      plain_entry(crate, route[leg], route[leg + 1], cell)
+        .map(entry => PlainBump { leg, entry, cell })
+    })
+
+    bumps.sort_with((a, b) => a.entry.compare(b.entry) < 0)
+    if bumps.first() is some(bump) { return bump }
+  }
+
+  none
+}
+
+pub fn entry_of(bump: Bump) -> Ratio { Ratio(bump.entry.numerator, bump.entry.denominator) }
+
+pub fn expect_plain_bump(answer: Bump?, cells: [Cuboid], crate: Crate, route: [Point]) {
+  plain = plain_bump(cells, crate, route)
+  expect answer?.cell == plain?.cell
+  (bump, expected) = (answer else return, plain else return)
+  expect bump.leg == expected.leg and entry_of(bump).compare(expected.entry) == 0
+
+  lengths = List.filled_by(route.size - 1, leg => {
+    (start, end) = (coordinates(route[leg]), coordinates(route[leg + 1]))
+    [0, 1, 2].sum(axis => F64(end[axis] - start[axis]).powi(2)).sqrt()
+  })
+
+  part = expected.entry.over.divide_to_float(expected.entry.under) else panic("it's at most 1")
+  distance = lengths[..bump.leg].sum() + if part == 0.0 { 0.0 } else { part * lengths[bump.leg] }
+  expect (bump.distance - distance).abs() <= 1e-14 * distance
 }
 
 // Many of its numbers are 0 or as large as they may be, so that its edges often line up with cells.
