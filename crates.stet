@@ -1,5 +1,7 @@
 // A crate is a shape that can be stood anywhere, at any angle to the axes.
 
+import ./geometry { Direction }
+import ./measuring { Measurement, Measurements, max_measurement }
 import ./vectors { Vector }
 
 pub const max_offset = 1 << 20
@@ -10,13 +12,16 @@ pub type Crate { pub readonly corner: Vector, pub readonly edges: [Vector; 3] }
 
 Crate is Equal
 
-pub type CrateError = out_of_range | no_volume
+pub type CrateError = out_of_range | no_volume | bad_measurement | upright_heading
 
 CrateError is Shown {
   fn text(self) -> Text {
     match self {
       :out_of_range => "a crate's corner and edges can't have a number beyond ±{max_offset}"
       :no_volume => "the crate's edges lie in one plane, so it has no volume"
+      :bad_measurement =>
+        "a crate's length, width and height have to be from 1 to {max_measurement}"
+      :upright_heading => "a crate's heading can't be straight up or down"
     }
   }
 }
@@ -29,6 +34,24 @@ pub fn Crate.from_edges(corner: Vector, edges: [Vector; 3]) -> Crate fails Crate
 
   if not is_in_range(corner, edges) { fail :out_of_range }
   if not has_volume(edges) { fail :no_volume }
+  Crate { corner, edges }
+}
+
+// Returns a crate that holds a box whose anchor is the middle of its base. The length runs along
+// the heading, the width is level, and the height is upward, at right angles to both. Rounding adds
+// up to 5 units beyond each face, but none to the base or the top if the heading is level.
+pub fn Crate.measured(length: Int, width: Int, height: Int, heading: Direction) -> Crate
+    fails CrateError {
+  if heading.x == 0 and heading.y == 0 { fail :upright_heading }
+
+  box = Measurements {
+    length: Measurement.of(length) else fail :bad_measurement,
+    width: Measurement.of(width) else fail :bad_measurement,
+    height: Measurement.of(height) else fail :bad_measurement,
+    heading,
+  }
+
+  (corner, edges) = box.corner_and_edges()
   Crate { corner, edges }
 }
 

@@ -1,5 +1,5 @@
 import random { Rng }
-import tomb_octree { Bump, Crate, Cuboid, Octree, Point, Vector, max_coordinate }
+import tomb_octree { Bump, Crate, Cuboid, Direction, Octree, Point, Vector, max_coordinate }
 import ./plain { Scene, cube, random_scene, random_spot, small_scan }
 import ./plain_crates { Ratio, entry_of, expect_plain_bump, plain_obstacle, random_crate }
 
@@ -50,6 +50,19 @@ test "a sloping beam is blocked just where it shares volume with a cell" {
   for x in -50..130 {
     expect tree.view().crate_is_clear(beam(), Point(x, 20, 20)) == not (16 <= x <= 54)
   }
+}
+
+test "a measured crate stands by a wall and on a floor" {
+  (side, floor) = (wall(), small_scan(List.filled_by(6400, at => Point(at % 80, at / 80, 5))))
+  level = Crate.measured(40, 10, 20, Direction { x: 1, y: -1, z: 0 })
+  expect side.view().crate_is_clear(level, Point(27, 27, 10))
+  expect not side.view().crate_is_clear(level, Point(32, 32, 10))
+  expect floor.view().crate_is_clear(level, Point(40, 40, 10))
+  expect not floor.view().crate_is_clear(level, Point(40, 40, 9))
+
+  sloping = Crate.measured(40, 10, 20, Direction { x: 4, y: 0, z: 3 })
+  expect floor.view().crate_is_clear(sloping, Point(40, 40, 29))
+  expect not floor.view().crate_is_clear(sloping, Point(40, 40, 21))
 }
 
 test "a standing crate has the obstacle that the plain version finds" (seed: Int) {

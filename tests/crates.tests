@@ -1,4 +1,6 @@
-import tomb_octree { Crate, Vector }
+import random { Rng }
+import tomb_octree { Crate, Direction, Vector }
+import ./plain_crates { parts }
 
 const limit = 1 << 20
 const zero = Vector(0, 0, 0)
@@ -28,5 +30,67 @@ test "each of a crate's numbers may reach the limit, but not pass it" {
   for number in [-limit, limit] { _ = cube_with(place, number) }
   for number in [-limit - 1, limit + 1, Int.min_value(), Int.max_value()] {
     expect cube_with(place, number) fails :out_of_range
+  }
+}
+
+test "a measurement that's out of range, or an upright heading, is refused" {
+  east = Direction { x: 1, y: 0, z: 0 }
+  bad = each(0, -1, 1_000_001, Int.min_value(), Int.max_value())
+  expect Crate.measured(bad, 10, 20, east) fails :bad_measurement
+  expect Crate.measured(40, bad, 20, east) fails :bad_measurement
+  expect Crate.measured(40, 10, bad, east) fails :bad_measurement
+  expect Crate.measured(40, 10, 20, Direction { x: 0, y: 0, z: each(-1, 1) }) fails :upright_heading
+}
+
+// Where a corner of the crate is along the true box's length, width and height. `ends` has a bit
+// for each edge that leads to it.
+fn place_of(crate: Crate, ends: Int, heading: Direction) -> [F64; 3] {
+  at = [0, 1, 2].map(axis => {
+    F64(
+      parts(crate.corner)[axis]
+        + [0, 1, 2].sum(edge => ((ends >> edge) & 1) * parts(crate.edges[edge])[axis])
+    )
+  })
+
+  turn = F64(heading.y).atan2(F64(heading.x))
+  slope = F64(heading.z).atan2(F64(heading.x).hypot(F64(heading.y)))
+  forward = at[0] * turn.cos() + at[1] * turn.sin()
+  [
+    forward * slope.cos() + at[2] * slope.sin(),
+    at[1] * turn.cos() - at[0] * turn.sin(),
+    at[2] * slope.cos() - forward * slope.sin(),
+  ]
+}
+
+fn random_size(edit rng: Rng) -> Int {
+  [1, 1_000_000, rng.between(1, 20), rng.between(1, 1_000_000)][rng.below(4)]
+}
+
+fn random_part(edit rng: Rng) -> Int {
+  reach = 1 << [0, 2, 40, rng.below(41)][rng.below(4)]
+  if rng.chance(0.4) { rng.between(-1, 1) * reach } else { rng.between(-reach, reach) }
+}
+
+test "each corner of a measured crate is from 0 to 5 units beyond its three true faces" (
+  seed: Int,
+) {
+  var rng = random.new(seed)
+  for _ in 0..50 {
+    sizes = List.filled_by(3, _ => random_size(edit rng))
+    aim = List.filled_by(3, _ => random_part(edit rng))
+    heading = Direction.along(aim[0], aim[1], aim[2]) else continue
+    crate = Crate.measured(sizes[0], sizes[1], sizes[2], heading) catch :upright_heading {
+      expect heading.x == 0 and heading.y == 0
+      continue
+    }
+
+    expect crate.edges[1].z == 0
+    for ends in 0..8 {
+      for axis, place in place_of(crate, ends, heading) {
+        low = if axis == 2 { 0.0 } else { -F64(sizes[axis]) / 2.0 }
+        added = if (ends >> axis) & 1 == 0 { low - place } else { place - low - F64(sizes[axis]) }
+        expect if axis == 2 and heading.z == 0 { added == 0.0 } else { 0.0 <= added <= 5.0 }
+      }
+    }
   }
 }

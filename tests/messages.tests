@@ -12,4 +12,6 @@ test "a failure says what went wrong, with its numbers" {
   expect "{LoadError.unknown_version(2)}" == "this scan is in version 2 of the format, and not 1"
   expect "{CrateError.out_of_range}"
     == "a crate's corner and edges can't have a number beyond ±1048576"
+  expect "{CrateError.bad_measurement}"
+    == "a crate's length, width and height have to be from 1 to 1000000"
 }
