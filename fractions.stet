@@ -18,6 +18,11 @@ pub fn WideFraction.is_less_than(self, other: WideFraction) -> Bool {
   claim never panics
   claim result == (@numerator * other.denominator < other.numerator * @denominator)
 
+  // This is the usual case, and much the quicker.
+  if @denominator <= Int.max_value() and other.denominator <= Int.max_value() {
+    return @numerator * other.denominator < other.numerator * @denominator
+  }
+
   // The products can take 168 bits, so they're made from half of each denominator at a time.
   (own, others) = (halves(@denominator), halves(other.denominator))
   high = @numerator * others.0 - other.numerator * own.0

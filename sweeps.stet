@@ -30,62 +30,39 @@ data Track { normal: Vector, extent: Extent, speed: i128 }
 // A crate on one leg.
 pub type Sweep { tracks: List<Track> }
 
+const axes = [Vector(1, 0, 0), Vector(0, 1, 0), Vector(0, 0, 1)]
+
+// The faces come first, and floors first of all, since they rule out the most cells.
 pub fn Sweep.new(crate: Crate, leg: Leg) -> Sweep {
-  var tracks = List<Track>()
-  for normal in normals_for(crate) {
-    if normal != Vector(0, 0, 0) { tracks.push(track_along(normal, crate, leg)) }
+  (a, b, c) = (crate.edges[0], crate.edges[1], crate.edges[2])
+  var normals: List<Vector> = [a.cross(b), a.cross(c), b.cross(c)]
+  for axis in axes {
+    normals.extend([axis.cross(a), axis.cross(b), axis.cross(c)])
   }
 
-  Sweep { tracks }
-}
-
-// One for each pair of edges, which is zero if they're parallel. The faces come first, since they
-// rule out the most cells.
-fn normals_for(crate: Crate) -> [Vector; 15] {
-  (x, y, z) = (Vector(1, 0, 0), Vector(0, 1, 0), Vector(0, 0, 1))
-  (a, b, c) = (crate.edges[0], crate.edges[1], crate.edges[2])
-  [
-    z,
-    y,
-    x,
-    a.cross(b),
-    a.cross(c),
-    b.cross(c),
-    x.cross(a),
-    x.cross(b),
-    x.cross(c),
-    y.cross(a),
-    y.cross(b),
-    y.cross(c),
-    z.cross(a),
-    z.cross(b),
-    z.cross(c),
-  ]
+  // Any other normal is zero, or says the same as an axis.
+  normals.retain(normal => Int(normal.x != 0) + Int(normal.y != 0) + Int(normal.z != 0) > 1)
+  Sweep { tracks: (axes.reversed() + normals).map(normal => track_along(normal, crate, leg)) }
 }
 
 fn track_along(line: Vector, crate: Crate, leg: Leg) -> Track {
   normal = if line.dot(leg.step()) < 0 { line.reversed() } else { line }
   corner = normal.dot(Vector.to(leg.start)) + normal.dot(crate.corner)
-  edges = crate.edges
-  extent = extent_from(corner, normal.dot(edges[0]), normal.dot(edges[1]), normal.dot(edges[2]))
+  (a, b, c) = (normal.dot(crate.edges[0]), normal.dot(crate.edges[1]), normal.dot(crate.edges[2]))
+  extent = Extent {
+    low: corner + min(a, 0) + min(b, 0) + min(c, 0),
+    high: corner + max(a, 0) + max(b, 0) + max(c, 0),
+  }
+
   Track { normal, extent, speed: normal.dot(leg.step()) }
 }
 
 inline fn extent_of(box: Cuboid, normal: Vector) -> Extent {
-  extent_from(
-    normal.dot(Vector.to(box.low)),
-    i128(normal.x) * (box.high.x - box.low.x),
-    i128(normal.y) * (box.high.y - box.low.y),
-    i128(normal.z) * (box.high.z - box.low.z),
-  )
-}
-
-// Takes how far a shape's corner and its three edges go along a normal.
-inline fn extent_from(corner: i128, a: i128, b: i128, c: i128) -> Extent {
-  Extent {
-    low: corner + min(a, 0) + min(b, 0) + min(c, 0),
-    high: corner + max(a, 0) + max(b, 0) + max(c, 0),
-  }
+  var low = Vector.to(box.low), high = Vector.to(box.high)
+  if normal.x < 0 { (low.x, high.x) = (high.x, low.x) }
+  if normal.y < 0 { (low.y, high.y) = (high.y, low.y) }
+  if normal.z < 0 { (low.z, high.z) = (high.z, low.z) }
+  Extent { low: normal.dot(low), high: normal.dot(high) }
 }
 
 // Returns the time after which the crate overlaps a box, which is 0 if it does from the start, or
