@@ -39,6 +39,7 @@ pub spec fn mix(a: Arrow, of_a: Int, b: Arrow, of_b: Int) -> Arrow {
 
 pub proof fn dots_a_mix(a: Arrow, of_a: Int, b: Arrow, of_b: Int, other: Arrow) {
   claim mix(a, of_a, b, of_b).dot(other) == of_a * a.dot(other) + of_b * b.dot(other)
+  claim other.dot(mix(a, of_a, b, of_b)) == of_a * other.dot(a) + of_b * other.dot(b)
 }
 
 // The number `over / under`.

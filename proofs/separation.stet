@@ -8,6 +8,8 @@ import ../arrows {
   Arrow, Ratio, between, dots_a_mix, greatest, mix, none_is_greater, ratios_are_in_order,
 }
 
+part meeting
+
 // A crate and a box share a point if `target`, which leads from the crate's corner to the box's
 // high one, is a sum of parts of their edges. Those are the axes times `sides`, and `a`, `b` and
 // `c` times `scales`.
@@ -44,6 +46,11 @@ pub spec fn Pair.meets_at(self, shares: Shares) -> Bool {
   shares.is_inside() and 0 < rest.x < most.x and 0 < rest.y < most.y and 0 < rest.z < most.z
 }
 
+pub spec fn Pair.meets(self) -> Bool {
+  opaque
+  any shares: Shares { @meets_at(shares) }
+}
+
 pub spec fn Pair.edge(self, number: Int) -> Arrow {
   opaque
   if number < 3 {
@@ -56,13 +63,17 @@ pub spec fn Pair.edge(self, number: Int) -> Arrow {
 // How far the crate reaches along a normal, past where the box begins.
 pub spec fn Pair.depth(self, normal: Arrow) -> Int {
   opaque
+  @reach(normal) - normal.dot(@target)
+}
+
+spec fn Pair.reach(self, normal: Arrow) -> Int {
+  opaque
   reach(@sides.x, normal.x)
     + reach(@sides.y, normal.y)
     + reach(@sides.z, normal.z)
     + reach(@scales.x, normal.dot(@a))
     + reach(@scales.y, normal.dot(@b))
     + reach(@scales.z, normal.dot(@c))
-    - normal.dot(@target)
 }
 
 pub spec fn reach(scale: Int, along: Int) -> Int {
