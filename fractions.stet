@@ -1,5 +1,7 @@
 // Exact parts of a leg of a route.
 
+import ./arrows { Ratio }
+
 // A crate's face has a normal of up to 2^41 on each axis, and a leg is as long, so a speed along
 // that normal is under this.
 const max_denominator: i128 = 1 << 84
@@ -13,10 +15,14 @@ pub data WideFraction { numerator: i128, denominator: i128 }
 pub const zero = WideFraction { numerator: 0, denominator: 1 }
 pub const one = WideFraction { numerator: 1, denominator: 1 }
 
+internal spec fn WideFraction.exact(self) -> Ratio {
+  Ratio { over: @numerator, under: @denominator }
+}
+
 // Compares two fractions exactly. Multiplying them out yourself could overflow.
 pub fn WideFraction.is_less_than(self, other: WideFraction) -> Bool {
   claim never panics
-  claim result == (@numerator * other.denominator < other.numerator * @denominator)
+  claim result == @exact().is_below(other.exact())
 
   // This is the usual case, and much the quicker.
   if @denominator <= Int.max_value() and other.denominator <= Int.max_value() {
