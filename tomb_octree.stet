@@ -27,6 +27,7 @@ import ./slicing { Plane, Sheet }
 import ./timetables
 import ./trees { Tree }
 import ./vectors
+import ./volumes { Cells, leg_count, overlaps_standing }
 
 part proofs/views
 
@@ -311,12 +312,27 @@ pub fn View.each_cell<E>(self, box: Cuboid, visit: fn(Cuboid) fails E) fails E {
 
 // Whether a crate overlaps no occupied cell when its anchor is at a point. It may touch one.
 pub fn View.crate_is_clear(self, crate: Crate, anchor: Point) -> Bool {
+  claim terminates
+  claim result == every cell: Cuboid {
+    not (@is_occupied_cell(cell) and overlaps_standing(crate, anchor, cell))
+  }
+
   @crate_obstacle(crate, anchor) is none
 }
 
 // Returns the first occupied cell, in the tree's order, that a crate overlaps when its anchor is at
 // a point.
 pub fn View.crate_obstacle(self, crate: Crate, anchor: Point) -> Cuboid? {
+  claim terminates
+  claim (result is none) == every cell: Cuboid {
+    not (@is_occupied_cell(cell) and overlaps_standing(crate, anchor, cell))
+  }
+
+  claim if result is some(cell) {
+    @is_occupied_cell(cell) and overlaps_standing(crate, anchor, cell)
+  }
+
+  prove every cell: Cuboid { @is_occupied_cell(cell) == @cells().has(cell) }
   carrying.obstacle(@nodes, @grid, @level, crate, anchor)
 }
 
@@ -325,7 +341,29 @@ pub fn View.crate_obstacle(self, crate: Crate, anchor: Point) -> Cuboid? {
 // that it bumps at once, it gives the first in the tree's order, except that a crate that's blocked
 // at the start bumps its obstacle there.
 pub fn View.carry(self, crate: Crate, route: [Point]) -> Bump? {
-  carrying.first_bump(@nodes, @grid, @level, crate, route)
+  claim terminates
+  claim (result is none) == @cells().are_missed_on(crate, route, leg_count(route))
+  claim if result is some(bump) {
+    @is_occupied_cell(bump.cell) and @cells().is_first_bump(bump, crate, route)
+  }
+
+  answer = carrying.first_bump(@nodes, @grid, @level, crate, route)
+  proof if answer is some(bump) {
+    volumes.misses_end_at_the_entry(
+      crate,
+      volumes.leg_of(route, bump.leg),
+      bump.entry,
+      none,
+      bump.cell,
+    )
+  }
+
+  answer
+}
+
+// volumes.stet spells out what it is for a crate to miss these, or to bump one.
+internal spec fn View.cells(self) -> Cells {
+  Cells { tree: @nodes.tree(), grid: @grid, level: @level }
 }
 
 // Returns the occupied cells that hold part of the plane where `axis` equals `at`. A plane that

@@ -1,12 +1,16 @@
 // What it means for a crate to overlap a cell. That's stated here with points and exact fractions,
 // and none of the planes that the search uses. Nothing here is compiled.
 
-import ./arrows { Arrow, Ratio }
+import ./arrows { Arrow, Ratio, ratios_are_in_order }
+import ./carrying { Bump }
 import ./crates { Crate }
+import ./cubes { Cube }
 import ./fractions { WideFraction }
-import ./geometry { Cuboid, Point }
+import ./geometry { Cuboid, Point, max_coordinate }
+import ./grid { Grid, sides_double }
 import ./proofs/separation { Pair, Shares }
 import ./sweeps { Leg }
+import ./trees { Tree }
 
 part proofs/volumes
 
@@ -64,4 +68,51 @@ pub spec fn misses_until(crate: Crate, leg: Leg, end: WideFraction?, box: Cuboid
   every time: Ratio {
     if overlaps(crate, leg, time, box) { end is some(entry) and not time.is_below(entry.exact()) }
   }
+}
+
+// Whether one time is no later than another, where none stands for never.
+pub spec fn is_no_later(time: WideFraction?, other: WideFraction?) -> Bool {
+  limit = other else return true
+  time is some(own) and not limit.exact().is_below(own.exact())
+}
+
+// The occupied cells of one level.
+pub spec data Cells { tree: Tree, grid: Grid, level: Int }
+
+pub spec fn Cells.has(self, box: Cuboid) -> Bool {
+  opaque
+  cube = @grid.cube_at(box.low, @level)
+  @tree.has(cube) and @grid.is_box_of(box, cube)
+}
+
+pub spec fn Cells.are_missed_until(self, crate: Crate, leg: Leg, end: WideFraction?) -> Bool {
+  opaque
+  every cell: Cuboid {
+    if @has(cell) { misses_until(crate, leg, end, cell) }
+  }
+}
+
+// A route of one point counts as one leg, of no length.
+pub spec fn leg_count(route: [Point]) -> Int {
+  if route.size <= 1 { route.size } else { route.size - 1 }
+}
+
+pub spec fn leg_of(route: [Point], number: Int) -> Leg {
+  require 0 <= number < route.size
+
+  Leg { start: route[number], end: route[min(number + 1, route.size - 1)] }
+}
+
+// Whether a crate overlaps no occupied cell at any time on the first few legs, ends included.
+pub spec fn Cells.are_missed_on(self, crate: Crate, route: [Point], legs: Int) -> Bool {
+  every number in 0..min(legs, route.size) { @are_missed_until(crate, leg_of(route, number), none) }
+}
+
+// Whether a crate is clear everywhere before a bump, and overlaps its cell just after.
+pub spec fn Cells.is_first_bump(self, bump: Bump, crate: Crate, route: [Point]) -> Bool {
+  bump.leg < leg_count(route)
+    and @are_missed_on(crate, route, bump.leg)
+    and @are_missed_until(crate, leg_of(route, bump.leg), bump.entry)
+    and @has(bump.cell)
+    and overlaps_just_after(crate, leg_of(route, bump.leg), bump.entry, bump.cell)
 }

@@ -1,4 +1,4 @@
-// From a crate on a leg, to the pair of shapes that separation.stet is about.
+// Lemmas about overlapping: as separation.stet puts it, in a larger box, and at the start of a leg.
 
 part of volumes
 
@@ -51,5 +51,201 @@ pub proof fn overlapping_is_meeting(crate: Crate, leg: Leg, time: Ratio, box: Cu
     pair.meets_at(shares) == is_inside_both(shares, crate, leg, time, box)
   } by {
     pair_has_the_same_points(shares, crate, leg, time, box)
+  }
+}
+
+pub spec fn is_within(inner: Cuboid, outer: Cuboid) -> Bool {
+  every axis in 0..3 {
+    outer.low.along(axis) <= inner.low.along(axis)
+      and inner.high.along(axis) <= outer.high.along(axis)
+  }
+}
+
+proof fn faces_nest(grid: Grid, cube: Cube, level: Int, axis: Int) {
+  require 0 <= cube.level <= level
+  decreases level
+
+  spec outer = grid.face(cube.at_level(level), axis)
+
+  claim outer <= grid.face(cube, axis)
+    and grid.face(cube, axis) + grid.side(cube.level) <= outer + grid.side(level)
+
+  if cube.level < level {
+    faces_nest(grid, cube, level - 1, axis)
+    sides_double(grid, level - 1, level)
+    spec half = cube.at_level(level - 1).along(axis) - 2 * cube.at_level(level).along(axis)
+    prove half == 0 or half == 1
+    prove grid.face(cube.at_level(level - 1), axis) == outer + half * grid.side(level - 1)
+  }
+}
+
+pub proof fn boxes_nest(grid: Grid, inner: Cuboid, small: Cube, outer: Cuboid, large: Cube) {
+  require 0 <= small.level <= large.level, large.holds(small)
+  require grid.is_box_of(inner, small), grid.is_box_of(outer, large)
+
+  claim is_within(inner, outer)
+
+  faces_nest(grid, small, large.level, 0)
+  faces_nest(grid, small, large.level, 1)
+  faces_nest(grid, small, large.level, 2)
+}
+
+// A crate that misses a box also misses any part of it, for any shorter time.
+pub proof fn misses_less(
+  crate: Crate,
+  leg: Leg,
+  sooner: WideFraction?,
+  end: WideFraction?,
+  inner: Cuboid,
+  outer: Cuboid,
+) {
+  require misses_until(crate, leg, end, outer), is_no_later(sooner, end), is_within(inner, outer)
+
+  claim misses_until(crate, leg, sooner, inner)
+
+  prove every time: Ratio {
+    if overlaps(crate, leg, time, inner) {
+      sooner is some(entry) and not time.is_below(entry.exact())
+    }
+  } by {
+    overlaps_a_larger_box(crate, leg, time, inner, outer)
+    if sooner is some(first) and end is some(last) {
+      ratios_are_in_order(time, last.exact(), first.exact())
+    }
+  }
+}
+
+proof fn overlaps_a_larger_box(crate: Crate, leg: Leg, time: Ratio, inner: Cuboid, outer: Cuboid) {
+  require overlaps(crate, leg, time, inner), is_within(inner, outer)
+
+  claim overlaps(crate, leg, time, outer) and time.under > 0
+
+  prove every shares: Shares {
+    if is_inside_both(shares, crate, leg, time, inner) {
+      is_inside_both(shares, crate, leg, time, outer)
+    }
+  } by {
+    spec scale = time.under * shares.whole
+    prove scale > 0
+    prove every axis in 0..3 {
+      outer.low.along(axis) * scale <= inner.low.along(axis) * scale
+        and inner.high.along(axis) * scale <= outer.high.along(axis) * scale
+    }
+  }
+}
+
+pub proof fn ends_are_in_order(a: WideFraction?, b: WideFraction?, c: WideFraction?) {
+  require is_no_later(a, b), is_no_later(b, c)
+
+  claim is_no_later(a, c)
+
+  if a is some(first) and b is some(second) and c is some(third) {
+    ratios_are_in_order(third.exact(), second.exact(), first.exact())
+  }
+}
+
+// A crate can't miss a box for any longer than it takes to reach it.
+pub proof fn misses_end_at_the_entry(
+  crate: Crate,
+  leg: Leg,
+  entry: WideFraction,
+  end: WideFraction?,
+  box: Cuboid,
+) {
+  require overlaps_just_after(crate, leg, entry, box)
+
+  claim if misses_until(crate, leg, end, box) { is_no_later(end, entry) }
+
+  spec later = if end is some(last) { last.exact() } else { Ratio { over: 1, under: 1 } }
+  prove is_no_later(end, entry) or entry.exact().is_below(later)
+}
+
+// It doesn't matter where a crate is going, so long as it hasn't moved yet.
+pub proof fn is_still_standing(crate: Crate, leg: Leg, time: Ratio, box: Cuboid) {
+  require is_on_a_leg(time), time.over == 0 or leg.start == leg.end
+
+  claim overlaps(crate, leg, time, box) == overlaps_standing(crate, leg.start, box)
+
+  spec (still, start) = (Leg.standing(leg.start), Ratio { over: 0, under: 1 })
+  prove every shares: Shares {
+    is_inside_both(shares, crate, leg, time, box)
+      == is_inside_both(shares, crate, still, start, box)
+  } by {
+    spec scale = time.under * shares.whole
+    prove every axis in 0..3 {
+      (box.low.along(axis) * scale
+          < scaled_place(shares, crate, leg, time, axis)
+          < box.high.along(axis) * scale)
+        == (box.low.along(axis) * shares.whole
+          < scaled_place(shares, crate, still, start, axis)
+          < box.high.along(axis) * shares.whole)
+    } by {
+      prove scaled_place(shares, crate, leg, time, axis)
+        == time.under * scaled_place(shares, crate, still, start, axis)
+    }
+  }
+}
+
+pub proof fn standing_is_a_leg(crate: Crate, anchor: Point) {
+  claim every box: Cuboid {
+    misses_until(crate, Leg.standing(anchor), none, box) != overlaps_standing(crate, anchor, box)
+  } by {
+    prove every time: Ratio {
+      if overlaps(crate, Leg.standing(anchor), time, box) { overlaps_standing(crate, anchor, box) }
+    } by {
+      is_still_standing(crate, Leg.standing(anchor), time, box)
+    }
+  }
+}
+
+// A point that's inside a box stays inside for a little while.
+proof fn stays_inside(shares: Shares, crate: Crate, leg: Leg, box: Cuboid, parts: Int) {
+  require is_inside_both(shares, crate, Leg.standing(leg.start), Ratio { over: 0, under: 1 }, box)
+  require parts > 2 * max_coordinate * shares.whole
+
+  spec time = Ratio { over: 1, under: parts }
+
+  claim overlaps(crate, leg, time, box)
+
+  spec scale = parts * shares.whole
+  prove shares.whole > 0
+  prove every axis in 0..3 {
+    box.low.along(axis) * scale
+      < scaled_place(shares, crate, leg, time, axis)
+      < box.high.along(axis) * scale
+  } by {
+    spec place =
+      scaled_place(shares, crate, Leg.standing(leg.start), Ratio { over: 0, under: 1 }, axis)
+    spec moved = (leg.end.along(axis) - leg.start.along(axis)) * shares.whole
+    prove scaled_place(shares, crate, leg, time, axis) == parts * place + moved
+    prove -parts < moved < parts
+    mul_monotonic(box.low.along(axis) * shares.whole + 1, place, parts)
+    mul_monotonic(place + 1, box.high.along(axis) * shares.whole, parts)
+  }
+
+  prove is_inside_both(shares, crate, leg, time, box)
+}
+
+pub proof fn obstacle_is_bumped_at_once(crate: Crate, leg: Leg, box: Cuboid) {
+  require overlaps_standing(crate, leg.start, box)
+
+  claim overlaps_just_after(crate, leg, fractions.zero, box)
+  claim every other: Cuboid { misses_until(crate, leg, fractions.zero, other) }
+
+  spec start = Ratio { over: 0, under: 1 }
+  prove every shares: Shares {
+    every later: Ratio {
+      if is_inside_both(shares, crate, Leg.standing(leg.start), start, box)
+          and later.under > 0
+          and start.is_below(later) {
+        any time: Ratio {
+          start.is_below(time) and time.is_below(later) and overlaps(crate, leg, time, box)
+        }
+      }
+    }
+  } by {
+    spec soon = Ratio { over: 1, under: 2 * max_coordinate * shares.whole + later.under }
+    stays_inside(shares, crate, leg, box, soon.under)
+    prove start.is_below(soon) and soon.is_below(later)
   }
 }
