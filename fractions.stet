@@ -8,6 +8,8 @@ const max_denominator: i128 = 1 << 84
 
 const half_bits = 42
 
+type Half = Int where 0 <= it < 1 << half_bits
+
 // It's from 0 to 1, and isn't reduced to its lowest terms. Even those may not fit in 64 bits.
 pub data WideFraction { numerator: i128, denominator: i128 }
   where 0 <= numerator <= denominator and 0 < denominator < max_denominator
@@ -36,8 +38,8 @@ pub fn WideFraction.is_less_than(self, other: WideFraction) -> Bool {
   high + (low >> half_bits) < 0
 }
 
-inline fn halves(number: i128) -> (i128, i128) {
-  (number >> half_bits, number & ((1 << half_bits) - 1))
+inline fn halves(number: i128) -> (Half, Half) {
+  (Int(number >> half_bits), Int(number & ((1 << half_bits) - 1)))
 }
 
 // Returns this much of a length, as nearly as a float can say.
