@@ -5,8 +5,12 @@
 import ./cubes { Way }
 import ./grid { cube_holds_its_points, faces_are_inside, is_inside_with_its_cube }
 import ./rays { Ray }
+import ./sweeps { Leg }
 import ./timetables { Instant, at_the_point, is_no_later }
-import ./tomb_octree { Builder, Coordinate, Cuboid, Direction, Grid, Hit, Octree, Point, Square }
+import ./tomb_octree {
+  Builder, Bump, Coordinate, Crate, Cuboid, Direction, Grid, Hit, Octree, Point, Square,
+}
+import ./volumes { is_a_unit_cube, leg_count, leg_of, misses_until }
 
 // Two batches stand for any number.
 fn scanned_and_reloaded(grid: Grid, first: [Point], second: [Point]) -> Octree {
@@ -210,6 +214,98 @@ pub fn coarser_view_stops_a_line_no_later(
   spec ray = timetables.line_between(start, end)
   proof timetables.coarser_hit_is_no_later(answers.0, answers.1, tree.grid, fine, coarse, ray)
   answers
+}
+
+// A scanned point stands for the cube of one unit that has it as its low corner.
+pub fn no_crate_passes_through_a_point(
+  grid: Grid,
+  first: [Point],
+  second: [Point],
+  level: Int,
+  crate: Crate,
+  route: [Point],
+) -> Bool {
+  claim if succeeds and result {
+    every speck: Cuboid {
+      every number in 0..leg_count(route) {
+        if (first + second).has(speck.low) and is_a_unit_cube(speck) {
+          misses_until(crate, leg_of(route, number), none, speck)
+        }
+      }
+    }
+  }
+
+  tree = scanned_and_reloaded(grid, first, second)
+  view = tree.view(level)
+  is_clear = view.carry(crate, route) is none
+  prove every speck: Cuboid {
+    every number in 0..leg_count(route) {
+      if is_clear and (first + second).has(speck.low) and is_a_unit_cube(speck) {
+        misses_until(crate, leg_of(route, number), none, speck)
+      }
+    }
+  } by {
+    prove view.occupies(speck.low)
+    volumes.misses_what_cells_hold(view.cells(), crate, leg_of(route, number), none, speck)
+  }
+
+  is_clear
+}
+
+// Returns the finer view's answer, and then the coarser one's.
+pub fn coarser_view_stops_a_crate_no_later(
+  tree: Octree,
+  fine: Int,
+  coarse: Int,
+  crate: Crate,
+  route: [Point],
+) -> (Bump?, Bump?) {
+  claim if succeeds and fine <= coarse and result.0 is some(late) {
+    result.1 is some(early)
+      and (early.leg < late.leg
+        or (early.leg == late.leg and volumes.is_no_later(early.entry, late.entry)))
+  }
+
+  (finer, coarser) = (tree.view(fine), tree.view(coarse))
+  answers = (finer.carry(crate, route), coarser.carry(crate, route))
+  proof if fine <= coarse and answers.0 is some(bump) {
+    volumes.coarser_cells_are_bumped_too(
+      finer.cells(),
+      coarser.cells(),
+      crate,
+      leg_of(route, bump.leg),
+      bump,
+    )
+  }
+
+  answers
+}
+
+pub fn coarser_view_blocks_a_standing_crate_too(
+  tree: Octree,
+  fine: Int,
+  coarse: Int,
+  crate: Crate,
+  anchor: Point,
+) -> Bool {
+  claim if succeeds and fine <= coarse { result }
+
+  (finer, coarser) = (tree.view(fine), tree.view(coarse))
+  obstacle = finer.crate_obstacle(crate, anchor)
+  is_clear = coarser.crate_is_clear(crate, anchor)
+  proof if fine <= coarse and is_clear and obstacle is some(cell) {
+    volumes.standing_is_a_leg(crate, anchor)
+    volumes.misses_finer_cells(
+      finer.cells(),
+      coarser.cells(),
+      crate,
+      Leg.standing(anchor),
+      none,
+      cell,
+    )
+  }
+
+  obstacle is none or not is_clear
 }
 
 pub fn plan_shows_every_point_at_its_height(

@@ -7,7 +7,7 @@ import ./crates { Crate }
 import ./cubes { Cube }
 import ./fractions { WideFraction }
 import ./geometry { Cuboid, Point, max_coordinate }
-import ./grid { Grid, sides_double }
+import ./grid { Grid, box_holds_its_points, faces_are_inside, sides_double }
 import ./proofs/separation { Pair, Shares }
 import ./sweeps { Leg }
 import ./trees { Tree }
@@ -74,6 +74,10 @@ pub spec fn misses_until(crate: Crate, leg: Leg, end: WideFraction?, box: Cuboid
 pub spec fn is_no_later(time: WideFraction?, other: WideFraction?) -> Bool {
   limit = other else return true
   time is some(own) and not limit.exact().is_below(own.exact())
+}
+
+pub spec fn is_a_unit_cube(box: Cuboid) -> Bool {
+  every axis in 0..3 { box.high.along(axis) == box.low.along(axis) + 1 }
 }
 
 // The occupied cells of one level.

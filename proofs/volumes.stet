@@ -249,3 +249,95 @@ pub proof fn obstacle_is_bumped_at_once(crate: Crate, leg: Leg, box: Cuboid) {
     prove start.is_below(soon) and soon.is_below(later)
   }
 }
+
+spec fn Cells.is_valid(self) -> Bool {
+  @tree.is_whole() and @tree.depth == @grid.depth and 0 <= @level <= @grid.depth
+}
+
+proof fn occupied_cube_has_a_box(cells: Cells, cube: Cube) {
+  require cells.is_valid(), cells.tree.has(cube), cube.level == cells.level
+
+  claim any box: Cuboid { cells.has(box) and cells.grid.is_box_of(box, cube) }
+
+  spec (grid, side) = (cells.grid, cells.grid.side(cube.level))
+  trees.is_in_the_grid(cells.tree, cube)
+  faces_are_inside(grid, cube, 0)
+  faces_are_inside(grid, cube, 1)
+  faces_are_inside(grid, cube, 2)
+  spec low = Point(grid.face(cube, 0), grid.face(cube, 1), grid.face(cube, 2))
+  spec bounds = Cuboid { low, high: Point(low.x + side, low.y + side, low.z + side) }
+  box_holds_its_points(grid, bounds, cube, low)
+  prove cells.has(bounds)
+}
+
+pub proof fn misses_what_cells_hold(
+  cells: Cells,
+  crate: Crate,
+  leg: Leg,
+  end: WideFraction?,
+  speck: Cuboid,
+) {
+  spec cube = cells.grid.cube_at(speck.low, cells.level)
+
+  require cells.is_valid(),
+    cells.tree.has(cube),
+    is_a_unit_cube(speck),
+    cells.are_missed_until(crate, leg, end)
+
+  claim misses_until(crate, leg, end, speck)
+
+  occupied_cube_has_a_box(cells, cube)
+  prove every box: Cuboid {
+    if cells.has(box) and cells.grid.is_box_of(box, cube) { misses_until(crate, leg, end, speck) }
+  } by {
+    box_holds_its_points(cells.grid, box, cube, speck.low)
+    misses_less(crate, leg, end, end, speck, box)
+  }
+}
+
+spec fn Cells.are_finer_than(self, other: Cells) -> Bool {
+  other.is_valid() and @tree == other.tree and @grid == other.grid and 0 <= @level <= other.level
+}
+
+pub proof fn misses_finer_cells(
+  fine: Cells,
+  coarse: Cells,
+  crate: Crate,
+  leg: Leg,
+  end: WideFraction?,
+  cell: Cuboid,
+) {
+  require fine.are_finer_than(coarse), fine.has(cell), coarse.are_missed_until(crate, leg, end)
+
+  claim misses_until(crate, leg, end, cell)
+
+  spec small = fine.grid.cube_at(cell.low, fine.level)
+  spec large = small.at_level(coarse.level)
+  trees.ancestors_are_occupied(fine.tree, small, coarse.level)
+  occupied_cube_has_a_box(coarse, large)
+  prove every box: Cuboid {
+    if coarse.has(box) and coarse.grid.is_box_of(box, large) { misses_until(crate, leg, end, cell) }
+  } by {
+    boxes_nest(fine.grid, cell, small, box, large)
+    misses_less(crate, leg, end, end, cell, box)
+  }
+}
+
+pub proof fn coarser_cells_are_bumped_too(
+  fine: Cells,
+  coarse: Cells,
+  crate: Crate,
+  leg: Leg,
+  bump: Bump,
+) {
+  require fine.are_finer_than(coarse),
+    fine.has(bump.cell),
+    overlaps_just_after(crate, leg, bump.entry, bump.cell)
+
+  claim every end: WideFraction? {
+    if coarse.are_missed_until(crate, leg, end) { is_no_later(end, bump.entry) }
+  } by {
+    misses_finer_cells(fine, coarse, crate, leg, end, bump.cell)
+    misses_end_at_the_entry(crate, leg, bump.entry, end, bump.cell)
+  }
+}
