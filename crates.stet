@@ -42,6 +42,21 @@ pub fn Crate.from_edges(corner: Vector, edges: [Vector; 3]) -> Crate fails Crate
 // up to 5 units beyond each face, but none to the base or the top if the heading is level.
 pub fn Crate.measured(length: Int, width: Int, height: Int, heading: Direction) -> Crate
     fails CrateError {
+  spec is_sensible = [length, width, height].all(size => 1 <= size <= max_measurement)
+    and (heading.x != 0 or heading.y != 0)
+
+  claim never panics
+  claim succeeds == is_sensible
+  claim if succeeds {
+    Measurements { length, width, height, heading }.is_held_by(result.corner, result.edges)
+  }
+
+  claim if succeeds and heading.z == 0 {
+    Measurements { length, width, height, heading }.has_the_base_and_top_of(
+      result.corner, result.edges,
+    )
+  }
+
   if heading.x == 0 and heading.y == 0 { fail :upright_heading }
 
   box = Measurements {
