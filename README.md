@@ -4,7 +4,7 @@ Stores a laser scan of an interior as one byte per occupied cube, with no links,
 Add it to a program with `stet add DIR field/tomb_octree`, where DIR is this folder.
 
 ```stet
-import field/tomb_octree { Builder, Cuboid, Direction, Grid, Point }
+import field/tomb_octree { Builder, Crate, Cuboid, Direction, Grid, Point }
 
 fn main() {
   // The scan's lowest and highest corners, and the size of a cell, all in millimeters.
@@ -17,10 +17,18 @@ fn main() {
     Console.print("the wall is {hit.distance} mm away")  // 4000
   }
 
-  crate = Cuboid { low: Point(4000, 1500, 1000), high: Point(4990, 2500, 2000) }
-  Console.print("{view.is_clear(crate)}")  // true
-  Console.print("{tomb.view(level: 3).is_clear(crate)}")  // false, as 80 mm cells add bulk
+  box = Cuboid { low: Point(4000, 1500, 1000), high: Point(4990, 2500, 2000) }
+  Console.print("{view.is_clear(box)}")  // true
+  Console.print("{tomb.view(level: 3).is_clear(box)}")  // false, as 80 mm cells add bulk
   Console.print("{view.cross_section(:z, 1500).squares.size} cells are cut")  // 2
+
+  // A case that's turned 20° from the x axis is lifted, and then carried toward the wall.
+  heading = Direction { x: 940, y: 342, z: 0 }
+  crate = Crate.measured(length: 2000, width: 600, height: 900, heading)
+  route = [Point(1500, 1900, 0), Point(1500, 1900, 1000), Point(6500, 1900, 1000)]
+  if view.carry(crate, route) is some(bump) {
+    Console.print("it bumps on leg {bump.leg}, after {bump.distance.round()} mm")  // 1 and 3469
+  }
 }
 ```
 
@@ -39,12 +47,15 @@ Every position is a whole number of your scan's own unit, up to 2^40 either side
 | `view.cast(start, direction)` | Returns the first occupied cell that a ray enters, and how far away it is. |
 | `view.sight_line(start, end)` | Does the same between two points, including both. It's none if nothing is in the way. |
 | `view.is_clear(box)`, `view.obstacle(box)` | Say whether a box overlaps no occupied cell, or return one that it does. |
+| `Crate.measured(length, width, height, heading)`, `Crate.from_edges(corner, edges)` | Make a crate, at any angle, or fail with a `CrateError`. |
+| `view.crate_is_clear(crate, anchor)`, `view.crate_obstacle(crate, anchor)` | Answer for a standing crate as `is_clear` and `obstacle` do for a box. |
+| `view.carry(crate, route)` | Returns a crate's first bump along a list of points, or none if it's clear all the way. |
 | `view.cross_section(axis, at)` | Returns the squares that a plane at right angles to an axis cuts. |
 | `view.each_cell(box, visit)` | Visits the occupied cells that a box overlaps. |
 | `view.is_occupied(point)` | Says whether a point is in an occupied cell. |
 
 - **A cell or a box holds its low faces, but not its high ones.** So a box may touch an occupied cell and be clear.
-- **Only surfaces are scanned.** A box that's wholly inside the rock, or outside the grid, is clear. Ask about places that you know are in the room.
+- **Only surfaces are scanned.** A box or a crate that's wholly inside the rock, or outside the grid, is clear. Ask about places that you know are in the room.
 - **Choose cells that are wider than the gap between diagonal neighbors in the scan, plus their error,** or use a coarser view. Otherwise walls have pinholes that a ray can pass through.
 
 ### Which cells a ray enters
@@ -55,6 +66,17 @@ A ray goes from cell to cell through one face at a time, so it can't slip betwee
 It enters each cell that this takes it through, and reports the first that's occupied, with the `entry` and `distance` of the edge or corner. It doesn't enter the other cells that it touches there. This is the same on every level, and at the grid's own faces.
 - A ray begins in the cell that holds its start, and a sight line finishes in the cell that holds its end. The crossings that take it from one to the other count, even at the very start or end.
 - A ray that runs along a face or an edge, without crossing it, is in the higher cell. So a line that skims the top of a floor is open.
+
+### Crates
+A crate is a corner, as an offset from its anchor, and three edges from that corner. Each is a `Vector` of whole numbers up to 2^20 either side of zero. The edges may come in any order and needn't be at right angles, but have to span some volume.
+
+`Crate.measured` takes three sizes from 1 to 1,000,000, and any heading but straight up or down. The length runs along the heading, the width is level, and the height is upward, at right angles to both. The anchor is the middle of the base. **It adds up to 5 units beyond each face,** even if the heading is along an axis, and never takes any away. With a level heading the base and the top are exact, so it can stand on a floor. Nothing is rounded after that.
+
+- **Turning a crate between two routes isn't checked.** It slides straight from each point of a route to the next, at the angle that it was made with. It may be clear at two headings, and have no room to turn from one to the other.
+- A crate overlaps a cell only if they share some volume. Sliding along a cell, grazing it or stopping against it is no bump, and pushing on from such a stop is one at 0 of the leg that pushes.
+- A bump has its `leg`, numbered from 0, its `entry`, which is the exact fraction of that leg after which the crate overlaps its `cell`, and its `distance` along the route. Of cells that are bumped at once, it gives the first in the tree's order.
+- `entry` has 128-bit numbers, unlike a ray's. Compare two with `is_less_than`, since multiplying them out can overflow.
+- A crate that's blocked at the start bumps its obstacle there, at 0 of leg 0, even if the route has only one point. An empty route is clear, and a repeated point makes a leg that still has its number.
 
 ## Size and speed
 The finest cells are bits in their parents' bytes, and only those bytes are saved. Three indexes are worked out from them when a tree is finished or loaded. Together they add about 13% for a scan of walls.
@@ -79,6 +101,7 @@ These are for a tripod scan of a rough chamber, 12 by 7 by 4 m, with 171 million
 - **Add points in the order that they were scanned.** In a random order each takes 60 to 90 ns, and the builder needs about 100 MB more. Points that are far apart cost the most: 20 million of them, scattered over the largest grid, take 200 ns each and make a tree of 16 bytes each.
 - **Keep a direction's numbers to a few million.** Larger ones give the same answers, but take a plainer search that's about three times slower. So do the coarsest views.
 - A box takes longer the more wall there is within a few cells of its faces.
+- So does a crate. With cells of 5 mm, carrying a case of 2000 by 600 by 900 mm for 10 m, 50 mm from a slanting wall, takes about 5 ms, or 25 ms if it also slides on the floor. Each leg is a search of its own, so the same way in steps of 10 mm takes about 110 ms. test/slanting_chamber.stet prints these times.
 
 ## What's proved
 These are proved of the answers that a caller gets, for any scan and on every level, whichever search gives them. The claims are on the calls in tomb_octree.stet.
@@ -86,17 +109,20 @@ These are proved of the answers that a caller gets, for any scan and on every le
 - **A box is called clear exactly when no point of it is in an occupied cell.** Otherwise `obstacle` returns an occupied cell that it overlaps.
 - **A ray or a sight line reports the first occupied cell that it enters,** and none only if it enters none. The hit's `entry` is when it reaches that cell. timetables.stet states this in exact fractions, with the order of the faces at an edge or a corner.
 - **A cross-section has one square for each occupied cell that its plane cuts,** and no others.
+- **A crate, standing or carried, is called clear exactly when it never overlaps an occupied cell.** Otherwise its obstacle is an occupied cell that it overlaps. It's clear everywhere before its bump, and overlaps the bump's cell just after. volumes.stet states this in exact fractions, where to overlap is to have a point that's inside both.
+- **A measured crate holds the whole true box,** and has its base and top if the heading is level. A crate is refused exactly when it breaks one of the limits above. These claims are in crates.stet.
 - A saved scan loads with the same grid and the same cells. Nothing loads but a whole tree with the right checksum, and no bytes can make loading panic or hang.
 - A batch is refused exactly when one of its points is outside the grid, and a refused batch changes nothing. Its failure names the first such point.
 - A grid that's made for two corners is the smallest that starts at the lowest and holds them both, and is refused only if there's no such grid. `Cuboid.between` and `Direction.along` return just the box or the direction that they were asked for, whenever there is one.
 
-proved.stet joins these up, from the scanned points through a saved file to the answer: no level loses a point, a clear box holds none, no ray or sight line passes through one, and a plan at a point's height shows it. It also proves these, on every level:
+proved.stet joins these up, from the scanned points through a saved file to the answer: no level loses a point, a clear box holds none, no ray, sight line or clear crate passes through one, and a plan at a point's height shows it. It also proves these, on every level:
 - **A sight line is blocked if every way between its ends, from cell to cell through faces, meets an occupied cell.**
 - A sight line is open from A to B exactly when it's open from B to A.
 - A coarser view stops every ray and sight line that a finer one does, with an `entry` that's no later.
+- A coarser view blocks every crate that a finer one does, standing or carried, and its bump is no later.
 
 Where the proofs stop:
-- **They're about calls that return.** Loading, `is_occupied`, `view`, `Grid.covering`, `Cuboid.between` and `Direction.along` are proved not to panic. In building, saving and the other questions, sums and indexes are checked at run time, and would panic rather than give a wrong answer.
+- **They're about calls that return.** Loading, `is_occupied`, `view`, `Grid.covering`, `Cuboid.between`, `Direction.along`, `Crate.from_edges` and `Crate.measured` are proved not to panic. In building, saving and the other questions, sums and indexes are checked at run time, and would panic rather than give a wrong answer.
 - Every `while` and `loop` in the package is proved to end, and so is every question but `each_cell`, which runs your code. Nothing is proved about time or memory.
 - The checksum is std's CRC-32, which damage can match by chance.
 
@@ -104,9 +130,11 @@ trees.stet says what a tree's bytes mean, and is the place to start reading the 
 
 ## What's only tested
 - That `each_cell` visits each of a box's cells once, the order of those and of a section's squares, and that an obstacle is the first of them.
-- A hit's `distance`, `cell_count`, `cell_size`, `memory_size`, and which error a refused grid or file gets.
+- That a crate's obstacle, and a bump's cell among those that tie, is the first in the tree's order, and that a crate that's blocked at the start bumps that obstacle. So it's only tested that a crate that fills a box gets the box's answers.
+- That a measured crate adds no more than 5 units beyond each face.
+- A hit's or a bump's `distance`, `cell_count`, `cell_size`, `memory_size`, and which error a refused grid, crate or file gets.
 - That the same cells always save as the same bytes, one for each occupied cube that's divided, and that a flipped bit or a missing end is refused.
-- That building and asking don't panic. The tests compare every answer with a plain list of cells, on random scenes of every depth and at the ends of the coordinates. test/large_scan.stet and test/quick_and_plain.stet run large scans in a real build, with its vectors and threads.
+- That building and asking don't panic. The tests compare every answer with a plain list of cells, on random scenes of every depth and at the ends of the coordinates. test/large_scan.stet, test/quick_and_plain.stet and test/slanting_chamber.stet run large scans in a real build, with its vectors and threads.
 - That a closely scanned wall has no pinholes, and so stops every ray.
 - That building takes memory for the cells and not for the points. test/builder_memory.stet measures a Builder with 100 million points, with one long batch, and with points in a random order.
 - That the example above runs in another project, by test/user_program.sh.

@@ -13,7 +13,7 @@ stet new . tool empty
 stet add "$package" field/tomb_octree
 rm -f src/main.tests
 cat > src/main.stet <<'END'
-import field/tomb_octree { Builder, Cuboid, Direction, Grid, Octree, Point, Section, View }
+import field/tomb_octree { Builder, Crate, Cuboid, Direction, Grid, Octree, Point, Section, View }
 
 fn scanned(grid: Grid, points: [Point]) -> Octree {
   claim if succeeds {
@@ -61,12 +61,20 @@ fn seen(view: View, eye: Point, target: Point) -> Cuboid? {
   view.sight_line(eye, target)?.cell
 }
 
+fn bumped(view: View, crate: Crate, route: [Point]) -> Cuboid? {
+  claim if result is some(cell) { view.occupies(cell.low) }
+
+  view.carry(crate, route)?.cell
+}
+
 fn main() {
   (eye, wall) = (Point(0, 0, 0), Point(50, 20, 15))
   tree = scanned(Grid.covering(eye, wall, cell_size: 10), [wall])
   (view, crate) = (tree.view(), tree.grid.bounds())
   Console.print("{is_wall(view, wall)} {fits(view, crate)} {in_the_way(view, crate) is none}")
   Console.print("{plan(view, 15).side} {roof(view, eye) is none} {seen(view, eye, wall) is none}")
+  chest = Crate.measured(40, 10, 20, Direction { x: 1, y: -1, z: 0 })
+  Console.print("{bumped(view, chest, [eye, wall]) is none}")
 }
 END
 

@@ -13,7 +13,7 @@ sed -n '/^```stet$/,/^```$/p' "$package/README.md" | grep -v '^```' > src/main.s
 
 stet build
 tmp/main > printed
-printf 'the wall is 4000 mm away\ntrue\nfalse\n2 cells are cut\n' | diff - printed
+printf 'the wall is 4000 mm away\ntrue\nfalse\n2 cells are cut\nit bumps on leg 1, after 3469 mm\n' | diff - printed
 
 # A `proved require` on a `pub` function would make every user prove the whole package again, which
 # takes minutes. Such a function has to be `internal`.
