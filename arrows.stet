@@ -87,10 +87,5 @@ pub proof fn none_is_greater(ratios: [Ratio], count: Int, at: Int) {
 
   claim best.under > 0 and not best.is_below(ratios[at])
 
-  if at < count - 1 {
-    none_is_greater(ratios, count - 1, at)
-    if ratios[count - 1].under > 0 {
-      ratios_are_in_order(ratios[count - 1], ratios[greatest(ratios, count - 1)], ratios[at])
-    }
-  }
+  if at < count - 1 { none_is_greater(ratios, count - 1, at) }
 }

@@ -91,11 +91,8 @@ internal fn first_bump(
   }
 
   proof volumes.standing_is_a_leg(crate, route[0])
-  prove cells.are_missed_until(crate, Leg.standing(route[0]), none)
   var covered = 0.0
   for number in 0..route.size - 1 {
-    invariant cells.are_missed_on(crate, route, number)
-
     leg = Leg { start: route[number], end: route[number + 1] }
     if first_contact(nodes, grid, level, crate, leg) is some(contact) {
       return Bump {
@@ -155,6 +152,7 @@ fn Search.first_in(
 
   // The near octants go first, as a contact there usually rules out the far ones.
   for turn in 0..8 {
+    // The first contact so far really happens, and nothing in the octants so far comes sooner.
     invariant is_real(first, trip) and is_no_later(first?.time, known?.time)
     invariant every done in 0..turn {
       is_cleared(octant_for(done, @mirror, cube), first?.time, trip)
@@ -185,8 +183,9 @@ fn Search.first_in(
       @first_in(nodes, nodes.child(node, octant), cell, child_level - 1, first)
     }
 
-    proof stays_cleared(trip, first?.time, end)
+    // The first contact can only have got sooner.
     proof volumes.ends_are_in_order(first?.time, end, known?.time)
+    proof stays_cleared(trip, first?.time, end)
   }
 
   proof clears_by_octants(cube, @mirror, first?.time, trip)

@@ -110,7 +110,6 @@ pub fn Measurements.corner_and_edges(self) -> (Vector, [Vector; 3]) {
   claim result.0.is_within(1 << 20) and every edge in result.1 { edge.is_within(1 << 20) }
   claim Arrow.of(result.1[0]).cross(Arrow.of(result.1[1])).dot(Arrow.of(result.1[2])) != 0
 
-  proof axes_are_square(self, scale_for(@ahead()), scale_for(@left()))
   ahead = Bearing.of(@heading)
   left = Bearing.of(Direction { x: -@heading.y, y: @heading.x, z: 0 })
   up = ahead.cross(left)

@@ -245,7 +245,6 @@ pub fn no_crate_passes_through_a_point(
       }
     }
   } by {
-    prove view.occupies(speck.low)
     volumes.misses_what_cells_hold(view.cells(), crate, leg_of(route, number), none, speck)
   }
 

@@ -47,9 +47,7 @@ pub fn Sweep.new(crate: Crate, leg: Leg) -> Sweep {
 
   normals = normals_for(crate)
   tracks = normals.map(normal => track_along(normal, crate, leg))
-  prove every at in 0..normals.size { looks_along(tracks, Arrow.of(normals[at])) } by {
-    prove tracks.has(tracks[at])
-  }
+  prove every at in 0..normals.size { looks_along(tracks, Arrow.of(normals[at])) }
 
   Sweep { crate: proof_only(crate), leg: proof_only(leg), tracks }
 }
@@ -69,7 +67,6 @@ fn normals_for(crate: Crate) -> List<Vector> {
   prove every k in 0..6 { Arrow.of(edges[k]) == edge_of(crate, k) }
   var normals: List<Vector> = [z, y, x]
   for at, pair in edge_pairs {
-    invariant every normal in normals { not Arrow.of(normal).is_zero() }
     invariant every axis in 0..3 { lists(normals, edge_of(crate, axis)) }
     invariant every done in edge_pairs[..at] {
       is_on_an_axis(normal_of(crate, done.0, done.1))
@@ -78,13 +75,7 @@ fn normals_for(crate: Crate) -> List<Vector> {
 
     // A normal is left out if it's zero, or says the same as an axis.
     normal = edges[pair.0].cross(edges[pair.1])
-    prove Arrow.of(normal) == normal_of(crate, pair.0, pair.1)
-    proof lists_one_more(normals, normal)
     if Int(normal.x != 0) + Int(normal.y != 0) + Int(normal.z != 0) > 1 { normals.push(normal) }
-  }
-
-  prove every j in 3..6 {
-    every i in 0..j { edge_pairs.has((i, j)) }
   }
 
   normals

@@ -332,7 +332,6 @@ pub fn View.crate_obstacle(self, crate: Crate, anchor: Point) -> Cuboid? {
     @is_occupied_cell(cell) and overlaps_standing(crate, anchor, cell)
   }
 
-  prove every cell: Cuboid { @is_occupied_cell(cell) == @cells().has(cell) }
   carrying.obstacle(@nodes, @grid, @level, crate, anchor)
 }
 

@@ -7,7 +7,7 @@ import ./crates { Crate }
 import ./cubes { Cube }
 import ./fractions { WideFraction }
 import ./geometry { Cuboid, Point, max_coordinate }
-import ./grid { Grid, box_holds_its_points, faces_are_inside, sides_double }
+import ./grid { Grid, box_holds_its_points, faces_are_inside }
 import ./proofs/separation { Pair, Shares }
 import ./sweeps { Leg }
 import ./trees { Tree }

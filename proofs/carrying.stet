@@ -39,14 +39,6 @@ proof fn stays_cleared(trip: Trip, sooner: WideFraction?, end: WideFraction?) {
   claim every cube: Cube {
     if is_cleared(cube, end, trip) { is_cleared(cube, sooner, trip) }
   }
-
-  prove every box: Cuboid {
-    if misses_until(trip.crate, trip.leg, end, box) {
-      misses_until(trip.crate, trip.leg, sooner, box)
-    }
-  } by {
-    volumes.misses_less(trip.crate, trip.leg, sooner, end, box, box)
-  }
 }
 
 proof fn clears_a_whole_cube(cube: Cube, bounds: Cuboid, end: WideFraction?, trip: Trip) {

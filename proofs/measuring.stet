@@ -40,10 +40,6 @@ proof fn square_is_large(arrow: Arrow) {
   require max(arrow.x.abs(), max(arrow.y.abs(), arrow.z.abs())) >= 1 << 39
 
   claim arrow.dot(arrow) >= 1 << 78
-
-  squares_keep_order(arrow.x.abs(), 1 << 39)
-  squares_keep_order(arrow.y.abs(), 1 << 39)
-  squares_keep_order(arrow.z.abs(), 1 << 39)
 }
 
 proof fn root_is_close(bearing: Bearing) {
@@ -52,8 +48,6 @@ proof fn root_is_close(bearing: Bearing) {
   require length >= 1, (length - 1) * (length - 1) < square <= length * length, square >= 1 << 78
 
   claim bearing.is_close(1 << 38)
-
-  prove length >= 1 << 39
 }
 
 proof fn cross_is_close(a: Bearing, b: Bearing, c: Bearing) {
@@ -96,12 +90,6 @@ proof fn sum_is_short(x: Int, y: Int, z: Int, length: Int) {
   require x >= 0, y >= 0, z >= 0, length >= 0, x * x + y * y + z * z <= length * length
 
   claim 4 * (x + y + z) <= 7 * length and max(x, max(y, z)) <= length
-
-  squares_keep_order(0, (x - y).abs())
-  squares_keep_order(0, (y - z).abs())
-  squares_keep_order(0, (x - z).abs())
-  squares_keep_order(7 * length, 4 * (x + y + z))
-  squares_keep_order(length, max(x, max(y, z)))
 }
 
 proof fn squares_keep_order(a: Int, b: Int) {
@@ -123,12 +111,9 @@ proof fn rounding_is_small(along: Bearing, own: Bearing, arrow: Arrow, size: Int
 
   spec error = mix(arrow, 2 * own.length, own.arrow(), -2 * size)
   spec both = along.length * own.length
-  spec off = along.arrow().dot(arrow) - expected * along.length
   dots_a_mix(arrow, 2 * own.length, own.arrow(), -2 * size, along.arrow())
-  prove error == arrow.times(2 * own.length).plus(own.arrow().times(-2 * size))
   dot_is_short(along, error, halves * own.length)
   prove 0 <= 100 * (expected * both - size * along.arrow().dot(own.arrow())) <= both
-  prove -9 * halves * both <= 10 * off * own.length <= 9 * halves * both by { cases halves }
 }
 
 proof fn dot_is_short(bearing: Bearing, arrow: Arrow, most: Int) {
@@ -141,7 +126,6 @@ proof fn dot_is_short(bearing: Bearing, arrow: Arrow, most: Int) {
   prove (own.x * arrow.x).abs() <= own.x.abs() * most
   prove (own.y * arrow.y).abs() <= own.y.abs() * most
   prove (own.z * arrow.z).abs() <= own.z.abs() * most
-  mul_monotonic(4 * (own.x.abs() + own.y.abs() + own.z.abs()), 7 * bearing.length, most)
 }
 
 // How much further one edge goes along an axis than the other two together.
@@ -265,7 +249,6 @@ proof fn edges_have_volume(frame: Frame, arrow: Arrow, under: Int) {
     prove a.cross(b).is_zero()
     spec axis = frame.ahead.arrow()
     spec parts = Shares { a: axis.dot(b), b: -axis.dot(a), c: 0, whole: 0 }
-    prove sum_of(parts, a, b, c) == axis.cross(a.cross(b))
     limits_the_parts(frame, arrow, under, parts)
   }
 }
@@ -291,7 +274,6 @@ proof fn counts_from_the_corner(
 
   claim point == spot.over.times(2 * parts.whole)
 
-  prove point == frame.middle.times(half).plus(sum_of(parts, frame.a, frame.b, frame.c))
   prove frame.middle.times(half).plus(frame.offset_of(spot).times(parts.whole))
     == spot.over.times(2 * parts.whole)
 }
@@ -317,7 +299,6 @@ proof fn spans_what_it_covers(frame: Frame, corner: Arrow, spot: Spot) {
   spec half = parts.whole * spot.under
   spec found = Shares { a: half + parts.a, b: half + parts.b, c: half + parts.c, whole: 2 * half }
   counts_from_the_corner(frame, corner, spot, parts, found)
-  prove shares_lead_to(spot, found, corner, frame.a, frame.b, frame.c)
 }
 
 spec fn Frame.is_for(self, box: Measurements) -> Bool {
@@ -361,7 +342,6 @@ proof fn bearing_keeps_the_limit(
 
   prove along == scale * axis.dot(arrow)
   prove bearing.arrow().dot(bearing.arrow()) == scale * scale * axis.dot(axis)
-  mul_monotonic(axis.dot(arrow) * axis.dot(arrow), limit * limit * axis.dot(axis), scale * scale)
   mul_monotonic(scale * scale * axis.dot(axis), bearing.length * bearing.length, limit * limit)
   squares_keep_order(limit * bearing.length, scale * axis.dot(arrow))
 }
@@ -396,11 +376,6 @@ proof fn padding_is_enough(
 
   dots_a_mix(spot.over, 2, middle, -spot.under, bearing.arrow())
   mul_monotonic((size + 2) * bearing.length, lead(bearing.arrow(), own, second, third), spot.under)
-  product_is_short(
-    bearing.arrow().dot(middle) - from * bearing.length,
-    2 * bearing.length,
-    spot.under,
-  )
 }
 
 proof fn measures_the_frame(frame: Frame, box: Measurements, axis: Int) {
@@ -420,7 +395,7 @@ proof fn measures_the_frame(frame: Frame, box: Measurements, axis: Int) {
   rounding_is_small(along, frame.ahead, frame.a, box.length + padding, 1)
   rounding_is_small(along, frame.left, frame.b, box.width + padding, 1)
   rounding_is_small(along, frame.up, frame.c, height, 1)
-  rounding_is_small(along, frame.up, frame.middle, box.height, 2)
+  rounding_is_small(along, frame.up, frame.middle, box.height, 2)  // It has the corner twice.
 }
 
 proof fn level_frame_is_exact(frame: Frame, box: Measurements) {
@@ -436,7 +411,6 @@ proof fn level_frame_is_exact(frame: Frame, box: Measurements) {
 
   axes_are_square(box, scale_for(box.ahead()), scale_for(box.left()))
   level_box_is_upright(box)
-  prove frame.up.x == 0 and frame.up.y == 0 and frame.up.z > 0
   prove frame.a.z == 0 and frame.b.z == 0
   height_is_kept(frame.up, frame.c, box.height, 1)
   height_is_kept(frame.up, frame.middle, box.height, 2)
@@ -457,9 +431,6 @@ proof fn height_is_kept(up: Bearing, arrow: Arrow, size: Int, halves: Int) {
   parts_are_short(up)
   spec short = up.length - up.z
   prove short * up.length * (1 << 37) <= up.length * up.length
-  prove short * (1 << 37) <= up.length
-  prove 0 <= 2 * short * size < up.length
-  prove 2 * (arrow.z - size).abs() * up.length < (halves + 1) * up.length
 }
 
 proof fn measures_straight_up(arrow: Arrow, up: Arrow, limit: Int) {
@@ -473,9 +444,6 @@ proof fn measures_straight_up(arrow: Arrow, up: Arrow, limit: Int) {
   claim 0 <= arrow.z <= limit
 
   prove up.dot(arrow) == up.z * arrow.z and up.dot(up) == up.z * up.z
-
-  squares_keep_order(limit * up.z, up.z * arrow.z)
-  prove up.z * arrow.z <= limit * up.z
 }
 
 proof fn covers_a_level_height(frame: Frame, box: Measurements, spot: Spot) {
@@ -484,9 +452,7 @@ proof fn covers_a_level_height(frame: Frame, box: Measurements, spot: Spot) {
 
   claim is_covered(frame.offset_of(spot), spot.under, frame.up.arrow(), frame.c, frame.a, frame.b)
 
-  level_box_is_upright(box)
   measures_straight_up(spot.over, box.up(), box.height * spot.under)
-  product_is_short(frame.offset_of(spot).z, box.height * spot.under, frame.up.z)
 }
 
 proof fn covers_the_box(frame: Frame, box: Measurements, spot: Spot) {
@@ -499,7 +465,6 @@ proof fn covers_the_box(frame: Frame, box: Measurements, spot: Spot) {
   spec (a, b, c, middle) = (frame.a, frame.b, frame.c, frame.middle)
   spec (of_ahead, of_left) = (scale_for(box.ahead()), scale_for(box.left()))
   spec doubled = spot.over.times(2)
-  prove every axis: Arrow { axis.dot(doubled) == 2 * axis.dot(spot.over) }
   prove is_covered(frame.offset_of(spot), spot.under, frame.ahead.arrow(), a, b, c) by {
     measures_the_frame(frame, box, 0)
     bearing_keeps_the_limit(frame.ahead, box.ahead(), of_ahead, doubled, box.length * spot.under)
@@ -579,7 +544,7 @@ proof fn rounds_outward(
       }
     }
   } by {
-    covers_the_box(frame, box, spot)
+    covers_the_box(frame, box, spot)  // This is where the padding is used.
     spans_what_it_covers(frame, Arrow.of(corner), spot)
   }
 

@@ -52,18 +52,6 @@ proof fn is_positive_in_the_window(lines: [Line], count: Int, part: Ratio, at: I
 
   claim lines[at].is_positive_at(part)
 
-  spec (from, to) = window(lines, count - 1)
-  spec line = lines[count - 1]
-  if line.rate > 0 {
-    spec rise = Ratio { over: -line.base, under: line.rate }
-    ratios_are_in_order(from, rise, part)
-    ratios_are_in_order(rise, from, part)
-  } else if line.rate < 0 {
-    spec fall = Ratio { over: line.base, under: -line.rate }
-    ratios_are_in_order(part, fall, to)
-    ratios_are_in_order(part, to, fall)
-  }
-
   if at < count - 1 { is_positive_in_the_window(lines, count - 1, part, at) }
 }
 
@@ -143,11 +131,8 @@ proof fn keeps_the_other_reaches(pair: Pair, k: Int, part: Ratio, normal: Arrow)
   require pair.is_valid(), 3 <= k < 6
 
   claim pair.fixed(k, part).reach(normal)
-      == part.under * (pair.reach(normal) - reach(pair.scale(k), normal.dot(pair.edge(k)))) by {
-    cases k
-  }
+    == part.under * (pair.reach(normal) - reach(pair.scale(k), normal.dot(pair.edge(k))))
 
-  dots_each_edge(pair, normal)
   scales_reach(pair.sides.x, normal.x, part.under)
   scales_reach(pair.sides.y, normal.y, part.under)
   scales_reach(pair.sides.z, normal.z, part.under)
@@ -162,7 +147,6 @@ proof fn has_thickness(pair: Pair, k: Int, normal: Arrow, back: Arrow) {
 
   claim pair.depth(normal) + pair.depth(back) > pair.scale(k) * normal.dot(pair.edge(k))
 
-  dots_each_edge(pair, normal)
   prove back.dot(pair.target) == -normal.dot(pair.target)
 }
 
@@ -176,17 +160,15 @@ proof fn lines_leave_room(pair: Pair, k: Int, u: Arrow, v: Arrow) {
     spec both = mix(u, of_u, v, of_v)
     spec start = Ratio { over: 0, under: 1 }
     if both.is_zero() {
-      prove not u.is_zero()
       has_thickness(pair, k, u.times(of_u), v.times(of_v))
       scales_depth(pair, u, of_u)
       scales_depth(pair, v, of_v)
       prove pair.scale(k) * u.times(of_u).dot(pair.edge(k)) == of_u * of_v
     } else {
-      dots_a_mix(u, of_u, v, of_v, pair.edge(k))
       prove pair.line(k, both).rate == 0
       overlaps_along_any(pair, both)
       mixes_depths(pair.fixed(k, start), u, of_u, v, of_v, both)
-      depth_follows_its_line(pair, k, start, u)
+      depth_follows_its_line(pair, k, start, u)  // At the start, a depth is its line's base.
       depth_follows_its_line(pair, k, start, v)
       depth_follows_its_line(pair, k, start, both)
     }
@@ -270,8 +252,6 @@ proof fn point_is_in_the_box(pair: Pair) {
   overlaps_along_any(pair, Arrow { x: 0, y: -1, z: 0 })
   overlaps_along_any(pair, Arrow { x: 0, y: 0, z: 1 })
   overlaps_along_any(pair, Arrow { x: 0, y: 0, z: -1 })
-  spec (point, sides) = (pair.target, pair.sides)
-  prove 0 < point.x < sides.x and 0 < point.y < sides.y and 0 < point.z < sides.z
   prove pair.meets_at(Shares { a: 1, b: 1, c: 1, whole: 2 })
 }
 
@@ -282,13 +262,13 @@ pub proof fn meets_unless_separated(pair: Pair) {
 
   spec second = pair.fixed(3, pair.choice(3))
   spec third = second.fixed(4, second.choice(4))
-  fixes_an_edge(pair, 3)
-  fixes_an_edge(second, 4)
-  fixes_an_edge(third, 5)
+  fixes_an_edge(pair, 3)    // This leaves a slice of the crate,
+  fixes_an_edge(second, 4)  // then a line,
+  fixes_an_edge(third, 5)   // and then a point.
   point_is_in_the_box(third.fixed(5, third.choice(5)))
-  meets_if_it_does_when_fixed(third, 5, third.choice(5))
-  meets_if_it_does_when_fixed(second, 4, second.choice(4))
-  meets_if_it_does_when_fixed(pair, 3, pair.choice(3))
+  meets_if_it_does_when_fixed(third, 5, third.choice(5))    // That point is on the line,
+  meets_if_it_does_when_fixed(second, 4, second.choice(4))  // so it's in the slice,
+  meets_if_it_does_when_fixed(pair, 3, pair.choice(3))      // and so in the crate.
 }
 
 proof fn part_reaches_less(scale: Int, along: Int, part: Int, whole: Int) {
@@ -303,13 +283,6 @@ pub proof fn is_not_separated_if_it_meets(pair: Pair, shares: Shares, normal: Ar
   claim pair.overlaps_along(normal)
 
   spec (rest, scales, whole) = (pair.rest(shares), pair.scales, shares.whole)
-  prove whole * normal.dot(pair.target)
-    == rest.x * normal.x
-      + rest.y * normal.y
-      + rest.z * normal.z
-      + shares.a * scales.x * normal.dot(pair.a)
-      + shares.b * scales.y * normal.dot(pair.b)
-      + shares.c * scales.z * normal.dot(pair.c)
   part_reaches_less(pair.sides.x, normal.x, rest.x, whole)
   part_reaches_less(pair.sides.y, normal.y, rest.y, whole)
   part_reaches_less(pair.sides.z, normal.z, rest.z, whole)

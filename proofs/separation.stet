@@ -165,7 +165,6 @@ pub proof fn scales_depth(pair: Pair, normal: Arrow, factor: Int) {
   claim pair.depth(normal.times(factor)) == factor * pair.depth(normal)
 
   mixes_depths(pair, normal, factor, normal, 0, normal)
-  prove mix(normal, factor, normal, 0) == normal.times(factor)
 }
 
 // Whether one of the 15 is at right angles to every edge that `normal` is.
@@ -186,14 +185,6 @@ proof fn lie_in_a_plane(normal: Arrow, a: Arrow, b: Arrow, c: Arrow) {
       .times(normal.dot(a))
       .plus(c.cross(a).times(normal.dot(b)))
       .plus(a.cross(b).times(normal.dot(c)))
-}
-
-proof fn lie_on_a_line(a: Arrow, b: Arrow, c: Arrow) {
-  require a.cross(c).is_zero()
-
-  claim a.cross(b).dot(c) == 0
-
-  prove a.cross(b).dot(c) == -a.cross(c).dot(b)
 }
 
 spec fn Pair.has_pivot(self, normal: Arrow) -> Bool {
@@ -227,11 +218,7 @@ proof fn edge_has_a_pivot(pair: Pair, normal: Arrow, i: Int) {
     prove not pair.normal(i, axis).is_zero()
     prove every k in 0..6 {
       if normal.dot(pair.edge(k)) == 0 { pair.normal(i, axis).dot(pair.edge(k)) == 0 }
-    } by {
-      lie_on_a_line(pair.edge(i), pair.edge(axis), pair.edge(k))
     }
-
-    prove pair.is_pivot(i, axis, normal)
   }
 }
 
@@ -293,7 +280,6 @@ proof fn turns_to_an_edge(pair: Pair, normal: Arrow, pivot: Arrow) {
   claim slope.under > 0 and pair.agrees(turned, normal) and turned.dot(pair.edge(last)) == 0
   claim pair.slants(turned, 6) < pair.slants(normal, 6)
 
-  dots_each_edge(pair, normal)
   none_is_greater(
     pair.slopes(normal, pivot),
     6,
@@ -335,12 +321,10 @@ proof fn overlaps_between(pair: Pair, normal: Arrow, pivot: Arrow, back: Arrow) 
   spec one = pair.slope(normal, pivot, pair.steepest(normal, pivot))
   spec two = pair.slope(normal, back, pair.steepest(normal, back))
   spec (u, v) = (mix(normal, one.over, pivot, -one.under), mix(normal, two.over, back, -two.under))
-  prove every k in 0..6 { back.dot(pair.edge(k)) == -pivot.dot(pair.edge(k)) }
   turns_to_an_edge(pair, normal, pivot)
   turns_to_an_edge(pair, normal, back)
   if u.is_zero() {
     spec parallel = if one.over < 0 { back } else { pivot }
-    prove normal.times(one.over.abs()) == parallel.times(one.under)
     scales_depth(pair, normal, one.over.abs())
     scales_depth(pair, parallel, one.under)
   } else {
@@ -348,7 +332,6 @@ proof fn overlaps_between(pair: Pair, normal: Arrow, pivot: Arrow, back: Arrow) 
     turns_cancel(normal, pivot, one, two)
     dots_a_mix(u, two.under, v, one.under, edge)
     prove factor * normal.dot(edge) == one.under * v.dot(edge)
-    prove factor >= 0
     prove pair.depth(u) > 0 and pair.depth(v) >= 0
     mixes_depths(pair, u, two.under, v, one.under, normal)
     scales_depth(pair, normal, factor)

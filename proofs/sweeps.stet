@@ -55,13 +55,6 @@ spec fn lists(normals: [Vector], normal: Arrow) -> Bool {
   any listed in normals { Arrow.of(listed) == normal }
 }
 
-proof fn lists_one_more(normals: [Vector], next: Vector) {
-  claim lists(normals + [next], Arrow.of(next))
-  claim every normal: Arrow {
-    if lists(normals, normal) { lists(normals + [next], normal) }
-  }
-}
-
 spec fn looks_along(tracks: [Track], normal: Arrow) -> Bool {
   opaque
   any track in tracks {
@@ -137,7 +130,6 @@ proof fn axes_stand_for_their_multiples(pair: Pair, normal: Arrow) {
   spec size = normal.x + normal.y + normal.z
   spec edge = pair.edge(if normal.x != 0 { 0 } else if normal.y != 0 { 1 } else { 2 })
   spec unit = if size < 0 { edge.times(-1) } else { edge }
-  prove unit.times(size.abs()) == normal
   separation.scales_depth(pair, unit, size.abs())
 }
 
@@ -160,7 +152,6 @@ proof fn tracks_cover_the_normals(sweep: Sweep, crate: Crate, leg: Leg, time: Ra
     if looks_along(sweep.tracks, line) { pair.depth(line) > 0 and pair.depth(line.times(-1)) > 0 }
   }
 
-  prove every k in 0..6 { pair.edge(k) == edge_of(crate, k) }
   prove every i in 0..6 {
     every j in 0..6 { pair.overlaps_along(pair.normal(i, j)) }
   } by {
@@ -249,15 +240,9 @@ proof fn narrows_at_a_time(
   )
 
   if track.speed > 0 and time.under > 0 {
-    spec near = Ratio { over: track.near(box), under: track.speed }
     spec far = Ratio { over: track.far(box), under: track.speed }
-    prove track.overlaps(time, box) == (near.is_below(time) and time.is_below(far))
-    prove if near.over <= 0 { not enter.is_below(near) }
     prove if far.over >= far.under { not far.is_below(exit) }
-    ratios_are_in_order(enter, near, time)
-    ratios_are_in_order(near, enter, time)
     ratios_are_in_order(time, far, exit)
-    ratios_are_in_order(time, exit, far)
   }
 }
 
@@ -275,7 +260,6 @@ proof fn narrows_the_window(sweep: Sweep, at: Int, enter: Ratio, exit: Ratio, bo
       fits_window(sweep.overlaps(at + 1, time, box), time, from, to)
     } by {
       spec so_far = sweep.overlaps(at, time, box)
-      prove sweep.overlaps(at + 1, time, box) == (so_far and track.overlaps(time, box))
       narrows_at_a_time(track, box, so_far, time, enter, exit)
     }
   }
@@ -290,7 +274,6 @@ proof fn one_track_can_rule_it_out(sweep: Sweep, at: Int, crate: Crate, leg: Leg
   if sweep.tracks[at].misses(box) {
     prove every time: Ratio { not overlaps(crate, leg, time, box) } by {
       tracks_decide(sweep, crate, leg, time, box)
-      prove not (is_on_a_leg(time) and sweep.tracks[at].overlaps(time, box))
     }
   }
 }

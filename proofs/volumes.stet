@@ -72,10 +72,8 @@ proof fn faces_nest(grid: Grid, cube: Cube, level: Int, axis: Int) {
 
   if cube.level < level {
     faces_nest(grid, cube, level - 1, axis)
-    sides_double(grid, level - 1, level)
     spec half = cube.at_level(level - 1).along(axis) - 2 * cube.at_level(level).along(axis)
     prove half == 0 or half == 1
-    prove grid.face(cube.at_level(level - 1), axis) == outer + half * grid.side(level - 1)
   }
 }
 
@@ -109,9 +107,6 @@ pub proof fn misses_less(
     }
   } by {
     overlaps_a_larger_box(crate, leg, time, inner, outer)
-    if sooner is some(first) and end is some(last) {
-      ratios_are_in_order(time, last.exact(), first.exact())
-    }
   }
 }
 
@@ -124,13 +119,6 @@ proof fn overlaps_a_larger_box(crate: Crate, leg: Leg, time: Ratio, inner: Cuboi
     if is_inside_both(shares, crate, leg, time, inner) {
       is_inside_both(shares, crate, leg, time, outer)
     }
-  } by {
-    spec scale = time.under * shares.whole
-    prove scale > 0
-    prove every axis in 0..3 {
-      outer.low.along(axis) * scale <= inner.low.along(axis) * scale
-        and inner.high.along(axis) * scale <= outer.high.along(axis) * scale
-    }
   }
 }
 
@@ -138,10 +126,6 @@ pub proof fn ends_are_in_order(a: WideFraction?, b: WideFraction?, c: WideFracti
   require is_no_later(a, b), is_no_later(b, c)
 
   claim is_no_later(a, c)
-
-  if a is some(first) and b is some(second) and c is some(third) {
-    ratios_are_in_order(third.exact(), second.exact(), first.exact())
-  }
 }
 
 // A crate can't miss a box for any longer than it takes to reach it.
@@ -208,22 +192,14 @@ proof fn stays_inside(shares: Shares, crate: Crate, leg: Leg, box: Cuboid, parts
   claim overlaps(crate, leg, time, box)
 
   spec scale = parts * shares.whole
-  prove shares.whole > 0
   prove every axis in 0..3 {
     box.low.along(axis) * scale
       < scaled_place(shares, crate, leg, time, axis)
       < box.high.along(axis) * scale
   } by {
-    spec place =
-      scaled_place(shares, crate, Leg.standing(leg.start), Ratio { over: 0, under: 1 }, axis)
     spec moved = (leg.end.along(axis) - leg.start.along(axis)) * shares.whole
-    prove scaled_place(shares, crate, leg, time, axis) == parts * place + moved
     prove -parts < moved < parts
-    mul_monotonic(box.low.along(axis) * shares.whole + 1, place, parts)
-    mul_monotonic(place + 1, box.high.along(axis) * shares.whole, parts)
   }
-
-  prove is_inside_both(shares, crate, leg, time, box)
 }
 
 pub proof fn obstacle_is_bumped_at_once(crate: Crate, leg: Leg, box: Cuboid) {
@@ -246,7 +222,6 @@ pub proof fn obstacle_is_bumped_at_once(crate: Crate, leg: Leg, box: Cuboid) {
   } by {
     spec soon = Ratio { over: 1, under: 2 * max_coordinate * shares.whole + later.under }
     stays_inside(shares, crate, leg, box, soon.under)
-    prove start.is_below(soon) and soon.is_below(later)
   }
 }
 
@@ -267,7 +242,6 @@ proof fn occupied_cube_has_a_box(cells: Cells, cube: Cube) {
   spec low = Point(grid.face(cube, 0), grid.face(cube, 1), grid.face(cube, 2))
   spec bounds = Cuboid { low, high: Point(low.x + side, low.y + side, low.z + side) }
   box_holds_its_points(grid, bounds, cube, low)
-  prove cells.has(bounds)
 }
 
 pub proof fn misses_what_cells_hold(
