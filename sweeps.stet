@@ -8,7 +8,7 @@ import ./arrows { Arrow, Ratio, between, ratios_are_in_order }
 import ./crates { Crate }
 import ./fractions { WideFraction }
 import ./geometry { Cuboid, Point }
-import ./proofs/separation { Pair, Shares }
+import ./proofs/separation { Pair, Shares, reach, scales_reach }
 import ./vectors { Vector }
 import ./volumes {
   is_on_a_leg, misses_until, overlapping_is_meeting, overlaps, overlaps_just_after, pair_at,

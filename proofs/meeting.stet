@@ -108,7 +108,7 @@ spec fn Pair.choice(self, k: Int) -> Ratio {
   between(from, to)
 }
 
-proof fn scales_reach(scale: Int, along: Int, factor: Int) {
+pub proof fn scales_reach(scale: Int, along: Int, factor: Int) {
   require scale >= 0
 
   claim reach(scale * factor, along) == factor * reach(scale, along)
@@ -175,6 +175,36 @@ proof fn lines_leave_room(pair: Pair, k: Int, u: Arrow, v: Arrow) {
   }
 }
 
+proof fn keeps_a_normal(pair: Pair, k: Int, part: Ratio, i: Int, j: Int) {
+  spec (lines, next) = (pair.lines(k), pair.fixed(k, part))
+
+  require pair.is_valid(), pair.overlaps_along_normals(), 3 <= k < 6, 0 <= i < 6, 0 <= j < 6
+  require part.under > 0, window(lines, 36).0.is_below(part), part.is_below(window(lines, 36).1)
+
+  claim next.overlaps_along(next.normal(i, j))
+
+  spec (normal, at) = (pair.normal(i, j), 6 * i + j)
+  keeps_the_edges(pair, k, part, i)
+  keeps_the_edges(pair, k, part, j)
+
+  // The depth follows a line that's level, or else is positive in the window.
+  if not normal.is_zero() {
+    prove lines[at] == pair.line(k, normal)
+    if lines[at].rate == 0 {
+      prove lines[at].base == pair.depth(normal) and pair.depth(normal) > 0
+      prove lines[at].is_positive_at(part)
+    } else {
+      is_positive_in_the_window(lines, 36, part, at)
+    }
+
+    depth_follows_its_line(pair, k, part, normal)
+  }
+}
+
+proof fn keeps_the_edges(pair: Pair, k: Int, part: Ratio, number: Int) {
+  claim pair.fixed(k, part).edge(number) == pair.edge(number)
+}
+
 proof fn fixes_an_edge(pair: Pair, k: Int) {
   require pair.is_valid(), pair.overlaps_along_normals(), 3 <= k < 6
 
@@ -200,11 +230,7 @@ proof fn fixes_an_edge(pair: Pair, k: Int) {
   prove every i in 0..6 {
     every j in 0..6 { next.overlaps_along(next.normal(i, j)) }
   } by {
-    prove next.normal(i, j) == pair.normal(i, j)
-    prove lines[6 * i + j] == pair.line(k, pair.normal(i, j))
-    overlaps_along_any(pair, pair.normal(i, j))
-    depth_follows_its_line(pair, k, part, pair.normal(i, j))
-    if lines[6 * i + j].rate != 0 { is_positive_in_the_window(lines, 36, part, 6 * i + j) }
+    keeps_a_normal(pair, k, part, i, j)
   }
 }
 

@@ -66,7 +66,7 @@ pub spec fn Pair.depth(self, normal: Arrow) -> Int {
   @reach(normal) - normal.dot(@target)
 }
 
-spec fn Pair.reach(self, normal: Arrow) -> Int {
+pub spec fn Pair.reach(self, normal: Arrow) -> Int {
   opaque
   reach(@sides.x, normal.x)
     + reach(@sides.y, normal.y)
@@ -303,6 +303,27 @@ proof fn turns_cancel(normal: Arrow, pivot: Arrow, one: Ratio, two: Ratio) {
   claim mix(u, two.under, v, one.under) == normal.times(two.under * one.over + one.under * two.over)
 }
 
+proof fn mix_points_forward(
+  u: Arrow,
+  of_u: Int,
+  v: Arrow,
+  of_v: Int,
+  normal: Arrow,
+  factor: Int,
+  edge: Arrow,
+) {
+  require mix(u, of_u, v, of_v) == normal.times(factor), of_v > 0
+  require u.dot(edge) == 0, normal.dot(edge) != 0, sides_with(v.dot(edge), normal.dot(edge))
+
+  claim factor >= 0
+
+  // Both sides are measured along the edge.
+  prove factor * normal.dot(edge) == of_v * v.dot(edge) by {
+    dots_a_mix(u, of_u, v, of_v, edge)
+    prove normal.times(factor).dot(edge) == factor * normal.dot(edge)
+  }
+}
+
 // A normal lies between two that have fewer slants, unless it's parallel to its pivot.
 proof fn overlaps_between(pair: Pair, normal: Arrow, pivot: Arrow, back: Arrow) {
   require pair.is_valid(), not normal.is_zero(), not pivot.is_zero(), back == pivot.times(-1)
@@ -330,8 +351,7 @@ proof fn overlaps_between(pair: Pair, normal: Arrow, pivot: Arrow, back: Arrow) 
   } else {
     spec factor = two.under * one.over + one.under * two.over
     turns_cancel(normal, pivot, one, two)
-    dots_a_mix(u, two.under, v, one.under, edge)
-    prove factor * normal.dot(edge) == one.under * v.dot(edge)
+    mix_points_forward(u, two.under, v, one.under, normal, factor, edge)
     prove pair.depth(u) > 0 and pair.depth(v) >= 0
     mixes_depths(pair, u, two.under, v, one.under, normal)
     scales_depth(pair, normal, factor)

@@ -103,8 +103,40 @@ proof fn measures_depth(crate: Crate, leg: Leg, time: Ratio, box: Cuboid, normal
     == (front_of(crate, leg, normal) - back_of(box, normal)) * time.under
       + speed_of(leg, normal) * time.over
 
-  spec gap = along(normal, box.high) - along(normal, leg.start) - normal.dot(Arrow.of(crate.corner))
-  prove normal.dot(pair.target) == gap * time.under - speed_of(leg, normal) * time.over
+  measures_the_target(crate, leg, time, box, normal)
+  measures_the_reach(crate, leg, time, box, normal)
+}
+
+// How far it is along a normal from the crate's corner, at time 0, to the box's high one.
+spec fn gap_along(crate: Crate, leg: Leg, box: Cuboid, normal: Arrow) -> Int {
+  along(normal, box.high) - along(normal, leg.start) - normal.dot(Arrow.of(crate.corner))
+}
+
+proof fn measures_the_target(crate: Crate, leg: Leg, time: Ratio, box: Cuboid, normal: Arrow) {
+  claim normal.dot(pair_at(crate, leg, time, box).target)
+    == gap_along(crate, leg, box, normal) * time.under - speed_of(leg, normal) * time.over
+}
+
+proof fn measures_the_reach(crate: Crate, leg: Leg, time: Ratio, box: Cuboid, normal: Arrow) {
+  spec depth = front_of(crate, leg, normal) - back_of(box, normal)
+
+  claim pair_at(crate, leg, time, box).reach(normal)
+    == (depth + gap_along(crate, leg, box, normal)) * time.under
+
+  // Each of the six edges is scaled by the same factor.
+  scales_reach(box.high.x - box.low.x, normal.x, time.under)
+  scales_reach(box.high.y - box.low.y, normal.y, time.under)
+  scales_reach(box.high.z - box.low.z, normal.z, time.under)
+  scales_reach(1, normal.dot(Arrow.of(crate.edges[0])), time.under)
+  scales_reach(1, normal.dot(Arrow.of(crate.edges[1])), time.under)
+  scales_reach(1, normal.dot(Arrow.of(crate.edges[2])), time.under)
+  prove depth + gap_along(crate, leg, box, normal)
+    == reach(box.high.x - box.low.x, normal.x)
+      + reach(box.high.y - box.low.y, normal.y)
+      + reach(box.high.z - box.low.z, normal.z)
+      + reach(1, normal.dot(Arrow.of(crate.edges[0])))
+      + reach(1, normal.dot(Arrow.of(crate.edges[1])))
+      + reach(1, normal.dot(Arrow.of(crate.edges[2])))
 }
 
 proof fn track_looks_both_ways(track: Track, crate: Crate, leg: Leg, time: Ratio, box: Cuboid) {

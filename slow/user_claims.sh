@@ -2,7 +2,7 @@
 # Proves a program whose own claims rely on the package's. That proves the package again, as a
 # dependency and without proofs/found/, so a lemma can pass in this project and fail there.
 #
-# Run it from the package's folder after changing a proof. It takes four cores about a minute.
+# Run it from the package's folder after changing a proof. It takes four cores a few minutes.
 set -eu
 
 package=$PWD
