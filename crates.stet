@@ -1,5 +1,6 @@
 // A crate is a shape that can be stood anywhere, at any angle to the axes.
 
+import ./arrows { Arrow }
 import ./geometry { Direction }
 import ./measuring { Measurement, Measurements, max_measurement }
 import ./vectors { Vector }
@@ -28,8 +29,13 @@ CrateError is Shown {
 
 // The edges may come in any order, and needn't be at right angles.
 pub fn Crate.from_edges(corner: Vector, edges: [Vector; 3]) -> Crate fails CrateError {
+  spec volume = Arrow.of(edges[0]).cross(Arrow.of(edges[1])).dot(Arrow.of(edges[2]))
+  spec is_small = every vector in [corner, edges[0], edges[1], edges[2]] {
+    every axis in 0..3 { vector.along(axis).abs() <= 1 << 20 }
+  }
+
   claim never panics
-  claim succeeds == (is_in_range(corner, edges) and has_volume(edges))
+  claim succeeds == (is_small and volume != 0)
   claim if succeeds { result.corner == corner and result.edges == edges }
 
   if not is_in_range(corner, edges) { fail :out_of_range }
