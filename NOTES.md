@@ -1,10 +1,10 @@
 # Notes
 
 ## Open questions about the spec
-None.
+- **Should there also be a join that adds bulk?** The ticket lets the second scan have any grid, but its cases only have grids that line up. If an occupied cell lies across several of the first grid's, because it's larger or offset, nothing says which of them held its points. Marking them all could invent cells, and marking one could lose a point. Both break rule 1, so that join is refused, unless all of those cells are occupied anyway. Marking them all would be safe for clearances, and could be a call of its own.
 
 ## Rules that must always hold
-1. Every point that I scanned is in an occupied cell, and no other cell is occupied. A point that can't be kept is refused, and never dropped.
+1. Every point that I scanned is in an occupied cell, and no other cell is occupied. A point that can't be kept is refused, and never dropped. That goes for a joined scan too, whose points are those of both scans.
 2. A box is called clear exactly when it overlaps no occupied cell.
 3. A ray reports the first occupied cell that it enters, and rounding never changes the answer. It goes from cell to cell through one face at a time, in the order that README.md gives.
 4. A coarser view may add bulk, but it never loses anything that was scanned.
@@ -17,6 +17,8 @@ None.
 11. A crate, standing or carried, is called clear exactly when it never shares any volume with an occupied cell, and it's clear everywhere before its bump. Once it's made, rounding never changes an answer.
 12. A coarser view never stops a crate later than a finer one does.
 13. A crate made from measurements holds the whole true box.
+14. Joining changes neither of the two scans.
+15. Joining a scan to itself, or joining the same scan a second time, adds nothing.
 
 ## Other rules
 - Space that was never scanned is clear, both inside the rock and outside the grid.
@@ -28,3 +30,5 @@ None.
 - A plane that lies between two layers of cells cuts the higher one, and a plane outside the grid cuts nothing.
 - The cells of a section or a box come in the tree's order, and not by rows. A box's obstacle is the first of them.
 - The same grid and occupied cells always save as the same bytes.
+- A joined scan is on the first scan's grid, which never grows. A join is refused if any part of one of the second scan's occupied cells is outside that grid. Its empty cells don't matter, so an empty scan can be joined whatever its grid is.
+- A refused join names the first cell, in the second scan's order, that can't be kept.
