@@ -15,6 +15,7 @@ import ./cubes { Cube }
 import ./fractions
 import ./geometry
 import ./grid as grids
+import ./joining
 import ./marching
 import ./margins { Margins }
 import ./nodes { Nodes }
@@ -43,6 +44,7 @@ pub type Level = grids.Level
 pub type Grid = grids.Grid
 pub type GridError = grids.GridError
 pub type LoadError = saving.LoadError
+pub type JoinError = joining.JoinError
 pub type Fraction = rays.Fraction
 pub type Hit = rays.Hit
 pub type Axis = sections.Axis
@@ -196,6 +198,17 @@ pub fn Octree.from_bytes(bytes: [u8]) -> Octree fails LoadError {
 
   (grid, nodes) = saving.decode(bytes)
   Octree.of(grid, nodes)
+}
+
+// Returns a new scan on this one's grid, which is just what a scan of both scans' points would be.
+// It fails if the other's cells don't show what that is, or reach outside this grid.
+pub fn Octree.join(self, other: Octree) -> Octree fails JoinError {
+  if joining.refusal(other.grid, other.nodes, @grid) is some(reason) { fail reason }
+
+  var builder = Builder(@grid)
+  joining.add_cells(edit builder, @grid, @nodes)
+  joining.add_cells(edit builder, other.grid, other.nodes)
+  builder.finish()
 }
 
 pub data NoSuchLevel { level: Int, coarsest: Depth }

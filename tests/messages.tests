@@ -1,4 +1,5 @@
-import tomb_octree { CrateError, GridError, LoadError, NoSuchLevel, OutsideGrid, Point }
+import tomb_octree { CrateError, GridError, JoinError, LoadError, NoSuchLevel, OutsideGrid, Point }
+import ./plain { cube }
 
 test "a failure says what went wrong, with its numbers" {
   expect "{GridError.too_many_cells}"
@@ -14,4 +15,13 @@ test "a failure says what went wrong, with its numbers" {
     == "a crate's corner and edges can't have a number beyond ±1048576"
   expect "{CrateError.bad_measurement}"
     == "a crate's length, width and height have to be from 1 to 1000000"
+}
+
+test "a refused join says which cell couldn't be kept, and why" {
+  expect "{JoinError.outside_grid(cube(80, -5, 0, 5))}"
+    == "the second scan's cell of size 5 at (80, -5, 0) reaches outside the first scan's grid"
+
+  expect "{JoinError.across_cells(cube(20, 40, 0, 20))}"
+    == "the second scan's cell of size 20 at (20, 40, 0) lies across several of the first scan's "
+      + "cells, and there's no telling which of them held its points"
 }

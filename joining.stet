@@ -1,0 +1,97 @@
+// Carries a finished scan's cells over to another grid, for a join.
+//
+// The scan's points are gone, and could have been anywhere in their cells. If a cell lies within
+// one cell of the other grid, that makes no difference, and its low corner can stand in for them.
+
+import ./geometry { Cuboid, Point }
+import ./grid { Cell, CellRange, Grid, Level }
+import ./nodes { Nodes, top }
+import ./paths { Octant }
+import ./regions { child_of }
+import ./tomb_octree { Builder }
+
+// Each holds the occupied cell of the second scan that couldn't be kept.
+pub type JoinError = outside_grid(Cuboid) | across_cells(Cuboid)
+
+JoinError is Shown {
+  fn text(self) -> Text {
+    match self {
+      :outside_grid(cell) => "{describe(cell)} reaches outside the first scan's grid"
+      :across_cells(cell) => {
+        "{describe(cell)} lies across several of the first scan's cells, "
+          + "and there's no telling which of them held its points"
+      }
+    }
+  }
+}
+
+fn describe(cell: Cuboid) -> Text {
+  low = cell.low
+  "the second scan's cell of size {cell.high.x - low.x} at ({low.x}, {low.y}, {low.z})"
+}
+
+// Corners go to the builder about this many at a time, which only affects speed and memory.
+const batch_size = 1024
+
+// Adds a point for each of a scan's occupied cells that lies within one of the builder's cells.
+internal fn add_cells(edit builder: Builder, grid: Grid, nodes: Nodes) {
+  var batch = List<Point>()
+  add_under(edit builder, edit batch, grid, nodes, top, Cell { x: 0, y: 0, z: 0 }, nodes.depth)
+  flush(edit builder, edit batch)
+}
+
+// `node` stands for `parent`, and its octants are cells of `child_level`.
+fn add_under(
+  edit builder: Builder,
+  edit batch: List<Point>,
+  grid: Grid,
+  nodes: Nodes,
+  node: Size,
+  parent: Cell,
+  child_level: Level,
+) {
+  var octants = nodes.occupied_octants(node)
+  while octants != 0 {
+    octant: Octant = octants.trailing_zeros()
+    octants &= octants - 1
+    cell = child_of(parent, octant)
+    if child_level > 0 {
+      child = nodes.child(node, octant)
+      add_under(edit builder, edit batch, grid, nodes, child, cell, child_level - 1)
+    } else {
+      box = grid.cell_bounds(cell, 0)
+      if is_within_a_cell(box, builder.grid) { batch.push(box.low) }
+    }
+  }
+
+  if batch.size >= batch_size { flush(edit builder, edit batch) }
+}
+
+fn flush(edit builder: Builder, edit batch: List<Point>) {
+  builder.add(batch) catch _ { panic("each corner is in a cell of the grid") }
+  batch.clear()
+}
+
+inline fn is_within_a_cell(box: Cuboid, grid: Grid) -> Bool {
+  (low, high, origin, size) = (box.low, box.high, grid.origin, grid.cell_size)
+  grid.bounds().contains(low)
+    and (low.x - origin.x) % size + (high.x - low.x) <= size
+    and (low.y - origin.y) % size + (high.y - low.y) <= size
+    and (low.z - origin.z) % size + (high.z - low.z) <= size
+}
+
+// Returns why one of a scan's occupied cells can't be kept on the target grid, if one can't.
+internal fn refusal(grid: Grid, nodes: Nodes, target: Grid) -> JoinError? {
+  last = (1 << grid.depth) - 1
+  everywhere = CellRange {
+    low: Cell { x: 0, y: 0, z: 0 },
+    high: Cell { x: last, y: last, z: last },
+  }
+
+  lost = try regions.find_cell(nodes, everywhere, 0, cell => {
+    not is_within_a_cell(grid.cell_bounds(cell, 0), target)
+  })
+
+  box = grid.cell_bounds(lost, 0)
+  if box.intersection(target.bounds()) == box { :across_cells(box) } else { :outside_grid(box) }
+}

@@ -1,0 +1,138 @@
+import random
+import tomb_octree {
+  Crate, Cuboid, Direction, Grid, JoinError, Octree, Point, Vector, max_coordinate,
+}
+import ./plain { cube, random_scene, scan_of, small_scan }
+import ./plain_crates { Ratio, entry_of }
+
+fn monday() -> Octree { small_scan([Point(5, 5, 5), Point(45, 35, 35)]) }
+
+fn tuesday() -> Octree { small_scan([Point(25, 35, 35), Point(41, 39, 30)]) }
+
+// A scan on a grid that's 4 cells on a side.
+fn scan_from(origin: Point, cell_size: Int, points: [Point]) -> Octree {
+  scan_of(Grid.covering(origin, origin, cell_size), points)
+}
+
+fn reloaded(tree: Octree) -> Octree { Octree.from_bytes(tree.to_bytes()) }
+
+fn cells_of(tree: Octree) -> List<Cuboid> {
+  var cells = List<Cuboid>()
+  tree.view().each_cell(tree.grid.bounds(), cell => cells.push(cell))
+  cells
+}
+
+fn refusal(first: Octree, second: Octree) -> JoinError? {
+  _ = first.join(second) catch reason { return reason }
+  none
+}
+
+test "two days join into the scan of all their points" {
+  joined = monday().join(tuesday())
+  expect cells_of(joined) == [cube(0, 0, 0, 10), cube(20, 30, 30, 10), cube(40, 30, 30, 10)]
+  expect [0, 1, 2, 3].map(level => joined.view(level).cell_count()) == [3, 3, 2, 1]
+
+  all = small_scan([Point(5, 5, 5), Point(45, 35, 35), Point(25, 35, 35), Point(41, 39, 30)])
+  expect joined.to_bytes() == all.to_bytes()
+  expect tuesday().join(monday()).to_bytes() == all.to_bytes()
+  expect reloaded(monday()).join(reloaded(tuesday())).to_bytes() == all.to_bytes()
+}
+
+test "a ray meets the second day's cell in the joined scan, and both days are as they were" {
+  (first, second) = (monday(), tuesday())
+  joined = first.join(second)
+  (eye, ahead) = (Point(0, 35, 35), Direction { x: 1, y: 0, z: 0 })
+  near = joined.view().cast(eye, ahead)
+  expect near?.cell == cube(20, 30, 30, 10) and near?.distance == 20.0
+  far = first.view().cast(eye, ahead)
+  expect far?.cell == cube(40, 30, 30, 10) and far?.distance == 40.0
+  expect first == monday() and second == tuesday()
+}
+
+test "a crate bumps the second day's cell" {
+  joined = monday().join(tuesday())
+  crate = Crate.from_edges(Vector(0, 0, 0), [Vector(10, 0, 0), Vector(0, 10, 0), Vector(0, 0, 10)])
+  bump = joined.view().carry(crate, [Point(0, 30, 30), Point(70, 30, 30)]) else panic("no bump")
+  expect bump.cell == cube(20, 30, 30, 10) and bump.leg == 0
+  expect entry_of(bump).compare(Ratio(1, 7)) == 0
+}
+
+test "a niche on a grid of its own is joined, and adds nothing the second time" {
+  niche = scan_of(Grid.covering(Point(40, 20, 30), Point(79, 59, 69), 10), [Point(72, 25, 61)])
+  joined = monday().join(niche)
+  expect joined.grid == monday().grid
+  expect cells_of(joined) == [cube(0, 0, 0, 10), cube(40, 30, 30, 10), cube(70, 20, 60, 10)]
+  expect joined.join(niche).to_bytes() == joined.to_bytes()
+}
+
+test "a close-up's cells go into the larger ones that hold them" {
+  points = [Point(21, 21, 21), Point(27, 22, 29), Point(33, 21, 21)]
+  joined = monday().join(scan_of(Grid.covering(Point(20, 20, 20), Point(39, 39, 39), 5), points))
+  expect joined.grid == monday().grid
+  expect cells_of(joined)
+    == [cube(0, 0, 0, 10), cube(20, 20, 20, 10), cube(30, 20, 20, 10), cube(40, 30, 30, 10)]
+}
+
+test "a scan gains nothing from itself or from an empty one" {
+  (empty, saved) = (small_scan([]), monday().to_bytes())
+  expect monday().join(monday()).to_bytes() == saved
+  expect monday().join(empty).to_bytes() == saved
+  expect empty.join(monday()).to_bytes() == saved
+  expect empty.join(empty) == empty
+}
+
+test "only the second scan's occupied cells have to suit the first grid" {
+  expect monday().join(scan_from(Point(-999, 3, 500), 77, [])) == monday()
+
+  // This grid is offset and reaches outside, but the cell from 71 to 78 is within one of Monday's.
+  point = Point(75, 75, 75)
+  expect monday().join(scan_from(Point(64, 64, 64), 7, [point]))
+    == monday().join(small_scan([point]))
+}
+
+test "a cell that's outside the first grid, even in part, is refused" {
+  beyond = scan_from(Point(60, 0, 0), 10, [Point(65, 5, 5), Point(80, 5, 5), Point(95, 5, 5)])
+  expect refusal(monday(), beyond) == :outside_grid(cube(80, 0, 0, 10))
+  expect refusal(small_scan([]), beyond) == :outside_grid(cube(80, 0, 0, 10))
+  expect refusal(monday(), scan_from(Point(0, 0, -1), 5, [Point(2, 2, 2)]))
+    == :outside_grid(cube(0, 0, -1, 5))
+  expect refusal(monday(), scan_from(Point(0, 76, 0), 5, [Point(2, 77, 2)]))
+    == :outside_grid(cube(0, 76, 0, 5))
+}
+
+test "a cell that's offset or too large to say where its points were is refused" {
+  points = [Point(27, 21, 21)]
+  expect refusal(monday(), scan_from(Point(21, 20, 20), 10, points))
+    == :across_cells(cube(21, 20, 20, 10))
+  expect refusal(monday(), scan_from(Point(20, 20, 20), 6, points))
+    == :across_cells(cube(26, 20, 20, 6))
+  expect refusal(monday(), scan_from(Point(0, 0, 0), 20, points))
+    == :across_cells(cube(20, 20, 20, 20))
+}
+
+test "three days join into the same scan however they're grouped" (seed: Int) {
+  var rng = random.new(seed)
+  scene = random_scene(edit rng)
+  var days = List.filled(3, List<Point>())
+  for point in scene.points {
+    for _ in 0..2 { days[rng.below(3)].push(point) }
+  }
+
+  scans = days.map(points => scan_of(scene.tree.grid, points))
+  expect reloaded(scans[0].join(scans[1])).join(scans[2]) == scene.tree
+  expect scans[2].join(scans[1].join(scans[0])) == scene.tree
+  expect scene.tree.join(scene.tree) == scene.tree
+}
+
+test "the largest grid takes the smallest cells at both ends of the coordinates" {
+  (low, high) = (-max_coordinate, max_coordinate - 1)
+  (lowest, highest) = (Point(low, low, low), Point(high, high, high))
+  grid = Grid.covering(lowest, highest, 1 << each(20, 39))
+  bottom = scan_from(lowest, 1, [lowest])
+  top = scan_from(Point(high - 3, high - 3, high - 3), 1, [highest])
+  both = scan_of(grid, [lowest, highest])
+  expect scan_of(grid, []).join(bottom).join(top) == both
+  expect both.join(both) == both
+  expect refusal(bottom, top) == :outside_grid(cube(high, high, high, 1))
+  expect refusal(top, both) == :outside_grid(cube(low, low, low, grid.cell_size))
+}
