@@ -2,9 +2,10 @@
 //
 // The scan's points are gone, and could have been anywhere in their cells. If a cell lies within
 // one cell of the other grid, that makes no difference, and its low corner can stand in for them.
+// Any other cell can only be kept if everywhere that its points could have been is occupied anyway.
 
 import ./geometry { Cuboid, Point }
-import ./grid { Cell, CellRange, Grid, Level }
+import ./grid { Cell, Grid, Level }
 import ./nodes { Nodes, top }
 import ./paths { Octant }
 import ./regions { child_of }
@@ -80,18 +81,34 @@ inline fn is_within_a_cell(box: Cuboid, grid: Grid) -> Bool {
     and (low.z - origin.z) % size + (high.z - low.z) <= size
 }
 
-// Returns why one of a scan's occupied cells can't be kept on the target grid, if one can't.
-internal fn refusal(grid: Grid, nodes: Nodes, target: Grid) -> JoinError? {
-  last = (1 << grid.depth) - 1
-  everywhere = CellRange {
-    low: Cell { x: 0, y: 0, z: 0 },
-    high: Cell { x: last, y: last, z: last },
-  }
-
+// Returns why a join has to be refused, if one of a scan's points could be missing from it.
+// `joined` is a tree on the target grid, which `add_cells` has added the scan to.
+internal fn refusal(grid: Grid, nodes: Nodes, target: Grid, joined: Nodes) -> JoinError? {
+  everywhere = grid.cells_overlapping(grid.bounds()) else panic("a grid overlaps itself")
   lost = try regions.find_cell(nodes, everywhere, 0, cell => {
-    not is_within_a_cell(grid.cell_bounds(cell, 0), target)
+    box = grid.cell_bounds(cell, 0)
+    not (is_within_a_cell(box, target) or is_filled(box, target, joined))
   })
 
   box = grid.cell_bounds(lost, 0)
-  if box.intersection(target.bounds()) == box { :across_cells(box) } else { :outside_grid(box) }
+  if is_inside(box, target) { :across_cells(box) } else { :outside_grid(box) }
+}
+
+fn is_inside(box: Cuboid, grid: Grid) -> Bool { box.intersection(grid.bounds()) == box }
+
+// Whether all of a box is in occupied cells. However large the box is, this only looks at those
+// cells and one more.
+fn is_filled(box: Cuboid, grid: Grid, nodes: Nodes) -> Bool {
+  if not is_inside(box, grid) { return false }
+
+  range = grid.cells_overlapping(box) else panic("the box is inside the grid")
+  for z in range.low.z..range.high.z + 1 {
+    for y in range.low.y..range.high.y + 1 {
+      for x in range.low.x..range.high.x + 1 {
+        if not nodes.has(Cell { x, y, z }, 0) { return false }
+      }
+    }
+  }
+
+  true
 }

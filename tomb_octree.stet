@@ -203,12 +203,12 @@ pub fn Octree.from_bytes(bytes: [u8]) -> Octree fails LoadError {
 // Returns a new scan on this one's grid, which is just what a scan of both scans' points would be.
 // It fails if the other's cells don't show what that is, or reach outside this grid.
 pub fn Octree.join(self, other: Octree) -> Octree fails JoinError {
-  if joining.refusal(other.grid, other.nodes, @grid) is some(reason) { fail reason }
-
   var builder = Builder(@grid)
   joining.add_cells(edit builder, @grid, @nodes)
   joining.add_cells(edit builder, other.grid, other.nodes)
-  builder.finish()
+  joined = builder.finish()
+  if joining.refusal(other.grid, other.nodes, @grid, joined.nodes) is some(reason) { fail reason }
+  joined
 }
 
 pub data NoSuchLevel { level: Int, coarsest: Depth }

@@ -1,8 +1,8 @@
-import random
+import random { Rng }
 import tomb_octree {
   Crate, Cuboid, Direction, Grid, JoinError, Octree, Point, Vector, max_coordinate,
 }
-import ./plain { cube, random_scene, scan_of, small_scan }
+import ./plain { cube, holds, occupied_cells, point_around, random_scene, scan_of, small_scan }
 import ./plain_crates { Ratio, entry_of }
 
 fn monday() -> Octree { small_scan([Point(5, 5, 5), Point(45, 35, 35)]) }
@@ -108,6 +108,78 @@ test "a cell that's offset or too large to say where its points were is refused"
     == :across_cells(cube(26, 20, 20, 6))
   expect refusal(monday(), scan_from(Point(0, 0, 0), 20, points))
     == :across_cells(cube(20, 20, 20, 20))
+}
+
+test "such a cell is kept if all of the cells that it lies across are occupied anyway" {
+  offset = scan_from(Point(21, 20, 20), 10, [Point(27, 21, 21)])
+  both = small_scan([Point(25, 25, 25), Point(35, 25, 25)])
+  expect both.join(offset) == both
+  expect refusal(small_scan([Point(each(25, 35), 25, 25)]), offset)
+    == :across_cells(cube(21, 20, 20, 10))
+
+  // The cell from 26 to 32 is settled by its own neighbors.
+  row = scan_from(Point(20, 20, 20), 6, [Point(21, 21, 21), Point(27, 21, 21), Point(33, 21, 21)])
+  expect small_scan([]).join(row) == both
+}
+
+test "a huge cell is refused without going through all of the cells that it covers" {
+  (origin, side) = (Point(0, 0, 0), 1 << 21)
+  fine = scan_of(Grid.covering(origin, Point(side - 1, 0, 0), 1), [origin])
+  expect refusal(fine, scan_from(origin, side, [origin])) == :across_cells(cube(0, 0, 0, side))
+}
+
+fn points_in(cell: Cuboid) -> List<Point> {
+  (low, side) = (cell.low, cell.high.x - cell.low.x)
+  List.filled_by(side * side * side, n => {
+    Point(low.x + n % side, low.y + n / side % side, low.z + n / side / side)
+  })
+}
+
+// Tries every place where the second scan's points could have been.
+fn plain_refusal(grid: Grid, first_points: [Point], second_cells: [Cuboid]) -> JoinError? {
+  var certain = occupied_cells(first_points, grid.origin, grid.cell_size)
+  for cell in second_cells {
+    if not holds(grid.bounds(), cell.low) { continue }
+    around = occupied_cells([cell.low], grid.origin, grid.cell_size)[0]
+    if points_in(cell).all(point => holds(around, point)) { certain.push(around) }
+  }
+
+  for cell in second_cells {
+    places = points_in(cell)
+    if places.any(point => not holds(grid.bounds(), point)) { return :outside_grid(cell) }
+    if places.any(point => not certain.any(box => holds(box, point))) { return :across_cells(cell) }
+  }
+
+  none
+}
+
+fn random_points(grid: Grid, count: Int, edit rng: Rng) -> List<Point> {
+  (low, width) = (grid.origin, grid.cell_size << grid.depth)
+  List.filled_by(count, _ => {
+    Point(low.x + rng.below(width), low.y + rng.below(width), low.z + rng.below(width))
+  })
+}
+
+test "on any two grids, a join is one scan of all the points, or is rightly refused" (seed: Int) {
+  var rng = random.new(seed)
+  for _ in 0..10 {
+    origin = point_around(Point(0, 0, 0), 20, edit rng)
+    grid = Grid.covering(origin, origin, rng.between(1, 8))
+    corner = point_around(origin, grid.cell_size, edit rng)
+    own_grid = Grid.covering(corner, corner, rng.between(1, 4))
+    points = random_points(grid, rng.below(1 << rng.below(10)), edit rng)
+    more = random_points(own_grid, rng.between(1, 12), edit rng)
+      .filter(point => holds(grid.bounds(), point) or rng.chance(0.05))
+
+    (first, second) = (scan_of(grid, points), scan_of(own_grid, more))
+    expected = plain_refusal(grid, points, occupied_cells(more, corner, own_grid.cell_size))
+    expect refusal(first, second) == expected
+    if expected is none {
+      joined = first.join(second)
+      expect joined == scan_of(grid, points + more)
+      expect joined.join(second) == joined
+    }
+  }
 }
 
 test "three days join into the same scan however they're grouped" (seed: Int) {
