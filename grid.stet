@@ -142,6 +142,14 @@ pub spec fn Grid.share_a_cell(self, a: Point, b: Point, level: Int) -> Bool {
   @cube_at(a, level) == @cube_at(b, level)
 }
 
+// Whether all of the cell that holds a point lies within one cell of another grid.
+pub spec fn Grid.nests_at(self, point: Point, outer: Grid) -> Bool {
+  opaque
+  outer.bounds().contains(point) and every other: Point {
+    if @share_a_cell(point, other, 0) { outer.share_a_cell(point, other, 0) }
+  }
+}
+
 internal spec fn Grid.side(self, level: Int) -> Int { @cell_size << max(level, 0) }
 
 // Where a cube's low face is along an axis.

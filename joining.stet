@@ -4,12 +4,17 @@
 // one cell of the other grid, that makes no difference, and its low corner can stand in for them.
 // Any other cell can only be kept if everywhere that its points could have been is occupied anyway.
 
+import ./bits
+import ./cubes { Cube }
 import ./geometry { Cuboid, Point }
-import ./grid { Cell, Grid, Level }
+import ./grid as grids { CellRange, Cell, Grid, Level }
 import ./nodes { Nodes, top }
 import ./paths { Octant }
 import ./regions { child_of }
 import ./tomb_octree { Builder }
+import ./trees { Tree }
+
+part proofs/joining
 
 // Each holds the occupied cell of the second scan that couldn't be kept.
 pub type JoinError = outside_grid(Cuboid) | across_cells(Cuboid)
@@ -34,8 +39,28 @@ fn describe(cell: Cuboid) -> Text {
 // Corners go to the builder about this many at a time, which only affects speed and memory.
 const batch_size = 1024
 
+// Whether a point is the low corner of an occupied cell that lies within one of the target's.
+pub spec fn is_stand_in(point: Point, grid: Grid, tree: Tree, target: Grid) -> Bool {
+  opaque
+  cube = grid.cube_at(point, 0)
+  tree.has(cube)
+    and grid.nests_at(point, target)
+    and point.x == grid.face(cube, 0)
+    and point.y == grid.face(cube, 1)
+    and point.z == grid.face(cube, 2)
+}
+
 // Adds a point for each of a scan's occupied cells that lies within one of the builder's cells.
 internal fn add_cells(edit builder: Builder, grid: Grid, nodes: Nodes) {
+  proved require nodes.depth == grid.depth
+
+  claim builder.grid == old builder.grid
+  claim every point: Point {
+    builder.scanned.has(point)
+      == ((old builder.scanned).has(point) or is_stand_in(point, grid, nodes.tree(), builder.grid))
+  }
+
+  proof top_holds_every_stand_in(grid, nodes.tree(), builder.grid)
   var batch = List<Point>()
   add_under(edit builder, edit batch, grid, nodes, top, Cell { x: 0, y: 0, z: 0 }, nodes.depth)
   flush(edit builder, edit batch)
@@ -51,16 +76,47 @@ fn add_under(
   parent: Cell,
   child_level: Level,
 ) {
+  spec tree = nodes.tree()
+  spec target = old builder.grid
+  spec cube = Cube.of(parent, child_level + 1)
+
+  proved require child_level <= nodes.depth, node == tree.node_of(cube)
+  decreases child_level
+
+  claim builder.grid == target
+  claim every point: Point {
+    is_added(point, builder.scanned, batch)
+      == (is_added(point, old builder.scanned, old batch)
+        or is_under(point, cube, grid, tree, target))
+  }
+
   var octants = nodes.occupied_octants(node)
+  proof stand_ins_are_in_occupied_octants(cube, grid, tree, target)
   while octants != 0 {
+    invariant builder.grid == target
+    invariant every left in 0..8 {
+      if has_bit(octants, left) { has_bit(tree.byte(node), left) }
+    }
+
+    invariant every point: Point {
+      is_added(point, builder.scanned, batch)
+        == (is_added(point, old builder.scanned, old batch)
+          or (is_under(point, cube, grid, tree, target)
+            and not has_bit(octants, octant_at(point, grid, child_level))))
+    }
+
+    proof bits.takes_an_octant(octants)
     octant: Octant = octants.trailing_zeros()
     octants &= octants - 1
     cell = child_of(parent, octant)
+    proof trees.finds_child(tree, cube, octant)
+    proof octant_has_its_stand_ins(cube, octant, grid, tree, target)
     if child_level > 0 {
       child = nodes.child(node, octant)
       add_under(edit builder, edit batch, grid, nodes, child, cell, child_level - 1)
     } else {
       box = grid.cell_bounds(cell, 0)
+      proof cell_has_one_stand_in(Cube.of(cell, 0), box, grid, tree, target)
       if is_within_a_cell(box, builder.grid) { batch.push(box.low) }
     }
   }
@@ -69,11 +125,19 @@ fn add_under(
 }
 
 fn flush(edit builder: Builder, edit batch: List<Point>) {
+  claim builder.grid == old builder.grid and batch.is_empty()
+  claim every point: Point {
+    is_added(point, builder.scanned, batch) == is_added(point, old builder.scanned, old batch)
+  }
+
   builder.add(batch) catch _ { panic("each corner is in a cell of the grid") }
   batch.clear()
 }
 
 inline fn is_within_a_cell(box: Cuboid, grid: Grid) -> Bool {
+  claim result == lies_in_one_cell(box, grid)
+
+  proof offsets_tell_if_it_fits(box, grid)
   (low, high, origin, size) = (box.low, box.high, grid.origin, grid.cell_size)
   grid.bounds().contains(low)
     and (low.x - origin.x) % size + (high.x - low.x) <= size
@@ -84,6 +148,8 @@ inline fn is_within_a_cell(box: Cuboid, grid: Grid) -> Bool {
 // Returns why a join has to be refused, if one of a scan's points could be missing from it.
 // `joined` is a tree on the target grid, which `add_cells` has added the scan to.
 internal fn refusal(grid: Grid, nodes: Nodes, target: Grid, joined: Nodes) -> JoinError? {
+  proved require nodes.depth == grid.depth, joined.depth == target.depth
+
   everywhere = grid.cells_overlapping(grid.bounds()) else panic("a grid overlaps itself")
   lost = try regions.find_cell(nodes, everywhere, 0, cell => {
     box = grid.cell_bounds(cell, 0)
@@ -99,6 +165,8 @@ fn is_inside(box: Cuboid, grid: Grid) -> Bool { box.intersection(grid.bounds()) 
 // Whether all of a box is in occupied cells. However large the box is, this only looks at those
 // cells and one more.
 fn is_filled(box: Cuboid, grid: Grid, nodes: Nodes) -> Bool {
+  proved require nodes.depth == grid.depth
+
   if not is_inside(box, grid) { return false }
 
   range = grid.cells_overlapping(box) else panic("the box is inside the grid")
