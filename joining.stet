@@ -149,15 +149,35 @@ inline fn is_within_a_cell(box: Cuboid, grid: Grid) -> Bool {
 // `joined` is a tree on the target grid, which `add_cells` has added the scan to.
 internal fn refusal(grid: Grid, nodes: Nodes, target: Grid, joined: Nodes) -> JoinError? {
   proved require nodes.depth == grid.depth, joined.depth == target.depth
+  proved require has_nested_cells(joined.tree(), target, nodes.tree(), grid)
+
+  claim terminates
+  claim (result is none) == every point: Point {
+    if nodes.tree().has(grid.cube_at(point, 0)) { joined.tree().has(target.cube_at(point, 0)) }
+  }
 
   everywhere = grid.cells_overlapping(grid.bounds()) else panic("a grid overlaps itself")
-  lost = try regions.find_cell(nodes, everywhere, 0, cell => {
-    box = grid.cell_bounds(cell, 0)
-    not (is_within_a_cell(box, target) or is_filled(box, target, joined))
-  })
-
+  proof cells_are_kept_with_their_points(nodes.tree(), grid, everywhere, joined.tree(), target)
+  lost =
+    try regions.find_cell(nodes, everywhere, 0, cell => not is_kept(cell, grid, target, joined))
   box = grid.cell_bounds(lost, 0)
   if is_inside(box, target) { :across_cells(box) } else { :outside_grid(box) }
+}
+
+fn is_kept(cell: Cell, grid: Grid, target: Grid, joined: Nodes) -> Bool {
+  proved require joined.depth == target.depth
+  require max(cell.x, max(cell.y, cell.z)) < 1 << grid.depth
+
+  claim never panics
+  claim terminates
+  claim result == is_nested_or_filled(Cube.of(cell, 0), grid, joined.tree(), target)
+
+  proof grids.faces_are_inside(grid, Cube.of(cell, 0), 0)
+  proof grids.faces_are_inside(grid, Cube.of(cell, 0), 1)
+  proof grids.faces_are_inside(grid, Cube.of(cell, 0), 2)
+  box = grid.cell_bounds(cell, 0)
+  proof box_is_kept_with_its_cube(Cube.of(cell, 0), box, grid, joined.tree(), target)
+  is_within_a_cell(box, target) or is_filled(box, target, joined)
 }
 
 fn is_inside(box: Cuboid, grid: Grid) -> Bool { box.intersection(grid.bounds()) == box }
@@ -167,12 +187,21 @@ fn is_inside(box: Cuboid, grid: Grid) -> Bool { box.intersection(grid.bounds()) 
 fn is_filled(box: Cuboid, grid: Grid, nodes: Nodes) -> Bool {
   proved require nodes.depth == grid.depth
 
+  claim result == fills(nodes.tree(), grid, box)
+
+  proof filled_box_has_its_range(nodes.tree(), grid, box)
   if not is_inside(box, grid) { return false }
 
   range = grid.cells_overlapping(box) else panic("the box is inside the grid")
   for z in range.low.z..range.high.z + 1 {
+    invariant has_cells_before(nodes.tree(), range, range.low.x, range.low.y, z)
+
     for y in range.low.y..range.high.y + 1 {
+      invariant has_cells_before(nodes.tree(), range, range.low.x, y, z)
+
       for x in range.low.x..range.high.x + 1 {
+        invariant has_cells_before(nodes.tree(), range, x, y, z)
+
         if not nodes.has(Cell { x, y, z }, 0) { return false }
       }
     }

@@ -203,12 +203,44 @@ pub fn Octree.from_bytes(bytes: [u8]) -> Octree fails LoadError {
 // Returns a new scan on this one's grid, which is just what a scan of both scans' points would be.
 // It fails if the other's cells don't show what that is, or reach outside this grid.
 pub fn Octree.join(self, other: Octree) -> Octree fails JoinError {
+  // On every level, a cell is occupied exactly when it was, or it overlaps one of the other's.
+  claim if succeeds { result.grid == @grid }
+  claim if succeeds {
+    every level in 0..@grid.depth + 1 {
+      every point: Point {
+        result.occupies(point, level)
+          == (@occupies(point, level) or other.reaches_into(@grid, point, level))
+      }
+    }
+  }
+
+  // It succeeds exactly when every place where the other's points could have been is in a cell that
+  // certainly held a point.
+  claim succeeds == every point: Point {
+    if other.occupies(point, 0) { @occupies(point, 0) or other.has_a_cell_within(@grid, point) }
+  }
+
   var builder = Builder(@grid)
   joining.add_cells(edit builder, @grid, @nodes)
   joining.add_cells(edit builder, other.grid, other.nodes)
+  spec corners = builder.scanned
   joined = builder.finish()
+  proof corners_make_the_join(self, other, joined, corners)
   if joining.refusal(other.grid, other.nodes, @grid, joined.nodes) is some(reason) { fail reason }
+  proof finest_level_settles_a_join(self, other, joined)
   joined
+}
+
+// Whether one of its finest occupied cells overlaps the cell of another grid that a point is in.
+pub spec fn Octree.reaches_into(self, grid: Grid, point: Point, level: Int) -> Bool {
+  any spot: Point { @occupies(spot, 0) and grid.share_a_cell(point, spot, level) }
+}
+
+// Whether one of them lies wholly within that cell of level 0, which so held a scanned point.
+pub spec fn Octree.has_a_cell_within(self, grid: Grid, point: Point) -> Bool {
+  any spot: Point {
+    @occupies(spot, 0) and grid.share_a_cell(point, spot, 0) and @grid.nests_at(spot, grid)
+  }
 }
 
 pub data NoSuchLevel { level: Int, coarsest: Depth }

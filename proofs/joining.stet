@@ -142,3 +142,170 @@ proof fn cell_has_one_stand_in(cube: Cube, box: Cuboid, grid: Grid, tree: Tree, 
     and box.low.y == grid.face(cube, 1)
     and box.low.z == grid.face(cube, 2)
 }
+
+spec fn fills(tree: Tree, grid: Grid, box: Cuboid) -> Bool {
+  opaque
+  every point: Point {
+    if box.contains(point) { tree.has(grid.cube_at(point, 0)) }
+  }
+}
+
+spec fn is_in_range(cube: Cube, range: CellRange) -> Bool {
+  cube.level == 0
+    and range.low.x <= cube.x <= range.high.x
+    and range.low.y <= cube.y <= range.high.y
+    and range.low.z <= cube.z <= range.high.z
+}
+
+// Whether a tree has the cells of a range up to some place, going by layers and then by rows.
+spec fn has_cells_before(tree: Tree, range: CellRange, x: Int, y: Int, z: Int) -> Bool {
+  every cube: Cube {
+    if is_in_range(cube, range)
+        and (cube.z < z or (cube.z == z and (cube.y < y or (cube.y == y and cube.x < x)))) {
+      tree.has(cube)
+    }
+  }
+}
+
+proof fn range_meets_its_cells(range: CellRange, cube: Cube) {
+  require cube.level == 0
+
+  claim range.meets(cube) == is_in_range(cube, range)
+}
+
+proof fn filled_box_has_its_range(tree: Tree, grid: Grid, box: Cuboid) {
+  require tree.is_whole(), tree.depth == grid.depth
+
+  claim fills(tree, grid, box)
+    == (is_inside(box, grid) and grid.cells_overlapping(box) is some(range) and every cube: Cube {
+      if is_in_range(cube, range) { tree.has(cube) }
+    })
+
+  if fills(tree, grid, box) {
+    prove every point: Point {
+      if box.contains(point) { grid.bounds().contains(point) }
+    } by {
+      trees.is_in_the_grid(tree, grid.cube_at(point, 0))
+      grids.is_inside_with_its_cube(grid, point, 0)
+    }
+
+    prove grid.bounds().contains(box.low)
+    spec last = Point(box.high.x - 1, box.high.y - 1, box.high.z - 1)
+    occupied_point_is_inside(tree, grid, last)
+    prove is_inside(box, grid)
+  }
+
+  if is_inside(box, grid) and grid.cells_overlapping(box) is some(range) {
+    prove every point: Point {
+      if box.contains(point) { is_in_range(grid.cube_at(point, 0), range) }
+    } by {
+      grids.range_meets_cube_of(grid, box, point, 0)
+      range_meets_its_cells(range, grid.cube_at(point, 0))
+    }
+
+    prove every cube: Cube {
+      if fills(tree, grid, box) and is_in_range(cube, range) { tree.has(cube) }
+    } by {
+      range_meets_its_cells(range, cube)
+      grids.shares_a_point(grid, box, range, cube)
+    }
+  }
+}
+
+// Whether a joined tree has each of a scan's cells that lies within one of its own.
+pub spec fn has_nested_cells(joined: Tree, target: Grid, tree: Tree, grid: Grid) -> Bool {
+  every point: Point {
+    if tree.has(grid.cube_at(point, 0)) and grid.nests_at(point, target) {
+      joined.has(target.cube_at(point, 0))
+    }
+  }
+}
+
+internal proof fn occupied_point_is_inside(tree: Tree, grid: Grid, point: Point) {
+  require tree.is_whole(), tree.depth == grid.depth, tree.has(grid.cube_at(point, 0))
+
+  claim grid.bounds().contains(point)
+
+  trees.is_in_the_grid(tree, grid.cube_at(point, 0))
+  grids.is_inside_with_its_cube(grid, point, 0)
+}
+
+spec fn is_nested_or_filled(cube: Cube, grid: Grid, joined: Tree, target: Grid) -> Bool {
+  opaque
+  every point: Point {
+    if grid.cube_at(point, 0) == cube {
+      grid.nests_at(point, target) or joined.has(target.cube_at(point, 0))
+    }
+  }
+}
+
+proof fn box_is_kept_with_its_cube(
+  cube: Cube,
+  box: Cuboid,
+  grid: Grid,
+  joined: Tree,
+  target: Grid,
+) {
+  require cube.level == 0, grid.is_box_of(box, cube)
+
+  claim is_nested_or_filled(cube, grid, joined, target)
+    == (lies_in_one_cell(box, target) or fills(joined, target, box))
+
+  box_nests_with_its_points(cube, box, grid, target)
+}
+
+proof fn cells_are_kept_with_their_points(
+  tree: Tree,
+  grid: Grid,
+  everywhere: CellRange,
+  joined: Tree,
+  target: Grid,
+) {
+  require tree.is_whole(), tree.depth == grid.depth, has_nested_cells(joined, target, tree, grid)
+  require grid.cells_overlapping(grid.bounds()) == everywhere
+
+  spec keeps_points = every point: Point {
+    if tree.has(grid.cube_at(point, 0)) { joined.has(target.cube_at(point, 0)) }
+  }
+
+  spec keeps_cells = every cell: Cell {
+    if regions.is_candidate(tree, everywhere, 0, cell) {
+      is_nested_or_filled(Cube.of(cell, 0), grid, joined, target)
+    }
+  }
+
+  claim keeps_points == keeps_cells
+  claim every cell: Cell {
+    if tree.has(Cube.of(cell, 0)) { grid.has(cell) }
+  } by {
+    trees.is_in_the_grid(tree, Cube.of(cell, 0))
+  }
+
+  if keeps_cells {
+    prove every point: Point {
+      if tree.has(grid.cube_at(point, 0)) { joined.has(target.cube_at(point, 0)) }
+    } by {
+      occupied_point_is_inside(tree, grid, point)
+      grids.range_meets_cube_of(grid, grid.bounds(), point, 0)
+      if grid.snap(point) is some(cell) { prove regions.is_candidate(tree, everywhere, 0, cell) }
+    }
+  }
+}
+
+internal proof fn nested_cell_has_a_stand_in(point: Point, grid: Grid, tree: Tree, target: Grid) {
+  require tree.is_whole(), tree.depth == grid.depth
+  require tree.has(grid.cube_at(point, 0)), grid.nests_at(point, target)
+
+  claim any corner: Point {
+    is_stand_in(corner, grid, tree, target) and target.share_a_cell(point, corner, 0)
+  }
+
+  occupied_point_is_inside(tree, grid, point)
+  if grid.snap(point) is some(cell) {
+    spec box = grid.cell_bounds(cell, 0)
+    box_nests_with_its_points(Cube.of(cell, 0), box, grid, target)
+    cell_has_one_stand_in(Cube.of(cell, 0), box, grid, tree, target)
+    prove is_under(box.low, Cube.of(cell, 0), grid, tree, target)
+    prove is_stand_in(box.low, grid, tree, target) and target.share_a_cell(point, box.low, 0)
+  }
+}

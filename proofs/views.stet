@@ -247,3 +247,100 @@ proof fn tree_has_just_the_scan(tree: Tree, grid: Grid, scanned: [Point]) {
     }
   }
 }
+
+// On any level, an occupied cell is one that holds an occupied cell of level 0.
+internal proof fn levels_follow_the_finest(scan: Octree, point: Point, level: Int) {
+  require 0 <= level <= scan.grid.depth
+
+  claim scan.occupies(point, level) == scan.reaches_into(scan.grid, point, level)
+
+  spec (grid, tree) = (scan.grid, scan.nodes.tree())
+  prove every spot: Point {
+    if scan.occupies(spot, 0) { scan.occupies(spot, level) }
+  } by {
+    trees.ancestors_are_occupied(tree, grid.cube_at(spot, 0), level)
+  }
+
+  if scan.occupies(point, level) {
+    spec inner = tree.sample(grid.cube_at(point, level), 0)
+    trees.has_a_sample(tree, grid.cube_at(point, level), 0)
+    trees.is_in_the_grid(tree, inner)
+    grids.faces_are_inside(grid, inner, 0)
+    grids.faces_are_inside(grid, inner, 1)
+    grids.faces_are_inside(grid, inner, 2)
+    spec corner = Point(grid.face(inner, 0), grid.face(inner, 1), grid.face(inner, 2))
+    grids.cube_holds_its_points(grid, corner, inner, 0)
+    grids.cube_holds_its_points(grid, corner, inner, 1)
+    grids.cube_holds_its_points(grid, corner, inner, 2)
+    prove grid.cube_at(corner, 0) == inner
+    prove scan.occupies(corner, 0) and grid.share_a_cell(point, corner, level)
+  }
+}
+
+// Whether a scan has just the cells that certainly held a point of one of two others.
+spec fn has_the_certain_cells(joined: Octree, first: Octree, second: Octree) -> Bool {
+  joined.grid == first.grid and every point: Point {
+    joined.occupies(point, 0)
+      == (first.occupies(point, 0) or second.has_a_cell_within(first.grid, point))
+  }
+}
+
+proof fn corners_make_the_join(first: Octree, second: Octree, joined: Octree, corners: [Point]) {
+  spec grid = first.grid
+
+  require joined.grid == grid
+  require every point: Point {
+    corners.has(point)
+      == (joining.is_stand_in(point, grid, first.nodes.tree(), grid)
+        or joining.is_stand_in(point, second.grid, second.nodes.tree(), grid))
+  }
+
+  require every point: Point {
+    joined.occupies(point, 0) == any corner in corners { grid.share_a_cell(point, corner, 0) }
+  }
+
+  claim has_the_certain_cells(joined, first, second)
+  claim joining.has_nested_cells(joined.nodes.tree(), grid, second.nodes.tree(), second.grid)
+
+  prove every point: Point {
+    if corners.has(point) { joined.occupies(point, 0) }
+  }
+
+  prove every point: Point {
+    if first.occupies(point, 0) { joined.occupies(point, 0) }
+  } by {
+    joining.occupied_point_is_inside(first.nodes.tree(), grid, point)
+    joining.nested_cell_has_a_stand_in(point, grid, first.nodes.tree(), grid)
+  }
+
+  prove every point: Point {
+    if second.occupies(point, 0) and second.grid.nests_at(point, grid) { joined.occupies(point, 0) }
+  } by {
+    joining.nested_cell_has_a_stand_in(point, second.grid, second.nodes.tree(), grid)
+  }
+
+  prove every corner in corners {
+    first.occupies(corner, 0) or (second.occupies(corner, 0) and second.grid.nests_at(corner, grid))
+  } by {
+    prove corners.has(corner)
+  }
+}
+
+proof fn finest_level_settles_a_join(first: Octree, second: Octree, joined: Octree) {
+  spec grid = first.grid
+
+  require has_the_certain_cells(joined, first, second)
+  require every point: Point {
+    if second.occupies(point, 0) { joined.occupies(point, 0) }
+  }
+
+  claim every level in 0..grid.depth + 1 {
+    every point: Point {
+      joined.occupies(point, level)
+        == (first.occupies(point, level) or second.reaches_into(grid, point, level))
+    }
+  } by {
+    levels_follow_the_finest(joined, point, level)
+    levels_follow_the_finest(first, point, level)
+  }
+}
