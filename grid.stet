@@ -150,6 +150,13 @@ pub spec fn Grid.nests_at(self, point: Point, outer: Grid) -> Bool {
   }
 }
 
+// Whether each face of another grid's cells is also a face of this one's, if both went on for ever.
+internal spec fn Grid.lines_up_with(self, outer: Grid) -> Bool {
+  outer.cell_size % @cell_size == 0 and every axis in 0..3 {
+    (outer.origin.along(axis) - @origin.along(axis)).floor_mod(@cell_size) == 0
+  }
+}
+
 internal spec fn Grid.side(self, level: Int) -> Int { @cell_size << max(level, 0) }
 
 // Where a cube's low face is along an axis.

@@ -105,6 +105,8 @@ fn add_under(
             and not has_bit(octants, octant_at(point, grid, child_level))))
     }
 
+    decreases octants
+
     proof bits.takes_an_octant(octants)
     octant: Octant = octants.trailing_zeros()
     octants &= octants - 1

@@ -3,7 +3,9 @@
 // question.
 
 import ./cubes { Way }
-import ./grid { cube_holds_its_points, faces_are_inside, is_inside_with_its_cube }
+import ./grid {
+  cube_holds_its_points, faces_are_inside, is_inside_with_its_cube, lined_up_cells_nest,
+}
 import ./rays { Ray }
 import ./sweeps { Leg }
 import ./timetables { Instant, at_the_point, is_no_later }
@@ -335,6 +337,132 @@ pub fn plan_shows_every_point_at_its_height(
   plan.squares.any(
     square => 0 <= point.x - square.across < plan.side and 0 <= point.y - square.up < plan.side
   )
+}
+
+// Whatever the second day's grid is, a join loses no point and makes up no cell.
+pub fn join_has_just_both_days_points(
+  grid: Grid,
+  monday: [Point],
+  own_grid: Grid,
+  tuesday: [Point],
+) -> Octree {
+  claim if succeeds { result.grid == grid }
+  claim if succeeds {
+    every level in 0..grid.depth + 1 {
+      every point: Point {
+        result.occupies(point, level)
+          == any scanned in monday + tuesday { grid.share_a_cell(point, scanned, level) }
+      }
+    }
+  }
+
+  first = scanned_and_reloaded(grid, monday, [])
+  second = scanned_and_reloaded(own_grid, tuesday, [])
+  joined = first.join(second)
+  proof join_follows_the_points(first, monday, second, tuesday)
+  Octree.from_bytes(joined.to_bytes())
+}
+
+spec fn is_scan_of(tree: Octree, points: [Point]) -> Bool {
+  every level in 0..tree.grid.depth + 1 {
+    every point: Point {
+      tree.occupies(point, level)
+        == any scanned in points { tree.grid.share_a_cell(point, scanned, level) }
+    }
+  }
+}
+
+proof fn join_follows_the_points(first: Octree, monday: [Point], second: Octree, tuesday: [Point]) {
+  spec grid = first.grid
+
+  require is_scan_of(first, monday), is_scan_of(second, tuesday)
+  require every point: Point {
+    if second.occupies(point, 0) {
+      first.occupies(point, 0) or second.has_a_cell_within(grid, point)
+    }
+  }
+
+  claim every level in 0..grid.depth + 1 {
+    every point: Point {
+      (first.occupies(point, level) or second.reaches_into(grid, point, level))
+        == any scanned in monday + tuesday { grid.share_a_cell(point, scanned, level) }
+    }
+  }
+
+  prove every scanned in tuesday { second.occupies(scanned, 0) }
+  prove every spot: Point {
+    if second.occupies(spot, 0) and second.grid.nests_at(spot, grid) {
+      any scanned in tuesday { grid.share_a_cell(spot, scanned, 0) }
+    }
+  }
+
+  prove every spot: Point {
+    if second.occupies(spot, 0) {
+      any scanned in monday + tuesday { grid.share_a_cell(spot, scanned, 0) }
+    }
+  }
+}
+
+pub fn scans_that_line_up_can_be_joined(first: Octree, second: Octree) -> Octree {
+  spec is_inside = every point: Point {
+    if second.occupies(point, 0) { first.grid.bounds().contains(point) }
+  }
+
+  claim if second.grid.lines_up_with(first.grid) { succeeds == is_inside }
+
+  prove every point: Point {
+    if second.grid.lines_up_with(first.grid) and first.grid.bounds().contains(point) {
+      second.grid.nests_at(point, first.grid)
+    }
+  } by {
+    lined_up_cells_nest(second.grid, first.grid, point)
+  }
+
+  joined = first.join(second)
+  prove every point: Point {
+    if second.occupies(point, 0) { first.grid.bounds().contains(point) }
+  } by {
+    prove second.reaches_into(first.grid, point, 0) and joined.occupies(point, 0)
+    tomb_octree.scan_is_inside_its_grid(joined, point)
+  }
+
+  joined
+}
+
+spec fn have_the_same_cells(a: Octree, b: Octree) -> Bool {
+  a.grid == b.grid and every level in 0..a.grid.depth + 1 {
+    every point: Point { a.occupies(point, level) == b.occupies(point, level) }
+  }
+}
+
+pub fn joining_a_scan_to_itself_adds_nothing(tree: Octree) -> Octree {
+  claim succeeds and have_the_same_cells(result, tree)
+
+  prove every level in 0..tree.grid.depth + 1 {
+    every point: Point {
+      tree.occupies(point, level) == tree.reaches_into(tree.grid, point, level)
+    }
+  } by {
+    tomb_octree.levels_follow_the_finest(tree, point, level)
+  }
+
+  tree.join(tree)
+}
+
+// Returns the scan after one join and after two, or none if the first join is refused.
+pub fn joining_a_second_time_adds_nothing(first: Octree, second: Octree) -> (Octree, Octree)? {
+  claim succeeds
+  claim if succeeds and result is some(scans) { have_the_same_cells(scans.0, scans.1) }
+
+  once = first.join(second) catch _ { return none }
+  prove every point: Point {
+    if second.occupies(point, 0) { once.occupies(point, 0) }
+  } by {
+    prove second.reaches_into(first.grid, point, 0)
+  }
+
+  twice = once.join(second)
+  (once, twice)
 }
 
 // These are the calls that take a number that nothing has checked.

@@ -142,3 +142,44 @@ internal proof fn faces_tell_cubes_apart(grid: Grid, a: Cube, b: Cube, axis: Int
 
   claim (grid.face(a, axis) == grid.face(b, axis)) == (a.along(axis) == b.along(axis))
 }
+
+proof fn fine_index_fixes_the_coarse(a: Int, b: Int, size: Int, ratio: Int, shift: Int) {
+  require size >= 1, ratio >= 1, a.floor_div(size) == b.floor_div(size)
+
+  claim (a - shift * size).floor_div(ratio * size) == (b - shift * size).floor_div(ratio * size)
+
+  spec fine = a.floor_div(size)
+  spec coarse = (a - shift * size).floor_div(ratio * size)
+  scaling_keeps_order(coarse * ratio + shift, fine, size)
+  scaling_keeps_order(fine, coarse * ratio + ratio + shift, size)
+  prove coarse * ratio + shift <= fine < coarse * ratio + ratio + shift
+  prove coarse * (ratio * size) <= b - shift * size < coarse * (ratio * size) + ratio * size
+}
+
+internal proof fn lined_up_cells_nest(grid: Grid, outer: Grid, point: Point) {
+  require grid.lines_up_with(outer), outer.bounds().contains(point)
+
+  claim grid.nests_at(point, outer)
+
+  prove every other: Point {
+    if grid.share_a_cell(point, other, 0) { outer.share_a_cell(point, other, 0) }
+  } by {
+    spans_nest(point.x, other.x, grid.origin.x, grid.cell_size, outer.origin.x, outer.cell_size)
+    spans_nest(point.y, other.y, grid.origin.y, grid.cell_size, outer.origin.y, outer.cell_size)
+    spans_nest(point.z, other.z, grid.origin.z, grid.cell_size, outer.origin.z, outer.cell_size)
+  }
+}
+
+proof fn spans_nest(a: Int, b: Int, origin: Int, size: Int, outer_origin: Int, outer_size: Int) {
+  require size >= 1,
+    outer_size >= 1,
+    outer_size % size == 0,
+    (outer_origin - origin).floor_mod(size) == 0
+  require (a - origin).floor_div(size) == (b - origin).floor_div(size)
+
+  claim (a - outer_origin).floor_div(outer_size) == (b - outer_origin).floor_div(outer_size)
+
+  spec shift = (outer_origin - origin).floor_div(size)
+  prove outer_size / size * size == outer_size and shift * size == outer_origin - origin
+  fine_index_fixes_the_coarse(a - origin, b - origin, size, outer_size / size, shift)
+}

@@ -344,3 +344,11 @@ proof fn finest_level_settles_a_join(first: Octree, second: Octree, joined: Octr
     levels_follow_the_finest(first, point, level)
   }
 }
+
+internal proof fn scan_is_inside_its_grid(scan: Octree, point: Point) {
+  require scan.occupies(point, 0)
+
+  claim scan.grid.bounds().contains(point)
+
+  joining.occupied_point_is_inside(scan.nodes.tree(), scan.grid, point)
+}
