@@ -93,7 +93,6 @@ fn add_under(
   var octants = nodes.occupied_octants(node)
   proof stand_ins_are_in_occupied_octants(cube, grid, tree, target)
   while octants != 0 {
-    invariant builder.grid == target
     invariant every left in 0..8 {
       if has_bit(octants, left) { has_bit(tree.byte(node), left) }
     }
@@ -174,9 +173,6 @@ fn is_kept(cell: Cell, grid: Grid, target: Grid, joined: Nodes) -> Bool {
   claim terminates
   claim result == is_nested_or_filled(Cube.of(cell, 0), grid, joined.tree(), target)
 
-  proof grids.faces_are_inside(grid, Cube.of(cell, 0), 0)
-  proof grids.faces_are_inside(grid, Cube.of(cell, 0), 1)
-  proof grids.faces_are_inside(grid, Cube.of(cell, 0), 2)
   box = grid.cell_bounds(cell, 0)
   proof box_is_kept_with_its_cube(Cube.of(cell, 0), box, grid, joined.tree(), target)
   is_within_a_cell(box, target) or is_filled(box, target, joined)
@@ -196,6 +192,7 @@ fn is_filled(box: Cuboid, grid: Grid, nodes: Nodes) -> Bool {
 
   range = grid.cells_overlapping(box) else panic("the box is inside the grid")
   for z in range.low.z..range.high.z + 1 {
+    // All of the cells so far are occupied.
     invariant has_cells_before(nodes.tree(), range, range.low.x, range.low.y, z)
 
     for y in range.low.y..range.high.y + 1 {

@@ -391,12 +391,6 @@ proof fn join_follows_the_points(first: Octree, monday: [Point], second: Octree,
 
   prove every scanned in tuesday { second.occupies(scanned, 0) }
   prove every spot: Point {
-    if second.occupies(spot, 0) and second.grid.nests_at(spot, grid) {
-      any scanned in tuesday { grid.share_a_cell(spot, scanned, 0) }
-    }
-  }
-
-  prove every spot: Point {
     if second.occupies(spot, 0) {
       any scanned in monday + tuesday { grid.share_a_cell(spot, scanned, 0) }
     }
@@ -422,7 +416,6 @@ pub fn scans_that_line_up_can_be_joined(first: Octree, second: Octree) -> Octree
   prove every point: Point {
     if second.occupies(point, 0) { first.grid.bounds().contains(point) }
   } by {
-    prove second.reaches_into(first.grid, point, 0) and joined.occupies(point, 0)
     tomb_octree.scan_is_inside_its_grid(joined, point)
   }
 
@@ -455,12 +448,6 @@ pub fn joining_a_second_time_adds_nothing(first: Octree, second: Octree) -> (Oct
   claim if succeeds and result is some(scans) { have_the_same_cells(scans.0, scans.1) }
 
   once = first.join(second) catch _ { return none }
-  prove every point: Point {
-    if second.occupies(point, 0) { once.occupies(point, 0) }
-  } by {
-    prove second.reaches_into(first.grid, point, 0)
-  }
-
   twice = once.join(second)
   (once, twice)
 }

@@ -152,7 +152,6 @@ proof fn fine_index_fixes_the_coarse(a: Int, b: Int, size: Int, ratio: Int, shif
   spec coarse = (a - shift * size).floor_div(ratio * size)
   scaling_keeps_order(coarse * ratio + shift, fine, size)
   scaling_keeps_order(fine, coarse * ratio + ratio + shift, size)
-  prove coarse * ratio + shift <= fine < coarse * ratio + ratio + shift
   prove coarse * (ratio * size) <= b - shift * size < coarse * (ratio * size) + ratio * size
 }
 
@@ -180,6 +179,5 @@ proof fn spans_nest(a: Int, b: Int, origin: Int, size: Int, outer_origin: Int, o
   claim (a - outer_origin).floor_div(outer_size) == (b - outer_origin).floor_div(outer_size)
 
   spec shift = (outer_origin - origin).floor_div(size)
-  prove outer_size / size * size == outer_size and shift * size == outer_origin - origin
   fine_index_fixes_the_coarse(a - origin, b - origin, size, outer_size / size, shift)
 }

@@ -102,10 +102,6 @@ proof fn octant_has_its_stand_ins(
     is_under(point, cube.child(octant), grid, tree, target)
       == (is_under(point, cube, grid, tree, target)
         and octant_at(point, grid, cube.level - 1) == octant)
-  } by {
-    spec inner = grid.cube_at(point, cube.level - 1)
-    prove inner.parent() == grid.cube_at(point, cube.level)
-    prove inner.parent().child(inner.octant()) == inner
   }
 }
 
@@ -118,9 +114,7 @@ proof fn box_nests_with_its_points(cube: Cube, box: Cuboid, grid: Grid, target: 
       grid.nests_at(point, target) == lies_in_one_cell(box, target)
     }
   } by {
-    prove box.contains(box.low) and grid.share_a_cell(point, box.low, 0)
     grids.is_inside_with_its_cube(target, point, 0)
-    grids.is_inside_with_its_cube(target, box.low, 0)
   }
 
   prove every point: Point { box.contains(point) == (grid.cube_at(point, 0) == cube) } by {
@@ -137,7 +131,6 @@ proof fn cell_has_one_stand_in(cube: Cube, box: Cuboid, grid: Grid, tree: Tree, 
   }
 
   box_nests_with_its_points(cube, box, grid, target)
-  prove box.contains(box.low)
   prove box.low.x == grid.face(cube, 0)
     and box.low.y == grid.face(cube, 1)
     and box.low.z == grid.face(cube, 2)
@@ -227,7 +220,6 @@ internal proof fn occupied_point_is_inside(tree: Tree, grid: Grid, point: Point)
   claim grid.bounds().contains(point)
 
   trees.is_in_the_grid(tree, grid.cube_at(point, 0))
-  grids.is_inside_with_its_cube(grid, point, 0)
 }
 
 spec fn is_nested_or_filled(cube: Cube, grid: Grid, joined: Tree, target: Grid) -> Bool {
@@ -305,7 +297,5 @@ internal proof fn nested_cell_has_a_stand_in(point: Point, grid: Grid, tree: Tre
     spec box = grid.cell_bounds(cell, 0)
     box_nests_with_its_points(Cube.of(cell, 0), box, grid, target)
     cell_has_one_stand_in(Cube.of(cell, 0), box, grid, tree, target)
-    prove is_under(box.low, Cube.of(cell, 0), grid, tree, target)
-    prove is_stand_in(box.low, grid, tree, target) and target.share_a_cell(point, box.low, 0)
   }
 }

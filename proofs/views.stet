@@ -273,7 +273,6 @@ internal proof fn levels_follow_the_finest(scan: Octree, point: Point, level: In
     grids.cube_holds_its_points(grid, corner, inner, 1)
     grids.cube_holds_its_points(grid, corner, inner, 2)
     prove grid.cube_at(corner, 0) == inner
-    prove scan.occupies(corner, 0) and grid.share_a_cell(point, corner, level)
   }
 }
 
