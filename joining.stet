@@ -7,7 +7,7 @@
 import ./bits
 import ./cubes { Cube }
 import ./geometry { Cuboid, Point }
-import ./grid as grids { CellRange, Cell, Grid, Level }
+import ./grid as grids { Cell, CellRange, Grid, Level }
 import ./nodes { Nodes, top }
 import ./paths { Octant }
 import ./regions { child_of }
@@ -39,6 +39,8 @@ fn describe(cell: Cuboid) -> Text {
 // Corners go to the builder about this many at a time, which only affects speed and memory.
 const batch_size = 1024
 
+const top_cell = Cell { x: 0, y: 0, z: 0 }
+
 // Whether a point is the low corner of an occupied cell that lies within one of the target's.
 pub spec fn is_stand_in(point: Point, grid: Grid, tree: Tree, target: Grid) -> Bool {
   opaque
@@ -60,9 +62,9 @@ internal fn add_cells(edit builder: Builder, grid: Grid, nodes: Nodes) {
       == ((old builder.scanned).has(point) or is_stand_in(point, grid, nodes.tree(), builder.grid))
   }
 
-  proof top_holds_every_stand_in(grid, nodes.tree(), builder.grid)
+  proof top_holds_every_point(grid, nodes.tree())
   var batch = List<Point>()
-  add_under(edit builder, edit batch, grid, nodes, top, Cell { x: 0, y: 0, z: 0 }, nodes.depth)
+  add_under(edit builder, edit batch, grid, nodes, top, top_cell, nodes.depth)
   flush(edit builder, edit batch)
 }
 
@@ -87,11 +89,11 @@ fn add_under(
   claim every point: Point {
     is_added(point, builder.scanned, batch)
       == (is_added(point, old builder.scanned, old batch)
-        or is_under(point, cube, grid, tree, target))
+        or (is_stand_in(point, grid, tree, target) and is_under(point, cube, grid, tree)))
   }
 
   var octants = nodes.occupied_octants(node)
-  proof stand_ins_are_in_occupied_octants(cube, grid, tree, target)
+  proof points_are_in_occupied_octants(cube, grid, tree)
   while octants != 0 {
     invariant every left in 0..8 {
       if has_bit(octants, left) { has_bit(tree.byte(node), left) }
@@ -100,7 +102,8 @@ fn add_under(
     invariant every point: Point {
       is_added(point, builder.scanned, batch)
         == (is_added(point, old builder.scanned, old batch)
-          or (is_under(point, cube, grid, tree, target)
+          or (is_stand_in(point, grid, tree, target)
+            and is_under(point, cube, grid, tree)
             and not has_bit(octants, octant_at(point, grid, child_level))))
     }
 
@@ -111,7 +114,7 @@ fn add_under(
     octants &= octants - 1
     cell = child_of(parent, octant)
     proof trees.finds_child(tree, cube, octant)
-    proof octant_has_its_stand_ins(cube, octant, grid, tree, target)
+    proof octant_has_its_points(cube, octant, grid, tree)
     if child_level > 0 {
       child = nodes.child(node, octant)
       add_under(edit builder, edit batch, grid, nodes, child, cell, child_level - 1)
@@ -157,25 +160,74 @@ internal fn refusal(grid: Grid, nodes: Nodes, target: Grid, joined: Nodes) -> Jo
     if nodes.tree().has(grid.cube_at(point, 0)) { joined.tree().has(target.cube_at(point, 0)) }
   }
 
-  everywhere = grid.cells_overlapping(grid.bounds()) else panic("a grid overlaps itself")
-  proof cells_are_kept_with_their_points(nodes.tree(), grid, everywhere, joined.tree(), target)
-  lost =
-    try regions.find_cell(nodes, everywhere, 0, cell => not is_kept(cell, grid, target, joined))
-  box = grid.cell_bounds(lost, 0)
-  if is_inside(box, target) { :across_cells(box) } else { :outside_grid(box) }
+  proof top_holds_every_point(grid, nodes.tree())
+  refusal_under(grid, nodes, target, joined, top, top_cell, nodes.depth)
 }
 
-fn is_kept(cell: Cell, grid: Grid, target: Grid, joined: Nodes) -> Bool {
-  proved require joined.depth == target.depth
-  require max(cell.x, max(cell.y, cell.z)) < 1 << grid.depth
+// regions.find_cell could do this walk, but a user's program couldn't then prove the claim.
+fn refusal_under(
+  grid: Grid,
+  nodes: Nodes,
+  target: Grid,
+  joined: Nodes,
+  node: Size,
+  parent: Cell,
+  child_level: Level,
+) -> JoinError? {
+  spec tree = nodes.tree()
+  spec cube = Cube.of(parent, child_level + 1)
 
-  claim never panics
+  proved require child_level <= nodes.depth,
+    node == tree.node_of(cube),
+    joined.depth == target.depth
+  decreases child_level
+
   claim terminates
-  claim result == is_nested_or_filled(Cube.of(cell, 0), grid, joined.tree(), target)
+  claim (result is none) == every point: Point {
+    if is_under(point, cube, grid, tree) { is_kept(point, grid, joined.tree(), target) }
+  }
 
-  box = grid.cell_bounds(cell, 0)
-  proof box_is_kept_with_its_cube(Cube.of(cell, 0), box, grid, joined.tree(), target)
-  is_within_a_cell(box, target) or is_filled(box, target, joined)
+  var octants = nodes.occupied_octants(node)
+  proof points_are_in_occupied_octants(cube, grid, tree)
+  while octants != 0 {
+    invariant every left in 0..8 {
+      if has_bit(octants, left) { has_bit(tree.byte(node), left) }
+    }
+
+    invariant every point: Point {
+      if is_under(point, cube, grid, tree)
+          and not has_bit(octants, octant_at(point, grid, child_level)) {
+        is_kept(point, grid, joined.tree(), target)
+      }
+    }
+
+    proof bits.takes_an_octant(octants)
+    octant: Octant = octants.trailing_zeros()
+    octants &= octants - 1
+    cell = child_of(parent, octant)
+    proof trees.finds_child(tree, cube, octant)
+    proof octant_has_its_points(cube, octant, grid, tree)
+    reason = if child_level > 0 {
+      refusal_under(grid, nodes, target, joined, nodes.child(node, octant), cell, child_level - 1)
+    } else {
+      box = grid.cell_bounds(cell, 0)
+      proof cell_is_kept_with_its_points(Cube.of(cell, 0), box, grid, tree, joined.tree(), target)
+      cell_refusal(box, target, joined)
+    }
+
+    if reason is not none { return reason }
+  }
+
+  none
+}
+
+inline fn cell_refusal(cell: Cuboid, target: Grid, joined: Nodes) -> JoinError? {
+  proved require joined.depth == target.depth
+
+  claim (result is none) == (lies_in_one_cell(cell, target) or fills(joined.tree(), target, cell))
+
+  if is_within_a_cell(cell, target) or is_filled(cell, target, joined) { return none }
+  if is_inside(cell, target) { :across_cells(cell) } else { :outside_grid(cell) }
 }
 
 fn is_inside(box: Cuboid, grid: Grid) -> Bool { box.intersection(grid.bounds()) == box }

@@ -28,10 +28,6 @@ internal fn find_cell<E>(
 
   claim terminates
   claim if succeeds and result is some(cell) { is_candidate(nodes.tree(), range, level, cell) }
-  claim if succeeds and result is some(cell) {
-    is_wanted(cell) catch _ { true }
-  }
-
   claim if succeeds and result is none {
     every cell: Cell {
       if is_candidate(nodes.tree(), range, level, cell) {
@@ -63,10 +59,6 @@ fn search<E>(
 
   claim terminates
   claim if succeeds and result is some(cell) { is_candidate(tree, range, level, cell) }
-  claim if succeeds and result is some(cell) {
-    is_wanted(cell) catch _ { true }
-  }
-
   claim if succeeds and result is none {
     every cell: Cell {
       if is_candidate(tree, range, level, cell) and cube.holds(Cube.of(cell, level)) {

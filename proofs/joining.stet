@@ -7,10 +7,10 @@ spec fn is_added(point: Point, scanned: [Point], batch: [Point]) -> Bool {
   scanned.has(point) or batch.has(point)
 }
 
-// Whether a point stands in for one of the cells that a cube holds.
-spec fn is_under(point: Point, cube: Cube, grid: Grid, tree: Tree, target: Grid) -> Bool {
+// Whether a point is in one of the occupied cells of level 0 that a cube holds.
+spec fn is_under(point: Point, cube: Cube, grid: Grid, tree: Tree) -> Bool {
   opaque
-  is_stand_in(point, grid, tree, target) and grid.cube_at(point, cube.level) == cube
+  tree.has(grid.cube_at(point, 0)) and grid.cube_at(point, cube.level) == cube
 }
 
 spec fn octant_at(point: Point, grid: Grid, level: Int) -> Int {
@@ -64,24 +64,24 @@ proof fn offsets_tell_if_it_fits(box: Cuboid, grid: Grid) {
   }
 }
 
-proof fn top_holds_every_stand_in(grid: Grid, tree: Tree, target: Grid) {
+proof fn top_holds_every_point(grid: Grid, tree: Tree) {
   require tree.is_whole(), tree.depth == grid.depth
 
   spec whole = Cube.first(tree.depth + 1)
 
   claim tree.node_of(whole) == top
   claim every point: Point {
-    is_under(point, whole, grid, tree, target) == is_stand_in(point, grid, tree, target)
+    is_under(point, whole, grid, tree) == tree.has(grid.cube_at(point, 0))
   } by {
-    if is_stand_in(point, grid, tree, target) { trees.is_in_the_grid(tree, grid.cube_at(point, 0)) }
+    if tree.has(grid.cube_at(point, 0)) { trees.is_in_the_grid(tree, grid.cube_at(point, 0)) }
   }
 }
 
-proof fn stand_ins_are_in_occupied_octants(cube: Cube, grid: Grid, tree: Tree, target: Grid) {
+proof fn points_are_in_occupied_octants(cube: Cube, grid: Grid, tree: Tree) {
   require 1 <= cube.level <= tree.depth + 1
 
   claim every point: Point {
-    if is_under(point, cube, grid, tree, target) {
+    if is_under(point, cube, grid, tree) {
       has_bit(tree.byte(tree.node_of(cube)), octant_at(point, grid, cube.level - 1))
     }
   } by {
@@ -89,19 +89,12 @@ proof fn stand_ins_are_in_occupied_octants(cube: Cube, grid: Grid, tree: Tree, t
   }
 }
 
-proof fn octant_has_its_stand_ins(
-  cube: Cube,
-  octant: Octant,
-  grid: Grid,
-  tree: Tree,
-  target: Grid,
-) {
+proof fn octant_has_its_points(cube: Cube, octant: Octant, grid: Grid, tree: Tree) {
   require cube.level >= 1
 
   claim every point: Point {
-    is_under(point, cube.child(octant), grid, tree, target)
-      == (is_under(point, cube, grid, tree, target)
-        and octant_at(point, grid, cube.level - 1) == octant)
+    is_under(point, cube.child(octant), grid, tree)
+      == (is_under(point, cube, grid, tree) and octant_at(point, grid, cube.level - 1) == octant)
   }
 }
 
@@ -126,7 +119,7 @@ proof fn cell_has_one_stand_in(cube: Cube, box: Cuboid, grid: Grid, tree: Tree, 
   require cube.level == 0, tree.has(cube), grid.is_box_of(box, cube)
 
   claim every point: Point {
-    is_under(point, cube, grid, tree, target)
+    (is_stand_in(point, grid, tree, target) and is_under(point, cube, grid, tree))
       == (point == box.low and lies_in_one_cell(box, target))
   }
 
@@ -222,66 +215,27 @@ internal proof fn occupied_point_is_inside(tree: Tree, grid: Grid, point: Point)
   trees.is_in_the_grid(tree, grid.cube_at(point, 0))
 }
 
-spec fn is_nested_or_filled(cube: Cube, grid: Grid, joined: Tree, target: Grid) -> Bool {
+spec fn is_kept(point: Point, grid: Grid, joined: Tree, target: Grid) -> Bool {
   opaque
-  every point: Point {
-    if grid.cube_at(point, 0) == cube {
-      grid.nests_at(point, target) or joined.has(target.cube_at(point, 0))
-    }
-  }
+  grid.nests_at(point, target) or joined.has(target.cube_at(point, 0))
 }
 
-proof fn box_is_kept_with_its_cube(
+proof fn cell_is_kept_with_its_points(
   cube: Cube,
   box: Cuboid,
   grid: Grid,
+  tree: Tree,
   joined: Tree,
   target: Grid,
 ) {
-  require cube.level == 0, grid.is_box_of(box, cube)
+  require cube.level == 0, tree.has(cube), grid.is_box_of(box, cube)
 
-  claim is_nested_or_filled(cube, grid, joined, target)
-    == (lies_in_one_cell(box, target) or fills(joined, target, box))
+  claim (lies_in_one_cell(box, target) or fills(joined, target, box)) == every point: Point {
+    if is_under(point, cube, grid, tree) { is_kept(point, grid, joined, target) }
+  }
 
   box_nests_with_its_points(cube, box, grid, target)
-}
-
-proof fn cells_are_kept_with_their_points(
-  tree: Tree,
-  grid: Grid,
-  everywhere: CellRange,
-  joined: Tree,
-  target: Grid,
-) {
-  require tree.is_whole(), tree.depth == grid.depth, has_nested_cells(joined, target, tree, grid)
-  require grid.cells_overlapping(grid.bounds()) == everywhere
-
-  spec keeps_points = every point: Point {
-    if tree.has(grid.cube_at(point, 0)) { joined.has(target.cube_at(point, 0)) }
-  }
-
-  spec keeps_cells = every cell: Cell {
-    if regions.is_candidate(tree, everywhere, 0, cell) {
-      is_nested_or_filled(Cube.of(cell, 0), grid, joined, target)
-    }
-  }
-
-  claim keeps_points == keeps_cells
-  claim every cell: Cell {
-    if tree.has(Cube.of(cell, 0)) { grid.has(cell) }
-  } by {
-    trees.is_in_the_grid(tree, Cube.of(cell, 0))
-  }
-
-  if keeps_cells {
-    prove every point: Point {
-      if tree.has(grid.cube_at(point, 0)) { joined.has(target.cube_at(point, 0)) }
-    } by {
-      occupied_point_is_inside(tree, grid, point)
-      grids.range_meets_cube_of(grid, grid.bounds(), point, 0)
-      if grid.snap(point) is some(cell) { prove regions.is_candidate(tree, everywhere, 0, cell) }
-    }
-  }
+  prove every point: Point { is_under(point, cube, grid, tree) == box.contains(point) }
 }
 
 internal proof fn nested_cell_has_a_stand_in(point: Point, grid: Grid, tree: Tree, target: Grid) {

@@ -25,6 +25,16 @@ fn scanned(grid: Grid, points: [Point]) -> Octree {
   Octree.from_bytes(builder.finish().to_bytes())
 }
 
+fn both_days(first: Octree, second: Octree) -> Octree {
+  claim if succeeds {
+    every point: Point {
+      if first.occupies(point, 0) or second.occupies(point, 0) { result.occupies(point, 0) }
+    }
+  }
+
+  first.join(second)
+}
+
 fn is_wall(view: View, point: Point) -> Bool {
   claim result == view.occupies(point)
 
@@ -75,6 +85,7 @@ fn main() {
   Console.print("{plan(view, 15).side} {roof(view, eye) is none} {seen(view, eye, wall) is none}")
   chest = Crate.measured(40, 10, 20, Direction { x: 1, y: -1, z: 0 })
   Console.print("{bumped(view, chest, [eye, wall]) is none}")
+  Console.print("{both_days(tree, tree) == tree}")
 }
 END
 
