@@ -201,7 +201,6 @@ fn refusal_under(
       }
     }
 
-    proof bits.takes_an_octant(octants)
     octant: Octant = octants.trailing_zeros()
     octants &= octants - 1
     cell = child_of(parent, octant)

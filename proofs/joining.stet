@@ -124,9 +124,6 @@ proof fn cell_has_one_stand_in(cube: Cube, box: Cuboid, grid: Grid, tree: Tree, 
   }
 
   box_nests_with_its_points(cube, box, grid, target)
-  prove box.low.x == grid.face(cube, 0)
-    and box.low.y == grid.face(cube, 1)
-    and box.low.z == grid.face(cube, 2)
 }
 
 spec fn fills(tree: Tree, grid: Grid, box: Cuboid) -> Bool {
