@@ -30,5 +30,5 @@
 - A plane that lies between two layers of cells cuts the higher one, and a plane outside the grid cuts nothing.
 - The cells of a section or a box come in the tree's order, and not by rows. A box's obstacle is the first of them.
 - The same grid and occupied cells always save as the same bytes.
-- A joined scan is on the first scan's grid, which never grows. A join is refused if any part of one of the second scan's occupied cells is outside that grid. Its empty cells don't matter, so an empty scan can be joined whatever its grid is.
+- Only the second scan's occupied cells can get a join refused, so an empty scan can be joined whatever its grid is.
 - A refused join names the first cell, in the second scan's order, that can't be kept.

@@ -43,6 +43,7 @@ Every position is a whole number of your scan's own unit, up to 2^40 either side
 | `builder.add(points)` | Adds a batch. If a point is outside the grid, it fails and adds none. |
 | `builder.finish()` | Returns the Octree. |
 | `tree.to_bytes()`, `Octree.from_bytes(bytes)` | Save and load it. saving.stet describes the format. |
+| `tree.join(other)` | Returns a new scan of both scans' points, on `tree`'s grid, or fails with a `JoinError`. |
 | `tree.view(level)` | Looks at it on one level, without a copy. Level 0 is the finest and the default, and each one up to `tree.grid.depth` doubles the cells' width. |
 | `view.cast(start, direction)` | Returns the first occupied cell that a ray enters, and how far away it is. |
 | `view.sight_line(start, end)` | Does the same between two points, including both. It's none if nothing is in the way. |
@@ -66,6 +67,15 @@ A ray goes from cell to cell through one face at a time, so it can't slip betwee
 It enters each cell that this takes it through, and reports the first that's occupied, with the `entry` and `distance` of the edge or corner. It doesn't enter the other cells that it touches there. This is the same on every level, and at the grid's own faces.
 - A ray begins in the cell that holds its start, and a sight line finishes in the cell that holds its end. The crossings that take it from one to the other count, even at the very start or end.
 - A ray that runs along a face or an edge, without crossing it, is in the higher cell. So a line that skims the top of a floor is open.
+
+### Joining scans
+`both = monday.join(tuesday)` gives just what one scan of both days' points on Monday's grid would have been, and changes neither. Either may be loaded, empty or itself joined. They have to be in the same coordinates and unit.
+
+Tuesday's points are gone, and could have been anywhere in their cells. A join never drops one or guesses, so there are two ways for it to fail. Each holds Tuesday's cell, and prints as a sentence for the user.
+- `outside_grid`: part of an occupied cell is outside Monday's grid. To make room, join both days to an empty scan on a larger grid that theirs line up with.
+- `across_cells`: an occupied cell is too large or is offset, and so lies across several of Monday's. It's only kept if each of those certainly held a point, from Monday or from a cell of Tuesday's that lies within it.
+
+**To be sure that scans will join, line up their grids.** Give the second the same cell size as the first, or one that divides it, and put its lowest corner a whole number of its own cells from the first's. Grids that are made straight from each day's own header will seldom line up.
 
 ### Crates
 A crate is a corner, as an offset from its anchor, and three edges from that corner. Each is a `Vector` of whole numbers up to 2^20 either side of zero. The edges may come in any order and needn't be at right angles, but have to span some volume.
@@ -100,6 +110,7 @@ These are for a tripod scan of a rough chamber, 12 by 7 by 4 m, with 171 million
 - **Building and loading use several cores,** and each question uses one. Adding points takes about twice as long on one core.
 - **Add points in the order that they were scanned.** In a random order each takes 60 to 90 ns, and the builder needs about 100 MB more. Points that are far apart cost the most: 20 million of them, scattered over the largest grid, take 200 ns each and make a tree of 16 bytes each.
 - **Keep a direction's numbers to a few million.** Larger ones give the same answers, but take a plainer search that's about three times slower. So do the coarsest views.
+- Joining two scans of this chamber takes about a second with cells of 5 mm, which test/joined_chamber.stet prints, and 7 to 10 s with cells of 2 mm. A cell that lies across several takes up to ten times as long.
 - A box takes longer the more wall there is within a few cells of its faces.
 - So does a crate. With cells of 5 mm, carrying a case of 2000 by 600 by 900 mm for 10 m, 50 mm from a slanting wall, takes about 5 ms, or 25 ms if it also slides on the floor. Each leg is a search of its own, so the same way in steps of 10 mm takes about 110 ms. test/slanting_chamber.stet prints these times.
 
@@ -111,6 +122,7 @@ These are proved of the answers that a caller gets, for any scan and on every le
 - **A cross-section has one square for each occupied cell that its plane cuts,** and no others.
 - **A crate, standing or carried, is called clear exactly when it never overlaps an occupied cell.** Otherwise its obstacle is an occupied cell that it overlaps. It's clear everywhere before its bump, and overlaps the bump's cell just after. volumes.stet states this in exact fractions, where to overlap is to have a point that's inside both.
 - **A measured crate holds the whole true box,** and has its base and top if the heading is level. A crate is refused exactly when it breaks one of the limits above. These claims are in crates.stet.
+- **A joined scan is on the first one's grid, and a cell of it is occupied exactly when the first has it, or it overlaps one of the second's finest occupied cells.** A join is refused exactly when one of those can't be kept, as described above.
 - A saved scan loads with the same grid and the same cells. Nothing loads but a whole tree with the right checksum, and no bytes can make loading panic or hang.
 - A batch is refused exactly when one of its points is outside the grid, and a refused batch changes nothing. Its failure names the first such point.
 - A grid that's made for two corners is the smallest that starts at the lowest and holds them both, and is refused only if there's no such grid. `Cuboid.between` and `Direction.along` return just the box or the direction that they were asked for, whenever there is one.
@@ -120,9 +132,12 @@ proved.stet joins these up, from the scanned points through a saved file to the 
 - A sight line is open from A to B exactly when it's open from B to A.
 - A coarser view stops every ray and sight line that a finer one does, with an `entry` that's no later.
 - A coarser view blocks every crate that a finer one does, standing or carried, and its bump is no later.
+- **A cell of a joined scan is occupied exactly when a point from either day is in it,** whatever the two grids are.
+- Scans whose grids line up are only refused if the second has an occupied cell outside the first's grid.
+- Joining a scan to itself, or joining the same scan a second time, isn't refused, and adds no cell.
 
 Where the proofs stop:
-- **They're about calls that return.** Loading, `is_occupied`, `view`, `Grid.covering`, `Cuboid.between`, `Direction.along`, `Crate.from_edges` and `Crate.measured` are proved not to panic. In building, saving and the other questions, sums and indexes are checked at run time, and would panic rather than give a wrong answer.
+- **They're about calls that return.** Loading, `is_occupied`, `view`, `Grid.covering`, `Cuboid.between`, `Direction.along`, `Crate.from_edges` and `Crate.measured` are proved not to panic. In building, joining, saving and the other questions, sums and indexes are checked at run time, and would panic rather than give a wrong answer.
 - Every `while` and `loop` in the package is proved to end, and so is every question but `each_cell`, which runs your code. Nothing is proved about time or memory.
 - The checksum is std's CRC-32, which damage can match by chance.
 
@@ -132,9 +147,10 @@ trees.stet says what a tree's bytes mean, and is the place to start reading the 
 - That `each_cell` visits each of a box's cells once, the order of those and of a section's squares, and that an obstacle is the first of them.
 - That a crate's obstacle, and a bump's cell among those that tie, is the first in the tree's order, and that a crate that's blocked at the start bumps that obstacle. So it's only tested that a crate that fills a box gets the box's answers.
 - That a measured crate adds no more than 5 units beyond each face.
-- A hit's or a bump's `distance`, `cell_count`, `cell_size`, `memory_size`, and which error a refused grid, crate or file gets.
+- A hit's or a bump's `distance`, `cell_count`, `cell_size`, `memory_size`, and which error a refused grid, crate, file or join gets, including the cell that a join names.
 - That the same cells always save as the same bytes, one for each occupied cube that's divided, and that a flipped bit or a missing end is refused.
-- That building and asking don't panic. The tests compare every answer with a plain list of cells, on random scenes of every depth and at the ends of the coordinates. test/large_scan.stet, test/quick_and_plain.stet and test/slanting_chamber.stet run large scans in a real build, with its vectors and threads.
+- That a joined scan saves as the same bytes as one scan of all the points.
+- That building, joining and asking don't panic. The tests compare every answer with a plain list of cells, on random scenes of every depth and at the ends of the coordinates. test/large_scan.stet, test/quick_and_plain.stet, test/slanting_chamber.stet and test/joined_chamber.stet run large scans in a real build, with its vectors and threads.
 - That a closely scanned wall has no pinholes, and so stops every ray.
 - That building takes memory for the cells and not for the points. test/builder_memory.stet measures a Builder with 100 million points, with one long batch, and with points in a random order.
 - That the example above runs in another project, by test/user_program.sh.
