@@ -110,7 +110,7 @@ These are for a tripod scan of a rough chamber, 12 by 7 by 4 m, with 171 million
 - **Building and loading use several cores,** and each question uses one. Adding points takes about twice as long on one core.
 - **Add points in the order that they were scanned.** In a random order each takes 60 to 90 ns, and the builder needs about 100 MB more. Points that are far apart cost the most: 20 million of them, scattered over the largest grid, take 200 ns each and make a tree of 16 bytes each.
 - **Keep a direction's numbers to a few million.** Larger ones give the same answers, but take a plainer search that's about three times slower. So do the coarsest views.
-- Joining two scans of this chamber takes about a second with cells of 5 mm, which test/joined_chamber.stet prints, and 7 to 10 s with cells of 2 mm. A cell that lies across several takes up to ten times as long.
+- Joining two scans of this chamber takes about a second with cells of 5 mm, which test/joined_chamber.stet prints, and 7 to 10 s with cells of 2 mm. A cell that lies across several adds about 40 ns for each of them.
 - A box takes longer the more wall there is within a few cells of its faces.
 - So does a crate. With cells of 5 mm, carrying a case of 2000 by 600 by 900 mm for 10 m, 50 mm from a slanting wall, takes about 5 ms, or 25 ms if it also slides on the floor. Each leg is a search of its own, so the same way in steps of 10 mm takes about 110 ms. test/slanting_chamber.stet prints these times.
 
