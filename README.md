@@ -115,30 +115,31 @@ These are for a tripod scan of a rough chamber, 12 by 7 by 4 m, with 171 million
 - So does a crate. With cells of 5 mm, carrying a case of 2000 by 600 by 900 mm for 10 m, 50 mm from a slanting wall, takes about 5 ms, or 25 ms if it also slides on the floor. Each leg is a search of its own, so the same way in steps of 10 mm takes about 110 ms. test/slanting_chamber.stet prints these times.
 
 ## What's proved
-These are proved of the answers that a caller gets, for any scan and on every level, whichever search gives them. The claims are on the calls in tomb_octree.stet.
+These are proved of the answers that a caller gets, for any scan and on every level, whichever search gives them. The claims are on the calls themselves, mostly in tomb_octree.stet.
 - **A cell is occupied exactly when a scanned point is in it,** however the points were divided into batches. `is_occupied` says just that, and a coarser view has all that a finer one has.
 - **A box is called clear exactly when no point of it is in an occupied cell.** Otherwise `obstacle` returns an occupied cell that it overlaps.
 - **A ray or a sight line reports the first occupied cell that it enters,** and none only if it enters none. The hit's `entry` is when it reaches that cell. timetables.stet states this in exact fractions, with the order of the faces at an edge or a corner.
 - **A cross-section has one square for each occupied cell that its plane cuts,** and no others.
 - **A crate, standing or carried, is called clear exactly when it never overlaps an occupied cell.** Otherwise its obstacle is an occupied cell that it overlaps. It's clear everywhere before its bump, and overlaps the bump's cell just after. volumes.stet states this in exact fractions, where to overlap is to have a point that's inside both.
-- **A measured crate holds the whole true box,** and has its base and top if the heading is level. A crate is refused exactly when it breaks one of the limits above. These claims are in crates.stet.
-- **A joined scan is on the first one's grid, and a cell of it is occupied exactly when the first has it, or it overlaps one of the second's finest occupied cells.** A join is refused exactly when one of those can't be kept, as described above.
+- **A measured crate holds the whole true box,** and its base and top are exact if the heading is level. A crate is refused exactly when it breaks one of the limits under "Crates".
+- **If a join succeeds, the result is on the first scan's grid, and a cell is occupied exactly when a point from either scan is in it.** It's refused in just the two cases under "Joining scans".
 - A saved scan loads with the same grid and the same cells. Nothing loads but a whole tree with the right checksum, and no bytes can make loading panic or hang.
 - A batch is refused exactly when one of its points is outside the grid, and a refused batch changes nothing. Its failure names the first such point.
-- A grid that's made for two corners is the smallest that starts at the lowest and holds them both, and is refused only if there's no such grid. `Cuboid.between` and `Direction.along` return just the box or the direction that they were asked for, whenever there is one.
+- A grid is the smallest cube, of 4, 8, 16 or more cells on a side, that starts at `lowest` and holds `highest`. So it may take points beyond `highest`. It's refused only if there's no such grid.
+- `Cuboid.between` and `Direction.along` return just the box or the direction that they were asked for, whenever there is one.
 
-proved.stet joins these up, from the scanned points through a saved file to the answer: no level loses a point, a clear box holds none, no ray, sight line or clear crate passes through one, and a plan at a point's height shows it. It also proves these, on every level:
-- **A sight line is blocked if every way between its ends, from cell to cell through faces, meets an occupied cell.**
+proved.stet follows the scanned points through a saved file to the answer: no level loses a point, a clear box holds none, no ray, sight line or clear crate passes through one, and a plan at a point's height shows it. It also proves these, on every level:
+- **A sight line is blocked if every way between its ends, from cell to cell through faces, meets an occupied cell.** A way may leave the grid, so this is about a wall that encloses one end.
 - A sight line is open from A to B exactly when it's open from B to A.
 - A coarser view stops every ray and sight line that a finer one does, with an `entry` that's no later.
 - A coarser view blocks every crate that a finer one does, standing or carried, and its bump is no later.
-- **A cell of a joined scan is occupied exactly when a point from either day is in it,** whatever the two grids are.
-- Scans whose grids line up are only refused if the second has an occupied cell outside the first's grid.
+- If the second scan's grid lines up with the first's, a join is only refused for an occupied cell outside the first's grid.
 - Joining a scan to itself, or joining the same scan a second time, isn't refused, and adds no cell.
 
 Where the proofs stop:
 - **They're about calls that return.** Loading, `is_occupied`, `view`, `Grid.covering`, `Cuboid.between`, `Direction.along`, `Crate.from_edges` and `Crate.measured` are proved not to panic. In building, joining, saving and the other questions, sums and indexes are checked at run time, and would panic rather than give a wrong answer.
-- Every `while` and `loop` in the package is proved to end, and so is every question but `each_cell`, which runs your code. Nothing is proved about time or memory.
+- **They're about the scanned points, and not the tomb.** Whatever the scanner missed counts as clear.
+- Loading, the builder's loops and every question but `each_cell`, which runs your code, are proved to end. That a join ends is only tested. Nothing is proved about time or memory.
 - The checksum is std's CRC-32, which damage can match by chance.
 
 trees.stet says what a tree's bytes mean, and is the place to start reading the proofs. A module's lemmas are mostly in the file of the same name in proofs/.
@@ -154,4 +155,4 @@ trees.stet says what a tree's bytes mean, and is the place to start reading the 
 - That a closely scanned wall has no pinholes, and so stops every ray.
 - That building takes memory for the cells and not for the points. test/builder_memory.stet measures a Builder with 100 million points, with one long batch, and with points in a random order.
 - That the example above runs in another project, by test/user_program.sh.
-- That another project can prove its own claims from these, by slow/user_claims.sh. The gate doesn't run that, so run it after changing a proof. Of a ray, such a project can rely on a hit being an occupied cell, but Stet won't prove its `claim terminates`.
+- That another project can prove its own claims from these, by slow/user_claims.sh. The gate doesn't run that, so run it after changing a proof. Such a project can prove that a ray's hit is an occupied cell, but not that casting the ray ends.
