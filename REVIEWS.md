@@ -19,3 +19,20 @@ README.md or NOTES.md names each of these gaps, and the program does as they say
 
 ### What's called proved
 README.md said that every `while` and `loop` is proved to end. The one in joining.stet's `add_under` isn't: a scratch copy with an endless `continue` in it still passed `stet prove`. The real loop does end, so only the sentence was wrong.
+
+## 2027-01-08, at 022b46b, looking where the review above didn't
+**No bug found.** All of this was tried in a scratch copy, or in a program that added the package as a user would.
+- **Other builds.** The chamber's benchmark gave the same bytes and answers without AVX-512, with `--dev`, with `--min`, and on one and three cores. The 84 tests in tests/ passed as JavaScript and as Wasm. `stet release` passed for the package and for README.md's example. ARM, Mac and Windows weren't tried, as their runtimes aren't installed.
+- **Building.** 17 million points saved as the same bytes in five orders, each in six batch sizes from one point to all of them. They did so too with 233 refused batches among the good ones. Thirty copies of that builder, finished along the way, each equaled a fresh scan.
+- **Several at once.** Eight scans built at once, and 20,000 carries put to one view at once, matched those done in turn. Twenty builds that were stopped partway didn't harm the next.
+- **Files that the package didn't write.** Of 40,000 with a right checksum, some had wild headers or broken trees, and were refused. The 26,601 that loaded saved and joined back to themselves, and their boxes and sections matched their cells. Nothing panicked, nor did the largest and smallest Int as a level, a plane, a cell size, a direction or a crate's numbers.
+- **Awkward scans.** Stray points 2 km from the chamber made its rays 4 times slower, and 5 million scattered points outside it made a box over its floor take 6 µs. The slowest of 1,200 carries, of crates up to 9 m long, took 54 ms. 200 million points in a random order took 18 s and 143 MB.
+- **Two costs that may surprise.** Joining just one cell to the chamber with 2 mm cells takes 4 s, even if it's refused. A plan through a flat floor of 12 by 7 m with 1 mm cells peaks at 1.6 GB, where the tree takes 32 MB.
+
+### For the owner to decide
+These add to the five above, which still stand. README.md or NOTES.md names each, and the program does as they say.
+
+6. **A spot on a wall that's in plain view is often reported as hidden.** NOTES.md says to use `hit.cell.contains(end)` for a sight line that ends on a wall, but a slanting line often enters the next cell of that wall first. Take a flat wall at x = 5003, with points 5 apart, on README.md's grid. The line from (1000, 2000, 1500) to (5003, 2010, 1500) hits the cell (5000, 2000, 1500), which doesn't hold its end. That happens for 44% of the wall. In the chamber with 10 mm cells, it happens for 80% of the lines from the scanner's own station to points that it scanned from there. Should there be a call that allows some distance at the end, or should the advice change?
+7. **Scans in different units join without a warning,** since a scan doesn't record its unit. A pillar scanned in centimeters at (300, 200, 150), with cells of 1, joins that wall's scan in millimeters. A box around the pillar's true place, (3000, 2000, 1500), is then clear. Should a scan carry its unit? That would change the saved format.
+8. **An empty route is clear.** `carry` returns none for `[]`, even for a crate as large as Monday's whole grid. So a route that a caller failed to fill in reads as "it gets through". Should it be refused?
+9. **A measured crate's padding is in the scan's unit, however large that is.** In a scan in centimeters, a crate measured 76 wide and heading along x can't pass a gap of 80, as it's made 81 wide. That errs on the safe side, and `Crate.from_edges` is exact. Should a heading along an axis be padded less?
