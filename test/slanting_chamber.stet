@@ -6,8 +6,11 @@ import ../bench/tripod { half_length, half_width, height, scan_point }
 
 const spacing = 4
 
-// Far more than any route should take, so that a busy machine passes.
-const time_limit = 500ms
+// The gate runs this as a development build, which is over four times slower than `stet build`'s.
+// There the slowest single leg takes about 130 ms, and the 998 short legs about 550 ms. Each limit
+// is nearly four times that, so that a busy machine passes.
+const one_leg_limit = 500ms
+const short_legs_limit = 2s
 
 fn check(is_true: Bool, rule: Str) {
   if not is_true { panic("it isn't true that {rule}") }
@@ -51,7 +54,13 @@ fn chamber() -> Octree {
   builder.finish()
 }
 
-fn timed(name: Str, view: View, crate: Crate, route: [Point]) -> Bump? {
+fn timed(
+  name: Str,
+  view: View,
+  crate: Crate,
+  route: [Point],
+  time_limit: Duration = one_leg_limit,
+) -> Bump? {
   var answer: Bump? = none, best = time_limit
   for _ in 0..5 {
     start = Clock.monotonic()
@@ -76,7 +85,8 @@ fn main() {
   }
 
   steps = List.filled_by(999, step => scan_point(F64(10 * step - 4990), across, 300.0))
-  check(timed("in steps of 10 mm", view, crate, steps) is none, "short legs are clear too")
+  in_steps = timed("in steps of 10 mm", view, crate, steps, short_legs_limit)
+  check(in_steps is none, "short legs are clear too")
 
   middle = scan_point(0.0, 0.0, 300.0)
   for (name, end, gap) in [
