@@ -99,6 +99,25 @@ spec fn is_alone_until(time: Instant, cube: Cube, tree: Tree, grid: Grid, ray: R
   }
 }
 
+// Whether a sight line is only ever in an occupied cell once it has come within a margin of its
+// end.
+pub spec fn is_open_until_near(tree: Tree, grid: Grid, level: Int, ray: Ray, margin: Int) -> Bool {
+  opaque
+  every cube: Cube {
+    every time: Instant {
+      if cube.level == level and tree.has(cube) and is_in(ray, time, grid, cube) {
+        is_near_the_end(ray, time.over, time.under, margin)
+      }
+    }
+  }
+}
+
+// Whether it's no further than the margin from its end along each axis, at the time `over / under`.
+pub spec fn is_near_the_end(ray: Ray, over: Int, under: Int, margin: Int) -> Bool {
+  opaque
+  every axis in 0..3 { ray.step[axis].abs() * (under - over) <= margin * under }
+}
+
 // Whether a time is the latest of 0 and those at which the ray reaches a box's near faces.
 pub spec fn is_entry(entry: Fraction, ray: Ray, box: Cuboid) -> Bool {
   is_latest(entry.numerator, entry.denominator, ray, box, 3)

@@ -473,6 +473,35 @@ pub fn View.sight_line(self, start: Point, end: Point) -> Hit? {
   answer
 }
 
+pub data BadMargin { margin: Int }
+
+BadMargin is Shown {
+  fn text(self) -> Text {
+    "a margin has to be from 0 to {max_coordinate}, and not {@margin}"
+  }
+}
+
+// Returns what hides a spot from an eye, or none if it's visible. That's the hit of the sight line
+// between them, unless the line enters that cell no further than `margin` from the spot along each
+// axis. Cells can't say where the spot's own wall stops, so any obstacle that close is overlooked.
+pub fn View.what_hides(self, eye: Point, spot: Point, margin: Int) -> Hit? fails BadMargin {
+  spec line = timetables.line_between(eye, spot)
+
+  claim terminates
+  claim succeeds == (0 <= margin <= 1 << 40)
+  claim if succeeds {
+    (result is none) == timetables.is_open_until_near(@nodes.tree(), @grid, @level, line, margin)
+  }
+
+  claim if succeeds and result is some(hit) {
+    @is_occupied_cell(hit.cell) and @is_first_hit(hit, line)
+  }
+
+  if margin < 0 or margin > max_coordinate { fail BadMargin { margin } }
+  answer = @sight_line(eye, spot)
+  if answer is some(hit) and hit.cell.contains(spot) { none } else { answer }
+}
+
 // timetables.stet spells this out in exact fractions.
 spec fn View.is_first_hit(self, answer: Hit?, ray: Ray) -> Bool {
   timetables.is_first_hit(answer, @nodes.tree(), @grid, @level, ray)

@@ -1,4 +1,6 @@
-import tomb_octree { CrateError, GridError, JoinError, LoadError, NoSuchLevel, OutsideGrid, Point }
+import tomb_octree {
+  BadMargin, CrateError, GridError, JoinError, LoadError, NoSuchLevel, OutsideGrid, Point,
+}
 import ./plain { cube }
 
 test "a failure says what went wrong, with its numbers" {
@@ -10,6 +12,8 @@ test "a failure says what went wrong, with its numbers" {
 
   too_coarse = NoSuchLevel { level: 9, coarsest: 3 }
   expect "{too_coarse}" == "there's no level 9, as this scan has 0 to 3"
+  negative = BadMargin { margin: -1 }
+  expect "{negative}" == "a margin has to be from 0 to 1099511627776, and not -1"
   expect "{LoadError.unknown_version(2)}" == "this scan is in version 2 of the format, and not 1"
   expect "{CrateError.out_of_range}"
     == "a crate's corner and edges can't have a number beyond ±1048576"
