@@ -19,12 +19,13 @@
 13. A crate made from measurements holds the whole true box.
 14. Joining changes neither of the two scans.
 15. Joining a scan to itself, or joining the same scan a second time, adds nothing.
+16. A spot is called visible exactly when the line to it enters no occupied cell before it comes within the margin.
 
 ## Other rules
 - Space that was never scanned is clear, both inside the rock and outside the grid.
 - A grid is a cube that starts at the scan's lowest corner, and is 4, 8, 16 or more cells on a side. It takes any point in that cube, even one past the `highest` that it was made for. It's refused if the whole cube doesn't fit within the coordinates, even if the scan does.
 - A box's sides are parallel to the axes, and it can't be flat.
-- A ray that starts in an occupied cell hits that cell, at a distance of 0. A sight line that ends in one is blocked by it, so use `hit.cell.contains(end)` to see if that's all that was in the way.
+- A ray that starts in an occupied cell hits that cell, at a distance of 0. A sight line that ends in one is blocked by it.
 - A hit's `entry` is an exact fraction, not in its lowest terms. Its `distance` is a float, which is worked out after the cell is chosen.
 - A bump's fraction isn't in its lowest terms either, and its `distance` is worked out after the cell is chosen. That's measured along the route, and not straight from its start.
 - A plane that lies between two layers of cells cuts the higher one, and a plane outside the grid cuts nothing.

@@ -47,6 +47,7 @@ Every position is a whole number of your scan's own unit, up to 2^40 either side
 | `tree.view(level)` | Looks at it on one level, without a copy. Level 0 is the finest and the default, and each one up to `tree.grid.depth` doubles the cells' width. |
 | `view.cast(start, direction)` | Returns the first occupied cell that a ray enters, and how far away it is. |
 | `view.sight_line(start, end)` | Does the same between two points, including both. It's none if nothing is in the way. |
+| `view.what_hides(eye, spot, margin)` | Returns the hit that hides a spot, such as one on a wall, or none if it's visible. |
 | `view.is_clear(box)`, `view.obstacle(box)` | Say whether a box overlaps no occupied cell, or return one that it does. |
 | `Crate.measured(length, width, height, heading)`, `Crate.from_edges(corner, edges)` | Make a crate, at any angle, or fail with a `CrateError`. |
 | `view.crate_is_clear(crate, anchor)`, `view.crate_obstacle(crate, anchor)` | Answer for a standing crate as `is_clear` and `obstacle` do for a box. |
@@ -67,6 +68,13 @@ A ray goes from cell to cell through one face at a time, so it can't slip betwee
 It enters each cell that this takes it through, and reports the first that's occupied, with the `entry` and `distance` of the edge or corner. It doesn't enter the other cells that it touches there. This is the same on every level, and at the grid's own faces.
 - A ray begins in the cell that holds its start, and a sight line finishes in the cell that holds its end. The crossings that take it from one to the other count, even at the very start or end.
 - A ray that runs along a face or an edge, without crossing it, is in the higher cell. So a line that skims the top of a floor is open.
+
+### Whether a spot can be seen
+A sight line to a spot on a wall always hits that wall, and often in a cell beside the spot's own. So ask `view.what_hides(eye, spot, margin)`. It returns that line's hit, unless the exact place where the line enters the cell is no further than `margin` from the spot along each of the three axes. Then, or if there's no hit, it returns none, and the spot is visible. A margin that isn't from 0 to 2^40 fails with `BadMargin`.
+
+Cells can't say where the spot's own wall stops, so no margin suits every question.
+- **A real obstacle within the margin is overlooked.**
+- **A glancing look or a coarser view needs a wider margin,** or the spot is hidden by its own wall. Take a floor at a height of 5, with cells of 10. From (0, 0, 33), its spot (70, 56, 5) needs a margin of 13 on level 0, and 38 on level 1.
 
 ### Joining scans
 `both = monday.join(tuesday)` gives just what one scan of both days' points on Monday's grid would have been, and changes neither. Either may be loaded, empty or itself joined. They have to be in the same coordinates and unit.
@@ -120,6 +128,7 @@ These are proved of the answers that a caller gets, for any scan and on every le
 - **A cell is occupied exactly when a scanned point is in it,** however the points were divided into batches. `is_occupied` says just that, and a coarser view has all that a finer one has.
 - **A box is called clear exactly when no point of it is in an occupied cell.** Otherwise `obstacle` returns an occupied cell that it overlaps.
 - **A ray or a sight line reports the first occupied cell that it enters,** and none only if it enters none. The hit's `entry` is when it reaches that cell. timetables.stet states this in exact fractions, with the order of the faces at an edge or a corner.
+- **A spot is called visible exactly when the line to it enters no occupied cell before it comes within the margin.** Otherwise what hides it is the first occupied cell on that line. A margin is refused exactly when it isn't from 0 to 2^40.
 - **A cross-section has one square for each occupied cell that its plane cuts,** and no others.
 - **A crate, standing or carried, is called clear exactly when it never overlaps an occupied cell.** Otherwise its obstacle is an occupied cell that it overlaps. It's clear everywhere before its bump, and overlaps the bump's cell just after. volumes.stet states this in exact fractions, where to overlap is to have a point that's inside both.
 - **A measured crate holds the whole true box,** and its base and top are exact if the heading is level. A crate is refused exactly when it breaks one of the limits under "Crates".

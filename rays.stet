@@ -377,3 +377,16 @@ fn hit_on(cell: Cuboid, ray: Ray) -> Hit {
     distance: squared_length.sqrt() * F64(entry.numerator) / F64(entry.denominator),
   }
 }
+
+// Whether the place that's some part of the way along a line is no further than `margin` short of
+// its end, along each axis.
+internal fn is_within_margin(start: Point, end: Point, part: Fraction, margin: Int) -> Bool {
+  spec line = timetables.line_between(start, end)
+
+  claim never panics
+  claim result == timetables.is_near_the_end(line, part.numerator, part.denominator, margin)
+
+  remaining = i128(part.denominator - part.numerator)
+  steps = [end.x - start.x, end.y - start.y, end.z - start.z]
+  steps.all(step => step.abs() * remaining <= i128(margin) * part.denominator)
+}

@@ -457,7 +457,7 @@ pub fn View.cast(self, start: Point, direction: Direction) -> Hit? {
 
 // Returns the first occupied cell on the line from `start` to `end`, including both ends, or none
 // if nothing is in the way. It crosses edges and corners as `cast` does. A line that ends on a
-// scanned wall hits that wall.
+// scanned wall hits that wall, so ask `what_hides` whether a spot on one can be seen.
 pub fn View.sight_line(self, start: Point, end: Point) -> Hit? {
   claim terminates
   claim if result is some(hit) { @is_occupied_cell(hit.cell) }
@@ -499,7 +499,9 @@ pub fn View.what_hides(self, eye: Point, spot: Point, margin: Int) -> Hit? fails
 
   if margin < 0 or margin > max_coordinate { fail BadMargin { margin } }
   answer = @sight_line(eye, spot)
-  if answer is some(hit) and hit.cell.contains(spot) { none } else { answer }
+  proof timetables.first_hit_settles_the_margin(answer, @nodes.tree(), @grid, @level, line, margin)
+  hit = try answer
+  if rays.is_within_margin(eye, spot, hit.entry, margin) { none } else { hit }
 }
 
 // timetables.stet spells this out in exact fractions.

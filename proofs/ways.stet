@@ -407,3 +407,57 @@ proof fn ancestor_stops_a_ray(
     }
   }
 }
+
+proof fn stays_near_the_end(ray: Ray, entry: Fraction, time: Instant, margin: Int) {
+  require is_near_the_end(ray, entry.numerator, entry.denominator, margin)
+  require time.under > 0, entry.numerator * time.under <= time.over * entry.denominator
+
+  claim is_near_the_end(ray, time.over, time.under, margin)
+}
+
+// A line only gets nearer to its end, so no later cell is entered further away than the first.
+pub proof fn first_hit_settles_the_margin(
+  answer: Hit?,
+  tree: Tree,
+  grid: Grid,
+  level: Int,
+  ray: Ray,
+  margin: Int,
+) {
+  require is_first_hit(answer, tree, grid, level, ray)
+
+  claim is_open_until_near(tree, grid, level, ray, margin)
+    == if answer is some(hit) {
+      is_near_the_end(ray, hit.entry.numerator, hit.entry.denominator, margin)
+    } else {
+      true
+    }
+
+  if answer is some(hit) {
+    if is_near_the_end(ray, hit.entry.numerator, hit.entry.denominator, margin) {
+      prove every cube: Cube {
+        every time: Instant {
+          if cube.level == level and tree.has(cube) and is_in(ray, time, grid, cube) {
+            is_near_the_end(ray, time.over, time.under, margin)
+          }
+        }
+      } by {
+        is_stopped_by(answer, tree, grid, ray, cube, time)
+        stays_near_the_end(ray, hit.entry, time, margin)
+      }
+    } else {
+      prove every cube: Cube {
+        every time: Instant {
+          if cube.level == level
+              and tree.has(cube)
+              and grid.is_box_of(hit.cell, cube)
+              and is_in(ray, time, grid, cube) {
+            not is_open_until_near(tree, grid, level, ray, margin)
+          }
+        }
+      } by {
+        is_in_at_the_entry(ray, time, grid, cube, hit)
+      }
+    }
+  }
+}

@@ -1,7 +1,7 @@
 import random
-import tomb_octree { Cuboid, Grid, Octree, Point, max_coordinate }
-import ./plain { coordinates, random_scene, random_spot, scan_of }
-import ./plain_rays { Time, plain_hit }
+import tomb_octree { BadMargin, Cuboid, Grid, Hit, Octree, Point, max_coordinate }
+import ./plain { coordinates, cube, random_scene, random_spot, scan_of, small_scan }
+import ./plain_rays { Time, compare, plain_hit }
 
 const room_eye = Point(1000, 2000, 1500)
 
@@ -13,11 +13,69 @@ fn room(points: [Point]) -> Octree {
   scan_of(Grid.covering(Point(0, 0, 0), Point(8000, 4000, 3000), 10), points)
 }
 
+fn is_hit(answer: Hit?, cell: Cuboid, over: Int, under: Int) -> Bool {
+  hit = answer else return false
+  entry = Time { over: hit.entry.numerator, under: hit.entry.denominator }
+  hit.cell == cell and compare(entry, Time { over, under }) == 0
+}
+
 test "every spot on a flat wall is visible across an empty room" {
   spots = wall_points()
   tree = room(spots)
   view = tree.view()
   for spot in spots { expect view.what_hides(room_eye, spot, margin: 3) is none }
+}
+
+test "a spot's own wall hides it if the margin is too narrow" {
+  tree = room(wall_points())
+  spot = Point(5003, 2010, 1500)
+  answer = tree.view().what_hides(room_eye, spot, margin: 2)
+  expect is_hit(answer, cube(5000, 2000, 1500, 10), 4000, 4003)
+  expect tree.view().sight_line(room_eye, spot) == answer
+}
+
+test "an obstacle hides a spot, unless it's within the margin" {
+  tree = room(wall_points() + [Point(3000, 2005, 1500)])
+  (view, spot) = (tree.view(), Point(5003, 2010, 1500))
+  for margin in [3, 2002] {
+    expect is_hit(view.what_hides(room_eye, spot, margin), cube(3000, 2000, 1500, 10), 2000, 4003)
+  }
+
+  expect view.what_hides(room_eye, spot, margin: 2003) is none
+}
+
+test "a glancing look needs a wider margin, and a coarser view a wider one still" {
+  floor = small_scan(List.filled_by(80 * 80, at => Point(at % 80, at / 80, 5)))
+  (fine, coarse) = (floor.view(), floor.view(level: 1))
+  (eye, spot) = (Point(0, 0, 33), Point(70, 56, 5))
+  expect is_hit(fine.what_hides(eye, spot, margin: 12), cube(50, 40, 0, 10), 23, 28)
+  expect fine.what_hides(eye, spot, margin: 13) is none
+  expect is_hit(coarse.what_hides(eye, spot, margin: each(13, 37)), cube(20, 20, 0, 20), 13, 28)
+  expect coarse.what_hides(eye, spot, margin: 38) is none
+}
+
+test "the margin is exact on a line between the ends of the coordinates" {
+  far = 1 << 40
+  tree = small_scan([Point(45, 35, 35)])
+  (view, eye, spot) = (tree.view(), Point(-far, 35, 35), Point(far, 35, 35))
+  expect is_hit(view.what_hides(eye, spot, far - 41), cube(40, 30, 30, 10), far + 40, 2 * far)
+  expect view.what_hides(eye, spot, each(far - 40, far)) is none
+}
+
+test "a margin that's out of range is refused, whether or not the line hits anything" {
+  tree = small_scan([Point(45, 35, 35)])
+  bad = each(-1, (1 << 40) + 1, Int.min_value(), Int.max_value())
+  spot = Point(each(5, 70), 35, 35)
+  expect tree.view().what_hides(Point(0, 35, 35), spot, bad) fails BadMargin { .. }
+}
+
+test "an eye in an occupied cell only sees what's within the margin" {
+  eye = Point(45, 35, 35)
+  tree = small_scan([eye])
+  (view, spot) = (tree.view(), Point(70, 35, 35))
+  expect view.what_hides(eye, eye, margin: 0) is none
+  expect is_hit(view.what_hides(eye, spot, margin: 24), cube(40, 30, 30, 10), 0, 1)
+  expect view.what_hides(eye, spot, margin: 25) is none
 }
 
 // The least margin with which a spot is visible, from the place where the plain version stops the
