@@ -19,7 +19,7 @@
 13. A crate made from measurements holds the whole true box.
 14. Joining changes neither of the two scans.
 15. Joining a scan to itself, or joining the same scan a second time, adds nothing.
-16. A spot is called visible exactly when the line to it enters no occupied cell before it comes within the margin.
+16. A spot is called visible exactly when the line to it enters no occupied cell before it comes within the margin. A spot that's hidden on one level is hidden on every coarser one.
 
 ## Other rules
 - Space that was never scanned is clear, both inside the rock and outside the grid.

@@ -142,6 +142,7 @@ proved.stet follows the scanned points through a saved file to the answer: no le
 - **A sight line is blocked if every way between its ends, from cell to cell through faces, meets an occupied cell.** A way may leave the grid, so this is about a wall that encloses one end.
 - A sight line is open from A to B exactly when it's open from B to A.
 - A coarser view stops every ray and sight line that a finer one does, with an `entry` that's no later.
+- A spot that's hidden on one level is hidden on every coarser one, from the same eye and with the same margin.
 - A coarser view blocks every crate that a finer one does, standing or carried, and its bump is no later.
 - If the second scan's grid lines up with the first's, a join is only refused for an occupied cell outside the first's grid.
 - Joining a scan to itself, or joining the same scan a second time, isn't refused, and adds no cell.

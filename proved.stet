@@ -218,6 +218,23 @@ pub fn coarser_view_stops_a_line_no_later(
   answers
 }
 
+pub fn coarser_view_hides_a_spot_too(
+  tree: Octree,
+  fine: Int,
+  coarse: Int,
+  eye: Point,
+  spot: Point,
+  margin: Int,
+) -> Bool {
+  claim if succeeds and fine <= coarse { result }
+
+  finer = tree.view(fine).what_hides(eye, spot, margin)
+  coarser = tree.view(coarse).what_hides(eye, spot, margin)
+  spec line = timetables.line_between(eye, spot)
+  proof timetables.finer_line_is_open_too(tree.grid, fine, coarse, line, margin)
+  finer is none or coarser is not none
+}
+
 // A scanned point stands for the cube of one unit that has it as its low corner.
 pub fn no_crate_passes_through_a_point(
   grid: Grid,

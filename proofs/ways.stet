@@ -461,3 +461,22 @@ pub proof fn first_hit_settles_the_margin(
     }
   }
 }
+
+pub proof fn finer_line_is_open_too(grid: Grid, lower: Int, upper: Int, ray: Ray, margin: Int) {
+  claim every tree: Tree {
+    if 0 <= lower <= upper <= tree.depth and is_open_until_near(tree, grid, upper, ray, margin) {
+      is_open_until_near(tree, grid, lower, ray, margin)
+    }
+  } by {
+    prove every cube: Cube {
+      every time: Instant {
+        if cube.level == lower and tree.has(cube) and is_in(ray, time, grid, cube) {
+          is_near_the_end(ray, time.over, time.under, margin)
+        }
+      }
+    } by {
+      is_in_coarser_cubes_too(ray, time, grid, cube, upper)
+      trees.ancestors_are_occupied(tree, cube, upper)
+    }
+  }
+}
