@@ -2,7 +2,9 @@ import random { Rng }
 import tomb_octree {
   Crate, Cuboid, Direction, Grid, JoinError, Octree, Point, Vector, max_coordinate,
 }
-import ./plain { cube, holds, occupied_cells, point_around, random_scene, scan_of, small_scan }
+import ./plain {
+  cells_of, cube, holds, occupied_cells, point_around, random_scene, refusal, scan_of, small_scan,
+}
 import ./plain_crates { Ratio, entry_of }
 
 fn monday() -> Octree { small_scan([Point(5, 5, 5), Point(45, 35, 35)]) }
@@ -15,17 +17,6 @@ fn scan_from(origin: Point, cell_size: Int, points: [Point]) -> Octree {
 }
 
 fn reloaded(tree: Octree) -> Octree { Octree.from_bytes(tree.to_bytes()) }
-
-fn cells_of(tree: Octree) -> List<Cuboid> {
-  var cells = List<Cuboid>()
-  tree.view().each_cell(tree.grid.bounds(), cell => cells.push(cell))
-  cells
-}
-
-fn refusal(first: Octree, second: Octree) -> JoinError? {
-  _ = first.join(second) catch reason { return reason }
-  none
-}
 
 test "two days join into the scan of all their points" {
   joined = monday().join(tuesday())

@@ -2,7 +2,7 @@
 // list of the occupied cells as boxes, and calls none of the package's logic.
 
 import random { Rng }
-import tomb_octree { Builder, Cuboid, Grid, Octree, Point }
+import tomb_octree { Builder, Cuboid, Grid, JoinError, Octree, Point }
 
 // A scan, a level to look at it on, and what the plain version says is occupied there.
 pub data Scene { points: List<Point>, tree: Octree, level: Int, cells: List<Cuboid> }
@@ -16,6 +16,17 @@ pub fn scan_of(grid: Grid, points: [Point]) -> Octree {
 // A grid from 0 to 80 on each axis, with cells of 10.
 pub fn small_scan(points: [Point]) -> Octree {
   scan_of(Grid.covering(Point(0, 0, 0), Point(79, 79, 79), 10), points)
+}
+
+pub fn cells_of(tree: Octree) -> List<Cuboid> {
+  var cells = List<Cuboid>()
+  tree.view().each_cell(tree.grid.bounds(), cell => cells.push(cell))
+  cells
+}
+
+pub fn refusal(first: Octree, second: Octree) -> JoinError? {
+  _ = first.join(second) catch reason { return reason }
+  none
 }
 
 pub fn cube(x: Int, y: Int, z: Int, side: Int) -> Cuboid {
