@@ -439,6 +439,25 @@ pub fn scans_that_line_up_can_be_joined(first: Octree, second: Octree) -> Octree
   joined
 }
 
+pub data Day { lowest: Point, highest: Point, cell_size: Int, points: List<Point> }
+
+// Each day has a grid from its own corners, as in README.md. Returns their scans, and whether the
+// second can be joined to the first.
+pub fn days_with_any_corners_can_be_joined(monday: Day, tuesday: Day) -> (Octree, Octree, Bool) {
+  claim if succeeds and monday.cell_size % tuesday.cell_size == 0 {
+    result.2 == every point: Point {
+      if result.1.occupies(point, 0) { result.0.grid.bounds().contains(point) }
+    }
+  }
+
+  grid = Grid.covering(monday.lowest, monday.highest, monday.cell_size)
+  own_grid = Grid.covering(tuesday.lowest, tuesday.highest, tuesday.cell_size)
+  first = scanned_and_reloaded(grid, monday.points, [])
+  second = scanned_and_reloaded(own_grid, tuesday.points, [])
+  _ = scans_that_line_up_can_be_joined(first, second) catch _ { return (first, second, false) }
+  (first, second, true)
+}
+
 spec fn have_the_same_cells(a: Octree, b: Octree) -> Bool {
   a.grid == b.grid and every level in 0..a.grid.depth + 1 {
     every point: Point { a.occupies(point, level) == b.occupies(point, level) }

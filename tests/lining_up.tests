@@ -1,16 +1,52 @@
+import random { Rng }
 import tomb_octree { Grid, Octree, Point }
-import ./plain { cells_of, cube, scan_of }
+import ./plain { cells_of, cube, holds, point_around, refusal, scan_of }
 
-// A day's scan of two points, on a grid that's made from them as README.md shows.
-fn day(lowest: Point, highest: Point, cell_size: Int = 10) -> Octree {
-  scan_of(Grid.covering(lowest, highest, cell_size), [lowest, highest])
+// The grid that README.md would make from these points' own corners.
+fn grid_for(points: [Point], cell_size: Int) -> Grid {
+  var low = points[0], high = points[0]
+  for point in points {
+    low = Point(min(low.x, point.x), min(low.y, point.y), min(low.z, point.z))
+    high = Point(max(high.x, point.x), max(high.y, point.y), max(high.z, point.z))
+  }
+
+  Grid.covering(low, high, cell_size)
 }
 
-fn monday() -> Octree { day(Point(5, 5, 5), Point(45, 35, 35)) }
+fn day(points: [Point], cell_size: Int = 10) -> Octree {
+  scan_of(grid_for(points, cell_size), points)
+}
 
-fn tuesday(cell_size: Int) -> Octree { day(Point(27, 21, 21), Point(41, 39, 30), cell_size) }
+fn monday() -> Octree { day([Point(5, 5, 5), Point(45, 35, 35)]) }
+
+fn tuesday(cell_size: Int) -> Octree { day([Point(27, 21, 21), Point(41, 39, 30)], cell_size) }
 
 test "two days join, each on a grid from its own corners" {
   joined = monday().join(tuesday(each(10, 5)))
   expect cells_of(joined) == [cube(0, 0, 0, 10), cube(20, 20, 20, 10), cube(40, 30, 30, 10)]
+}
+
+fn random_points(middle: Point, cell_size: Int, edit rng: Rng) -> List<Point> {
+  reach = cell_size << rng.below(12)
+  List.filled_by(rng.between(1, 20), _ => point_around(middle, reach, edit rng))
+}
+
+test "days with any corners join, unless the second reaches outside and needs room" (seed: Int) {
+  var rng = random.new(seed)
+  for _ in 0..5 {
+    fine = rng.between(1, 1 << rng.below(20))
+    coarse = fine * rng.between(1, 5)
+    middle = point_around(Point(0, 0, 0), 1 << rng.below(40), edit rng)
+    points = random_points(middle, coarse, edit rng)
+    more = random_points(middle, fine, edit rng)
+    (first, second) = (day(points, coarse), day(more, fine))
+    if more.all(point => holds(first.grid.bounds(), point)) {
+      expect first.join(second) == scan_of(first.grid, points + more)
+    } else {
+      expect refusal(first, second) is some(:outside_grid(_))
+    }
+
+    whole = day(points + more, coarse)
+    expect scan_of(whole.grid, []).join(first).join(second) == whole
+  }
 }
