@@ -1,7 +1,7 @@
 # Notes
 
 ## Open questions about the spec
-- **Should there also be a join that adds bulk?** The ticket lets the second scan have any grid, but its cases only have grids that line up. If an occupied cell lies across several of the first grid's, because it's larger or offset, nothing says which of them held its points. Marking them all could invent cells, and marking one could lose a point. Both break rule 1, so that join is refused, unless all of those cells are occupied anyway. Marking them all would be safe for clearances, and could be a call of its own.
+None.
 
 ## Rules that must always hold
 1. Every point that I scanned is in an occupied cell, and no other cell is occupied. A point that can't be kept is refused, and never dropped. That goes for a joined scan too, whose points are those of both scans.
@@ -20,10 +20,12 @@
 14. Joining changes neither of the two scans.
 15. Joining a scan to itself, or joining the same scan a second time, adds nothing.
 16. A spot is called visible exactly when the line to it enters no occupied cell before it comes within the margin. A spot that's hidden on one level is hidden on every coarser one.
+17. If two scans have lined-up grids, and the second's cell size divides the first's, their join is only ever refused for a cell outside the first grid. No join adds bulk.
 
 ## Other rules
 - Space that was never scanned is clear, both inside the rock and outside the grid.
-- A grid is a cube that starts at the scan's lowest corner, and is 4, 8, 16 or more cells on a side. It takes any point in that cube, even one past the `highest` that it was made for. It's refused if the whole cube doesn't fit within the coordinates, even if the scan does.
+- A grid is a cube that starts at the scan's lowest corner, rounded down if it's lined up, and is 4, 8, 16 or more cells on a side. It takes any point in that cube, even one past the `highest` that it was made for. It's refused if the whole cube doesn't fit within the coordinates, even if the scan does.
+- A lined-up grid whose rounded corner is below the coordinates is refused as `out_of_range`, like one that reaches above them.
 - A box's sides are parallel to the axes, and it can't be flat.
 - A ray that starts in an occupied cell hits that cell, at a distance of 0. A sight line that ends in one is blocked by it.
 - A hit's `entry` is an exact fraction, not in its lowest terms. Its `distance` is a float, which is worked out after the cell is chosen.

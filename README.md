@@ -8,7 +8,7 @@ import field/tomb_octree { Builder, Crate, Cuboid, Direction, Grid, Point }
 
 fn main() {
   // The scan's lowest and highest corners, and the size of a cell, all in millimeters.
-  var builder = Builder(Grid.covering(Point(0, 0, 0), Point(8000, 4000, 3000), cell_size: 10))
+  var builder = Builder(Grid.lined_up(Point(0, 0, 0), Point(8000, 4000, 3000), cell_size: 10))
   builder.add([Point(5003, 2000, 1500), Point(5004, 2010, 1500)])  // Call this for each batch.
   tomb = builder.finish()
   view = tomb.view()
@@ -39,7 +39,8 @@ Every position is a whole number of your scan's own unit, up to 2^40 either side
 
 | Call | What it does |
 |-|-|
-| `Grid.covering(lowest, highest, cell_size)` | Makes a grid, of up to 2^21 cells on a side. |
+| `Grid.covering(lowest, highest, cell_size)` | Makes a grid that starts at `lowest`, of up to 2^21 cells on a side, or fails with a `GridError`. |
+| `Grid.lined_up(lowest, highest, cell_size)` | Does the same, but first rounds `lowest` down to a multiple of the cell size, so that scans can be joined. |
 | `builder.add(points)` | Adds a batch. If a point is outside the grid, it fails and adds none. |
 | `builder.finish()` | Returns the Octree. |
 | `tree.to_bytes()`, `Octree.from_bytes(bytes)` | Save and load it. saving.stet describes the format. |
@@ -80,10 +81,32 @@ Cells can't say where the spot's own wall stops, so no margin suits every questi
 `both = monday.join(tuesday)` gives just what one scan of both days' points on Monday's grid would have been, and changes neither. Either may be loaded, empty or itself joined. They have to be in the same coordinates and unit.
 
 Tuesday's points are gone, and could have been anywhere in their cells. A join never drops one or guesses, so there are two ways for it to fail. Each holds Tuesday's cell, and prints as a sentence for the user.
-- `outside_grid`: part of an occupied cell is outside Monday's grid. To make room, join both days to an empty scan on a larger grid that theirs line up with.
+- `outside_grid`: part of an occupied cell is outside Monday's grid.
 - `across_cells`: an occupied cell is too large or is offset, and so lies across several of Monday's. It's only kept if each of those certainly held a point, from Monday or from a cell of Tuesday's that lies within it.
 
-**To be sure that scans will join, line up their grids.** Give the second the same cell size as the first, or one that divides it, and put its lowest corner a whole number of its own cells from the first's. Grids that are made straight from each day's own header will seldom line up.
+**To be sure that scans will join, make each grid with `Grid.lined_up`.** Give the second the same cell size as the first, or one that divides it, and the join can only fail with `outside_grid`. Grids from `Grid.covering` only line up if the second's lowest corner is also a whole number of its own cells from the first's, which it seldom is.
+
+**To make room for a day that reaches outside the first grid,** join both days to an empty scan, on a lined-up grid that covers both days' corners.
+
+```stet
+import field/tomb_octree { Builder, Grid, Octree, Point }
+
+fn scan(lowest: Point, highest: Point, points: [Point]) -> Octree {
+  var builder = Builder(Grid.lined_up(lowest, highest, cell_size: 10))
+  builder.add(points)
+  builder.finish()
+}
+
+fn main() {
+  monday = scan(Point(5, 5, 5), Point(45, 35, 35), [Point(5, 5, 5), Point(45, 35, 35)])
+  niches = scan(Point(-1, 5, 5), Point(80, 5, 5), [Point(-1, 5, 5), Point(80, 5, 5)])
+
+  // On each axis, take the lower of the days' lowest corners, and the higher of their highest.
+  room = scan(Point(-1, 5, 5), Point(80, 35, 35), [])
+  both = room.join(monday).join(niches)
+  Console.print("{both.view().cell_count()} cells are occupied")  // 4
+}
+```
 
 ### Crates
 A crate is a corner, as an offset from its anchor, and three edges from that corner. Each is a `Vector` of whole numbers up to 2^20 either side of zero. The edges may come in any order and needn't be at right angles, but have to span some volume.
@@ -135,7 +158,7 @@ These are proved of the answers that a caller gets, for any scan and on every le
 - **If a join succeeds, the result is on the first scan's grid, and a cell is occupied exactly when a point from either scan is in it.** It's refused in just the two cases under "Joining scans".
 - A saved scan loads with the same grid and the same cells. Nothing loads but a whole tree with the right checksum, and no bytes can make loading panic or hang.
 - A batch is refused exactly when one of its points is outside the grid, and a refused batch changes nothing. Its failure names the first such point.
-- A grid is the smallest cube, of 4, 8, 16 or more cells on a side, that starts at `lowest` and holds `highest`. So it may take points beyond `highest`. It's refused only if there's no such grid.
+- A grid is the smallest cube, of 4, 8, 16 or more cells on a side, that starts at `lowest` and holds `highest`. So it may take points beyond `highest`. A lined-up one starts at `lowest` rounded down to a multiple of the cell size. Either is refused only if the given corners are inside out, or there's no such grid.
 - `Cuboid.between` and `Direction.along` return just the box or the direction that they were asked for, whenever there is one.
 
 proved.stet follows the scanned points through a saved file to the answer: no level loses a point, a clear box holds none, no ray, sight line or clear crate passes through one, and a plan at a point's height shows it. It also proves these, on every level:
@@ -144,11 +167,11 @@ proved.stet follows the scanned points through a saved file to the answer: no le
 - A coarser view stops every ray and sight line that a finer one does, with an `entry` that's no later.
 - A spot that's hidden on one level is hidden on every coarser one, from the same eye and with the same margin.
 - A coarser view blocks every crate that a finer one does, standing or carried, and its bump is no later.
-- If the second scan's grid lines up with the first's, a join is only refused for an occupied cell outside the first's grid.
+- If the second scan's grid lines up with the first's, a join is only refused for an occupied cell outside the first's grid. That goes for any two grids from `Grid.lined_up`, if the second's cell size divides the first's.
 - Joining a scan to itself, or joining the same scan a second time, isn't refused, and adds no cell.
 
 Where the proofs stop:
-- **They're about calls that return.** Loading, `is_occupied`, `view`, `Grid.covering`, `Cuboid.between`, `Direction.along`, `Crate.from_edges` and `Crate.measured` are proved not to panic. In building, joining, saving and the other questions, sums and indexes are checked at run time, and would panic rather than give a wrong answer.
+- **They're about calls that return.** Loading, `is_occupied`, `view`, `Grid.covering`, `Grid.lined_up`, `Cuboid.between`, `Direction.along`, `Crate.from_edges` and `Crate.measured` are proved not to panic. In building, joining, saving and the other questions, sums and indexes are checked at run time, and would panic rather than give a wrong answer.
 - **They're about the scanned points, and not the tomb.** Whatever the scanner missed counts as clear.
 - Loading, the builder's loops and every question but `each_cell`, which runs your code, are proved to end. That a join ends is only tested. Nothing is proved about time or memory.
 - The checksum is std's CRC-32, which damage can match by chance.
@@ -165,5 +188,5 @@ trees.stet says what a tree's bytes mean, and is the place to start reading the 
 - That building, joining and asking don't panic. The tests compare every answer with a plain list of cells, on random scenes of every depth and at the ends of the coordinates. test/large_scan.stet, test/quick_and_plain.stet, test/slanting_chamber.stet and test/joined_chamber.stet run large scans in a real build, with its vectors and threads.
 - That a closely scanned wall has no pinholes, and so stops every ray.
 - That building takes memory for the cells and not for the points. test/builder_memory.stet measures a Builder with 100 million points, with one long batch, and with points in a random order.
-- That the example above runs in another project, by test/user_program.sh.
+- That the examples above run in another project, by test/user_program.sh.
 - That another project can prove its own claims from these, by slow/user_claims.sh. The gate doesn't run that, so run it after changing a proof. Such a project can prove that a ray's hit is an occupied cell, but not that casting the ray ends.

@@ -4,7 +4,7 @@
 // level `depth`, whose one cell is the whole grid.
 
 import ./cubes { Cube }
-import ./geometry { Cuboid, Point, max_coordinate }
+import ./geometry { Coordinate, Cuboid, Point, max_coordinate }
 
 part proofs/grid
 
@@ -74,14 +74,11 @@ GridError is Shown {
 }
 
 // Returns the smallest grid that starts at `lowest` and holds every point up to and including
-// `highest`. A scan's header usually gives those two.
+// `highest`. Two such grids seldom line up, so use `Grid.lined_up` for a scan that may be joined.
 pub fn Grid.covering(lowest: Point, highest: Point, cell_size: Int) -> Grid fails GridError {
-  spec is_sensible = 1 <= cell_size <= max_coordinate
-    and every axis in 0..3 { lowest.along(axis) <= highest.along(axis) }
-
   // It only fails if no grid would do, and none that's smaller than its own would.
   claim succeeds
-    == (is_sensible
+    == (is_sensible(lowest, highest, cell_size)
       and any depth in min_depth..max_depth + 1 { can_cover(lowest, highest, cell_size << depth) })
   claim if succeeds {
     every depth in min_depth..result.depth { not can_cover(lowest, highest, cell_size << depth) }
@@ -93,7 +90,7 @@ pub fn Grid.covering(lowest: Point, highest: Point, cell_size: Int) -> Grid fail
   }
 
   size = CellSize.of(cell_size) else fail :bad_cell_size
-  if highest.x < lowest.x or highest.y < lowest.y or highest.z < lowest.z { fail :inside_out }
+  if is_inside_out(lowest, highest) { fail :inside_out }
   widest = max(highest.x - lowest.x, max(highest.y - lowest.y, highest.z - lowest.z))
   for depth in min_depth..=max_depth {
     if widest < size << depth {
@@ -102,6 +99,67 @@ pub fn Grid.covering(lowest: Point, highest: Point, cell_size: Int) -> Grid fail
   }
 
   fail :too_many_cells
+}
+
+// Rounds `lowest` down to a multiple of the cell size on each axis, and returns the grid that
+// `Grid.covering` makes from there. A scan's header usually gives the two corners. Any two such
+// grids line up for a join, if the second's cell size divides the first's.
+pub fn Grid.lined_up(lowest: Point, highest: Point, cell_size: Int) -> Grid fails GridError {
+  claim never panics
+
+  // It only fails if no grid from the rounded corner would do, and none that's smaller would.
+  claim succeeds
+    == (is_sensible(lowest, highest, cell_size) and any origin: Point {
+      rounds_down_to(lowest, origin, cell_size)
+        and any depth in min_depth..max_depth + 1 { can_cover(origin, highest, cell_size << depth) }
+    })
+
+  claim if succeeds {
+    every depth in min_depth..result.depth {
+      not can_cover(result.origin, highest, cell_size << depth)
+    }
+  }
+
+  claim if succeeds {
+    rounds_down_to(lowest, result.origin, cell_size) and result.cell_size == cell_size
+  }
+
+  claim if succeeds {
+    result.bounds().contains(lowest) and result.bounds().contains(highest)
+  }
+
+  size = CellSize.of(cell_size) else fail :bad_cell_size
+
+  // Rounding could hide this.
+  if is_inside_out(lowest, highest) { fail :inside_out }
+  origin = rounded_down(lowest, size) else fail :out_of_range
+  Grid.covering(origin, highest, size)
+}
+
+fn is_inside_out(lowest: Point, highest: Point) -> Bool {
+  highest.x < lowest.x or highest.y < lowest.y or highest.z < lowest.z
+}
+
+// Returns none if that's beyond the coordinates.
+fn rounded_down(point: Point, size: CellSize) -> Point? {
+  claim every corner: Point { (result == corner) == rounds_down_to(point, corner, size) }
+
+  Point(
+    try Coordinate.of(point.x.floor_div(size) * size),
+    try Coordinate.of(point.y.floor_div(size) * size),
+    try Coordinate.of(point.z.floor_div(size) * size),
+  )
+}
+
+spec fn rounds_down_to(point: Point, corner: Point, size: Int) -> Bool {
+  size >= 1 and every axis in 0..3 {
+    corner.along(axis).floor_mod(size) == 0 and 0 <= point.along(axis) - corner.along(axis) < size
+  }
+}
+
+spec fn is_sensible(lowest: Point, highest: Point, cell_size: Int) -> Bool {
+  1 <= cell_size <= max_coordinate
+    and every axis in 0..3 { lowest.along(axis) <= highest.along(axis) }
 }
 
 // Whether a cube that starts at `lowest` gets beyond `highest`, and stays within the coordinates.

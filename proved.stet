@@ -5,6 +5,7 @@
 import ./cubes { Way }
 import ./grid {
   cube_holds_its_points, faces_are_inside, is_inside_with_its_cube, lined_up_cells_nest,
+  rounded_grids_line_up,
 }
 import ./rays { Ray }
 import ./sweeps { Leg }
@@ -450,8 +451,9 @@ pub fn days_with_any_corners_can_be_joined(monday: Day, tuesday: Day) -> (Octree
     }
   }
 
-  grid = Grid.covering(monday.lowest, monday.highest, monday.cell_size)
-  own_grid = Grid.covering(tuesday.lowest, tuesday.highest, tuesday.cell_size)
+  grid = Grid.lined_up(monday.lowest, monday.highest, monday.cell_size)
+  own_grid = Grid.lined_up(tuesday.lowest, tuesday.highest, tuesday.cell_size)
+  proof rounded_grids_line_up(own_grid, grid)
   first = scanned_and_reloaded(grid, monday.points, [])
   second = scanned_and_reloaded(own_grid, tuesday.points, [])
   _ = scans_that_line_up_can_be_joined(first, second) catch _ { return (first, second, false) }

@@ -5,7 +5,7 @@ import tomb_octree { Builder, Cuboid, Direction, Grid, Octree, Point, Section, V
 import ./scanner
 
 fn scan_tomb() -> Octree {
-  var builder = Builder(Grid.covering(scanner.lowest, scanner.highest, cell_size: 25))
+  var builder = Builder(Grid.lined_up(scanner.lowest, scanner.highest, cell_size: 25))
   scanner.sweep(20, 1, points => builder.add(points))
   builder.finish()
 }

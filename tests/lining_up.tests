@@ -10,7 +10,7 @@ fn grid_for(points: [Point], cell_size: Int) -> Grid {
     high = Point(max(high.x, point.x), max(high.y, point.y), max(high.z, point.z))
   }
 
-  Grid.covering(low, high, cell_size)
+  Grid.lined_up(low, high, cell_size)
 }
 
 fn day(points: [Point], cell_size: Int = 10) -> Octree {
@@ -24,6 +24,29 @@ fn tuesday(cell_size: Int) -> Octree { day([Point(27, 21, 21), Point(41, 39, 30)
 test "two days join, each on a grid from its own corners" {
   joined = monday().join(tuesday(each(10, 5)))
   expect cells_of(joined) == [cube(0, 0, 0, 10), cube(20, 20, 20, 10), cube(40, 30, 30, 10)]
+}
+
+test "each day's grid starts at a multiple of its cell size" {
+  expect monday().grid.bounds() == cube(0, 0, 0, 80)
+  expect tuesday(10).grid.bounds() == cube(20, 20, 20, 40)
+  expect tuesday(5).grid.origin == Point(25, 20, 20)
+}
+
+test "the same days are refused in either order on grids that aren't lined up" {
+  days = [(Point(5, 5, 5), Point(45, 35, 35)), (Point(27, 21, 21), Point(41, 39, 30))]
+  scans = days.map(((low, high)) => scan_of(Grid.covering(low, high, 10), [low, high]))
+  expect refusal(scans[0], scans[1]) == :across_cells(cube(27, 21, 21, 10))
+  expect refusal(scans[1], scans[0]) == :outside_grid(cube(5, 5, 5, 10))
+}
+
+test "an empty scan makes room for a day that reaches outside the first grid" {
+  niches = day([Point(-1, 5, 5), Point(80, 5, 5)])
+  expect niches.grid.bounds() == cube(-10, 0, 0, 160)
+  expect refusal(monday(), niches) == :outside_grid(cube(-10, 0, 0, 10))
+
+  room = scan_of(Grid.lined_up(Point(-1, 5, 5), Point(80, 35, 35), 10), [])
+  expect cells_of(room.join(monday()).join(niches))
+    == [cube(-10, 0, 0, 10), cube(0, 0, 0, 10), cube(40, 30, 30, 10), cube(80, 0, 0, 10)]
 }
 
 fn random_points(middle: Point, cell_size: Int, edit rng: Rng) -> List<Point> {
