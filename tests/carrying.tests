@@ -1,6 +1,6 @@
 import random { Rng }
-import tomb_octree { Bump, Crate, Cuboid, Direction, Octree, Point, Vector, max_coordinate }
-import ./plain { Scene, cube, random_scene, random_spot, small_scan }
+import tomb_octree { Bump, Crate, Cuboid, Direction, Grid, Octree, Point, Vector, max_coordinate }
+import ./plain { Scene, cube, random_scene, random_spot, scan_of, small_scan }
 import ./plain_crates { Ratio, entry_of, expect_plain_bump, plain_obstacle, random_crate }
 
 fn wall() -> Octree {
@@ -50,6 +50,16 @@ test "a sloping beam is blocked just where it shares volume with a cell" {
   for x in -50..130 {
     expect tree.view().crate_is_clear(beam(), Point(x, 20, 20)) == not (16 <= x <= 54)
   }
+}
+
+test "a measured crate that heads along x passes a gap that's just as wide as it is" {
+  grid = Grid.covering(Point(0, 0, 0), Point(639, 639, 639), 10)
+  posts = scan_of(grid, [Point(305, 55, 45), Point(305, 145, 45)])
+  (east, route) = (Direction { x: 1, y: 0, z: 0 }, [Point(100, 100, 0), Point(500, 100, 0)])
+  expect posts.view().carry(Crate.measured(200, each(76, 79, 80), 90, east), route) is none
+
+  too_wide = Crate.measured(200, 81, 90, east)
+  expect is_bump(posts.view().carry(too_wide, route), cube(300, 50, 40, 10), Ratio(1, 4))
 }
 
 test "a measured crate stands by a wall and on a floor" {
