@@ -63,6 +63,10 @@ pub fn Crate.measured(length: Int, width: Int, height: Int, heading: Direction) 
     )
   }
 
+  claim if succeeds and heading.z == 0 and (heading.x == 0 or heading.y == 0) {
+    Measurements { length, width, height, heading }.has_the_sides_of(result.corner, result.edges)
+  }
+
   if heading.x == 0 and heading.y == 0 { fail :upright_heading }
 
   box = Measurements {

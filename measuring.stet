@@ -90,6 +90,18 @@ pub spec fn Measurements.has_the_base_and_top_of(self, corner: Vector, edges: [V
   corner.z == 0 and edges[0].z == 0 and edges[1].z == 0 and edges[2].z == @height
 }
 
+// For a heading along x or y, whether no point of a crate is more than half a unit beyond the true
+// box's ends or sides.
+pub spec fn Measurements.has_the_sides_of(self, corner: Vector, edges: [Vector; 3]) -> Bool {
+  every axis in 0..2 {
+    size = if (axis == 0) == (@heading.y == 0) { @length } else { @width }
+    (a, b, c) = (edges[0].along(axis), edges[1].along(axis), edges[2].along(axis))
+    low = corner.along(axis) + min(a, 0) + min(b, 0) + min(c, 0)
+    high = corner.along(axis) + max(a, 0) + max(b, 0) + max(c, 0)
+    -(size + 1) <= 2 * low and 2 * high <= size + 1
+  }
+}
+
 type Wide = i128 where -(1 << 83) <= it <= 1 << 83
 
 // An exact direction. `length` is rounded up, by less than one part in 2^37.

@@ -1,5 +1,5 @@
 import random { Rng }
-import tomb_octree { Crate, Direction, Vector }
+import tomb_octree { Crate, Direction, Point, Vector }
 import ./plain_crates { parts }
 
 const limit = 1 << 20
@@ -92,5 +92,32 @@ test "each corner of a measured crate is from 0 to 5 units beyond its three true
         expect if axis == 2 and heading.z == 0 { added == 0.0 } else { 0.0 <= added <= 5.0 }
       }
     }
+  }
+}
+
+// Whether a crate whose anchor is at (0, 0, 0) has each of a box's eight corners.
+fn fills(crate: Crate, low: Point, high: Point) -> Bool {
+  var corners: List<Point> = [Point(crate.corner.x, crate.corner.y, crate.corner.z)]
+  for edge in crate.edges {
+    moved = corners.map(at => Point(at.x + edge.x, at.y + edge.y, at.z + edge.z))
+    corners += moved
+  }
+
+  [low.x, high.x].all(x => {
+    [low.y, high.y].all(y => [low.z, high.z].all(z => corners.has(Point(x, y, z))))
+  })
+}
+
+test "a crate along x or y is the smallest box in whole numbers that holds the true one" (
+  seed: Int,
+) {
+  var rng = random.new(seed)
+  (length, width, height) = (random_size(edit rng), random_size(edit rng), random_size(edit rng))
+  scale = max(random_part(edit rng).abs(), 1)
+  for (x, y) in [(scale, 0), (-scale, 0), (0, scale), (0, -scale)] {
+    sizes = if y == 0 { [length, width] } else { [width, length] }
+    reach = sizes.map(size => size / 2 + size % 2)
+    crate = Crate.measured(length, width, height, Direction { x, y, z: 0 })
+    expect fills(crate, Point(-reach[0], -reach[1], 0), Point(reach[0], reach[1], height))
   }
 }
