@@ -16,7 +16,7 @@ None.
 10. A ray never misses a scanned point that lies on it, and a coarser view never stops it later than a finer one does.
 11. A crate, standing or carried, is called clear exactly when it never shares any volume with an occupied cell, and it's clear everywhere before its bump. Once it's made, rounding never changes an answer.
 12. A coarser view never stops a crate later than a finer one does.
-13. A crate made from measurements holds the whole true box.
+13. A crate made from measurements holds the whole true box, and with a heading along x or y it adds at most half a unit beyond any face.
 14. Joining changes neither of the two scans.
 15. Joining a scan to itself, or joining the same scan a second time, adds nothing.
 16. A spot is called visible exactly when the line to it enters no occupied cell before it comes within the margin. A spot that's hidden on one level is hidden on every coarser one.

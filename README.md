@@ -111,7 +111,9 @@ fn main() {
 ### Crates
 A crate is a corner, as an offset from its anchor, and three edges from that corner. Each is a `Vector` of whole numbers up to 2^20 either side of zero. The edges may come in any order and needn't be at right angles, but have to span some volume.
 
-`Crate.measured` takes three sizes from 1 to 1,000,000, and any heading but straight up or down. The length runs along the heading, the width is level, and the height is upward, at right angles to both. The anchor is the middle of the base. **It adds up to 5 units beyond each face,** even if the heading is along an axis, and never takes any away. With a level heading the base and the top are exact, so it can stand on a floor. Nothing is rounded after that.
+`Crate.measured` takes three sizes from 1 to 1,000,000, and any heading but straight up or down. The length runs along the heading, the width is level, and the height is upward, at right angles to both. The anchor is the middle of the base. **It adds up to 5 units beyond each face,** and never takes any away. With a level heading the base and the top are exact, so it can stand on a floor. Nothing is rounded after that.
+
+If the heading is exactly along x or y, either way, the crate is the smallest box with whole-number corners that holds the true one. So an even length or width is exact, and an odd one gains half a unit on each side.
 
 - **Turning a crate between two routes isn't checked.** It slides straight from each point of a route to the next, at the angle that it was made with. It may be clear at two headings, and have no room to turn from one to the other.
 - A crate overlaps a cell only if they share some volume. Sliding along a cell, grazing it or stopping against it is no bump, and pushing on from such a stop is one at 0 of the leg that pushes.
@@ -154,7 +156,7 @@ These are proved of the answers that a caller gets, for any scan and on every le
 - **A spot is called visible exactly when the line to it enters no occupied cell before it comes within the margin.** Otherwise what hides it is the first occupied cell on that line. A margin is refused exactly when it isn't from 0 to 2^40.
 - **A cross-section has one square for each occupied cell that its plane cuts,** and no others.
 - **A crate, standing or carried, is called clear exactly when it never overlaps an occupied cell.** Otherwise its obstacle is an occupied cell that it overlaps. It's clear everywhere before its bump, and overlaps the bump's cell just after. volumes.stet states this in exact fractions, where to overlap is to have a point that's inside both.
-- **A measured crate holds the whole true box,** and its base and top are exact if the heading is level. A crate is refused exactly when it breaks one of the limits under "Crates".
+- **A measured crate holds the whole true box,** and its base and top are exact if the heading is level. With a heading along x or y, it adds at most half a unit beyond any face. A crate is refused exactly when it breaks one of the limits under "Crates".
 - **If a join succeeds, the result is on the first scan's grid, and a cell is occupied exactly when a point from either scan is in it.** It's refused in just the two cases under "Joining scans".
 - A saved scan loads with the same grid and the same cells. Nothing loads but a whole tree with the right checksum, and no bytes can make loading panic or hang.
 - A batch is refused exactly when one of its points is outside the grid, and a refused batch changes nothing. Its failure names the first such point.
@@ -181,7 +183,7 @@ trees.stet says what a tree's bytes mean, and is the place to start reading the 
 ## What's only tested
 - That `each_cell` visits each of a box's cells once, the order of those and of a section's squares, and that an obstacle is the first of them.
 - That a crate's obstacle, and a bump's cell among those that tie, is the first in the tree's order, and that a crate that's blocked at the start bumps that obstacle. So it's only tested that a crate that fills a box gets the box's answers.
-- That a measured crate adds no more than 5 units beyond each face.
+- That a measured crate whose heading isn't along x or y adds no more than 5 units beyond each face.
 - A hit's or a bump's `distance`, `cell_count`, `cell_size`, `memory_size`, and which error a refused grid, crate, file or join gets, including the cell that a join names.
 - That the same cells always save as the same bytes, one for each occupied cube that's divided, and that a flipped bit or a missing end is refused.
 - That a joined scan saves as the same bytes as one scan of all the points.

@@ -45,7 +45,8 @@ pub fn Crate.from_edges(corner: Vector, edges: [Vector; 3]) -> Crate fails Crate
 
 // Returns a crate that holds a box whose anchor is the middle of its base. The length runs along
 // the heading, the width is level, and the height is upward, at right angles to both. Rounding adds
-// up to 5 units beyond each face, but none to the base or the top if the heading is level.
+// up to 5 units beyond each face, but none to the base or the top if the heading is level. If it's
+// exactly along x or y, an odd length or width gains half a unit on each side, and that's all.
 pub fn Crate.measured(length: Int, width: Int, height: Int, heading: Direction) -> Crate
     fails CrateError {
   spec is_sensible = [length, width, height].all(size => 1 <= size <= max_measurement)

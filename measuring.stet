@@ -4,6 +4,9 @@
 // within 7/8 of a unit of the true one. The corner is rounded last, to put the middle in its place,
 // so a point is off by at most that and half as much for each edge, which is under 2.2 units. Each
 // face is moved out by 2.5, and so ends up between 0 and 5 units outside the true one.
+//
+// With a heading along x or y nothing tilts, so there's no padding, and each corner is just rounded
+// outward.
 
 import ./arrows { Arrow, dots_a_mix, mix }
 import ./geometry { Coordinate, Direction, max_coordinate }
@@ -119,8 +122,11 @@ pub fn Measurements.corner_and_edges(self) -> (Vector, [Vector; 3]) {
   claim never panics
   claim @is_held_by(result.0, result.1)
   claim @heading.z != 0 or @has_the_base_and_top_of(result.0, result.1)
+  claim if @is_along_an_axis() { @has_the_sides_of(result.0, result.1) }
   claim result.0.is_within(1 << 20) and every edge in result.1 { edge.is_within(1 << 20) }
   claim Arrow.of(result.1[0]).cross(Arrow.of(result.1[1])).dot(Arrow.of(result.1[2])) != 0
+
+  if @is_along_an_axis() { return @unpadded() }
 
   ahead = Bearing.of(@heading)
   left = Bearing.of(Direction { x: -@heading.y, y: @heading.x, z: 0 })
@@ -135,6 +141,26 @@ pub fn Measurements.corner_and_edges(self) -> (Vector, [Vector; 3]) {
   proof rounds_outward(self, ahead, left, up, corner, [a, b, c])
   proof rounds_within_range(self, ahead, left, up, corner, [a, b, c])
   (corner, [a, b, c])
+}
+
+fn Measurements.is_along_an_axis(self) -> Bool {
+  @heading.z == 0 and (@heading.x == 0 or @heading.y == 0)
+}
+
+fn Measurements.unpadded(self) -> (Vector, [Vector; 3]) {
+  proved require @is_along_an_axis()
+
+  (x, y) = (@heading.x.sign(), @heading.y.sign())
+  (to_end, to_side) = (@length.ceil_div(2), @width.ceil_div(2))
+  corner = Vector(y * to_side - x * to_end, -y * to_end - x * to_side, 0)
+  edges = [
+    Vector(2 * x * to_end, 2 * y * to_end, 0),
+    Vector(-2 * y * to_side, 2 * x * to_side, 0),
+    Vector(0, 0, @height),
+  ]
+
+  proof needs_no_padding(self, corner, edges)
+  (corner, edges)
 }
 
 // The direction is scaled up first, so that rounding its length hardly matters.

@@ -575,3 +575,71 @@ proof fn rounds_within_range(
   errors_subtract(up, frame.c, frame.middle, box.height, added)
   stays_in_range(up, frame.c.plus(frame.middle.times(-1)), added, 3)
 }
+
+proof fn measures_along_an_axis(arrow: Arrow, axis: Arrow, limit: Int) {
+  require axis.z == 0, (axis.x == 0) != (axis.y == 0), limit >= 0, goes_at_most(arrow, axis, limit)
+
+  spec along = if axis.y == 0 { arrow.x } else { arrow.y }
+
+  claim along.abs() <= limit
+
+  spec scale = axis.x + axis.y
+  prove axis.dot(arrow) == scale * along and axis.dot(axis) == scale * scale
+  scaling_keeps_order(along * along, limit * limit, scale * scale)
+  squares_keep_order(limit, along)
+}
+
+proof fn covers_a_level_size(
+  frame: Frame,
+  spot: Spot,
+  axis: Arrow,
+  own: Arrow,
+  second: Arrow,
+  third: Arrow,
+  size: Int,
+) {
+  spec along = if axis.y == 0 { spot.over.x } else { spot.over.y }
+
+  require axis.z == 0, axis.x.abs() + axis.y.abs() == 1, frame.middle.x == 0, frame.middle.y == 0
+  require 0 < size <= axis.dot(own), axis.dot(second) == 0, axis.dot(third) == 0
+  require spot.under > 0, 2 * along.abs() <= size * spot.under
+
+  claim is_covered(frame.offset_of(spot), spot.under, axis, own, second, third)
+
+  prove axis.dot(frame.offset_of(spot)).abs() == 2 * along.abs()
+  mul_monotonic(size, axis.dot(own), spot.under)
+}
+
+// With a heading along x or y, each edge goes along just one of the box's axes.
+proof fn needs_no_padding(box: Measurements, corner: Vector, edges: [Vector; 3]) {
+  spec (x, y) = (box.heading.x.sign(), box.heading.y.sign())
+  spec (length, width) = (box.length + box.length % 2, box.width + box.width % 2)
+  spec frame = frame_of(
+    Bearing { x, y, z: 0, length: 1 },
+    Bearing { x: -y, y: x, z: 0, length: 1 },
+    Bearing { x: 0, y: 0, z: 1, length: 1 },
+    corner,
+    edges,
+  )
+
+  require box.is_along_an_axis()
+  require frame.a == frame.ahead.arrow().times(length), frame.b == frame.left.arrow().times(width)
+  require frame.c == frame.up.arrow().times(box.height), frame.middle == frame.c
+
+  claim box.is_held_by(corner, edges) and frame.a.cross(frame.b).dot(frame.c) != 0
+
+  prove every spot: Spot {
+    if box.holds(spot) {
+      any shares: Shares {
+        shares_lead_to(spot, shares, Arrow.of(corner), frame.a, frame.b, frame.c)
+      }
+    }
+  } by {
+    measures_along_an_axis(spot.over.times(2), box.ahead(), box.length * spot.under)
+    measures_along_an_axis(spot.over.times(2), box.left(), box.width * spot.under)
+    covers_a_level_size(frame, spot, frame.ahead.arrow(), frame.a, frame.b, frame.c, box.length)
+    covers_a_level_size(frame, spot, frame.left.arrow(), frame.b, frame.c, frame.a, box.width)
+    covers_a_level_height(frame, box, spot)
+    spans_what_it_covers(frame, Arrow.of(corner), spot)
+  }
+}

@@ -52,12 +52,14 @@ fn place_of(crate: Crate, ends: Int, heading: Direction) -> [F64; 3] {
     )
   })
 
-  turn = F64(heading.y).atan2(F64(heading.x))
-  slope = F64(heading.z).atan2(F64(heading.x).hypot(F64(heading.y)))
-  forward = at[0] * turn.cos() + at[1] * turn.sin()
+  // These ratios are exact along an axis, where an angle's sine or cosine would be just off 0.
+  run = F64(heading.x).hypot(F64(heading.y))
+  (turn_cos, turn_sin) = (F64(heading.x) / run, F64(heading.y) / run)
+  slope = F64(heading.z).atan2(run)
+  forward = at[0] * turn_cos + at[1] * turn_sin
   [
     forward * slope.cos() + at[2] * slope.sin(),
-    at[1] * turn.cos() - at[0] * turn.sin(),
+    at[1] * turn_cos - at[0] * turn_sin,
     at[2] * slope.cos() - forward * slope.sin(),
   ]
 }
@@ -120,4 +122,20 @@ test "a crate along x or y is the smallest box in whole numbers that holds the t
     crate = Crate.measured(length, width, height, Direction { x, y, z: 0 })
     expect fills(crate, Point(-reach[0], -reach[1], 0), Point(reach[0], reach[1], height))
   }
+}
+
+test "along x or y, an odd length or width gains half a unit on each side" {
+  south = Crate.measured(201, 75, 90, Direction { x: 0, y: -7, z: 0 })
+  expect fills(south, Point(-38, -101, 0), Point(38, 101, 90))
+  smallest = Crate.measured(1, 1, 1, Direction { x: -(1 << 40), y: 0, z: 0 })
+  expect fills(smallest, Point(-1, -1, 0), Point(1, 1, 1))
+  largest = Crate.measured(999_999, 1_000_000, 1_000_000, Direction { x: 0, y: 1, z: 0 })
+  expect fills(largest, Point(-500_000, -500_000, 0), Point(500_000, 500_000, 1_000_000))
+}
+
+test "a heading that's turned or tilted from an axis, however little, is padded" {
+  turned = Crate.measured(200, 76, 90, Direction { x: 1 << 40, y: 1, z: 0 })
+  expect fills(turned, Point(-102, -40, 0), Point(103, 41, 90))
+  tilted = Crate.measured(200, 76, 90, Direction { x: 0, y: 1 << 40, z: 1 })
+  expect fills(tilted, Point(-40, -103, -3), Point(41, 102, 92))
 }
