@@ -146,7 +146,7 @@ These are for a tripod scan of a rough chamber, 12 by 7 by 4 m, with 171 million
 - Joining two scans of this chamber takes about a second with cells of 5 mm, which test/joined_chamber.stet prints, and 7 to 10 s with cells of 2 mm. A cell that lies across several adds about 40 ns for each of them.
 - A box takes longer the more wall there is within a few cells of its faces.
 - So does a crate. With cells of 5 mm, carrying a case of 2000 by 600 by 900 mm for 10 m, 50 mm from a slanting wall, takes about 5 ms, or 25 ms if it also slides on the floor. Each leg is a search of its own, so the same way in steps of 10 mm takes about 110 ms. test/slanting_chamber.stet prints these times.
-- Build those two scripts with `stet build` to see those times. `stet test --scripts` runs them as development builds, which can be over four times slower.
+- Build those two scripts with `stet build` to see those times. `stet test --scripts` runs them as development builds, which can be over four times slower. test/slanting_chamber_built.sh holds an ordinary build to 500 ms for each route, including the one in short steps.
 
 ## What's proved
 These are proved of the answers that a caller gets, for any scan and on every level, whichever search gives them. The claims are on the calls themselves, mostly in tomb_octree.stet.

@@ -10,7 +10,11 @@ const spacing = 4
 // There the slowest single leg takes about 130 ms, and the 998 short legs about 550 ms. Each limit
 // is nearly four times that, so that a busy machine passes.
 const one_leg_limit = 500ms
-const short_legs_limit = 2s
+
+// test/slanting_chamber_built.sh passes this flag to an ordinary build.
+fn short_legs_limit() -> Duration {
+  if Env.args().any(arg => arg == "--ordinary-build") { 500ms } else { 2s }
+}
 
 fn check(is_true: Bool, rule: Str) {
   if not is_true { panic("it isn't true that {rule}") }
@@ -85,7 +89,7 @@ fn main() {
   }
 
   steps = List.filled_by(999, step => scan_point(F64(10 * step - 4990), across, 300.0))
-  in_steps = timed("in steps of 10 mm", view, crate, steps, short_legs_limit)
+  in_steps = timed("in steps of 10 mm", view, crate, steps, short_legs_limit())
   check(in_steps is none, "short legs are clear too")
 
   middle = scan_point(0.0, 0.0, 300.0)
