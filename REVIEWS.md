@@ -1,4 +1,5 @@
 # Reviews
+The owner has since settled gaps 1, 6 and 9, with `Grid.lined_up`, `view.what_hides` and crates that aren't padded along x or y. The others stay as they are.
 
 ## 2027-01-08, at ad11df6, after joining was added
 **No bug found.** All of this was tried through built callers that aren't committed.
