@@ -162,21 +162,6 @@ internal proof fn rounded_grids_line_up(grid: Grid, outer: Grid) {
   }
 
   claim if outer.cell_size % grid.cell_size == 0 { grid.lines_up_with(outer) }
-
-  multiples_line_up(grid.origin.x, grid.cell_size, outer.origin.x, outer.cell_size)
-  multiples_line_up(grid.origin.y, grid.cell_size, outer.origin.y, outer.cell_size)
-  multiples_line_up(grid.origin.z, grid.cell_size, outer.origin.z, outer.cell_size)
-}
-
-proof fn multiples_line_up(origin: Int, size: Int, outer_origin: Int, outer_size: Int) {
-  require size >= 1, origin.floor_mod(size) == 0
-  require outer_size >= 1, outer_origin.floor_mod(outer_size) == 0
-
-  claim if outer_size % size == 0 { (outer_origin - origin).floor_mod(size) == 0 } by {
-    spec cells = outer_origin.floor_div(outer_size) * (outer_size / size) - origin.floor_div(size)
-    prove outer_origin - origin == cells * size
-    scaling_keeps_order(cells, (outer_origin - origin).floor_div(size), size)
-  }
 }
 
 internal proof fn lined_up_cells_nest(grid: Grid, outer: Grid, point: Point) {

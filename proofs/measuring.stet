@@ -584,7 +584,6 @@ proof fn measures_along_an_axis(arrow: Arrow, axis: Arrow, limit: Int) {
   claim along.abs() <= limit
 
   spec scale = axis.x + axis.y
-  prove axis.dot(arrow) == scale * along and axis.dot(axis) == scale * scale
   scaling_keeps_order(along * along, limit * limit, scale * scale)
   squares_keep_order(limit, along)
 }
@@ -605,9 +604,6 @@ proof fn covers_a_level_size(
   require spot.under > 0, 2 * along.abs() <= size * spot.under
 
   claim is_covered(frame.offset_of(spot), spot.under, axis, own, second, third)
-
-  prove axis.dot(frame.offset_of(spot)).abs() == 2 * along.abs()
-  mul_monotonic(size, axis.dot(own), spot.under)
 }
 
 // With a heading along x or y, each edge goes along just one of the box's axes.

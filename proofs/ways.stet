@@ -408,13 +408,6 @@ proof fn ancestor_stops_a_ray(
   }
 }
 
-proof fn stays_near_the_end(ray: Ray, entry: Fraction, time: Instant, margin: Int) {
-  require is_near_the_end(ray, entry.numerator, entry.denominator, margin)
-  require time.under > 0, entry.numerator * time.under <= time.over * entry.denominator
-
-  claim is_near_the_end(ray, time.over, time.under, margin)
-}
-
 // A line only gets nearer to its end, so no later cell is entered further away than the first.
 pub proof fn first_hit_settles_the_margin(
   answer: Hit?,
@@ -443,7 +436,6 @@ pub proof fn first_hit_settles_the_margin(
         }
       } by {
         is_stopped_by(answer, tree, grid, ray, cube, time)
-        stays_near_the_end(ray, hit.entry, time, margin)
       }
     } else {
       prove every cube: Cube {
