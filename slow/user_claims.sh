@@ -71,6 +71,13 @@ fn seen(view: View, eye: Point, target: Point) -> Cuboid? {
   view.sight_line(eye, target)?.cell
 }
 
+fn hidden_by(view: View, eye: Point, spot: Point) -> Cuboid? {
+  claim succeeds
+  claim if succeeds and result is some(cell) { view.occupies(cell.low) }
+
+  view.what_hides(eye, spot, margin: 10)?.cell
+}
+
 fn bumped(view: View, crate: Crate, route: [Point]) -> Cuboid? {
   claim if result is some(cell) { view.occupies(cell.low) }
 
@@ -85,7 +92,9 @@ fn main() {
   Console.print("{plan(view, 15).side} {roof(view, eye) is none} {seen(view, eye, wall) is none}")
   chest = Crate.measured(40, 10, 20, Direction { x: 1, y: -1, z: 0 })
   Console.print("{bumped(view, chest, [eye, wall]) is none}")
-  Console.print("{both_days(tree, tree) == tree}")
+  Console.print("{hidden_by(view, eye, wall) is none}")
+  again = scanned(Grid.lined_up(wall, wall, cell_size: 5), [wall])
+  Console.print("{both_days(tree, again) == tree}")
 }
 END
 
