@@ -73,3 +73,8 @@ test "a long batch is kept whole, or refused whole for its last point" {
   expect builder.add(points) fails OutsideGrid { index: 70_000, .. }
   expect builder.finish().view().cell_count() == 70_000
 }
+
+test "a bad cell size is reported before corners that are inside out" {
+  expect Grid.covering(Point(7, 0, 0), Point(3, 0, 0), 0) fails :bad_cell_size
+  expect Grid.lined_up(Point(7, 0, 0), Point(3, 0, 0), 0) fails :bad_cell_size
+}

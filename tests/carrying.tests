@@ -52,14 +52,29 @@ test "a sloping beam is blocked just where it shares volume with a cell" {
   }
 }
 
-test "a measured crate that heads along x passes a gap that's just as wide as it is" {
+// There's a gap of 80 between them.
+fn two_posts() -> Octree {
   grid = Grid.covering(Point(0, 0, 0), Point(639, 639, 639), 10)
-  posts = scan_of(grid, [Point(305, 55, 45), Point(305, 145, 45)])
+  scan_of(grid, [Point(305, 55, 45), Point(305, 145, 45)])
+}
+
+test "a measured crate that heads along x passes a gap that's just as wide as it is" {
+  posts = two_posts()
   (east, route) = (Direction { x: 1, y: 0, z: 0 }, [Point(100, 100, 0), Point(500, 100, 0)])
   expect posts.view().carry(Crate.measured(200, each(76, 79, 80), 90, east), route) is none
 
   too_wide = Crate.measured(200, 81, 90, east)
   expect is_bump(posts.view().carry(too_wide, route), cube(300, 50, 40, 10), Ratio(1, 4))
+}
+
+test "a crate that's lowered and carried through a gap bumps once coarser cells narrow it" {
+  posts = two_posts()
+  crate = Crate.measured(200, 76, 90, Direction { x: -1, y: 0, z: 0 })
+  route = [Point(100, 100, 100), Point(100, 100, 0), Point(500, 100, 0)]
+  expect posts.view(each(0, 1)).carry(crate, route) is none
+
+  answer = posts.view(2).carry(crate, route)
+  expect is_bump(answer, cube(280, 40, 40, 40), Ratio(1, 5), leg: 1) and answer?.distance == 180.0
 }
 
 test "a measured crate stands by a wall and on a floor" {

@@ -42,6 +42,11 @@ test "a measurement that's out of range, or an upright heading, is refused" {
   expect Crate.measured(40, 10, 20, Direction { x: 0, y: 0, z: each(-1, 1) }) fails :upright_heading
 }
 
+test "an upright heading is reported before a bad measurement, and range before volume" {
+  expect Crate.measured(0, 10, 20, Direction { x: 0, y: 0, z: 1 }) fails :upright_heading
+  expect Crate.from_edges(Vector(1_048_577, 0, 0), [zero, zero, zero]) fails :out_of_range
+}
+
 // Where a corner of the crate is along the true box's length, width and height. `ends` has a bit
 // for each edge that leads to it.
 fn place_of(crate: Crate, ends: Int, heading: Direction) -> [F64; 3] {

@@ -78,6 +78,16 @@ test "an eye in an occupied cell only sees what's within the margin" {
   expect view.what_hides(eye, spot, margin: 25) is none
 }
 
+test "the coarsest cell hides a spot from outside the grid, unless the scan is empty" {
+  (eye, spot) = (Point(-20, 35, 35), Point(45, 35, 35))
+  grid = Grid.lined_up(Point(5, 5, 5), spot, 10)
+  (monday, empty) = (scan_of(grid, [Point(5, 5, 5), spot]), scan_of(grid, []))
+  answer = monday.view(3).what_hides(eye, spot, margin: 44)
+  expect is_hit(answer, cube(0, 0, 0, 80), 4, 13) and answer?.distance == 20.0
+  expect monday.view(3).what_hides(eye, spot, margin: 45) is none
+  expect empty.view(each(0..=3)).what_hides(eye, spot, margin: 0) is none
+}
+
 // The least margin with which a spot is visible, from the place where the plain version stops the
 // line. Places are multiplied by the entry's `under`, to keep them whole.
 fn least_margin(cells: [Cuboid], eye: Point, spot: Point) -> Int {

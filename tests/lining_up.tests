@@ -1,5 +1,5 @@
 import random { Rng }
-import tomb_octree { Grid, Octree, Point }
+import tomb_octree { Builder, Grid, Octree, OutsideGrid, Point, Square }
 import ./plain { cells_of, cube, holds, point_around, refusal, scan_of }
 
 // The grid that README.md would make from these points' own corners.
@@ -30,6 +30,35 @@ test "each day's grid starts at a multiple of its cell size" {
   expect monday().grid.bounds() == cube(0, 0, 0, 80)
   expect tuesday(10).grid.bounds() == cube(20, 20, 20, 40)
   expect tuesday(5).grid.origin == Point(25, 20, 20)
+}
+
+test "a grid takes any point in its cube, even beyond the corners that it was made from" {
+  var builder = Builder(monday().grid)
+  builder.add([Point(0, 0, 0), Point(79, 79, 79)])
+  expect builder.add([Point(40, 40, 40), Point(-1, 0, 0), Point(80, 0, 0)]) fails OutsideGrid {
+    index: 1,
+    point: Point { x: -1, y: 0, z: 0 },
+  }
+
+  expect builder.finish().view().cell_count() == 2
+}
+
+test "coarser cells are counted from the grid's corner, even after it's saved and loaded" {
+  saved = day([Point(-1, 5, 5), Point(80, 5, 5)]).to_bytes()
+  expect saved.size == 53
+
+  tree = Octree.from_bytes(saved)
+  expect tree.view().cross_section(:z, 5).squares
+    == [Square { across: -10, up: 0 }, Square { across: 80, up: 0 }]
+  expect tree.view(1).cross_section(:z, 5).squares
+    == [Square { across: -10, up: 0 }, Square { across: 70, up: 0 }]
+}
+
+test "a cell whose size doesn't divide Monday's joins if it lies within one of them" {
+  expect cells_of(monday().join(day([Point(27, 21, 21)], cell_size: 4)))
+    == [cube(0, 0, 0, 10), cube(20, 20, 20, 10), cube(40, 30, 30, 10)]
+  expect refusal(monday(), day([Point(29, 21, 21)], cell_size: 4))
+    == :across_cells(cube(28, 20, 20, 4))
 }
 
 test "the same days are refused in either order on grids that aren't lined up" {

@@ -21,6 +21,17 @@ test "a failure says what went wrong, with its numbers" {
     == "a crate's length, width and height have to be from 1 to 1000000"
 }
 
+test "a refused grid, file or crate says why" {
+  expect "{GridError.bad_cell_size}" == "a cell's size has to be from 1 to 1099511627776"
+  expect "{GridError.inside_out}" == "the scan's lowest corner is above its highest"
+  expect "{GridError.out_of_range}"
+    == "the grid would reach past the largest coordinate, 1099511627776"
+  expect "{LoadError.not_a_scan}" == "this isn't a saved scan"
+  expect "{LoadError.damaged}" == "this scan is damaged or incomplete"
+  expect "{CrateError.no_volume}" == "the crate's edges lie in one plane, so it has no volume"
+  expect "{CrateError.upright_heading}" == "a crate's heading can't be straight up or down"
+}
+
 test "a refused join says which cell couldn't be kept, and why" {
   expect "{JoinError.outside_grid(cube(80, -5, 0, 5))}"
     == "the second scan's cell of size 5 at (80, -5, 0) reaches outside the first scan's grid"
