@@ -1,8 +1,8 @@
 import random { Rng }
 import tomb_octree { Crate, Cuboid, Point, Vector, max_coordinate }
-import ./plain {
-  Scene, cube, holds, point_around, random_scene, random_spot, share_space, small_scan,
-}
+import ./fixtures { small_scan }
+import ./plain { cube, holds, share_space }
+import ./scenes { Scene, point_around, random_scene, random_spot }
 
 fn random_box(scene: Scene, edit rng: Rng) -> Cuboid {
   loop {

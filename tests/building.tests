@@ -1,6 +1,8 @@
 import random
 import tomb_octree { Builder, Grid, NoSuchLevel, OutsideGrid, Point, max_coordinate }
-import ./plain { holds, random_scene, random_spot, scan_of, small_scan }
+import ./fixtures { scan_of, small_scan }
+import ./plain { holds }
+import ./scenes { random_scene, random_spot }
 
 test "the occupied cells are the ones that were scanned" (seed: Int) {
   var rng = random.new(seed)

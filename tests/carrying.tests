@@ -1,20 +1,14 @@
 import random { Rng }
 import tomb_octree { Bump, Crate, Cuboid, Direction, Grid, Octree, Point, Vector, max_coordinate }
-import ./plain { Scene, cube, random_scene, random_spot, scan_of, small_scan }
-import ./plain_crates { Ratio, entry_of, expect_plain_bump, plain_obstacle, random_crate }
-
-fn wall() -> Octree {
-  small_scan(List.filled_by(6400, at => Point(at % 80, 79 - at % 80, at / 80)))
-}
+import ./fixtures { flat_floor, scan_of, slanting_wall, small_cube, small_scan }
+import ./plain { cube }
+import ./plain_crates { Ratio, entry_of, expect_plain_bump, plain_obstacle }
+import ./scenes { Scene, random_crate, random_scene, random_spot }
 
 fn speck() -> Octree { small_scan([Point(45, 35, 35)]) }
 
 fn crate_of(a: Vector, b: Vector, c: Vector) -> Crate {
   Crate.from_edges(Vector(0, 0, 0), [a, b, c])
-}
-
-fn small_cube() -> Crate {
-  crate_of(Vector(10, 0, 0), Vector(0, 10, 0), Vector(0, 0, 10))
 }
 
 fn chest() -> Crate {
@@ -38,7 +32,7 @@ fn crate_for(scene: Scene, edit rng: Rng) -> Crate {
 }
 
 test "a chest stands against a slanting wall, where its bounding box can't" {
-  tree = wall()
+  tree = slanting_wall()
   expect tree.view().crate_is_clear(chest(), Point(10, 40, 10))
   expect not tree.view().is_clear(Cuboid { low: Point(10, 10, 10), high: Point(50, 50, 30) })
   expect tree.view().crate_obstacle(chest(), Point(11, 40, 10)) == cube(50, 20, 10, 10)
@@ -78,7 +72,7 @@ test "a crate that's lowered and carried through a gap bumps once coarser cells 
 }
 
 test "a measured crate stands by a wall and on a floor" {
-  (side, floor) = (wall(), small_scan(List.filled_by(6400, at => Point(at % 80, at / 80, 5))))
+  (side, floor) = (slanting_wall(), flat_floor())
   level = Crate.measured(40, 10, 20, Direction { x: 1, y: -1, z: 0 })
   expect side.view().crate_is_clear(level, Point(27, 27, 10))
   expect not side.view().crate_is_clear(level, Point(32, 32, 10))
@@ -104,7 +98,7 @@ test "a standing crate has the obstacle that the plain version finds" (seed: Int
 }
 
 test "a chest slides along a slanting wall, and bumps it when it's pushed across" {
-  tree = wall()
+  tree = slanting_wall()
   expect tree.view().carry(chest(), [Point(0, 50, 10), Point(20, 30, 10)]) is none
 
   across = [Point(0, 30, 10), Point(30, 60, 10)]
@@ -155,7 +149,7 @@ test "a crate that's blocked at the start bumps its obstacle, and an empty route
 }
 
 test "a bump's fraction is exact on the longest leg" {
-  tree = wall()
+  tree = slanting_wall()
   route = [Point(-max_coordinate, -max_coordinate, 30), Point(max_coordinate, max_coordinate, 30)]
   expect is_bump(tree.view().carry(small_cube(), route), speck_cell, Ratio((1 << 40) + 30, 1 << 41))
 

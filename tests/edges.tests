@@ -1,13 +1,10 @@
 // Which cells a ray enters where it crosses an edge or a corner exactly.
 
 import random
-import tomb_octree { Cuboid, Direction, Hit, Octree, Point, max_coordinate }
-import ./plain { coordinates, cube, point_around, small_scan }
-
-// A wall at 45°, with a point at every unit. Its cells meet only along their edges.
-fn slanting_wall() -> Octree {
-  small_scan(List.filled_by(80 * 80, n => Point(n % 80, 79 - n % 80, n / 80)))
-}
+import tomb_octree { Cuboid, Direction, Hit, Point, max_coordinate }
+import ./fixtures { flat_floor, slanting_wall, small_scan }
+import ./plain { coordinates, cube }
+import ./scenes { point_around }
 
 // Whether a ray hits a cell, with an entry of `over / under` in any terms.
 fn hits(found: Hit?, cell: Cuboid, over: Int, under: Int) -> Bool {
@@ -70,7 +67,7 @@ test "a crossing at the very start or end counts if it's between the start's cel
 }
 
 test "a line that skims the top of a floor is open" {
-  tree = small_scan(List.filled_by(80 * 80, n => Point(n % 80, n / 80, 5)))
+  tree = flat_floor()
   expect tree.view().sight_line(Point(0, 0, 10), Point(70, 70, 10)) is none
 }
 

@@ -1,7 +1,9 @@
 import random
 import tomb_octree { BadMargin, Cuboid, Grid, Hit, Octree, Point, max_coordinate }
-import ./plain { coordinates, cube, random_scene, random_spot, scan_of, small_scan }
+import ./fixtures { flat_floor, monday, scan_of, small_scan }
+import ./plain { coordinates, cube }
 import ./plain_rays { Time, compare, plain_hit }
+import ./scenes { random_scene, random_spot }
 
 const room_eye = Point(1000, 2000, 1500)
 
@@ -45,7 +47,7 @@ test "an obstacle hides a spot, unless it's within the margin" {
 }
 
 test "a glancing look needs a wider margin, and a coarser view a wider one still" {
-  floor = small_scan(List.filled_by(80 * 80, at => Point(at % 80, at / 80, 5)))
+  floor = flat_floor()
   (fine, coarse) = (floor.view(), floor.view(level: 1))
   (eye, spot) = (Point(0, 0, 33), Point(70, 56, 5))
   expect is_hit(fine.what_hides(eye, spot, margin: 12), cube(50, 40, 0, 10), 23, 28)
@@ -80,11 +82,10 @@ test "an eye in an occupied cell only sees what's within the margin" {
 
 test "the coarsest cell hides a spot from outside the grid, unless the scan is empty" {
   (eye, spot) = (Point(-20, 35, 35), Point(45, 35, 35))
-  grid = Grid.lined_up(Point(5, 5, 5), spot, 10)
-  (monday, empty) = (scan_of(grid, [Point(5, 5, 5), spot]), scan_of(grid, []))
-  answer = monday.view(3).what_hides(eye, spot, margin: 44)
+  (tree, empty) = (monday(), scan_of(monday().grid, []))
+  answer = tree.view(3).what_hides(eye, spot, margin: 44)
   expect is_hit(answer, cube(0, 0, 0, 80), 4, 13) and answer?.distance == 20.0
-  expect monday.view(3).what_hides(eye, spot, margin: 45) is none
+  expect tree.view(3).what_hides(eye, spot, margin: 45) is none
   expect empty.view(each(0..=3)).what_hides(eye, spot, margin: 0) is none
 }
 

@@ -1,13 +1,10 @@
 import random { Rng }
-import tomb_octree {
-  Crate, Cuboid, Direction, Grid, JoinError, Octree, Point, Vector, max_coordinate,
-}
-import ./plain {
-  cells_of, cube, holds, occupied_cells, point_around, random_scene, refusal, scan_of, small_scan,
-}
+import tomb_octree { Cuboid, Direction, Grid, JoinError, Octree, Point, max_coordinate }
+import ./answers { cells_of, refusal }
+import ./fixtures { monday, scan_of, small_cube, small_scan }
+import ./plain { cube, holds, occupied_cells }
 import ./plain_crates { Ratio, entry_of }
-
-fn monday() -> Octree { small_scan([Point(5, 5, 5), Point(45, 35, 35)]) }
+import ./scenes { point_around, random_scene }
 
 fn tuesday() -> Octree { small_scan([Point(25, 35, 35), Point(41, 39, 30)]) }
 
@@ -42,8 +39,8 @@ test "a ray meets the second day's cell in the joined scan, and both days are as
 
 test "a crate bumps the second day's cell" {
   joined = monday().join(tuesday())
-  crate = Crate.from_edges(Vector(0, 0, 0), [Vector(10, 0, 0), Vector(0, 10, 0), Vector(0, 0, 10)])
-  bump = joined.view().carry(crate, [Point(0, 30, 30), Point(70, 30, 30)]) else panic("no bump")
+  route = [Point(0, 30, 30), Point(70, 30, 30)]
+  bump = joined.view().carry(small_cube(), route) else panic("no bump")
   expect bump.cell == cube(20, 30, 30, 10) and bump.leg == 0
   expect entry_of(bump).compare(Ratio(1, 7)) == 0
 }

@@ -3,9 +3,11 @@
 
 import random { Rng }
 import tomb_octree { Axis, Crate, Cuboid, Direction, Grid, Point, Vector, max_coordinate }
-import ./plain { Scene, coordinates, holds, occupied_cells, scan_of, share_space }
-import ./plain_crates { expect_plain_bump, random_crate }
+import ./fixtures { scan_of }
+import ./plain { coordinates, holds, occupied_cells, share_space }
+import ./plain_crates { expect_plain_bump }
 import ./plain_rays { plain_hit }
+import ./scenes { Scene, random_crate }
 
 fn one_of(choices: [Int], edit rng: Rng) -> Int { choices[rng.below(choices.size)] }
 

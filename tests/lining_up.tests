@@ -1,6 +1,9 @@
 import random { Rng }
 import tomb_octree { Builder, Grid, Octree, OutsideGrid, Point, Square }
-import ./plain { cells_of, cube, holds, point_around, refusal, scan_of }
+import ./answers { cells_of, refusal }
+import ./fixtures { monday, scan_of }
+import ./plain { cube, holds }
+import ./scenes { point_around }
 
 // The grid that README.md would make from these points' own corners.
 fn grid_for(points: [Point], cell_size: Int) -> Grid {
@@ -16,8 +19,6 @@ fn grid_for(points: [Point], cell_size: Int) -> Grid {
 fn day(points: [Point], cell_size: Int = 10) -> Octree {
   scan_of(grid_for(points, cell_size), points)
 }
-
-fn monday() -> Octree { day([Point(5, 5, 5), Point(45, 35, 35)]) }
 
 fn tuesday(cell_size: Int) -> Octree { day([Point(27, 21, 21), Point(41, 39, 30)], cell_size) }
 

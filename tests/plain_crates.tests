@@ -3,7 +3,6 @@
 // unknowns one at a time, in numbers of any size.
 
 import big { Integer }
-import random { Rng }
 import tomb_octree { Bump, Crate, Cuboid, Point, Vector }
 import ./plain { coordinates }
 
@@ -122,18 +121,4 @@ pub fn expect_plain_bump(answer: Bump?, cells: [Cuboid], crate: Crate, route: [P
   part = expected.entry.over.divide_to_float(expected.entry.under) else panic("it's at most 1")
   distance = lengths[..bump.leg].sum() + if part == 0.0 { 0.0 } else { part * lengths[bump.leg] }
   expect (bump.distance - distance).abs() <= 1e-14 * distance
-}
-
-// Many of its numbers are 0 or as large as they may be, so that its edges often line up with cells.
-pub fn random_crate(reach: Int, edit rng: Rng) -> Crate {
-  loop {
-    numbers = List.filled_by(12, _ => {
-      if rng.chance(0.5) { rng.between(-1, 1) * reach } else { rng.between(-reach, reach) }
-    })
-
-    vectors = [0, 3, 6, 9].map(at => Vector(numbers[at], numbers[at + 1], numbers[at + 2]))
-    return Crate.from_edges(vectors[0], [vectors[1], vectors[2], vectors[3]]) catch :no_volume {
-      continue
-    }
-  }
 }

@@ -1,9 +1,9 @@
 import random
 import tomb_octree { Direction, Fraction, Grid, Hit, Point, max_coordinate }
-import ./plain {
-  cube, occupied_cells, point_around, random_scene, random_spot, scan_of, small_scan,
-}
+import ./fixtures { scan_of, small_scan }
+import ./plain { cube, occupied_cells }
 import ./plain_rays { PlainHit, Time, compare, plain_hit }
+import ./scenes { point_around, random_scene, random_spot }
 
 fn entry_of(hit: Hit) -> Time {
   Time { over: hit.entry.numerator, under: hit.entry.denominator }

@@ -1,7 +1,9 @@
 import crc
 import random
 import tomb_octree { Grid, Octree, Point, max_coordinate }
-import ./plain { occupied_cells, random_scene, scan_of }
+import ./fixtures { scan_of }
+import ./plain { occupied_cells }
+import ./scenes { random_scene }
 
 fn sample() -> List<u8> {
   grid = Grid.covering(Point(-2, 0, 256), Point(37, 39, 295), 10)

@@ -1,6 +1,8 @@
 import random
 import tomb_octree { Axis, Point, Square }
-import ./plain { coordinates, random_scene, random_spot, small_scan }
+import ./fixtures { small_scan }
+import ./plain { coordinates }
+import ./scenes { random_scene, random_spot }
 
 test "a cross-section has the cells that the plain version cuts" (seed: Int) {
   var rng = random.new(seed)

@@ -2,7 +2,8 @@
 
 import random { Rng }
 import tomb_octree { Direction, Grid, Octree, Point, max_coordinate }
-import ./plain { point_around, scan_of }
+import ./fixtures { scan_of }
+import ./scenes { point_around }
 
 const cell_size = 10
 const spacing = 7
