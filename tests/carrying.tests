@@ -1,8 +1,10 @@
 import random { Rng }
 import tomb_octree { Bump, Crate, Cuboid, Direction, Grid, Octree, Point, Vector, max_coordinate }
+import ./answers { bump_entry, expect_plain_bump, is_bump }
 import ./fixtures { flat_floor, scan_of, slanting_wall, small_cube, small_scan }
 import ./plain { cube }
-import ./plain_crates { Ratio, entry_of, expect_plain_bump, plain_obstacle }
+import ./plain_crates { plain_obstacle }
+import ./ratios { Ratio }
 import ./scenes { Scene, random_crate, random_scene, random_spot }
 
 fn speck() -> Octree { small_scan([Point(45, 35, 35)]) }
@@ -17,13 +19,6 @@ fn chest() -> Crate {
 
 fn beam() -> Crate {
   crate_of(Vector(20, 20, 10), Vector(-10, 5, 10), Vector(5, -10, 10))
-}
-
-fn is_bump(answer: Bump?, cell: Cuboid, entry: Ratio, leg: Int = 0) -> Bool {
-  answer is some(bump)
-    and bump.cell == cell
-    and bump.leg == leg
-    and entry_of(bump).compare(entry) == 0
 }
 
 fn crate_for(scene: Scene, edit rng: Rng) -> Crate {
@@ -200,6 +195,6 @@ test "a coarser view stops a crate no later" (seed: Int) {
   for level in 0..scene.tree.grid.depth {
     fine = scene.tree.view(level).carry(crate, route) else continue
     coarse = scene.tree.view(level + 1).carry(crate, route) else panic("a coarser view let it by")
-    expect (coarse.leg, entry_of(coarse).compare(entry_of(fine))) <= (fine.leg, 0)
+    expect (coarse.leg, bump_entry(coarse).compare(bump_entry(fine))) <= (fine.leg, 0)
   }
 }

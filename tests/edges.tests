@@ -1,29 +1,26 @@
 // Which cells a ray enters where it crosses an edge or a corner exactly.
 
 import random
-import tomb_octree { Cuboid, Direction, Hit, Point, max_coordinate }
+import tomb_octree { Cuboid, Direction, Point, max_coordinate }
+import ./answers { is_hit }
 import ./fixtures { flat_floor, slanting_wall, small_scan }
 import ./plain { coordinates, cube }
+import ./ratios { Ratio }
 import ./scenes { point_around }
-
-// Whether a ray hits a cell, with an entry of `over / under` in any terms.
-fn hits(found: Hit?, cell: Cuboid, over: Int, under: Int) -> Bool {
-  hit = found else return false
-  hit.cell == cell and i128(hit.entry.numerator) * under == i128(over) * hit.entry.denominator
-}
 
 test "a slanting wall blocks a sight line through an edge, from both sides and on each level" {
   tree = slanting_wall()
   level = each(0..=2)
   cell = [cube(40, 30, 30, 10), cube(40, 20, 20, 20), cube(40, 0, 0, 40)][level]
-  expect hits(tree.view(level).sight_line(Point(10, 10, 35), Point(70, 70, 35)), cell, 1, 2)
-  expect hits(tree.view(level).sight_line(Point(70, 70, 35), Point(10, 10, 35)), cell, 1, 2)
+  (low, high) = (Point(10, 10, 35), Point(70, 70, 35))
+  expect is_hit(tree.view(level).sight_line(low, high), cell, Ratio(1, 2))
+  expect is_hit(tree.view(level).sight_line(high, low), cell, Ratio(1, 2))
 }
 
 test "a ray that's stopped at an edge has that edge's entry and distance" {
   tree = slanting_wall()
   hit = try tree.view().cast(Point(10, 10, 35), Direction { x: 1, y: 1, z: 0 })
-  expect hits(hit, cube(40, 30, 30, 10), 30, 1)
+  expect is_hit(hit, cube(40, 30, 30, 10), Ratio(30, 1))
   expect hit.distance.to_fixed(2) == "42.43"
 }
 
@@ -31,7 +28,7 @@ test "a line enters just one of the two cells that it touches at an edge, whiche
   (low, high) = (Point(10, 10, 35), Point(70, 70, 35))
   (start, end) = each((low, high), (high, low))
   (entered, touched) = (small_scan([Point(45, 35, 35)]), small_scan([Point(35, 45, 35)]))
-  expect hits(entered.view().sight_line(start, end), cube(40, 30, 30, 10), 1, 2)
+  expect is_hit(entered.view().sight_line(start, end), cube(40, 30, 30, 10), Ratio(1, 2))
   expect touched.view().sight_line(start, end) is none
 }
 
@@ -54,13 +51,13 @@ test "at a corner, a line rises before it falls, and falls along z before y" {
 test "of two occupied cells that a line enters at one corner, it reports the first" {
   tree = small_scan([Point(45, 45, 35), Point(45, 35, 35)])
   found = tree.view().sight_line(Point(10, 70, 70), Point(70, 10, 10))
-  expect hits(found, cube(40, 40, 30, 10), 1, 2)
+  expect is_hit(found, cube(40, 40, 30, 10), Ratio(1, 2))
 }
 
 test "a crossing at the very start or end counts if it's between the start's cell and the end's" {
   tree = small_scan([Point(45, 35, 35)])
   (view, edge, cell) = (tree.view(), Point(40, 40, 35), cube(40, 30, 30, 10))
-  expect hits(view.sight_line(Point(10, 10, 35), edge), cell, 1, 1)
+  expect is_hit(view.sight_line(Point(10, 10, 35), edge), cell, Ratio(1, 1))
   falling = try view.cast(edge, Direction { x: -1, y: -1, z: 0 })
   expect falling.cell == cell and falling.distance == 0.0
   expect view.cast(edge, Direction { x: 1, y: 1, z: 0 }) is none
@@ -75,7 +72,7 @@ test "a slanting wall stops a ray with the largest numbers" {
   far = max_coordinate
   tree = slanting_wall()
   found = tree.view().cast(Point(-far, -far, 35), Direction { x: far, y: far, z: 0 })
-  expect hits(found, cube(40, 30, 30, 10), far + 40, far)
+  expect is_hit(found, cube(40, 30, 30, 10), Ratio(far + 40, far))
 }
 
 // The cells of 10 that a sight line goes through, found a step at a time. It has to be short.

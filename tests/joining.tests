@@ -1,9 +1,9 @@
 import random { Rng }
 import tomb_octree { Cuboid, Direction, Grid, JoinError, Octree, Point, max_coordinate }
-import ./answers { cells_of, refusal }
+import ./answers { cells_of, is_bump, refusal }
 import ./fixtures { monday, scan_of, small_cube, small_scan }
 import ./plain { cube, holds, occupied_cells }
-import ./plain_crates { Ratio, entry_of }
+import ./ratios { Ratio }
 import ./scenes { point_around, random_scene }
 
 fn tuesday() -> Octree { small_scan([Point(25, 35, 35), Point(41, 39, 30)]) }
@@ -40,9 +40,7 @@ test "a ray meets the second day's cell in the joined scan, and both days are as
 test "a crate bumps the second day's cell" {
   joined = monday().join(tuesday())
   route = [Point(0, 30, 30), Point(70, 30, 30)]
-  bump = joined.view().carry(small_cube(), route) else panic("no bump")
-  expect bump.cell == cube(20, 30, 30, 10) and bump.leg == 0
-  expect entry_of(bump).compare(Ratio(1, 7)) == 0
+  expect is_bump(joined.view().carry(small_cube(), route), cube(20, 30, 30, 10), Ratio(1, 7))
 }
 
 test "a niche on a grid of its own is joined, and adds nothing the second time" {

@@ -3,9 +3,9 @@
 
 import random { Rng }
 import tomb_octree { Axis, Crate, Cuboid, Direction, Grid, Point, Vector, max_coordinate }
+import ./answers { expect_plain_bump }
 import ./fixtures { scan_of }
 import ./plain { coordinates, holds, occupied_cells, share_space }
-import ./plain_crates { expect_plain_bump }
 import ./plain_rays { plain_hit }
 import ./scenes { Scene, random_crate }
 

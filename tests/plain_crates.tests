@@ -3,18 +3,9 @@
 // unknowns one at a time, in numbers of any size.
 
 import big { Integer }
-import tomb_octree { Bump, Crate, Cuboid, Point, Vector }
+import tomb_octree { Crate, Cuboid, Point, Vector }
 import ./plain { coordinates }
-
-pub data Ratio { over: Integer, under: Integer }
-
-pub fn Ratio.new(over: i128, under: i128) -> Ratio {
-  Ratio { over: Integer.from_i128(over), under: Integer.from_i128(under) }
-}
-
-pub fn Ratio.compare(self, other: Ratio) -> Int {
-  @over.mul(other.under).compare(other.over.mul(@under))
-}
+import ./ratios { Ratio }
 
 pub fn parts(vector: Vector) -> [Int; 3] { [vector.x, vector.y, vector.z] }
 
@@ -85,9 +76,9 @@ pub fn plain_obstacle(cells: [Cuboid], crate: Crate, anchor: Point) -> Cuboid? {
   cells.first_where(cell => plain_entry(crate, anchor, anchor, cell) is not none)
 }
 
-data PlainBump { leg: Int, entry: Ratio, cell: Cuboid }
+pub data PlainBump { leg: Int, entry: Ratio, cell: Cuboid }
 
-fn plain_bump(cells: [Cuboid], crate: Crate, route: [Point]) -> PlainBump? {
+pub fn plain_bump(cells: [Cuboid], crate: Crate, route: [Point]) -> PlainBump? {
   if plain_obstacle(cells, crate, try route.first()) is some(cell) {
     return PlainBump { leg: 0, entry: Ratio(0, 1), cell }
   }
@@ -103,22 +94,4 @@ fn plain_bump(cells: [Cuboid], crate: Crate, route: [Point]) -> PlainBump? {
   }
 
   none
-}
-
-pub fn entry_of(bump: Bump) -> Ratio { Ratio(bump.entry.numerator, bump.entry.denominator) }
-
-pub fn expect_plain_bump(answer: Bump?, cells: [Cuboid], crate: Crate, route: [Point]) {
-  plain = plain_bump(cells, crate, route)
-  expect answer?.cell == plain?.cell
-  (bump, expected) = (answer else return, plain else return)
-  expect bump.leg == expected.leg and entry_of(bump).compare(expected.entry) == 0
-
-  lengths = List.filled_by(route.size - 1, leg => {
-    (start, end) = (coordinates(route[leg]), coordinates(route[leg + 1]))
-    [0, 1, 2].sum(axis => F64(end[axis] - start[axis]).powi(2)).sqrt()
-  })
-
-  part = expected.entry.over.divide_to_float(expected.entry.under) else panic("it's at most 1")
-  distance = lengths[..bump.leg].sum() + if part == 0.0 { 0.0 } else { part * lengths[bump.leg] }
-  expect (bump.distance - distance).abs() <= 1e-14 * distance
 }

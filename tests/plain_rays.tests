@@ -3,23 +3,18 @@
 
 import tomb_octree { Cuboid, Point }
 import ./plain { coordinates }
-
-// The time `over / under`.
-pub data Time { over: Int, under: Int }
+import ./ratios { Ratio }
 
 // What can happen to a ray at one time, in order. It starts and ends in the cell that holds its
 // point, which is the one that it's in once it has risen, and before it falls.
 type Turn = rise_x | rise_y | rise_z | at_point | fall_z | fall_y | fall_x
 
-data Event { time: Time, turn: Turn }
+data Event { time: Ratio, turn: Turn }
 
-pub data PlainHit { cell: Cuboid, entry: Time }
-
-// Negative if a is earlier than b, and 0 if they're at the same time.
-pub fn compare(a: Time, b: Time) -> i128 { i128(a.over) * b.under - i128(b.over) * a.under }
+pub data PlainHit { cell: Cuboid, entry: Ratio }
 
 fn is_before(a: Event, b: Event) -> Bool {
-  order = compare(a.time, b.time)
+  order = a.time.compare(b.time)
   order < 0 or (order == 0 and Int(a.turn) < Int(b.turn))
 }
 
@@ -31,12 +26,12 @@ fn crossing(height: Int, axis: Int, speed: Int) -> Event {
     [:fall_x, :fall_y, :fall_z]
   }
 
-  Event { time: Time { over: height * speed.sign(), under: speed.abs() }, turn: turns[axis] }
+  Event { time: Ratio(height * speed.sign(), speed.abs()), turn: turns[axis] }
 }
 
 // Returns the event that puts the ray in the cell, if it's ever there.
 fn entry_to(cell: Cuboid, start: Point, step: [Int; 3], is_endless: Bool) -> Event? {
-  var first = Event { time: Time { over: 0, under: 1 }, turn: :at_point }, exits = List<Event>()
+  var first = Event { time: Ratio(0, 1), turn: :at_point }, exits = List<Event>()
   for axis, speed in step {
     low = coordinates(cell.low)[axis] - coordinates(start)[axis]
     high = coordinates(cell.high)[axis] - coordinates(start)[axis]
@@ -50,7 +45,7 @@ fn entry_to(cell: Cuboid, start: Point, step: [Int; 3], is_endless: Bool) -> Eve
     exits.push(crossing(far, axis, speed))
   }
 
-  end = Event { time: Time { over: 1, under: 1 }, turn: :at_point }
+  end = Event { time: Ratio(1, 1), turn: :at_point }
   if not is_endless and is_before(end, first) { return none }
   if exits.all(exit => is_before(first, exit)) { first } else { none }
 }

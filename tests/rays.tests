@@ -1,18 +1,10 @@
 import random
 import tomb_octree { Direction, Fraction, Grid, Hit, Point, max_coordinate }
+import ./answers { expect_plain_hit, hit_entry }
 import ./fixtures { scan_of, small_scan }
 import ./plain { cube, occupied_cells }
-import ./plain_rays { PlainHit, Time, compare, plain_hit }
+import ./ratios { Ratio }
 import ./scenes { point_around, random_scene, random_spot }
-
-fn entry_of(hit: Hit) -> Time {
-  Time { over: hit.entry.numerator, under: hit.entry.denominator }
-}
-
-fn agrees(found: Hit?, expected: PlainHit?) -> Bool {
-  hit = found else return expected is none
-  expected is some(plain) and hit.cell == plain.cell and compare(entry_of(hit), plain.entry) == 0
-}
 
 test "rays and sight lines hit what the plain version does" (seed: Int) {
   var rng = random.new(seed)
@@ -29,14 +21,14 @@ test "rays and sight lines hit what the plain version does" (seed: Int) {
     }
 
     step = [end.x - start.x, end.y - start.y, end.z - start.z]
-    expect agrees(view.sight_line(start, end), plain_hit(scene.cells, start, step, false))
+    expect_plain_hit(view.sight_line(start, end), scene.cells, start, step, false)
 
     // The same ray, with numbers up to the largest allowed, has to hit the same cell.
     longest = max(1, max(step[0].abs(), max(step[1].abs(), step[2].abs())))
     for scale in [1, max(1, (max_coordinate >> rng.below(30)) / longest)] {
       scaled = [step[0] * scale, step[1] * scale, step[2] * scale]
       direction = Direction.along(scaled[0], scaled[1], scaled[2]) else continue
-      expect agrees(view.cast(start, direction), plain_hit(scene.cells, start, scaled, true))
+      expect_plain_hit(view.cast(start, direction), scene.cells, start, scaled, true)
     }
   }
 }
@@ -59,10 +51,10 @@ test "a line to a scanned point is stopped, and no later on a coarser level" (se
   scene = random_scene(edit rng)
   for point in scene.points.first_items(20) {
     start = random_spot(scene, edit rng)
-    var latest = Time { over: 1, under: 1 }
+    var latest = Ratio(1, 1)
     for level in 0..=scene.tree.grid.depth {
-      entry = entry_of(try scene.tree.view(level).sight_line(start, point))
-      expect compare(entry, latest) <= 0
+      entry = hit_entry(try scene.tree.view(level).sight_line(start, point))
+      expect entry.compare(latest) <= 0
       latest = entry
     }
   }
@@ -138,8 +130,8 @@ test "rays between the ends of the coordinates hit what the plain version does" 
     start = Point(ends[rng.below(7)], ends[rng.below(7)], ends[rng.below(7)])
     end = Point(ends[rng.below(7)], ends[rng.below(7)], ends[rng.below(7)])
     step = [end.x - start.x, end.y - start.y, end.z - start.z]
-    expect agrees(view.sight_line(start, end), plain_hit(cells, start, step, false))
+    expect_plain_hit(view.sight_line(start, end), cells, start, step, false)
     direction = Direction.along(end.x, end.y, end.z) else continue
-    expect agrees(view.cast(start, direction), plain_hit(cells, start, [end.x, end.y, end.z], true))
+    expect_plain_hit(view.cast(start, direction), cells, start, [end.x, end.y, end.z], true)
   }
 }
