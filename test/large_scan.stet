@@ -4,12 +4,9 @@
 import random
 import tomb_octree { Builder, Cuboid, Direction, Grid, Octree, Point, View }
 import ../demo/scanner
+import ./checking { check }
 
 const spacing = 4
-
-fn check(is_true: Bool, rule: Str) {
-  if not is_true { panic("it isn't true that {rule}") }
-}
 
 fn check_every_point(tree: Octree) {
   var level = 0

@@ -5,10 +5,7 @@ import random { Rng }
 import tomb_octree { Axis, Builder, Cuboid, Direction, Grid, Octree, Point, Square, View }
 import ../bench/tripod
 import ../demo/scanner
-
-fn check(is_true: Bool, rule: Str) {
-  if not is_true { panic("it isn't true that {rule}") }
-}
+import ./checking { check }
 
 fn any_spot(lowest: Point, highest: Point, edit rng: Rng) -> Point {
   Point(

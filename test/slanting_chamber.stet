@@ -3,6 +3,7 @@
 
 import tomb_octree { Builder, Bump, Crate, Direction, Grid, Octree, Point, View }
 import ../bench/tripod { half_length, half_width, height, scan_point }
+import ./checking { check }
 
 const spacing = 4
 
@@ -14,10 +15,6 @@ const one_leg_limit = 500ms
 // test/slanting_chamber_built.sh passes this flag to an ordinary build.
 fn short_legs_limit() -> Duration {
   if Env.args().any(arg => arg == "--ordinary-build") { 500ms } else { 2s }
-}
-
-fn check(is_true: Bool, rule: Str) {
-  if not is_true { panic("it isn't true that {rule}") }
 }
 
 // `point_at` is given places on a face, measured from its middle.
