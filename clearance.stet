@@ -10,16 +10,16 @@ import ./bits { is_rest_of }
 import ./bricks { indexes, widened }
 import ./cubes { Cube }
 import ./grid { CellRange, Level, max_depth }
-import ./margins {
-  Layer, Margins, gap, highest_exact_level, inset_of, insets_place_cells, lowest_level,
-  nearest_cell, no_cell_is_nearer, reads_margin, some_cell_is_at_the_gap, unit_level, unit_of,
+import ./setbacks {
+  Layer, Setbacks, gap, highest_exact_level, inset_of, insets_place_cells, lowest_level,
+  nearest_cell, no_cell_is_nearer, reads_setback, some_cell_is_at_the_gap, unit_level, unit_of,
 }
 import ./nodes { Nodes, root, top }
 import ./trees { Tree }
 
 part proofs/clearance
 
-// For each face of a cube, as margins.stet numbers them, the last cell of level 0 that the block
+// For each face of a cube, as setbacks.stet numbers them, the last cell of level 0 that the block
 // reaches going away from that face. From a high face, cells are counted downward. So all six are
 // alike: modulo a cube's side, it's how far the block reaches into a cube that it ends in. The
 // other lanes fill a vector.
@@ -39,10 +39,15 @@ const single_faces: u64 = (1 << 1) | (1 << 2) | (1 << 4) | (1 << 8) | (1 << 16) 
 type Batches = [Entry; 2 * batch_size]
 
 // Whether no occupied cell of a level overlaps the range.
-internal simd fn is_clear(nodes: Nodes, margins: Margins, range: CellRange, level: Level) -> Bool {
+internal simd fn is_clear(
+  nodes: Nodes,
+  setbacks: Setbacks,
+  range: CellRange,
+  level: Level,
+) -> Bool {
   spec tree = nodes.tree()
 
-  proved require margins.are_for(tree), level <= nodes.depth, range.is_within(nodes.depth)
+  proved require setbacks.are_for(tree), level <= nodes.depth, range.is_within(nodes.depth)
 
   claim terminates
   claim result == every cube: Cube {
@@ -65,7 +70,7 @@ internal simd fn is_clear(nodes: Nodes, margins: Margins, range: CellRange, leve
   first = if nodes.depth % 2 == 0 { root } else { top }
   proof starts_at_the_top(tree, reaches, range, level, first, nodes.depth.round_up(2))
   proof obstacles_are_in_the_range(tree, reaches, range, level)
-  are_clear(nodes, margins, reaches, level, nodes.depth.round_up(2), [first * 256 + 63])
+  are_clear(nodes, setbacks, reaches, level, nodes.depth.round_up(2), [first * 256 + 63])
 }
 
 // The block is made up to whole cells of the level.
@@ -87,7 +92,7 @@ inline fn reaches_of(range: CellRange, level: Level) -> Reaches {
 
 simd fn are_clear(
   nodes: Nodes,
-  margins: Margins,
+  setbacks: Setbacks,
   reaches: Reaches,
   view_level: Level,
   first_level: NodeLevel,
@@ -95,7 +100,7 @@ simd fn are_clear(
 ) -> Bool {
   spec search = Search { tree: nodes.tree(), reaches }
 
-  proved require margins.are_for(search.tree), has_whole_cells(reaches, view_level)
+  proved require setbacks.are_for(search.tree), has_whole_cells(reaches, view_level)
   proved require view_level < first_level <= nodes.depth + 1, first_level % 2 == 0
   proved require first_entries.size <= batch_size
   proved require search.are_on(first_entries, 0, first_entries.size, first_level)
@@ -122,7 +127,7 @@ simd fn are_clear(
     invariant if search.are_clear(entries, from, from + count) { is_clear }
     decreases level
 
-    if level >= lowest_level and margins.layers.get((level - lowest_level) >> 1) is some(layer) {
+    if level >= lowest_level and setbacks.layers.get((level - lowest_level) >> 1) is some(layer) {
       count = keep_close(nodes, layer, reaches, level, edit entries, from, count) else return false
       if count == 0 { return true }
     }
@@ -196,7 +201,7 @@ simd fn are_clear(
         }
 
         if rest == 0 { break }
-        if not are_clear(nodes, margins, reaches, view_level, level - 2, entries[to..to + size]) {
+        if not are_clear(nodes, setbacks, reaches, view_level, level - 2, entries[to..to + size]) {
           return false
         }
 
@@ -211,8 +216,8 @@ simd fn are_clear(
   }
 }
 
-// Drops a batch's nodes whose margins keep them out of the block, and returns how many are left. It
-// returns none if a margin shows that a cell is in the block.
+// Drops a batch's nodes whose setbacks keep them out of the block, and returns how many are left.
+// It returns none if a setback shows that a cell is in the block.
 inline fn keep_close(
   _nodes: Nodes,
   layer: Layer,
@@ -257,7 +262,7 @@ inline fn keep_close(
         == (byte_of(layer.at(entry >> 8), face) > limit_of(reaches[face], level))
     }
 
-    proof margins_decide(search, layer, entry, level, beyond, seen)
+    proof setbacks_decide(search, layer, entry, level, beyond, seen)
     entries[from + kept] = entry
 
     kept += Int(is_kept)
@@ -268,7 +273,7 @@ inline fn keep_close(
   if seen & single_faces != 0 and level <= highest_exact_level { none } else { kept }
 }
 
-// The largest margin that a cube can have, and still hold a cell within a reach that ends in it.
+// The largest setback that a cube can have, and still hold a cell within a reach that ends in it.
 inline fn limit_of(reach: u32, level: NodeLevel) -> u32 {
   (reach & ((u32(1) << level) - 1)) >> unit_level(level)
 }

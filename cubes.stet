@@ -16,7 +16,7 @@ pub spec fn Cube.along(self, axis: Int) -> Int {
   if axis == 0 { @x } else if axis == 1 { @y } else { @z }
 }
 
-// Its index going away from one of the six faces, as margins.stet numbers them. From a high face,
+// Its index going away from one of the six faces, as setbacks.stet numbers them. From a high face,
 // cubes are counted downward.
 pub spec fn Cube.away_from(self, face: Int) -> Int {
   if face < 3 { @along(face) } else { -1 - @along(face - 3) }

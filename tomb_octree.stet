@@ -17,7 +17,7 @@ import ./geometry
 import ./grid as grids
 import ./joining
 import ./marching
-import ./margins { Margins }
+import ./setbacks { Setbacks }
 import ./nodes { Nodes }
 import ./paths
 import ./rays { Ray }
@@ -142,9 +142,9 @@ pub fn Builder.finish(take self) -> Octree {
 }
 
 // A finished scan, which never changes.
-pub type Octree { pub readonly grid: Grid, nodes: Nodes, air: Airspace, margins: Margins }
+pub type Octree { pub readonly grid: Grid, nodes: Nodes, air: Airspace, setbacks: Setbacks }
   claim @nodes.depth == @grid.depth
-  claim @margins.are_for(@nodes.tree()) and @air.is_for(@grid, @nodes.tree())
+  claim @setbacks.are_for(@nodes.tree()) and @air.is_for(@grid, @nodes.tree())
 
 Octree is Equal
 
@@ -161,13 +161,13 @@ fn Octree.of(grid: Grid, take nodes: Nodes) -> Octree {
   claim result.grid == grid and result.nodes == old nodes
 
   air = Airspace.of(grid, nodes)
-  margins = Margins.of(nodes)
-  Octree { grid, nodes, air, margins }
+  setbacks = Setbacks.of(nodes)
+  Octree { grid, nodes, air, setbacks }
 }
 
 // How many bytes of memory the tree's data takes.
 pub fn Octree.memory_size(self) -> Size {
-  @nodes.memory_size() + @air.memory_size() + @margins.memory_size()
+  @nodes.memory_size() + @air.memory_size() + @setbacks.memory_size()
 }
 
 // Returns the scan as bytes to save. They depend only on the grid and on which cells are occupied.
@@ -261,7 +261,7 @@ pub fn Octree.view(self, level: Int = 0) -> View fails NoSuchLevel {
   }
 
   if level < 0 or level > @grid.depth { fail NoSuchLevel { level, coarsest: @grid.depth } }
-  View { grid: @grid, nodes: @nodes, air: @air, margins: @margins, level }
+  View { grid: @grid, nodes: @nodes, air: @air, setbacks: @setbacks, level }
 }
 
 // A cell of a view is occupied if any scanned point is inside it.
@@ -269,12 +269,12 @@ pub type View {
   grid: Grid,
   nodes: read Nodes,
   air: read Airspace,
-  margins: read Margins,
+  setbacks: read Setbacks,
   pub readonly level: Level,
 }
   claim @level <= @grid.depth
   claim @nodes.depth == @grid.depth
-  claim @margins.are_for(@nodes.tree()) and @air.is_for(@grid, @nodes.tree())
+  claim @setbacks.are_for(@nodes.tree()) and @air.is_for(@grid, @nodes.tree())
 
 // Whether the tree has the cell of this level that a point is in. Each answer's claim says what it
 // is in terms of this.
@@ -327,7 +327,7 @@ pub fn View.is_clear(self, box: Cuboid) -> Bool {
 
   proof boxes_meet_cubes_at_points(self, box)
   range = @grid.cells_overlapping(box) else return true
-  clearance.is_clear(@nodes, @margins, range, @level)
+  clearance.is_clear(@nodes, @setbacks, range, @level)
 }
 
 // Returns one of the occupied cells that a box overlaps, if there are any.
@@ -338,7 +338,7 @@ pub fn View.obstacle(self, box: Cuboid) -> Cuboid? {
 
   proof boxes_meet_cubes_at_points(self, box)
   range = try @grid.cells_overlapping(box)
-  if clearance.is_clear(@nodes, @margins, range, @level) { return none }
+  if clearance.is_clear(@nodes, @setbacks, range, @level) { return none }
   proof regions.occupied_cubes_are_cells(@nodes.tree(), range, @level)
   cell = try regions.find_cell(@nodes, range, @level, _ => true)
   bounds = @grid.cell_bounds(cell, @level)

@@ -417,8 +417,8 @@ proof fn octants_decide(
   }
 }
 
-// Compares a margin with a reach that ends in its cube.
-proof fn compares_a_margin(search: Search, cube: Cube, level: NodeLevel, face: Int) {
+// Compares a setback with a reach that ends in its cube.
+proof fn compares_a_setback(search: Search, cube: Cube, level: NodeLevel, face: Int) {
   require cube.level == level, 0 <= face < 6, slack(search.reaches, cube, face) == 0
 
   spec cells = gap(search.tree, cube, face)
@@ -460,7 +460,7 @@ proof fn near_cube_blocks(search: Search, cube: Cube, level: NodeLevel, face: In
   }
 }
 
-proof fn margins_decide(
+proof fn setbacks_decide(
   search: Search,
   layer: Layer,
   entry: Entry,
@@ -491,15 +491,15 @@ proof fn margins_decide(
   prove has_faces(search.reaches, cube, own) and level <= search.tree.depth
   if not is_kept {
     spec face = u64(entry & 63 & beyond).trailing_zeros()
-    reads_margin(layer, search.tree, level, entry >> 8, face)
-    compares_a_margin(search, cube, level, face)
+    reads_setback(layer, search.tree, level, entry >> 8, face)
+    compares_a_setback(search, cube, level, face)
     far_cube_is_clear(search, cube, level, face)
   } else if (u64(1) << (entry & 63)) & single_faces != 0 and level <= highest_exact_level {
     spec face = own.trailing_zeros()
     prove face < 6 and not has_bit(beyond, face) by bits
     prove every other in 0..6 { has_bit(own, other) == (other == face) } by bits
-    reads_margin(layer, search.tree, level, entry >> 8, face)
-    compares_a_margin(search, cube, level, face)
+    reads_setback(layer, search.tree, level, entry >> 8, face)
+    compares_a_setback(search, cube, level, face)
     near_cube_blocks(search, cube, level, face)
   }
 }

@@ -162,12 +162,12 @@ proof fn limits_the_largest(
   claim parts.a.abs() < max(parts.b.abs(), parts.c.abs()) or parts.a.abs() <= parts.whole * under
 
   if parts.a.abs() >= max(parts.b.abs(), parts.c.abs()) {
-    spec margin = lead(axis, own, second, third)
+    spec excess = lead(axis, own, second, third)
     dots_a_sum(axis, arrow, parts, own, second, third)
     product_is_short(parts.b, parts.a.abs(), axis.dot(second))
     product_is_short(parts.c, parts.a.abs(), axis.dot(third))
-    product_is_short(axis.dot(arrow), margin * under, parts.whole)
-    prove parts.a.abs() * margin <= parts.whole * under * margin
+    product_is_short(axis.dot(arrow), excess * under, parts.whole)
+    prove parts.a.abs() * excess <= parts.whole * under * excess
   }
 }
 

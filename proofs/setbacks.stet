@@ -1,6 +1,6 @@
-// What a margin is, and why the ones that are measured are right.
+// What a setback is, and why the ones that are measured are right.
 
-part of margins
+part of setbacks
 
 // How many layers of empty cells of level 0 a cube of an even level has at one face. The lemmas
 // `no_cell_is_nearer` and `some_cell_is_at_the_gap` show that this is what it works out.
@@ -62,13 +62,13 @@ spec fn rounded(cells: Int, level: Int) -> Int {
   (cells >> unit_of(level)) << unit_of(level)
 }
 
-pub spec fn margin(tree: Tree, node: Int, face: Int) -> Int {
+pub spec fn setback(tree: Tree, node: Int, face: Int) -> Int {
   opaque
   gap(tree, tree.cube_of(node), face) >> unit_of(tree.cube_of(node).level)
 }
 
-spec fn margin_at(tree: Tree, first: Int, at: Int) -> Int {
-  margin(tree, first + at / face_count, at % face_count)
+spec fn setback_at(tree: Tree, first: Int, at: Int) -> Int {
+  setback(tree, first + at / face_count, at % face_count)
 }
 
 // Whether this many bytes are for some of a level's nodes, from `first` on.
@@ -187,7 +187,7 @@ pub proof fn some_cell_is_at_the_gap(tree: Tree, cube: Cube, face: Int) {
   }
 }
 
-pub proof fn reads_margin(layer: Layer, tree: Tree, level: Int, node: Int, face: Int) {
+pub proof fn reads_setback(layer: Layer, tree: Tree, level: Int, node: Int, face: Int) {
   require layer.is_for(tree, level), tree.is_on(node, level), 0 <= face < face_count
 
   spec at = face_count * (node - layer.first_node)
@@ -212,11 +212,11 @@ proof fn nearest_brick_is_occupied(tree: Tree, node: Int, level: Int, brick: u64
   trees.finds_inner_node(tree, node, level, brick, nearest_path(tree, cube, face))
 }
 
-// The cell of a brick that decides its margin.
+// The cell of a brick that decides its setback.
 spec fn outermost(brick: u64, face: Int) -> Int {
   require 0 <= face < face_count
 
-  masks.first_set_bit(brick & slabs[face][margin_of(brick, face)])
+  masks.first_set_bit(brick & slabs[face][setback_of(brick, face)])
 }
 
 proof fn slabs_find_the_least_inset(brick: u64, face: Int, path: Int) {
@@ -224,8 +224,8 @@ proof fn slabs_find_the_least_inset(brick: u64, face: Int, path: Int) {
 
   spec found = outermost(brick, face)
 
-  claim margin_of(brick, face) <= insets[face][path]
-  claim has_bit(brick, found) and insets[face][found] <= margin_of(brick, face)
+  claim setback_of(brick, face) <= insets[face][path]
+  claim has_bit(brick, found) and insets[face][found] <= setback_of(brick, face)
 
   prove insets[face][path] <= 3
   prove every inset in 0..4 {
@@ -235,8 +235,8 @@ proof fn slabs_find_the_least_inset(brick: u64, face: Int, path: Int) {
   }
 
   // Without this step, a program that imports the package can't show that there's a cell to find.
-  prove brick & slabs[face][margin_of(brick, face)] != 0
-  slab_has_its_layers(face, margin_of(brick, face), found)
+  prove brick & slabs[face][setback_of(brick, face)] != 0
+  slab_has_its_layers(face, setback_of(brick, face), found)
 }
 
 proof fn slab_has_its_layers(face: Int, inset: Int, path: Int) {
@@ -251,7 +251,7 @@ proof fn brick_shows_nearest_layer(tree: Tree, node: Int, level: Int, brick: u64
 
   spec cube = tree.cube_of(node)
 
-  claim margin_of(brick, face) == gap(tree, cube, face) / if level == 2 { 1 } else { 4 }
+  claim setback_of(brick, face) == gap(tree, cube, face) / if level == 2 { 1 } else { 4 }
 
   spec (best, found) = (nearest_path(tree, cube, face), outermost(brick, face))
   nearest_brick_is_occupied(tree, node, level, brick, face)
@@ -262,7 +262,7 @@ proof fn brick_shows_nearest_layer(tree: Tree, node: Int, level: Int, brick: u64
   insets_place_cells(cube, face, found)
 }
 
-// Whether the bricks before `next` have left the right margin in the layer that's nearest to a
+// Whether the bricks before `next` have left the right setback in the layer that's nearest to a
 // face.
 spec fn shows_gap(layers: Overlay, tree: Tree, cube: Cube, face: Int, next: Int) -> Bool {
   opaque
@@ -270,26 +270,26 @@ spec fn shows_gap(layers: Overlay, tree: Tree, cube: Cube, face: Int, next: Int)
   require 0 <= face < face_count
 
   whole = gap(tree, cube, face)
-  shown = margin_of(layer_at(layers, face, whole / 4 % 4), face)
+  shown = setback_of(layer_at(layers, face, whole / 4 % 4), face)
   shown >= whole % 4 and (shown == whole % 4 or nearest_path(tree, cube, face) >= next)
 }
 
-proof fn overlay_gives_margin(layers: Overlay, tree: Tree, node: Int, face: Int) {
+proof fn overlay_gives_setback(layers: Overlay, tree: Tree, node: Int, face: Int) {
   require tree.is_on(node, 4), 0 <= face < face_count
   require shows_gap(layers, tree, tree.cube_of(node), face, 64)
 
   spec inset = gap(tree, tree.cube_of(node), face) / 4
 
   claim inset < 4
-    and margin(tree, node, face) == 4 * inset + margin_of(layer_at(layers, face, inset), face)
+    and setback(tree, node, face) == 4 * inset + setback_of(layer_at(layers, face, inset), face)
 
   trees.node_has_a_cube(tree, node, 4)
 }
 
-proof fn overlaid_margin_is_the_least(a: u64, b: u64, face: Int) {
+proof fn overlaid_setback_is_the_least(a: u64, b: u64, face: Int) {
   require 0 <= face < face_count
 
-  claim margin_of(a | b, face) == min(margin_of(a, face), margin_of(b, face))
+  claim setback_of(a | b, face) == min(setback_of(a, face), setback_of(b, face))
 }
 
 proof fn adds_a_brick(
@@ -305,7 +305,7 @@ proof fn adds_a_brick(
   require 0 <= face < face_count, 0 <= path < 64, cube.level == 4, tree.has(cube.grandchild(path))
   require shows_gap(before, tree, cube, face, path),
     not (path < nearest_path(tree, cube, face) < next)
-  require margin_of(cells, face) == gap(tree, cube.grandchild(path), face)
+  require setback_of(cells, face) == gap(tree, cube.grandchild(path), face)
   require every axis in 0..3 {
     every k in 0..4 {
       after[axis][k]
@@ -319,12 +319,12 @@ proof fn adds_a_brick(
   spec old_layer = layer_at(before, face, inset)
   gap_is_least(tree, cube, face, path)
   insets_place_cells(cube, face, path)
-  overlaid_margin_is_the_least(old_layer, cells, face)
+  overlaid_setback_is_the_least(old_layer, cells, face)
   prove layer_at(after, face, inset)
     == if inset == inset_of(face, path) { old_layer | cells } else { old_layer }
 }
 
-proof fn margin_below_bounds_gap(
+proof fn setback_below_bounds_gap(
   tree: Tree,
   cube: Cube,
   level: Level,
@@ -344,12 +344,13 @@ proof fn margin_below_bounds_gap(
   gap_is_least(tree, cube, face, path)
 }
 
-proof fn rounds_to_margin(tree: Tree, node: Int, level: Level, face: Int, least: Int) {
+proof fn rounds_to_setback(tree: Tree, node: Int, level: Level, face: Int, least: Int) {
   spec whole = gap(tree, tree.cube_of(node), face)
 
   require tree.is_on(node, level), rounded(whole, level) <= least <= whole
 
-  claim least >> unit_of(level) == margin(tree, node, face) and 0 <= margin(tree, node, face) < 256
+  claim least >> unit_of(level) == setback(tree, node, face)
+    and 0 <= setback(tree, node, face) < 256
 
   trees.node_has_a_cube(tree, node, level)
 }

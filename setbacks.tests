@@ -4,9 +4,9 @@ import ./grid { Cell, Grid }
 import ./paths { path_to }
 import ./scans { Scan, random_scan, scan_of }
 
-fn check_margins(scan: Scan) {
+fn check_setbacks(scan: Scan) {
   cells = scan.points.filter_map(point => scan.grid.snap(point))
-  layers = Margins.measure(scan.nodes).layers
+  layers = Setbacks.measure(scan.nodes).layers
   expect layers.size == max(scan.grid.depth / 2 - 1, 0)
   for number, layer in layers {
     level = lowest_level + 2 * number
@@ -27,9 +27,9 @@ fn gap_to(cell: Cell, face: Int, side: Int) -> Int {
   if face < 3 { inset } else { side - 1 - inset }
 }
 
-test "a margin is the gap from a face to the nearest occupied cell" (seed: Int) {
+test "a setback is the gap from a face to the nearest occupied cell" (seed: Int) {
   var rng = random.new(seed)
-  check_margins(random_scan(edit rng))
+  check_setbacks(random_scan(edit rng))
 }
 
 test "so it is when a level is shared among the cores" {
@@ -38,5 +38,5 @@ test "so it is when a level is shared among the cores" {
     nodes_per_share + 300,
     _ => Point(rng.below(1024), rng.below(1024), rng.below(1024)),
   )
-  check_margins(scan_of(try Grid.of_parts(Point(0, 0, 0), 1, 10), points))
+  check_setbacks(scan_of(try Grid.of_parts(Point(0, 0, 0), 1, 10), points))
 }

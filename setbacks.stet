@@ -12,19 +12,19 @@ import ./grid { Level, max_depth }
 import ./nodes { Nodes }
 import ./trees { Tree }
 
-part proofs/margins
+part proofs/setbacks
 
 // Faces 0 to 2 are a cube's low faces along x, y and z, and faces 3 to 5 are its high ones.
 const face_count = 6
 
 pub const lowest_level = 4
 
-// A margin is a byte, so above this level it counts larger cells than the finest, rounded down.
+// A setback is a byte, so above this level it counts larger cells than the finest, rounded down.
 pub const highest_exact_level = 8
 
 pub inline fn unit_level(level: Int) -> Int { max(level - highest_exact_level, 0) }
 
-// Margins are left out if the lowest would be more than this part of the tree's size. That only
+// Setbacks are left out if the lowest would be more than this part of the tree's size. That only
 // happens when the points are too far apart to make surfaces.
 const largest_part = 4
 
@@ -35,12 +35,12 @@ const nodes_per_share = 2048
 // read.
 pub data Layer { first_node: Int = 0, bytes: List<u8> = [] }
 
-pub type Margins { pub readonly layers: List<Layer> }
+pub type Setbacks { pub readonly layers: List<Layer> }
 
-Margins is Equal
+Setbacks is Equal
 
-// Whether each layer has every one of its level's margins right.
-pub spec fn Margins.are_for(self, tree: Tree) -> Bool {
+// Whether each layer has every one of its level's setbacks right.
+pub spec fn Setbacks.are_for(self, tree: Tree) -> Bool {
   every number, layer in @layers { layer.is_for(tree, lowest_level + 2 * number) }
 }
 
@@ -50,22 +50,22 @@ pub spec fn Layer.is_for(self, tree: Tree, level: Int) -> Bool {
   level <= tree.depth
     and @first_node == tree.start(level)
     and @bytes.size == size + 2
-    and every at in 0..size { @bytes[at] == margin_at(tree, @first_node, at) }
+    and every at in 0..size { @bytes[at] == setback_at(tree, @first_node, at) }
 }
 
-pub fn Margins.of(nodes: Nodes) -> Margins {
+pub fn Setbacks.of(nodes: Nodes) -> Setbacks {
   claim never panics
   claim terminates
   claim result.are_for(nodes.tree())
 
   count = nodes.cell_counts.get(lowest_level) else 0
-  if count * face_count * largest_part > nodes.bytes().size { return Margins.empty() }
-  Margins.measure(nodes)
+  if count * face_count * largest_part > nodes.bytes().size { return Setbacks.empty() }
+  Setbacks.measure(nodes)
 }
 
-pub fn Margins.empty() -> Margins { Margins { layers: [] } }
+pub fn Setbacks.empty() -> Setbacks { Setbacks { layers: [] } }
 
-pub fn Margins.measure(nodes: Nodes) -> Margins {
+pub fn Setbacks.measure(nodes: Nodes) -> Setbacks {
   claim never panics
   claim terminates
   claim result.are_for(nodes.tree())
@@ -75,7 +75,7 @@ pub fn Margins.measure(nodes: Nodes) -> Margins {
     layers.push(Layer.measure(nodes, lowest_level + 2 * number, layers))
   }
 
-  Margins { layers }
+  Setbacks { layers }
 }
 
 fn Layer.measure(nodes: Nodes, level: Level, lower: [Layer]) -> Layer {
@@ -106,7 +106,7 @@ fn Layer.measure(nodes: Nodes, level: Level, lower: [Layer]) -> Layer {
   Layer { first_node, bytes }
 }
 
-// Returns a node's margins, with face 0 in the lowest byte. The top two bytes mean nothing.
+// Returns a node's setbacks, with face 0 in the lowest byte. The top two bytes mean nothing.
 pub inline fn Layer.at(self, node: Int) -> u64 {
   @bytes.load_le64(face_count * (node - @first_node))
 }
@@ -140,7 +140,7 @@ fn all_slabs() -> [[u64; 4]; face_count] {
 }
 
 // How many layers of empty cells a brick has at one face. It can't be empty.
-inline fn margin_of(brick: u64, face: Int) -> Int {
+inline fn setback_of(brick: u64, face: Int) -> Int {
   claim 0 <= result <= 3
 
   Int(brick & slabs[face][0] == 0)
@@ -155,7 +155,7 @@ simd fn measure_lowest(nodes: Nodes, first: Int, edit bytes: [u8]) {
 
   claim never panics
   claim terminates
-  claim every at in 0..bytes.size { bytes[at] == margin_at(tree, first, at) }
+  claim every at in 0..bytes.size { bytes[at] == setback_at(tree, first, at) }
 
   proof trees.has_a_byte(tree, first, 4)
   var child = nodes.first_child(first)
@@ -166,7 +166,7 @@ simd fn measure_lowest(nodes: Nodes, first: Int, edit bytes: [u8]) {
   for number in 0..bytes.size / face_count {
     invariant child == tree.first_child(first + number)
     invariant brick == tree.first_child(child) and leaf == tree.first_child(brick)
-    invariant every at in 0..face_count * number { bytes[at] == margin_at(tree, first, at) }
+    invariant every at in 0..face_count * number { bytes[at] == setback_at(tree, first, at) }
 
     node = first + number
     proof trees.has_a_byte(tree, node, 4)
@@ -177,14 +177,14 @@ simd fn measure_lowest(nodes: Nodes, first: Int, edit bytes: [u8]) {
     proof bits.counts_ones_of_byte(tree.byte(node))
     for face in 0..face_count {
       invariant every at in 0..face_count * number + face {
-        bytes[at] == margin_at(tree, first, at)
+        bytes[at] == setback_at(tree, first, at)
       }
 
       proof brick_shows_nearest_layer(tree, node, 4, occupied, face)
-      proof overlay_gives_margin(layers, tree, node, face)
-      inset = margin_of(occupied, face)
+      proof overlay_gives_setback(layers, tree, node, face)
+      inset = setback_of(occupied, face)
       bytes[face_count * number + face] =
-        u8(4 * inset + margin_of(layer_at(layers, face, inset), face))
+        u8(4 * inset + setback_of(layer_at(layers, face, inset), face))
     }
   }
 }
@@ -262,22 +262,22 @@ simd fn measure_from_below(nodes: Nodes, below: Layer, level: Level, first: Int,
 
   claim never panics
   claim terminates
-  claim every at in 0..bytes.size { bytes[at] == margin_at(tree, first, at) }
+  claim every at in 0..bytes.size { bytes[at] == setback_at(tree, first, at) }
 
   for number in 0..bytes.size / face_count {
     least = least_gaps(nodes, below, level, first + number)
     for face in 0..face_count {
       invariant every at in 0..face_count * number + face {
-        bytes[at] == margin_at(tree, first, at)
+        bytes[at] == setback_at(tree, first, at)
       }
 
-      proof rounds_to_margin(tree, first + number, level, face, least[face])
+      proof rounds_to_setback(tree, first + number, level, face, least[face])
       bytes[face_count * number + face] = u8(least[face] >> unit_level(level))
     }
   }
 }
 
-// Returns a node's gaps in cells of level 0, as nearly as the margins below it can tell them.
+// Returns a node's gaps in cells of level 0, as nearly as the setbacks below it can tell them.
 inline fn least_gaps(nodes: Nodes, below: Layer, level: Level, node: Int) -> [Int; face_count] {
   spec tree = nodes.tree()
   spec cube = tree.cube_of(node)
@@ -317,14 +317,14 @@ inline fn least_gaps(nodes: Nodes, below: Layer, level: Level, node: Int) -> [In
     path = masks.first_set_bit(rest)
     rest = masks.clear_first_set_bit(rest)
     proof trees.finds_inner_node(tree, node, level, occupied, path)
-    proof reads_margin(below, tree, level - 2, grandchild, 0)
+    proof reads_setback(below, tree, level - 2, grandchild, 0)
     word = below.at(grandchild)
     inner = word.le_bytes()
     prove every face in 0..face_count { inner[face] == byte_of(word, face) }
     prove every face in 0..face_count {
       inner[face] == gap(tree, cube.grandchild(path), face) >> unit_of(level - 2)
     } by {
-      reads_margin(below, tree, level - 2, grandchild, face)
+      reads_setback(below, tree, level - 2, grandchild, face)
     }
 
     prove every face in 0..face_count {
@@ -332,7 +332,7 @@ inline fn least_gaps(nodes: Nodes, below: Layer, level: Level, node: Int) -> [In
       rounded(gap(tree, cube, face), level) <= through
         and (path != nearest_path(tree, cube, face) or through <= gap(tree, cube, face))
     } by {
-      margin_below_bounds_gap(tree, cube, level, face, path, inner[face])
+      setback_below_bounds_gap(tree, cube, level, face, path, inner[face])
     }
 
     grandchild += 1
@@ -344,8 +344,8 @@ inline fn least_gaps(nodes: Nodes, below: Layer, level: Level, node: Int) -> [In
   least
 }
 
-inline fn gap_through(path: Int, inner_margin: u8, level: Level, face: Int) -> Int {
-  (Int(insets[face][path]) << (level - 2)) + (Int(inner_margin) << unit_level(level - 2))
+inline fn gap_through(path: Int, inner_setback: u8, level: Level, face: Int) -> Int {
+  (Int(insets[face][path]) << (level - 2)) + (Int(inner_setback) << unit_level(level - 2))
 }
 
-pub fn Margins.memory_size(self) -> Size { @layers.sum(layer => layer.bytes.size) }
+pub fn Setbacks.memory_size(self) -> Size { @layers.sum(layer => layer.bytes.size) }
