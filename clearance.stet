@@ -1,8 +1,8 @@
-// The quick way to tell whether a block of the grid holds any occupied cell.
+// The quick way to tell whether a range of the grid holds any occupied cell.
 //
-// It goes down the tree two levels at a time, and only opens the nodes that a face of the block may
+// It goes down the tree two levels at a time, and only opens the nodes that a face of the range may
 // cut through. Each of those carries a bit for each such face, so it needs no coordinates. An
-// occupied node that no face cuts is inside the block, and ends the search. Nodes are opened a
+// occupied node that no face cuts is inside the range, and ends the search. Nodes are opened a
 // batch at a time, so that the processor waits for all of their bytes at once.
 
 import masks { bitmask_x16, bitmask_x64 }
@@ -19,13 +19,13 @@ import ./trees { Tree }
 
 part proofs/clearance
 
-// For each face of a cube, as setbacks.stet numbers them, the last cell of level 0 that the block
+// For each face of a cube, as setbacks.stet numbers them, the last cell of level 0 that the range
 // reaches going away from that face. From a high face, cells are counted downward. So all six are
-// alike: modulo a cube's side, it's how far the block reaches into a cube that it ends in. The
+// alike: modulo a cube's side, it's how far the range reaches into a cube that it ends in. The
 // other lanes fill a vector.
 type Reaches = [u32; 16]
 
-// A node, and below it a byte with bit n set if the block's reach n ends in that node.
+// A node, and below it a byte with bit n set if the range's reach n ends in that node.
 type Entry = Int
 
 type NodeLevel = Int where 2 <= it <= max_depth + 1
@@ -62,7 +62,7 @@ internal simd fn is_clear(
     return true
   }
 
-  proof root_is_in_the_block(tree, range, nodes.depth)
+  proof root_is_in_the_range(tree, range, nodes.depth)
   if level == nodes.depth { return false }
 
   // The search keeps to even levels, and the top node is a level above the grid.
@@ -73,7 +73,7 @@ internal simd fn is_clear(
   are_clear(nodes, setbacks, reaches, level, nodes.depth.round_up(2), [first * 256 + 63])
 }
 
-// The block is made up to whole cells of the level.
+// The range is made up to whole cells of the level.
 inline fn reaches_of(range: CellRange, level: Level) -> Reaches {
   claim are_reaches_of(result, range, level)
 
@@ -163,7 +163,7 @@ simd fn are_clear(
       uncut = without(faces.cut, entry)
       inside = occupied & uncut
       if inside != 0 {
-        proof uncut_cell_blocks(search, entry, level, faces, uncut, occupied)
+        proof uncut_cell_obstructs(search, entry, level, faces, uncut, occupied)
         return false
       }
 
@@ -208,7 +208,7 @@ simd fn are_clear(
         size = 0
       }
 
-      proof only_overlapping_cells_block(search, entry, level, faces, reached, occupied)
+      proof only_overlapping_cells_obstruct(search, entry, level, faces, reached, occupied)
     }
 
     if size == 0 { return true }
@@ -216,8 +216,8 @@ simd fn are_clear(
   }
 }
 
-// Drops a batch's nodes whose setbacks keep them out of the block, and returns how many are left.
-// It returns none if a setback shows that a cell is in the block.
+// Drops a batch's nodes whose setbacks keep them out of the range, and returns how many are left.
+// It returns none if a setback shows that a cell is in the range.
 inline fn keep_close(
   _nodes: Nodes,
   layer: Layer,
@@ -269,7 +269,7 @@ inline fn keep_close(
     seen |= u64(Int(is_kept)) << (entry & 63)
   }
 
-  // If just one face cuts a node, the cell that's nearest to that face is in the block.
+  // If just one face cuts a node, the cell that's nearest to that face is in the range.
   if seen & single_faces != 0 and level <= highest_exact_level { none } else { kept }
 }
 

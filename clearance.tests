@@ -17,7 +17,7 @@ fn checked(scan: Scan, setbacks: [Setbacks], box: Cuboid, level: Level) -> Bool 
 
 fn both_setbacks(scan: Scan) -> [Setbacks; 2] { [Setbacks.empty(), Setbacks.measure(scan.nodes)] }
 
-test "a block is clear just when the plain way finds nothing in it" (seed: Int) {
+test "a range is clear just when the plain way finds nothing in it" (seed: Int) {
   var rng = random.new(seed)
   scan = random_scan(edit rng)
   setbacks = both_setbacks(scan)
@@ -40,7 +40,7 @@ test "a block is clear just when the plain way finds nothing in it" (seed: Int) 
   }
 }
 
-test "so it is for wide blocks just above a bumpy floor, and just below it" {
+test "so it is for wide ranges just above a bumpy floor, and just below it" {
   var rng = random.new(1), clear = 0
   scan = floor_scan(edit rng)
   setbacks = both_setbacks(scan)
@@ -54,7 +54,7 @@ test "so it is for wide blocks just above a bumpy floor, and just below it" {
   expect 60 < clear < 240
 }
 
-test "a setback that's been rounded isn't taken to show a cell in the block" {
+test "a setback that's been rounded isn't taken to show a cell in the range" {
   grid = try Grid.of_parts(Point(0, 0, 0), 1, 12)
   scan = scan_of(grid, [Point(1500, 1500, 1501)])
   setbacks = both_setbacks(scan)

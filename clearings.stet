@@ -17,7 +17,7 @@ pub const lone: u8 = 1
 pub data Clearing { ends: [[u8; 2]; 3] }
 
 // The cells from `low` up to just before `high`.
-data Span { low: [Int; 3], high: [Int; 3] }
+data MapBox { low: [Int; 3], high: [Int; 3] }
 
 // Gives lone cells to clearings, until there are no more of either, and returns the clearings. The
 // first two only stand in for `occupied` and `lone`, and reach nowhere.
@@ -50,12 +50,12 @@ internal fn mark_out(edit cells: [u8], size: Triple) -> List<Clearing> {
           proof unfold map.index_of(Spot { x, y, z })
           if cells[x + counts[0] * (y + counts[1] * z)] != lone { continue }
           index = u8.of(found.size) else return found
-          seed = Span { low: [x, y, z], high: [x + 1, y + 1, z + 1] }
-          span = totals.grown(seed, proof_only(old cells))
+          seed = MapBox { low: [x, y, z], high: [x + 1, y + 1, z + 1] }
+          box = totals.grown(seed, proof_only(old cells))
           spec (earlier_cells, earlier) = (cells, found)
-          claim_lone_cells(edit cells, counts, span, index)
-          found.push(clearing_of(span, counts))
-          proof adds_a_clearing(map, old cells, earlier_cells, earlier, span, cells, found)
+          claim_lone_cells(edit cells, counts, box, index)
+          found.push(clearing_of(box, counts))
+          proof adds_a_clearing(map, old cells, earlier_cells, earlier, box, cells, found)
         }
       }
     }
@@ -64,32 +64,32 @@ internal fn mark_out(edit cells: [u8], size: Triple) -> List<Clearing> {
   found
 }
 
-fn clearing_of(span: Span, counts: [Int; 3]) -> Clearing {
-  claim result.is_for(span, Spot.of(counts))
+fn clearing_of(box: MapBox, counts: [Int; 3]) -> Clearing {
+  claim result.is_for(box, Spot.of(counts))
 
   var ends = [[u8(0); 2]; 3]
   for axis in 0..3 {
-    ends[axis] = [u8(span.high[axis]), u8(counts[axis] - span.low[axis])]
+    ends[axis] = [u8(box.high[axis]), u8(counts[axis] - box.low[axis])]
   }
 
   Clearing { ends }
 }
 
-simd fn claim_lone_cells(edit cells: [u8], counts: [Int; 3], span: Span, index: u8) {
+simd fn claim_lone_cells(edit cells: [u8], counts: [Int; 3], box: MapBox, index: u8) {
   spec map = Spot.of(counts)
 
-  proved require map.is_map_of(cells), span.is_in(map)
+  proved require map.is_map_of(cells), box.is_in(map)
 
   claim never panics
-  claim span.has_claimed(map, old cells, cells, index, Spot { x: 0, y: 0, z: span.high[2] })
+  claim box.has_claimed(map, old cells, cells, index, Spot { x: 0, y: 0, z: box.high[2] })
 
-  for z in span.low[2]..span.high[2] {
-    for y in span.low[1]..span.high[1] {
-      invariant span.has_claimed(map, old cells, cells, index, Spot { x: 0, y, z })
+  for z in box.low[2]..box.high[2] {
+    for y in box.low[1]..box.high[1] {
+      invariant box.has_claimed(map, old cells, cells, index, Spot { x: 0, y, z })
 
       row = counts[0] * (y + counts[1] * z)
       proof finds_row(map, y, z)
-      claim_lone_run(edit cells, row + span.low[0], row + span.high[0], index)
+      claim_lone_run(edit cells, row + box.low[0], row + box.high[0], index)
     }
   }
 }
@@ -137,38 +137,38 @@ fn Totals.of(cells: [u8], counts: [Int; 3]) -> Totals {
   Totals { counts, below }
 }
 
-fn Totals.is_empty(self, span: Span, cells: ProofOnly<List<u8>>) -> Bool {
-  proved require @are_for(cells), span.is_in(Spot.of(@counts))
+fn Totals.is_empty(self, box: MapBox, cells: ProofOnly<List<u8>>) -> Bool {
+  proved require @are_for(cells), box.is_in(Spot.of(@counts))
 
   claim never panics
-  claim if result { span.is_empty(cells, Spot.of(@counts)) }
+  claim if result { box.is_empty(cells, Spot.of(@counts)) }
 
-  proof totals_show_any_cell(cells, Spot.of(@counts), span)
-  (low, high) = (span.low, span.high)
-  @in_slab(span, high[1], high[2], cells)
-      - @in_slab(span, low[1], high[2], cells)
-      - @in_slab(span, high[1], low[2], cells)
-      + @in_slab(span, low[1], low[2], cells)
+  proof totals_show_any_cell(cells, Spot.of(@counts), box)
+  (low, high) = (box.low, box.high)
+  @in_slab(box, high[1], high[2], cells)
+      - @in_slab(box, low[1], high[2], cells)
+      - @in_slab(box, high[1], low[2], cells)
+      + @in_slab(box, low[1], low[2], cells)
     == 0
 }
 
-// How many occupied cells are within a span along x, and below a corner along y and z.
-inline fn Totals.in_slab(self, span: Span, y: Int, z: Int, cells: ProofOnly<List<u8>>) -> Int {
+// How many occupied cells are within a box along x, and below a corner along y and z.
+inline fn Totals.in_slab(self, box: MapBox, y: Int, z: Int, cells: ProofOnly<List<u8>>) -> Int {
   spec map = Spot.of(@counts)
 
-  proved require @are_for(cells), span.is_in(map), 0 <= y <= map.y, 0 <= z <= map.z
+  proved require @are_for(cells), box.is_in(map), 0 <= y <= map.y, 0 <= z <= map.z
 
   claim never panics
-  claim result == total_in_slab(cells, map, span, y, z) and result.abs() <= 1 << 32
+  claim result == total_in_slab(cells, map, box, y, z) and result.abs() <= 1 << 32
 
-  proof reads_total(self, cells, Spot { x: span.high[0], y, z })
-  proof reads_total(self, cells, Spot { x: span.low[0], y, z })
+  proof reads_total(self, cells, Spot { x: box.high[0], y, z })
+  proof reads_total(self, cells, Spot { x: box.low[0], y, z })
   row = (@counts[0] + 1) * (y + (@counts[1] + 1) * z)
-  Int(@below[row + span.high[0]]) - @below[row + span.low[0]]
+  Int(@below[row + box.high[0]]) - @below[row + box.low[0]]
 }
 
-// Moves each face of an empty span outward in turn, until none can go further.
-fn Totals.grown(self, seed: Span, cells: ProofOnly<List<u8>>) -> Span {
+// Moves each face of an empty box outward in turn, until none can go further.
+fn Totals.grown(self, seed: MapBox, cells: ProofOnly<List<u8>>) -> MapBox {
   spec map = Spot.of(@counts)
 
   proved require @are_for(cells), seed.is_in(map), seed.is_empty(cells, map)
@@ -177,28 +177,28 @@ fn Totals.grown(self, seed: Span, cells: ProofOnly<List<u8>>) -> Span {
   claim terminates
   claim result.is_in(map) and result.is_empty(cells, map) and result.holds(Spot.of(seed.low))
 
-  var span = copy seed, is_free = [true; 6]
+  var box = copy seed, is_free = [true; 6]
   while is_free.has(true) {
-    invariant span.is_in(map) and span.is_empty(cells, map) and span.holds(Spot.of(seed.low))
-    decreases moves_left(span, is_free)
+    invariant box.is_in(map) and box.is_empty(cells, map) and box.holds(Spot.of(seed.low))
+    decreases moves_left(box, is_free)
 
-    spec (moves, was_free) = (moves_left(span, is_free), is_free)
+    spec (moves, was_free) = (moves_left(box, is_free), is_free)
     for face in 0..6 {
-      invariant moves_left(span, is_free) <= moves
-      invariant moves_left(span, is_free) < moves
+      invariant moves_left(box, is_free) <= moves
+      invariant moves_left(box, is_free) < moves
         or (is_free == was_free and every done in 0..face { not was_free[done] })
 
       if not is_free[face] { continue }
-      wider = span.widened(face, @counts)
-      if wider != span and @is_empty(wider, cells) { span = wider } else { is_free[face] = false }
+      wider = box.widened(face, @counts)
+      if wider != box and @is_empty(wider, cells) { box = wider } else { is_free[face] = false }
     }
   }
 
-  span
+  box
 }
 
 // Moves one face outward by a cell, unless it's at the side of the map.
-inline fn Span.widened(self, face: Int, counts: [Int; 3]) -> Span {
+inline fn MapBox.widened(self, face: Int, counts: [Int; 3]) -> MapBox {
   proved require 0 <= face < 6, @is_in(Spot.of(counts))
 
   claim never panics

@@ -28,9 +28,9 @@ pub data CellRange { low: Cell, high: Cell }
 
 // Whether a cell of some level holds any cell of the range.
 pub spec fn CellRange.overlaps(self, cell: Cell, level: Int) -> Bool {
-  spans_overlap(@low.x, @high.x, cell.x, level)
-    and spans_overlap(@low.y, @high.y, cell.y, level)
-    and spans_overlap(@low.z, @high.z, cell.z, level)
+  intervals_overlap(@low.x, @high.x, cell.x, level)
+    and intervals_overlap(@low.y, @high.y, cell.y, level)
+    and intervals_overlap(@low.z, @high.z, cell.z, level)
 }
 
 // The range's last cell going away from one of the six faces, counted as `Cube.away_from` does.
@@ -50,7 +50,7 @@ pub spec fn CellRange.is_within(self, depth: Depth) -> Bool {
     and @low.z <= @high.z < 1 << depth
 }
 
-spec fn spans_overlap(low: Int, high: Int, index: Int, level: Int) -> Bool {
+spec fn intervals_overlap(low: Int, high: Int, index: Int, level: Int) -> Bool {
   index << level <= high and low < (index + 1) << level
 }
 

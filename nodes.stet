@@ -21,9 +21,9 @@ pub const top = 0
 // The node for the whole grid, unless the tree is empty.
 pub const root = 1
 
-// This is the most for which a count within a block fits in a u16.
-const block_bits = 10
-const words_per_block = 1 << block_bits
+// Bits are counted by segments, which are the longest runs of words whose counts fit in a u16.
+const segment_bits = 10
+const words_per_segment = 1 << segment_bits
 
 // There's a milestone for every 128 nodes.
 const stretch_bits = 7
@@ -38,9 +38,9 @@ pub type Nodes {
   pub readonly depth: Depth,
   // How many cells are occupied at each level.
   pub readonly cell_counts: List<Size>,
-  // How many bits are set before each block, and before each word from the start of its block. The
-  // lowest nodes, which are most of a tree, have no children to find, and so have no entries.
-  bits_before_block: List<Size>,
+  // How many bits are set before each segment, and before each word from the start of its segment.
+  // The lowest nodes, which are most of a tree, have no children to find, and so have no entries.
+  bits_before_segment: List<Size>,
   bits_before_word: List<u16>,
   // The same counts again, but few enough to stay in the cache. They only guide prefetching, so it
   // does no harm if they wrap.
@@ -50,7 +50,7 @@ pub type Nodes {
   claim @tree().is_whole()
   claim counts_cells(@cell_counts, @tree())
   claim @bits_before_word.size == (@tree().start(1) + 7) / 8
-  claim counts_bits(@bits_before_block, @bits_before_word, @padded)
+  claim counts_bits(@bits_before_segment, @bits_before_word, @padded)
 
 // The bytes, without the padding or anything that was worked out from them.
 pub spec fn Nodes.tree(self) -> Tree {
@@ -88,23 +88,25 @@ pub fn Nodes.of_bytes(take bytes: List<u8>, depth: Depth) -> Nodes? {
   if end != bytes.size { return none }
   bytes.grow_by(padding, 0)
 
-  var bits_before_block = List<Size>(), bits_before_word = List<u16>()
+  var bits_before_segment = List<Size>(), bits_before_word = List<u16>()
   bits_before_word.reserve_exact(start.ceil_div(8))
   var milestones = List<u32>()
   milestones.reserve_exact((start >> stretch_bits) + 2)
-  var total = 0, block_total = 0
+  var total = 0, segment_total = 0
   for word in 0..start.ceil_div(8) {
-    invariant 0 <= total - block_total <= 64 * ((word + words_per_block - 1) % words_per_block + 1)
+    invariant 0
+      <= total - segment_total
+      <= 64 * ((word + words_per_segment - 1) % words_per_segment + 1)
     invariant total == ones_before(bytes, 8 * word) and bits_before_word.size == word
-    invariant word == 0 or bits_before_block.last() == block_total
+    invariant word == 0 or bits_before_segment.last() == segment_total
 
-    if word % words_per_block == 0 {
-      bits_before_block.push(total)
-      block_total = total
+    if word % words_per_segment == 0 {
+      bits_before_segment.push(total)
+      segment_total = total
     }
 
     if word % (1 << (stretch_bits - 3)) == 0 { milestones.push(u32.wrap(total)) }
-    bits_before_word.push(u16(total - block_total))
+    bits_before_word.push(u16(total - segment_total))
     proof counts_a_word(bytes, word * 8)
     total += bytes.load_le64(word * 8).count_ones()
   }
@@ -115,7 +117,7 @@ pub fn Nodes.of_bytes(take bytes: List<u8>, depth: Depth) -> Nodes? {
     size: end,
     depth,
     cell_counts,
-    bits_before_block,
+    bits_before_segment,
     bits_before_word,
     milestones,
   }
@@ -152,7 +154,7 @@ pub fn Nodes.bytes(self) -> [u8] {
 // The memory that the bytes and their counts take.
 pub fn Nodes.memory_size(self) -> Size {
   @padded.size
-    + 8 * (@cell_counts.size + @bits_before_block.size)
+    + 8 * (@cell_counts.size + @bits_before_segment.size)
     + 2 * @bits_before_word.size
     + 4 * @milestones.size
 }
@@ -189,7 +191,10 @@ pub inline fn Nodes.child(self, node: Size, octant: Octant) -> Size {
   proof counts_up_to(self, node, octant)
   word = node / 8
   earlier = @padded.load_le64(word * 8) & ((u64(1) << (node % 8 * 8 + octant)) - 1)
-  1 + @bits_before_block[word / words_per_block] + @bits_before_word[word] + earlier.count_ones()
+  1
+    + @bits_before_segment[word / words_per_segment]
+    + @bits_before_word[word]
+    + earlier.count_ones()
 }
 
 // Returns the node for a node's first occupied octant. The others follow it.
@@ -199,7 +204,7 @@ pub inline fn Nodes.first_child(self, node: Int) -> Int {
   proof counts_up_to(self, node, 0)
   word = node >> 3
   earlier = @padded.load_le64(word * 8) & ((u64(1) << ((node & 7) * 8)) - 1)
-  1 + @bits_before_word[word] + earlier.count_ones() + @bits_before_block[word >> block_bits]
+  1 + @bits_before_word[word] + earlier.count_ones() + @bits_before_segment[word >> segment_bits]
 }
 
 // Returns which of the 4 by 4 by 4 cells two levels below a node are occupied. Bit n is for the one

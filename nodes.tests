@@ -29,7 +29,7 @@ test "bytes that aren't exactly one tree are refused" {
   expect Nodes.of_bytes([2, 1, 1], 2) is none     // The root is outside the grid.
 }
 
-test "children are found across several blocks, even when every bit is set" {
+test "children are found across several segments, even when every bit is set" {
   is_solid = each(true, false)
   var rng = random.new(1), bytes: List<u8> = [1], level_size = 1, last_start = 0
   for _ in 0..7 {
@@ -41,7 +41,7 @@ test "children are found across several blocks, even when every bit is set" {
     level_size = bytes[last_start..].sum(byte => byte.count_ones())
   }
 
-  expect last_start > 8 * words_per_block
+  expect last_start > 8 * words_per_segment
   nodes = try Nodes.of_bytes(bytes, 7)
   var next_child = 1
   for node in 0..last_start {

@@ -1,4 +1,4 @@
-// Finds the occupied cells in a block of the grid. It only opens nodes that overlap the block.
+// Finds the occupied cells in a range of the grid. It only opens nodes that overlap the range.
 // This is the plain way. clearance.stet is quicker at telling whether there are any.
 
 import ./bits

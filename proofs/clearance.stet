@@ -11,7 +11,7 @@ spec fn reach(reaches: Reaches, face: Int) -> Int {
   if face < 3 { Int(reaches[face]) } else { Int(reaches[face]) - (1 << 32) }
 }
 
-// How many cubes past this one the block reaches. It's 0 if the block ends in this one.
+// How many cubes past this one the range reaches. It's 0 if the range ends in this one.
 spec fn slack(reaches: Reaches, cube: Cube, face: Int) -> Int {
   opaque
 
@@ -46,14 +46,14 @@ spec fn Search.is_blocked(self) -> Bool {
   any cell: Cube { @is_obstacle(cell) }
 }
 
-spec fn Search.blocks(self, cube: Cube) -> Bool {
+spec fn Search.has_obstacle_in(self, cube: Cube) -> Bool {
   opaque
   any cell: Cube { @is_obstacle(cell) and cube.holds(cell) }
 }
 
 spec fn Search.cube_of(self, entry: Int) -> Cube { @tree.cube_of(entry >> 8) }
 
-// Whether an entry's node is on a level and meets the block, and it has the right faces.
+// Whether an entry's node is on a level and meets the range, and it has the right faces.
 spec fn Search.is_on(self, entry: Int, level: Int) -> Bool {
   opaque
   @tree.is_on(entry >> 8, level) and has_faces(@reaches, @cube_of(entry), u8(entry & 255))
@@ -76,13 +76,15 @@ spec fn Search.are_on(self, entries: [Entry], from: Int, to: Int, level: Int) ->
 }
 
 spec fn Search.are_clear(self, entries: [Entry], from: Int, to: Int) -> Bool {
-  0 <= from and to <= entries.size and every i in from..to { not @blocks(@cube_of(entries[i])) }
+  0 <= from
+    and to <= entries.size
+    and every i in from..to { not @has_obstacle_in(@cube_of(entries[i])) }
 }
 
 // Whether the cells that a loop has taken from an entry's brick so far are all clear.
 spec fn Search.are_taken_clear(self, entry: Int, cells: u64, rest: u64) -> Bool {
   every path in 0..masks.first_set_bit(rest) {
-    not (has_bit(cells, path) and @blocks(@cube_of(entry).grandchild(path)))
+    not (has_bit(cells, path) and @has_obstacle_in(@cube_of(entry).grandchild(path)))
   }
 }
 
@@ -209,7 +211,7 @@ spec fn is_inside(reaches: Reaches, cube: Cube) -> Bool {
     or every face in 0..6 { slack(reaches, cube, face) > 0 }
 }
 
-proof fn inside_cube_blocks(search: Search, cube: Cube) {
+proof fn inside_cube_obstructs(search: Search, cube: Cube) {
   require search.tree.is_whole(), search.tree.has(cube), 0 <= cube.level <= search.tree.depth
   require is_inside(search.reaches, cube)
 
@@ -219,7 +221,7 @@ proof fn inside_cube_blocks(search: Search, cube: Cube) {
   ancestors_meet(search.reaches, search.tree.sample(cube, 0), cube.level)
 }
 
-proof fn uncut_cell_blocks(
+proof fn uncut_cell_obstructs(
   search: Search,
   entry: Entry,
   level: NodeLevel,
@@ -239,7 +241,7 @@ proof fn uncut_cell_blocks(
   trees.node_has_a_cube(search.tree, entry >> 8, level)
   trees.finds_inner_node(search.tree, entry >> 8, level, brick, path)
   faces_in_brick(search, entry, level, faces, path)
-  inside_cube_blocks(search, search.cube_of(entry).grandchild(path))
+  inside_cube_obstructs(search, search.cube_of(entry).grandchild(path))
 }
 
 proof fn picks_overlapping(
@@ -295,7 +297,7 @@ proof fn makes_an_inner_entry(
   prove entry & faces.cut[path] == faces.cut[path] & u8.wrap(entry) by bits
 }
 
-proof fn only_overlapping_cells_block(
+proof fn only_overlapping_cells_obstruct(
   search: Search,
   entry: Entry,
   level: NodeLevel,
@@ -310,7 +312,7 @@ proof fn only_overlapping_cells_block(
   spec cube = search.cube_of(entry)
   spec are_clear = search.are_taken_clear(entry, brick & reached, 0)
 
-  claim if are_clear { not search.blocks(cube) }
+  claim if are_clear { not search.has_obstacle_in(cube) }
 
   prove every cell: Cube {
     if search.is_obstacle(cell) and cube.holds(cell) { not are_clear }
@@ -319,7 +321,7 @@ proof fn only_overlapping_cells_block(
     cubes.is_in_brick(cell, level)
     trees.ancestors_are_occupied(search.tree, cell, level - 2)
     ancestors_meet(search.reaches, cell, level - 2)
-    prove search.blocks(cell.at_level(level - 2))
+    prove search.has_obstacle_in(cell.at_level(level - 2))
   }
 }
 
@@ -339,13 +341,17 @@ proof fn brick_decides(
 
   spec found = brick & reached
 
-  claim if found == 0 { not search.blocks(search.cube_of(entry)) } else { search.is_blocked() }
+  claim if found == 0 {
+    not search.has_obstacle_in(search.cube_of(entry))
+  } else {
+    search.is_blocked()
+  }
 
   if found == 0 {
-    only_overlapping_cells_block(search, entry, level, faces, reached, brick)
+    only_overlapping_cells_obstruct(search, entry, level, faces, reached, brick)
   } else {
     picks_overlapping(search, entry, level, faces, reached, brick, masks.first_set_bit(found))
-    inside_cube_blocks(search, search.cube_of(entry).grandchild(masks.first_set_bit(found)))
+    inside_cube_obstructs(search, search.cube_of(entry).grandchild(masks.first_set_bit(found)))
   }
 }
 
@@ -398,7 +404,7 @@ proof fn octants_decide(
   spec cube = search.cube_of(entry)
   spec found = solid[search.tree.byte(entry >> 8)] & reached
 
-  claim if found == 0 { not search.blocks(cube) } else { search.is_blocked() }
+  claim if found == 0 { not search.has_obstacle_in(cube) } else { search.is_blocked() }
 
   prove every cell: Cube {
     if search.is_obstacle(cell) and cube.holds(cell) { found != 0 }
@@ -413,7 +419,7 @@ proof fn octants_decide(
     spec inner = cube.grandchild(masks.first_set_bit(found))
     picks_in_octants(search, entry, level, faces, reached, masks.first_set_bit(found))
     parent_meets(search.reaches, inner)
-    inside_cube_blocks(search, inner.parent())
+    inside_cube_obstructs(search, inner.parent())
   }
 }
 
@@ -436,7 +442,7 @@ proof fn far_cube_is_clear(search: Search, cube: Cube, level: NodeLevel, face: I
   require (cube.away_from(face) << level) + gap(search.tree, cube, face)
     > reach(search.reaches, face)
 
-  claim not search.blocks(cube)
+  claim not search.has_obstacle_in(cube)
 
   prove every cell: Cube { not (search.is_obstacle(cell) and cube.holds(cell)) } by {
     no_cell_is_nearer(search.tree, cell, level, face)
@@ -444,7 +450,7 @@ proof fn far_cube_is_clear(search: Search, cube: Cube, level: NodeLevel, face: I
   }
 }
 
-proof fn near_cube_blocks(search: Search, cube: Cube, level: NodeLevel, face: Int) {
+proof fn near_cube_obstructs(search: Search, cube: Cube, level: NodeLevel, face: Int) {
   require search.tree.is_whole(), search.tree.has(cube)
   require cube.level == level, level <= search.tree.depth, level % 2 == 0, 0 <= face < 6
   require (cube.away_from(face) << level) + gap(search.tree, cube, face)
@@ -480,7 +486,7 @@ proof fn setbacks_decide(
   spec cube = search.cube_of(entry)
   spec is_kept = entry & 63 & beyond == 0
 
-  claim is_kept or not search.blocks(cube)
+  claim is_kept or not search.has_obstacle_in(cube)
   claim if (seen | (u64(Int(is_kept)) << (entry & 63))) & single_faces != 0
       and level <= highest_exact_level {
     seen & single_faces != 0 or search.is_blocked()
@@ -500,11 +506,11 @@ proof fn setbacks_decide(
     prove every other in 0..6 { has_bit(own, other) == (other == face) } by bits
     reads_setback(layer, search.tree, level, entry >> 8, face)
     compares_a_setback(search, cube, level, face)
-    near_cube_blocks(search, cube, level, face)
+    near_cube_obstructs(search, cube, level, face)
   }
 }
 
-proof fn root_is_in_the_block(tree: Tree, range: CellRange, depth: Int) {
+proof fn root_is_in_the_range(tree: Tree, range: CellRange, depth: Int) {
   require tree.is_whole(), tree.byte(0) != 0, 2 <= depth <= max_depth, tree.depth == depth
   require range.is_within(depth)
 
@@ -533,7 +539,7 @@ proof fn starts_at_the_top(
   spec (search, entry) = (Search { tree, reaches }, node * 256 + 63)
 
   claim search.is_on(entry, upper)
-  claim if search.is_blocked() { search.blocks(search.cube_of(entry)) }
+  claim if search.is_blocked() { search.has_obstacle_in(search.cube_of(entry)) }
 
   trees.cube_has_a_node(tree, Cube.first(upper))
   prove every face in 0..6 { slack(reaches, Cube.first(upper), face) == 0 } by {
@@ -564,7 +570,7 @@ proof fn obstacles_are_in_the_range(tree: Tree, reaches: Reaches, range: CellRan
   prove every cube: Cube {
     if cube.level == level and tree.has(cube) and range.meets(cube) { search.is_blocked() }
   } by {
-    inside_cube_blocks(search, cube)
+    inside_cube_obstructs(search, cube)
   }
 
   prove every cell: Cube {

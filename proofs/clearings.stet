@@ -78,36 +78,36 @@ pub spec fn Spot.is_marked_out(self, before: [u8], cells: [u8], found: [Clearing
     }
 }
 
-spec fn Clearing.is_for(self, span: Span, map: Spot) -> Bool {
+spec fn Clearing.is_for(self, box: MapBox, map: Spot) -> Bool {
   every axis in 0..3 {
-    @ends[axis][0] == span.high[axis] and @ends[axis][1] == map.along(axis) - span.low[axis]
+    @ends[axis][0] == box.high[axis] and @ends[axis][1] == map.along(axis) - box.low[axis]
   }
 }
 
-spec fn Span.holds(self, spot: Spot) -> Bool {
+spec fn MapBox.holds(self, spot: Spot) -> Bool {
   every axis in 0..3 { @low[axis] <= spot.along(axis) < @high[axis] }
 }
 
-spec fn Span.is_in(self, map: Spot) -> Bool {
+spec fn MapBox.is_in(self, map: Spot) -> Bool {
   every axis in 0..3 { 0 <= @low[axis] < @high[axis] <= map.along(axis) < 256 }
 }
 
-spec fn Span.is_empty(self, cells: [u8], map: Spot) -> Bool {
+spec fn MapBox.is_empty(self, cells: [u8], map: Spot) -> Bool {
   opaque
   every spot: Spot {
     if @holds(spot) { map.kind_at(cells, spot) != occupied }
   }
 }
 
-spec fn Span.girth(self) -> Int { @high[0] + @high[1] + @high[2] - @low[0] - @low[1] - @low[2] }
+spec fn MapBox.girth(self) -> Int { @high[0] + @high[1] + @high[2] - @low[0] - @low[1] - @low[2] }
 
-spec fn moves_left(span: Span, free: [Bool; 6]) -> Int {
+spec fn moves_left(box: MapBox, free: [Bool; 6]) -> Int {
   faces = Int(free[0]) + Int(free[1]) + Int(free[2]) + Int(free[3]) + Int(free[4]) + Int(free[5])
-  3 * 255 - span.girth() + faces
+  3 * 255 - box.girth() + faces
 }
 
-// Whether the span's lone cells that come before `next` have been given to a clearing.
-spec fn Span.has_claimed(
+// Whether the box's lone cells that come before `next` have been given to a clearing.
+spec fn MapBox.has_claimed(
   self,
   map: Spot,
   before: [u8],
@@ -147,18 +147,14 @@ proof fn adds_a_clearing(
   first: [u8],
   before: [u8],
   earlier: [Clearing],
-  span: Span,
+  box: MapBox,
   cells: [u8],
   found: [Clearing],
 ) {
-  require map.is_marked_out(first, before, earlier), span.is_in(map), span.is_empty(first, map)
+  require map.is_marked_out(first, before, earlier), box.is_in(map), box.is_empty(first, map)
   require earlier.size < 256, found.size == earlier.size + 1, found[..earlier.size] == earlier
-  require found[earlier.size].is_for(span, map)
-  require span.has_claimed(map, before, cells, u8(earlier.size), Spot {
-    x: 0,
-    y: 0,
-    z: span.high[2],
-  })
+  require found[earlier.size].is_for(box, map)
+  require box.has_claimed(map, before, cells, u8(earlier.size), Spot { x: 0, y: 0, z: box.high[2] })
 
   claim map.is_marked_out(first, cells, found)
 }
@@ -191,8 +187,8 @@ spec fn total_below(cells: [u8], map: Spot, x: Int, y: Int, z: Int) -> Int {
   total_below(cells, map, x, y, z - 1) + total_in_layer(cells, map, x, y, z - 1)
 }
 
-spec fn total_in_slab(cells: [u8], map: Spot, span: Span, y: Int, z: Int) -> Int {
-  total_below(cells, map, span.high[0], y, z) - total_below(cells, map, span.low[0], y, z)
+spec fn total_in_slab(cells: [u8], map: Spot, box: MapBox, y: Int, z: Int) -> Int {
+  total_below(cells, map, box.high[0], y, z) - total_below(cells, map, box.low[0], y, z)
 }
 
 spec fn Spot.corners(self) -> Spot { Spot { x: @x + 1, y: @y + 1, z: @z + 1 } }
@@ -261,55 +257,55 @@ proof fn row_counts_a_cell(cells: [u8], map: Spot, low: Int, high: Int, spot: Sp
   if low < high { row_counts_a_cell(cells, map, low, high - 1, spot) }
 }
 
-proof fn layer_counts_a_cell(cells: [u8], map: Spot, span: Span, y: Int, spot: Spot) {
-  require span.is_in(map), span.low[1] <= y
+proof fn layer_counts_a_cell(cells: [u8], map: Spot, box: MapBox, y: Int, spot: Spot) {
+  require box.is_in(map), box.low[1] <= y
   decreases y
 
-  spec (low, high, z) = (span.low[0], span.high[0], spot.z)
+  spec (low, high, z) = (box.low[0], box.high[0], spot.z)
 
   claim total_in_layer(cells, map, high, y, z)
       - total_in_layer(cells, map, low, y, z)
-      - total_in_layer(cells, map, high, span.low[1], z)
-      + total_in_layer(cells, map, low, span.low[1], z)
-    >= Int(span.holds(spot) and spot.y < y and map.kind_at(cells, spot) == occupied)
+      - total_in_layer(cells, map, high, box.low[1], z)
+      + total_in_layer(cells, map, low, box.low[1], z)
+    >= Int(box.holds(spot) and spot.y < y and map.kind_at(cells, spot) == occupied)
 
-  if span.low[1] < y {
-    layer_counts_a_cell(cells, map, span, y - 1, spot)
+  if box.low[1] < y {
+    layer_counts_a_cell(cells, map, box, y - 1, spot)
     row_counts_a_cell(cells, map, low, high, Spot { ..spot, y: y - 1 })
   }
 }
 
-proof fn box_counts_a_cell(cells: [u8], map: Spot, span: Span, z: Int, spot: Spot) {
-  require span.is_in(map), span.low[2] <= z
+proof fn box_counts_a_cell(cells: [u8], map: Spot, box: MapBox, z: Int, spot: Spot) {
+  require box.is_in(map), box.low[2] <= z
   decreases z
 
-  claim total_up_to(cells, map, span, z)
-    >= Int(span.holds(spot) and spot.z < z and map.kind_at(cells, spot) == occupied)
+  claim total_up_to(cells, map, box, z)
+    >= Int(box.holds(spot) and spot.z < z and map.kind_at(cells, spot) == occupied)
 
-  if span.low[2] < z {
-    box_counts_a_cell(cells, map, span, z - 1, spot)
-    layer_counts_a_cell(cells, map, span, span.high[1], Spot { ..spot, z: z - 1 })
+  if box.low[2] < z {
+    box_counts_a_cell(cells, map, box, z - 1, spot)
+    layer_counts_a_cell(cells, map, box, box.high[1], Spot { ..spot, z: z - 1 })
   }
 }
 
-// How many of a span's cells below a layer are occupied.
-spec fn total_up_to(cells: [u8], map: Spot, span: Span, z: Int) -> Int {
-  total_in_slab(cells, map, span, span.high[1], z)
-    - total_in_slab(cells, map, span, span.low[1], z)
-    - total_in_slab(cells, map, span, span.high[1], span.low[2])
-    + total_in_slab(cells, map, span, span.low[1], span.low[2])
+// How many of a box's cells below a layer are occupied.
+spec fn total_up_to(cells: [u8], map: Spot, box: MapBox, z: Int) -> Int {
+  total_in_slab(cells, map, box, box.high[1], z)
+    - total_in_slab(cells, map, box, box.low[1], z)
+    - total_in_slab(cells, map, box, box.high[1], box.low[2])
+    + total_in_slab(cells, map, box, box.low[1], box.low[2])
 }
 
-proof fn totals_show_any_cell(cells: [u8], map: Spot, span: Span) {
-  require span.is_in(map)
+proof fn totals_show_any_cell(cells: [u8], map: Spot, box: MapBox) {
+  require box.is_in(map)
 
-  claim if total_up_to(cells, map, span, span.high[2]) == 0 { span.is_empty(cells, map) }
+  claim if total_up_to(cells, map, box, box.high[2]) == 0 { box.is_empty(cells, map) }
 
   prove every spot: Spot {
-    if span.holds(spot) and map.kind_at(cells, spot) == occupied {
-      total_up_to(cells, map, span, span.high[2]) > 0
+    if box.holds(spot) and map.kind_at(cells, spot) == occupied {
+      total_up_to(cells, map, box, box.high[2]) > 0
     }
   } by {
-    box_counts_a_cell(cells, map, span, span.high[2], spot)
+    box_counts_a_cell(cells, map, box, box.high[2], spot)
   }
 }

@@ -70,14 +70,14 @@ internal proof fn range_meets_cube_of(grid: Grid, box: Cuboid, point: Point, lev
   claim grid.cells_overlapping(box) is some(range) and range.meets(cube)
 
   if grid.cells_overlapping(box) is some(range) {
-    prove every axis in 0..3 { spans_meet(range, cube, axis) } by {
+    prove every axis in 0..3 { intervals_meet(range, cube, axis) } by {
       range_has_the_faces_of(grid, box, range, cube, axis)
       cube_holds_its_points(grid, point, cube, axis)
     }
   }
 }
 
-spec fn spans_meet(range: CellRange, cube: Cube, axis: Int) -> Bool {
+spec fn intervals_meet(range: CellRange, cube: Cube, axis: Int) -> Bool {
   cube.level >= 0
     and cube.away_from(axis) <= range.last(axis) >> cube.level
     and cube.away_from(axis + 3) <= range.last(axis + 3) >> cube.level
@@ -88,7 +88,7 @@ proof fn range_has_the_faces_of(grid: Grid, box: Cuboid, range: CellRange, cube:
 
   spec (face, bounds) = (grid.face(cube, axis), grid.bounds())
 
-  claim spans_meet(range, cube, axis)
+  claim intervals_meet(range, cube, axis)
     == (face < min(box.high.along(axis), bounds.high.along(axis))
       and max(box.low.along(axis), bounds.low.along(axis)) < face + grid.side(cube.level))
 
@@ -111,7 +111,9 @@ internal proof fn shares_a_point(grid: Grid, box: Cuboid, range: CellRange, cube
     box.contains(point) and grid.cube_at(point, cube.level) == cube
   }
 
-  prove spans_meet(range, cube, 0) and spans_meet(range, cube, 1) and spans_meet(range, cube, 2)
+  prove intervals_meet(range, cube, 0)
+    and intervals_meet(range, cube, 1)
+    and intervals_meet(range, cube, 2)
 
   range_has_the_faces_of(grid, box, range, cube, 0)
   range_has_the_faces_of(grid, box, range, cube, 1)
@@ -172,13 +174,20 @@ internal proof fn lined_up_cells_nest(grid: Grid, outer: Grid, point: Point) {
   prove every other: Point {
     if grid.share_a_cell(point, other, 0) { outer.share_a_cell(point, other, 0) }
   } by {
-    spans_nest(point.x, other.x, grid.origin.x, grid.cell_size, outer.origin.x, outer.cell_size)
-    spans_nest(point.y, other.y, grid.origin.y, grid.cell_size, outer.origin.y, outer.cell_size)
-    spans_nest(point.z, other.z, grid.origin.z, grid.cell_size, outer.origin.z, outer.cell_size)
+    intervals_nest(point.x, other.x, grid.origin.x, grid.cell_size, outer.origin.x, outer.cell_size)
+    intervals_nest(point.y, other.y, grid.origin.y, grid.cell_size, outer.origin.y, outer.cell_size)
+    intervals_nest(point.z, other.z, grid.origin.z, grid.cell_size, outer.origin.z, outer.cell_size)
   }
 }
 
-proof fn spans_nest(a: Int, b: Int, origin: Int, size: Int, outer_origin: Int, outer_size: Int) {
+proof fn intervals_nest(
+  a: Int,
+  b: Int,
+  origin: Int,
+  size: Int,
+  outer_origin: Int,
+  outer_size: Int,
+) {
   require size >= 1,
     outer_size >= 1,
     outer_size % size == 0,

@@ -28,7 +28,7 @@ spec fn lies_in_one_cell(box: Cuboid, grid: Grid) -> Bool {
   }
 }
 
-proof fn span_fits(offset: Int, length: Int, size: Int) {
+proof fn interval_fits(offset: Int, length: Int, size: Int) {
   require offset >= 0, length >= 0, size >= 1
 
   claim (offset % size + length < size)
@@ -53,9 +53,9 @@ proof fn offsets_tell_if_it_fits(box: Cuboid, grid: Grid) {
             and (low.z - origin.z) % size + (point.z - low.z) < size)
       }
     } by {
-      span_fits(low.x - origin.x, point.x - low.x, size)
-      span_fits(low.y - origin.y, point.y - low.y, size)
-      span_fits(low.z - origin.z, point.z - low.z, size)
+      interval_fits(low.x - origin.x, point.x - low.x, size)
+      interval_fits(low.y - origin.y, point.y - low.y, size)
+      interval_fits(low.z - origin.z, point.z - low.z, size)
     }
 
     spec last = Point(high.x - 1, high.y - 1, high.z - 1)

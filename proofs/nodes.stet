@@ -11,10 +11,10 @@ pub spec fn counts_cells(counts: [Size], tree: Tree) -> Bool {
     and every level in 0..counts.size { counts[level] == tree.start(level - 1) - tree.start(level) }
 }
 
-spec fn counts_bits(before_block: [Size], before_word: [u16], bytes: [u8]) -> Bool {
-  before_block.size == (before_word.size + words_per_block - 1) / words_per_block
+spec fn counts_bits(before_segment: [Size], before_word: [u16], bytes: [u8]) -> Bool {
+  before_segment.size == (before_word.size + words_per_segment - 1) / words_per_segment
     and every word in 0..before_word.size {
-      before_block[word / words_per_block] + before_word[word] == ones_before(bytes, 8 * word)
+      before_segment[word / words_per_segment] + before_word[word] == ones_before(bytes, 8 * word)
     }
 }
 
@@ -45,7 +45,7 @@ proof fn counts_up_to(nodes: Nodes, node: Int, octant: Octant) {
 
   claim if 0 <= node and word < nodes.bits_before_word.size and word * 8 + 8 <= nodes.padded.size {
     (nodes.padded.load_le64(word * 8) & ((u64(1) << (node % 8 * 8 + octant)) - 1)).count_ones()
-        + nodes.bits_before_block[word / words_per_block]
+        + nodes.bits_before_segment[word / words_per_segment]
         + nodes.bits_before_word[word]
       == ones_before(tree.bytes, node) + ones_below(tree.byte(node), octant)
   }

@@ -16,10 +16,10 @@ proof fn overlapping_is_meeting(range: CellRange, cell: Cell, level: Int) {
 
   claim range.overlaps(cell, level) == range.meets(Cube.of(cell, level))
 
-  spans_agree(range.low.x, range.high.x, cell.x, level)
+  intervals_agree(range.low.x, range.high.x, cell.x, level)
 }
 
-proof fn spans_agree(low: CellIndex, high: CellIndex, index: CellIndex, level: Int) {
+proof fn intervals_agree(low: CellIndex, high: CellIndex, index: CellIndex, level: Int) {
   require 0 <= level <= max_depth + 1
 
   claim (index << level <= high) == (index <= high >> level) by bits

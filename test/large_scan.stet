@@ -1,5 +1,5 @@
 // Puts a scan of 15 million points through the package. That's enough to fill the builder's buffer
-// and the tree's blocks of counts many times over, which the small tests don't.
+// and the tree's segments of counts many times over, which the small tests don't.
 
 import random
 import tomb_octree { Builder, Cuboid, Direction, Grid, Octree, Point, View }
