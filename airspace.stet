@@ -80,24 +80,24 @@ internal fn Airspace.within(grid: Grid, nodes: Nodes, most_cells: Int) -> Airspa
   claim terminates
   claim result.is_for(grid, nodes.tree())
 
-  layer = finest_layer(nodes, most_cells)
-  (low, counts) = (layer.low, layer.counts)
-  proof sides_double(grid, 0, layer.level)
-  proof sides_double(grid, layer.level, grid.depth)
-  side = grid.cell_size << layer.level
+  footprint = finest_footprint(nodes, most_cells)
+  (low, counts) = (footprint.low, footprint.counts)
+  proof sides_double(grid, 0, footprint.level)
+  proof sides_double(grid, footprint.level, grid.depth)
+  side = grid.cell_size << footprint.level
   var faces: [[Coordinate; 2]; 3] = [[0; 2]; 3], group_counts: Triple = [0; 3], widest = 0
   for axis, origin in [grid.origin.x, grid.origin.y, grid.origin.z] {
-    proof box_is_inside(grid, layer, axis)
+    proof box_is_inside(grid, footprint, axis)
     faces[axis] = [origin + low[axis] * side, origin + (low[axis] + counts[axis]) * side]
     widest = max(widest, faces[axis][1] - faces[axis][0])
     group_counts[axis] = u8((low[axis] % 4 + counts[axis]).ceil_div(4))
   }
 
-  var cells = layer.cells(nodes)
+  var cells = footprint.cells(nodes)
   spec unmarked = cells
   found = clearings.mark_out(edit cells, counts)
   map = Airspace {
-    level: layer.level,
+    level: footprint.level,
     side,
     by_side: Divisor(side),
     low,
@@ -108,15 +108,15 @@ internal fn Airspace.within(grid: Grid, nodes: Nodes, most_cells: Int) -> Airspa
     cells,
     clearings: found,
     group_counts,
-    groups: layer.groups(nodes, group_counts),
+    groups: footprint.groups(nodes, group_counts),
   }
 
-  proof marking_keeps_cells(map, layer, nodes.tree(), unmarked)
+  proof marking_keeps_cells(map, footprint, nodes.tree(), unmarked)
   map
 }
 
-// Returns a byte for each cell of the layer's box, which is either `occupied` or `lone`.
-fn Layer.cells(self, _nodes: Nodes) -> List<u8> {
+// Returns a byte for each cell of the footprint's box, which is either `occupied` or `lone`.
+fn Footprint.cells(self, _nodes: Nodes) -> List<u8> {
   spec tree = _nodes.tree()
 
   proved require @is_for(tree)
@@ -126,7 +126,7 @@ fn Layer.cells(self, _nodes: Nodes) -> List<u8> {
   claim @shows(result, tree, @paths.size)
 
   var cells = List.filled(volume(@counts), clearings.lone)
-  proof layer_has_every_cube(self, tree)
+  proof footprint_has_every_cube(self, tree)
   for number, path in @paths {
     [x, y, z] = indexes_of(path)
     proof reads_a_path(self, tree, number)
@@ -136,7 +136,7 @@ fn Layer.cells(self, _nodes: Nodes) -> List<u8> {
   cells
 }
 
-fn Layer.groups(self, _nodes: Nodes, group_counts: Triple) -> List<Group> {
+fn Footprint.groups(self, _nodes: Nodes, group_counts: Triple) -> List<Group> {
   spec tree = _nodes.tree()
 
   proved require @is_for(tree), covers(group_counts, @low, @counts)
@@ -201,31 +201,44 @@ fn walks_of(counts: Triple) -> [Walk; 8] {
 }
 
 // A level's occupied cells, the node for the first of them, and the box around them.
-data Layer { level: Level, paths: List<u64>, first_node: Size, low: [CellIndex; 3], counts: Triple }
+data Footprint {
+  level: Level,
+  paths: List<u64>,
+  first_node: Size,
+  low: [CellIndex; 3],
+  counts: Triple,
+}
 
-fn finest_layer(nodes: Nodes, most_cells: Int) -> Layer {
+fn finest_footprint(nodes: Nodes, most_cells: Int) -> Footprint {
   claim never panics
   claim terminates
   claim result.is_for(nodes.tree())
 
-  var layer = Layer { level: nodes.depth, paths: [], first_node: root, low: [0; 3], counts: [1; 3] }
-  proof root_is_a_layer(nodes.tree())
-  if nodes.occupied_octants(top) == 0 { return layer }
-
-  layer.paths.push(0)
-  while layer.level > 1 {
-    decreases layer.level
-
-    finer = layer.below(nodes) else break
-    if volume(finer.counts) > most_cells { break }
-    layer = finer
+  var footprint = Footprint {
+    level: nodes.depth,
+    paths: [],
+    first_node: root,
+    low: [0; 3],
+    counts: [1; 3],
   }
 
-  layer
+  proof root_is_a_footprint(nodes.tree())
+  if nodes.occupied_octants(top) == 0 { return footprint }
+
+  footprint.paths.push(0)
+  while footprint.level > 1 {
+    decreases footprint.level
+
+    finer = footprint.below(nodes) else break
+    if volume(finer.counts) > most_cells { break }
+    footprint = finer
+  }
+
+  footprint
 }
 
 // Returns the next finer level, unless it's too wide to count in a byte.
-fn Layer.below(self, nodes: Nodes) -> Layer? {
+fn Footprint.below(self, nodes: Nodes) -> Footprint? {
   spec tree = nodes.tree()
 
   proved require @is_for(tree), @paths.size > 0, @level > 1
@@ -255,10 +268,10 @@ fn Layer.below(self, nodes: Nodes) -> Layer? {
   }
 
   for axis in 0..3 { counts[axis] = try u8.of(high[axis] - low[axis] + 1) }
-  Layer { level, paths: finer, first_node: @first_node + @paths.size, low, counts }
+  Footprint { level, paths: finer, first_node: @first_node + @paths.size, low, counts }
 }
 
-fn Layer.paths_below(self, nodes: Nodes) -> List<u64> {
+fn Footprint.paths_below(self, nodes: Nodes) -> List<u64> {
   spec tree = nodes.tree()
 
   proved require @is_for(tree)

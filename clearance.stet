@@ -11,7 +11,7 @@ import ./bricks { indexes, widened }
 import ./cubes { Cube }
 import ./grid { CellRange, Level, max_depth }
 import ./setbacks {
-  Layer, Setbacks, gap, highest_exact_level, inset_of, insets_place_cells, lowest_level,
+  Tier, Setbacks, gap, highest_exact_level, inset_of, insets_place_cells, lowest_level,
   nearest_cell, no_cell_is_nearer, reads_setback, some_cell_is_at_the_gap, unit_level, unit_of,
 }
 import ./nodes { Nodes, root, top }
@@ -127,8 +127,8 @@ simd fn are_clear(
     invariant if search.are_clear(entries, from, from + count) { is_clear }
     decreases level
 
-    if level >= lowest_level and setbacks.layers.get((level - lowest_level) >> 1) is some(layer) {
-      count = keep_close(nodes, layer, reaches, level, edit entries, from, count) else return false
+    if level >= lowest_level and setbacks.tiers.get((level - lowest_level) >> 1) is some(tier) {
+      count = keep_close(nodes, tier, reaches, level, edit entries, from, count) else return false
       if count == 0 { return true }
     }
 
@@ -220,7 +220,7 @@ simd fn are_clear(
 // It returns none if a setback shows that a cell is in the range.
 inline fn keep_close(
   _nodes: Nodes,
-  layer: Layer,
+  tier: Tier,
   reaches: Reaches,
   level: NodeLevel,
   edit entries: Batches,
@@ -229,7 +229,7 @@ inline fn keep_close(
 ) -> Int? {
   spec search = Search { tree: _nodes.tree(), reaches }
 
-  proved require layer.is_for(search.tree, level), level % 2 == 0
+  proved require tier.is_for(search.tree, level), level % 2 == 0
   proved require search.are_on(entries, from, from + count, level)
 
   claim terminates
@@ -254,15 +254,14 @@ inline fn keep_close(
     }
 
     entry = entries[index]
-    bytes = widened(layer.at(entry >> 8))
+    bytes = widened(tier.at(entry >> 8))
     beyond = bitmask_x16(k => u32(bytes[k]) > limits[k])
     is_kept = entry & 63 & beyond == 0
     prove every face in 0..6 {
-      has_bit(beyond, face)
-        == (byte_of(layer.at(entry >> 8), face) > limit_of(reaches[face], level))
+      has_bit(beyond, face) == (byte_of(tier.at(entry >> 8), face) > limit_of(reaches[face], level))
     }
 
-    proof setbacks_decide(search, layer, entry, level, beyond, seen)
+    proof setbacks_decide(search, tier, entry, level, beyond, seen)
     entries[from + kept] = entry
 
     kept += Int(is_kept)

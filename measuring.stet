@@ -30,19 +30,19 @@ pub data Measurements {
 } where heading.x != 0 or heading.y != 0
 
 // The point `over / under`, as an offset from the anchor.
-spec data Spot { over: Arrow, under: Int }
+spec data ExactPoint { over: Arrow, under: Int }
 
 spec fn Measurements.ahead(self) -> Arrow { Arrow { x: @heading.x, y: @heading.y, z: @heading.z } }
 spec fn Measurements.left(self) -> Arrow { Arrow { x: -@heading.y, y: @heading.x, z: 0 } }
 spec fn Measurements.up(self) -> Arrow { @ahead().cross(@left()) }
 
 // Whether a point is in the true box, or on its surface.
-spec fn Measurements.holds(self, spot: Spot) -> Bool {
-  spot.under > 0
-    and goes_at_most(spot.over.times(2), @ahead(), @length * spot.under)
-    and goes_at_most(spot.over.times(2), @left(), @width * spot.under)
-    and goes_at_most(spot.over, @up(), @height * spot.under)
-    and @up().dot(spot.over) >= 0
+spec fn Measurements.holds(self, point: ExactPoint) -> Bool {
+  point.under > 0
+    and goes_at_most(point.over.times(2), @ahead(), @length * point.under)
+    and goes_at_most(point.over.times(2), @left(), @width * point.under)
+    and goes_at_most(point.over, @up(), @height * point.under)
+    and @up().dot(point.over) >= 0
 }
 
 // Whether an arrow goes no further than `limit` either way along an axis. Both sides are squared,
@@ -59,15 +59,15 @@ spec fn goes_at_most(arrow: Arrow, axis: Arrow, limit: Int) -> Bool {
 pub spec fn Measurements.is_held_by(self, corner: Vector, edges: [Vector; 3]) -> Bool {
   opaque
   (a, b, c) = (Arrow.of(edges[0]), Arrow.of(edges[1]), Arrow.of(edges[2]))
-  every spot: Spot {
-    if @holds(spot) {
-      any shares: Shares { shares_lead_to(spot, shares, Arrow.of(corner), a, b, c) }
+  every point: ExactPoint {
+    if @holds(point) {
+      any shares: Shares { shares_lead_to(point, shares, Arrow.of(corner), a, b, c) }
     }
   }
 }
 
 spec fn shares_lead_to(
-  spot: Spot,
+  point: ExactPoint,
   shares: Shares,
   corner: Arrow,
   a: Arrow,
@@ -80,8 +80,8 @@ spec fn shares_lead_to(
     and 0 <= shares.a <= whole
     and 0 <= shares.b <= whole
     and 0 <= shares.c <= whole
-    and corner.times(whole).plus(sum_of(shares, a, b, c)).times(spot.under)
-      == spot.over.times(whole)
+    and corner.times(whole).plus(sum_of(shares, a, b, c)).times(point.under)
+      == point.over.times(whole)
 }
 
 spec fn sum_of(shares: Shares, a: Arrow, b: Arrow, c: Arrow) -> Arrow {

@@ -66,7 +66,7 @@ i128 is Whole {
 data Passage<Time> { near: [Time; 3], enter: Time, exit: Time }
 
 // What stays the same throughout a search.
-data Course<Time> {
+data Setup<Time> {
   level: Level,
   // The bits of an octant whose axes are mirrored.
   mirror: Octant,
@@ -201,23 +201,23 @@ fn search_grid<Time: Number + Whole>(
   prove cube_at(0, nodes.depth) == cube
   if level == nodes.depth { return 0 }
 
-  var course = Course { level, mirror, spans: [cell_spans; max_depth] }
+  var setup = Setup { level, mirror, spans: [cell_spans; max_depth] }
   var x = cell_spans[0], y = cell_spans[1], z = cell_spans[2]
   for coarser in 1..nodes.depth {
     invariant are_spans([x, y, z], times, coarser - 1)
 
     proof timetables.halves_on_every_axis(times, Cube.first(coarser - 1))
     (x, y, z) = (x + x, y + y, z + z)
-    course.spans[coarser] = [x, y, z]
+    setup.spans[coarser] = [x, y, z]
   }
 
-  search(nodes, course, root, 0, nodes.depth - 1, whole, times)
+  search(nodes, setup, root, 0, nodes.depth - 1, whole, times)
 }
 
 // `node` has the given path, and its octants are cells of `child_level`.
 fn search<Time: Number + Whole>(
   nodes: Nodes,
-  course: Course<Time>,
+  setup: Setup<Time>,
   node: Size,
   path: u64,
   child_level: Level,
@@ -226,10 +226,10 @@ fn search<Time: Number + Whole>(
 ) -> u64? {
   spec cube = cube_at(path, child_level + 1)
 
-  require course.level <= child_level < max_depth
+  require setup.level <= child_level < max_depth
   proved require times.is_valid(), times.tree == nodes.tree()
-  proved require times.level == course.level, times.mirror() == course.mirror
-  proved require every level in 0..child_level + 1 { are_spans(course.spans[level], times, level) }
+  proved require times.level == setup.level, times.mirror() == setup.mirror
+  proved require every level in 0..child_level + 1 { are_spans(setup.spans[level], times, level) }
   proved require is_path(path, times.tree, node, child_level + 1)
   proved require is_passage(passage, times, cube), times.has_come_to(cube)
   decreases child_level
@@ -238,17 +238,17 @@ fn search<Time: Number + Whole>(
   claim is_outcome(result, times, times.leave(cube))
 
   near = passage.near
-  span = course.spans[child_level]
+  span = setup.spans[child_level]
   middle = [near[0] + span[0], near[1] + span[1], near[2] + span[2]]
-  occupied = mirrored[course.mirror * 256 + nodes.occupied_octants(node)]
+  occupied = mirrored[setup.mirror * 256 + nodes.occupied_octants(node)]
   entered = entered_octants(middle, passage.enter, passage.exit)
 
   // Each crossing sets a bit of the octant, so the ray meets them from the lowest number up.
   var octants = occupied & entered
   prove every next in 0..8 { has_bit(octants, next) == is_worth_trying(times, cube, next) } by {
     bits.and_keeps_common_bits(occupied, entered, next)
-    mirrors_a_byte(times.tree.byte(node), course.mirror, next)
-    trees.finds_child(times.tree, cube, next ^ course.mirror)
+    mirrors_a_byte(times.tree.byte(node), setup.mirror, next)
+    trees.finds_child(times.tree, cube, next ^ setup.mirror)
     timetables.times_an_octant(times, cube, next)
   }
 
@@ -265,17 +265,17 @@ fn search<Time: Number + Whole>(
     next: Octant = octants.trailing_zeros()
     proof comes_to_an_octant(times, cube, next)
     octants &= octants - 1
-    octant = next ^ course.mirror
+    octant = next ^ setup.mirror
     proof paths.extends_a_path(path, times.tree, node, child_level + 1, octant)
     child_path = (path << 3) | u64(octant)
-    if child_level == course.level { return child_path }
+    if child_level == setup.level { return child_path }
 
     proof trees.finds_child(times.tree, cube, octant)
     proof timetables.times_an_octant(times, cube, next)
     inner = through_octant(passage, middle, span, next)
     prove is_passage(inner, times, times.octant_of(cube, next))
     found =
-      search(nodes, course, nodes.child(node, octant), child_path, child_level - 1, inner, times)
+      search(nodes, setup, nodes.child(node, octant), child_path, child_level - 1, inner, times)
     if found is not none { return found }
   }
 

@@ -33,18 +33,18 @@ const nodes_per_share = 2048
 
 // Six bytes for each node of a level, from `first_node` on, and two spare so that a word can be
 // read.
-pub data Layer { first_node: Int = 0, bytes: List<u8> = [] }
+pub data Tier { first_node: Int = 0, bytes: List<u8> = [] }
 
-pub type Setbacks { pub readonly layers: List<Layer> }
+pub type Setbacks { pub readonly tiers: List<Tier> }
 
 Setbacks is Equal
 
-// Whether each layer has every one of its level's setbacks right.
+// Whether each tier has every one of its level's setbacks right.
 pub spec fn Setbacks.are_for(self, tree: Tree) -> Bool {
-  every number, layer in @layers { layer.is_for(tree, lowest_level + 2 * number) }
+  every number, tier in @tiers { tier.is_for(tree, lowest_level + 2 * number) }
 }
 
-pub spec fn Layer.is_for(self, tree: Tree, level: Int) -> Bool {
+pub spec fn Tier.is_for(self, tree: Tree, level: Int) -> Bool {
   opaque
   size = face_count * (tree.start(level - 1) - tree.start(level))
   level <= tree.depth
@@ -63,22 +63,22 @@ pub fn Setbacks.of(nodes: Nodes) -> Setbacks {
   Setbacks.measure(nodes)
 }
 
-pub fn Setbacks.empty() -> Setbacks { Setbacks { layers: [] } }
+pub fn Setbacks.empty() -> Setbacks { Setbacks { tiers: [] } }
 
 pub fn Setbacks.measure(nodes: Nodes) -> Setbacks {
   claim never panics
   claim terminates
   claim result.are_for(nodes.tree())
 
-  var layers = List<Layer>()
+  var tiers = List<Tier>()
   for number in 0..(nodes.depth - lowest_level + 2) / 2 {
-    layers.push(Layer.measure(nodes, lowest_level + 2 * number, layers))
+    tiers.push(Tier.measure(nodes, lowest_level + 2 * number, tiers))
   }
 
-  Setbacks { layers }
+  Setbacks { tiers }
 }
 
-fn Layer.measure(nodes: Nodes, level: Level, lower: [Layer]) -> Layer {
+fn Tier.measure(nodes: Nodes, level: Level, lower: [Tier]) -> Tier {
   spec tree = nodes.tree()
 
   proved require level == lowest_level + 2 * lower.size, level <= nodes.depth
@@ -103,11 +103,11 @@ fn Layer.measure(nodes: Nodes, level: Level, lower: [Layer]) -> Layer {
   })
 
   bytes.grow_by(2, 0)
-  Layer { first_node, bytes }
+  Tier { first_node, bytes }
 }
 
 // Returns a node's setbacks, with face 0 in the lowest byte. The top two bytes mean nothing.
-pub inline fn Layer.at(self, node: Int) -> u64 {
+pub inline fn Tier.at(self, node: Int) -> u64 {
   @bytes.load_le64(face_count * (node - @first_node))
 }
 
@@ -255,7 +255,7 @@ inline fn overlay(
   layers
 }
 
-simd fn measure_from_below(nodes: Nodes, below: Layer, level: Level, first: Int, edit bytes: [u8]) {
+simd fn measure_from_below(nodes: Nodes, below: Tier, level: Level, first: Int, edit bytes: [u8]) {
   spec tree = nodes.tree()
 
   proved require level >= 6, below.is_for(tree, level - 2), is_share(tree, level, first, bytes.size)
@@ -278,7 +278,7 @@ simd fn measure_from_below(nodes: Nodes, below: Layer, level: Level, first: Int,
 }
 
 // Returns a node's gaps in cells of level 0, as nearly as the setbacks below it can tell them.
-inline fn least_gaps(nodes: Nodes, below: Layer, level: Level, node: Int) -> [Int; face_count] {
+inline fn least_gaps(nodes: Nodes, below: Tier, level: Level, node: Int) -> [Int; face_count] {
   spec tree = nodes.tree()
   spec cube = tree.cube_of(node)
 
@@ -348,4 +348,4 @@ inline fn gap_through(path: Int, inner_setback: u8, level: Level, face: Int) -> 
   (Int(insets[face][path]) << (level - 2)) + (Int(inner_setback) << unit_level(level - 2))
 }
 
-pub fn Setbacks.memory_size(self) -> Size { @layers.sum(layer => layer.bytes.size) }
+pub fn Setbacks.memory_size(self) -> Size { @tiers.sum(tier => tier.bytes.size) }

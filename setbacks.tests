@@ -6,14 +6,14 @@ import ./scans { Scan, random_scan, scan_of }
 
 fn check_setbacks(scan: Scan) {
   cells = scan.points.filter_map(point => scan.grid.snap(point))
-  layers = Setbacks.measure(scan.nodes).layers
-  expect layers.size == max(scan.grid.depth / 2 - 1, 0)
-  for number, layer in layers {
+  tiers = Setbacks.measure(scan.nodes).tiers
+  expect tiers.size == max(scan.grid.depth / 2 - 1, 0)
+  for number, tier in tiers {
     level = lowest_level + 2 * number
     cubes = cells.group_by(cell => path_to(cell.at_level(level)))
     for index, path in cubes.keys().sorted() {
       inside = cubes.get(path) else panic("it is a key")
-      found = layer.at(layer.first_node + index).le_bytes()
+      found = tier.at(tier.first_node + index).le_bytes()
       for face in 0..face_count {
         gaps = inside.map(cell => gap_to(cell, face, 1 << level))
         expect gaps.min().map(gap => gap >> unit_level(level)) == Int(found[face])

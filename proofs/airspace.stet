@@ -145,7 +145,7 @@ spec fn are_paths(all: [u64], tree: Tree, level: Int, end: Int) -> Bool {
   }
 }
 
-spec fn Layer.is_for(self, tree: Tree) -> Bool {
+spec fn Footprint.is_for(self, tree: Tree) -> Bool {
   tree.is_whole()
     and 1 <= @level <= tree.depth <= max_depth
     and @first_node == tree.start(@level)
@@ -158,8 +158,8 @@ spec fn Layer.is_for(self, tree: Tree) -> Bool {
     }
 }
 
-// Whether the cells show just the layer's first few cubes.
-spec fn Layer.shows(self, cells: [u8], tree: Tree, count: Int) -> Bool {
+// Whether the cells show just the footprint's first few cubes.
+spec fn Footprint.shows(self, cells: [u8], tree: Tree, count: Int) -> Bool {
   size = size_of(@counts)
   cells.size == size.volume() and every spot: Spot {
     node = tree.node_of(cube_in(@low, @level, spot))
@@ -170,7 +170,7 @@ spec fn Layer.shows(self, cells: [u8], tree: Tree, count: Int) -> Bool {
   }
 }
 
-proof fn root_is_a_layer(tree: Tree) {
+proof fn root_is_a_footprint(tree: Tree) {
   require tree.is_whole()
 
   claim tree.start(tree.depth) == root and tree.start(tree.depth - 1) == root + tree.byte(0)
@@ -190,61 +190,61 @@ proof fn path_is_in_the_grid(all: [u64], tree: Tree, level: Int, number: Int) {
   trees.is_in_the_grid(tree, paths.cube_at(all[number], level))
 }
 
-proof fn reads_a_path(layer: Layer, tree: Tree, number: Int) {
-  require layer.is_for(tree), 0 <= number < layer.paths.size
+proof fn reads_a_path(footprint: Footprint, tree: Tree, number: Int) {
+  require footprint.is_for(tree), 0 <= number < footprint.paths.size
 
-  spec (path, node) = (layer.paths[number], layer.first_node + number)
-  spec cube = paths.cube_at(path, layer.level)
+  spec (path, node) = (footprint.paths[number], footprint.first_node + number)
+  spec cube = paths.cube_at(path, footprint.level)
 
-  claim size_of(layer.counts).has(spot_of(layer.low, cube)) and 1 <= node < tree.bytes.size
+  claim size_of(footprint.counts).has(spot_of(footprint.low, cube)) and 1 <= node < tree.bytes.size
   claim every other: Cube {
-    (other == cube) == (other.level == layer.level and tree.node_of(other) == node)
+    (other == cube) == (other.level == footprint.level and tree.node_of(other) == node)
   }
 
-  claim tree.node_of(cube) == node and cube.path_from(layer.level + 2) == path & 63
+  claim tree.node_of(cube) == node and cube.path_from(footprint.level + 2) == path & 63
 
-  prove is_path(path, tree, node, layer.level)
+  prove is_path(path, tree, node, footprint.level)
   trees.cube_has_a_node(tree, cube)
-  trees.has_a_byte(tree, node, layer.level)
-  paths.last_step_is_the_octant(path, layer.level)
+  trees.has_a_byte(tree, node, footprint.level)
+  paths.last_step_is_the_octant(path, footprint.level)
 }
 
-proof fn layer_has_every_cube(layer: Layer, tree: Tree) {
-  require layer.is_for(tree)
+proof fn footprint_has_every_cube(footprint: Footprint, tree: Tree) {
+  require footprint.is_for(tree)
 
   claim every cube: Cube {
-    if cube.level == layer.level and tree.has(cube) {
-      tree.is_on(tree.node_of(cube), layer.level)
-        and size_of(layer.counts).has(spot_of(layer.low, cube))
+    if cube.level == footprint.level and tree.has(cube) {
+      tree.is_on(tree.node_of(cube), footprint.level)
+        and size_of(footprint.counts).has(spot_of(footprint.low, cube))
     }
   } by {
     trees.cube_has_a_node(tree, cube)
-    reads_a_path(layer, tree, tree.node_of(cube) - layer.first_node)
+    reads_a_path(footprint, tree, tree.node_of(cube) - footprint.first_node)
   }
 }
 
-proof fn box_is_inside(grid: Grid, layer: Layer, axis: Int) {
-  require 0 <= axis < 3, layer.level <= grid.depth, layer.counts[axis] >= 1
-  require layer.low[axis] + layer.counts[axis] <= 1 << (grid.depth - layer.level)
+proof fn box_is_inside(grid: Grid, footprint: Footprint, axis: Int) {
+  require 0 <= axis < 3, footprint.level <= grid.depth, footprint.counts[axis] >= 1
+  require footprint.low[axis] + footprint.counts[axis] <= 1 << (grid.depth - footprint.level)
 
-  spec side = grid.side(layer.level)
+  spec side = grid.side(footprint.level)
 
   claim 0
-    <= layer.low[axis] * side
-    <= (layer.low[axis] + layer.counts[axis]) * side
+    <= footprint.low[axis] * side
+    <= (footprint.low[axis] + footprint.counts[axis]) * side
     <= grid.side(grid.depth)
 
-  sides_double(grid, layer.level, grid.depth)
+  sides_double(grid, footprint.level, grid.depth)
 }
 
-proof fn marking_keeps_cells(air: Airspace, layer: Layer, tree: Tree, unmarked: [u8]) {
-  require layer.is_for(tree), layer.shows(unmarked, tree, layer.paths.size)
-  require air.low == layer.low, air.level == layer.level, air.counts == layer.counts
+proof fn marking_keeps_cells(air: Airspace, footprint: Footprint, tree: Tree, unmarked: [u8]) {
+  require footprint.is_for(tree), footprint.shows(unmarked, tree, footprint.paths.size)
+  require air.low == footprint.low, air.level == footprint.level, air.counts == footprint.counts
   require air.size().is_marked_out(unmarked, air.cells, air.clearings)
 
   claim air.has_cells(tree)
 
-  layer_has_every_cube(layer, tree)
+  footprint_has_every_cube(footprint, tree)
 }
 
 spec fn covers(group_counts: Triple, low: [CellIndex; 3], counts: Triple) -> Bool {

@@ -468,7 +468,7 @@ proof fn near_cube_obstructs(search: Search, cube: Cube, level: NodeLevel, face:
 
 proof fn setbacks_decide(
   search: Search,
-  layer: Layer,
+  tier: Tier,
   entry: Entry,
   level: NodeLevel,
   beyond: u16,
@@ -476,11 +476,11 @@ proof fn setbacks_decide(
 ) {
   require search.tree.is_whole(),
     search.is_on(entry, level),
-    layer.is_for(search.tree, level),
+    tier.is_for(search.tree, level),
     level % 2 == 0
   require every face in 0..6 {
     has_bit(beyond, face)
-      == (byte_of(layer.at(entry >> 8), face) > limit_of(search.reaches[face], level))
+      == (byte_of(tier.at(entry >> 8), face) > limit_of(search.reaches[face], level))
   }
 
   spec cube = search.cube_of(entry)
@@ -497,14 +497,14 @@ proof fn setbacks_decide(
   prove has_faces(search.reaches, cube, own) and level <= search.tree.depth
   if not is_kept {
     spec face = u64(entry & 63 & beyond).trailing_zeros()
-    reads_setback(layer, search.tree, level, entry >> 8, face)
+    reads_setback(tier, search.tree, level, entry >> 8, face)
     compares_a_setback(search, cube, level, face)
     far_cube_is_clear(search, cube, level, face)
   } else if (u64(1) << (entry & 63)) & single_faces != 0 and level <= highest_exact_level {
     spec face = own.trailing_zeros()
     prove face < 6 and not has_bit(beyond, face) by bits
     prove every other in 0..6 { has_bit(own, other) == (other == face) } by bits
-    reads_setback(layer, search.tree, level, entry >> 8, face)
+    reads_setback(tier, search.tree, level, entry >> 8, face)
     compares_a_setback(search, cube, level, face)
     near_cube_obstructs(search, cube, level, face)
   }

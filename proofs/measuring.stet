@@ -253,40 +253,42 @@ proof fn edges_have_volume(frame: Frame, arrow: Arrow, under: Int) {
   }
 }
 
-// Twice the step from the crate's middle to a spot, times `spot.under`.
-spec fn Frame.offset_of(self, spot: Spot) -> Arrow { mix(spot.over, 2, @middle, -spot.under) }
+// Twice the step from the crate's middle to a point, times `point.under`.
+spec fn Frame.offset_of(self, point: ExactPoint) -> Arrow {
+  mix(point.over, 2, @middle, -point.under)
+}
 
 proof fn counts_from_the_corner(
   frame: Frame,
   corner: Arrow,
-  spot: Spot,
+  point: ExactPoint,
   parts: Shares,
   found: Shares,
 ) {
-  spec half = parts.whole * spot.under
+  spec half = parts.whole * point.under
 
   require frame.middle == corner.times(2).plus(frame.a).plus(frame.b).plus(frame.c)
-  require frame.offset_of(spot).times(parts.whole) == sum_of(parts, frame.a, frame.b, frame.c)
+  require frame.offset_of(point).times(parts.whole) == sum_of(parts, frame.a, frame.b, frame.c)
   require found
     == Shares { a: half + parts.a, b: half + parts.b, c: half + parts.c, whole: 2 * half }
 
-  spec point = corner.times(found.whole).plus(sum_of(found, frame.a, frame.b, frame.c))
+  spec reached = corner.times(found.whole).plus(sum_of(found, frame.a, frame.b, frame.c))
 
-  claim point == spot.over.times(2 * parts.whole)
+  claim reached == point.over.times(2 * parts.whole)
 
-  prove frame.middle.times(half).plus(frame.offset_of(spot).times(parts.whole))
-    == spot.over.times(2 * parts.whole)
+  prove frame.middle.times(half).plus(frame.offset_of(point).times(parts.whole))
+    == point.over.times(2 * parts.whole)
 }
 
-proof fn spans_what_it_covers(frame: Frame, corner: Arrow, spot: Spot) {
-  require frame.covers(frame.offset_of(spot), spot.under), spot.under > 0
+proof fn spans_what_it_covers(frame: Frame, corner: Arrow, point: ExactPoint) {
+  require frame.covers(frame.offset_of(point), point.under), point.under > 0
   require frame.middle == corner.times(2).plus(frame.a).plus(frame.b).plus(frame.c)
 
   claim any shares: Shares {
-    shares_lead_to(spot, shares, corner, frame.a, frame.b, frame.c)
+    shares_lead_to(point, shares, corner, frame.a, frame.b, frame.c)
   }
 
-  spec offset = frame.offset_of(spot)
+  spec offset = frame.offset_of(point)
   spec signed = parts_of(offset, frame.a, frame.b, frame.c)
   spec parts = if signed.whole > 0 {
     signed
@@ -294,11 +296,11 @@ proof fn spans_what_it_covers(frame: Frame, corner: Arrow, spot: Spot) {
     Shares { a: -signed.a, b: -signed.b, c: -signed.c, whole: -signed.whole }
   }
 
-  edges_have_volume(frame, offset, spot.under)
-  limits_the_parts(frame, offset, spot.under, parts)
-  spec half = parts.whole * spot.under
+  edges_have_volume(frame, offset, point.under)
+  limits_the_parts(frame, offset, point.under, parts)
+  spec half = parts.whole * point.under
   spec found = Shares { a: half + parts.a, b: half + parts.b, c: half + parts.c, whole: 2 * half }
-  counts_from_the_corner(frame, corner, spot, parts, found)
+  counts_from_the_corner(frame, corner, point, parts, found)
 }
 
 spec fn Frame.is_for(self, box: Measurements) -> Bool {
@@ -353,29 +355,29 @@ proof fn padding_is_enough(
   second: Arrow,
   third: Arrow,
   middle: Arrow,
-  spot: Spot,
+  point: ExactPoint,
   size: Int,
   from: Int,
 ) {
-  require bearing.length > 0, size > 0, spot.under > 0
+  require bearing.length > 0, size > 0, point.under > 0
   require bearing.measures(own, size + padding, 9), bearing.measures(middle, from, 18)
   require bearing.measures(second, 0, 9), bearing.measures(third, 0, 9)
 
-  spec unit = bearing.length * spot.under
+  spec unit = bearing.length * point.under
 
-  require -size * unit <= 2 * bearing.arrow().dot(spot.over) - from * unit <= size * unit
+  require -size * unit <= 2 * bearing.arrow().dot(point.over) - from * unit <= size * unit
 
   claim is_covered(
-    mix(spot.over, 2, middle, -spot.under),
-    spot.under,
+    mix(point.over, 2, middle, -point.under),
+    point.under,
     bearing.arrow(),
     own,
     second,
     third,
   )
 
-  dots_a_mix(spot.over, 2, middle, -spot.under, bearing.arrow())
-  mul_monotonic((size + 2) * bearing.length, lead(bearing.arrow(), own, second, third), spot.under)
+  dots_a_mix(point.over, 2, middle, -point.under, bearing.arrow())
+  mul_monotonic((size + 2) * bearing.length, lead(bearing.arrow(), own, second, third), point.under)
 }
 
 proof fn measures_the_frame(frame: Frame, box: Measurements, axis: Int) {
@@ -446,40 +448,40 @@ proof fn measures_straight_up(arrow: Arrow, up: Arrow, limit: Int) {
   prove up.dot(arrow) == up.z * arrow.z and up.dot(up) == up.z * up.z
 }
 
-proof fn covers_a_level_height(frame: Frame, box: Measurements, spot: Spot) {
-  require box.holds(spot), box.heading.z == 0, frame.up.x == 0, frame.up.y == 0, frame.up.z > 0
+proof fn covers_a_level_height(frame: Frame, box: Measurements, point: ExactPoint) {
+  require box.holds(point), box.heading.z == 0, frame.up.x == 0, frame.up.y == 0, frame.up.z > 0
   require frame.a.z == 0, frame.b.z == 0, frame.c.z == box.height, frame.middle.z == box.height
 
-  claim is_covered(frame.offset_of(spot), spot.under, frame.up.arrow(), frame.c, frame.a, frame.b)
+  claim is_covered(frame.offset_of(point), point.under, frame.up.arrow(), frame.c, frame.a, frame.b)
 
-  measures_straight_up(spot.over, box.up(), box.height * spot.under)
+  measures_straight_up(point.over, box.up(), box.height * point.under)
 }
 
-proof fn covers_the_box(frame: Frame, box: Measurements, spot: Spot) {
+proof fn covers_the_box(frame: Frame, box: Measurements, point: ExactPoint) {
   require frame.is_for(box),
-    box.holds(spot),
+    box.holds(point),
     (frame.middle.z - frame.a.z - frame.b.z - frame.c.z) % 2 == 0
 
-  claim frame.covers(frame.offset_of(spot), spot.under)
+  claim frame.covers(frame.offset_of(point), point.under)
 
   spec (a, b, c, middle) = (frame.a, frame.b, frame.c, frame.middle)
   spec (of_ahead, of_left) = (scale_for(box.ahead()), scale_for(box.left()))
-  spec doubled = spot.over.times(2)
-  prove is_covered(frame.offset_of(spot), spot.under, frame.ahead.arrow(), a, b, c) by {
+  spec doubled = point.over.times(2)
+  prove is_covered(frame.offset_of(point), point.under, frame.ahead.arrow(), a, b, c) by {
     measures_the_frame(frame, box, 0)
-    bearing_keeps_the_limit(frame.ahead, box.ahead(), of_ahead, doubled, box.length * spot.under)
-    padding_is_enough(frame.ahead, a, b, c, middle, spot, box.length, 0)
+    bearing_keeps_the_limit(frame.ahead, box.ahead(), of_ahead, doubled, box.length * point.under)
+    padding_is_enough(frame.ahead, a, b, c, middle, point, box.length, 0)
   }
 
-  prove is_covered(frame.offset_of(spot), spot.under, frame.left.arrow(), b, c, a) by {
+  prove is_covered(frame.offset_of(point), point.under, frame.left.arrow(), b, c, a) by {
     measures_the_frame(frame, box, 1)
-    bearing_keeps_the_limit(frame.left, box.left(), of_left, doubled, box.width * spot.under)
-    padding_is_enough(frame.left, b, c, a, middle, spot, box.width, 0)
+    bearing_keeps_the_limit(frame.left, box.left(), of_left, doubled, box.width * point.under)
+    padding_is_enough(frame.left, b, c, a, middle, point, box.width, 0)
   }
 
   if box.heading.z == 0 {
     level_frame_is_exact(frame, box)
-    covers_a_level_height(frame, box, spot)
+    covers_a_level_height(frame, box, point)
   } else {
     axes_are_square(box, of_ahead, of_left)
     measures_the_frame(frame, box, 2)
@@ -487,10 +489,10 @@ proof fn covers_the_box(frame: Frame, box: Measurements, spot: Spot) {
       frame.up,
       box.up(),
       of_ahead * of_left,
-      spot.over,
-      box.height * spot.under,
+      point.over,
+      box.height * point.under,
     )
-    padding_is_enough(frame.up, c, a, b, middle, spot, box.height, box.height)
+    padding_is_enough(frame.up, c, a, b, middle, point, box.height, box.height)
   }
 }
 
@@ -537,18 +539,18 @@ proof fn rounds_outward(
   claim box.is_held_by(corner, edges) and frame.a.cross(frame.b).dot(frame.c) != 0
   claim box.heading.z != 0 or box.has_the_base_and_top_of(corner, edges)
 
-  prove every spot: Spot {
-    if box.holds(spot) {
+  prove every point: ExactPoint {
+    if box.holds(point) {
       any shares: Shares {
-        shares_lead_to(spot, shares, Arrow.of(corner), frame.a, frame.b, frame.c)
+        shares_lead_to(point, shares, Arrow.of(corner), frame.a, frame.b, frame.c)
       }
     }
   } by {
-    covers_the_box(frame, box, spot)  // This is where the padding is used.
-    spans_what_it_covers(frame, Arrow.of(corner), spot)
+    covers_the_box(frame, box, point)  // This is where the padding is used.
+    spans_what_it_covers(frame, Arrow.of(corner), point)
   }
 
-  spec anchor = Spot { over: Arrow { x: 0, y: 0, z: 0 }, under: 1 }
+  spec anchor = ExactPoint { over: Arrow { x: 0, y: 0, z: 0 }, under: 1 }
   covers_the_box(frame, box, anchor)
   edges_have_volume(frame, frame.offset_of(anchor), 1)
   if box.heading.z == 0 { level_frame_is_exact(frame, box) }
@@ -590,20 +592,20 @@ proof fn measures_along_an_axis(arrow: Arrow, axis: Arrow, limit: Int) {
 
 proof fn covers_a_level_size(
   frame: Frame,
-  spot: Spot,
+  point: ExactPoint,
   axis: Arrow,
   own: Arrow,
   second: Arrow,
   third: Arrow,
   size: Int,
 ) {
-  spec along = if axis.y == 0 { spot.over.x } else { spot.over.y }
+  spec along = if axis.y == 0 { point.over.x } else { point.over.y }
 
   require axis.z == 0, axis.x.abs() + axis.y.abs() == 1, frame.middle.x == 0, frame.middle.y == 0
   require 0 < size <= axis.dot(own), axis.dot(second) == 0, axis.dot(third) == 0
-  require spot.under > 0, 2 * along.abs() <= size * spot.under
+  require point.under > 0, 2 * along.abs() <= size * point.under
 
-  claim is_covered(frame.offset_of(spot), spot.under, axis, own, second, third)
+  claim is_covered(frame.offset_of(point), point.under, axis, own, second, third)
 }
 
 // With a heading along x or y, each edge goes along just one of the box's axes.
@@ -624,18 +626,18 @@ proof fn needs_no_padding(box: Measurements, corner: Vector, edges: [Vector; 3])
 
   claim box.is_held_by(corner, edges) and frame.a.cross(frame.b).dot(frame.c) != 0
 
-  prove every spot: Spot {
-    if box.holds(spot) {
+  prove every point: ExactPoint {
+    if box.holds(point) {
       any shares: Shares {
-        shares_lead_to(spot, shares, Arrow.of(corner), frame.a, frame.b, frame.c)
+        shares_lead_to(point, shares, Arrow.of(corner), frame.a, frame.b, frame.c)
       }
     }
   } by {
-    measures_along_an_axis(spot.over.times(2), box.ahead(), box.length * spot.under)
-    measures_along_an_axis(spot.over.times(2), box.left(), box.width * spot.under)
-    covers_a_level_size(frame, spot, frame.ahead.arrow(), frame.a, frame.b, frame.c, box.length)
-    covers_a_level_size(frame, spot, frame.left.arrow(), frame.b, frame.c, frame.a, box.width)
-    covers_a_level_height(frame, box, spot)
-    spans_what_it_covers(frame, Arrow.of(corner), spot)
+    measures_along_an_axis(point.over.times(2), box.ahead(), box.length * point.under)
+    measures_along_an_axis(point.over.times(2), box.left(), box.width * point.under)
+    covers_a_level_size(frame, point, frame.ahead.arrow(), frame.a, frame.b, frame.c, box.length)
+    covers_a_level_size(frame, point, frame.left.arrow(), frame.b, frame.c, frame.a, box.width)
+    covers_a_level_height(frame, box, point)
+    spans_what_it_covers(frame, Arrow.of(corner), point)
   }
 }

@@ -187,13 +187,13 @@ pub proof fn some_cell_is_at_the_gap(tree: Tree, cube: Cube, face: Int) {
   }
 }
 
-pub proof fn reads_setback(layer: Layer, tree: Tree, level: Int, node: Int, face: Int) {
-  require layer.is_for(tree, level), tree.is_on(node, level), 0 <= face < face_count
+pub proof fn reads_setback(tier: Tier, tree: Tree, level: Int, node: Int, face: Int) {
+  require tier.is_for(tree, level), tree.is_on(node, level), 0 <= face < face_count
 
-  spec at = face_count * (node - layer.first_node)
+  spec at = face_count * (node - tier.first_node)
 
-  claim 0 <= at and at + 8 <= layer.bytes.size
-  claim byte_of(layer.bytes.load_le64(at), face)
+  claim 0 <= at and at + 8 <= tier.bytes.size
+  claim byte_of(tier.bytes.load_le64(at), face)
     == gap(tree, tree.cube_of(node), face) >> unit_of(level)
 
   trees.node_has_a_cube(tree, node, level)
