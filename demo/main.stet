@@ -61,9 +61,9 @@ fn main() {
   report_sight(fine, "a lamp behind a pillar", eye, Point(9000, 4500, 1500))
 
   // A coarser view is more cautious.
-  crate = Cuboid { low: Point(5500, 2500, 50), high: Point(6500, 3500, 1250) }
-  report_fit(fine, "a crate in the doorway", crate)
-  report_fit(coarse, "a crate in the doorway", crate)
+  box = Cuboid { low: Point(5500, 2500, 50), high: Point(6500, 3500, 1250) }
+  report_fit(fine, "a box in the doorway", box)
+  report_fit(coarse, "a box in the doorway", box)
 
   draw("A plan at a height of 800 mm", coarse.cross_section(:z, 800))
   draw("A section along the corridor", coarse.cross_section(:y, 3000))

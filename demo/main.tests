@@ -11,7 +11,7 @@ test "the demo finds the far wall, the pillar and the way through the door" {
   expect lines[1] == "The far wall is 12975 mm from the eye."
   expect lines[2] == "The line to a lamp over the sarcophagus is open."
   expect lines[3] == "The line to a lamp behind a pillar is blocked after 3120 mm."
-  expect lines[4] == "With 25 mm cells, a crate in the doorway is clear."
-  expect lines[5].starts_with("With 200 mm cells, a crate in the doorway is blocked")
+  expect lines[4] == "With 25 mm cells, a box in the doorway is clear."
+  expect lines[5].starts_with("With 200 mm cells, a box in the doorway is blocked")
   expect lines.last() == "#".repeat(71)
 }

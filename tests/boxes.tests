@@ -61,7 +61,7 @@ test "a crate that fills a box gets its answers, from any corner and in any orde
   }
 }
 
-test "a crate fits a gap of its own width, but not one unit to either side" {
+test "a box fits a gap of its own width, but not one unit to either side" {
   tree = small_scan([Point(15, 35, 35), Point(55, 35, 35)])
   expect tree.view().is_clear(cube(20, 20, 20, 30))
   expect tree.view().obstacle(cube(19, 20, 20, 30)) == cube(10, 30, 30, 10)
