@@ -8,11 +8,10 @@ import ./bits { ones_below }
 import ./clearings { Clearing, Spot, Triple }
 import ./cubes { Cube }
 import ./divisors { Divisor }
-import ./geometry { Coordinate }
+import ./geometry { Coordinate, Offset }
 import ./grid { CellIndex, Grid, Level, faces_are_inside, max_depth, sides_double }
 import ./nodes { Nodes, root, top }
 import ./paths { cell_at, extends_a_path, is_path }
-import ./rays { Offset }
 import ./trees { Tree }
 
 part proofs/airspace

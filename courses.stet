@@ -6,10 +6,12 @@
 import ./airspace { Airspace, Bit }
 import ./clearings { Spot }
 import ./cubes { Cube }
-import ./geometry { Cuboid, Point }
+import ./fractions { Fraction }
+import ./geometry { Cuboid, Offset, Point }
 import ./grid { CellSize, Grid }
 import ./paths { Octant }
-import ./rays { Fraction, Hit, Offset, Ray, crossing_ticks, ticks_per_moment }
+import ./rays { crossing_ticks, ticks_per_moment }
+import ./sights { Hit, Ray }
 import ./timetables {
   PerAxis, Timetable, is_entry, is_latest, other_speeds, scale_of, speed_of, step_of,
 }

@@ -1,6 +1,13 @@
-// Exact parts of a leg of a route.
+// The exact times at which a ray hits a cell, and a crate bumps one.
+//
+// Each is a distance over a speed. A ray's are taken along one axis, so they fit in 64 bits, and
+// its time can be more than 1. A crate's are taken across a slanting face, which multiplies them by
+// that face's normal. So they need a wider fraction, but its time is never past the end of its leg.
 
 import ./arrows { Ratio }
+
+// It isn't reduced to its lowest terms.
+pub data Fraction { numerator: Int, denominator: Int } where numerator >= 0 and denominator > 0
 
 // A crate's face has a normal of up to 2^41 on each axis, and a leg is as long, so a speed along
 // that normal is under this.

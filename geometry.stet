@@ -6,6 +6,9 @@ pub const max_coordinate = 1 << 40
 
 pub type Coordinate = Int where -max_coordinate <= it <= max_coordinate
 
+// The difference between two coordinates.
+pub type Offset = Int where -2 * max_coordinate <= it <= 2 * max_coordinate
+
 pub data Point { x: Coordinate, y: Coordinate, z: Coordinate }
 
 pub fn Point.new(x: Coordinate, y: Coordinate, z: Coordinate) -> Point { Point { x, y, z } }

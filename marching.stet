@@ -12,10 +12,12 @@ import ./clearings { Spot, Triple }
 import ./courses { Course, Time }
 import ./cubes { Cube }
 import ./divisors { Divisor }
+import ./geometry { Offset }
 import ./grid { Grid, Level, max_depth, sides_double }
 import ./nodes { Nodes }
-import ./rays { Hit, Offset, Ray }
+import ./rays
 import ./shadows { Shadows, passes_through }
+import ./sights { Hit, Ray }
 import ./timetables { Timetable, is_first_hit }
 import ./trees
 

@@ -7,7 +7,7 @@ import ./grid {
   cube_holds_its_points, faces_are_inside, is_inside_with_its_cube, lined_up_cells_nest,
   rounded_grids_line_up,
 }
-import ./rays { Ray }
+import ./sights { Ray }
 import ./sweeps { Leg }
 import ./timetables { Instant, at_the_point, is_no_later }
 import ./tomb_octree {

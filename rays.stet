@@ -12,10 +12,12 @@
 
 import ./bits
 import ./cubes { Cube }
-import ./geometry { Coordinate, Cuboid, Point, max_coordinate }
+import ./fractions { Fraction }
+import ./geometry { Coordinate, Cuboid, Offset }
 import ./grid { Grid, Level, faces_are_inside, max_depth, sides_double }
 import ./nodes { Nodes, root, top }
 import ./paths { Octant, cell_at, cube_at, high_x, high_y, high_z, is_path, only_if }
+import ./sights { Hit, Ray }
 import ./timetables {
   PerAxis, Timetable, gap_to, is_entry, is_first_hit, scale_of, speed_of, step_of,
 }
@@ -23,32 +25,12 @@ import ./trees { Tree }
 
 part proofs/rays
 
-// The difference between two coordinates.
-pub type Offset = Int where -2 * max_coordinate <= it <= 2 * max_coordinate
-
-// At time t, a ray is at `start + t * step`. It runs from time 0 to time 1, including both, or goes
-// on for ever.
-pub data Ray { start: Point, step: [Offset; 3], is_endless: Bool }
-
-// A ray that goes on for ever has to move.
-pub spec fn Ray.ends_or_moves(self) -> Bool {
-  not @is_endless or @step[0] != 0 or @step[1] != 0 or @step[2] != 0
-}
-
 pub const ticks_per_moment = 6
 
 // For each axis, the tick of a rising crossing and of a falling one. So a ray rises through x, y
 // and z, and then falls through z, y and x. A cell holds its low faces, so at tick 0 the ray is in
 // the cell that holds its point. That's the tick that it starts on, and that a sight line ends on.
 pub const crossing_ticks: [[i8; 2]; 3] = [[-2, 3], [-1, 2], [0, 1]]
-
-// It isn't reduced to its lowest terms.
-pub data Fraction { numerator: Int, denominator: Int } where numerator >= 0 and denominator > 0
-
-// `entry` is exactly when the ray reaches the cell, in multiples of its direction, or as a part of
-// a sight line's length. `distance` is how far it has gone by then, as nearly as a float can say.
-// Both are 0 if it starts in the cell.
-pub data Hit { cell: Cuboid, entry: Fraction, distance: F64 }
 
 // A time has 64 or 128 bits. This lets a claim read either as a number.
 trait Whole { value(self) -> i128 }
@@ -376,17 +358,4 @@ fn hit_on(cell: Cuboid, ray: Ray) -> Hit {
     entry,
     distance: squared_length.sqrt() * F64(entry.numerator) / F64(entry.denominator),
   }
-}
-
-// Whether the place that's some part of the way along a line is no further than `margin` short of
-// its end, along each axis.
-internal fn is_within_margin(start: Point, end: Point, part: Fraction, margin: Int) -> Bool {
-  spec line = timetables.line_between(start, end)
-
-  claim never panics
-  claim result == timetables.is_near_the_end(line, part.numerator, part.denominator, margin)
-
-  remaining = i128(part.denominator - part.numerator)
-  steps = [end.x - start.x, end.y - start.y, end.z - start.z]
-  steps.all(step => step.abs() * remaining <= i128(margin) * part.denominator)
 }

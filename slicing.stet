@@ -7,9 +7,9 @@ import masks
 import ./bits { is_rest_of, nth_one, ones_below }
 import ./bricks { indexes }
 import ./cubes { Cube }
+import ./geometry { Offset }
 import ./grid { Cell, CellIndex, Grid, Level, sides_double }
 import ./nodes { Nodes, root, top }
-import ./rays { Offset }
 import ./sections { Axis, Square, square_of }
 import ./trees { Tree }
 

@@ -3,9 +3,10 @@
 // the same thing. Nothing here is compiled.
 
 import ./cubes { Cube, Way }
+import ./fractions { Fraction }
 import ./geometry { Cuboid, Point }
 import ./grid { Grid, cube_holds_its_points, faces_tell_cubes_apart, sides_double }
-import ./rays { Fraction, Hit, Ray }
+import ./sights { Hit, Ray }
 import ./trees { Tree }
 
 part proofs/timetables, proofs/ways
@@ -97,6 +98,11 @@ spec fn is_alone_until(time: Instant, cube: Cube, tree: Tree, grid: Grid, ray: R
       }
     }
   }
+}
+
+// A sight line, as a ray that starts at time 0 and ends at time 1.
+pub spec fn line_between(start: Point, end: Point) -> Ray {
+  Ray { start, step: [end.x - start.x, end.y - start.y, end.z - start.z], is_endless: false }
 }
 
 // Whether a sight line is only ever in an occupied cell once it has come within a margin of its

@@ -17,13 +17,13 @@ import ./geometry
 import ./grid as grids
 import ./joining
 import ./marching
-import ./setbacks { Setbacks }
 import ./nodes { Nodes }
 import ./paths
-import ./rays { Ray }
 import ./regions
 import ./saving
 import ./sections
+import ./setbacks { Setbacks }
+import ./sights { Ray }
 import ./slicing { Plane, Sheet }
 import ./timetables
 import ./trees { Tree }
@@ -45,8 +45,8 @@ pub type Grid = grids.Grid
 pub type GridError = grids.GridError
 pub type LoadError = saving.LoadError
 pub type JoinError = joining.JoinError
-pub type Fraction = rays.Fraction
-pub type Hit = rays.Hit
+pub type Fraction = fractions.Fraction
+pub type Hit = sights.Hit
 pub type Axis = sections.Axis
 pub type Square = sections.Square
 pub type Section = sections.Section
@@ -501,7 +501,7 @@ pub fn View.what_hides(self, eye: Point, spot: Point, margin: Int) -> Hit? fails
   answer = @sight_line(eye, spot)
   proof timetables.first_hit_settles_the_margin(answer, @nodes.tree(), @grid, @level, line, margin)
   hit = try answer
-  if rays.is_within_margin(eye, spot, hit.entry, margin) { none } else { hit }
+  if sights.is_within_margin(eye, spot, hit.entry, margin) { none } else { hit }
 }
 
 // timetables.stet spells this out in exact fractions.

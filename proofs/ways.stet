@@ -149,10 +149,6 @@ proof fn leaves_a_way(times: Timetable, first: Cube, cube: Cube, tick: Int) {
   }
 }
 
-pub spec fn line_between(start: Point, end: Point) -> Ray {
-  Ray { start, step: [end.x - start.x, end.y - start.y, end.z - start.z], is_endless: false }
-}
-
 // The cubes of a level that a sight line goes through.
 pub spec fn way_between(start: Point, end: Point, grid: Grid, level: Int) -> Way {
   opaque
