@@ -5,6 +5,7 @@
 // out from the tree, and isn't saved.
 
 import ./bits { ones_below }
+import ./bricks { count_below }
 import ./clearings { Clearing, Spot, Triple }
 import ./cubes { Cube }
 import ./divisors { Divisor }
@@ -339,16 +340,17 @@ pub inline fn Airspace.node_at(self, at: Triple, falls: [Bit; 3]) -> Int {
     group_finds_a_node(self, tree, cube)
   }
 
-  proof bits.mask_counts_ones(group.occupied, path)
-  1 + group.bits_before + (group.occupied & ((u64(1) << path) - 1)).count_ones()
+  1 + group.bits_before + count_below(group.occupied, path)
 }
 
-const spread: [u8; 4] = [0, 1, 8, 9]
+// For each index along x, its bits in a brick's path. Those for y and z are one and two higher.
+const spread: [u8; 4] = [0b000_000, 0b000_001, 0b001_000, 0b001_001]
 
 inline fn Airspace.unmirrored(self, at: Triple, falls: [Bit; 3], axis: Int) -> Int {
   claim result
     == @low[axis] + if falls[axis] == 1 { @counts[axis] - 1 - at[axis] } else { Int(at[axis]) }
 
+  // This needs no branch, since `n ^ -1` is `-1 - n`.
   @low[axis] + (Int(at[axis]) ^ -falls[axis]) + falls[axis] * @counts[axis]
 }
 

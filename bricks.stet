@@ -38,6 +38,16 @@ pub proof fn indexes_place_cells(cube: Cube, axis: Int, path: Int) {
   indexes_follow_paths(path)
 }
 
+// How many of a word's bits are set below a position. The tree stores a brick's occupied cells one
+// after another, so this is how far a cell's node is past the first of them.
+pub inline fn count_below(word: u64, position: Int) -> Int {
+  claim result == ones_below(word, position)
+
+  earlier = word & ((u64(1) << position) - 1)
+  proof bits.mask_counts_ones(word, position)
+  earlier.count_ones()
+}
+
 // Closes up a brick's empty octants, given which are occupied.
 pub inline fn packed(brick: u64, octants: u8) -> u64 {
   claim every octant in 0..8 {
@@ -77,6 +87,10 @@ pub inline fn mirrored(brick: u64, mirror: Octant) -> u64 {
 
   flipped.load_le64(0)
 }
+
+// Returns where `mirrored` moves a cell to, or moves it from. A path in a brick is two octants of
+// three bits each, and multiplying by 0b001_001 repeats the mirror for both.
+pub inline fn mirrored_path(path: Int, mirror: Octant) -> Int { path ^ (0b001_001 * mirror) }
 
 // Where each byte comes from, and what each value of its low and its high four bits becomes.
 data Reflection { order: [u8; 16], low: [u8; 16], high: [u8; 16] }

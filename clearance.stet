@@ -6,15 +6,15 @@
 // batch at a time, so that the processor waits for all of their bytes at once.
 
 import masks { bitmask_x16, bitmask_x64 }
-import ./bits { is_rest_of }
-import ./bricks { indexes, widened }
+import ./bits { is_rest_of, ones_below }
+import ./bricks { count_below, indexes, widened }
 import ./cubes { Cube }
 import ./grid { CellRange, Level, max_depth }
+import ./nodes { Nodes, root, top }
 import ./setbacks {
   Tier, Setbacks, gap, highest_exact_level, inset_of, insets_place_cells, lowest_level,
   nearest_cell, no_cell_is_nearer, reads_setback, some_cell_is_at_the_gap, unit_level, unit_of,
 }
-import ./nodes { Nodes, root, top }
 import ./trees { Tree }
 
 part proofs/clearance
@@ -193,7 +193,7 @@ simd fn are_clear(
           proof bits.takes_a_bit(rest, overlapping)
           path = masks.first_set_bit(rest)
           rest = masks.clear_first_set_bit(rest)
-          node = first + (occupied & ((u64(1) << path) - 1)).count_ones()
+          node = first + count_below(occupied, path)
           proof makes_an_inner_entry(search, entry, level, faces, reached, occupied, path, node)
           entries[to + size] = node * 256 + (entry & faces.cut[path])
 

@@ -7,7 +7,7 @@
 import masks
 import ./airspace { Airspace }
 import ./bits { ones_below }
-import ./bricks { indexes, mirrored }
+import ./bricks { count_below, indexes, mirrored, mirrored_path }
 import ./clearings { Spot, Triple }
 import ./courses { Course, Time }
 import ./cubes { Cube }
@@ -270,7 +270,8 @@ inline fn search(
   }
 
   if frame.halvings == 1 {
-    // There's an odd level, so the root is treated as the first octant of a brick.
+    // There's an odd level, so the root is treated as one octant of a brick. It's put in the
+    // byte that mirroring will move to the first.
     frame.occupied = u64(nodes.occupied_octants(root)) << (8 * mirror)
     proof reads_an_odd_root(descent, frame)
   } else {
@@ -330,9 +331,8 @@ inline fn search(
     spec waiting = pushed(waiting, Open { frame, cube })
     spec cube = cell
 
-    earlier = (u64(1) << (next ^ (9 * mirror))) - 1
-    proof bits.mask_counts_ones(frame.occupied, next ^ (9 * mirror))
-    node = frame.first + (frame.occupied & earlier).count_ones()
+    // `next` is the cell's mirrored path, but the nodes are in the order of the true ones.
+    node = frame.first + count_below(frame.occupied, mirrored_path(next, mirror))
     parent = nodes.first_child(node)
     frame.occupied = nodes.grandchildren(node, parent)
     frame.halvings += 2

@@ -8,7 +8,7 @@
 // nothing was scanned. That way every cell, even the coarsest, is a bit in some byte.
 
 import ./bits { byte_at, ones_before, ones_below }
-import ./bricks { unpacked }
+import ./bricks { count_below, unpacked }
 import ./cubes { Cube }
 import ./grid { Cell, Depth, Level }
 import ./paths { Octant, path_to }
@@ -184,27 +184,22 @@ pub inline fn Nodes.occupied_octants(self, node: Int) -> u8 {
   @padded[node]
 }
 
-// Returns the node for an occupied octant. The octant can't be a cell of level 0, which has none.
-pub inline fn Nodes.child(self, node: Size, octant: Octant) -> Size {
+// Returns the node for an occupied octant, by counting the set bits before the octant's own. The
+// octant can't be a cell of level 0, which has no node. For an empty one, it's the next node.
+pub inline fn Nodes.child(self, node: Int, octant: Octant) -> Int {
   claim result == @tree().first_child(node) + ones_below(@tree().byte(node), octant)
 
   proof counts_up_to(self, node, octant)
-  word = node / 8
-  earlier = @padded.load_le64(word * 8) & ((u64(1) << (node % 8 * 8 + octant)) - 1)
-  1
-    + @bits_before_segment[word / words_per_segment]
-    + @bits_before_word[word]
-    + earlier.count_ones()
+  word = node >> 3
+  earlier = count_below(@padded.load_le64(word * 8), (node & 7) * 8 + octant)
+  1 + @bits_before_word[word] + earlier + @bits_before_segment[word >> segment_bits]
 }
 
 // Returns the node for a node's first occupied octant. The others follow it.
 pub inline fn Nodes.first_child(self, node: Int) -> Int {
   claim result == @tree().first_child(node)
 
-  proof counts_up_to(self, node, 0)
-  word = node >> 3
-  earlier = @padded.load_le64(word * 8) & ((u64(1) << ((node & 7) * 8)) - 1)
-  1 + @bits_before_word[word] + earlier.count_ones() + @bits_before_segment[word >> segment_bits]
+  @child(node, 0)
 }
 
 // Returns which of the 4 by 4 by 4 cells two levels below a node are occupied. Bit n is for the one

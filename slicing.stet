@@ -5,7 +5,7 @@
 
 import masks
 import ./bits { is_rest_of, nth_one, ones_below }
-import ./bricks { indexes }
+import ./bricks { count_below, indexes }
 import ./cubes { Cube }
 import ./geometry { Offset }
 import ./grid { Cell, CellIndex, Grid, Level, sides_double }
@@ -196,8 +196,7 @@ inline fn push_tiles(edit tiles: List<Tile>, cut: Cut, corner: Square, occupied:
     path = masks.first_set_bit(rest)
     rest = masks.clear_first_set_bit(rest)
     proof bits.is_the_nth_one(cells, path)
-    proof bits.mask_counts_ones(occupied, path)
-    node = first + (occupied & ((u64(1) << path) - 1)).count_ones()
+    node = first + count_below(occupied, path)
     tiles.push(Tile { node, corner: cut.moved(corner, path) })
   }
 }

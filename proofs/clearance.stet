@@ -282,16 +282,13 @@ proof fn makes_an_inner_entry(
   require search.is_on(entry, level), are_faces_at(faces, search.reaches, level)
   require are_without(reached, faces.missed, entry)
   require tree.is_brick_of(brick, entry >> 8), has_bit(brick & reached, path)
-  require node
-    == tree.first_child(tree.first_child(entry >> 8))
-      + (brick & ((u64(1) << path) - 1)).count_ones()
+  require node == tree.first_child(tree.first_child(entry >> 8)) + ones_below(brick, path)
 
   spec inner = node * 256 + (entry & faces.cut[path])
 
   claim search.cube_of(inner) == search.cube_of(entry).grandchild(path)
   claim search.is_on(inner, level - 2)
 
-  bits.mask_counts_ones(brick, path)
   trees.finds_inner_node(tree, entry >> 8, level, brick, path)
   faces_in_brick(search, entry, level, faces, path)
   prove entry & faces.cut[path] == faces.cut[path] & u8.wrap(entry) by bits

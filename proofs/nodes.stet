@@ -44,7 +44,7 @@ proof fn counts_up_to(nodes: Nodes, node: Int, octant: Octant) {
   spec word = node / 8
 
   claim if 0 <= node and word < nodes.bits_before_word.size and word * 8 + 8 <= nodes.padded.size {
-    (nodes.padded.load_le64(word * 8) & ((u64(1) << (node % 8 * 8 + octant)) - 1)).count_ones()
+    ones_below(nodes.padded.load_le64(word * 8), node % 8 * 8 + octant)
         + nodes.bits_before_segment[word / words_per_segment]
         + nodes.bits_before_word[word]
       == ones_before(tree.bytes, node) + ones_below(tree.byte(node), octant)
@@ -52,7 +52,6 @@ proof fn counts_up_to(nodes: Nodes, node: Int, octant: Octant) {
 
   if 0 <= node and word * 8 + 8 <= nodes.padded.size {
     spec loaded = nodes.padded.load_le64(word * 8)
-    bits.mask_counts_ones(loaded, node % 8 * 8 + octant)
     bits.counts_by_bytes(loaded, node % 8, octant)
     bits.counts_a_loaded_word(nodes.padded, word * 8, node % 8)
     loaded_word_has_bytes(nodes.padded, word * 8)
