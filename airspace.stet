@@ -93,7 +93,7 @@ internal fn Airspace.within(grid: Grid, nodes: Nodes, most_cells: Int) -> Airspa
     group_counts[axis] = u8((low[axis] % 4 + counts[axis]).ceil_div(4))
   }
 
-  var cells = footprint.cells(nodes)
+  var cells = footprint.cells(proof_only(nodes))
   spec unmarked = cells
   found = clearings.mark_out(edit cells, counts)
   map = Airspace {
@@ -108,7 +108,7 @@ internal fn Airspace.within(grid: Grid, nodes: Nodes, most_cells: Int) -> Airspa
     cells,
     clearings: found,
     group_counts,
-    groups: footprint.groups(nodes, group_counts),
+    groups: footprint.groups(proof_only(nodes), group_counts),
   }
 
   proof marking_keeps_cells(map, footprint, nodes.tree(), unmarked)
@@ -116,8 +116,8 @@ internal fn Airspace.within(grid: Grid, nodes: Nodes, most_cells: Int) -> Airspa
 }
 
 // Returns a byte for each cell of the footprint's box, which is either `occupied` or `lone`.
-fn Footprint.cells(self, _nodes: Nodes) -> List<u8> {
-  spec tree = _nodes.tree()
+fn Footprint.cells(self, nodes: ProofOnly<Nodes>) -> List<u8> {
+  spec tree = nodes.tree()
 
   proved require @is_for(tree)
 
@@ -136,8 +136,8 @@ fn Footprint.cells(self, _nodes: Nodes) -> List<u8> {
   cells
 }
 
-fn Footprint.groups(self, _nodes: Nodes, group_counts: Triple) -> List<Group> {
-  spec tree = _nodes.tree()
+fn Footprint.groups(self, nodes: ProofOnly<Nodes>, group_counts: Triple) -> List<Group> {
+  spec tree = nodes.tree()
 
   proved require @is_for(tree), covers(group_counts, @low, @counts)
 

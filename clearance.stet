@@ -25,14 +25,24 @@ part proofs/clearance
 // other lanes fill a vector.
 type Reaches = [u32; 16]
 
-// A node, and below it a byte with bit n set if the range's reach n ends in that node.
+// A node, and below it a byte with bit n set if the range's reach n ends in that node. They share a
+// word to keep a batch small. The faces take a whole byte, so that `without` needs no mask.
 type Entry = Int
+
+const face_bits = 8
+const all_faces = 0b11_1111
+
+inline fn entry_for(node: Int, faces: Int) -> Entry { node * (1 << face_bits) + faces }
+
+inline fn node_in(entry: Entry) -> Int { entry >> face_bits }
+
+inline fn faces_in(entry: Entry) -> Int { entry & all_faces }
 
 type NodeLevel = Int where 2 <= it <= max_depth + 1
 
 const batch_size = 32
 
-// Bit n is set if n has just one bit set.
+// As a set of the 64 values that an entry's faces can have, those that are just one face.
 const single_faces: u64 = (1 << 1) | (1 << 2) | (1 << 4) | (1 << 8) | (1 << 16) | (1 << 32)
 
 // Two batches: the one that's being opened, and the one that's being filled.
@@ -70,7 +80,7 @@ internal simd fn is_clear(
   first = if nodes.depth % 2 == 0 { root } else { top }
   proof starts_at_the_top(tree, reaches, range, level, first, nodes.depth.round_up(2))
   proof obstacles_are_in_the_range(tree, reaches, range, level)
-  are_clear(nodes, setbacks, reaches, level, nodes.depth.round_up(2), [first * 256 + 63])
+  are_clear(nodes, setbacks, reaches, level, nodes.depth.round_up(2), [entry_for(first, all_faces)])
 }
 
 // The range is made up to whole cells of the level.
@@ -128,23 +138,40 @@ simd fn are_clear(
     decreases level
 
     if level >= lowest_level and setbacks.tiers.get((level - lowest_level) >> 1) is some(tier) {
-      count = keep_close(nodes, tier, reaches, level, edit entries, from, count) else return false
+      count = keep_close(proof_only(nodes), tier, reaches, level, edit entries, from, count)
+        else return false
       if count == 0 { return true }
     }
 
     faces = faces_at(reaches, level)
     if level == view_level + 1 {
-      return are_octants_clear(nodes, reaches, level, faces, entries, from, count)
+      return are_octants_clear(
+        nodes,
+        proof_only(reaches),
+        proof_only(level),
+        faces,
+        entries,
+        from,
+        count,
+      )
     }
 
     if level == view_level + 2 {
-      return are_bricks_clear(nodes, reaches, level, faces, entries, from, count)
+      return are_bricks_clear(
+        nodes,
+        proof_only(reaches),
+        proof_only(level),
+        faces,
+        entries,
+        from,
+        count,
+      )
     }
 
     // The lowest levels are too large for the cache.
     if level == 4 {
       for entry in entries[from..from + count] {
-        nodes.prefetch_one(nodes.first_child(entry >> 8), true)
+        nodes.prefetch_one(nodes.first_child(node_in(entry)), true)
       }
     }
 
@@ -158,8 +185,8 @@ simd fn are_clear(
       }
 
       entry = entries[index]
-      child = nodes.first_child(entry >> 8)
-      occupied = nodes.grandchildren(entry >> 8, child)
+      child = nodes.first_child(node_in(entry))
+      occupied = nodes.grandchildren(node_in(entry), child)
       uncut = without(faces.cut, entry)
       inside = occupied & uncut
       if inside != 0 {
@@ -195,7 +222,7 @@ simd fn are_clear(
           rest = masks.clear_first_set_bit(rest)
           node = first + count_below(occupied, path)
           proof makes_an_inner_entry(search, entry, level, faces, reached, occupied, path, node)
-          entries[to + size] = node * 256 + (entry & faces.cut[path])
+          entries[to + size] = entry_for(node, entry & faces.cut[path])
 
           size += 1
         }
@@ -219,7 +246,7 @@ simd fn are_clear(
 // Drops a batch's nodes whose setbacks keep them out of the range, and returns how many are left.
 // It returns none if a setback shows that a cell is in the range.
 inline fn keep_close(
-  _nodes: Nodes,
+  nodes: ProofOnly<Nodes>,
   tier: Tier,
   reaches: Reaches,
   level: NodeLevel,
@@ -227,7 +254,7 @@ inline fn keep_close(
   from: Int,
   count: Int,
 ) -> Int? {
-  spec search = Search { tree: _nodes.tree(), reaches }
+  spec search = Search { tree: nodes.tree(), reaches }
 
   proved require tier.is_for(search.tree, level), level % 2 == 0
   proved require search.are_on(entries, from, from + count, level)
@@ -246,6 +273,7 @@ inline fn keep_close(
   for k in 0..16 { limits[k] = limit_of(reaches[k], level) }
   prove every k in 0..16 { limits[k] == limit_of(reaches[k], level) }
 
+  // `seen` has a bit for each value that a kept entry's faces have had.
   var seen: u64 = 0, kept = 0
   for index in from..from + count {
     invariant 0 <= kept <= index - from and search.are_on(entries, from, from + kept, level)
@@ -254,18 +282,19 @@ inline fn keep_close(
     }
 
     entry = entries[index]
-    bytes = widened(tier.at(entry >> 8))
+    bytes = widened(tier.at(node_in(entry)))
     beyond = bitmask_x16(k => u32(bytes[k]) > limits[k])
-    is_kept = entry & 63 & beyond == 0
+    is_kept = faces_in(entry) & beyond == 0
     prove every face in 0..6 {
-      has_bit(beyond, face) == (byte_of(tier.at(entry >> 8), face) > limit_of(reaches[face], level))
+      has_bit(beyond, face)
+        == (byte_of(tier.at(node_in(entry)), face) > limit_of(reaches[face], level))
     }
 
     proof setbacks_decide(search, tier, entry, level, beyond, seen)
     entries[from + kept] = entry
 
     kept += Int(is_kept)
-    seen |= u64(Int(is_kept)) << (entry & 63)
+    seen |= u64(Int(is_kept)) << faces_in(entry)
   }
 
   // If just one face cuts a node, the cell that's nearest to that face is in the range.
@@ -280,17 +309,17 @@ inline fn limit_of(reach: u32, level: NodeLevel) -> u32 {
 // An odd level is the last, and its cells are a brick's octants.
 inline fn are_octants_clear(
   nodes: Nodes,
-  _reaches: Reaches,
-  _level: NodeLevel,
+  reaches: ProofOnly<Reaches>,
+  level: ProofOnly<NodeLevel>,
   faces: Faces,
   entries: Batches,
   from: Int,
   count: Int,
 ) -> Bool {
-  spec search = Search { tree: nodes.tree(), reaches: _reaches }
+  spec search = Search { tree: nodes.tree(), reaches }
 
-  proved require has_whole_cells(_reaches, _level - 1), are_faces_at(faces, _reaches, _level)
-  proved require search.are_on(entries, from, from + count, _level)
+  proved require has_whole_cells(reaches, level - 1), are_faces_at(faces, reaches, level)
+  proved require search.are_on(entries, from, from + count, level)
 
   claim if result { search.are_clear(entries, from, from + count) } else { search.is_blocked() }
 
@@ -303,8 +332,8 @@ inline fn are_octants_clear(
     }
 
     reached = without(faces.missed, entry)
-    proof octants_decide(search, entry, _level, faces, reached)
-    found |= solid[nodes.occupied_octants(entry >> 8)] & reached
+    proof octants_decide(search, entry, level, faces, reached)
+    found |= solid[nodes.occupied_octants(node_in(entry))] & reached
   }
 
   found == 0
@@ -312,17 +341,17 @@ inline fn are_octants_clear(
 
 inline fn are_bricks_clear(
   nodes: Nodes,
-  _reaches: Reaches,
-  _level: NodeLevel,
+  reaches: ProofOnly<Reaches>,
+  level: ProofOnly<NodeLevel>,
   faces: Faces,
   entries: Batches,
   from: Int,
   count: Int,
 ) -> Bool {
-  spec search = Search { tree: nodes.tree(), reaches: _reaches }
+  spec search = Search { tree: nodes.tree(), reaches }
 
-  proved require has_whole_cells(_reaches, _level - 2), are_faces_at(faces, _reaches, _level)
-  proved require search.are_on(entries, from, from + count, _level)
+  proved require has_whole_cells(reaches, level - 2), are_faces_at(faces, reaches, level)
+  proved require search.are_on(entries, from, from + count, level)
 
   claim if result { search.are_clear(entries, from, from + count) } else { search.is_blocked() }
 
@@ -334,9 +363,9 @@ inline fn are_bricks_clear(
       search.is_blocked()
     }
 
-    occupied = nodes.grandchildren(entry >> 8, nodes.first_child(entry >> 8))
+    occupied = nodes.grandchildren(node_in(entry), nodes.first_child(node_in(entry)))
     reached = without(faces.missed, entry)
-    proof brick_decides(search, entry, _level, faces, reached, occupied)
+    proof brick_decides(search, entry, level, faces, reached, occupied)
     found |= occupied & reached
   }
 

@@ -214,7 +214,7 @@ fn set_bits(
 
     index = find_bitmap(slots, corners, positions[k] & corner_mask, slot_in(mark)) else return k
     spec before = bitmaps
-    set_bit(edit bitmaps[index], mark, positions[k])
+    set_bit(edit bitmaps[index], mark, proof_only(positions[k]))
     proof adds_a_position(corners, before, bitmaps, index, positions[k])
   }
 
@@ -243,10 +243,10 @@ inline fn find_bitmap(
   }
 }
 
-inline fn set_bit(edit bitmap: Bitmap, mark: Mark, _position: Position) {
-  proved require is_mark_of(mark, _position)
+inline fn set_bit(edit bitmap: Bitmap, mark: Mark, position: ProofOnly<Position>) {
+  proved require is_mark_of(mark, position)
 
-  claim adds_a_cell(old bitmap, bitmap, _position)
+  claim adds_a_cell(old bitmap, bitmap, position)
 
   bitmap[(mark >> 8) & 511] |= u8.wrap(mark)
 }
@@ -270,7 +270,7 @@ fn Workspace.add_bitmap(edit self, position: Position, mark: Mark, edit patch: P
   @slots[free_slot_from(@slots, slot_in(mark))] = u16(index)
   @corners.push(position & corner_mask)
   spec blank = @bitmaps[index]
-  set_bit(edit @bitmaps[index], mark, position)
+  set_bit(edit @bitmaps[index], mark, proof_only(position))
   proof adds_a_bitmap(corners, bitmaps, blank, @bitmaps[index], position)
 }
 

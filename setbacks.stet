@@ -172,7 +172,7 @@ simd fn measure_lowest(nodes: Nodes, first: Int, edit bytes: [u8]) {
     proof trees.has_a_byte(tree, node, 4)
     occupied = nodes.grandchildren(node, child)
     child += nodes.occupied_octants(node).count_ones()
-    layers = overlay(nodes, node, occupied, edit brick, edit leaf)
+    layers = overlay(nodes, proof_only(node), occupied, edit brick, edit leaf)
     proof trees.brick_counts_children(tree, node, occupied, 8)
     proof bits.counts_ones_of_byte(tree.byte(node))
     for face in 0..face_count {
@@ -200,16 +200,16 @@ inline fn layer_at(layers: Overlay, face: Int, inset: Int) -> u64 {
 // last.
 inline fn overlay(
   nodes: Nodes,
-  _node: Int,
+  node: ProofOnly<Int>,
   occupied: u64,
   edit brick: Int,
   edit leaf: Int,
 ) -> Overlay {
   spec tree = nodes.tree()
-  spec cube = tree.cube_of(_node)
+  spec cube = tree.cube_of(node)
 
-  proved require tree.is_on(_node, 4), tree.depth >= 4, tree.is_brick_of(occupied, _node)
-  proved require brick == tree.first_child(tree.first_child(_node)), leaf == tree.first_child(brick)
+  proved require tree.is_on(node, 4), tree.depth >= 4, tree.is_brick_of(occupied, node)
+  proved require brick == tree.first_child(tree.first_child(node)), leaf == tree.first_child(brick)
 
   claim never panics
   claim terminates
@@ -221,7 +221,7 @@ inline fn overlay(
   prove every face in 0..face_count {
     shows_gap(layers, tree, cube, face, masks.first_set_bit(rest))
   } by {
-    nearest_brick_is_occupied(tree, _node, 4, occupied, face)
+    nearest_brick_is_occupied(tree, node, 4, occupied, face)
   }
 
   while rest != 0 {
@@ -235,7 +235,7 @@ inline fn overlay(
     proof bits.takes_a_bit(rest, occupied)
     path = masks.first_set_bit(rest)
     rest = masks.clear_first_set_bit(rest)
-    proof trees.finds_inner_node(tree, _node, 4, occupied, path)
+    proof trees.finds_inner_node(tree, node, 4, occupied, path)
     proof trees.has_a_byte(tree, brick, 2)
     cells = nodes.grandchildren(brick, leaf)
     spec before = layers
@@ -243,7 +243,7 @@ inline fn overlay(
     prove every face in 0..face_count {
       shows_gap(layers, tree, cube, face, masks.first_set_bit(rest))
     } by {
-      nearest_brick_is_occupied(tree, _node, 4, occupied, face)
+      nearest_brick_is_occupied(tree, node, 4, occupied, face)
       brick_shows_nearest_layer(tree, brick, 2, cells, face)
       adds_a_brick(before, layers, tree, cube, face, path, masks.first_set_bit(rest), cells)
     }

@@ -51,12 +51,12 @@ spec fn Search.has_obstacle_in(self, cube: Cube) -> Bool {
   any cell: Cube { @is_obstacle(cell) and cube.holds(cell) }
 }
 
-spec fn Search.cube_of(self, entry: Int) -> Cube { @tree.cube_of(entry >> 8) }
+spec fn Search.cube_of(self, entry: Int) -> Cube { @tree.cube_of(entry >> face_bits) }
 
 // Whether an entry's node is on a level and meets the range, and it has the right faces.
 spec fn Search.is_on(self, entry: Int, level: Int) -> Bool {
   opaque
-  @tree.is_on(entry >> 8, level) and has_faces(@reaches, @cube_of(entry), u8(entry & 255))
+  @tree.is_on(entry >> face_bits, level) and has_faces(@reaches, @cube_of(entry), u8.wrap(entry))
 }
 
 // What `without` returns. Lemmas take its result and require this, since one that calls it can't be
@@ -167,7 +167,7 @@ proof fn faces_in_brick(search: Search, entry: Entry, level: NodeLevel, faces: F
   }
 
   spec (missed, cut) = (faces.missed[path] & own, faces.cut[path] & own)
-  trees.node_has_a_cube(search.tree, entry >> 8, level)
+  trees.node_has_a_cube(search.tree, entry >> face_bits, level)
   prove are_faces_of(faces.missed[path], faces.cut[path], reaches, level, path)
   prove every face in 0..6 {
     has_bit(missed, face) == (slack(reaches, inner, face) < 0)
@@ -233,13 +233,13 @@ proof fn uncut_cell_obstructs(
     search.is_on(entry, level),
     are_faces_at(faces, search.reaches, level)
   require are_without(uncut, faces.cut, entry)
-  require search.tree.is_brick_of(brick, entry >> 8), brick & uncut != 0
+  require search.tree.is_brick_of(brick, entry >> face_bits), brick & uncut != 0
 
   claim search.is_blocked()
 
   spec path = masks.first_set_bit(brick & uncut)
-  trees.node_has_a_cube(search.tree, entry >> 8, level)
-  trees.finds_inner_node(search.tree, entry >> 8, level, brick, path)
+  trees.node_has_a_cube(search.tree, entry >> face_bits, level)
+  trees.finds_inner_node(search.tree, entry >> face_bits, level, brick, path)
   faces_in_brick(search, entry, level, faces, path)
   inside_cube_obstructs(search, search.cube_of(entry).grandchild(path))
 }
@@ -255,15 +255,15 @@ proof fn picks_overlapping(
 ) {
   require search.is_on(entry, level), are_faces_at(faces, search.reaches, level)
   require are_without(reached, faces.missed, entry)
-  require search.tree.is_brick_of(brick, entry >> 8), 0 <= path < 64
+  require search.tree.is_brick_of(brick, entry >> face_bits), 0 <= path < 64
 
   spec inner = search.cube_of(entry).grandchild(path)
 
   claim has_bit(brick & reached, path) == (search.tree.has(inner) and meets(search.reaches, inner))
   claim inner.level == level - 2 and level <= search.tree.depth + 1
 
-  trees.node_has_a_cube(search.tree, entry >> 8, level)
-  trees.finds_inner_node(search.tree, entry >> 8, level, brick, path)
+  trees.node_has_a_cube(search.tree, entry >> face_bits, level)
+  trees.finds_inner_node(search.tree, entry >> face_bits, level, brick, path)
   faces_in_brick(search, entry, level, faces, path)
 }
 
@@ -281,15 +281,15 @@ proof fn makes_an_inner_entry(
 
   require search.is_on(entry, level), are_faces_at(faces, search.reaches, level)
   require are_without(reached, faces.missed, entry)
-  require tree.is_brick_of(brick, entry >> 8), has_bit(brick & reached, path)
-  require node == tree.first_child(tree.first_child(entry >> 8)) + ones_below(brick, path)
+  require tree.is_brick_of(brick, entry >> face_bits), has_bit(brick & reached, path)
+  require node == tree.first_child(tree.first_child(entry >> face_bits)) + ones_below(brick, path)
 
-  spec inner = node * 256 + (entry & faces.cut[path])
+  spec inner = node * (1 << face_bits) + (entry & faces.cut[path])
 
   claim search.cube_of(inner) == search.cube_of(entry).grandchild(path)
   claim search.is_on(inner, level - 2)
 
-  trees.finds_inner_node(tree, entry >> 8, level, brick, path)
+  trees.finds_inner_node(tree, entry >> face_bits, level, brick, path)
   faces_in_brick(search, entry, level, faces, path)
   prove entry & faces.cut[path] == faces.cut[path] & u8.wrap(entry) by bits
 }
@@ -304,7 +304,7 @@ proof fn only_overlapping_cells_obstruct(
 ) {
   require search.is_on(entry, level), are_faces_at(faces, search.reaches, level)
   require are_without(reached, faces.missed, entry)
-  require search.tree.is_brick_of(brick, entry >> 8)
+  require search.tree.is_brick_of(brick, entry >> face_bits)
 
   spec cube = search.cube_of(entry)
   spec are_clear = search.are_taken_clear(entry, brick & reached, 0)
@@ -334,7 +334,8 @@ proof fn brick_decides(
     search.is_on(entry, level),
     are_faces_at(faces, search.reaches, level)
   require are_without(reached, faces.missed, entry)
-  require search.tree.is_brick_of(brick, entry >> 8), has_whole_cells(search.reaches, level - 2)
+  require search.tree.is_brick_of(brick, entry >> face_bits),
+    has_whole_cells(search.reaches, level - 2)
 
   spec found = brick & reached
 
@@ -363,14 +364,14 @@ proof fn picks_in_octants(
   require search.is_on(entry, level), are_faces_at(faces, search.reaches, level), 0 <= path < 64
   require are_without(reached, faces.missed, entry)
 
-  spec (cube, byte) = (search.cube_of(entry), search.tree.byte(entry >> 8))
+  spec (cube, byte) = (search.cube_of(entry), search.tree.byte(entry >> face_bits))
 
   claim has_bit(solid[byte] & reached, path)
     == (search.tree.has(cube.grandchild(path).parent())
       and meets(search.reaches, cube.grandchild(path)))
   claim cube.level == level and level <= search.tree.depth + 1
 
-  trees.node_has_a_cube(search.tree, entry >> 8, level)
+  trees.node_has_a_cube(search.tree, entry >> face_bits, level)
   trees.finds_child(search.tree, cube, path / 8)
   faces_in_brick(search, entry, level, faces, path)
 }
@@ -399,7 +400,7 @@ proof fn octants_decide(
   require has_whole_cells(search.reaches, level - 1)
 
   spec cube = search.cube_of(entry)
-  spec found = solid[search.tree.byte(entry >> 8)] & reached
+  spec found = solid[search.tree.byte(entry >> face_bits)] & reached
 
   claim if found == 0 { not search.has_obstacle_in(cube) } else { search.is_blocked() }
 
@@ -477,31 +478,31 @@ proof fn setbacks_decide(
     level % 2 == 0
   require every face in 0..6 {
     has_bit(beyond, face)
-      == (byte_of(tier.at(entry >> 8), face) > limit_of(search.reaches[face], level))
+      == (byte_of(tier.at(entry >> face_bits), face) > limit_of(search.reaches[face], level))
   }
 
   spec cube = search.cube_of(entry)
-  spec is_kept = entry & 63 & beyond == 0
+  spec is_kept = entry & all_faces & beyond == 0
 
   claim is_kept or not search.has_obstacle_in(cube)
-  claim if (seen | (u64(Int(is_kept)) << (entry & 63))) & single_faces != 0
+  claim if (seen | (u64(Int(is_kept)) << (entry & all_faces))) & single_faces != 0
       and level <= highest_exact_level {
     seen & single_faces != 0 or search.is_blocked()
   }
 
-  spec own = u8(entry & 255)
-  trees.node_has_a_cube(search.tree, entry >> 8, level)
+  spec own = u8.wrap(entry)
+  trees.node_has_a_cube(search.tree, entry >> face_bits, level)
   prove has_faces(search.reaches, cube, own) and level <= search.tree.depth
   if not is_kept {
-    spec face = u64(entry & 63 & beyond).trailing_zeros()
-    reads_setback(tier, search.tree, level, entry >> 8, face)
+    spec face = u64(entry & all_faces & beyond).trailing_zeros()
+    reads_setback(tier, search.tree, level, entry >> face_bits, face)
     compares_a_setback(search, cube, level, face)
     far_cube_is_clear(search, cube, level, face)
-  } else if (u64(1) << (entry & 63)) & single_faces != 0 and level <= highest_exact_level {
+  } else if (u64(1) << (entry & all_faces)) & single_faces != 0 and level <= highest_exact_level {
     spec face = own.trailing_zeros()
     prove face < 6 and not has_bit(beyond, face) by bits
     prove every other in 0..6 { has_bit(own, other) == (other == face) } by bits
-    reads_setback(tier, search.tree, level, entry >> 8, face)
+    reads_setback(tier, search.tree, level, entry >> face_bits, face)
     compares_a_setback(search, cube, level, face)
     near_cube_obstructs(search, cube, level, face)
   }
@@ -533,7 +534,7 @@ proof fn starts_at_the_top(
   require range.is_within(tree.depth), are_reaches_of(reaches, range, level)
   require (node == root and upper == tree.depth) or (node == top and upper == tree.depth + 1)
 
-  spec (search, entry) = (Search { tree, reaches }, node * 256 + 63)
+  spec (search, entry) = (Search { tree, reaches }, node * (1 << face_bits) + all_faces)
 
   claim search.is_on(entry, upper)
   claim if search.is_blocked() { search.has_obstacle_in(search.cube_of(entry)) }
