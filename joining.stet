@@ -4,13 +4,11 @@
 // one cell of the other grid, that makes no difference, and its low corner can stand in for them.
 // Any other cell can only be kept if everywhere that its points could have been is occupied anyway.
 
-import ./bits
 import ./cubes { Cube }
+import ./cursors { Cursor }
 import ./geometry { Cuboid, Point }
-import ./grid as grids { Cell, CellRange, Grid, Level }
-import ./nodes { Nodes, top }
-import ./paths { Octant }
-import ./regions { child_of }
+import ./grid as grids { Cell, CellRange, Grid }
+import ./nodes { Nodes }
 import ./tomb_octree { Builder }
 import ./trees { Tree }
 
@@ -36,10 +34,8 @@ fn describe(cell: Cuboid) -> Text {
   "the second scan's cell of size {cell.high.x - low.x} at ({low.x}, {low.y}, {low.z})"
 }
 
-// Corners go to the builder about this many at a time, which only affects speed and memory.
+// Corners go to the builder this many at a time, which only affects speed and memory.
 const batch_size = 1024
-
-const top_cell = Cell { x: 0, y: 0, z: 0 }
 
 // Whether a point is the low corner of an occupied cell that lies within one of the target's.
 pub spec fn is_stand_in(point: Point, grid: Grid, tree: Tree, target: Grid) -> Bool {
@@ -62,70 +58,30 @@ internal fn add_cells(edit builder: Builder, grid: Grid, nodes: Nodes) {
       == ((old builder.scanned).has(point) or is_stand_in(point, grid, nodes.tree(), builder.grid))
   }
 
-  proof top_holds_every_point(grid, nodes.tree())
-  var batch = List<Point>()
-  add_under(edit builder, edit batch, grid, nodes, top, top_cell, nodes.depth)
-  flush(edit builder, edit batch)
-}
+  spec (tree, target) = (nodes.tree(), builder.grid)
+  var cursor = Cursor(nodes), batch = List<Point>()
+  loop {
+    invariant cursor.tree() == tree and builder.grid == target
 
-// `node` stands for `parent`, and its octants are cells of `child_level`.
-fn add_under(
-  edit builder: Builder,
-  edit batch: List<Point>,
-  grid: Grid,
-  nodes: Nodes,
-  node: Size,
-  parent: Cell,
-  child_level: Level,
-) {
-  spec tree = nodes.tree()
-  spec target = old builder.grid
-  spec cube = Cube.of(parent, child_level + 1)
-
-  proved require child_level <= nodes.depth, node == tree.node_of(cube)
-  decreases child_level
-
-  claim builder.grid == target
-  claim every point: Point {
-    is_added(point, builder.scanned, batch)
-      == (is_added(point, old builder.scanned, old batch)
-        or (is_stand_in(point, grid, tree, target) and is_under(point, cube, grid, tree)))
-  }
-
-  var octants = nodes.occupied_octants(node)
-  proof points_are_in_occupied_octants(cube, grid, tree)
-  while octants != 0 {
-    invariant every left in 0..8 {
-      if has_bit(octants, left) { has_bit(tree.byte(node), left) }
-    }
-
+    // Only stand-ins have been added, and so have all of those that the cursor has passed.
     invariant every point: Point {
-      is_added(point, builder.scanned, batch)
-        == (is_added(point, old builder.scanned, old batch)
-          or (is_stand_in(point, grid, tree, target)
-            and is_under(point, cube, grid, tree)
-            and not has_bit(octants, octant_at(point, grid, child_level))))
+      if is_stand_in(point, grid, tree, target) {
+        is_added(point, builder.scanned, batch) or cursor.is_before(grid.cube_at(point, 0))
+      } else {
+        is_added(point, builder.scanned, batch) == (old builder.scanned).has(point)
+      }
     }
 
-    decreases octants
+    decreases cursor.work()
 
-    proof bits.takes_an_octant(octants)
-    octant: Octant = octants.trailing_zeros()
-    octants &= octants - 1
-    cell = child_of(parent, octant)
-    proof trees.finds_child(tree, cube, octant)
-    proof octant_has_its_points(cube, octant, grid, tree)
-    if child_level > 0 {
-      child = nodes.child(node, octant)
-      add_under(edit builder, edit batch, grid, nodes, child, cell, child_level - 1)
-    } else {
-      box = grid.cell_bounds(cell, 0)
-      proof cell_has_one_stand_in(Cube.of(cell, 0), box, grid, tree, target)
-      if is_within_a_cell(box, builder.grid) { batch.push(box.low) }
-    }
+    cell = cursor.next() else break
+    box = grid.cell_bounds(cell, 0)
+    proof cell_has_one_stand_in(Cube.of(cell, 0), box, grid, tree, target)
+    if is_within_a_cell(box, builder.grid) { batch.push(box.low) }
+    if batch.size == batch_size { flush(edit builder, edit batch) }
   }
 
-  if batch.size >= batch_size { flush(edit builder, edit batch) }
+  flush(edit builder, edit batch)
 }
 
 fn flush(edit builder: Builder, edit batch: List<Point>) {
@@ -160,64 +116,23 @@ internal fn refusal(grid: Grid, nodes: Nodes, target: Grid, joined: Nodes) -> Jo
     if nodes.tree().has(grid.cube_at(point, 0)) { joined.tree().has(target.cube_at(point, 0)) }
   }
 
-  proof top_holds_every_point(grid, nodes.tree())
-  refusal_under(grid, nodes, target, joined, top, top_cell, nodes.depth)
-}
-
-// regions.find_cell could do this walk, but a user's program couldn't then prove the claim.
-fn refusal_under(
-  grid: Grid,
-  nodes: Nodes,
-  target: Grid,
-  joined: Nodes,
-  node: Size,
-  parent: Cell,
-  child_level: Level,
-) -> JoinError? {
   spec tree = nodes.tree()
-  spec cube = Cube.of(parent, child_level + 1)
-
-  proved require child_level <= nodes.depth,
-    node == tree.node_of(cube),
-    joined.depth == target.depth
-  decreases child_level
-
-  claim terminates
-  claim (result is none) == every point: Point {
-    if is_under(point, cube, grid, tree) { is_kept(point, grid, joined.tree(), target) }
-  }
-
-  var octants = nodes.occupied_octants(node)
-  proof points_are_in_occupied_octants(cube, grid, tree)
-  while octants != 0 {
-    invariant every left in 0..8 {
-      if has_bit(octants, left) { has_bit(tree.byte(node), left) }
-    }
-
+  var cursor = Cursor(nodes)
+  loop {
+    invariant cursor.tree() == tree
     invariant every point: Point {
-      if is_under(point, cube, grid, tree)
-          and not has_bit(octants, octant_at(point, grid, child_level)) {
+      if tree.has(grid.cube_at(point, 0)) and not cursor.is_before(grid.cube_at(point, 0)) {
         is_kept(point, grid, joined.tree(), target)
       }
     }
 
-    octant: Octant = octants.trailing_zeros()
-    octants &= octants - 1
-    cell = child_of(parent, octant)
-    proof trees.finds_child(tree, cube, octant)
-    proof octant_has_its_points(cube, octant, grid, tree)
-    reason = if child_level > 0 {
-      refusal_under(grid, nodes, target, joined, nodes.child(node, octant), cell, child_level - 1)
-    } else {
-      box = grid.cell_bounds(cell, 0)
-      proof cell_is_kept_with_its_points(Cube.of(cell, 0), box, grid, tree, joined.tree(), target)
-      cell_refusal(box, target, joined)
-    }
+    decreases cursor.work()
 
-    if reason is not none { return reason }
+    cell = try cursor.next()
+    box = grid.cell_bounds(cell, 0)
+    proof cell_is_kept_with_its_points(Cube.of(cell, 0), box, grid, tree, joined.tree(), target)
+    if cell_refusal(box, target, joined) is some(reason) { return reason }
   }
-
-  none
 }
 
 inline fn cell_refusal(cell: Cuboid, target: Grid, joined: Nodes) -> JoinError? {

@@ -7,20 +7,6 @@ spec fn is_added(point: Point, scanned: [Point], batch: [Point]) -> Bool {
   scanned.has(point) or batch.has(point)
 }
 
-// Whether a point is in one of the occupied cells of level 0 that a cube holds.
-spec fn is_under(point: Point, cube: Cube, grid: Grid, tree: Tree) -> Bool {
-  opaque
-  tree.has(grid.cube_at(point, 0)) and grid.cube_at(point, cube.level) == cube
-}
-
-spec fn octant_at(point: Point, grid: Grid, level: Int) -> Int {
-  opaque
-
-  claim 0 <= result < 8
-
-  grid.cube_at(point, level).octant()
-}
-
 spec fn lies_in_one_cell(box: Cuboid, grid: Grid) -> Bool {
   opaque
   grid.bounds().contains(box.low) and every point: Point {
@@ -64,40 +50,6 @@ proof fn offsets_tell_if_it_fits(box: Cuboid, grid: Grid) {
   }
 }
 
-proof fn top_holds_every_point(grid: Grid, tree: Tree) {
-  require tree.is_whole(), tree.depth == grid.depth
-
-  spec whole = Cube.first(tree.depth + 1)
-
-  claim tree.node_of(whole) == top
-  claim every point: Point {
-    is_under(point, whole, grid, tree) == tree.has(grid.cube_at(point, 0))
-  } by {
-    if tree.has(grid.cube_at(point, 0)) { trees.is_in_the_grid(tree, grid.cube_at(point, 0)) }
-  }
-}
-
-proof fn points_are_in_occupied_octants(cube: Cube, grid: Grid, tree: Tree) {
-  require 1 <= cube.level <= tree.depth + 1
-
-  claim every point: Point {
-    if is_under(point, cube, grid, tree) {
-      has_bit(tree.byte(tree.node_of(cube)), octant_at(point, grid, cube.level - 1))
-    }
-  } by {
-    trees.ancestors_are_occupied(tree, grid.cube_at(point, 0), cube.level - 1)
-  }
-}
-
-proof fn octant_has_its_points(cube: Cube, octant: Octant, grid: Grid, tree: Tree) {
-  require cube.level >= 1
-
-  claim every point: Point {
-    is_under(point, cube.child(octant), grid, tree)
-      == (is_under(point, cube, grid, tree) and octant_at(point, grid, cube.level - 1) == octant)
-  }
-}
-
 proof fn box_nests_with_its_points(cube: Cube, box: Cuboid, grid: Grid, target: Grid) {
   require cube.level == 0, grid.is_box_of(box, cube)
 
@@ -119,7 +71,7 @@ proof fn cell_has_one_stand_in(cube: Cube, box: Cuboid, grid: Grid, tree: Tree, 
   require cube.level == 0, tree.has(cube), grid.is_box_of(box, cube)
 
   claim every point: Point {
-    (is_stand_in(point, grid, tree, target) and is_under(point, cube, grid, tree))
+    (is_stand_in(point, grid, tree, target) and grid.cube_at(point, 0) == cube)
       == (point == box.low and lies_in_one_cell(box, target))
   }
 
@@ -228,11 +180,10 @@ proof fn cell_is_kept_with_its_points(
   require cube.level == 0, tree.has(cube), grid.is_box_of(box, cube)
 
   claim (lies_in_one_cell(box, target) or fills(joined, target, box)) == every point: Point {
-    if is_under(point, cube, grid, tree) { is_kept(point, grid, joined, target) }
+    if grid.cube_at(point, 0) == cube { is_kept(point, grid, joined, target) }
   }
 
   box_nests_with_its_points(cube, box, grid, target)
-  prove every point: Point { is_under(point, cube, grid, tree) == box.contains(point) }
 }
 
 internal proof fn nested_cell_has_a_stand_in(point: Point, grid: Grid, tree: Tree, target: Grid) {
