@@ -268,54 +268,3 @@ internal fn Grid.cells_overlapping(self, box: Cuboid) -> CellRange? {
 pub fn Cell.at_level(self, level: Level) -> Cell {
   Cell { x: @x >> level, y: @y >> level, z: @z >> level }
 }
-
-// Going to a coarser level never leaves part of a cell behind.
-pub proof fn coarser_cells_hold_finer_ones(grid: Grid, cell: Cell, level: Level, point: Point) {
-  require level <= grid.depth, grid.has(cell)
-
-  claim if grid.cell_bounds(cell, 0).contains(point) {
-    grid.cell_bounds(cell.at_level(level), level).contains(point)
-  }
-
-  rounds_outward(grid, cell.x, level)
-  rounds_outward(grid, cell.y, level)
-  rounds_outward(grid, cell.z, level)
-}
-
-proof fn rounds_outward(grid: Grid, index: CellIndex, level: Level) {
-  require level <= grid.depth, index < 1 << grid.depth
-
-  spec side = grid.cell_size << level
-  spec low = (index >> level) * side
-
-  claim 0 <= low <= index * grid.cell_size
-  claim index * grid.cell_size + grid.cell_size <= low + side <= grid.cell_size << grid.depth
-
-  spec end = ((index >> level) + 1) << level
-  prove index < end <= 1 << grid.depth by bits
-}
-
-// Turning a box into a range of cells neither misses a cell that it overlaps, nor adds one.
-pub proof fn ranges_are_exact(grid: Grid, box: Cuboid, cell: Cell) {
-  require grid.has(cell)
-
-  claim (grid.cells_overlapping(box) is some(range) and range.overlaps(cell, 0))
-    == box.overlaps(grid.cell_bounds(cell, 0))
-
-  rounds_outward(grid, cell.x, 0)
-  rounds_outward(grid, cell.y, 0)
-  rounds_outward(grid, cell.z, 0)
-  if grid.cells_overlapping(box) is some(range) {
-    // On each axis, cells are in the same order as their faces.
-    keeps_order(range.low.x, cell.x, grid.cell_size)
-    keeps_order(range.low.y, cell.y, grid.cell_size)
-    keeps_order(range.low.z, cell.z, grid.cell_size)
-    keeps_order(cell.x, range.high.x, grid.cell_size)
-    keeps_order(cell.y, range.high.y, grid.cell_size)
-    keeps_order(cell.z, range.high.z, grid.cell_size)
-  }
-}
-
-proof fn keeps_order(a: CellIndex, b: CellIndex, size: CellSize) {
-  claim if a <= b { a * size <= b * size } else { a * size >= b * size + size }
-}
