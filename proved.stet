@@ -11,7 +11,7 @@ import ./sights { Ray }
 import ./sweeps { Leg }
 import ./timetables { Instant, at_the_point, is_no_later }
 import ./tomb_octree {
-  Builder, Bump, Coordinate, Crate, Cuboid, Direction, Grid, Hit, Octree, Point, Square,
+  Builder, Bump, Coordinate, Crate, Cuboid, Direction, Grid, Hit, Octree, Point, Square, Vector,
 }
 import ./volumes { is_a_unit_cube, leg_count, leg_of, misses_until }
 
@@ -490,15 +490,29 @@ pub fn joining_a_second_time_adds_nothing(first: Octree, second: Octree) -> (Oct
   (once, twice)
 }
 
-// These are the calls that take a number that nothing has checked.
-pub fn no_number_from_outside_causes_a_crash(tree: Octree, x: Int, y: Int, z: Int, size: Int) {
+// These are the calls that take a number that nothing has checked, but for two. It's only tested
+// that `what_hides` doesn't panic for any margin, and that `cross_section` doesn't for any plane.
+pub fn no_number_from_outside_causes_a_crash(
+  tree: Octree,
+  x: Int,
+  y: Int,
+  z: Int,
+  size: Int,
+  heading: Direction,
+  edges: [Vector; 3],
+  bytes: [u8],
+) {
   claim never panics
 
   _ = Direction.along(x, y, z)
   _ = tree.view(level: size) catch _ {}
+  _ = Crate.measured(x, y, z, heading) catch _ {}
+  _ = Crate.from_edges(Vector(x, y, z), edges) catch _ {}
+  _ = Octree.from_bytes(bytes) catch _ {}
   corner =
     Point(Coordinate.of(x) else return, Coordinate.of(y) else return, Coordinate.of(z) else return)
 
   _ = Cuboid.between(tree.grid.origin, corner)
   _ = Grid.covering(tree.grid.origin, corner, cell_size: size) catch _ {}
+  _ = Grid.lined_up(tree.grid.origin, corner, cell_size: size) catch _ {}
 }
