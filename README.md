@@ -127,7 +127,7 @@ The finest cells are bits in their parents' bytes, and only those bytes are save
 - A coarse map of the empty space lets a ray cross a room in about three steps.
 - The gaps between each large cube's faces and its cells clear a box that's close to a floor or a wall.
 
-These are for a tripod scan of a rough chamber, 12 by 7 by 4 m, with 171 million points, on four cores of a shared Xeon whose times vary by a third. To repeat them, build bench/chamber.stet as you would the demo, and run it. The whole run peaks at 150 MB. bench/main.stet times the demo's tomb.
+These are for a tripod scan of a rough chamber, 12 by 7 by 4 m, with 171 million points, on four cores of a shared Xeon whose times vary by a third. To repeat them, build bench/chamber.stet as you would the demo, and run it. The whole run peaks at 150 MB.
 
 | | Cells of 5 mm | Cells of 2 mm |
 |-|-|-|

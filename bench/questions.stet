@@ -95,12 +95,25 @@ fn any_plane(edit rng: Rng) -> (Axis, Int) {
   }
 }
 
-// Asks for `count` each of rays, sight lines and clearances, and a section for every 2,000.
+// Numbers this large send a ray to the plain search.
+fn scaled_up(direction: Direction) -> Direction {
+  Direction { x: direction.x * (1 << 20), y: direction.y * (1 << 20), z: direction.z * (1 << 20) }
+}
+
+// Asks for `count` each of rays, sight lines and clearances. There's also a ray with large numbers
+// for every 10, and a section for every 2,000.
 pub fn time_all(view: View, count: Int) -> Duration {
   rays = time_each(
     "rays",
     count,
     (edit rng) => (any_spot(edit rng), any_direction(edit rng)),
+    ((start, direction)) => digest_of(view.cast(start, direction)),
+  )
+
+  plain_rays = time_each(
+    "plain rays",
+    count.ceil_div(10),
+    (edit rng) => (any_spot(edit rng), scaled_up(any_direction(edit rng))),
     ((start, direction)) => digest_of(view.cast(start, direction)),
   )
 
@@ -121,5 +134,5 @@ pub fn time_all(view: View, count: Int) -> Duration {
     digest
   })
 
-  rays + lines + boxes + sections
+  rays + plain_rays + lines + boxes + sections
 }
