@@ -201,7 +201,6 @@ simd fn are_clear(
       loop {
         // The batch that's being filled is two levels down.
         invariant 0 <= size <= batch_size and search.are_on(entries, to, to + size, level - 2)
-        invariant every i in from..from + count { entries[i] == opened[i] }
         invariant if search.are_clear(entries, to, to + size) {
           search.are_clear(opened, from, index) and search.are_taken_clear(entry, overlapping, rest)
         }
@@ -210,7 +209,6 @@ simd fn are_clear(
 
         spec (last_rest, last_size) = (rest, size)
         while rest != 0 and size < batch_size {
-          invariant 0 <= size <= batch_size and search.are_on(entries, to, to + size, level - 2)
           invariant rest < last_rest or (rest == last_rest and size == last_size)
           invariant if search.are_clear(entries, to, to + size) {
             search.are_clear(opened, from, index)

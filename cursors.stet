@@ -133,7 +133,6 @@ inline fn Fork.split_off(edit self, nodes: Nodes) -> Fork {
   }
 
   octant = @take_octant()
-  proof trees.finds_child(tree, @cube(), octant)
   Fork.of(nodes, nodes.child(@node, octant), child_of(@cell, octant), @child_level - 1)
 }
 
@@ -146,7 +145,6 @@ inline fn Fork.take_octant(edit self) -> Octant {
     has_bit(@untried, octant) == (has_bit(old @untried, octant) and octant != result)
   }
 
-  proof bits.takes_an_octant(@untried)
   octant = @untried.trailing_zeros()
   @untried &= @untried - 1
   octant

@@ -61,8 +61,6 @@ internal fn add_cells(edit builder: Builder, grid: Grid, nodes: Nodes) {
   spec (tree, target) = (nodes.tree(), builder.grid)
   var cursor = Cursor(nodes), batch = List<Point>()
   loop {
-    invariant cursor.tree() == tree and builder.grid == target
-
     // Only stand-ins have been added, and so have all of those that the cursor has passed.
     invariant every point: Point {
       if is_stand_in(point, grid, tree, target) {

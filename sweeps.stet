@@ -67,7 +67,6 @@ fn normals_for(crate: Crate) -> List<Vector> {
   prove every k in 0..6 { Arrow.of(edges[k]) == edge_of(crate, k) }
   var normals: List<Vector> = [z, y, x]
   for at, pair in edge_pairs {
-    invariant every axis in 0..3 { lists(normals, edge_of(crate, axis)) }
     invariant every done in edge_pairs[..at] {
       is_on_an_axis(normal_of(crate, done.0, done.1))
         or lists(normals, normal_of(crate, done.0, done.1))

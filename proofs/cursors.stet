@@ -70,6 +70,4 @@ proof fn replaces_the_last_fork(before: Cursor, after: Cursor, rest: Fork) {
       after.is_before(cube)
     }
   }
-
-  prove before.waiting == others + [last]
 }

@@ -396,7 +396,7 @@ proof fn measures_the_frame(frame: Frame, box: Measurements, axis: Int) {
   prove along.arrow().dot(along.arrow()) != 0
   rounding_is_small(along, frame.ahead, frame.a, box.length + padding, 1)
   rounding_is_small(along, frame.left, frame.b, box.width + padding, 1)
-  rounding_is_small(along, frame.up, frame.c, height, 1)
+  rounding_is_small(along, frame.up, frame.c, height, 1)  // The third edge is like the others.
   rounding_is_small(along, frame.up, frame.middle, box.height, 2)  // It has the corner twice.
 }
 

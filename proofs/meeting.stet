@@ -133,6 +133,7 @@ proof fn keeps_the_other_reaches(pair: Pair, k: Int, part: Ratio, normal: Arrow)
   claim pair.fixed(k, part).reach(normal)
     == part.under * (pair.reach(normal) - reach(pair.scale(k), normal.dot(pair.edge(k))))
 
+  // Each of the box's sides is scaled alike.
   scales_reach(pair.sides.x, normal.x, part.under)
   scales_reach(pair.sides.y, normal.y, part.under)
   scales_reach(pair.sides.z, normal.z, part.under)
@@ -146,8 +147,6 @@ proof fn has_thickness(pair: Pair, k: Int, normal: Arrow, back: Arrow) {
   require pair.is_valid(), 3 <= k < 6, not normal.is_zero(), back == normal.times(-1)
 
   claim pair.depth(normal) + pair.depth(back) > pair.scale(k) * normal.dot(pair.edge(k))
-
-  prove back.dot(pair.target) == -normal.dot(pair.target)
 }
 
 proof fn lines_leave_room(pair: Pair, k: Int, u: Arrow, v: Arrow) {
@@ -169,7 +168,7 @@ proof fn lines_leave_room(pair: Pair, k: Int, u: Arrow, v: Arrow) {
       overlaps_along_any(pair, both)
       mixes_depths(pair.fixed(k, start), u, of_u, v, of_v, both)
       depth_follows_its_line(pair, k, start, u)  // At the start, a depth is its line's base.
-      depth_follows_its_line(pair, k, start, v)
+      depth_follows_its_line(pair, k, start, v)  // So it is for the other direction.
       depth_follows_its_line(pair, k, start, both)
     }
   }
@@ -184,8 +183,6 @@ proof fn keeps_a_normal(pair: Pair, k: Int, part: Ratio, i: Int, j: Int) {
   claim next.overlaps_along(next.normal(i, j))
 
   spec (normal, at) = (pair.normal(i, j), 6 * i + j)
-  keeps_the_edges(pair, k, part, i)
-  keeps_the_edges(pair, k, part, j)
 
   // The depth follows a line that's level, or else is positive in the window.
   if not normal.is_zero() {
@@ -201,10 +198,6 @@ proof fn keeps_a_normal(pair: Pair, k: Int, part: Ratio, i: Int, j: Int) {
   }
 }
 
-proof fn keeps_the_edges(pair: Pair, k: Int, part: Ratio, number: Int) {
-  claim pair.fixed(k, part).edge(number) == pair.edge(number)
-}
-
 proof fn fixes_an_edge(pair: Pair, k: Int) {
   require pair.is_valid(), pair.overlaps_along_normals(), 3 <= k < 6
 
@@ -214,11 +207,6 @@ proof fn fixes_an_edge(pair: Pair, k: Int) {
   claim 0 < part.over < part.under and next.is_valid() and next.overlaps_along_normals()
 
   spec lines = pair.lines(k)
-  prove every at in 0..36 {
-    lines[at].rate == 0 or lines[at].base + max(lines[at].rate, 0) > 0
-  } by {
-    overlaps_along_any(pair, pair.normal(at / 6, at % 6))
-  }
 
   prove every one in 0..36 {
     every two in 0..36 { lines[one].rises_before(lines[two]) }

@@ -55,7 +55,6 @@ proof fn counts_up_to(nodes: Nodes, node: Int, octant: Octant) {
     bits.counts_by_bytes(loaded, node % 8, octant)
     bits.counts_a_loaded_word(nodes.padded, word * 8, node % 8)
     loaded_word_has_bytes(nodes.padded, word * 8)
-    bits.counts_a_copy(nodes.padded, 0, tree.bytes, 0, node)
   }
 }
 

@@ -280,11 +280,6 @@ proof fn turns_to_an_edge(pair: Pair, normal: Arrow, pivot: Arrow) {
   claim slope.under > 0 and pair.agrees(turned, normal) and turned.dot(pair.edge(last)) == 0
   claim pair.slants(turned, 6) < pair.slants(normal, 6)
 
-  none_is_greater(
-    pair.slopes(normal, pivot),
-    6,
-    if normal.x != 0 { 0 } else if normal.y != 0 { 1 } else { 2 },
-  )
   prove every k in 0..6 {
     sides_with(turned.dot(pair.edge(k)), normal.dot(pair.edge(k)))
   } by {
@@ -318,10 +313,7 @@ proof fn mix_points_forward(
   claim factor >= 0
 
   // Both sides are measured along the edge.
-  prove factor * normal.dot(edge) == of_v * v.dot(edge) by {
-    dots_a_mix(u, of_u, v, of_v, edge)
-    prove normal.times(factor).dot(edge) == factor * normal.dot(edge)
-  }
+  prove factor * normal.dot(edge) == of_v * v.dot(edge) by { dots_a_mix(u, of_u, v, of_v, edge) }
 }
 
 // A normal lies between two that have fewer slants, unless it's parallel to its pivot.

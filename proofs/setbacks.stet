@@ -227,7 +227,6 @@ proof fn slabs_find_the_least_inset(brick: u64, face: Int, path: Int) {
   claim setback_of(brick, face) <= insets[face][path]
   claim has_bit(brick, found) and insets[face][found] <= setback_of(brick, face)
 
-  prove insets[face][path] <= 3
   prove every inset in 0..4 {
     if insets[face][path] <= inset { brick & slabs[face][inset] != 0 }
   } by {

@@ -154,10 +154,6 @@ pub proof fn lists_just_the_cut_cubes(sheet: Sheet) {
     if sheet.cuts(cube) { trees.is_in_the_grid(sheet.tree, cube) }
     if sheet.tree.byte(0) != 0 { lists_each_cube_once(sheet, cube) }
   }
-
-  prove every j in 0..found.size {
-    every i in 0..j { found[i] != found[j] }
-  }
 }
 
 proof fn lists_each_cube_once(sheet: Sheet, cube: Cube) {

@@ -130,13 +130,6 @@ proof fn measures_the_reach(crate: Crate, leg: Leg, time: Ratio, box: Cuboid, no
   scales_reach(1, normal.dot(Arrow.of(crate.edges[0])), time.under)
   scales_reach(1, normal.dot(Arrow.of(crate.edges[1])), time.under)
   scales_reach(1, normal.dot(Arrow.of(crate.edges[2])), time.under)
-  prove depth + gap_along(crate, leg, box, normal)
-    == reach(box.high.x - box.low.x, normal.x)
-      + reach(box.high.y - box.low.y, normal.y)
-      + reach(box.high.z - box.low.z, normal.z)
-      + reach(1, normal.dot(Arrow.of(crate.edges[0])))
-      + reach(1, normal.dot(Arrow.of(crate.edges[1])))
-      + reach(1, normal.dot(Arrow.of(crate.edges[2])))
 }
 
 proof fn track_looks_both_ways(track: Track, crate: Crate, leg: Leg, time: Ratio, box: Cuboid) {

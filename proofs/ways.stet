@@ -293,14 +293,12 @@ proof fn is_in_at_the_entry(ray: Ray, time: Instant, grid: Grid, cube: Cube, hit
     spec turns = turn_of(axis, ray.step[axis] < 0)
     is_between_crossings(ray, time, grid, cube, hit.cell, axis)
     is_between_crossings(ray, entry, grid, cube, hit.cell, axis)
-    prove is_between_faces(ray, time, grid, cube, axis)
     if speed > 0 {
       instants_keep_order(
         Instant { over: gap + grid.side(cube.level), under: speed, turns },
         entry,
         time,
       )
-      instants_keep_order(Instant { over: gap, under: speed, turns }, time, entry)
     }
   }
 }
@@ -345,7 +343,6 @@ proof fn is_stopped_by(answer: Hit?, tree: Tree, grid: Grid, ray: Ray, cube: Cub
       } else {
         // It was in the hit's cell before it was in any other occupied one.
         prove not time.is_by(then)
-        entry_is_earliest(ray, then, grid, first, hit)
       }
     }
   }
