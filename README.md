@@ -1,18 +1,26 @@
 # tomb_octree
-Stores a laser scan of an interior as one byte per occupied cube, with no links, and answers sight lines, clearances and cross-sections straight from those bytes, at any level of detail. Points go in a batch at a time and aren't kept, so the scan can be far larger than memory.
+This package is for conservators' software that has to work with a laser scan of an interior, such as a tomb, on a field laptop. It tells you where a ray meets a wall, whether a spot can be seen, whether equipment fits or can be carried in, and what a plan or a section looks like.
 
-Add it to a program with `stet add DIR field/tomb_octree`, where DIR is this folder.
+A scan has far more points than a laptop can hold, so the package doesn't keep them. It snaps each point to a cell of a grid, and records the occupied cells in an octree, with one byte for each occupied cube and no links. It answers your questions straight from those bytes, at any level of detail. Scans from different days can be joined into one.
+
+## Scan, save, load and ask
+Make a program with `stet new survey tool empty`. In its folder, add the package with `stet add DIR field/tomb_octree`, where DIR is the folder that holds this file. Then put this in src/main.stet. Run `stet needs --fix` once, which lets the program read and write its file, and start it with `stet run`.
 
 ```stet
-import field/tomb_octree { Builder, Crate, Cuboid, Direction, Grid, Point }
+import io
+import field/tomb_octree { Builder, Crate, Cuboid, Direction, Grid, Octree, Point }
 
 fn main() {
-  // The scan's lowest and highest corners, and the size of a cell, all in millimeters.
+  // Scan. The grid takes the scan's lowest and highest corners and a cell's size, in millimeters.
   var builder = Builder(Grid.lined_up(Point(0, 0, 0), Point(8000, 4000, 3000), cell_size: 10))
   builder.add([Point(5003, 2000, 1500), Point(5004, 2010, 1500)])  // Call this for each batch.
-  tomb = builder.finish()
-  view = tomb.view()
 
+  // Save it, and load it again.
+  io.save("tomb.scan", builder.finish().to_bytes())
+  tomb = Octree.from_bytes(io.read("tomb.scan"))
+
+  // Ask a view of it. This one has the finest cells.
+  view = tomb.view()
   if view.cast(Point(1000, 2000, 1500), Direction { x: 1, y: 0, z: 0 }) is some(hit) {
     Console.print("the wall is {hit.distance} mm away")  // 4000
   }
@@ -32,9 +40,60 @@ fn main() {
 }
 ```
 
-demo/main.stet scans a made-up tomb, asks it some questions, and draws a plan and a section. Build it with `stet build demo/main.stet -o tmp/demo`, and run `tmp/demo`.
+For a larger example, demo/main.stet scans a made-up tomb, asks it some questions, and draws a plan and a section. In this folder, build it with `stet build demo/main.stet -o tmp/demo`, and run `tmp/demo`.
 
-## The calls
+### Before you trust an answer
+- **Only surfaces are scanned, and whatever wasn't scanned is clear.** That includes a box or a crate that's wholly inside the rock or outside the grid, so ask about places that you know are in the room.
+- **Choose cells that are wider than the gap between diagonal neighbors in the scan, plus their error,** or use a coarser view. Otherwise walls have pinholes that a ray can pass through.
+- **Use one unit and one set of coordinates throughout.** A scan doesn't record its unit, so nothing warns you if you mix them, even in a join.
+- **Make each grid with `Grid.lined_up` if its scan may ever be joined to another.** Other grids seldom line up, and by then the points are gone.
+- **Turning a crate isn't checked.** A crate slides along its route at the angle that it was made with.
+
+## What's proved
+These are proved of the answers that a caller gets, for any scan and on every level, whichever search gives them. The claims are on the calls themselves, mostly in tomb_octree.stet. "The calls and their rules", below, describes each call.
+- **A cell is occupied exactly when a scanned point is in it,** however the points were divided into batches. `is_occupied` says just that, and a coarser view has all that a finer one has.
+- **A box is called clear exactly when no point of it is in an occupied cell.** Otherwise `obstacle` returns an occupied cell that it overlaps.
+- **A ray or a sight line reports the first occupied cell that it enters,** and none only if it enters none. The hit's `entry` is when it reaches that cell. timetables.stet states this in exact fractions, with the order of the faces at an edge or a corner.
+- **A spot is called visible exactly when the line to it enters no occupied cell before it comes within the margin.** Otherwise what hides it is the first occupied cell on that line. A margin is refused exactly when it isn't from 0 to 2^40.
+- **A cross-section has one square for each occupied cell that its plane cuts,** and no others.
+- **A crate, standing or carried, is called clear exactly when it never overlaps an occupied cell.** Otherwise its obstacle is an occupied cell that it overlaps. It's clear everywhere before its bump, and overlaps the bump's cell just after. volumes.stet states this in exact fractions, where to overlap is to have a point that's inside both.
+- **A measured crate holds the whole true box,** and its base and top are exact if the heading is level. With a heading along x or y, it adds at most half a unit beyond any face. A crate is refused exactly when it breaks one of the limits under "Crates".
+- **If a join succeeds, the result is on the first scan's grid, and a cell is occupied exactly when a point from either scan is in it.** It's refused in just the two cases under "Joining scans".
+- A saved scan loads with the same grid and the same cells. Nothing loads but a whole tree with the right checksum, and no bytes can make loading panic or hang.
+- A batch is refused exactly when one of its points is outside the grid, and a refused batch changes nothing. Its failure names the first such point.
+- A grid is the smallest cube, of 4, 8, 16 or more cells on a side, that starts at `lowest` and holds `highest`. So it may take points beyond `highest`. A lined-up one starts at `lowest` rounded down to a multiple of the cell size. Either is refused only if the given corners are inside out, or there's no such grid.
+- `Cuboid.between` and `Direction.along` return just the box or the direction that they were asked for, whenever there is one.
+
+proved.stet follows the scanned points through a saved file to the answer: no level loses a point, a clear box holds none, no ray, sight line or clear crate passes through one, and a plan at a point's height shows it. It also proves these, on every level:
+- **A sight line is blocked if every way between its ends, from cell to cell through faces, meets an occupied cell.** A way may leave the grid, so this is about a wall that encloses one end.
+- A sight line is open from A to B exactly when it's open from B to A.
+- A coarser view stops every ray and sight line that a finer one does, with an `entry` that's no later.
+- A spot that's hidden on one level is hidden on every coarser one, from the same eye and with the same margin.
+- A coarser view blocks every crate that a finer one does, standing or carried, and its bump is no later.
+- If the second scan's grid lines up with the first's, a join is only refused for an occupied cell outside the first's grid. That goes for any two grids from `Grid.lined_up`, if the second's cell size divides the first's.
+- Joining a scan to itself, or joining the same scan a second time, isn't refused, and adds no cell.
+
+The proofs have these limits.
+- **They're about calls that return.** Loading, `is_occupied`, `view`, `Grid.covering`, `Grid.lined_up`, `Cuboid.between`, `Direction.along`, `Crate.from_edges` and `Crate.measured` are proved not to panic. In building, joining, saving and the other questions, sums and indexes are checked at run time, and would panic rather than give a wrong answer.
+- **They're about the scanned points, and not the tomb.** Whatever the scanner missed counts as clear.
+- Loading, the builder's loops and every question but `each_cell`, which runs your code, are proved to end. That a join ends is only tested. Nothing is proved about time or memory.
+- The checksum is std's CRC-32, which damage can match by chance.
+
+## What's only tested
+- `each_cell` visits each of a box's cells once. Those cells and a section's squares come in the tree's order, and an obstacle is the first of them.
+- A crate's obstacle, and a bump's cell among those that tie, is the first in the tree's order. A crate that's blocked at the start bumps that obstacle. So it's only tested that a crate that fills a box gets the box's answers.
+- A measured crate whose heading isn't along x or y adds no more than 5 units beyond each face.
+- A hit's or a bump's `distance` is right, and so are `cell_count`, `cell_size` and `memory_size`.
+- A refused grid, crate, file or join gets the right error, and a join's error names the right cell.
+- The same grid and cells always save as the same bytes, with one for each occupied cube that's divided. A file with a flipped bit or a missing end is refused.
+- A joined scan saves as the same bytes as one scan of all the points.
+- Building, joining and asking don't panic. The tests compare every answer with a plain list of cells, on random scenes of every depth and at the ends of the coordinates. The scripts in test/ run large scans in a real build, with its vectors and threads.
+- A closely scanned wall has no pinholes, and so stops every ray.
+- Building takes memory for the cells and not for the points. test/builder_memory.stet measures a Builder with 100 million points, with one long batch, and with points in a random order.
+- The examples in this file run in another project, as test/user_program.sh checks.
+- Another project can prove its own claims from these, as slow/user_claims.sh checks. Such a project can prove that a ray's hit is an occupied cell, but not that casting the ray ends.
+
+## The calls and their rules
 Every position is a whole number of your scan's own unit, up to 2^40 either side of zero. For numbers from outside, `Coordinate.of`, `Cuboid.between` and `Direction.along` return none where a literal would panic.
 
 | Call | What it does |
@@ -57,9 +116,7 @@ Every position is a whole number of your scan's own unit, up to 2^40 either side
 | `view.each_cell(box, visit)` | Visits the occupied cells that a box overlaps. |
 | `view.is_occupied(point)` | Says whether a point is in an occupied cell. |
 
-- **A cell or a box holds its low faces, but not its high ones.** So a box may touch an occupied cell and be clear.
-- **Only surfaces are scanned.** A box or a crate that's wholly inside the rock, or outside the grid, is clear. Ask about places that you know are in the room.
-- **Choose cells that are wider than the gap between diagonal neighbors in the scan, plus their error,** or use a coarser view. Otherwise walls have pinholes that a ray can pass through.
+**A cell or a box holds its low faces, but not its high ones.** So a box may touch an occupied cell and be clear.
 
 ### Which cells a ray enters
 A ray goes from cell to cell through one face at a time, so it can't slip between two cells of a wall that meet only at an edge or a corner. Where it crosses an edge or a corner exactly, it crosses those two or three faces one after another, at the same distance:
@@ -143,52 +200,12 @@ These are for a tripod scan of a rough chamber, 12 by 7 by 4 m, with 171 million
 - **Building and loading use several cores,** and each question uses one. Adding points takes about twice as long on one core.
 - **Add points in the order that they were scanned.** In a random order each takes 60 to 90 ns, and the builder needs about 100 MB more. Points that are far apart cost the most: 20 million of them, scattered over the largest grid, take 200 ns each and make a tree of 16 bytes each.
 - **Keep a direction's numbers to a few million.** Larger ones give the same answers, but take a plainer search that's about three times slower. So do the coarsest views.
-- Joining two scans of this chamber takes about a second with cells of 5 mm, which test/joined_chamber.stet prints, and 7 to 10 s with cells of 2 mm. A cell that lies across several adds about 40 ns for each of them.
+- **Joining even one cell to a large scan takes seconds,** because a join builds the whole tree again. With cells of 2 mm, that's 3 to 4 s for this chamber, even if the join is refused.
+- **A plan through a flat floor can take far more memory than the tree,** because it has a square for every cell of the floor. For a floor of 12 by 7 m with cells of 1 mm, it peaks at 1.6 GB, where the tree takes 32 MB. A coarser view has about a quarter as many squares for each level.
+- Joining two scans of this chamber takes about a second with cells of 5 mm, which test/joined_chamber.stet prints, and 6 to 8 s with cells of 2 mm. A cell that lies across several adds about 40 ns for each of them.
 - A box takes longer the more wall there is within a few cells of its faces.
 - So does a crate. With cells of 5 mm, carrying a case of 2000 by 600 by 900 mm for 10 m, 50 mm from a slanting wall, takes about 5 ms, or 25 ms if it also slides on the floor. Each leg is a search of its own, so the same way in steps of 10 mm takes about 110 ms. test/slanting_chamber.stet prints these times.
-- Build those two scripts with `stet build` to see those times. `stet test --scripts` runs them as development builds, which can be over four times slower. test/slanting_chamber_built.sh holds an ordinary build to 500 ms for each route, including the one in short steps.
+- To see the times for joins and crates, build their scripts with `stet build`. `stet test --scripts` runs them as development builds, which can be over four times slower. test/slanting_chamber_built.sh holds an ordinary build to 500 ms for each route, including the one in short steps.
 
-## What's proved
-These are proved of the answers that a caller gets, for any scan and on every level, whichever search gives them. The claims are on the calls themselves, mostly in tomb_octree.stet.
-- **A cell is occupied exactly when a scanned point is in it,** however the points were divided into batches. `is_occupied` says just that, and a coarser view has all that a finer one has.
-- **A box is called clear exactly when no point of it is in an occupied cell.** Otherwise `obstacle` returns an occupied cell that it overlaps.
-- **A ray or a sight line reports the first occupied cell that it enters,** and none only if it enters none. The hit's `entry` is when it reaches that cell. timetables.stet states this in exact fractions, with the order of the faces at an edge or a corner.
-- **A spot is called visible exactly when the line to it enters no occupied cell before it comes within the margin.** Otherwise what hides it is the first occupied cell on that line. A margin is refused exactly when it isn't from 0 to 2^40.
-- **A cross-section has one square for each occupied cell that its plane cuts,** and no others.
-- **A crate, standing or carried, is called clear exactly when it never overlaps an occupied cell.** Otherwise its obstacle is an occupied cell that it overlaps. It's clear everywhere before its bump, and overlaps the bump's cell just after. volumes.stet states this in exact fractions, where to overlap is to have a point that's inside both.
-- **A measured crate holds the whole true box,** and its base and top are exact if the heading is level. With a heading along x or y, it adds at most half a unit beyond any face. A crate is refused exactly when it breaks one of the limits under "Crates".
-- **If a join succeeds, the result is on the first scan's grid, and a cell is occupied exactly when a point from either scan is in it.** It's refused in just the two cases under "Joining scans".
-- A saved scan loads with the same grid and the same cells. Nothing loads but a whole tree with the right checksum, and no bytes can make loading panic or hang.
-- A batch is refused exactly when one of its points is outside the grid, and a refused batch changes nothing. Its failure names the first such point.
-- A grid is the smallest cube, of 4, 8, 16 or more cells on a side, that starts at `lowest` and holds `highest`. So it may take points beyond `highest`. A lined-up one starts at `lowest` rounded down to a multiple of the cell size. Either is refused only if the given corners are inside out, or there's no such grid.
-- `Cuboid.between` and `Direction.along` return just the box or the direction that they were asked for, whenever there is one.
-
-proved.stet follows the scanned points through a saved file to the answer: no level loses a point, a clear box holds none, no ray, sight line or clear crate passes through one, and a plan at a point's height shows it. It also proves these, on every level:
-- **A sight line is blocked if every way between its ends, from cell to cell through faces, meets an occupied cell.** A way may leave the grid, so this is about a wall that encloses one end.
-- A sight line is open from A to B exactly when it's open from B to A.
-- A coarser view stops every ray and sight line that a finer one does, with an `entry` that's no later.
-- A spot that's hidden on one level is hidden on every coarser one, from the same eye and with the same margin.
-- A coarser view blocks every crate that a finer one does, standing or carried, and its bump is no later.
-- If the second scan's grid lines up with the first's, a join is only refused for an occupied cell outside the first's grid. That goes for any two grids from `Grid.lined_up`, if the second's cell size divides the first's.
-- Joining a scan to itself, or joining the same scan a second time, isn't refused, and adds no cell.
-
-Where the proofs stop:
-- **They're about calls that return.** Loading, `is_occupied`, `view`, `Grid.covering`, `Grid.lined_up`, `Cuboid.between`, `Direction.along`, `Crate.from_edges` and `Crate.measured` are proved not to panic. In building, joining, saving and the other questions, sums and indexes are checked at run time, and would panic rather than give a wrong answer.
-- **They're about the scanned points, and not the tomb.** Whatever the scanner missed counts as clear.
-- Loading, the builder's loops and every question but `each_cell`, which runs your code, are proved to end. That a join ends is only tested. Nothing is proved about time or memory.
-- The checksum is std's CRC-32, which damage can match by chance.
-
-trees.stet says what a tree's bytes mean, and is the place to start reading the proofs. A module's lemmas are mostly in the file of the same name in proofs/.
-
-## What's only tested
-- That `each_cell` visits each of a box's cells once, the order of those and of a section's squares, and that an obstacle is the first of them.
-- That a crate's obstacle, and a bump's cell among those that tie, is the first in the tree's order, and that a crate that's blocked at the start bumps that obstacle. So it's only tested that a crate that fills a box gets the box's answers.
-- That a measured crate whose heading isn't along x or y adds no more than 5 units beyond each face.
-- A hit's or a bump's `distance`, `cell_count`, `cell_size`, `memory_size`, and which error a refused grid, crate, file or join gets, including the cell that a join names.
-- That the same cells always save as the same bytes, one for each occupied cube that's divided, and that a flipped bit or a missing end is refused.
-- That a joined scan saves as the same bytes as one scan of all the points.
-- That building, joining and asking don't panic. The tests compare every answer with a plain list of cells, on random scenes of every depth and at the ends of the coordinates. test/large_scan.stet, test/quick_and_plain.stet, test/slanting_chamber.stet and test/joined_chamber.stet run large scans in a real build, with its vectors and threads.
-- That a closely scanned wall has no pinholes, and so stops every ray.
-- That building takes memory for the cells and not for the points. test/builder_memory.stet measures a Builder with 100 million points, with one long batch, and with points in a random order.
-- That the examples above run in another project, by test/user_program.sh.
-- That another project can prove its own claims from these, by slow/user_claims.sh. The gate doesn't run that, so run it after changing a proof. Such a project can prove that a ray's hit is an occupied cell, but not that casting the ray ends.
+## Changing the package
+ARCHITECTURE.md is a map of the code and its tests, and NOTES.md has the rules that must always hold.

@@ -16,12 +16,13 @@ run_example() {
     /^```/ { is_wanted = ($0 == "```stet" && ++seen == wanted); next }
     is_wanted
   ' "$package/README.md" > src/main.stet
-  stet build
-  tmp/main > printed
+  stet needs --fix
+  stet run > printed
 }
 
 run_example 1
 printf 'the wall is 4000 mm away\ntrue\nfalse\n2 cells are cut\nit bumps on leg 1, after 3469 mm\n' | diff - printed
+test -s tomb.scan
 run_example 2
 echo '4 cells are occupied' | diff - printed
 
